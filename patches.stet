@@ -1,0 +1,3 @@
+// Finds the places in a large grid that resemble a small masked pattern.
+
+pub module
