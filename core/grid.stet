@@ -60,5 +60,15 @@ pub fn Grid.crop(self, area: Rect) -> Grid<T> fails GridError {
 
 // Converts each cell, as in `pixels.map(level => F64(level))`.
 pub fn Grid.map<T: Owned + Copy, U: Owned + Copy>(self, convert: fn(T) -> U) -> Grid<U> {
-  Grid { width: @width, height: @height, cells: @cells.map(convert) }
+  @with_cells(@cells.map(convert))
+}
+
+// Returns a grid of the same shape that has other cells.
+internal fn Grid.with_cells<T: Owned + Copy, U: Owned + Copy>(
+  self,
+  take cells: List<U>,
+) -> Grid<U> {
+  require cells.size == @cells.size
+
+  Grid { width: @width, height: @height, cells }
 }

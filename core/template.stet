@@ -1,0 +1,87 @@
+// The pattern to look for, with its mask.
+
+import ./grid { Grid, Rect }
+import ./orientation { Orientation }
+
+// A masked cell's value is dropped as the template is made, so nothing can depend on it.
+// At least one cell isn't masked.
+pub type Template<T: Owned + Copy + Equal> { pub readonly cells: Grid<T?> }
+
+// A cell of the upright template that isn't masked.
+internal data Cell<T: Owned + Copy> { x: Size, y: Size, value: T }
+
+pub type TemplateError = wrong_mask_size | nothing_to_compare
+
+pub TemplateError is Shown {
+  fn text(self) -> Text {
+    match self {
+      :wrong_mask_size => "the mask doesn't have the template's width and height"
+      :nothing_to_compare => "the template has no cell that isn't masked"
+    }
+  }
+}
+
+// Makes a template in which every cell counts.
+pub fn Template.new(pattern: Grid<T>) -> Template<T> fails TemplateError {
+  Template<T>.of_cells(pattern.map(value => some(value)))
+}
+
+// Makes a template that ignores each cell for which `ignore` holds true.
+pub fn Template.masked(pattern: Grid<T>, ignore: Grid<Bool>) -> Template<T> fails TemplateError {
+  if ignore.width != pattern.width or ignore.height != pattern.height { fail :wrong_mask_size }
+  cells = List.filled_by(pattern.cells.size, i => unless(ignore.cells[i], pattern.cells[i]))
+  Template<T>.of_cells(pattern.with_cells(cells))
+}
+
+// Makes a template that ignores each cell that equals the wildcard.
+pub fn Template.with_wildcard(pattern: Grid<T>, wildcard: T) -> Template<T> fails TemplateError {
+  Template<T>.masked(pattern, pattern.map(value => value == wildcard))
+}
+
+fn unless<T: Owned + Copy>(is_masked: Bool, value: T) -> T? {
+  if is_masked { none } else { some(value) }
+}
+
+fn Template.of_cells(take cells: Grid<T?>) -> Template<T> fails TemplateError {
+  // Such a template would match everywhere, which is never what its maker meant.
+  if cells.cells.all(cell => cell is none) { fail :nothing_to_compare }
+  Template { cells }
+}
+
+// Lists the cells that aren't masked, row by row.
+internal fn Template.compared(self) -> List<Cell<T>> {
+  var compared = List<Cell<T>>()
+  for y in 0..@cells.height {
+    for x in 0..@cells.width {
+      if @cells.at(x, y) is some(value) { compared.push(Cell { x, y, value }) }
+    }
+  }
+
+  compared
+}
+
+// Returns where a cell ends up in an orientation, counted from the new top left corner.
+internal fn Template.position(self, cell: Cell<T>, orientation: Orientation) -> (Size, Size) {
+  part = Rect { x: cell.x, y: cell.y, width: 1, height: 1 }
+  moved = orientation.move(part, @cells.width, @cells.height)
+  (moved.x, moved.y)
+}
+
+// Returns the allowed orientations in the order of Orientation.all, leaving out each one in which
+// the template and its mask look the same as in an earlier one.
+pub fn Template.distinct_orientations(
+  self,
+  allowed: [Orientation] = Orientation.all,
+) -> List<Orientation> {
+  var distinct = List<Orientation>(), looks = List<Grid<T?>>()
+  for orientation in Orientation.all {
+    if not allowed.has(orientation) { continue }
+    look = orientation.apply(@cells)
+    if not looks.has(look) {
+      distinct.push(orientation)
+      looks.push(look)
+    }
+  }
+
+  distinct
+}
