@@ -85,3 +85,14 @@ pub fn Template.distinct_orientations(
 
   distinct
 }
+
+// Returns the smallest rectangle around the upright template's compared cells.
+internal fn Template.core(self) -> Rect {
+  var left = @cells.width, top = @cells.height, right = 0, bottom = 0
+  for cell in @compared() {
+    (left, top) = (min(left, cell.x), min(top, cell.y))
+    (right, bottom) = (max(right, cell.x + 1), max(bottom, cell.y + 1))
+  }
+
+  Rect { x: left, y: top, width: right - left, height: bottom - top }
+}

@@ -37,3 +37,8 @@ test "the mask is part of the symmetry" {
 test "an orientation isn't dropped for one that isn't allowed" {
   expect drawn("aba").distinct_orientations([:mirrored, :turned_180, :mirrored]) == [:turned_180]
 }
+
+test "the core leaves out masked margins" {
+  expect drawn("????\n?a??\n??b?").core() == Rect { x: 1, y: 1, width: 2, height: 2 }
+  expect drawn("a?b").core() == Rect { x: 0, y: 0, width: 3, height: 1 }
+}
