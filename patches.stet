@@ -1,9 +1,16 @@
 // Finds the places in a large grid that resemble a small masked pattern.
+//
+// x counts columns from the left, and y counts rows from the top. Each search returns its matches
+// best first, and leaves out any that overlaps a better one that it returns.
 
 pub module
 
 import ./core/grid as grids
+import ./core/mismatches
 import ./core/orientation as orientations
+import ./core/report
+import ./core/search
+import ./core/suppression
 import ./core/template as templates
 
 pub type Grid<T: Owned + Copy> = grids.Grid<T>
@@ -12,6 +19,24 @@ pub type Rect = grids.Rect
 pub type Orientation = orientations.Orientation
 pub type Template<T: Owned + Copy + Equal> = templates.Template<T>
 pub type TemplateError = templates.TemplateError
+pub type Options = search.Options
+pub type Percent = suppression.Percent
+pub type Match = report.Match
+pub type Difference = report.Difference
+
+// For Options.orientations, to allow quarter turns but not mirror images.
+pub const turns: List<Orientation> = [:upright, :turned_90, :turned_180, :turned_270]
 
 // Makes a grid with a row for each line, and a cell for each character.
 pub fn text_grid(text: Str) -> Grid<Char> fails GridError { grids.from_text(text) }
+
+// Finds the places where at most `max_mismatches` cells differ from the template's. A match's score
+// is the number that do.
+pub fn find_by_mismatches<T: Owned + Copy + Equal>(
+  grid: Grid<T>,
+  template: Template<T>,
+  max_mismatches: Size,
+  options: Options = Options {},
+) -> List<Match> {
+  mismatches.find(grid, template, max_mismatches, options)
+}

@@ -1,0 +1,127 @@
+// Slides a template over a grid. What a placement costs is left to a scoring function.
+
+import ./grid { Grid }
+import ./orientation { Orientation }
+import ./suppression { Detection, Percent, Spacing }
+import ./template { Cell, Template }
+
+pub data Options {
+  // The ways in which the template may lie. Their order doesn't matter.
+  orientations: List<Orientation> = Orientation.all,
+  // The most matches to return. Without a limit, all that qualify and aren't suppressed are.
+  max_matches: Size? = none,
+  // How much of its area a match may share with any one other match.
+  max_overlap_percent: Percent = 0,
+}
+
+// Placements are scored this many at a time, side by side, so that each takes one lane of a vector.
+pub const lanes = 16
+
+// A lane's cost is NaN or above the limit if its placement doesn't qualify.
+pub type Costs = [F64; lanes]
+
+// How many cells a scoring function compares between one look at the limit and the next.
+pub const batch = 4
+
+pub inline fn any_within(costs: Costs, limit: F64) -> Bool {
+  var within: u32 = 0
+  for lane in 0..lanes {
+    within |= if costs[lane] <= limit { u32(1) << lane } else { 0 }
+  }
+
+  within != 0
+}
+
+// One orientation of the template, laid on a grid of a known width.
+type Layout {
+  orientation: Orientation,
+  width: Size,
+  height: Size,
+  // How far each compared cell is from the top left corner, in the grid's list of cells.
+  offsets: List<Size>,
+}
+
+fn spacing_of<T: Owned + Copy + Equal>(template: Template<T>, options: Options) -> Spacing {
+  Spacing {
+    width: template.cells.width,
+    height: template.cells.height,
+    core: template.core(),
+    max_overlap: options.max_overlap_percent,
+  }
+}
+
+// Returns the detections to report, best first.
+//
+// `order` has the template's compared cells, in the order that `score` wants them.
+// score(window, offsets, limit) has to compare order[i] with window[offsets[i] + lane], and give
+// the exact cost in each lane where that's within the limit. It may return none if there's no such
+// lane.
+internal fn run<T: Owned + Copy + Equal>(
+  grid: Grid<T>,
+  template: Template<T>,
+  order: [Cell<T>],
+  options: Options,
+  max_cost: F64,
+  score: fn([T], [Size], F64) -> Costs?,
+) -> List<Detection> {
+  layouts = template.distinct_orientations(options.orientations)
+    .map(orientation => lay_out(template, order, orientation, grid.width))
+
+  var detections = List<Detection>()
+  for y in 0..grid.height {
+    for x in 0..grid.width by lanes {
+      for layout in layouts {
+        costs = score_block(grid, layout, x, y, max_cost, score) else continue
+        for lane in 0..min(lanes, grid.width - layout.width + 1 - x) {
+          if not (costs[lane] <= max_cost) { continue }
+          detections.push(Detection {
+            cost: costs[lane],
+            x: x + lane,
+            y,
+            orientation: layout.orientation,
+          })
+        }
+      }
+    }
+  }
+
+  limit = options.max_matches else detections.size
+  suppression.select(edit detections, spacing_of(template, options), limit)
+}
+
+fn lay_out<T: Owned + Copy + Equal>(
+  template: Template<T>,
+  order: [Cell<T>],
+  orientation: Orientation,
+  grid_width: Size,
+) -> Layout {
+  (width, height) = orientation.size_of(template.cells.width, template.cells.height)
+  var offsets = List<Size>()
+  for cell in order {
+    (x, y) = template.position(cell, orientation)
+    offsets.push(y * grid_width + x)
+  }
+
+  Layout { orientation, width, height, offsets }
+}
+
+// Scores the placements from (x, y) rightward. Lanes that run off the grid's right edge read
+// whatever follows, so the caller has to ignore them.
+inline fn score_block<T: Owned + Copy>(
+  grid: Grid<T>,
+  layout: Layout,
+  x: Size,
+  y: Size,
+  limit: F64,
+  score: fn([T], [Size], F64) -> Costs?,
+) -> Costs? {
+  if x + layout.width > grid.width or y + layout.height > grid.height { return none }
+  window = grid.cells[y * grid.width + x..]
+  needed = (layout.height - 1) * grid.width + layout.width + lanes - 1
+  if window.size >= needed { return score(window, layout.offsets, limit) }
+
+  // Nothing follows the grid's last row, so those lanes are given something to read.
+  var padded = copy window
+  padded.grow_to(needed, window[0])
+  score(padded, layout.offsets, limit)
+}

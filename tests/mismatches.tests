@@ -1,0 +1,66 @@
+import patches { Difference, Grid, Match, Options, Rect, Template, find_by_mismatches, text_grid }
+
+fn find(
+  grid: Str,
+  template: Str,
+  max_mismatches: Size,
+  options: Options = Options {},
+) -> List<Match> {
+  pattern = Template<Char>.with_wildcard(text_grid(template), '?')
+  find_by_mismatches(text_grid(grid), pattern, max_mismatches, options)
+}
+
+fn places(matches: [Match]) -> Text {
+  matches.map(found => "{found.area.x},{found.area.y} {found.orientation.name}").join("; ")
+}
+
+test "a turned match names the cell that differs, in the grid and in the template" {
+  expect find("....\n.da.\n.eb.\n.fX.", "abc\ndef", 1) == [
+    Match {
+      area: Rect { x: 1, y: 1, width: 2, height: 3 },
+      orientation: :turned_90,
+      score: 1.0,
+      differences: [Difference { x: 2, y: 3, template_x: 2, template_y: 0 }],
+    },
+  ]
+
+  expect find("....\n.da.\n.eb.\n.fX.", "abc\ndef", 0) == []
+}
+
+test "only the allowed orientations are tried" {
+  grid = "ab.ba.ca\ncd.dc.db"
+  expect places(find(grid, "ab\ncd", 0)) == "0,0 upright; 3,0 mirrored; 6,0 turned_90"
+  turns = Options { orientations: patches.turns }
+  expect places(find(grid, "ab\ncd", 0, turns)) == "0,0 upright; 6,0 turned_90"
+  expect find(grid, "ab\ncd", 0, Options { orientations: [] }) == []
+}
+
+test "matches come best first, up to the limit" {
+  expect places(find("abX.abc.aXX", "abc", 2)) == "4,0 upright; 0,0 upright; 8,0 upright"
+  expect places(find("abX.abc.aXX", "abc", 2, Options { max_matches: 1 })) == "4,0 upright"
+  expect find("abc", "abc", 2, Options { max_matches: 0 }) == []
+}
+
+test "a symmetric template is reported once at a place" {
+  options = Options { max_overlap_percent: each(0, 100) }
+  expect places(find(".#.\n###\n.#.", "?#?\n###\n?#?", 0, options)) == "0,0 upright"
+  expect places(find(".aa.", "?aa", 0, options)) == "0,0 upright"
+}
+
+test "overlapping matches are reported if they're allowed" {
+  expect find("aaaa", "aa", 0).size == 2
+  expect find("aaaa", "aa", 0, Options { max_overlap_percent: 50 }).size == 3
+}
+
+test "a template has to fit inside the grid, and doesn't wrap around" {
+  expect places(find("a\nb\nc", "abc", 0)) == "0,0 turned_90"
+  expect find("ab\nab", "abc", 3) == []
+  expect find("", "a", 1) == []
+  expect find("..a\nb..", "ab", 0) == []
+}
+
+test "symbols may be of any type that can be compared" {
+  grid = Grid<Text>.from_rows([["sea", "sand", "grass"]])
+  shore = Template<Text>.new(Grid<Text>.from_rows([["grass", "sand"]]))
+  expect places(find_by_mismatches(grid, shore, 0)) == "1,0 turned_180"
+}
