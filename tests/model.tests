@@ -1,0 +1,125 @@
+// A plain search, written from the spec. It scores every placement in full, in every allowed
+// orientation, and calls none of the package's functions.
+
+import patches { Difference, Match, Options, Orientation, Rect }
+
+pub type Rows = List<List<F64>>
+
+pub data Scene { grid: Rows, pattern: Rows, ignore: List<List<Bool>>, options: Options }
+
+// A compared cell of a placement, with the template's value and the grid's.
+pub data Pair { cell: Difference, wanted: F64, found: F64 }
+
+pub data Placement { area: Rect, orientation: Orientation, pairs: List<Pair> }
+
+pub data Scored { placement: Placement, score: F64 }
+
+// Each cell of an oriented template, as its column and row in the upright one.
+type Picture = List<List<(Size, Size)>>
+
+fn turned(picture: Picture) -> Picture {
+  List.filled_by(picture[0].size, column => picture.reversed().map(row => row[column]))
+}
+
+fn picture_of(pattern: Rows, orientation: Orientation) -> Picture {
+  var picture: Picture =
+    List.filled_by(pattern.size, y => List.filled_by(pattern[0].size, x => (x, y)))
+  if orientation.name.starts_with("mirrored") { picture = picture.map(row => row.reversed()) }
+  (_, degrees) = orientation.name.cut('_')
+  for _ in 0..(degrees?.to_int() else 0) / 90 { picture = turned(picture) }
+  picture
+}
+
+// Lists every placement, by row, column and orientation.
+pub fn placements(scene: Scene) -> List<Placement> {
+  pictures = Orientation.all.map(orientation => picture_of(scene.pattern, orientation))
+  var all = List<Placement>()
+  for y, row in scene.grid {
+    for x in 0..row.size {
+      for i, orientation in Orientation.all {
+        area = Rect { x, y, width: pictures[i][0].size, height: pictures[i].size }
+        fits = x + area.width <= row.size and y + area.height <= scene.grid.size
+        if fits and scene.options.orientations.has(orientation) {
+          all.push(Placement { area, orientation, pairs: pairs_at(scene, pictures[i], x, y) })
+        }
+      }
+    }
+  }
+
+  all
+}
+
+fn pairs_at(scene: Scene, picture: Picture, left: Size, top: Size) -> List<Pair> {
+  var pairs = List<Pair>()
+  for down, row in picture {
+    for right, (template_x, template_y) in row {
+      if scene.ignore[template_y][template_x] { continue }
+      cell = Difference { x: left + right, y: top + down, template_x, template_y }
+      pairs.push(Pair {
+        cell,
+        wanted: scene.pattern[template_y][template_x],
+        found: scene.grid[cell.y][cell.x],
+      })
+    }
+  }
+
+  pairs
+}
+
+pub fn shared_cells(a: Rect, b: Rect) -> Int {
+  var count = 0
+  for y in a.y..a.y + a.height {
+    if y < b.y or y >= b.y + b.height { continue }
+    for x in a.x..a.x + a.width {
+      if b.x <= x < b.x + b.width { count += 1 }
+    }
+  }
+
+  count
+}
+
+fn compared_bounds(placement: Placement) -> List<Size?> {
+  xs = placement.pairs.map(pair => pair.cell.x)
+  ys = placement.pairs.map(pair => pair.cell.y)
+  [xs.min(), xs.max(), ys.min(), ys.max()]
+}
+
+fn is_too_close(a: Placement, b: Placement, options: Options) -> Bool {
+  shared = shared_cells(a.area, b.area)
+  shared * 100 > options.max_overlap_percent * a.area.width * a.area.height
+    or (shared > 0 and (a.area == b.area or compared_bounds(a) == compared_bounds(b)))
+}
+
+// Takes the qualifying placements, best first, and returns those to report.
+pub fn reported(ranked: [Scored], options: Options) -> List<Scored> {
+  var kept = List<Scored>()
+  for next in ranked {
+    if options.max_matches == kept.size { break }
+    if not kept.any(other => is_too_close(other.placement, next.placement, options)) {
+      kept.push(next)
+    }
+  }
+
+  kept
+}
+
+fn as_match(scored: Scored, tolerance: F64) -> Match {
+  Placement { area, orientation, pairs } = scored.placement
+  differing = pairs.filter(pair => not ((pair.found - pair.wanted).abs() <= tolerance))
+  Match { area, orientation, score: scored.score, differences: differing.map(pair => pair.cell) }
+}
+
+pub fn ranked_by_mismatches(scene: Scene, max_mismatches: Size) -> List<Scored> {
+  placements(scene)
+    .map(placement => Scored {
+      placement,
+      score: F64(placement.pairs.count(pair => pair.found != pair.wanted)),
+    })
+    .filter(scored => scored.score <= F64(max_mismatches))
+    .sorted_by(scored => scored.score)
+}
+
+pub fn by_mismatches(scene: Scene, max_mismatches: Size) -> List<Match> {
+  reported(ranked_by_mismatches(scene, max_mismatches), scene.options)
+    .map(scored => as_match(scored, 0.0))
+}
