@@ -2,6 +2,7 @@
 
 import ./grid { Grid }
 import ./orientation { Orientation }
+import ./shortlist { Shortlist }
 import ./suppression { Detection, Percent, Spacing }
 import ./template { Cell, Template }
 
@@ -64,29 +65,42 @@ internal fn run<T: Owned + Copy + Equal>(
   max_cost: F64,
   score: fn([T], [Size], F64) -> Costs?,
 ) -> List<Detection> {
+  if options.max_matches == 0 or grid.cells.is_empty() { return [] }
   layouts = template.distinct_orientations(options.orientations)
     .map(orientation => lay_out(template, order, orientation, grid.width))
 
-  var detections = List<Detection>()
+  // If a cutoff was too tight, the scan is repeated with room for twice as many detections. A quota
+  // that the grid can't fill cuts nothing off, so this ends.
+  var quota = options.max_matches
+  loop {
+    var shortlist = Shortlist.new(spacing_of(template, options), quota, max_cost)
+    scan(grid, layouts, edit shortlist, score)
+    if shortlist.finish(options.max_matches) is some(detections) { return detections }
+    quota = 2 * (quota else panic("only a quota can cut detections off"))
+  }
+}
+
+fn scan<T: Owned + Copy>(
+  grid: Grid<T>,
+  layouts: [Layout],
+  edit shortlist: Shortlist,
+  score: fn([T], [Size], F64) -> Costs?,
+) {
   for y in 0..grid.height {
     for x in 0..grid.width by lanes {
       for layout in layouts {
-        costs = score_block(grid, layout, x, y, max_cost, score) else continue
+        costs = score_block(grid, layout, x, y, shortlist.limit, score) else continue
         for lane in 0..min(lanes, grid.width - layout.width + 1 - x) {
-          if not (costs[lane] <= max_cost) { continue }
-          detections.push(Detection {
-            cost: costs[lane],
-            x: x + lane,
-            y,
-            orientation: layout.orientation,
-          })
+          cost = costs[lane]
+          if cost <= shortlist.limit {
+            shortlist.add(Detection { cost, x: x + lane, y, orientation: layout.orientation })
+          }
         }
       }
+
+      shortlist.review()
     }
   }
-
-  limit = options.max_matches else detections.size
-  suppression.select(edit detections, spacing_of(template, options), limit)
 }
 
 fn lay_out<T: Owned + Copy + Equal>(

@@ -48,7 +48,7 @@ fn shared_cells(a: Rect, b: Rect) -> Int {
 }
 
 // Ties go to the higher place, then the one further left, and then the earlier orientation.
-fn ranks_before(a: Detection, b: Detection) -> Bool {
+pub fn ranks_before(a: Detection, b: Detection) -> Bool {
   if a.cost != b.cost { return a.cost < b.cost }
   if a.y != b.y { return a.y < b.y }
   if a.x != b.x { return a.x < b.x }

@@ -64,3 +64,10 @@ test "symbols may be of any type that can be compared" {
   shore = Template<Text>.new(Grid<Text>.from_rows([["grass", "sand"]]))
   expect places(find_by_mismatches(grid, shore, 0)) == "1,0 turned_180"
 }
+
+test "a late match that suppresses two early ones doesn't shorten the results" {
+  // The first row's best two are at columns 0 and 2, and the exact match overlaps them both.
+  grid = "abab...\n.ab....\n.cd..c."
+  options = Options { orientations: [:upright], max_matches: 2 }
+  expect places(find(grid, "ab\ncd", 4, options)) == "1,1 upright; 5,1 upright"
+}
