@@ -7,9 +7,11 @@ pub module
 
 import ./core/grid as grids
 import ./core/mismatches
+import ./core/numbers
 import ./core/orientation as orientations
 import ./core/report
 import ./core/search
+import ./core/squared_difference
 import ./core/suppression
 import ./core/template as templates
 
@@ -21,6 +23,7 @@ pub type Template<T: Owned + Copy + Equal> = templates.Template<T>
 pub type TemplateError = templates.TemplateError
 pub type Options = search.Options
 pub type Percent = suppression.Percent
+pub type NonNegative = numbers.NonNegative
 pub type Match = report.Match
 pub type Difference = report.Difference
 
@@ -39,4 +42,19 @@ pub fn find_by_mismatches<T: Owned + Copy + Equal>(
   options: Options = Options {},
 ) -> List<Match> {
   mismatches.find(grid, template, max_mismatches, options)
+}
+
+// Finds the places where the squares of the cells' differences add up to at most `max_total`, which
+// may be infinity. A match's score is that sum.
+//
+// A placement has no score if it compares a NaN or an infinity, or if its sum overflows.
+// `tolerance` only affects a match's differences: it's how far off a cell may be and not be listed.
+pub fn find_by_squared_difference(
+  grid: Grid<F64>,
+  template: Template<F64>,
+  max_total: NonNegative,
+  options: Options = Options {},
+  tolerance: NonNegative = 0.0,
+) -> List<Match> fails TemplateError {
+  squared_difference.find(grid, template, max_total, options, tolerance)
 }

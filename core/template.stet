@@ -10,13 +10,16 @@ pub type Template<T: Owned + Copy + Equal> { pub readonly cells: Grid<T?> }
 // A cell of the upright template that isn't masked.
 internal data Cell<T: Owned + Copy> { x: Size, y: Size, value: T }
 
-pub type TemplateError = wrong_mask_size | nothing_to_compare
+// `not_finite` holds the cell's column and row.
+pub type TemplateError = wrong_mask_size | nothing_to_compare | not_finite(Size, Size)
 
 pub TemplateError is Shown {
   fn text(self) -> Text {
     match self {
       :wrong_mask_size => "the mask doesn't have the template's width and height"
       :nothing_to_compare => "the template has no cell that isn't masked"
+      :not_finite(x, y) =>
+        "the template's cell at ({x}, {y}) isn't masked, and isn't a finite number"
     }
   }
 }

@@ -42,3 +42,9 @@ test "the core leaves out masked margins" {
   expect drawn("????\n?a??\n??b?").core() == Rect { x: 1, y: 1, width: 2, height: 2 }
   expect drawn("a?b").core() == Rect { x: 0, y: 0, width: 3, height: 1 }
 }
+
+test "an error says what's wrong" {
+  expect "{TemplateError.wrong_mask_size}".contains("width and height")
+  expect "{TemplateError.nothing_to_compare}".contains("no cell")
+  expect "{TemplateError.not_finite(1, 2)}".contains("(1, 2)")
+}

@@ -1,4 +1,4 @@
-import patches { Options, find_by_mismatches }
+import patches { Options, find_by_mismatches, find_by_squared_difference }
 import random
 import ./model
 import ./scenes { grid_of, random_scene, template_of }
@@ -10,6 +10,17 @@ test "a search by mismatches agrees with the plain one" (seed: u64) {
   limit = rng.below(9)
   matches = find_by_mismatches(grid_of(scene), template_of(scene), limit, scene.options)
   expect matches == model.by_mismatches(scene, limit)
+}
+
+test "a search by squared difference agrees with the plain one" (seed: u64) {
+  set_time_limit(120s)
+  var rng = random.new(seed)
+  scene = random_scene(edit rng)
+  limit = if rng.chance(0.3) { F64.infinity() } else { F64(rng.below(60)) }
+  tolerance = F64(rng.below(3))
+  matches =
+    find_by_squared_difference(grid_of(scene), template_of(scene), limit, scene.options, tolerance)
+  expect matches == model.by_squared_difference(scene, limit, tolerance)
 }
 
 test "a qualifying placement is reported, or overlaps a match that's as good" (seed: u64) {

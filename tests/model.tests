@@ -123,3 +123,18 @@ pub fn by_mismatches(scene: Scene, max_mismatches: Size) -> List<Match> {
   reported(ranked_by_mismatches(scene, max_mismatches), scene.options)
     .map(scored => as_match(scored, 0.0))
 }
+
+pub fn by_squared_difference(scene: Scene, max_total: F64, tolerance: F64) -> List<Match> {
+  var ranked = List<Scored>()
+  for placement in placements(scene) {
+    var score = 0.0
+    for pair in placement.pairs {
+      score += (pair.found - pair.wanted) * (pair.found - pair.wanted)
+    }
+
+    if score.is_finite() and score <= max_total { ranked.push(Scored { placement, score }) }
+  }
+
+  ranked.sort_by(scored => scored.score)
+  reported(ranked, scene.options).map(scored => as_match(scored, tolerance))
+}

@@ -1,0 +1,54 @@
+// Scores a placement by the sum of the squares of its cells' differences.
+
+import ./grid { Grid }
+import ./numbers { NonNegative, extremes_first }
+import ./report { Match, describe }
+import ./search { Costs, Options, batch, lanes }
+import ./template { Template, TemplateError }
+
+pub fn find(
+  grid: Grid<F64>,
+  template: Template<F64>,
+  max_total: NonNegative,
+  options: Options,
+  tolerance: NonNegative,
+) -> List<Match> fails TemplateError {
+  cells = extremes_first(template)
+  values = cells.map(cell => cell.value)
+
+  // An infinite total is no score, so it mustn't pass an infinite limit.
+  max_cost = min(max_total, F64.max_value())
+  detections = search.run(
+    grid,
+    template,
+    cells,
+    options,
+    max_cost,
+    (window, offsets, limit) => score(values, window, offsets, limit),
+  )
+
+  detections.map(detection => {
+    describe(grid, template, cells, detection, detection.cost, found => {
+      List.filled_by(found.size, i => (found[i] - values[i]).abs() > tolerance)
+    })
+  })
+}
+
+// A scoring function for `search.run`. Adding a square never lowers a total, even with rounding,
+// and NaN stays NaN. So once no lane is within the limit, none of them can qualify.
+simd fn score(values: [F64], window: [F64], offsets: [Size], limit: F64) -> Costs? {
+  require offsets.size == values.size
+
+  var totals = [0.0; lanes]
+  for i, value in values {
+    found = window[offsets[i]..offsets[i] + lanes]
+    for lane in 0..lanes {
+      difference = found[lane] - value
+      totals[lane] += difference * difference
+    }
+
+    if i % batch == batch - 1 and not search.any_within(totals, limit) { return none }
+  }
+
+  totals
+}

@@ -1,0 +1,37 @@
+import patches { Grid, Match, Options, Template, find_by_squared_difference }
+
+const upright = Options { orientations: [:upright] }
+
+fn row(take cells: List<F64>) -> Grid<F64> { Grid<F64>.new(cells.size, 1, cells) }
+
+fn scores(matches: [Match]) -> List<(Size, F64)> {
+  matches.map(found => (found.area.x, found.score))
+}
+
+test "a total that equals the limit qualifies" {
+  grid = row([1.0, 4.0, 50.0, 1.5, 2.0])
+  template = Template<F64>.new(row([1.0, 2.0]))
+  expect scores(find_by_squared_difference(grid, template, 4.0)) == [(3, 0.25), (0, 4.0)]
+  expect scores(find_by_squared_difference(grid, template, 3.99)) == [(3, 0.25)]
+}
+
+test "the tolerance hides small differences, and doesn't change the score" {
+  template = Template<F64>.new(row([1.0, 2.0, 3.0]))
+  matches = find_by_squared_difference(row([1.5, 2.0, 5.0]), template, 9.0, tolerance: 0.5)
+  expect scores(matches) == [(0, 4.25)]
+  expect matches[0].differences.map(cell => cell.x) == [2]
+}
+
+test "a place that compares a missing or enormous value has no score" {
+  grid = row([1.0, each(F64.nan(), F64.infinity(), -1e200), 1.0, 3.0])
+  template = Template<F64>.new(row([1.0, 2.0]))
+  expect scores(find_by_squared_difference(grid, template, F64.infinity(), upright)) == [(2, 1.0)]
+}
+
+test "a template may hold a missing value only under its mask" {
+  pattern = row([1.0, each(F64.nan(), F64.infinity())])
+  grid = row([1.0, 7.0])
+  expect find_by_squared_difference(grid, Template<F64>.new(pattern), 1.0) fails :not_finite(1, 0)
+  masked = Template<F64>.masked(pattern, pattern.map(value => not value.is_finite()))
+  expect scores(find_by_squared_difference(grid, masked, 1.0)) == [(0, 0.0)]
+}
