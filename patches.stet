@@ -5,6 +5,7 @@
 
 pub module
 
+import ./core/correlation
 import ./core/grid as grids
 import ./core/mismatches
 import ./core/numbers
@@ -24,6 +25,7 @@ pub type TemplateError = templates.TemplateError
 pub type Options = search.Options
 pub type Percent = suppression.Percent
 pub type NonNegative = numbers.NonNegative
+pub type Correlation = correlation.Correlation
 pub type Match = report.Match
 pub type Difference = report.Difference
 
@@ -57,4 +59,21 @@ pub fn find_by_squared_difference(
   tolerance: NonNegative = 0.0,
 ) -> List<Match> fails TemplateError {
   squared_difference.find(grid, template, max_total, options, tolerance)
+}
+
+// Finds the places whose cells have a correlation of at least `min_correlation` with the
+// template's. A match's score is that correlation, to 12 places: 1 for a copy at any brightness and
+// contrast, and -1 for a negative image.
+//
+// A placement has no score if its compared cells are all equal, or include a NaN or an infinity.
+// A match's differences are the cells that are off by more than `tolerance`, in the grid's units,
+// once the template has been given the brightness and contrast that suit most of them.
+pub fn find_by_correlation(
+  grid: Grid<F64>,
+  template: Template<F64>,
+  min_correlation: Correlation,
+  options: Options = Options {},
+  tolerance: NonNegative = 0.0,
+) -> List<Match> fails TemplateError {
+  correlation.find(grid, template, min_correlation, options, tolerance)
 }

@@ -11,7 +11,7 @@ pub type Template<T: Owned + Copy + Equal> { pub readonly cells: Grid<T?> }
 internal data Cell<T: Owned + Copy> { x: Size, y: Size, value: T }
 
 // `not_finite` holds the cell's column and row.
-pub type TemplateError = wrong_mask_size | nothing_to_compare | not_finite(Size, Size)
+pub type TemplateError = wrong_mask_size | nothing_to_compare | not_finite(Size, Size) | flat
 
 pub TemplateError is Shown {
   fn text(self) -> Text {
@@ -20,6 +20,7 @@ pub TemplateError is Shown {
       :nothing_to_compare => "the template has no cell that isn't masked"
       :not_finite(x, y) =>
         "the template's cell at ({x}, {y}) isn't masked, and isn't a finite number"
+      :flat => "the template's compared cells are all equal, so nothing can correlate with them"
     }
   }
 }

@@ -47,4 +47,5 @@ test "an error says what's wrong" {
   expect "{TemplateError.wrong_mask_size}".contains("width and height")
   expect "{TemplateError.nothing_to_compare}".contains("no cell")
   expect "{TemplateError.not_finite(1, 2)}".contains("(1, 2)")
+  expect "{TemplateError.flat}".contains("all equal")
 }

@@ -1,6 +1,8 @@
-import patches { Options, find_by_mismatches, find_by_squared_difference }
+import patches {
+  Match, Options, find_by_correlation, find_by_mismatches, find_by_squared_difference,
+}
 import random
-import ./model
+import ./model { Scene }
 import ./scenes { grid_of, random_scene, template_of }
 
 test "a search by mismatches agrees with the plain one" (seed: u64) {
@@ -21,6 +23,37 @@ test "a search by squared difference agrees with the plain one" (seed: u64) {
   matches =
     find_by_squared_difference(grid_of(scene), template_of(scene), limit, scene.options, tolerance)
   expect matches == model.by_squared_difference(scene, limit, tolerance)
+}
+
+fn check_correlation(scene: Scene, limit: F64) {
+  (grid, template) = (grid_of(scene), template_of(scene))
+  if model.has_flat_template(scene) {
+    expect find_by_correlation(grid, template, limit, scene.options) fails :flat
+    return
+  }
+
+  // The model doesn't list differences, and this tolerance hides them all.
+  matches = find_by_correlation(grid, template, limit, scene.options, F64.infinity())
+  expected = model.by_correlation(scene, limit)
+  expect matches.size == expected.size
+  for i, found in matches {
+    expect found == Match { ..expected[i], score: found.score }
+
+    // A correlation that's halfway between two 12-place numbers may be rounded to either.
+    expect (found.score - expected[i].score).abs() <= 0.501e-12
+  }
+}
+
+test "a search by correlation agrees with the plain one" (seed: u64) {
+  set_time_limit(120s)
+  var rng = random.new(seed)
+  scene = random_scene(edit rng)
+  check_correlation(scene, [-1.0, -0.5, 0.0, 0.25, 0.5, 0.75, 0.9, 1.0][rng.below(8)])
+}
+
+test "a correlation that's halfway between two scores is rounded to one of them" {
+  var rng = random.new(each(2717, 3635))
+  check_correlation(random_scene(edit rng), -1.0)
 }
 
 test "a qualifying placement is reported, or overlaps a match that's as good" (seed: u64) {

@@ -138,3 +138,40 @@ pub fn by_squared_difference(scene: Scene, max_total: F64, tolerance: F64) -> Li
   ranked.sort_by(scored => scored.score)
   reported(ranked, scene.options).map(scored => as_match(scored, tolerance))
 }
+
+pub fn has_flat_template(scene: Scene) -> Bool {
+  var values = List<F64>()
+  for y, row in scene.pattern {
+    for x, value in row {
+      if not scene.ignore[y][x] { values.push(value) }
+    }
+  }
+
+  values.all(value => value == values[0])
+}
+
+// The textbook formula. Its sums are exact for small whole numbers.
+pub fn correlation(pairs: [Pair]) -> F64 {
+  var x = 0.0, y = 0.0, xx = 0.0, xy = 0.0, yy = 0.0
+  for pair in pairs {
+    (x, y) = (x + pair.wanted, y + pair.found)
+    xx += pair.wanted * pair.wanted
+    xy += pair.wanted * pair.found
+    yy += pair.found * pair.found
+  }
+
+  n = F64(pairs.size)
+  (n * xy - x * y) / ((n * xx - x * x) * (n * yy - y * y)).sqrt()
+}
+
+fn to_12_places(score: F64) -> F64 { (score * 1e12).round() / 1e12 }
+
+// Scores are ranked to 12 places, but returned unrounded.
+pub fn by_correlation(scene: Scene, min_correlation: F64) -> List<Match> {
+  ranked = placements(scene)
+    .map(placement => Scored { placement, score: correlation(placement.pairs) })
+    .filter(scored => to_12_places(scored.score) >= min_correlation)
+    .sorted_by(scored => -to_12_places(scored.score))
+
+  reported(ranked, scene.options).map(scored => as_match(scored, F64.infinity()))
+}

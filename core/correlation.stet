@@ -1,0 +1,100 @@
+// Scores a placement by Pearson's correlation between its compared cells and the template's.
+
+import ./grid { Grid }
+import ./levels { Scale, ascending, which_differ }
+import ./numbers { NonNegative, extremes_first }
+import ./report { Match, describe }
+import ./search { Costs, Options, lanes }
+import ./template { Template, TemplateError }
+
+pub type Correlation = F64 where -1.0 <= it <= 1.0
+
+// A score is rounded to 12 places, so that copies that differ in brightness and contrast score
+// exactly 1, and tie, and aren't ranked by their rounding errors.
+const steps_per_unit = 1e12
+
+pub fn find(
+  grid: Grid<F64>,
+  template: Template<F64>,
+  min_correlation: Correlation,
+  options: Options,
+  tolerance: NonNegative,
+) -> List<Match> fails TemplateError {
+  cells = extremes_first(template)
+  scale = Scale.of(cells.map(cell => cell.value))
+  if scale.range == 0.0 { fail :flat }
+  levels = cells.map(cell => scale.level(cell.value))
+  shape = Shape.of(levels)
+  detections = search.run(
+    grid,
+    template,
+    cells,
+    options,
+    -min_correlation,
+    (window, offsets, _) => score(shape, window, offsets),
+  )
+
+  order = ascending(levels)
+  detections.map(detection => {
+    // Subtracting from 0 never gives -0.
+    describe(grid, template, cells, detection, 0.0 - detection.cost, found => {
+      which_differ(levels, order, found, tolerance)
+    })
+  })
+}
+
+// The template's levels less their mean, and the sum of the squares of those.
+data Shape { deviations: List<F64>, energy: F64 }
+
+// This adds in the order that `score` does, so an exact copy scores 1 however large it is.
+fn Shape.of(levels: [F64]) -> Shape {
+  var total = 0.0, energy = 0.0
+  for level in levels { total += level }
+  deviations = levels.map(level => level - total / F64(levels.size))
+  for deviation in deviations { energy += deviation * deviation }
+  Shape { deviations, energy }
+}
+
+// A scoring function for `search.run`, whose costs are negated correlations. A place that's flat,
+// or has a value that isn't finite, comes out as NaN.
+simd fn score(shape: Shape, window: [F64], offsets: [Size]) -> Costs {
+  require offsets.size == shape.deviations.size
+
+  var lows = [F64.infinity(); lanes], highs = [-F64.infinity(); lanes]
+  for offset in offsets {
+    found = window[offset..offset + lanes]
+    for lane in 0..lanes {
+      lows[lane] = if found[lane] < lows[lane] { found[lane] } else { lows[lane] }
+      highs[lane] = if found[lane] > highs[lane] { found[lane] } else { highs[lane] }
+    }
+  }
+
+  var means = [0.0; lanes]
+  for offset in offsets {
+    found = window[offset..offset + lanes]
+    for lane in 0..lanes {
+      means[lane] += Scale.between(lows[lane], highs[lane]).level(found[lane])
+    }
+  }
+
+  for lane in 0..lanes { means[lane] /= F64(offsets.size) }
+
+  var products = [0.0; lanes], energies = [0.0; lanes]
+  for i, wanted in shape.deviations {
+    found = window[offsets[i]..offsets[i] + lanes]
+    for lane in 0..lanes {
+      deviation = Scale.between(lows[lane], highs[lane]).level(found[lane]) - means[lane]
+      products[lane] += deviation * wanted
+      energies[lane] += deviation * deviation
+    }
+  }
+
+  var costs = [0.0; lanes]
+  for lane in 0..lanes {
+    // Rounding could take it just past 1.
+    correlation = (products[lane] / (shape.energy * energies[lane]).sqrt()).clamp(-1.0, 1.0)
+    costs[lane] = -(correlation * steps_per_unit).round_half_even() / steps_per_unit
+  }
+
+  costs
+}

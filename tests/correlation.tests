@@ -1,0 +1,56 @@
+import patches { Difference, Grid, Match, Options, Template, find_by_correlation }
+
+const upright = Options { orientations: [:upright] }
+
+fn row(take cells: List<F64>) -> Grid<F64> { Grid<F64>.new(cells.size, 1, cells) }
+
+fn scores(matches: [Match]) -> List<(Size, F64)> {
+  matches.map(found => (found.area.x, found.score))
+}
+
+const peak = [1.0, 2.0, 7.0, 4.0, 3.0]
+
+test "a copy scores exactly 1 at any brightness and contrast" {
+  (gain, offset) =
+    each((1.0, 0.0), (0.1, 0.3), (3.0, 1e15), (1e-200, 0.0), (5e-324, 0.0), (1e200, -1e201))
+  grid = row(List.filled(20, offset) + peak.map(value => value * gain + offset))
+  matches = find_by_correlation(grid, Template<F64>.new(row(copy peak[..])), 1.0)
+  expect scores(matches) == [(20, 1.0)]
+  expect matches[0].differences == []
+}
+
+test "values may span the whole range of floats" {
+  extremes = row([-F64.max_value(), F64.max_value(), 0.0, 0.0])
+  plain = row([0.0, 2.0, 1.0, 1.0])
+  expect scores(find_by_correlation(extremes, Template<F64>.new(plain), 1.0)) == [(0, 1.0)]
+  expect scores(find_by_correlation(plain, Template<F64>.new(extremes), 1.0)) == [(0, 1.0)]
+}
+
+test "a negative image scores -1" {
+  template = Template<F64>.new(row(copy peak[..]))
+  grid = row(peak.map(value => 9.0 - value))
+  expect scores(find_by_correlation(grid, template, -1.0, upright)) == [(0, -1.0)]
+  expect find_by_correlation(grid, template, -0.99, upright) == []
+}
+
+test "a flat place, or one that compares a missing value, has no score" {
+  grid = row([0.1, 0.1, each(0.1, F64.nan(), F64.infinity(), -F64.infinity()), 0.1, 0.1])
+  expect find_by_correlation(grid, Template<F64>.new(row(copy peak[..])), each(-1.0, 0.5)) == []
+}
+
+test "a flat template is refused, even if its masked cells vary" {
+  template = Template<F64>.with_wildcard(row([0.1, 9.0, 0.1, 0.1]), 9.0)
+  expect find_by_correlation(row(copy peak[..]), template, 0.5) fails :flat
+  expect find_by_correlation(row([]), Template<F64>.new(row([F64.nan()])), 0.5) fails :not_finite(
+    0,
+    0,
+  )
+}
+
+test "a dim, turned copy names its one damaged cell" {
+  pattern = Grid<F64>.from_rows([[10.0, 20.0, 90.0], [40.0, 80.0, 60.0], [70.0, 50.0, 30.0]])
+  grid = Grid<F64>.from_rows([[7.5, 4.5, 1.5], [5.5, 8.5, 3.5], [3.5, 6.5, 9.5]])
+  [found] = find_by_correlation(grid, Template<F64>.new(pattern), 0.9) else panic("one match")
+  expect found.orientation == :turned_90
+  expect found.differences == [Difference { x: 2, y: 1, template_x: 1, template_y: 0 }]
+}
