@@ -1,5 +1,6 @@
 // Scores a placement by Pearson's correlation between its compared cells and the template's.
 
+import ./correlation_bound { Bound }
 import ./grid { Grid }
 import ./levels { Scale, ascending, which_differ }
 import ./numbers { NonNegative, extremes_first }
@@ -25,13 +26,16 @@ pub fn find(
   if scale.range == 0.0 { fail :flat }
   levels = cells.map(cell => scale.level(cell.value))
   shape = Shape.of(levels)
+  bound = Bound.new(shape.deviations, shape.energy)
   detections = search.run(
     grid,
     template,
     cells,
     options,
     -min_correlation,
-    (window, offsets, _) => score(shape, window, offsets),
+    (window, offsets, limit) => {
+      if bound.rules_out(window, offsets, -limit) { none } else { score(shape, window, offsets) }
+    },
   )
 
   order = ascending(levels)
