@@ -71,13 +71,20 @@ pub fn select(edit detections: [Detection], spacing: Spacing, limit: Size) -> Li
   taken
 }
 
-// Detections filed by the block that their top left corner is in. Blocks are squares as wide as the
-// template's longer side, so detections that overlap are in the same block or in touching ones.
+// Detections filed by the square block that their top left corner is in. Detections that clash are
+// in the same block or in touching ones.
 type Neighbors { spacing: Spacing, blocks: Map<(Int, Int), List<Detection>> }
 
+// The corners of two detections that clash are less than this far apart, across and down. If any
+// overlap is allowed, only a masked margin can come between them. Smaller blocks matter then, since
+// every cell of a block may have a detection.
+fn Spacing.reach(self) -> Int {
+  if @max_overlap < 100 { return max(@width, @height) }
+  max(@width - @core.width, @height - @core.height) + 1
+}
+
 fn Spacing.block(self, detection: Detection) -> (Int, Int) {
-  side = max(@width, @height)
-  (detection.x / side, detection.y / side)
+  (detection.x / @reach(), detection.y / @reach())
 }
 
 fn Neighbors.add(edit self, detection: Detection) {

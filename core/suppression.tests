@@ -57,3 +57,10 @@ test "an overlap is found from every side, wherever the blocks' edges are" {
   reported = selected([at(x, y, 1.0), at(x + right, y + down, 2.0)], unmasked(3, 3))
   expect reported.size == if overlaps { 1 } else { 2 }
 }
+
+test "a flat region with any overlap allowed doesn't crowd the blocks" {
+  everywhere = List.filled_by(10_000, i => at(i % 100, i / 100, 0.0))
+  spacing = unmasked(100, 100, 100)
+  expect spacing.reach() == 1
+  expect selected(everywhere, spacing, 10_000).size == 10_000
+}
