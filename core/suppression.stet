@@ -8,13 +8,19 @@ pub type Percent = Int where 0 <= it <= 100
 // A score, negated if need be so that lower is always better.
 pub type Cost = F64 where it.is_finite()
 
+// No list, and so no grid, has more cells than this.
+const max_cells = 1 << 48
+
+pub type Extent = Int where 0 <= it <= max_cells
+
 // A placement that qualifies. x and y give the top left corner of the oriented template.
-pub data Detection { cost: Cost, x: Size, y: Size, orientation: Orientation }
+pub data Detection { cost: Cost, x: Extent, y: Extent, orientation: Orientation }
 
 // What suppression needs to know: the upright template's size, the rectangle around its compared
 // cells, and how much of their rectangles two reported detections may share.
-pub data Spacing { width: Size, height: Size, core: Rect, max_overlap: Percent }
-  where core.width > 0,
+pub data Spacing { width: Extent, height: Extent, core: Rect, max_overlap: Percent }
+  where width * height <= max_cells,
+    core.width > 0,
     core.height > 0,
     core.x + core.width <= width,
     core.y + core.height <= height
@@ -34,14 +40,19 @@ fn Spacing.compared_area(self, detection: Detection) -> Rect {
 // Whether two detections can't both be reported. One place is reported once however much overlap
 // is allowed, even if a masked margin on one side lets two different areas compare the same cells.
 fn Spacing.clashes(self, a: Detection, b: Detection) -> Bool {
+  claim never panics
+
   shared = shared_cells(@area(a), @area(b))
+  prove shared <= @width * @height by { cases a.orientation.is_sideways }
   if shared == 0 { return false }
-  shared * 100 > @max_overlap * @width * @height
+  shared * 100 > @max_overlap * (@width * @height)
     or @area(a) == @area(b)
     or @compared_area(a) == @compared_area(b)
 }
 
 fn shared_cells(a: Rect, b: Rect) -> Int {
+  claim 0 <= result <= a.width * a.height
+
   columns = min(a.x + a.width, b.x + b.width) - max(a.x, b.x)
   rows = min(a.y + a.height, b.y + b.height) - max(a.y, b.y)
   if columns > 0 and rows > 0 { columns * rows } else { 0 }
@@ -58,10 +69,38 @@ pub fn ranks_before(a: Detection, b: Detection) -> Bool {
 // Sorts the detections best first, and returns up to `limit` of them. Each is taken unless it
 // clashes with one that has been taken already.
 pub fn select(edit detections: [Detection], spacing: Spacing, limit: Size) -> List<Detection> {
+  claim is_permutation(detections, old detections)
+  claim result.size <= limit
+  claim every reported in result { (old detections).has(reported) }
+  claim spacing.is_well_spaced(result)
+
+  // A detection is left out only for one that overlaps it and is as good, or for lack of room.
+  claim every detection in old detections {
+    result.has(detection)
+      or (any reported in result { spacing.suppresses(reported, detection) })
+      or (result.size == limit and every reported in result { reported.cost <= detection.cost })
+  }
+
   detections.sort_with(ranks_before)
 
   var taken = List<Detection>(), neighbors = Neighbors { spacing, blocks: Map() }
-  for detection in detections {
+  for at, detection in detections {
+    invariant taken.size <= limit and neighbors.spacing == spacing
+    invariant every reported in taken { detections[..at].has(reported) }
+    invariant every reported in taken {
+      every later in detections[at..] { reported.cost <= later.cost }
+    }
+
+    invariant spacing.is_well_spaced(taken)
+    invariant every reported in taken { neighbors.holds(reported) }
+    invariant every _, filed in neighbors.blocks {
+      every other in filed { taken.has(other) }
+    }
+
+    invariant every earlier in detections[..at] {
+      taken.has(earlier) or any reported in taken { spacing.suppresses(reported, earlier) }
+    }
+
     if taken.size == limit { break }
     if neighbors.has_clash(detection) { continue }
     taken.push(detection)
@@ -87,11 +126,27 @@ fn Spacing.block(self, detection: Detection) -> (Int, Int) {
   (detection.x / @reach(), detection.y / @reach())
 }
 
+spec fn Neighbors.holds(self, detection: Detection) -> Bool {
+  @blocks.get(@spacing.block(detection)) is some(filed) and filed.has(detection)
+}
+
 fn Neighbors.add(edit self, detection: Detection) {
   @blocks.get_or_insert(@spacing.block(detection), []).push(detection)
 }
 
 fn Neighbors.has_clash(self, detection: Detection) -> Bool {
+  claim if result {
+    any _, filed in @blocks {
+      any other in filed { @spacing.clashes(other, detection) }
+    }
+  }
+
+  claim every other: Detection {
+    if @holds(other) and @spacing.clashes(other, detection) { result }
+  } by {
+    clashes_are_near(@spacing, other, detection)
+  }
+
   (column, row) = @spacing.block(detection)
 
   // A clash is likeliest in the detection's own block.
@@ -108,4 +163,70 @@ fn Neighbors.has_clash_around(self, column: Int, row: Int, detection: Detection)
 
 fn Neighbors.has_clash_in(self, block: (Int, Int), detection: Detection) -> Bool {
   @blocks.get(block) is some(filed) and filed.any(other => @spacing.clashes(other, detection))
+}
+
+// The claims above are written in terms of these definitions.
+
+// Detections are best first, and no two are at one place or overlap by more than is allowed.
+pub spec fn Spacing.is_well_spaced(self, reported: [Detection]) -> Bool {
+  every i in 0..reported.size {
+    every j in 0..i {
+      reported[j].cost <= reported[i].cost and not @clashes(reported[j], reported[i])
+    }
+  }
+}
+
+spec fn Spacing.suppresses(self, reported: Detection, other: Detection) -> Bool {
+  reported.cost <= other.cost and @clashes(reported, other)
+}
+
+spec fn covers(area: Rect, x: Int, y: Int) -> Bool {
+  area.x <= x < area.x + area.width and area.y <= y < area.y + area.height
+}
+
+// Ties `clashes`, which the code and its claims share, to the cells that detections cover.
+pub proof fn clashing_means_overlapping(
+  spacing: Spacing,
+  a: Detection,
+  b: Detection,
+  x: Int,
+  y: Int,
+) {
+  spec first = spacing.area(a)
+  spec second = spacing.area(b)
+
+  // Detections that clash have a cell in common.
+  claim if spacing.clashes(a, b) {
+    covers(first, max(a.x, b.x), max(a.y, b.y)) and covers(second, max(a.x, b.x), max(a.y, b.y))
+  }
+
+  // If no overlap is allowed, any cell in common is a clash.
+  claim if spacing.max_overlap == 0 and covers(first, x, y) and covers(second, x, y) {
+    spacing.clashes(a, b)
+  }
+
+  // However much is allowed, so is being at one place.
+  claim if first == second or spacing.compared_area(a) == spacing.compared_area(b) {
+    spacing.clashes(a, b)
+  }
+}
+
+proof fn clashes_are_near(spacing: Spacing, a: Detection, b: Detection) {
+  claim if spacing.clashes(a, b) {
+    -1 <= spacing.block(a).0 - spacing.block(b).0 <= 1
+      and -1 <= spacing.block(a).1 - spacing.block(b).1 <= 1
+  }
+
+  spec reach = spacing.reach()
+  if not spacing.clashes(a, b) { return }
+  prove shared_cells(spacing.area(a), spacing.area(b)) <= spacing.width * spacing.height
+  prove -reach < a.x - b.x < reach and -reach < a.y - b.y < reach
+  quotients_are_near(a.x, b.x, reach)
+  quotients_are_near(a.y, b.y, reach)
+}
+
+proof fn quotients_are_near(a: Int, b: Int, divisor: Int) {
+  require a >= 0, b >= 0, -divisor < a - b < divisor
+
+  claim -1 <= a / divisor - b / divisor <= 1
 }

@@ -32,6 +32,20 @@ pub fn Template.new(pattern: Grid<T>) -> Template<T> fails TemplateError {
 
 // Makes a template that ignores each cell for which `ignore` holds true.
 pub fn Template.masked(pattern: Grid<T>, ignore: Grid<Bool>) -> Template<T> fails TemplateError {
+  claim fails
+    == (ignore.width != pattern.width
+      or ignore.height != pattern.height
+      or ignore.cells.all(is_masked => is_masked))
+
+  // The template has each cell that isn't masked, and nothing of those that are.
+  claim if succeeds {
+    result.cells.width == pattern.width
+      and result.cells.height == pattern.height
+      and every i, cell in result.cells.cells {
+        if ignore.cells[i] { cell is none } else { identical(cell, some(pattern.cells[i])) }
+      }
+  }
+
   if ignore.width != pattern.width or ignore.height != pattern.height { fail :wrong_mask_size }
   cells = List.filled_by(pattern.cells.size, i => unless(ignore.cells[i], pattern.cells[i]))
   Template<T>.of_cells(pattern.with_cells(cells))
