@@ -43,6 +43,10 @@ pub fn find_by_mismatches<T: Owned + Copy + Equal>(
   max_mismatches: Size,
   options: Options = Options {},
 ) -> List<Match> {
+  claim if options.max_matches is some(most) { result.size <= most }
+  claim report.are_distinct(result, options.max_overlap_percent)
+  claim every i in 1..result.size { result[i - 1].score <= result[i].score }
+
   mismatches.find(grid, template, max_mismatches, options)
 }
 
@@ -58,6 +62,15 @@ pub fn find_by_squared_difference(
   options: Options = Options {},
   tolerance: NonNegative = 0.0,
 ) -> List<Match> fails TemplateError {
+  claim if succeeds {
+    if options.max_matches is some(most) { result.size <= most }
+  }
+
+  claim if succeeds { report.are_distinct(result, options.max_overlap_percent) }
+  claim if succeeds {
+    every i in 1..result.size { result[i - 1].score <= result[i].score }
+  }
+
   squared_difference.find(grid, template, max_total, options, tolerance)
 }
 
@@ -75,5 +88,14 @@ pub fn find_by_correlation(
   options: Options = Options {},
   tolerance: NonNegative = 0.0,
 ) -> List<Match> fails TemplateError {
+  claim if succeeds {
+    if options.max_matches is some(most) { result.size <= most }
+  }
+
+  claim if succeeds { report.are_distinct(result, options.max_overlap_percent) }
+  claim if succeeds {
+    every i in 1..result.size { result[i - 1].score >= result[i].score }
+  }
+
   correlation.find(grid, template, min_correlation, options, tolerance)
 }

@@ -2,7 +2,8 @@
 
 import ./grid { Grid, Rect }
 import ./orientation { Orientation }
-import ./suppression { Detection }
+import ./search { area_of }
+import ./suppression { Detection, Percent, is_apart }
 import ./template { Cell, Template }
 
 pub data Match {
@@ -26,6 +27,9 @@ internal fn describe<T: Owned + Copy + Equal>(
   score: F64,
   which_differ: fn([T]) -> List<Bool>,
 ) -> Match {
+  claim identical(result.score, score)
+  claim result.area == area_of(template, detection)
+
   pairs = cells.map(cell => {
     (x, y) = template.position(cell, detection.orientation)
     Difference { x: detection.x + x, y: detection.y + y, template_x: cell.x, template_y: cell.y }
@@ -38,7 +42,17 @@ internal fn describe<T: Owned + Copy + Equal>(
   }
 
   differences.sort_by(difference => (difference.y, difference.x))
-  (width, height) = detection.orientation.size_of(template.cells.width, template.cells.height)
-  area = Rect { x: detection.x, y: detection.y, width, height }
-  Match { area, orientation: detection.orientation, score, differences }
+  Match {
+    area: area_of(template, detection),
+    orientation: detection.orientation,
+    score,
+    differences,
+  }
+}
+
+// No two matches have the same area, or share more of their cells than `max_overlap` percent.
+pub spec fn are_distinct(matches: [Match], max_overlap: Percent) -> Bool {
+  every i in 0..matches.size {
+    every j in 0..i { is_apart(matches[j].area, matches[i].area, max_overlap) }
+  }
 }

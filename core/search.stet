@@ -1,9 +1,9 @@
 // Slides a template over a grid. What a placement costs is left to a scoring function.
 
-import ./grid { Grid }
+import ./grid { Grid, Rect }
 import ./orientation { Orientation }
 import ./shortlist { Shortlist }
-import ./suppression { Detection, Percent, Spacing }
+import ./suppression { Detection, Percent, Spacing, is_apart }
 import ./template { Cell, Template }
 
 pub data Options {
@@ -51,6 +51,12 @@ fn spacing_of<T: Owned + Copy + Equal>(template: Template<T>, options: Options) 
   }
 }
 
+// Returns the cells that a detection covers, whether or not they're masked.
+pub fn area_of<T: Owned + Copy + Equal>(template: Template<T>, detection: Detection) -> Rect {
+  (width, height) = detection.orientation.size_of(template.cells.width, template.cells.height)
+  Rect { x: detection.x, y: detection.y, width, height }
+}
+
 // Returns the detections to report, best first.
 //
 // `order` has the template's compared cells, in the order that `score` wants them.
@@ -65,6 +71,18 @@ internal fn run<T: Owned + Copy + Equal>(
   max_cost: F64,
   score: fn([T], [Size], F64) -> Costs?,
 ) -> List<Detection> {
+  claim if options.max_matches is some(most) { result.size <= most }
+  claim every i in 0..result.size {
+    every j in 0..i {
+      result[j].cost <= result[i].cost
+        and is_apart(
+          area_of(template, result[j]),
+          area_of(template, result[i]),
+          options.max_overlap_percent,
+        )
+    }
+  }
+
   if options.max_matches == 0 or grid.cells.is_empty() { return [] }
   layouts = template.distinct_orientations(options.orientations)
     .map(orientation => lay_out(template, order, orientation, grid.width))

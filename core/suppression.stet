@@ -41,9 +41,12 @@ fn Spacing.compared_area(self, detection: Detection) -> Rect {
 // is allowed, even if a masked margin on one side lets two different areas compare the same cells.
 fn Spacing.clashes(self, a: Detection, b: Detection) -> Bool {
   claim never panics
+  claim result == not @are_apart(a, b)
 
   shared = shared_cells(@area(a), @area(b))
-  prove shared <= @width * @height by { cases a.orientation.is_sideways }
+  prove @area(a).width * @area(a).height == @width * @height by { cases a.orientation.is_sideways }
+  prove shared <= @width * @height
+  prove if @area(a) == @area(b) or @compared_area(a) == @compared_area(b) { shared > 0 }
   if shared == 0 { return false }
   shared * 100 > @max_overlap * (@width * @height)
     or @area(a) == @area(b)
@@ -52,6 +55,7 @@ fn Spacing.clashes(self, a: Detection, b: Detection) -> Bool {
 
 fn shared_cells(a: Rect, b: Rect) -> Int {
   claim 0 <= result <= a.width * a.height
+  claim result == cells_in_common(a, b)
 
   columns = min(a.x + a.width, b.x + b.width) - max(a.x, b.x)
   rows = min(a.y + a.height, b.y + b.height) - max(a.y, b.y)
@@ -171,9 +175,23 @@ fn Neighbors.has_clash_in(self, block: (Int, Int), detection: Detection) -> Bool
 pub spec fn Spacing.is_well_spaced(self, reported: [Detection]) -> Bool {
   every i in 0..reported.size {
     every j in 0..i {
-      reported[j].cost <= reported[i].cost and not @clashes(reported[j], reported[i])
+      reported[j].cost <= reported[i].cost and @are_apart(reported[j], reported[i])
     }
   }
+}
+
+spec fn Spacing.are_apart(self, a: Detection, b: Detection) -> Bool {
+  is_apart(@area(a), @area(b), @max_overlap) and @compared_area(a) != @compared_area(b)
+}
+
+pub spec fn is_apart(a: Rect, b: Rect, max_overlap: Percent) -> Bool {
+  a != b and 100 * cells_in_common(a, b) <= max_overlap * (a.width * a.height)
+}
+
+spec fn cells_in_common(a: Rect, b: Rect) -> Int {
+  columns = max(0, min(a.x + a.width, b.x + b.width) - max(a.x, b.x))
+  rows = max(0, min(a.y + a.height, b.y + b.height) - max(a.y, b.y))
+  columns * rows
 }
 
 spec fn Spacing.suppresses(self, reported: Detection, other: Detection) -> Bool {

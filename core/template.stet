@@ -4,8 +4,8 @@ import ./grid { Grid, Rect }
 import ./orientation { Orientation }
 
 // A masked cell's value is dropped as the template is made, so nothing can depend on it.
-// At least one cell isn't masked.
 pub type Template<T: Owned + Copy + Equal> { pub readonly cells: Grid<T?> }
+  claim @cells.cells.any(cell => cell is not none)
 
 // A cell of the upright template that isn't masked.
 internal data Cell<T: Owned + Copy> { x: Size, y: Size, value: T }
