@@ -56,10 +56,7 @@ fn with_max_matches(scene: Scene, max_matches: Size?) -> Scene {
   Scene { ..scene, options: Options { ..scene.options, max_matches } }
 }
 
-test "abandoning placements never changes the results" (metric: Metric, seed: u64) {
-  set_time_limit(120s)
-  var rng = random.new(seed)
-  scene = with_max_matches(awkward_scene(edit rng), none)
+fn check_abandoning(metric: Metric, scene: Scene) {
   all = find(metric, scene)
   for count in [1, 2, 5] {
     expect find(metric, with_max_matches(scene, count)) == all.first_items(count)
@@ -73,6 +70,34 @@ test "abandoning placements never changes the results" (metric: Metric, seed: u6
 
     expect find(metric, scene, last.score) == as_good
   }
+}
+
+test "abandoning placements never changes the results" (metric: Metric, seed: u64) {
+  set_time_limit(120s)
+  var rng = random.new(seed)
+  scene = with_max_matches(awkward_scene(edit rng), none)
+  check_abandoning(metric, scene)
+}
+
+test "nor does it for a large template on a smooth grid, where many places come close" {
+  set_time_limit(120s)
+  var rng = random.new(1)
+  offset = each(0.0, 1e9)
+  grid = List.filled_by(
+    24,
+    y => List.filled_by(
+      60,
+      x => offset + (F64(x) / 3.0).sin() * (F64(y) / 4.0).cos() + 0.01 * rng.float(),
+    ),
+  )
+  pattern = grid[5..17].map(row => copy row[20..33])
+  ignore = pattern.map(row => row.map(_ => rng.chance(0.1)))
+  check_abandoning(each(Metric.all), Scene {
+    grid,
+    pattern,
+    ignore,
+    options: Options { max_overlap_percent: 50 },
+  })
 }
 
 test "the template's masked cells change nothing" (metric: Metric, seed: u64) {
