@@ -13,3 +13,13 @@
 5. Matches come best first, and no two overlap by more than the caller allows.
 6. A match's position, orientation, score and differing cells are true of the grid.
 7. Brightness and contrast don't affect a correlation.
+
+## Other rules that a user would notice
+- The whole template has to lie inside the grid, including its masked margins. Nothing wraps around an edge.
+- A score that equals the limit qualifies.
+- Ties go to the higher place, then the one further left, and then the earlier orientation in `Orientation.all`. So a symmetric template is reported in the first allowed orientation that fits.
+- Matches are chosen greedily, best first, and a suppressed detection suppresses nothing. A limit on matches gives the start of the list that there would be without it.
+- Two detections are at one place if they have the same rectangle, or the same rectangle around their compared cells.
+- A template that's larger than the grid, an empty grid, or an empty list of orientations gives no matches, and isn't an error.
+- Counting mismatches uses `==`, so a NaN differs from everything, and can't be a wildcard. Mask it with `Template.masked`.
+- Under correlation, a cell that's off by less than a billionth of the place's range isn't a difference, whatever the tolerance.

@@ -1,3 +1,92 @@
 # patches
+A Stet package that finds the places in a large grid that resemble a small pattern. The grid may hold symbols or numbers, some of the pattern's cells may be masked, and it may lie turned or mirrored. You get the best distinct places, each with its orientation, its score and the cells that differ.
 
-Finds the places in a large grid that resemble a small masked pattern. SPEC.md says what it's to do.
+Add it to a program with `stet add DIR you/patches`, where DIR is this folder.
+
+```stet
+import you/patches { Grid, Options, Rect, Template }
+
+fn main() {
+  // Symbols. A '?' in the template matches anything.
+  tiles = patches.text_grid("......\n.#+#..\n.#k#..\n.#$X..")
+  vault = Template<Char>.with_wildcard(patches.text_grid("###\n$?+\n###"), '?')
+  for found in patches.find_by_mismatches(tiles, vault, max_mismatches: 1) {
+    Console.print("{found.orientation} at ({found.area.x}, {found.area.y})")
+    for cell in found.differences { Console.print("wrong tile at ({cell.x}, {cell.y})") }
+  }
+
+  // Numbers. Find the two best places that look like a selection, at any brightness and contrast.
+  pixels = Grid<u8>.new(7, 1, [1, 5, 2, 0, 110, 150, 120])
+  image = pixels.map(level => F64(level))
+  selection = Template<F64>.new(image.crop(Rect { x: 0, y: 0, width: 3, height: 1 }))
+  for found in patches.find_by_correlation(image, selection, 0.9, Options { max_matches: 2 }) {
+    Console.print("{found.score} at column {found.area.x}")
+  }
+}
+```
+```text
+turned_270 at (1, 1)
+wrong tile at (3, 3)
+1 at column 0
+1 at column 4
+```
+demo/main.stet is a longer example.
+
+## Grids and templates
+x counts columns from the left, and y counts rows from the top, both from 0.
+
+| To make | Call |
+|-|-|
+| A grid | `Grid<T>.new(width, height, cells)`, `from_rows(rows)`, `filled_by(width, height, (x, y) => …)` or `patches.text_grid(text)` |
+| A grid from another | `grid.crop(area)`, `grid.map(convert)` or `orientation.apply(grid)` |
+| A template | `Template<T>.new(pattern)`, `with_wildcard(pattern, value)`, or `masked(pattern, ignore)`, where `ignore` is a grid that's true at each cell to ignore |
+
+These fail with a `GridError` or a `TemplateError` if the sizes don't agree, or if every cell is masked.
+
+## Searches
+Each takes a grid, a template, the worst score to accept, and optionally `Options`.
+
+| Search | Cells | Score | To accept any score |
+|-|-|-|-|
+| `find_by_mismatches` | Any type with `==` | How many cells differ | The template's size |
+| `find_by_squared_difference` | F64 | The sum of the squared differences | `F64.infinity()` |
+| `find_by_correlation` | F64 | Pearson's correlation, from -1 to 1, rounded to 12 places. Higher is better | `-1.0` |
+
+| Option | Default | Meaning |
+|-|-|-|
+| `orientations` | All eight | Any list, such as `[:upright]` or `patches.turns`. Turns are clockwise, and `mirrored_90` swaps left and right before it turns |
+| `max_matches` | No limit | The most matches to return |
+| `max_overlap_percent` | 0 | How much of its rectangle a match may share with any one other. Even at 100, a place is reported only once |
+
+Matches come best first. Each has an `area`, an `orientation`, a `score` and its `differences`, which give each cell's position in the grid (`x`, `y`) and in the upright template (`template_x`, `template_y`).
+
+The two searches over numbers:
+- take a `tolerance`, which is how far off a cell may be and not be listed as a difference. It doesn't affect scores. Correlation first gives the template the brightness and contrast that suit most of the place's cells.
+- never match a place where they'd compare a NaN or an infinity, or where the sum of squared differences overflows. Correlation also never matches a place whose cells are all equal.
+- fail if the template has a NaN or an infinity that isn't masked. Correlation also fails if its compared cells are all equal.
+
+## Speed
+A search scores 16 placements at a time, and abandons them once none can qualify, so a tight limit makes it much quicker. These times are from bench/main.stet, on one core with AVX-512, for a 4096 by 4096 grid and a round 32 by 32 template in all eight orientations.
+
+| Search | Noise | Smooth hills |
+|-|-:|-:|
+| At most 40 mismatches | 1.1 s | 1.0 s |
+| Squared difference up to 50,000 | 0.3 s | 1.1 s |
+| Correlation of 0.9 or more | 2.7 s | 4.6 s |
+| The best 10 by squared difference, with only 8 good ones to find | 15 s | 2.9 s |
+| The same by correlation | 23 s | 11 s |
+
+Without `max_matches`, every placement that qualifies is kept until the end, at about 50 bytes each. So set it whenever the limit on the score is loose.
+
+## What's proved and what's tested
+Proved, for calls that return, and for the kinds of cell that the demo and the benchmark use (Char and F64):
+- Every search returns its matches best first, and no more than `max_matches`. No two have the same area, or overlap by more than is allowed. So a symmetric template isn't reported twice at one place.
+- Of the detections that suppression is given, each is reported, or overlaps a reported one that scores at least as well, or is no better than any in a list that's already full. That it's given every detection that matters is only tested.
+- A template keeps nothing of its masked cells' values, so they can't affect a score.
+
+Only tested:
+- Scores, orientations, differences and the choice of matches agree with a plain search that abandons nothing (tests/model.tests). Correlation's differences are tested by examples instead.
+- Early abandonment never changes the results, even with extreme, missing or nearly equal numbers.
+- The grid's cells under the mask never affect a score, and brightness and contrast don't affect a correlation, beyond rounding.
+
+Indexes, sums and the ranges of arguments are checked at run time. A NaN or an out-of-range number for a limit, a tolerance or a percentage panics.
