@@ -44,9 +44,7 @@ fn Spacing.clashes(self, a: Detection, b: Detection) -> Bool {
   claim result == not @are_apart(a, b)
 
   shared = shared_cells(@area(a), @area(b))
-  prove @area(a).width * @area(a).height == @width * @height by { cases a.orientation.is_sideways }
-  prove shared <= @width * @height
-  prove if @area(a) == @area(b) or @compared_area(a) == @compared_area(b) { shared > 0 }
+  prove @area(a).width * @area(a).height == @width * @height
   if shared == 0 { return false }
   shared * 100 > @max_overlap * (@width * @height)
     or @area(a) == @area(b)
@@ -235,16 +233,5 @@ proof fn clashes_are_near(spacing: Spacing, a: Detection, b: Detection) {
       and -1 <= spacing.block(a).1 - spacing.block(b).1 <= 1
   }
 
-  spec reach = spacing.reach()
   if not spacing.clashes(a, b) { return }
-  prove shared_cells(spacing.area(a), spacing.area(b)) <= spacing.width * spacing.height
-  prove -reach < a.x - b.x < reach and -reach < a.y - b.y < reach
-  quotients_are_near(a.x, b.x, reach)
-  quotients_are_near(a.y, b.y, reach)
-}
-
-proof fn quotients_are_near(a: Int, b: Int, divisor: Int) {
-  require a >= 0, b >= 0, -divisor < a - b < divisor
-
-  claim -1 <= a / divisor - b / divisor <= 1
 }
