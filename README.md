@@ -80,13 +80,14 @@ Without `max_matches`, every placement that qualifies is kept until the end, at 
 
 ## What's proved and what's tested
 Proved, for calls that return, and for the kinds of cell that the demo and the benchmark use (Char and F64):
-- Every search returns its matches best first, and no more than `max_matches`. No two have the same area, or overlap by more than is allowed. So a symmetric template isn't reported twice at one place.
+- Every search returns its matches best first, and no more than `max_matches`. No two have the same area, or overlap by more than is allowed. So a symmetric template isn't reported twice in one area.
 - Of the detections that suppression is given, each is reported, or overlaps a reported one that scores at least as well, or is no better than any in a list that's already full. That it's given every detection that matters is only tested.
 - A template keeps nothing of its masked cells' values, so they can't affect a score.
 
 Only tested:
 - Scores, orientations, differences and the choice of matches agree with a plain search that abandons nothing (tests/model.tests). Correlation's differences are tested by examples instead.
 - Early abandonment never changes the results, even with extreme, missing or nearly equal numbers.
+- A masked margin on one side doesn't get the same cells reported twice, from two areas.
 - The grid's cells under the mask never affect a score, and brightness and contrast don't affect a correlation, beyond rounding.
 
 Indexes, sums and the ranges of arguments are checked at run time. A NaN or an out-of-range number for a limit, a tolerance or a percentage panics.
