@@ -43,9 +43,9 @@ pub fn find_by_mismatches<T: Owned + Copy + Equal>(
   max_mismatches: Size,
   options: Options = Options {},
 ) -> List<Match> {
-  claim if options.max_matches is some(most) { result.size <= most }
-  claim report.are_distinct(result, options.max_overlap_percent)
-  claim every i in 1..result.size { result[i - 1].score <= result[i].score }
+  tested claim if options.max_matches is some(most) { result.size <= most }
+  tested claim report.are_distinct(result, options.max_overlap_percent)
+  tested claim every i in 1..result.size { result[i - 1].score <= result[i].score }
 
   mismatches.find(grid, template, max_mismatches, options)
 }
@@ -62,12 +62,12 @@ pub fn find_by_squared_difference(
   options: Options = Options {},
   tolerance: NonNegative = 0.0,
 ) -> List<Match> fails TemplateError {
-  claim if succeeds {
+  tested claim if succeeds {
     if options.max_matches is some(most) { result.size <= most }
   }
 
-  claim if succeeds { report.are_distinct(result, options.max_overlap_percent) }
-  claim if succeeds {
+  tested claim if succeeds { report.are_distinct(result, options.max_overlap_percent) }
+  tested claim if succeeds {
     every i in 1..result.size { result[i - 1].score <= result[i].score }
   }
 
@@ -88,12 +88,12 @@ pub fn find_by_correlation(
   options: Options = Options {},
   tolerance: NonNegative = 0.0,
 ) -> List<Match> fails TemplateError {
-  claim if succeeds {
+  tested claim if succeeds {
     if options.max_matches is some(most) { result.size <= most }
   }
 
-  claim if succeeds { report.are_distinct(result, options.max_overlap_percent) }
-  claim if succeeds {
+  tested claim if succeeds { report.are_distinct(result, options.max_overlap_percent) }
+  tested claim if succeeds {
     every i in 1..result.size { result[i - 1].score >= result[i].score }
   }
 

@@ -1,10 +1,11 @@
 // Scores a placement by Pearson's correlation between its compared cells and the template's.
 
+import parallel
 import ./correlation_bound { Bound }
 import ./grid { Grid }
 import ./levels { Scale, ascending, which_differ }
 import ./numbers { NonNegative, extremes_first }
-import ./report { Match, describe }
+import ./report { Match, describe, found_under }
 import ./search { Costs, Options, lanes }
 import ./template { Template, TemplateError }
 
@@ -39,11 +40,16 @@ pub fn find(
   )
 
   order = ascending(levels)
-  detections.map(detection => {
+  parallel.map(detections, detection => {
+    found = found_under(grid, template, cells, detection)
+    var differs = List.filled(template.cells.cells.size, false), count = 0
+    for i, is_off in which_differ(levels, order, found, tolerance) {
+      differs[cells[i].y * template.cells.width + cells[i].x] = is_off
+      count += Int(is_off)
+    }
+
     // Subtracting from 0 never gives -0.
-    describe(grid, template, cells, detection, 0.0 - detection.cost, found => {
-      which_differ(levels, order, found, tolerance)
-    })
+    describe(grid, template, detection, 0.0 - detection.cost, count, (at, _) => differs[at])
   })
 }
 

@@ -1,5 +1,7 @@
 // Takes brightness and contrast out of a set of numbers.
 
+import ./median { Weighted, nth_lowest, weighted_median }
+
 // Maps the lowest of some numbers to level 0, and the highest to level 1. Squares of levels can't
 // overflow, however large or small the numbers are. A level is NaN if all the numbers are equal, or
 // if its own number isn't finite.
@@ -10,17 +12,36 @@ pub inline fn Scale.between(low: F64, high: F64) -> Scale {
   Scale { factor, low: low * factor, range: high * factor - low * factor }
 }
 
-pub fn Scale.of(values: [F64]) -> Scale {
+// The values can't be NaN.
+pub simd fn Scale.of(values: [F64]) -> Scale {
+  var lows = [F64.infinity(); 8], highs = [-F64.infinity(); 8]
+  whole = values.size - values.size % 8
+  for start in 0..whole by 8 {
+    part = values[start..start + 8]
+    for k in 0..8 {
+      lows[k] = if part[k] < lows[k] { part[k] } else { lows[k] }
+      highs[k] = if part[k] > highs[k] { part[k] } else { highs[k] }
+    }
+  }
+
   var low = F64.infinity(), high = -F64.infinity()
-  for value in values { (low, high) = (min(low, value), max(high, value)) }
+  for k in 0..8 { (low, high) = (min(low, lows[k]), max(high, highs[k])) }
+  for value in values[whole..] { (low, high) = (min(low, value), max(high, value)) }
   Scale.between(low, high)
 }
 
 pub inline fn Scale.level(self, value: F64) -> F64 { (value * @factor - @low) / @range }
 
-// Returns the indexes of the values, from the lowest value to the highest.
-pub fn ascending(values: [F64]) -> List<Size> {
-  List<Size>.filled_by(values.size, i => i).sorted_by(i => values[i])
+// Replaces each value with its level.
+pub simd fn Scale.apply(self, edit values: [F64]) {
+  for edit value in values { value = @level(value) }
+}
+
+// Returns the indexes of the levels, from the lowest level to the highest.
+pub fn ascending(levels: [F64]) -> List<Size> {
+  var order = List<Size>.filled_by(levels.size, i => i)
+  order.sort_by_int(i => Int(levels[i].abs().bits()))
+  order
 }
 
 // A level that's off by less than this is put down to rounding.
@@ -31,41 +52,48 @@ const rounding = 1e-9
 // is `ascending(levels)`. The values have to be finite, and not all equal.
 //
 // The fit uses medians. With least squares, one damaged cell would make all the others differ too.
-pub fn which_differ(levels: [F64], order: [Size], found: [F64], tolerance: F64) -> List<Bool> {
+pub simd fn which_differ(
+  levels: [F64],
+  order: [Size],
+  take found: List<F64>,
+  tolerance: F64,
+) -> List<Bool> {
   require found.size == levels.size, order.size == levels.size
 
   scale = Scale.of(found)
-  found_levels = found.map(value => scale.level(value))
+  scale.apply(edit found)
 
   // Contrast can fade to nothing, but a negative image isn't the same picture.
-  gain = max(median_slope(levels, order, found_levels), 0.0)
-  offsets = List.filled_by(found.size, i => found_levels[i] - gain * levels[i])
-  brightness = offsets.sorted_by(offset => offset)[offsets.size / 2]
+  gain = max(median_slope(levels, order, found), 0.0)
+  var offsets = found
+  for i in 0..offsets.size { offsets[i] -= gain * levels[i] }
+
+  // A gain that overflows leaves a NaN among the offsets, which only a sort can place.
+  middle = offsets.size / 2
+  brightness = if gain.is_finite() {
+    nth_lowest(offsets, middle)
+  } else {
+    offsets.sorted_by(offset => offset)[middle]
+  }
+
   allowed = tolerance * scale.factor / scale.range + rounding
   offsets.map(offset => (offset - brightness).abs() > allowed)
 }
-
-data Slope { value: F64, weight: F64 }
 
 // Pairs each cell in the template's darker half with one in its brighter half. A pair counts for as
 // much as its two levels differ, since a slope between nearly equal ones is mostly noise.
 fn median_slope(levels: [F64], order: [Size], found_levels: [F64]) -> F64 {
   half = order.size / 2
-  var slopes = List<Slope>(), total = 0.0
+  var slopes = List<Weighted>(), total = 0.0
+  slopes.reserve(order.size - half)
   for i in half..order.size {
     (dark, bright) = (order[i - half], order[i])
     weight = levels[bright] - levels[dark]
     if weight == 0.0 { continue }
-    slopes.push(Slope { value: (found_levels[bright] - found_levels[dark]) / weight, weight })
+    slopes.push(Weighted { value: (found_levels[bright] - found_levels[dark]) / weight, weight })
     total += weight
   }
 
-  slopes.sort_by(slope => slope.value)
-  var passed = 0.0
-  for slope in slopes {
-    passed += slope.weight
-    if passed >= total / 2.0 { return slope.value }
-  }
-
-  panic("a template that isn't flat has a pair of cells that differ")
+  // A template that isn't flat has a pair of cells that differ.
+  weighted_median(slopes, total)
 }

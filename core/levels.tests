@@ -1,3 +1,5 @@
+import random
+
 fn differing(template: [F64], found: [F64], tolerance: F64 = 0.0) -> List<Size> {
   scale = Scale.of(template)
   levels = template.map(value => scale.level(value))
@@ -37,3 +39,48 @@ test "noise in a template's faint tails doesn't upset the fit" {
 }
 
 test "a negative image differs" { expect differing([1.0, 2.0, 3.0], [3.0, 2.0, 1.0]) == [0, 2] }
+
+// The plain version, which sorts.
+fn plain_differing(template: [F64], found: [F64], tolerance: F64) -> List<Size> {
+  (wanted_scale, scale) = (plain_scale(template), plain_scale(found))
+  levels = template.map(value => wanted_scale.level(value))
+  found_levels = found.map(value => scale.level(value))
+  indexes = List<Size>.filled_by(found.size, i => i)
+  order = indexes.sorted_by(i => levels[i])
+
+  var slopes = List<(F64, F64)>(), total = 0.0
+  for i in order.size / 2..order.size {
+    (dark, bright) = (order[i - order.size / 2], order[i])
+    weight = levels[bright] - levels[dark]
+    if weight > 0.0 {
+      slopes.push(((found_levels[bright] - found_levels[dark]) / weight, weight))
+    }
+
+    total += weight
+  }
+
+  var passed = 0.0, gain = 0.0
+  for (slope, weight) in slopes.sorted_by(pair => pair.0) {
+    (passed, gain) = (passed + weight, max(slope, 0.0))
+    if passed >= total / 2.0 { break }
+  }
+
+  offsets = indexes.map(i => found_levels[i] - gain * levels[i])
+  brightness = offsets.sorted_by(offset => offset)[offsets.size / 2]
+  allowed = tolerance * scale.factor / scale.range + 1e-9
+  indexes.filter(i => (offsets[i] - brightness).abs() > allowed)
+}
+
+fn plain_scale(values: [F64]) -> Scale {
+  sorted = values.sorted_by(value => value)
+  Scale.between(sorted[0], sorted[sorted.size - 1])
+}
+
+test "the cells that differ are those that the plain version finds" (seed: u64) {
+  var rng = random.new(seed)
+  kinds = [2, 10, 1000][rng.below(3)]
+  template = [-0.0, 1.0] + List.filled_by(rng.below(100), _ => F64(rng.below(kinds)))
+  found = template.map(value => 3.0 * value + F64(rng.below(3)))
+  tolerance = F64(rng.below(3)) / 2.0
+  expect differing(template, found, tolerance) == plain_differing(template, found, tolerance)
+}

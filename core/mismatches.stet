@@ -1,5 +1,6 @@
 // Scores a placement by how many compared cells differ.
 
+import parallel
 import ./grid { Grid }
 import ./report { Match, describe }
 import ./search { Costs, Options, batch, lanes }
@@ -25,9 +26,10 @@ pub fn find<T: Owned + Copy + Equal>(
     (window, offsets, limit) => score(values, window, offsets, limit),
   )
 
-  detections.map(detection => {
-    describe(grid, template, cells, detection, detection.cost, found => {
-      List.filled_by(found.size, i => found[i] != values[i])
+  parallel.map(detections, detection => {
+    count = detection.cost.to_int() else panic("a count is finite")
+    describe(grid, template, detection, detection.cost, count, (at, found) => {
+      template.cells.cells[at] is some(value) and found != value
     })
   })
 }

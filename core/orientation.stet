@@ -35,6 +35,19 @@ internal fn Orientation.move(self, part: Rect, width: Size, height: Size) -> Rec
   }
 }
 
+// Cell (x, y) of an upright rectangle is at index `start + x * across + y * down`.
+internal data Steps { start: Int, across: Int, down: Int }
+
+// Says where a rectangle's cells end up when it's put in this orientation, at the start of a list
+// that has `stride` cells in each row.
+internal fn Orientation.steps(self, width: Size, height: Size, stride: Size) -> Steps {
+  (new_width, new_height) = @size_of(width, height)
+  (first_column, next_column) = if @flips_x { (new_width - 1, -1) } else { (0, 1) }
+  (first_row, next_row) = if @flips_y { (new_height - 1, -stride) } else { (0, stride) }
+  (across, down) = if @is_sideways { (next_row, next_column) } else { (next_column, next_row) }
+  Steps { start: first_row * stride + first_column, across, down }
+}
+
 // Returns a copy of the grid in this orientation.
 pub fn Orientation.apply<T: Owned + Copy>(self, grid: Grid<T>) -> Grid<T> {
   (width, height) = @size_of(grid.width, grid.height)

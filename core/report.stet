@@ -18,36 +18,52 @@ pub data Match {
 // A cell of the grid, and the cell of the upright template that it was compared with.
 pub data Difference { x: Size, y: Size, template_x: Size, template_y: Size }
 
-// `which_differ` is given the grid's value for each of the cells, and says whether it differs.
-internal fn describe<T: Owned + Copy + Equal>(
+// Returns the grid's value under each of the cells.
+internal fn found_under(
+  grid: Grid<F64>,
+  template: Template<F64>,
+  cells: [Cell<F64>],
+  detection: Detection,
+) -> List<F64> {
+  steps = detection.orientation.steps(template.cells.width, template.cells.height, grid.width)
+  window = grid.cells[detection.y * grid.width + detection.x..]
+  cells.map(cell => window[steps.start + cell.x * steps.across + cell.y * steps.down])
+}
+
+// differs(at, found) says whether a cell of the template differs from the grid's value, where `at`
+// is its index among all of the upright template's cells. `count` is how many do.
+internal inline fn describe<T: Owned + Copy + Equal>(
   grid: Grid<T>,
   template: Template<T>,
-  cells: [Cell<T>],
   detection: Detection,
   score: F64,
-  which_differ: fn([T]) -> List<Bool>,
+  count: Size,
+  differs: fn(Size, T) -> Bool,
 ) -> Match {
   claim identical(result.score, score)
   claim result.area == area_of(template, detection)
 
-  pairs = cells.map(cell => {
-    (x, y) = template.position(cell, detection.orientation)
-    Difference { x: detection.x + x, y: detection.y + y, template_x: cell.x, template_y: cell.y }
-  })
+  area = area_of(template, detection)
+  orientation = detection.orientation
+  (is_sideways, flips_x, flips_y) =
+    (orientation.is_sideways, orientation.flips_x, orientation.flips_y)
 
-  differs = which_differ(pairs.map(pair => grid.at(pair.x, pair.y)))
   var differences = List<Difference>()
-  for i, pair in pairs {
-    if differs[i] { differences.push(pair) }
+  differences.reserve(count)
+  for y in 0..area.height {
+    if differences.size == count { break }
+    start = (area.y + y) * grid.width + area.x
+    row = if flips_y { area.height - 1 - y } else { y }
+    for x, found in grid.cells[start..start + area.width] {
+      column = if flips_x { area.width - 1 - x } else { x }
+      (template_x, template_y) = if is_sideways { (row, column) } else { (column, row) }
+      if differs(template_y * template.cells.width + template_x, found) {
+        differences.push(Difference { x: area.x + x, y: area.y + y, template_x, template_y })
+      }
+    }
   }
 
-  differences.sort_by(difference => (difference.y, difference.x))
-  Match {
-    area: area_of(template, detection),
-    orientation: detection.orientation,
-    score,
-    differences,
-  }
+  Match { area, orientation, score, differences }
 }
 
 // No two matches have the same area, or share more of their cells than `max_overlap` percent.

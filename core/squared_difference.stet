@@ -1,8 +1,9 @@
 // Scores a placement by the sum of the squares of its cells' differences.
 
+import parallel
 import ./grid { Grid }
 import ./numbers { NonNegative, extremes_first }
-import ./report { Match, describe }
+import ./report { Match, describe, found_under }
 import ./search { Costs, Options, batch, lanes }
 import ./template { Template, TemplateError }
 
@@ -27,9 +28,14 @@ pub fn find(
     (window, offsets, limit) => score(values, window, offsets, limit),
   )
 
-  detections.map(detection => {
-    describe(grid, template, cells, detection, detection.cost, found => {
-      List.filled_by(found.size, i => (found[i] - values[i]).abs() > tolerance)
+  parallel.map(detections, detection => {
+    var count = 0
+    for i, found in found_under(grid, template, cells, detection) {
+      count += Int((found - values[i]).abs() > tolerance)
+    }
+
+    describe(grid, template, detection, detection.cost, count, (at, found) => {
+      template.cells.cells[at] is some(value) and (found - value).abs() > tolerance
     })
   })
 }

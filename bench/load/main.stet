@@ -1,45 +1,10 @@
-// Times the load in TICKET.md. Each line ends with a digest of all that the search returned, so
-// that two builds can be compared. An argument such as "photo 48" runs only the searches whose
-// names start with it.
+// Times the load in TICKET.md. Arguments such as `photo 48` run only the searches whose names start
+// with them, and `odd` runs some tiny and unusual searches instead.
 
 import patches { Grid, Match, Options, Template }
+import ./odd
 import ./scenery { Outline }
-
-type Stopwatch { only: Text, total: Duration = 0s }
-
-fn Stopwatch.wants(self, name: Str) -> Bool { name.starts_with(@only) or @only.starts_with(name) }
-
-fn Stopwatch.time<E>(edit self, name: Str, search: fn() -> List<Match> fails E) {
-  if not @wants(name) { return }
-  start = Clock.monotonic()
-  matches = search()
-  taken = Clock.monotonic() - start
-  @total += taken
-  milliseconds = (taken.float_seconds() * 1000.0).to_fixed(1).pad_start(9)
-  Console.print("{name.pad_end(44)}{milliseconds} ms  {matches.size} matches, {digest(matches)}")
-  _ = Stdout.flush()
-}
-
-fn digest(matches: [Match]) -> u64 {
-  var hash: u64 = 0
-  for found in matches {
-    hash = mixed(hash ^ found.score.bits(), [found.area.x, found.area.y, Int(found.orientation), 0])
-    for cell in found.differences {
-      hash = mixed(hash, [cell.x, cell.y, cell.template_x, cell.template_y])
-    }
-  }
-
-  hash
-}
-
-fn mixed(hash: u64, numbers: [Int; 4]) -> u64 {
-  var next = hash
-  for number in numbers {
-    next = (next ^ u64(number)).rotate_left(23) *% 0x9e37_79b9_7f4a_7c15
-  }
-
-  next
-}
+import ./stopwatch { Stopwatch }
 
 fn search_numbers(edit watch: Stopwatch, name: Str, grid: Grid<F64>, template: Template<F64>) {
   best_ten = Options { max_matches: 10 }
@@ -101,5 +66,6 @@ fn main() {
   if watch.wants("photo") { search_selections(edit watch, "photo", scenery.photograph()) }
   if watch.wants("heat") { search_selections(edit watch, "heat", scenery.heat_map()) }
   if watch.wants("tiles") { search_tiles(edit watch) }
+  if watch.only.starts_with("odd") { odd.search(edit watch) }
   Console.print("In all: {watch.total.ms()} ms")
 }

@@ -1,0 +1,32 @@
+import random
+
+test "the nth lowest value is the one that sorting puts there" (seed: u64) {
+  var rng = random.new(seed)
+  kinds = [2, 20, 1_000_000][rng.below(3)]
+  values = List.filled_by(1 + rng.below(200), _ => F64(rng.below(kinds)) - 7.0)
+  rank = rng.below(values.size)
+  expect nth_lowest(values, rank) == values.sorted_by(value => value)[rank]
+}
+
+fn plain_weighted_median(items: [Weighted], total: F64) -> F64 {
+  var passed = 0.0
+  for item in items.sorted_by(each => each.value) {
+    passed += item.weight
+    if passed >= total / 2.0 { return item.value }
+  }
+
+  panic("the weights add up to the total")
+}
+
+// Tenths often add up to exactly half of the total, and then rounding decides.
+test "a weighted median is the one that sorting finds" (seed: u64) {
+  var rng = random.new(seed)
+  kinds = [2, 20, 1_000_000][rng.below(3)]
+  items = List.filled_by(1 + rng.below(60), _ => {
+    Weighted { value: F64(rng.below(kinds)), weight: 0.1 * F64(1 + rng.below(3)) }
+  })
+
+  var total = 0.0
+  for item in items { total += item.weight }
+  expect weighted_median(items, total) == plain_weighted_median(items, total)
+}
