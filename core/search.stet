@@ -42,7 +42,7 @@ type Layout {
   offsets: List<Size>,
 }
 
-fn spacing_of<T: Owned + Copy + Equal>(template: Template<T>, options: Options) -> Spacing {
+pub fn spacing_of<T: Owned + Copy + Equal>(template: Template<T>, options: Options) -> Spacing {
   Spacing {
     width: template.cells.width,
     height: template.cells.height,

@@ -32,7 +32,7 @@ pub fn Spacing.area(self, detection: Detection) -> Rect {
 }
 
 // Returns the rectangle around the cells that a detection compares.
-fn Spacing.compared_area(self, detection: Detection) -> Rect {
+pub fn Spacing.compared_area(self, detection: Detection) -> Rect {
   core = detection.orientation.move(@core, @width, @height)
   Rect { ..core, x: detection.x + core.x, y: detection.y + core.y }
 }

@@ -1,0 +1,119 @@
+// Suppresses detections as they come, for a search that meets them best first.
+//
+// It keeps a bit for each placement, so a search can ask about many at once, and needn't score
+// those that could no longer be reported.
+
+import ./orientation { Orientation }
+import ./suppression { Detection, Spacing }
+
+pub type Chosen {
+  spacing: Spacing,
+  width: Size,
+  height: Size,
+  // The first orientation of each footprint. Orientations share one if they clash with the same
+  // detections, as all eight do for a square template that may not overlap.
+  footprints: List<Orientation>,
+  footprint_of: [Size; 8],
+  // For each footprint, a bit for each cell of the grid. It's set if a placement with its top left
+  // corner there would clash with a detection that's been taken.
+  clashing: List<List<u64>>,
+  room: Size?,
+  pub readonly detections: List<Detection> = [],
+}
+
+// `width` and `height` are the grid's.
+pub fn Chosen.new(spacing: Spacing, width: Size, height: Size, max_matches: Size?) -> Chosen {
+  var footprints = List<Orientation>(), footprint_of: [Size; 8] = [0; 8]
+  for i, orientation in Orientation.all {
+    footprint_of[i] = footprints.find_where(
+      other => have_one_footprint(spacing, other, orientation)
+    ) else footprints.size
+    if footprint_of[i] == footprints.size { footprints.push(orientation) }
+  }
+
+  clashing = footprints.map(_ => List.filled(width * height / 64 + 2, u64(0)))
+  Chosen { spacing, width, height, footprints, footprint_of, clashing, room: max_matches }
+}
+
+fn have_one_footprint(spacing: Spacing, a: Orientation, b: Orientation) -> Bool {
+  (first, second) = (at_origin(a), at_origin(b))
+  spacing.area(first) == spacing.area(second)
+    and (spacing.max_overlap == 0 or spacing.compared_area(first) == spacing.compared_area(second))
+}
+
+fn at_origin(orientation: Orientation) -> Detection {
+  Detection { cost: 0.0, x: 0, y: 0, orientation }
+}
+
+// At one position, only the best of the orientations that share a footprint can be reported.
+pub fn Chosen.footprint(self, orientation: Orientation) -> Size { @footprint_of[Int(orientation)] }
+
+pub fn Chosen.is_full(self) -> Bool { @room == @detections.size }
+
+// Returns a bit for each of the 64 placements from this index into the grid's cells, which is set
+// if the placement is suppressed.
+pub fn Chosen.suppressed_from(self, orientation: Orientation, at: Size) -> u64 {
+  bits = @clashing[@footprint(orientation)]
+  (word, shift) = (at / 64, at % 64)
+  (bits[word] >> shift) | ((bits[word + 1] <<% 1) <<% (63 - shift))
+}
+
+pub fn Chosen.suppresses(self, x: Size, y: Size, orientation: Orientation) -> Bool {
+  at = y * @width + x
+  (@clashing[@footprint(orientation)][at / 64] >> (at % 64)) & 1 == 1
+}
+
+// Takes a detection, unless it's suppressed or there's no room. It mustn't rank before any that
+// was offered earlier.
+pub fn Chosen.offer(edit self, detection: Detection) {
+  if @is_full() or @suppresses(detection.x, detection.y, detection.orientation) { return }
+  @detections.push(detection)
+  for footprint in 0..@footprints.size { @mark_clashes(footprint, detection) }
+}
+
+pub fn Chosen.finish(take self) -> List<Detection> { take @detections }
+
+fn Chosen.mark_clashes(edit self, footprint: Size, detection: Detection) {
+  taken = @spacing.area(detection)
+  other = at_origin(@footprints[footprint])
+  (width, height) = other.orientation.size_of(@spacing.width, @spacing.height)
+  allowed = @spacing.max_overlap * (width * height) / 100
+  if allowed < width * height {
+    for y in max(0, taken.y - height + 1)..taken.y + taken.height {
+      rows = min(y + height, taken.y + taken.height) - max(y, taken.y)
+      columns = if allowed == 0 { 1 } else { allowed / rows + 1 }
+      if columns <= min(width, taken.width) {
+        @mark(footprint, taken.x + columns - width, taken.x + taken.width - columns + 1, y)
+      }
+    }
+  }
+
+  // One place is reported once, however much overlap is allowed.
+  if allowed == 0 { return }
+  if width == taken.width { @mark(footprint, taken.x, taken.x + 1, taken.y) }
+  (core, other_core) = (@spacing.compared_area(detection), @spacing.compared_area(other))
+  if core.width == other_core.width and core.y >= other_core.y {
+    @mark(footprint, core.x - other_core.x, core.x - other_core.x + 1, core.y - other_core.y)
+  }
+}
+
+// Marks the part of left..right that's inside the grid.
+inline fn Chosen.mark(edit self, footprint: Size, left: Int, right: Int, y: Size) {
+  if y >= @height { return }
+  set_bits(edit @clashing[footprint], y * @width + max(left, 0), y * @width + min(right, @width))
+}
+
+// Sets bits start..end, if there are any.
+pub inline fn set_bits(edit words: [u64], start: Int, end: Int) {
+  if start >= end { return }
+  (first, last) = (start >> 6, (end - 1) >> 6)
+  from_start = ~u64(0) <<% (start & 63)
+  to_end = ~u64(0) >> (63 - ((end - 1) & 63))
+  if first == last {
+    words[first] |= from_start & to_end
+  } else {
+    words[first] |= from_start
+    for word in first + 1..last { words[word] = ~u64(0) }
+    words[last] |= to_end
+  }
+}

@@ -1,0 +1,47 @@
+import random
+import ./grid { Rect }
+import ./suppression { select }
+
+test "it takes what the proved suppression takes" (seed: u64) {
+  var rng = random.new(seed)
+  (width, height) = (1 + rng.below([4, 80][rng.below(2)]), 1 + rng.below(5))
+  (left, top) = (rng.below(width), rng.below(height))
+  core = Rect {
+    x: left,
+    y: top,
+    width: 1 + rng.below(width - left),
+    height: 1 + rng.below(height - top),
+  }
+
+  spacing = Spacing { width, height, core, max_overlap: [0, 0, 5, 50, 90, 100][rng.below(6)] }
+  side = max(width, height)
+  (grid_width, grid_height) = (side + rng.below(2 * side), side + rng.below(6))
+
+  var detections = List.filled_by(60, _ => {
+    orientation = Orientation.all[rng.below(8)]
+    (across, down) = orientation.size_of(width, height)
+    (x, y) = (rng.below(grid_width - across + 1), rng.below(grid_height - down + 1))
+    Detection { cost: F64(rng.below(4)), x, y, orientation }
+  })
+
+  limit = [3, 60][rng.below(2)]
+  expected = select(edit detections, spacing, limit)
+  var chosen = Chosen.new(spacing, grid_width, grid_height, limit)
+  for detection in detections { chosen.offer(detection) }
+  expect chosen.finish() == expected
+}
+
+test "a run of placements is answered as each is" {
+  spacing = Spacing {
+    width: 3,
+    height: 2,
+    core: Rect { x: 0, y: 0, width: 3, height: 2 },
+    max_overlap: 0,
+  }
+
+  var chosen = Chosen.new(spacing, 70, 4, none)
+  chosen.offer(Detection { cost: 0.0, x: 62, y: 0, orientation: :upright })
+  expect chosen.suppressed_from(:upright, 58) == 0b1111100
+  expect chosen.suppressed_from(:turned_90, 70 + 58) == 0b1111000
+  expect chosen.suppressed_from(:upright, 140) == 0
+}
