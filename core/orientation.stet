@@ -35,8 +35,10 @@ internal fn Orientation.move(self, part: Rect, width: Size, height: Size) -> Rec
   }
 }
 
-// Cell (x, y) of an upright rectangle is at index `start + x * across + y * down`.
-internal data Steps { start: Int, across: Int, down: Int }
+internal type Steps { start: Int, across: Int, down: Int }
+
+// Returns the index of the upright rectangle's cell (x, y).
+internal inline fn Steps.to(self, x: Size, y: Size) -> Int { @start + x * @across + y * @down }
 
 // Says where a rectangle's cells end up when it's put in this orientation, at the start of a list
 // that has `stride` cells in each row.

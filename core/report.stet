@@ -27,7 +27,7 @@ internal fn found_under(
 ) -> List<F64> {
   steps = detection.orientation.steps(template.cells.width, template.cells.height, grid.width)
   window = grid.cells[detection.y * grid.width + detection.x..]
-  cells.map(cell => window[steps.start + cell.x * steps.across + cell.y * steps.down])
+  cells.map(cell => window[steps.to(cell.x, cell.y)])
 }
 
 // differs(at, found) says whether a cell of the template differs from the grid's value, where `at`

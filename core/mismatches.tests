@@ -1,0 +1,67 @@
+import random { Rng }
+import ./grid { Rect }
+import ./suppression { select }
+
+// Scores every placement in full, and leaves the rest to the proved suppression.
+fn plain_detections(
+  grid: Grid<Int>,
+  template: Template<Int>,
+  limit: Size,
+  options: Options,
+) -> List<Detection> {
+  var all = List<Detection>()
+  for orientation in options.orientations {
+    look = orientation.apply(template.cells)
+    for y in 0..=grid.height - look.height {
+      for x in 0..=grid.width - look.width {
+        var wrong = 0
+        for i, cell in look.cells {
+          wrong += Int(
+            cell is some(value) and value != grid.at(x + i % look.width, y + i / look.width)
+          )
+          if wrong > limit { break }
+        }
+
+        if wrong <= limit { all.push(Detection { cost: F64(wrong), x, y, orientation }) }
+      }
+    }
+  }
+
+  select(edit all, spacing_of(template, options), options.max_matches else all.size)
+}
+
+// The grids are long enough for several stretches, and range from plain ground to more symbols than
+// can be packed.
+test "a search of many blocks agrees with the plain one" (seed: u64) {
+  set_time_limit(120s)
+  var rng = random.new(seed)
+  (symbols, built_on) = ([2, 12, 1000][rng.below(3)], [0.03, 0.3, 1.0][rng.below(3)])
+  width = [9, 64, 100][rng.below(3)]
+  grid = Grid<Int>.filled_by(width, 9 + rng.below(1200 / width), (_, _) => {
+    if rng.chance(built_on) { rng.below(symbols) } else { 0 }
+  })
+
+  most = [4, 4, 9][rng.below(3)]
+  (across, down) = (most - rng.below(3), most - rng.below(3))
+  (x, y) = (rng.below(grid.width - across + 1), rng.below(grid.height - down + 1))
+  pattern = grid.crop(Rect { x, y, width: across, height: down })
+  masked_part = [0.0, 0.1, 0.7][rng.below(3)]
+  ignore = Grid<Bool>.filled_by(
+    across,
+    down,
+    (column, row) => column + row != 1 and rng.chance(masked_part),
+  )
+  template = Template<Int>.masked(pattern, ignore)
+  limit = [0, 1, 3, 6, 20][rng.below(5)]
+  options = Options {
+    orientations: rng.sample(Orientation.all, [1, 3, 8][rng.below(3)]),
+    max_matches: if rng.chance(0.7) { none } else { rng.below(30) },
+    max_overlap_percent: [0, 0, 40, 100][rng.below(4)],
+  }
+
+  found = find(grid, template, limit, options, least_stretch: 1).map(each => {
+    Detection { cost: each.score, x: each.area.x, y: each.area.y, orientation: each.orientation }
+  })
+
+  expect found == plain_detections(grid, template, limit, options)
+}
