@@ -1,0 +1,41 @@
+// Sixteen single-precision numbers, which a `simd fn` keeps in one vector, or in a few.
+
+import masks
+
+pub const lanes = 16
+
+pub type Lane = masks.Lane16
+pub type Row = [F32; lanes]
+
+pub const zeros: Row = [0.0; lanes]
+
+// The most that one operation's rounding can change an F32, as a part of its size.
+pub const roundoff = 1.0 / 16_777_216.0
+
+pub inline fn row_of(item: fn(Lane) -> F32) -> Row {
+  var row: Row = [0.0; lanes]
+  for k in 0..lanes { row[k] = item(k) }
+  row
+}
+
+pub inline fn load(numbers: [F32], at: Size) -> Row {
+  part = numbers[at..at + lanes]
+  row_of(k => part[k])
+}
+
+pub inline fn store(edit numbers: [F32], at: Size, row: Row) {
+  edit part = numbers[at..at + lanes]
+  for k in 0..lanes { part[k] = row[k] }
+}
+
+pub inline fn plus(a: Row, b: Row) -> Row { row_of(k => a[k] + b[k]) }
+
+pub inline fn minus(a: Row, b: Row) -> Row { row_of(k => a[k] - b[k]) }
+
+pub inline fn add_product(edit total: Row, a: Row, b: Row) {
+  for k in 0..lanes { total[k] = a[k].mul_add(b[k], total[k]) }
+}
+
+pub inline fn add_multiple(edit total: Row, row: Row, factor: F32) {
+  for k in 0..lanes { total[k] = row[k].mul_add(factor, total[k]) }
+}
