@@ -8,7 +8,7 @@ import ./suppression { Detection, Spacing }
 
 pub type Chosen {
   spacing: Spacing,
-  width: Size,
+  pub readonly width: Size,
   height: Size,
   // The first orientation of each footprint. Orientations share one if they clash with the same
   // detections, as all eight do for a square template that may not overlap.

@@ -52,6 +52,12 @@ pub fn Grid.at(self, x: Size, y: Size) -> read T {
   @cells[y * @width + x]
 }
 
+internal fn Grid.row(self, y: Size) -> [T] {
+  require y < @height
+
+  @cells[y * @width..y * @width + @width]
+}
+
 // Copies part of the grid, such as a selection that's to become a template.
 pub fn Grid.crop(self, area: Rect) -> Grid<T> fails GridError {
   if area.x + area.width > @width or area.y + area.height > @height { fail :outside_grid(area) }

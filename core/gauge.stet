@@ -1,0 +1,163 @@
+// Turns quick, rounded sums over a placement into a bound that its exact cost can't beat.
+//
+// The bound is on a placement's *distance*, which is 0 for a perfect match: the squared difference
+// in scaled units, or 1 less the correlation. Each step errs toward 0, and so does a NaN, which is
+// what an overflow leads to. So odd numbers can only make a bound useless, and never wrong.
+
+import hint
+import masks
+import ./grid { Grid }
+import ./levels { Scale }
+import ./rows { Row, lanes, roundoff, row_of }
+import ./template { Template }
+
+pub type Metric = squares | correlation
+
+// A grid's value is measured as `(value - origin) * scale`, where the scale is a power of two. For
+// squares the origin is `center`. A correlation doesn't depend on it, so a nearby value serves
+// best.
+//
+// `weights` has the upright template's values, measured like that for squares, and with a mean of 0
+// and a length of 1 for correlation. `mask` is 1 at each compared cell. Both are 0 elsewhere.
+pub data Gauge { metric: Metric, center: F64, scale: F64, weights: Grid<F64>, mask: Grid<F64> }
+
+// The margins here allow for the rounding in an exact score of up to this many cells.
+const most_cells = 1 << 20
+
+// Returns none for a template or a magnitude that the margins weren't made for. The grid can't be
+// empty, and a template for correlation can't be flat.
+pub fn Gauge.new(metric: Metric, grid: Grid<F64>, template: Template<F64>) -> Gauge? {
+  if template.cells.cells.size > most_cells { return none }
+  values = template.cells.cells.filter_map(cell => cell)
+  levels = Scale.of(values)
+  mean = if levels.range > 0.0 { mean_of(values.map(value => levels.level(value))) } else { 0.0 }
+  mask = template.cells.map(cell => if cell is none { 0.0 } else { 1.0 })
+  match metric {
+    :squares => {
+      center = levels.low + mean * levels.range
+      scale = try scale_for(if levels.range > 0.0 { levels.range } else { spread_of(grid) })
+      weights = template.cells.map(cell => ((cell else center) - center) * scale)
+      Gauge { metric, center, scale, weights, mask }
+    }
+    :correlation => {
+      scale = try scale_for(spread_of(grid))
+      deviations =
+        template.cells.map(cell => cell.map(value => levels.level(value) - mean) else 0.0)
+      length = energy_of(deviations.cells).sqrt()
+      Gauge { metric, center: 0.0, scale, weights: deviations.map(each => each / length), mask }
+    }
+  }
+}
+
+pub fn mean_of(values: [F64]) -> F64 {
+  var mean = 0.0
+  for value in values { mean += value / F64(values.size) }
+  mean
+}
+
+pub fn energy_of(values: [F64]) -> F64 {
+  var energy = 0.0
+  for value in values { energy += value * value }
+  energy
+}
+
+fn scale_for(spread: F64) -> F64? {
+  if 1e-100 < spread < 1e100 { F64(1).ldexp(-spread.frexp().1) } else { none }
+}
+
+// Guesses how far apart the grid's values usually are.
+fn spread_of(grid: Grid<F64>) -> F64 {
+  // A large prime step keeps the samples from lining up in one column.
+  sample = List.filled_by(64, i => grid.cells[i * 2_654_435_761 % grid.cells.size])
+  gaps = List
+    .filled_by(sample.size - 1, i => (sample[i + 1] - sample[i]).abs())
+    .filter(gap => gap > 0.0)
+    .sorted_by(gap => gap)
+  gaps.get(gaps.size / 2) else 1.0
+}
+
+// Measures the 16 cells from this index. A cell that's missing, or outside the list, comes out as
+// 0, since no placement that has a score compares it. The bits say which cells are missing.
+pub inline fn measure(cells: [F64], at: Int, origin: F64, scale: F64) -> (Row, u16) {
+  var part = [origin; lanes]
+  if 0 <= at <= cells.size - lanes {
+    for k in 0..lanes { part[k] = cells[at + k] }
+  } else {
+    part = clipped(cells, at, origin)
+  }
+
+  row = row_of(k => F32((part[k] - origin) * scale))
+  (
+    row_of(k => if part[k].is_finite() { row[k] } else { 0.0 }),
+    masks.bitmask_x16(k => not part[k].is_finite()),
+  )
+}
+
+fn clipped(cells: [F64], at: Int, filler: F64) -> [F64; lanes] {
+  hint.no_inline()
+  var part = [filler; lanes]
+  for k in max(0, -at)..min(lanes, cells.size - at) { part[k] = cells[at + k] }
+  part
+}
+
+// More than a few roundings can change a result, as a part of the largest number involved.
+pub const margin = F32(16.0 * roundoff)
+
+// More than all the products that underflow in one sum can add up to.
+pub const underflow: F32 = 1e-30
+
+// Returns a lower bound on the measured cells' sum of squares. For correlation that's about their
+// own mean. A doubt is the most that a sum may be off by.
+pub inline fn Metric.least_spread(
+  self,
+  totals: Row,
+  total_doubts: Row,
+  squares: Row,
+  square_doubts: Row,
+  one_over_count: F32,
+) -> Row {
+  about_origin = row_of(k => squares[k].mul_add(1.0 - margin, -square_doubts[k]))
+  if self is :squares { return about_origin }
+  most = row_of(k => totals[k].abs() + total_doubts[k])
+  row_of(k => (most[k] * most[k]).mul_add(-one_over_count, about_origin[k]))
+}
+
+// Returns a lower bound on the sum of the squared differences between the weights and the cells.
+// For correlation the cells are first given the best brightness and contrast, which is what
+// leaves 1 - r^2 of the weights' energy. `products` is an upper bound on the sum of their products.
+pub inline fn Metric.least_misfit(self, energies: Row, products: Row, spreads: Row) -> Row {
+  energy = row_of(k => energies[k] * (1.0 - margin))
+  var misfits = row_of(k => products[k].mul_add(-2.0, energy[k] + spreads[k]))
+  if self is :correlation {
+    positive = row_of(k => if products[k] < 0.0 { 0.0 } else { products[k] })
+    left = row_of(k => energy[k] - positive[k] * positive[k] / spreads[k])
+    misfits = row_of(k => if spreads[k] > 0.0 { left[k] } else { 0.0 })
+  }
+
+  row_of(k => if misfits[k] > 0.0 { misfits[k] } else { 0.0 })
+}
+
+// A misfit of only some of the cells, or of their sums over blocks, is no more than that of all.
+pub inline fn Metric.least_distance(self, misfits: Row) -> Row {
+  if self is :squares { return misfits }
+  row_of(k => misfits[k] / (1.0 + (1.0 - misfits[k]).sqrt()))
+}
+
+// Puts bounds and exact costs in one order. A lower rank means a better cost, or an equally perfect
+// one in a higher row, so that a grid full of perfect matches needn't be searched to its end.
+pub type Rank = u32
+
+// A grid has to have fewer rows than this.
+pub const first_imperfect: Rank = 1 << 31
+
+pub const last_rank: Rank = ~u32(0)
+
+// Returns a rank that no placement from row y down can beat, if its distance is at least this.
+pub inline fn rank_of_bound(distance: F32, y: Int) -> Rank {
+  if distance > 0.0 { first_imperfect | distance.bits() } else { u32(max(y, 0)) }
+}
+
+pub fn Gauge.rank_of_cost(self, cost: F64, y: Size) -> Rank {
+  (perfect, unit) = if @metric is :squares { (0.0, @scale * @scale) } else { (-1.0, 1.0) }
+  if cost > perfect { first_imperfect | F32((cost - perfect) * unit).bits() } else { u32(y) }
+}

@@ -1,0 +1,44 @@
+// A square of 4 by 4 placements in one orientation, which may hold a match.
+
+import ./chosen { Chosen }
+import ./gauge { Rank }
+import ./orientation { Orientation }
+
+pub const side = 4
+
+// Bit k of `open` is for the placement at (x + k % 4, y + k / 4), and is clear once that's been
+// ruled out. None of the others has a lower rank than the lead's. Near an edge, x or y may be
+// negative, but only placements inside the grid are open.
+pub data Lead { rank: Rank, x: i32, y: i32, open: u16, orientation: Orientation }
+
+pub inline fn Lead.position(self, k: Size) -> (Int, Int) {
+  (Int(@x) + k % side, Int(@y) + k / side)
+}
+
+pub fn is_earlier(a: Lead, b: Lead) -> Bool { a.rank < b.rank }
+
+// Returns the bits of the placements at (x, y) that have a column in 0..columns and a row in
+// 0..rows.
+pub inline fn within(x: Int, y: Int, columns: Int, rows: Int) -> u16 {
+  if 0 <= x <= columns - side and 0 <= y <= rows - side { return ~u16(0) }
+  var open: u16 = 0
+  for k in 0..side * side {
+    if 0 <= x + k % side < columns and 0 <= y + k / side < rows { open |= u16(1) << k }
+  }
+
+  open
+}
+
+// Rules out the placements that a match has suppressed, and says whether any are left.
+pub inline fn Lead.survives(edit self, chosen: Chosen) -> Bool {
+  if not chosen.detections.is_empty() {
+    for row in 0..side {
+      if (@open >> (side * row)) & 15 == 0 { continue }
+      at = (Int(@y) + row) * chosen.width + Int(@x)
+      suppressed = chosen.suppressed_from(@orientation, max(at, 0)) <<% (max(-at, 0) & 3)
+      @open &= ~(u16(suppressed & 15) << (side * row))
+    }
+  }
+
+  @open != 0
+}
