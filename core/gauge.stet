@@ -137,6 +137,19 @@ pub inline fn Metric.least_misfit(self, energies: Row, products: Row, spreads: R
   row_of(k => if misfits[k] > 0.0 { misfits[k] } else { 0.0 })
 }
 
+// Sets the bit of each lane whose least misfit is within `most`, and maybe of a few more. It's
+// quicker than finding them, since it doesn't divide.
+pub inline fn Metric.may_fit(self, energy: F32, products: Row, spreads: Row, most: F32) -> u16 {
+  if self is :squares {
+    misfits = @least_misfit(row_of(_ => energy), products, spreads)
+    return masks.bitmask_x16(k => misfits[k] <= most)
+  }
+
+  needed = max(energy * (1.0 - 2.0 * margin) - most, 0.0)
+  positive = row_of(k => if products[k] < 0.0 { 0.0 } else { products[k] })
+  ~masks.bitmask_x16(k => positive[k] * positive[k] < needed * spreads[k])
+}
+
 // A misfit of only some of the cells, or of their sums over blocks, is no more than that of all.
 pub inline fn Metric.least_distance(self, misfits: Row) -> Row {
   if self is :squares { return misfits }
@@ -150,8 +163,6 @@ pub type Rank = u32
 // A grid has to have fewer rows than this.
 pub const first_imperfect: Rank = 1 << 31
 
-pub const last_rank: Rank = ~u32(0)
-
 // Returns a rank that no placement from row y down can beat, if its distance is at least this.
 pub inline fn rank_of_bound(distance: F32, y: Int) -> Rank {
   if distance > 0.0 { first_imperfect | distance.bits() } else { u32(max(y, 0)) }
@@ -160,4 +171,21 @@ pub inline fn rank_of_bound(distance: F32, y: Int) -> Rank {
 pub fn Gauge.rank_of_cost(self, cost: F64, y: Size) -> Rank {
   (perfect, unit) = if @metric is :squares { (0.0, @scale * @scale) } else { (-1.0, 1.0) }
   if cost > perfect { first_imperfect | F32((cost - perfect) * unit).bits() } else { u32(y) }
+}
+
+// Returns a cost that a placement can't beat, if its distance is at least this.
+pub fn Gauge.least_cost(self, distance: F32) -> F64 {
+  if @metric is :squares { F64(distance) / (@scale * @scale) } else { F64(distance) - 1.0 }
+}
+
+// Returns the greatest distance that has this rank or a lower one.
+pub fn most_distance(rank: Rank) -> F32 {
+  if rank < first_imperfect { 0.0 } else { F32.from_bits(rank - first_imperfect) }
+}
+
+// Returns a misfit that's no less than any whose least distance has this rank or a lower one.
+pub fn Metric.most_misfit(self, rank: Rank) -> F32 {
+  distance = most_distance(rank)
+  if self is :squares { return distance }
+  if distance < 1.0 { distance * (2.0 - distance) * (1.0 + margin) } else { 1.0 }
 }

@@ -1,0 +1,33 @@
+import random
+import ./gauge { first_imperfect, most_distance }
+import ./samples { random_sample }
+import ./search { Options, spacing_of }
+
+test "a placement that's close enough is open in a lead that doesn't rank above it" (seed: u64) {
+  set_time_limit(120s)
+  var rng = random.new(seed)
+  sample = random_sample(edit rng, 1, 6, [12, 12, 70][rng.below(3)])
+  grid = sample.grid
+  gauge = Gauge.new(sample.metric, grid, sample.template) else return
+  orientations = rng.sample(Orientation.all, [1, 3, 8][rng.below(3)])
+  chosen = Chosen.new(spacing_of(sample.template, Options {}), grid.width, grid.height, none)
+  limit = first_imperfect | F32([0.01, 0.3, 1.5][rng.below(3)]).bits()
+  sweeps = sweeps_for(gauge, grid, orientations)
+  leads = jobs_of(sweeps).flat_map(job => {
+    sweeps[job.sweep].run(grid, job, Wanted { floor: -1, ceiling: limit, limit }, chosen)
+  })
+
+  for _ in 0..100 {
+    orientation = orientations[rng.below(orientations.size)]
+    (width, height) = orientation.size_of(gauge.mask.width, gauge.mask.height)
+    (x, y) = (rng.below(grid.width - width + 1), rng.below(grid.height - height + 1))
+    distance = sample.distance(gauge, x, y, orientation) else continue
+    if distance > F64(most_distance(limit)) { continue }
+    lead = leads.first_where(each => {
+      each.orientation == orientation and 0 <= x - each.x < side and 0 <= y - each.y < side
+    }) else panic("it has a lead")
+
+    expect (lead.open >> (side * (y - lead.y) + x - lead.x)) & 1 == 1
+    expect F64(most_distance(lead.rank)) <= distance
+  }
+}
