@@ -17,7 +17,7 @@ pub type Chosen {
   // For each footprint, a bit for each cell of the grid. It's set if a placement with its top left
   // corner there would clash with a detection that's been taken.
   clashing: List<List<u64>>,
-  room: Size?,
+  max_matches: Size?,
   pub readonly detections: List<Detection> = [],
 }
 
@@ -32,7 +32,7 @@ pub fn Chosen.new(spacing: Spacing, width: Size, height: Size, max_matches: Size
   }
 
   clashing = footprints.map(_ => List.filled(width * height / 64 + 2, u64(0)))
-  Chosen { spacing, width, height, footprints, footprint_of, clashing, room: max_matches }
+  Chosen { spacing, width, height, footprints, footprint_of, clashing, max_matches }
 }
 
 fn have_one_footprint(spacing: Spacing, a: Orientation, b: Orientation) -> Bool {
@@ -48,7 +48,10 @@ fn at_origin(orientation: Orientation) -> Detection {
 // At one position, only the best of the orientations that share a footprint can be reported.
 pub fn Chosen.footprint(self, orientation: Orientation) -> Size { @footprint_of[Int(orientation)] }
 
-pub fn Chosen.is_full(self) -> Bool { @room == @detections.size }
+// Returns how many more detections may be taken, if there's a limit.
+pub fn Chosen.room(self) -> Size? { @max_matches.map(most => most - @detections.size) }
+
+pub fn Chosen.is_full(self) -> Bool { @max_matches == @detections.size }
 
 // Returns a bit for each of the 64 placements from this index into the grid's cells, which is set
 // if the placement is suppressed.

@@ -2,12 +2,28 @@
 // bounds are so tight that usually only the match itself then needs an exact score.
 
 import masks
+import parallel
 import ./gauge { Gauge, energy_of, underflow }
 import ./grid { Grid }
 import ./lead { Lead, side }
 import ./orientation { Orientation }
 import ./rows { Row, add_product, lanes, load, plus, roundoff, row_of, zeros }
 import ./window { Stencil }
+
+// A closeup for each orientation that's searched, by its position in Orientation.all.
+pub type Closeups { all: List<Closeup?> }
+
+pub fn Closeups.new(gauge: Gauge, orientations: [Orientation]) -> Closeups {
+  all = parallel.map(Orientation.all, orientation => {
+    if orientations.has(orientation) { Closeup.new(gauge, orientation) } else { none }
+  })
+
+  Closeups { all }
+}
+
+pub fn Closeups.of(self, orientation: Orientation) -> read Closeup {
+  @all[Int(orientation)] else panic("a lead's orientation is one that's searched")
+}
 
 // The template in one orientation. A lead's window is the rectangle that its placements cover.
 pub type Closeup {
@@ -32,7 +48,7 @@ data Strip { at: Size, weights: List<Row> }
 // The fringe is added up this many cells at a time, which keeps its rounding small.
 const batch = 64
 
-pub fn Closeup.new(gauge: Gauge, orientation: Orientation) -> Closeup {
+fn Closeup.new(gauge: Gauge, orientation: Orientation) -> Closeup {
   (weights, mask) = (orientation.apply(gauge.weights), orientation.apply(gauge.mask))
   cover = cover_of(mask)
   core = Stencil.new(cover.width, cover.height, (x, y) => cover.at(x, y) == ~u16(0))

@@ -3,11 +3,13 @@
 import parallel
 import ./correlation_bound { Bound }
 import ./grid { Grid }
+import ./hunt { Effort }
 import ./levels { Scale, ascending, which_differ }
 import ./numbers { NonNegative, extremes_first }
 import ./report { Match, describe, found_under }
 import ./search { Costs, Options, lanes }
-import ./template { Template, TemplateError }
+import ./suppression { Detection }
+import ./template { Cell, Template, TemplateError }
 
 pub type Correlation = F64 where -1.0 <= it <= 1.0
 
@@ -27,17 +29,8 @@ pub fn find(
   if scale.range == 0.0 { fail :flat }
   levels = cells.map(cell => scale.level(cell.value))
   shape = Shape.of(levels)
-  bound = Bound.new(shape.deviations, shape.energy)
-  detections = search.run(
-    grid,
-    template,
-    cells,
-    options,
-    -min_correlation,
-    (window, offsets, limit) => {
-      if bound.rules_out(window, offsets, -limit) { none } else { score(shape, window, offsets) }
-    },
-  )
+  detections = quick_detections(grid, template, cells, shape, options, -min_correlation)
+    else plain_detections(grid, template, cells, shape, options, -min_correlation)
 
   order = ascending(levels)
   parallel.map(detections, detection => {
@@ -50,6 +43,34 @@ pub fn find(
 
     // Subtracting from 0 never gives -0.
     describe(grid, template, detection, 0.0 - detection.cost, count, (at, _) => differs[at])
+  })
+}
+
+fn quick_detections(
+  grid: Grid<F64>,
+  template: Template<F64>,
+  cells: [Cell<F64>],
+  shape: Shape,
+  options: Options,
+  max_cost: F64,
+  effort: Effort = hunt.usual,
+) -> List<Detection>? {
+  hunt.run(:correlation, grid, template, options, max_cost, effort, placement => {
+    shape.cost_at(found_under(grid, template, cells, placement))
+  })
+}
+
+fn plain_detections(
+  grid: Grid<F64>,
+  template: Template<F64>,
+  cells: [Cell<F64>],
+  shape: Shape,
+  options: Options,
+  max_cost: F64,
+) -> List<Detection> {
+  bound = Bound.new(shape.deviations, shape.energy)
+  search.run(grid, template, cells, options, max_cost, (window, offsets, limit) => {
+    if bound.rules_out(window, offsets, -limit) { none } else { score(shape, window, offsets) }
   })
 }
 
@@ -101,10 +122,31 @@ simd fn score(shape: Shape, window: [F64], offsets: [Size]) -> Costs {
 
   var costs = [0.0; lanes]
   for lane in 0..lanes {
-    // Rounding could take it just past 1.
-    correlation = (products[lane] / (shape.energy * energies[lane]).sqrt()).clamp(-1.0, 1.0)
-    costs[lane] = -(correlation * steps_per_unit).round_half_even() / steps_per_unit
+    costs[lane] = shape.cost_from(products[lane], energies[lane])
   }
 
   costs
+}
+
+// Rounds just as one lane of `score` does.
+fn Shape.cost_at(self, take found: List<F64>) -> F64 {
+  require found.size == @deviations.size
+
+  Scale.of(found).apply(edit found)
+  var mean = 0.0, product = 0.0, energy = 0.0
+  for level in found { mean += level }
+  mean /= F64(found.size)
+  for i, wanted in @deviations {
+    deviation = found[i] - mean
+    product += deviation * wanted
+    energy += deviation * deviation
+  }
+
+  @cost_from(product, energy)
+}
+
+inline fn Shape.cost_from(self, product: F64, energy: F64) -> F64 {
+  // Rounding could take it just past 1.
+  correlation = (product / (@energy * energy).sqrt()).clamp(-1.0, 1.0)
+  -(correlation * steps_per_unit).round_half_even() / steps_per_unit
 }

@@ -77,8 +77,8 @@ fn spread_of(grid: Grid<F64>) -> F64 {
 }
 
 // Measures the 16 cells from this index. A cell that's missing, or outside the list, comes out as
-// 0, since no placement that has a score compares it. The bits say which cells are missing.
-pub inline fn measure(cells: [F64], at: Int, origin: F64, scale: F64) -> (Row, u16) {
+// 0, since no placement that has a score compares it.
+pub inline fn measure(cells: [F64], at: Int, origin: F64, scale: F64) -> Row {
   var part = [origin; lanes]
   if 0 <= at <= cells.size - lanes {
     for k in 0..lanes { part[k] = cells[at + k] }
@@ -87,10 +87,7 @@ pub inline fn measure(cells: [F64], at: Int, origin: F64, scale: F64) -> (Row, u
   }
 
   row = row_of(k => F32((part[k] - origin) * scale))
-  (
-    row_of(k => if part[k].is_finite() { row[k] } else { 0.0 }),
-    masks.bitmask_x16(k => not part[k].is_finite()),
-  )
+  row_of(k => if part[k].is_finite() { row[k] } else { 0.0 })
 }
 
 fn clipped(cells: [F64], at: Int, filler: F64) -> [F64; lanes] {

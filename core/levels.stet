@@ -12,7 +12,7 @@ pub inline fn Scale.between(low: F64, high: F64) -> Scale {
   Scale { factor, low: low * factor, range: high * factor - low * factor }
 }
 
-// The values can't be NaN.
+// A NaN among the values has a NaN for its level, and may give the others one too.
 pub simd fn Scale.of(values: [F64]) -> Scale {
   var lows = [F64.infinity(); 8], highs = [-F64.infinity(); 8]
   whole = values.size - values.size % 8

@@ -3,7 +3,9 @@
 import random { Rng }
 import ./gauge { Gauge, Metric }
 import ./grid { Grid, Rect }
+import ./hunt { Effort }
 import ./orientation { Orientation }
+import ./search { Options }
 import ./template { Template }
 
 pub data Sample { metric: Metric, grid: Grid<F64>, template: Template<F64> }
@@ -47,6 +49,17 @@ pub fn random_sample(edit rng: Rng, least: Size, most: Size, spare: Size) -> Sam
     template,
   }
 }
+
+pub fn random_options(edit rng: Rng) -> Options {
+  Options {
+    orientations: rng.sample(Orientation.all, [1, 3, 8][rng.below(3)]),
+    max_matches: if rng.chance(0.4) { none } else { rng.below(12) },
+    max_overlap_percent: [0, 0, 60, 100][rng.below(4)],
+  }
+}
+
+// Hunts in a grid of any size, and never gives up.
+pub const dogged = Effort { least_work: 0, patience: 1 << 40 }
 
 // Returns a placement's distance, or none if it has no score.
 pub fn Sample.distance(self, gauge: Gauge, x: Size, y: Size, orientation: Orientation) -> F64? {

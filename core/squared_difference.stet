@@ -2,10 +2,12 @@
 
 import parallel
 import ./grid { Grid }
+import ./hunt { Effort }
 import ./numbers { NonNegative, extremes_first }
 import ./report { Match, describe, found_under }
 import ./search { Costs, Options, batch, lanes }
-import ./template { Template, TemplateError }
+import ./suppression { Detection }
+import ./template { Cell, Template, TemplateError }
 
 pub fn find(
   grid: Grid<F64>,
@@ -15,28 +17,54 @@ pub fn find(
   tolerance: NonNegative,
 ) -> List<Match> fails TemplateError {
   cells = extremes_first(template)
-  values = cells.map(cell => cell.value)
 
   // An infinite total is no score, so it mustn't pass an infinite limit.
   max_cost = min(max_total, F64.max_value())
-  detections = search.run(
-    grid,
-    template,
-    cells,
-    options,
-    max_cost,
-    (window, offsets, limit) => score(values, window, offsets, limit),
-  )
+  detections = quick_detections(grid, template, cells, options, max_cost)
+    else plain_detections(grid, template, cells, options, max_cost)
 
   parallel.map(detections, detection => {
     var count = 0
     for i, found in found_under(grid, template, cells, detection) {
-      count += Int((found - values[i]).abs() > tolerance)
+      count += Int((found - cells[i].value).abs() > tolerance)
     }
 
     describe(grid, template, detection, detection.cost, count, (at, found) => {
       template.cells.cells[at] is some(value) and (found - value).abs() > tolerance
     })
+  })
+}
+
+fn quick_detections(
+  grid: Grid<F64>,
+  template: Template<F64>,
+  cells: [Cell<F64>],
+  options: Options,
+  max_cost: F64,
+  effort: Effort = hunt.usual,
+) -> List<Detection>? {
+  hunt.run(:squares, grid, template, options, max_cost, effort, placement => {
+    total_of(cells, found_under(grid, template, cells, placement))
+  })
+}
+
+// Rounds just as one lane of `score` does.
+fn total_of(cells: [Cell<F64>], found: [F64]) -> F64 {
+  var total = 0.0
+  for i, cell in cells { total += (found[i] - cell.value) * (found[i] - cell.value) }
+  total
+}
+
+fn plain_detections(
+  grid: Grid<F64>,
+  template: Template<F64>,
+  cells: [Cell<F64>],
+  options: Options,
+  max_cost: F64,
+) -> List<Detection> {
+  values = cells.map(cell => cell.value)
+  search.run(grid, template, cells, options, max_cost, (window, offsets, limit) => {
+    score(values, window, offsets, limit)
   })
 }
 

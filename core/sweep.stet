@@ -191,7 +191,7 @@ simd fn Sweep.read(
       for y in 0..size {
         grid.cells.prefetch(at + 2 * lanes)
         grid.cells.prefetch(at + 2 * lanes + 8)
-        (cells, _) = measure(grid.cells, at, origins[band], @scale)
+        cells = measure(grid.cells, at, origins[band], @scale)
         squares = row_of(k => cells[k] * cells[k])
         scratch[y][band] = cells
         scratch[size + y][band] = squares

@@ -45,7 +45,7 @@ pub simd fn Stencil.read(
     start = (top + y) * grid.width + left
     edit line = window[y * @chunks * lanes..]
     for chunk, bits in @bits[y * @chunks..y * @chunks + @chunks] {
-      (row, _) = measure(grid.cells, start + chunk * lanes, origin, scale)
+      row = measure(grid.cells, start + chunk * lanes, origin, scale)
       store(edit line, chunk * lanes, row)
       counted = row_of(k => if (bits >> k) & 1 == 1 { row[k] } else { 0.0 })
       row_totals = plus(row_totals, counted)
