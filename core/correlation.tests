@@ -4,7 +4,8 @@ import ./samples { dogged, random_options, random_sample }
 test "a hunt finds what the plain search does" (seed: u64) {
   set_time_limit(120s)
   var rng = random.new(seed)
-  sample = random_sample(edit rng, 2, [4, 10][rng.below(2)], [10, 10, 40][rng.below(3)])
+  (least, most, spare) = [(1, 4, 40), (2, 10, 10), (11, 22, 12)][rng.below(3)]
+  sample = random_sample(edit rng, least, most, spare)
   (grid, template, options) = (sample.grid, sample.template, random_options(edit rng))
   cells = extremes_first(template)
   scale = Scale.of(cells.map(cell => cell.value))
@@ -12,7 +13,8 @@ test "a hunt finds what the plain search does" (seed: u64) {
   shape = Shape.of(cells.map(cell => scale.level(cell.value)))
   var limit = 1.0
   for _ in 0..2 {
-    found = quick_detections(grid, template, cells, shape, options, limit, dogged) else return
+    found =
+      quick_detections(grid, template, cells, shape, options, limit, dogged(edit rng)) else return
     expect found == plain_detections(grid, template, cells, shape, options, limit)
 
     // A limit that equals a score is the likeliest to be misjudged.

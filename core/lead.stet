@@ -1,7 +1,9 @@
 // A square of 4 by 4 placements in one orientation, which may hold a match.
 
+import masks
 import ./chosen { Chosen }
-import ./gauge { Rank }
+import ./gauge { Rank, rank_of_bound }
+import ./rows { Row, row_of }
 import ./orientation { Orientation }
 
 pub const side = 4
@@ -41,4 +43,12 @@ pub inline fn Lead.survives(edit self, chosen: Chosen) -> Bool {
   }
 
   @open != 0
+}
+
+// Takes a lower bound on each placement's distance. Rules out those beyond the limit, and raises
+// the lead's rank to the best of the others.
+pub inline fn Lead.narrow(edit self, distances: Row, limit: F32) {
+  open = @open & masks.bitmask_x16(k => distances[k] <= limit)
+  least = rows.least(row_of(k => if (open >> k) & 1 == 1 { distances[k] } else { F32.infinity() }))
+  (@open, @rank) = (open, max(@rank, rank_of_bound(least, @y)))
 }

@@ -3,55 +3,78 @@
 // Far more placements may qualify than can be reported, so a sweep keeps only a quota of leads. If
 // those run out, the grid is swept again for the next best, apart from those suppressed by then.
 
-import parallel
 import ./gauge { Rank }
-import ./lead { Lead }
+import ./lead { Lead, is_earlier }
+import ./chosen { Chosen }
 
 pub type Leads {
-  // Each job's leads, with the best last.
-  lists: List<List<Lead>>,
-  // No lead was left out unless it ranks above this.
-  pub readonly ceiling: Rank,
+  shares: List<Share>,
+  // No lead has been left out unless it ranks above this.
+  pub readonly ceiling: Int = -1,
+}
+
+// One job's leads.
+type Share {
+  job: Size,
+  // As the sweep gave them, with the best last.
+  fresh: List<Lead> = [],
+  // Those that have been tightened since.
+  tightened: Heap<Lead> = Heap(),
+  due: List<Lead> = [],
+  // How many have been tightened.
+  work: Size = 0,
 }
 
 // How many leads are sampled to judge the ranks of all.
 const samples = 1024
 
-// sweep(job, ceiling) lists a job's leads, up to that rank.
-pub fn Leads.gather(
-  jobs: Size,
-  quota: Size,
-  limit: Rank,
-  sweep: pure fn(Size, Rank) -> List<Lead>,
-) -> Leads {
-  // The jobs run in a scattered order, and in growing waves, each of which lowers the ceiling for
-  // the next. Early waves may not be typical, so they keep more than their share.
+// The jobs are put in a scattered order, so that the first few are a fair sample.
+pub fn Leads.new(jobs: Size) -> Leads {
   var stride = jobs * 5 / 13 + 1
   while stride.gcd(jobs) > 1 { stride += 1 }
-  var leads = Leads { lists: [], ceiling: limit }
-  while leads.lists.size < jobs {
-    (done, ceiling) = (leads.lists.size, leads.ceiling)
-    wave = min(max(4, 3 * done), jobs - done)
-    leads.lists.append(parallel.filled_by(wave, i => sweep((done + i) * stride % jobs, ceiling)))
-    allowed = F64(quota) * (F64(done + wave) / F64(jobs)).sqrt()
-    leads.cut_to(allowed.to_int_clamped(1))
-  }
-
-  leads.lists.parallel_each((_, edit list) => list.sort_by_int(lead => -Int(lead.rank)))
-  leads
+  Leads { shares: List.filled_by(jobs, i => Share { job: i * stride % jobs }) }
 }
 
-fn Leads.count(self) -> Size { @lists.sum(list => list.size) }
+// Gathers the next best leads, once all those up to the ceiling have been taken. Unless `may_cut`,
+// it stops and returns false as soon as those within the limit seem to be more than the quota.
+// sweep(job, ceiling) lists a job's leads that are above the old ceiling, and up to the one given.
+pub fn Leads.refill(
+  edit self,
+  quota: Size,
+  limit: Rank,
+  may_cut: Bool,
+  sweep: pure fn(Size, Rank) -> List<Lead>,
+) -> Bool {
+  // The jobs run in growing waves, each of which lowers the ceiling for the next. Early waves may
+  // not be typical, so they keep more than their share.
+  @ceiling = limit
+  var done = 0
+  while done < @shares.size {
+    (end, ceiling) = (min(max(4, 4 * done), @shares.size), Rank(@ceiling))
+    @shares[done..end].parallel_each((_, edit share) => { share.fresh = sweep(share.job, ceiling) })
+    done = end
+    allowed = (F64(quota) * (F64(done) / F64(@shares.size)).sqrt()).to_int_clamped(1)
+    if @count() <= allowed { continue }
+    if not may_cut { return false }
+    @cut_to(allowed)
+  }
 
-// Lowers the ceiling so that about this many leads are left.
+  @shares.parallel_each((_, edit share) => share.fresh.sort_by_int(lead => -Int(lead.rank)))
+  true
+}
+
+pub fn Leads.work(self) -> Size { @shares.sum(share => share.work) }
+
+fn Leads.count(self) -> Size { @shares.sum(share => share.fresh.size) }
+
+// Lowers the ceiling so that about this many leads are left, which is fewer than there are.
 fn Leads.cut_to(edit self, allowed: Size) {
   count = @count()
-  if count <= allowed { return }
   ranks = @sampled_ranks()
   ceiling = ranks[ranks.size * allowed / count]
-  @lists.parallel_each((_, edit list) => {
-    list.retain(lead => lead.rank <= ceiling)
-    list.shrink_to_fit()
+  @shares.parallel_each((_, edit share) => {
+    share.fresh.retain(lead => lead.rank <= ceiling)
+    share.fresh.shrink_to_fit()
   })
 
   @ceiling = ceiling
@@ -60,7 +83,8 @@ fn Leads.cut_to(edit self, allowed: Size) {
 fn Leads.sampled_ranks(self) -> List<Rank> {
   step = @count() / samples + 1
   var ranks = List<Rank>(), at = 0
-  for list in @lists {
+  for share in @shares {
+    list = share.fresh[..]
     while at < list.size {
       ranks.push(list[at].rank)
       at += step
@@ -84,27 +108,45 @@ pub fn Leads.rounds(self) -> List<Rank> {
     at += max(least_step, at / 4)
   }
 
-  rounds.push(@ceiling)
+  rounds.push(Rank(@ceiling))
   rounds.dedup()
   rounds
 }
 
-// Removes the leads up to this rank, and returns those that `keep` accepts. Those of one job stay
-// together.
-pub fn Leads.take_up_to(edit self, rank: Rank, keep: pure fn(edit Lead) -> Bool) -> List<Lead> {
-  var taken = List.filled(@lists.size, List<Lead>())
-  edit lists = @lists[..]
-  parallel.each_index(lists.size, i => {
-    edit list = lists[i]
-    edit kept = taken[i]
-    while list.last() is some(best) and best.rank <= rank {
+// Removes and returns the leads that are up to this rank once they're tightened, apart from those
+// that are suppressed. Neighbors stay together. `tighten` is given some scratch space.
+pub fn Leads.take_up_to(
+  edit self,
+  rank: Rank,
+  chosen: Chosen,
+  tighten: pure fn(edit Lead, edit List<F32>),
+) -> List<Lead> {
+  @shares.parallel_each((_, edit share) => {
+    while share.tightened.peek() is some(best) and best.rank <= rank {
       var lead = best
-      _ = list.pop()
-      if keep(edit lead) { kept.push(lead) }
+      share.tightened.pop(is_earlier)
+      if lead.survives(chosen) { share.due.push(lead) }
     }
 
-    kept.sort_by_int(lead => Int(lead.y) / 16 * (1 << 32) + Int(lead.x))
+    var scratch = List<F32>()
+    while share.fresh.last() is some(best) and best.rank <= rank {
+      var lead = best
+      _ = share.fresh.pop()
+      if not lead.survives(chosen) { continue }
+      tighten(edit lead, edit scratch)
+      share.work += 1
+      if lead.open == 0 { continue }
+      if lead.rank <= rank { share.due.push(lead) } else { share.tightened.push(lead, is_earlier) }
+    }
+
+    share.due.sort_by_int(lead => Int(lead.y) / 16 * (1 << 32) + Int(lead.x))
   })
 
-  taken.flatten()
+  var due = List<Lead>()
+  for edit share in @shares {
+    due.extend(share.due)
+    share.due.clear()
+  }
+
+  due
 }

@@ -39,3 +39,14 @@ pub inline fn add_product(edit total: Row, a: Row, b: Row) {
 pub inline fn add_multiple(edit total: Row, row: Row, factor: F32) {
   for k in 0..lanes { total[k] = row[k].mul_add(factor, total[k]) }
 }
+
+// No lane can be NaN.
+pub inline fn least(row: Row) -> F32 {
+  var lows = row
+  for half in [8, 4, 2, 1] {
+    others = row_of(k => lows[k ^ half])
+    lows = row_of(k => if others[k] < lows[k] { others[k] } else { lows[k] })
+  }
+
+  lows[0]
+}

@@ -8,6 +8,7 @@ import ./grid { Grid }
 import ./kernel { Kernel, Spectra }
 import ./lead { Lead, side, within }
 import ./orientation { Orientation }
+import ./sketch { Leeway, Sketch }
 import ./rows { Row, add_product, lanes, load, plus, row_of, store, zeros }
 
 // A sweep covers the orientations that have one width and height. It goes a tile at a time, and a
@@ -18,9 +19,13 @@ pub type Sweep {
   scale: F64,
   width: Size,
   height: Size,
-  // How many positions there are in the grid, across and down.
+  // How many positions there are in what's swept, across and down.
   columns: Size,
   rows: Size,
+  // If that's a grid's blocks, then each position is a lead. `placements` is how many the grid
+  // itself has, across and down.
+  leeway: Leeway?,
+  placements: (Int, Int),
   fourier: Fourier,
   band_rows: Size,
   tile_strips: Size,
@@ -40,14 +45,26 @@ pub data Job { sweep: Size, left: Size, top: Size }
 // placements are left open if they're within `limit`.
 pub data Wanted { floor: Int, ceiling: Rank, limit: Rank }
 
-// Returns a sweep for each size that the orientations have, if it fits in the grid.
-pub fn sweeps_for(gauge: Gauge, grid: Grid<F64>, orientations: [Orientation]) -> List<Sweep> {
+// Returns a sweep of the grid for each size that the orientations have. They have to fit in it.
+// With a sketch, the sweeps are to be run on the grid's blocks.
+pub fn sweeps_for(
+  full: Gauge,
+  sketch: Sketch?,
+  grid: Grid<F64>,
+  orientations: [Orientation],
+) -> List<Sweep> {
+  gauge = sketch?.gauge else full
   var sweeps = List<Sweep>(), last_mask: Grid<F64>? = none
   for base in [Orientation.upright, :mirrored_270] {
     flips = orientations.filter(orientation => orientation.is_sideways == base.is_sideways)
     (weights, mask) = (base.apply(gauge.weights), base.apply(gauge.mask))
-    if flips.is_empty() or mask.width > grid.width or mask.height > grid.height { continue }
-    if sweeps.last()?.width != mask.width { sweeps.push(Sweep.new(gauge, mask, grid)) }
+    if flips.is_empty() { continue }
+    if sweeps.is_empty() or full.mask.width != full.mask.height {
+      (width, height) = base.size_of(full.mask.width, full.mask.height)
+      placements = (grid.width - width + 1, grid.height - height + 1)
+      sweeps.push(Sweep.new(gauge, mask, sketch?.leeway, grid, placements))
+    }
+
     edit sweep = sweeps[sweeps.size - 1]
     is_shared = last_mask == mask and sweep.poses.last()?.mask?.is_symmetric == true
     sweep.poses.push(Pose {
@@ -62,13 +79,26 @@ pub fn sweeps_for(gauge: Gauge, grid: Grid<F64>, orientations: [Orientation]) ->
   sweeps
 }
 
-fn Sweep.new(gauge: Gauge, mask: Grid<F64>, grid: Grid<F64>) -> Sweep {
+fn Sweep.new(
+  gauge: Gauge,
+  mask: Grid<F64>,
+  leeway: Leeway?,
+  grid: Grid<F64>,
+  placements: (Int, Int),
+) -> Sweep {
   (width, height) = (mask.width, mask.height)
-  (columns, rows) = (grid.width - width + 1, grid.height - height + 1)
+  step = if leeway is none { 1 } else { side }
+  (columns, rows) = (grid.width / step - width + 1, grid.height / step - height + 1)
 
   // A transform wastes about as many rows as the template has, and a tile as many columns.
   var size = 4
-  while size < min(max(3 * height, 32), height - 1 + rows.ceil_div(2).round_up(side)) { size *= 2 }
+  while size < min(
+    max(if leeway is none { 3 * height } else { 2 * height }, 32),
+    height - 1 + rows.ceil_div(2).round_up(side),
+  ) {
+    size *= 2
+  }
+
   Sweep {
     metric: gauge.metric,
     center: gauge.center,
@@ -77,6 +107,8 @@ fn Sweep.new(gauge: Gauge, mask: Grid<F64>, grid: Grid<F64>) -> Sweep {
     height,
     columns,
     rows,
+    leeway,
+    placements,
     fourier: Fourier.new(size),
     band_rows: (size - height + 1) / side * side,
     tile_strips: min(max(64, 2 * width), columns).ceil_div(lanes),
@@ -86,10 +118,12 @@ fn Sweep.new(gauge: Gauge, mask: Grid<F64>, grid: Grid<F64>) -> Sweep {
   }
 }
 
-// A job is this many positions wide, or one tile if that's wider.
+// A job is this many cells wide, or one tile if that's wider.
 const job_columns = 256
 
-fn Sweep.job_width(self) -> Size { job_columns.round_up(@tile_strips * lanes) }
+fn Sweep.job_width(self) -> Size {
+  (if @leeway is none { job_columns } else { job_columns / side }).round_up(@tile_strips * lanes)
+}
 
 pub fn jobs_of(sweeps: [Sweep]) -> List<Job> {
   var jobs = List<Job>()
@@ -153,7 +187,8 @@ pub simd fn Sweep.run(
           (flip, top) = pose.weights.place_of(orientation)
           edit sums = products.chunk(flip, size)
           if i == 0 or not pose.weights.is_symmetric { @fourier.inverse(edit sums) }
-          doubts = row_of(k => lengths[k] * F32(pose.weights.error))
+          blur = @leeway?.product_doubt else 0.0
+          doubts = row_of(k => lengths[k].mul_add(F32(pose.weights.error), blur))
           place = Place { left: left + strip * lanes, top: job.top, orientation }
           @list_leads(
             sums[top..top + @band_rows],
@@ -242,7 +277,8 @@ simd fn Sweep.find_spreads(
 ) {
   (flip, top) = mask.place_of(orientation)
   total_doubts = row_of(k => lengths[k] * F32(mask.error))
-  square_doubts = row_of(k => square_lengths[k] * F32(mask.error))
+  blur = @leeway?.square_doubt else 0.0
+  square_doubts = row_of(k => square_lengths[k].mul_add(F32(mask.error), blur))
   edit squares = all_squares.chunk(flip, @fourier.size)
   @fourier.inverse(edit squares)
   if @metric is :squares {
@@ -286,6 +322,10 @@ simd fn Sweep.list_leads(
 ) {
   require spreads.size == products.size
 
+  if @leeway is some(leeway) {
+    return @list_block_leads(leeway, products, doubts, spreads, place, wanted, chosen, edit leads)
+  }
+
   most_misfit = @metric.most_misfit(wanted.ceiling)
   (energies, limit) = (row_of(_ => @energy), gauge.most_distance(wanted.limit))
   for y in 0..products.size by side {
@@ -325,4 +365,58 @@ simd fn Sweep.list_leads(
       }
     }
   }
+}
+
+simd fn Sweep.list_block_leads(
+  self,
+  leeway: Leeway,
+  products: [Complex],
+  doubts: Row,
+  spreads: [Complex],
+  place: Place,
+  wanted: Wanted,
+  chosen: Chosen,
+  edit leads: List<Lead>,
+) {
+  require spreads.size == products.size
+
+  most_misfit = leeway.most_before_loosening(@metric, @energy, @metric.most_misfit(wanted.ceiling))
+  (left, above) = leeway.overhang(place.orientation)
+  for band in 0..2 {
+    top = place.top + band * @band_rows
+    for y in 0..min(products.size, @rows - top) {
+      (sums, spread) = (plus(products[y][band], doubts), spreads[y][band])
+      var close = @metric.may_fit(@energy, sums, spread, most_misfit)
+      if close == 0 { continue }
+
+      misfits = @metric.least_misfit(row_of(_ => @energy), sums, spread)
+      distances = @metric.least_distance(leeway.loosen(@metric, @energy, misfits))
+      lead_y = side * (top + y) - above
+      while close != 0 {
+        k = close.trailing_zeros()
+        close &= close - 1
+        rank = rank_of_bound(distances[k], lead_y)
+        if not (wanted.floor < rank <= wanted.ceiling) { continue }
+        lead_x = side * (place.left + k) - left
+        open = within(lead_x, lead_y, @placements.0, @placements.1)
+        var lead = Lead {
+          rank,
+          x: i32(lead_x),
+          y: i32(lead_y),
+          open,
+          orientation: place.orientation,
+        }
+
+        if lead.survives(chosen) { leads.push(lead) }
+      }
+    }
+  }
+}
+
+// Guesses how long it would take to sweep the grid's cells.
+pub fn cycles_to_sweep(gauge: Gauge, grid: Grid<F64>, orientations: [Orientation]) -> F64 {
+  is_symmetric = Orientation.turned_180.apply(gauge.mask) == gauge.mask
+  kernels = if is_symmetric { 1.0 } else if gauge.metric is :squares { 1.4 } else { 2.0 }
+  per_cell = 10.0 + 0.3 * F64(gauge.mask.width + gauge.mask.height)
+  F64(grid.cells.size) * per_cell * kernels * (0.4 + 0.075 * F64(orientations.size))
 }
