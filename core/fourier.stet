@@ -14,8 +14,8 @@ pub const complex_zeros: Complex = [zeros, zeros]
 pub type Fourier { pub readonly size: Size, passes: List<Pass> }
 
 // A pass combines `radix` items that are `gap` apart. `twiddles` has one item for each step through
-// the gap, with a cosine and a sine for each of those items.
-data Pass { radix: Size, gap: Size, twiddles: List<[[F32; 2]; 8]> }
+// the gap, with a cosine, a sine and its negative for each of those items.
+data Pass { radix: Size, gap: Size, twiddles: List<[[F32; 3]; 8]> }
 
 pub fn Fourier.new(size: Size) -> Fourier {
   require size >= 4, u64(size).is_power_of_two()
@@ -23,11 +23,11 @@ pub fn Fourier.new(size: Size) -> Fourier {
   var passes = List<Pass>(), length = size
   while length > 1 {
     radix = if length == 4 or length == 16 { 4 } else { 8 }
-    var twiddles = List<[[F32; 2]; 8]>.filled(length / radix, [[0.0; 2]; 8])
+    var twiddles = List<[[F32; 3]; 8]>.filled(length / radix, [[0.0; 3]; 8])
     for step, edit factors in twiddles {
       for i in 0..radix {
         angle = -tau * F64(i * step) / F64(length)
-        factors[i] = [F32(angle.cos()), F32(angle.sin())]
+        factors[i] = [F32(angle.cos()), F32(angle.sin()), F32(-angle.sin())]
       }
     }
 
@@ -75,7 +75,7 @@ inline fn Pass.run_radix<radix>(self, edit items: [Complex], is_inverse: Bool) {
 inline fn butterfly<radix>(
   edit items: [Complex],
   gap: Size,
-  twiddles: [[F32; 2]; 8],
+  twiddles: [[F32; 3]; 8],
   is_turned: Bool,
   is_inverse: Bool,
 ) {
@@ -145,8 +145,8 @@ pub inline fn with_multiple(a: Complex, b: Complex, factor: F32) -> Complex {
   [row_of(k => b[0][k].mul_add(factor, a[0][k])), row_of(k => b[1][k].mul_add(factor, a[1][k]))]
 }
 
-inline fn times(a: Complex, factor: [F32; 2]) -> Complex {
-  (cosine, sine, minus_sine) = (factor[0], factor[1], -factor[1])
+inline fn times(a: Complex, factor: [F32; 3]) -> Complex {
+  (cosine, sine, minus_sine) = (factor[0], factor[1], factor[2])
   [
     row_of(k => a[0][k].mul_add(cosine, a[1][k] * minus_sine)),
     row_of(k => a[1][k].mul_add(cosine, a[0][k] * sine)),

@@ -8,7 +8,7 @@ import hint
 import masks
 import ./grid { Grid }
 import ./levels { Scale }
-import ./rows { Row, lanes, roundoff, row_of }
+import ./rows { Row, lanes, roundoff, row_of, zeros }
 import ./template { Template }
 
 pub type Metric = squares | correlation
@@ -79,22 +79,24 @@ fn spread_of(grid: Grid<F64>) -> F64 {
 // Measures the 16 cells from this index. A cell that's missing, or outside the list, comes out as
 // 0, since no placement that has a score compares it.
 pub inline fn measure(cells: [F64], at: Int, origin: F64, scale: F64) -> Row {
-  var part = [origin; lanes]
   if 0 <= at <= cells.size - lanes {
-    for k in 0..lanes { part[k] = cells[at + k] }
-  } else {
-    part = clipped(cells, at, origin)
+    // The scale is a power of two, so this rounds as subtracting first would.
+    (part, offset) = (cells[at..at + lanes], -origin * scale)
+    row = row_of(k => F32(part[k].mul_add(scale, offset)))
+    if masks.bitmask_x16(k => not row[k].is_finite()) == 0 { return row }
+    return row_of(k => if part[k].is_finite() { row[k] } else { 0.0 })
   }
 
-  row = row_of(k => F32((part[k] - origin) * scale))
-  row_of(k => if part[k].is_finite() { row[k] } else { 0.0 })
+  if at >= cells.size { zeros } else { measure_at_edge(cells, at, origin, scale) }
 }
 
-fn clipped(cells: [F64], at: Int, filler: F64) -> [F64; lanes] {
+fn measure_at_edge(cells: [F64], at: Int, origin: F64, scale: F64) -> Row {
   hint.no_inline()
-  var part = [filler; lanes]
-  for k in max(0, -at)..min(lanes, cells.size - at) { part[k] = cells[at + k] }
-  part
+  row_of(k => if cells.get(at + k) is some(cell) and cell.is_finite() {
+    F32((cell - origin) * scale)
+  } else {
+    0.0
+  })
 }
 
 // More than a few roundings can change a result, as a part of the largest number involved.
@@ -134,17 +136,26 @@ pub inline fn Metric.least_misfit(self, energies: Row, products: Row, spreads: R
   row_of(k => if misfits[k] > 0.0 { misfits[k] } else { 0.0 })
 }
 
-// Sets the bit of each lane whose least misfit is within `most`, and maybe of a few more. It's
-// quicker than finding them, since it doesn't divide.
-pub inline fn Metric.may_fit(self, energy: F32, products: Row, spreads: Row, most: F32) -> u16 {
+// Returns a number that's negative in each lane whose least misfit is more than `most`, apart from
+// a few that are very close. It's quicker than finding the misfits, since it doesn't divide.
+pub inline fn Metric.room_to_fit(self, energy: F32, products: Row, spreads: Row, most: F32) -> Row {
   if self is :squares {
-    misfits = @least_misfit(row_of(_ => energy), products, spreads)
-    return masks.bitmask_x16(k => misfits[k] <= most)
+    least_energy = energy * (1.0 - margin)
+    return row_of(k => most - products[k].mul_add(-2.0, least_energy + spreads[k]))
   }
 
   needed = max(energy * (1.0 - 2.0 * margin) - most, 0.0)
   positive = row_of(k => if products[k] < 0.0 { 0.0 } else { products[k] })
-  ~masks.bitmask_x16(k => positive[k] * positive[k] < needed * spreads[k])
+  row_of(k => positive[k].mul_add(positive[k], -needed * spreads[k]))
+}
+
+// Sets the bit of each lane that isn't negative in some row. A NaN isn't.
+pub inline fn any_room<n>(rooms: [Row; n]) -> u16 {
+  ~masks.bitmask_x16(k => {
+    var is_out = true
+    for i in 0..n { is_out = is_out & (rooms[i][k] < 0.0) }
+    is_out
+  })
 }
 
 // A misfit of only some of the cells, or of their sums over blocks, is no more than that of all.

@@ -31,7 +31,14 @@ pub fn Grid.new(width: Size, height: Size, take cells: List<T>) -> Grid<T> fails
 
 // Makes a grid by calling cell_at(x, y) for each cell.
 pub fn Grid.filled_by(width: Size, height: Size, cell_at: fn(Size, Size) -> T) -> Grid<T> {
-  Grid { width, height, cells: List.filled_by(width * height, i => cell_at(i % width, i / width)) }
+  var x = -1, y = 0
+  cells = List.filled_by(width * height, _ => {
+    x += 1
+    if x == width { (x, y) = (0, y + 1) }
+    cell_at(x, y)
+  })
+
+  Grid { width, height, cells }
 }
 
 pub fn Grid.from_rows(rows: [List<T>]) -> Grid<T> fails GridError {

@@ -1,14 +1,17 @@
-// Slides a rectangle of weights over a tile of numbers, and adds up the products at each position.
+// Slides rectangles of weights over a tile of numbers, and adds up the products at each position.
 //
 // Only the columns are transformed, so nothing has to be transposed. Each frequency is then a row
 // of its own, which is slid along directly. One pass along it serves four orientations: flipping
 // the weights upside down only conjugates their spectrum, and mirroring them only negates their odd
 // part. The weights are real, so the real and imaginary parts carry two separate tiles.
 
+import hint
+import parallel
 import ./fourier { Complex, Fourier, complex_zeros, difference, minus_i, plus_i, sum }
+import ./gauge { energy_of }
 import ./grid { Grid }
 import ./orientation { Orientation }
-import ./rows { add_multiple, lanes, load, minus, plus, roundoff, store, zeros }
+import ./rows { add_multiple, lanes, load, roundoff, store }
 
 // The spectrum of each column of a tile. Each frequency has a row of real parts, and then one of
 // imaginary parts.
@@ -22,131 +25,180 @@ pub fn Spectra.new(strips: Size, fourier: Fourier) -> Spectra {
 // Takes a strip of the tile, and leaves anything in `items`.
 pub simd fn Spectra.set(edit self, strip: Size, edit items: [Complex], fourier: Fourier) {
   fourier.forward(edit items)
+  width = @width
+  edit numbers = @numbers[strip * lanes..]
   for frequency, item in items {
-    at = 2 * frequency * @width + strip * lanes
-    store(edit @numbers, at, item[0])
-    store(edit @numbers, at + @width, item[1])
+    store(edit numbers, 2 * frequency * width, item[0])
+    store(edit numbers, 2 * frequency * width + width, item[1])
   }
 }
 
-pub type Kernel {
+// A few rectangles of one size, which are slid together since they read the same numbers. Up to two
+// are slid in every flip. One more may be the same in every flip, which takes half the work.
+pub type Kernels {
   width: Size,
   height: Size,
-  // Whether it's the same when it's flipped either way.
-  pub readonly is_symmetric: Bool,
-  // Rounding moves a sum by at most this much, times the Euclidean length of the columns that it
-  // covers. That's over their whole height, and in both tiles.
-  pub readonly error: F64,
-  // For each frequency, a tap for each column of the left half. It has the real and imaginary parts
-  // of the column's even part, and then those of its odd part.
-  taps: List<[F32; 4]>,
+  flipped: Size,
+  has_symmetric: Bool,
+  // Rounding moves a sum by at most its rectangle's error, times the Euclidean length of the
+  // columns that it covers. That's over their whole height, and in both tiles.
+  pub readonly errors: List<F64>,
+  // For each frequency, a tap for each column of the left half. For each rectangle, it has the real
+  // and imaginary parts of the column's even part, and then those of its odd part if it has one.
+  taps: List<F32>,
 }
 
-pub fn Kernel.new(weights: Grid<F64>, fourier: Fourier) -> Kernel {
-  require weights.width > 0, 0 < weights.height <= fourier.size
-
-  (width, height) = (weights.width, weights.height)
-  half = width.ceil_div(2)
-  var taps = List<[F32; 4]>.filled(fourier.size * half, [0.0; 4])
-  var items = List.filled(fourier.size, complex_zeros)
-  for start in 0..half by lanes {
-    count = min(lanes, half - start)
-    for part, sign in [1.0, -1.0] {
-      items.fill(complex_zeros)
-      for y in 0..height {
-        for k in 0..count {
-          (left, right) = (start + k, width - 1 - start - k)
-
-          // A middle column is paired with itself. Dividing by the size cancels the inverse's gain.
-          share = F64(fourier.size) * if left == right { 4.0 } else { 2.0 }
-          items[y][0][k] = F32((weights.at(left, y) + sign * weights.at(right, y)) / share)
-        }
-      }
-
-      fourier.forward(edit items)
-      for frequency, item in items {
-        for k in 0..count {
-          edit tap = taps[frequency * half + start + k]
-          (tap[2 * part], tap[2 * part + 1]) = (item[0][k], item[1][k])
-        }
-      }
+pub fn is_symmetric(weights: Grid<F64>) -> Bool {
+  for y in 0..weights.height {
+    row = weights.row(y)
+    if row != weights.row(weights.height - 1 - y) { return false }
+    for x in 0..row.size / 2 {
+      if row[x] != row[row.size - 1 - x] { return false }
     }
   }
 
-  var energy = 0.0, is_symmetric = true
-  for y in 0..height {
-    for x in 0..width {
-      weight = weights.at(x, y)
-      energy += weight * weight
-      is_symmetric = is_symmetric
-        and weight == weights.at(width - 1 - x, y)
-        and weight == weights.at(x, height - 1 - y)
+  true
+}
+
+// The rectangles are numbered in the order given, so a symmetric one is the last.
+pub fn Kernels.new(flipped: [Grid<F64>], symmetric: Grid<F64>?, fourier: Fourier) -> Kernels {
+  require flipped.size <= 2
+
+  var all = copy flipped
+  if symmetric is some(weights) { all.push(weights) }
+  (width, height) = (all[0].width, all[0].height)
+  halves = parallel.filled_by(2 * flipped.size + Int(symmetric is not none), i => {
+    spectrum_of_half(all[i / 2], if i % 2 == 0 { 1.0 } else { -1.0 }, fourier)
+  })
+
+  var taps = List.filled(2 * halves.size * halves[0].size, F32(0))
+  for i, half in halves {
+    for j, (real, imaginary) in half {
+      (taps[2 * (j * halves.size + i)], taps[2 * (j * halves.size + i) + 1]) = (real, imaginary)
     }
   }
 
   // There are three transforms, and a sum along the row. The 16 covers the roundings of the inputs
   // to F32, and the few additions between the stages.
-  error = (3.0 * fourier.error() + F64(width + 16) * roundoff) * energy.sqrt()
-  Kernel { width, height, is_symmetric, error, taps }
-}
-
-// Fills `sums`, which has room for four spectra, with those of the sums for one strip of positions.
-// There's one for each way to flip the weights, or only one if they're symmetric.
-pub simd fn Kernel.slide(self, spectra: Spectra, strip: Size, edit sums: [Complex]) {
-  (size, width, half) = (sums.size / 4, @width, @width.ceil_div(2))
-  for frequency in 0..size {
-    at = 2 * frequency * spectra.width + strip * lanes
-    reals = spectra.numbers[at..at + width + lanes - 1]
-    imaginaries = spectra.numbers[at + spectra.width..at + spectra.width + width + lanes - 1]
-    taps = @taps[frequency * half..frequency * half + half]
-    if @is_symmetric {
-      totals = along_row<2>(reals, imaginaries, taps, width)
-      sums[frequency] = minus_i(totals[0], totals[1])
-      continue
-    }
-
-    totals = along_row<4>(reals, imaginaries, taps, width)
-    (real, imaginary) = (sum(totals[0], totals[2]), sum(totals[1], totals[3]))
-    sums[frequency] = minus_i(real, imaginary)
-    sums[frequency + 2 * size] = plus_i(real, imaginary)
-    (mirrored_real, mirrored_imaginary) =
-      (difference(totals[0], totals[2]), difference(totals[1], totals[3]))
-    sums[frequency + size] = minus_i(mirrored_real, mirrored_imaginary)
-    sums[frequency + 3 * size] = plus_i(mirrored_real, mirrored_imaginary)
+  error = 3.0 * fourier.error() + F64(width + 16) * roundoff
+  Kernels {
+    width,
+    height,
+    flipped: flipped.size,
+    has_symmetric: symmetric is not none,
+    errors: all.map(weights => error * energy_of(weights.cells).sqrt()),
+    taps,
   }
 }
 
-// Returns the row's total by each of the first `parts` parts of the taps.
+// Transforms the left half of the weights' even part if the sign is 1, or of their odd part if it's
+// -1. The result is listed by frequency, and then by column.
+fn spectrum_of_half(weights: Grid<F64>, sign: F64, fourier: Fourier) -> List<(F32, F32)> {
+  half = weights.width.ceil_div(2)
+  var spectrum = List.filled(fourier.size * half, (F32(0), F32(0)))
+  var items = List.filled(fourier.size, complex_zeros)
+  for start in 0..half by lanes {
+    count = min(lanes, half - start)
+    items.fill(complex_zeros)
+    for y in 0..weights.height {
+      row = weights.row(y)
+      for k in 0..count {
+        (left, right) = (start + k, row.size - 1 - start - k)
+
+        // A middle column is paired with itself. Dividing by the size cancels the inverse's gain.
+        share = F64(fourier.size) * if left == right { 4.0 } else { 2.0 }
+        items[y][0][k] = F32((row[left] + sign * row[right]) / share)
+      }
+    }
+
+    fourier.forward(edit items)
+    for frequency, item in items {
+      edit part = spectrum[frequency * half + start..]
+      for k in 0..count { part[k] = (item[0][k], item[1][k]) }
+    }
+  }
+
+  spectrum
+}
+
+// How many spectra `slide` gives.
+pub fn Kernels.outputs(self) -> Size { 4 * @flipped + Int(@has_symmetric) }
+
+// Says which of `slide`'s spectra is for a rectangle in an orientation's flips, and which item of
+// its inverse is for the top row of positions. There are as many rows as fit in the tile.
+pub fn Kernels.place_of(self, rectangle: Size, orientation: Orientation) -> (Size, Size) {
+  if rectangle == @flipped { return (4 * rectangle, 0) }
+  (mirrored, inverted) = (Int(orientation.flips_x), Int(orientation.flips_y))
+  (4 * rectangle + mirrored + 2 * inverted, inverted * (@height - 1))
+}
+
+// Fills `sums` with the spectra of the sums for one strip of positions, one after another.
+pub simd fn Kernels.slide(self, spectra: Spectra, strip: Size, edit sums: [Complex]) {
+  match (@flipped, @has_symmetric) {
+    (0, _) => @slide_parts<2>(spectra, strip, edit sums)
+    (1, false) => @slide_parts<4>(spectra, strip, edit sums)
+    (1, true) => @slide_parts<6>(spectra, strip, edit sums)
+    (_, false) => @slide_parts<8>(spectra, strip, edit sums)
+    (_, true) => @slide_parts<10>(spectra, strip, edit sums)
+  }
+}
+
+simd fn Kernels.slide_parts<parts>(self, spectra: Spectra, strip: Size, edit sums: [Complex]) {
+  hint.no_inline()
+  (size, width, stride) = (sums.size / @outputs(), @width, spectra.width)
+  (span, step) = (width + lanes - 1, parts * width.ceil_div(2))
+  var numbers = spectra.numbers[strip * lanes..], taps = @taps[..]
+  for frequency in 0..size {
+    totals = along_row<parts>(numbers[..span], numbers[stride..][..span], taps[..step], width)
+    for i in 0..parts / 4 {
+      (even_real, even_imaginary) = (totals[4 * i], totals[4 * i + 1])
+      (odd_real, odd_imaginary) = (totals[4 * i + 2], totals[4 * i + 3])
+      edit flips = sums[4 * i * size + frequency..]
+      (real, imaginary) = (sum(even_real, odd_real), sum(even_imaginary, odd_imaginary))
+      flips[0] = minus_i(real, imaginary)
+      flips[2 * size] = plus_i(real, imaginary)
+      (mirrored_real, mirrored_imaginary) =
+        (difference(even_real, odd_real), difference(even_imaginary, odd_imaginary))
+      flips[size] = minus_i(mirrored_real, mirrored_imaginary)
+      flips[3 * size] = plus_i(mirrored_real, mirrored_imaginary)
+    }
+
+    if parts % 4 == 2 {
+      sums[parts / 4 * 4 * size + frequency] = minus_i(totals[parts - 2], totals[parts - 1])
+    }
+
+    (numbers, taps) = (numbers[min(2 * stride, numbers.size)..], taps[step..])
+    if span > 3 * lanes {
+      for at in 0..span by lanes {
+        numbers.prefetch(2 * stride + at)
+        numbers.prefetch(3 * stride + at)
+      }
+    }
+  }
+}
+
+// Returns the row's total by each part of the taps.
 inline fn along_row<parts>(
   reals: [F32],
   imaginaries: [F32],
-  taps: [[F32; 4]],
+  taps: [F32],
   width: Size,
-) -> [Complex; 4] {
-  require width > 0, 2 * taps.size <= width + 1
+) -> [Complex; parts] {
+  require width > 0, taps.size == parts * ((width + 1) / 2)
   require reals.size == width + lanes - 1, imaginaries.size == reals.size
 
-  var totals = [complex_zeros; 4]
-  for x, tap in taps {
+  var totals = [complex_zeros; parts]
+  for x in 0..(width + 1) / 2 {
     left = [load(reals, x), load(imaginaries, x)]
     right = [load(reals, width - 1 - x), load(imaginaries, width - 1 - x)]
     folded = [sum(left, right), difference(left, right)]
+    tap = taps[parts * x..parts * x + parts]
     for part in 0..parts {
       for i in 0..2 {
-        add_multiple(edit totals[part][i], folded[part / 2][i], tap[part])
+        add_multiple(edit totals[part][i], folded[part / 2 % 2][i], tap[part])
       }
     }
   }
 
   totals
-}
-
-// Says which of `slide`'s spectra is for an orientation's flips, and which item of its inverse is
-// for the top row of positions. The size less the height, plus 1, is how many rows there are.
-pub fn Kernel.place_of(self, orientation: Orientation) -> (Size, Size) {
-  if @is_symmetric { return (0, 0) }
-  (
-    Int(orientation.flips_x) + 2 * Int(orientation.flips_y),
-    Int(orientation.flips_y) * (@height - 1),
-  )
 }

@@ -5,11 +5,20 @@ test "each flip's sums are those of a plain loop, within the stated error" (seed
   var rng = random.new(seed)
   fourier = Fourier.new([8, 16, 32][rng.below(3)])
   (width, height) = (1 + rng.below([5, 36][rng.below(2)]), 1 + rng.below(7))
-  is_even = rng.chance(0.3)
-  weights =
-    Grid<F64>.filled_by(width, height, (_, _) => if is_even { 1.0 } else { rng.float() - 0.3 })
-  kernel = Kernel.new(weights, fourier)
-  expect kernel.is_symmetric == (is_even or width * height == 1)
+  (count, has_symmetric) = [(0, true), (1, false), (1, true), (2, false), (2, true)][rng.below(5)]
+  var all =
+    List.filled_by(count, _ => Grid<F64>.filled_by(width, height, (_, _) => rng.float() - 0.3))
+  even = Grid<F64>.filled_by(
+    width,
+    height,
+    (x, y) => F64(1 + min(x, width - 1 - x) * min(y, height - 1 - y)),
+  )
+  expect is_symmetric(even)
+  expect all.all(each => is_symmetric(each) == (width * height == 1))
+  kernels = Kernels.new(all, if has_symmetric { even } else { none }, fourier)
+  if has_symmetric { all.push(even) }
+  rectangle = rng.below(all.size)
+  weights = all[rectangle]
 
   strips = (width + lanes - 1).ceil_div(lanes)
   tiles = [0, 1].map(_ => Grid<F64>.filled_by(strips * lanes, fourier.size, (_, _) => rng.float()))
@@ -25,10 +34,10 @@ test "each flip's sums are those of a plain loop, within the stated error" (seed
     spectra.set(strip, edit items, fourier)
   }
 
-  var sums = List.filled(4 * fourier.size, complex_zeros)
-  kernel.slide(spectra, 0, edit sums)
+  var sums = List.filled(kernels.outputs() * fourier.size, complex_zeros)
+  kernels.slide(spectra, 0, edit sums)
   orientation = Orientation.all.filter(each => not each.is_sideways)[rng.below(4)]
-  (which, top) = kernel.place_of(orientation)
+  (which, top) = kernels.place_of(rectangle, orientation)
   edit flipped = sums.chunk(which, fourier.size)
   fourier.inverse(edit flipped)
 
@@ -44,6 +53,7 @@ test "each flip's sums are those of a plain loop, within the stated error" (seed
       energy += tiles[i % 2].at(x + i / 2 % width, i / 2 / width).powi(2)
     }
 
-    expect F64(flipped[top + y][part][x]).is_near(expected, kernel.error * energy.sqrt())
+    expect F64(flipped[top + y][part][x])
+      .is_near(expected, kernels.errors[rectangle] * energy.sqrt())
   }
 }

@@ -32,21 +32,28 @@ pub inline fn plus(a: Row, b: Row) -> Row { row_of(k => a[k] + b[k]) }
 
 pub inline fn minus(a: Row, b: Row) -> Row { row_of(k => a[k] - b[k]) }
 
-pub inline fn add_product(edit total: Row, a: Row, b: Row) {
-  for k in 0..lanes { total[k] = a[k].mul_add(b[k], total[k]) }
+pub inline fn add_product(edit sums: Row, a: Row, b: Row) {
+  for k in 0..lanes { sums[k] = a[k].mul_add(b[k], sums[k]) }
 }
 
-pub inline fn add_multiple(edit total: Row, row: Row, factor: F32) {
-  for k in 0..lanes { total[k] = row[k].mul_add(factor, total[k]) }
+pub inline fn add_multiple(edit sums: Row, row: Row, factor: F32) {
+  for k in 0..lanes { sums[k] = row[k].mul_add(factor, sums[k]) }
+}
+
+// No lane can be NaN.
+pub inline fn lower(a: Row, b: Row) -> Row {
+  row_of(k => if b[k] < a[k] { b[k] } else { a[k] })
 }
 
 // No lane can be NaN.
 pub inline fn least(row: Row) -> F32 {
   var lows = row
-  for half in [8, 4, 2, 1] {
-    others = row_of(k => lows[k ^ half])
-    lows = row_of(k => if others[k] < lows[k] { others[k] } else { lows[k] })
-  }
-
+  for half in [8, 4, 2, 1] { lows = lower(lows, row_of(k => lows[k ^ half])) }
   lows[0]
+}
+
+pub inline fn total(row: Row) -> F32 {
+  var sums = row
+  for half in [8, 4, 2, 1] { sums = plus(sums, row_of(k => sums[k ^ half])) }
+  sums[0]
 }

@@ -3,13 +3,14 @@
 import masks
 import ./chosen { Chosen }
 import ./fourier { Complex, Fourier, complex_zeros }
-import ./gauge { Gauge, Metric, Rank, energy_of, margin, measure, rank_of_bound, underflow }
+import ./gauge { Gauge, Metric, Rank, any_room, energy_of, margin, most_distance, rank_of_bound }
 import ./grid { Grid }
-import ./kernel { Kernel, Spectra }
+import ./kernel { Kernels, is_symmetric }
 import ./lead { Lead, side, within }
 import ./orientation { Orientation }
+import ./rows { Row, lanes, plus, row_of, zeros }
 import ./sketch { Leeway, Sketch }
-import ./rows { Row, add_product, lanes, load, plus, row_of, store, zeros }
+import ./tile { Tile }
 
 // A sweep covers the orientations that have one width and height. It goes a tile at a time, and a
 // tile is two bands of positions, one above the other.
@@ -17,8 +18,9 @@ pub type Sweep {
   metric: Metric,
   center: F64,
   scale: F64,
+  energy: F32,
+  count: F32,
   width: Size,
-  height: Size,
   // How many positions there are in what's swept, across and down.
   columns: Size,
   rows: Size,
@@ -29,14 +31,15 @@ pub type Sweep {
   fourier: Fourier,
   band_rows: Size,
   tile_strips: Size,
-  poses: List<Pose>,
-  energy: F32,
-  one_over_count: F32,
+  // A pose is the template upright or transposed. These are the orientations that are flips of
+  // each.
+  poses: List<List<Orientation>>,
+  // Each has a rectangle for each pose, unless one symmetric mask serves them all. For correlation,
+  // that's slid along with the weights too.
+  weights: Kernels,
+  masks: Kernels,
+  has_one_mask: Bool,
 }
-
-// The template upright or transposed, and the orientations that are flips of that. `mask` is none
-// if the pose before has the same symmetric mask, so that its sums serve again.
-data Pose { weights: Kernel, mask: Kernel?, orientations: List<Orientation> }
 
 // The top left position of a few tiles, side by side, that are swept as one job.
 pub data Job { sweep: Size, left: Size, top: Size }
@@ -53,68 +56,56 @@ pub fn sweeps_for(
   grid: Grid<F64>,
   orientations: [Orientation],
 ) -> List<Sweep> {
-  gauge = sketch?.gauge else full
-  var sweeps = List<Sweep>(), last_mask: Grid<F64>? = none
-  for base in [Orientation.upright, :mirrored_270] {
-    flips = orientations.filter(orientation => orientation.is_sideways == base.is_sideways)
-    (weights, mask) = (base.apply(gauge.weights), base.apply(gauge.mask))
-    if flips.is_empty() { continue }
-    if sweeps.is_empty() or full.mask.width != full.mask.height {
-      (width, height) = base.size_of(full.mask.width, full.mask.height)
-      placements = (grid.width - width + 1, grid.height - height + 1)
-      sweeps.push(Sweep.new(gauge, mask, sketch?.leeway, grid, placements))
-    }
-
-    edit sweep = sweeps[sweeps.size - 1]
-    is_shared = last_mask == mask and sweep.poses.last()?.mask?.is_symmetric == true
-    sweep.poses.push(Pose {
-      weights: Kernel.new(weights, sweep.fourier),
-      mask: if is_shared { none } else { Kernel.new(mask, sweep.fourier) },
-      orientations: flips,
-    })
-
-    last_mask = mask
-  }
-
-  sweeps
+  poses = [false, true]
+    .map(is_sideways => orientations.filter(orientation => orientation.is_sideways == is_sideways))
+    .filter(pose => not pose.is_empty())
+  poses.chunks(if full.mask.width == full.mask.height { 2 } else { 1 })
+    .map(alike => Sweep.new(full, sketch, grid, alike))
 }
 
-fn Sweep.new(
-  gauge: Gauge,
-  mask: Grid<F64>,
-  leeway: Leeway?,
-  grid: Grid<F64>,
-  placements: (Int, Int),
-) -> Sweep {
-  (width, height) = (mask.width, mask.height)
-  step = if leeway is none { 1 } else { side }
-  (columns, rows) = (grid.width / step - width + 1, grid.height / step - height + 1)
+fn Sweep.new(full: Gauge, sketch: Sketch?, grid: Grid<F64>, poses: [List<Orientation>]) -> Sweep {
+  gauge = sketch?.gauge else full
+  bases = poses.map(pose => if pose[0].is_sideways { Orientation.mirrored_270 } else { :upright })
+  (weights, all_masks) =
+    (bases.map(base => base.apply(gauge.weights)), bases.map(base => base.apply(gauge.mask)))
+  mask = all_masks[0]
+  has_one_mask = is_symmetric(mask) and all_masks.all(each => each == mask)
+
+  (step, least_heights) = if sketch is none { (1, 3) } else { (side, 2) }
+  (columns, rows) = (grid.width / step - mask.width + 1, grid.height / step - mask.height + 1)
+  (full_width, full_height) = bases[0].size_of(full.mask.width, full.mask.height)
 
   // A transform wastes about as many rows as the template has, and a tile as many columns.
+  enough = mask.height - 1 + rows.ceil_div(2).round_up(side)
   var size = 4
-  while size < min(
-    max(if leeway is none { 3 * height } else { 2 * height }, 32),
-    height - 1 + rows.ceil_div(2).round_up(side),
-  ) {
-    size *= 2
-  }
-
+  while size < min(max(least_heights * mask.height, 32), enough) { size *= 2 }
+  fourier = Fourier.new(size)
   Sweep {
     metric: gauge.metric,
     center: gauge.center,
     scale: gauge.scale,
-    width,
-    height,
+    energy: F32(energy_of(gauge.weights.cells)),
+    count: F32(energy_of(mask.cells)),
+    width: mask.width,
     columns,
     rows,
-    leeway,
-    placements,
-    fourier: Fourier.new(size),
-    band_rows: (size - height + 1) / side * side,
-    tile_strips: min(max(64, 2 * width), columns).ceil_div(lanes),
-    poses: [],
-    energy: F32(energy_of(gauge.weights.cells)),
-    one_over_count: F32(1.0 / energy_of(mask.cells)),
+    leeway: sketch?.leeway,
+    placements: (grid.width - full_width + 1, grid.height - full_height + 1),
+    band_rows: (size - mask.height + 1) / side * side,
+    tile_strips: min(max(64, 2 * mask.width), columns).ceil_div(lanes),
+    poses,
+    weights: Kernels.new(
+      weights,
+      if has_one_mask and gauge.metric is :correlation { mask } else { none },
+      fourier,
+    ),
+    masks: if has_one_mask {
+      Kernels.new([], mask, fourier)
+    } else {
+      Kernels.new(all_masks, none, fourier)
+    },
+    has_one_mask,
+    fourier,
   }
 }
 
@@ -136,8 +127,31 @@ pub fn jobs_of(sweeps: [Sweep]) -> List<Job> {
   jobs
 }
 
-// The spectra of a tile's cells and of their squares, and the energy of each of their columns.
-type Tile { cells: Spectra, squares: Spectra, energies: List<F32>, square_energies: List<F32> }
+// Guesses how long it would take to sweep the grid's cells.
+pub fn cycles_to_sweep(gauge: Gauge, grid: Grid<F64>, orientations: [Orientation]) -> F64 {
+  kernels = if is_symmetric(gauge.mask) {
+    1.0
+  } else if gauge.metric is :squares {
+    1.4
+  } else {
+    2.0
+  }
+
+  per_cell = 10.0 + 0.3 * F64(gauge.mask.width + gauge.mask.height)
+  F64(grid.cells.size) * per_cell * kernels * (0.4 + 0.075 * F64(orientations.size))
+}
+
+// One strip's sums: of the cells by the weights, of the cells by the masks, and of their squares by
+// the masks. Each item of `spreads` is for a row of each band.
+type Sums {
+  products: List<Complex>,
+  totals: List<Complex>,
+  squares: List<Complex>,
+  spreads: List<Complex>,
+}
+
+// The first position of a strip.
+data Place { left: Size, top: Size, orientation: Orientation }
 
 pub simd fn Sweep.run(
   self,
@@ -146,101 +160,72 @@ pub simd fn Sweep.run(
   wanted: Wanted,
   chosen: Chosen,
 ) -> List<Lead> {
-  (size, margin_strips) = (@fourier.size, (@width - 1).ceil_div(lanes))
-  all_strips = @tile_strips + margin_strips
-  var tile = Tile {
-    cells: Spectra.new(all_strips, @fourier),
-    squares: Spectra.new(all_strips, @fourier),
-    energies: List.filled(all_strips * lanes, F32(0)),
-    square_energies: List.filled(all_strips * lanes, F32(0)),
+  size = @fourier.size
+  needs_totals = @metric is :correlation and not @has_one_mask
+  var sums = Sums {
+    products: List.filled(@weights.outputs() * size, complex_zeros),
+    totals: List.filled(Int(needs_totals) * @masks.outputs() * size, complex_zeros),
+    squares: List.filled(@masks.outputs() * size, complex_zeros),
+    spreads: List.filled(@band_rows, complex_zeros),
   }
 
-  var leads = List<Lead>(), spreads = List.filled(@band_rows, complex_zeros)
-  var products = List.filled(4 * size, complex_zeros), squares = copy products
-  var totals = if @metric is :squares { [] } else { copy products }
+  var most_misfit = @metric.most_misfit(wanted.ceiling)
+  if @leeway is some(leeway) {
+    most_misfit = leeway.most_before_loosening(@metric, @energy, most_misfit)
+  }
+
+  // A placement that's close enough by squares has some cell that's no further out than this.
+  reach = (@energy.sqrt() + most_misfit.sqrt()) / @count.sqrt() * 1.01
+  can_skip = @metric is :squares and @leeway is none
+
+  var tile = Tile.new(@tile_strips, @width, @fourier), leads = List<Lead>()
   for left in job.left..min(job.left + @job_width(), @columns) by @tile_strips * lanes {
     strips = min(@tile_strips, (@columns - left).ceil_div(lanes))
-    @read(grid, left, job.top, strips + margin_strips, edit tile, edit products)
-    for strip in 0..strips {
-      lengths = @lengths_of(tile.energies[strip * lanes..])
-      square_lengths = @lengths_of(tile.square_energies[strip * lanes..])
-      for pose in @poses {
-        if pose.mask is some(mask) {
-          mask.slide(tile.squares, strip, edit squares)
-          if @metric is :correlation { mask.slide(tile.cells, strip, edit totals) }
-        }
+    for band in 0..2 {
+      top = job.top + band * @band_rows
+      tile.read(band, grid, left, top, strips, @origin_for(grid, left, top), @scale)
+    }
 
-        pose.weights.slide(tile.cells, strip, edit products)
-        for i, orientation in pose.orientations {
-          if pose.mask is some(mask) and (i == 0 or not mask.is_symmetric) {
-            @find_spreads(
-              mask,
-              orientation,
-              edit totals,
-              lengths,
-              edit squares,
-              square_lengths,
-              edit spreads,
-            )
+    for strip in 0..strips {
+      if can_skip and tile.is_all_beyond(strip, reach) { continue }
+      (lengths, square_lengths) = tile.prepare(strip, @fourier)
+      @masks.slide(tile.squares, strip, edit sums.squares)
+      if needs_totals { @masks.slide(tile.cells, strip, edit sums.totals) }
+      @weights.slide(tile.cells, strip, edit sums.products)
+
+      if @has_one_mask {
+        @find_spreads(0, :upright, lengths, square_lengths, edit sums)
+      }
+
+      for pose, orientations in @poses {
+        (error, blur) = (F32(@weights.errors[pose]), @leeway?.product_doubt else 0.0)
+        doubts = row_of(k => lengths[k].mul_add(error, blur))
+        for orientation in orientations {
+          if not @has_one_mask {
+            @find_spreads(pose, orientation, lengths, square_lengths, edit sums)
           }
 
-          (flip, top) = pose.weights.place_of(orientation)
-          edit sums = products.chunk(flip, size)
-          if i == 0 or not pose.weights.is_symmetric { @fourier.inverse(edit sums) }
-          blur = @leeway?.product_doubt else 0.0
-          doubts = row_of(k => lengths[k].mul_add(F32(pose.weights.error), blur))
-          place = Place { left: left + strip * lanes, top: job.top, orientation }
-          @list_leads(
-            sums[top..top + @band_rows],
+          (output, first) = @weights.place_of(pose, orientation)
+          @fourier.inverse(edit sums.products.chunk(output, size))
+          bounds = Bounds {
+            products: sums.products[output * size + first..][..@band_rows],
             doubts,
-            spreads,
-            place,
-            wanted,
-            chosen,
-            edit leads,
-          )
+            spreads: sums.spreads,
+            most_misfit,
+          }
+
+          place = Place { left: left + strip * lanes, top: job.top, orientation }
+          if @leeway is some(leeway) {
+            @list_block_leads(leeway, bounds, place, wanted, chosen, edit leads)
+          } else {
+            @list_leads(bounds, place, wanted, chosen, edit leads)
+          }
         }
       }
     }
   }
 
   leads
-}
-
-// Fills the tile from the grid. `scratch` has room for two strips.
-simd fn Sweep.read(
-  self,
-  grid: Grid<F64>,
-  left: Size,
-  top: Size,
-  strips: Size,
-  edit tile: Tile,
-  edit scratch: [Complex],
-) {
-  size = @fourier.size
-  origins = [@origin_for(grid, left, top), @origin_for(grid, left, top + @band_rows)]
-  for strip in 0..strips {
-    var energies = zeros, square_energies = zeros
-    for band in 0..2 {
-      var at = (top + band * @band_rows) * grid.width + left + strip * lanes
-      for y in 0..size {
-        grid.cells.prefetch(at + 2 * lanes)
-        grid.cells.prefetch(at + 2 * lanes + 8)
-        cells = measure(grid.cells, at, origins[band], @scale)
-        squares = row_of(k => cells[k] * cells[k])
-        scratch[y][band] = cells
-        scratch[size + y][band] = squares
-        energies = plus(energies, squares)
-        add_product(edit square_energies, squares, squares)
-        at += grid.width
-      }
-    }
-
-    store(edit tile.energies, strip * lanes, energies)
-    store(edit tile.square_energies, strip * lanes, square_energies)
-    tile.cells.set(strip, edit scratch[..size], @fourier)
-    tile.squares.set(strip, edit scratch[size..2 * size], @fourier)
-  }
 }
 
 // Rounding grows with the cells' distance from the origin, so a band's is the mean of a few.
@@ -257,110 +242,128 @@ fn Sweep.origin_for(self, grid: Grid<F64>, left: Size, top: Size) -> F64 {
   if count > 0 { total / F64(count) } else { 0.0 }
 }
 
-// Returns an upper bound on the Euclidean length of the columns that each position covers.
-inline fn Sweep.lengths_of(self, energies: [F32]) -> Row {
-  var totals = zeros
-  for x in 0..@width { totals = plus(totals, load(energies, x)) }
-  growth = 1.0 + margin * F32(@fourier.size + @width)
-  row_of(k => totals[k].mul_add(growth, underflow).sqrt())
-}
-
+// Fills `sums.spreads` for one mask in one orientation. That uses up its spectra.
 simd fn Sweep.find_spreads(
   self,
-  mask: Kernel,
+  mask: Size,
   orientation: Orientation,
-  edit all_totals: [Complex],
   lengths: Row,
-  edit all_squares: [Complex],
   square_lengths: Row,
-  edit spreads: [Complex],
+  edit sums: Sums,
 ) {
-  (flip, top) = mask.place_of(orientation)
-  total_doubts = row_of(k => lengths[k] * F32(mask.error))
-  blur = @leeway?.square_doubt else 0.0
-  square_doubts = row_of(k => square_lengths[k].mul_add(F32(mask.error), blur))
-  edit squares = all_squares.chunk(flip, @fourier.size)
-  @fourier.inverse(edit squares)
+  (size, (output, first)) = (@fourier.size, @masks.place_of(mask, orientation))
+  (error, blur) = (F32(@masks.errors[mask]), @leeway?.square_doubt else 0.0)
+  total_doubts = row_of(k => lengths[k] * error)
+  square_doubts = row_of(k => square_lengths[k].mul_add(error, blur))
+  edit spreads = sums.spreads[..]
+  @fourier.inverse(edit sums.squares.chunk(output, size))
+  squares = sums.squares[output * size + first..][..spreads.size]
   if @metric is :squares {
     for y, edit spread in spreads {
       for band in 0..2 {
         spread[band] =
-          Metric.squares.least_spread(zeros, zeros, squares[top + y][band], square_doubts, 0.0)
+          Metric.squares.least_spread(zeros, zeros, squares[y][band], square_doubts, 0.0)
       }
     }
 
     return
   }
 
-  edit totals = all_totals.chunk(flip, @fourier.size)
-  @fourier.inverse(edit totals)
+  edit spectrum = if @has_one_mask {
+    sums.products[sums.products.size - size..]
+  } else {
+    sums.totals.chunk(output, size)
+  }
+
+  @fourier.inverse(edit spectrum)
+  (totals, share) = (spectrum[first..][..spreads.size], 1.0 / @count)
   for y, edit spread in spreads {
     for band in 0..2 {
       spread[band] = Metric.correlation.least_spread(
-        totals[top + y][band],
+        totals[y][band],
         total_doubts,
-        squares[top + y][band],
+        squares[y][band],
         square_doubts,
-        @one_over_count,
+        share,
       )
     }
   }
 }
 
-// The first position of a strip.
-data Place { left: Size, top: Size, orientation: Orientation }
+// What one strip's positions are judged by, in one orientation. Each product may be off by its
+// lane's doubt.
+data Bounds { products: [Complex], doubts: Row, spreads: [Complex], most_misfit: F32 }
+  where spreads.size == products.size
+
+// Returns the first of the strip's items, from `start` on and in steps of 4, at which some position
+// of 4 rows in either band may be close enough. Most strips have none.
+inline fn Sweep.next_close(self, bounds: Bounds, start: Size) -> Size? {
+  if @metric is :squares {
+    next_close_by(:squares, @energy, bounds, start)
+  } else {
+    next_close_by(:correlation, @energy, bounds, start)
+  }
+}
+
+inline fn next_close_by(metric: Metric, energy: F32, bounds: Bounds, start: Size) -> Size? {
+  for y in start..bounds.products.size by side {
+    (products, spreads) = (bounds.products[y..y + side], bounds.spreads[y..y + side])
+    var rooms = [zeros; 2 * side]
+    for i in 0..2 * side {
+      most = plus(products[i / 2][i % 2], bounds.doubts)
+      rooms[i] = metric.room_to_fit(energy, most, spreads[i / 2][i % 2], bounds.most_misfit)
+    }
+
+    if any_room(rooms) != 0 { return y }
+  }
+
+  none
+}
+
+inline fn Sweep.misfits(self, bounds: Bounds, y: Size, band: Size) -> Row {
+  most = plus(bounds.products[y][band], bounds.doubts)
+  @metric.least_misfit(row_of(_ => @energy), most, bounds.spreads[y][band])
+}
 
 simd fn Sweep.list_leads(
   self,
-  products: [Complex],
-  doubts: Row,
-  spreads: [Complex],
+  bounds: Bounds,
   place: Place,
   wanted: Wanted,
   chosen: Chosen,
   edit leads: List<Lead>,
 ) {
-  require spreads.size == products.size
-
-  if @leeway is some(leeway) {
-    return @list_block_leads(leeway, products, doubts, spreads, place, wanted, chosen, edit leads)
-  }
-
-  most_misfit = @metric.most_misfit(wanted.ceiling)
-  (energies, limit) = (row_of(_ => @energy), gauge.most_distance(wanted.limit))
-  for y in 0..products.size by side {
-    (sums, spread) = (products[y..y + side], spreads[y..y + side])
+  (ceiling, limit) = (most_distance(wanted.ceiling), most_distance(wanted.limit))
+  var start = 0
+  while @next_close(bounds, start) is some(y) {
+    start = y + side
     for band in 0..2 {
-      var close: u16 = 0
-      for i in 0..side {
-        close |= @metric.may_fit(@energy, plus(sums[i][band], doubts), spread[i][band], most_misfit)
-      }
-
       top = place.top + band * @band_rows + y
-      if close == 0 or top >= @rows { continue }
-
-      var least = [F32.infinity(); lanes], open: [u16; side] = [0; side]
+      var least = [F32.infinity(); lanes], open: u64 = 0
       for i in 0..side {
-        misfits = @metric.least_misfit(energies, plus(sums[i][band], doubts), spread[i][band])
-        distances = @metric.least_distance(misfits)
-        least = row_of(k => if distances[k] < least[k] { distances[k] } else { least[k] })
-        open[i] = masks.bitmask_x16(k => distances[k] <= limit)
+        distances = @metric.least_distance(@misfits(bounds, y + i, band))
+        least = rows.lower(least, distances)
+        open |= u64(masks.bitmask_x16(k => distances[k] <= limit)) << (lanes * i)
       }
 
-      for x in 0..lanes by side {
-        if (close >> x) & 15 == 0 { continue }
-        rank = rank_of_bound(min(min(least[x], least[x + 1]), min(least[x + 2], least[x + 3])), top)
+      for half in [1, 2] { least = rows.lower(least, row_of(k => least[k ^ half])) }
+      var close = masks.bitmask_x16(k => least[k] <= ceiling) & 0x1111
+      while close != 0 {
+        x = close.trailing_zeros()
+        close &= close - 1
+        rank = rank_of_bound(least[x], top)
         if not (wanted.floor < rank <= wanted.ceiling) { continue }
+        var own: u16 = 0
+        for i in 0..side { own |= u16((open >> (lanes * i + x)) & 15) << (side * i) }
+        own &= within(place.left + x, top, @columns, @rows)
         var lead = Lead {
           rank,
           x: i32(place.left + x),
           y: i32(top),
-          open: 0,
+          open: own,
           orientation: place.orientation,
         }
 
-        for i in 0..side { lead.open |= ((open[i] >> x) & 15) << (side * i) }
-        lead.open &= within(lead.x, lead.y, @columns, @rows)
         if lead.survives(chosen) { leads.push(lead) }
       }
     }
@@ -370,53 +373,32 @@ simd fn Sweep.list_leads(
 simd fn Sweep.list_block_leads(
   self,
   leeway: Leeway,
-  products: [Complex],
-  doubts: Row,
-  spreads: [Complex],
+  bounds: Bounds,
   place: Place,
   wanted: Wanted,
   chosen: Chosen,
   edit leads: List<Lead>,
 ) {
-  require spreads.size == products.size
-
-  most_misfit = leeway.most_before_loosening(@metric, @energy, @metric.most_misfit(wanted.ceiling))
-  (left, above) = leeway.overhang(place.orientation)
-  for band in 0..2 {
-    top = place.top + band * @band_rows
-    for y in 0..min(products.size, @rows - top) {
-      (sums, spread) = (plus(products[y][band], doubts), spreads[y][band])
-      var close = @metric.may_fit(@energy, sums, spread, most_misfit)
-      if close == 0 { continue }
-
-      misfits = @metric.least_misfit(row_of(_ => @energy), sums, spread)
+  (ceiling, (left, above)) = (most_distance(wanted.ceiling), leeway.overhang(place.orientation))
+  var start = 0
+  while @next_close(bounds, start) is some(first) {
+    start = first + side
+    for i in 0..2 * side {
+      (y, band) = (first + i / 2, i % 2)
+      misfits = @misfits(bounds, y, band)
+      if masks.bitmask_x16(k => misfits[k] <= bounds.most_misfit) == 0 { continue }
       distances = @metric.least_distance(leeway.loosen(@metric, @energy, misfits))
-      lead_y = side * (top + y) - above
+      top = side * (place.top + band * @band_rows + y) - above
+      var close = masks.bitmask_x16(k => distances[k] <= ceiling)
       while close != 0 {
         k = close.trailing_zeros()
         close &= close - 1
-        rank = rank_of_bound(distances[k], lead_y)
-        if not (wanted.floor < rank <= wanted.ceiling) { continue }
-        lead_x = side * (place.left + k) - left
-        open = within(lead_x, lead_y, @placements.0, @placements.1)
-        var lead = Lead {
-          rank,
-          x: i32(lead_x),
-          y: i32(lead_y),
-          open,
-          orientation: place.orientation,
-        }
-
+        (x, rank) = (side * (place.left + k) - left, rank_of_bound(distances[k], top))
+        open = within(x, top, @placements.0, @placements.1)
+        if open == 0 or not (wanted.floor < rank <= wanted.ceiling) { continue }
+        var lead = Lead { rank, x: i32(x), y: i32(top), open, orientation: place.orientation }
         if lead.survives(chosen) { leads.push(lead) }
       }
     }
   }
-}
-
-// Guesses how long it would take to sweep the grid's cells.
-pub fn cycles_to_sweep(gauge: Gauge, grid: Grid<F64>, orientations: [Orientation]) -> F64 {
-  is_symmetric = Orientation.turned_180.apply(gauge.mask) == gauge.mask
-  kernels = if is_symmetric { 1.0 } else if gauge.metric is :squares { 1.4 } else { 2.0 }
-  per_cell = 10.0 + 0.3 * F64(gauge.mask.width + gauge.mask.height)
-  F64(grid.cells.size) * per_cell * kernels * (0.4 + 0.075 * F64(orientations.size))
 }

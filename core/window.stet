@@ -25,6 +25,9 @@ pub fn Stencil.stride(self) -> Size { @chunks * lanes }
 // The most roundings that any one cell goes through on its way into a sum.
 pub fn Stencil.roundings(self) -> Size { @chunks + @height + lanes }
 
+// How far ahead the grid's rows are asked for, since memory is slow to answer.
+const rows_ahead = 3
+
 // Fills `window` from the grid at (left, top), with `stride()` numbers in each row and some to
 // spare. Returns the total of the stencil's cells, and that of their squares. What's outside the
 // grid comes out as anything.
@@ -39,13 +42,16 @@ pub simd fn Stencil.read(
 ) -> (F32, F32) {
   window.grow_to(@bits.size * lanes + lanes, 0.0)
   store(edit window, @bits.size * lanes, zeros)
-  var totals = zeros, squares = zeros
+  (cells, chunks) = (grid.cells[..], @chunks)
+  var totals = zeros, squares = zeros, start = top * grid.width + left
   for y in 0..@height {
     var row_totals = zeros, row_squares = zeros
-    start = (top + y) * grid.width + left
-    edit line = window[y * @chunks * lanes..]
-    for chunk, bits in @bits[y * @chunks..y * @chunks + @chunks] {
-      row = measure(grid.cells, start + chunk * lanes, origin, scale)
+    edit line = window[y * chunks * lanes..(y + 1) * chunks * lanes]
+    ahead = start + rows_ahead * grid.width
+    for chunk, bits in @bits[y * chunks..y * chunks + chunks] {
+      cells.prefetch(ahead + chunk * lanes)
+      cells.prefetch(ahead + chunk * lanes + 8)
+      row = measure(cells, start + chunk * lanes, origin, scale)
       store(edit line, chunk * lanes, row)
       counted = row_of(k => if (bits >> k) & 1 == 1 { row[k] } else { 0.0 })
       row_totals = plus(row_totals, counted)
@@ -53,7 +59,8 @@ pub simd fn Stencil.read(
     }
 
     (totals, squares) = (plus(totals, row_totals), plus(squares, row_squares))
+    start += grid.width
   }
 
-  (totals.sum(), squares.sum())
+  (rows.total(totals), rows.total(squares))
 }
