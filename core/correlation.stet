@@ -53,7 +53,7 @@ fn quick_detections(
   shape: Shape,
   options: Options,
   max_cost: F64,
-  effort: Effort = hunt.usual,
+  effort: Effort = Effort {},
 ) -> List<Detection>? {
   hunt.run(:correlation, grid, template, options, max_cost, effort, placement => {
     shape.cost_at(found_under(grid, template, cells, placement))

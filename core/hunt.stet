@@ -23,13 +23,18 @@ import ./suppression { Detection, Spacing, ranks_before, select }
 import ./sweep { Wanted, cycles_to_sweep, jobs_of, sweeps_for }
 import ./template { Template }
 
-// The plain search is quicker if it would compare fewer than `least_work` cells in one orientation.
-// A hunt may score `patience` placements in vain, and more in a large grid. It may spend
-// `block_cycles` on the grid's blocks, where none means what that's likely to be worth. Tests
-// change these, to reach every stage in a small grid.
-pub data Effort { least_work: Size, patience: Size, block_cycles: F64? = none }
-
-pub const usual = Effort { least_work: 3_000_000, patience: 256 }
+// Where one way of working gives way to another. That never changes the results, and tests move the
+// lines, to reach every stage in a small grid.
+pub data Effort {
+  // The plain search is quicker if it would compare fewer cells than this, in one orientation.
+  least_work: Size = 3_000_000,
+  // How many placements may be scored in vain. A large grid adds to it.
+  patience: Size = 256,
+  // A template with this many cells takes so long to compare that it pays to look ahead.
+  costly: Size = 600,
+  // What may be spent on the grid's blocks. None means what that's likely to be worth.
+  block_cycles: F64? = none,
+}
 
 fn Effort.is_worthwhile(self, grid: Grid<F64>, template: Template<F64>) -> Bool {
   shortest = min(template.cells.width, template.cells.height)
@@ -41,13 +46,18 @@ type Hunt {
   gauge: Gauge,
   spacing: Spacing,
   max_cost: F64,
+  // The rank of that cost.
+  limit: Rank,
   orientations: List<Orientation>,
   closeups: Closeups,
   chosen: Chosen,
   estimates: Heap<Estimate> = Heap(),
+  // Placements that are due in this round, each with the least that it could cost.
+  guesses: Heap<Detection> = Heap(),
   scored: Heap<Detection> = Heap(),
   // How many more exact scores may go unreported.
   patience: Int,
+  is_costly: Bool,
 }
 
 // A lead that's had a closeup, and the least distance of each of its placements.
@@ -81,17 +91,19 @@ pub fn run(
     gauge,
     spacing,
     max_cost,
+    limit: gauge.rank_of_cost(max_cost, grid.height),
     orientations,
     closeups: Closeups.new(gauge, orientations),
     chosen: Chosen.new(spacing, grid.width, grid.height, options.max_matches),
     patience: effort.patience + placements / 2000,
+    is_costly: gauge.mask.cells.size >= effort.costly,
   }
 
   if Coarse.new(gauge, grid, orientations, effort) is some(coarse) {
     match hunt.follow(grid, coarse, cost_of) {
       :finished => return hunt.chosen.finish()
       :too_many_ties => return none
-      :too_slow => (hunt.estimates, hunt.scored) = (Heap(), Heap())
+      :too_slow => (hunt.estimates, hunt.guesses, hunt.scored) = (Heap(), Heap(), Heap())
     }
   }
 
@@ -131,27 +143,24 @@ fn Hunt.follow(
 ) -> Outcome {
   sweeps = sweeps_for(@gauge, coarse?.sketch, grid, @orientations)
   jobs = jobs_of(sweeps)
-  limit = @gauge.rank_of_cost(@max_cost, grid.height)
+  limit = @limit
 
   // Roughly what it takes to tighten a lead, and to look at it closely.
   tightening = 500.0 + 3.0 * F64(coarse?.sketch.count else 0)
-  closeup = 2500.0 + 2.0 * F64(@gauge.mask.cells.size)
+  closeup = 2500.0 + 1.6 * F64(@gauge.mask.cells.size)
 
-  // A match is likely to have a few leads around it for each of the template's cells. If there's a
-  // limit on matches, there's also likely to be one that's much better than the others.
-  all_leads = grid.cells.size * @orientations.size / (side * side) + 1
-  var quota = all_leads / 400
-    + (64 + @gauge.mask.cells.size / 2) * min(@chosen.room() else all_leads, all_leads)
-  if coarse is some(view) {
-    quota = (2.0 * view.cycles / (tightening + closeup / 4.0)).to_int_clamped(1)
-  }
+  // The more of the grid that the matches may cover, the more leads each of them will suppress.
+  (cells, all_leads) =
+    (F64(@gauge.mask.cells.size), F64(grid.cells.size * @orientations.size / (side * side)))
+  room = F64(@chosen.room() else grid.cells.size)
+  coverage = room * cells / F64(grid.cells.size)
+  var quota = all_leads / 2000.0 + room * (64.0 + cells / 16.0) * (1.0 + 40.0 * coverage)
+  if coarse is some(view) { quota = 2.0 * view.cycles / (tightening + closeup / 4.0) }
 
   var leads = Leads.new(jobs.size), closeups = 0
-  is_open_ended = @chosen.room() is none
-    or @chosen.room() is some(room) and room * @gauge.mask.cells.size > grid.cells.size / 8
   while leads.ceiling < limit {
     floor = leads.ceiling
-    is_filled = leads.refill(quota, limit, coarse is none or not is_open_ended, (i, ceiling) => {
+    is_filled = leads.refill(quota, limit, coarse is none or coverage < 0.125, (i, ceiling) => {
       wanted = Wanted { floor, ceiling, limit }
       var found = sweeps[jobs[i].sweep].run(coarse?.blocks.sums else grid, jobs[i], wanted, @chosen)
       gaps.rule_out(edit found, grid, @closeups)
@@ -159,7 +168,7 @@ fn Hunt.follow(
     })
 
     if not is_filled { return :too_slow }
-    for rank in leads.rounds() {
+    for rank in copy leads.rounds {
       due = leads.take_up_to(rank, @chosen, (edit lead, edit window) => {
         if coarse is some(view) {
           view.sketch.tighten(view.blocks, edit lead, most_distance(limit), edit window)
@@ -169,20 +178,20 @@ fn Hunt.follow(
       closeups += due.size
       spent = F64(leads.work()) * tightening + F64(closeups) * closeup
       if coarse is some(view) and spent > view.cycles { return :too_slow }
-      @look_closely(grid, due, most_distance(limit))
-      @settle(rank, cost_of)
+      @settle(grid, due, coarse is none, rank, cost_of)
       if @patience < 0 { return :too_many_ties }
       if @chosen.is_full() { return :finished }
     }
 
     if coarse is not none and leads.ceiling < limit { return :too_slow }
-    quota = min(4 * quota, all_leads)
+    quota *= 8.0
   }
 
   :finished
 }
 
-fn Hunt.look_closely(edit self, grid: Grid<F64>, leads: [Lead], limit: F32) {
+fn Hunt.look_closely(edit self, grid: Grid<F64>, leads: [Lead]) {
+  limit = most_distance(@limit)
   batch = (leads.size / 16).clamp(1, 64)
   found = parallel.map(leads.chunks(batch).list(), part => {
     var estimates = List<Estimate>(), window = List<F32>()
@@ -233,31 +242,80 @@ fn Hunt.take_guesses(edit self, rank: Rank) -> List<Detection> {
   guesses
 }
 
-// A template with this many cells takes long enough to score that it pays to do it in parallel.
-const costly = 600
-
-// Reports every detection up to this rank, unless the hunt's patience runs out.
-fn Hunt.settle(edit self, rank: Rank, cost_of: pure fn(Detection) -> F64) {
-  var due = @take_guesses(rank)
-
-  // Those that would be reported if the guesses were right are scored first. This sorts `due` too.
-  room = if @gauge.mask.cells.size < costly { 0 } else { @chosen.room() else due.size }
-  likely = select(edit due, @spacing, room)
+// Reports every detection up to this rank, unless the hunt's patience runs out. `leads` are all
+// that are left up to it, and `are_tight` says whether their ranks are close to the truth.
+fn Hunt.settle(
+  edit self,
+  grid: Grid<F64>,
+  take leads: List<Lead>,
+  are_tight: Bool,
+  rank: Rank,
+  cost_of: pure fn(Detection) -> F64,
+) {
+  // What's likely to be reported is done first, in parallel. Most of the rest is then suppressed.
+  others = if @is_costly and are_tight { keep_best_of_each_area(edit leads, @spacing) } else { [] }
+  @look_closely(grid, leads)
+  var guesses = @take_guesses(rank)
+  likely =
+    select(edit guesses, @spacing, if @is_costly { @chosen.room() else guesses.size } else { 0 })
   for i, cost in parallel.map(likely, cost_of) { @add_score(likely[i], cost) }
-
   var passed = 0
-  for guess in due {
-    @report_while(detection => ranks_before(detection, guess))
+  for guess in guesses {
+    if likely.get(passed) == guess { passed += 1 } else { @guesses.push(guess, ranks_before) }
+  }
+
+  var batch = List<Lead>(), wanted = 4
+  for other in others {
+    if batch.is_empty() {
+      reported = @chosen.detections.size
+      @report_up_to(Int(other.rank) - 1, cost_of)
+      if @chosen.is_full() or @patience < 0 { return }
+      if @chosen.detections.size > reported { wanted = 4 }
+    }
+
+    var lead = other
+    if lead.survives(@chosen) { batch.push(lead) }
+    if batch.size == wanted {
+      @add_guesses(grid, replace(edit batch, []), rank)
+      wanted *= 2
+    }
+  }
+
+  @add_guesses(grid, batch, rank)
+  @report_up_to(rank, cost_of)
+}
+
+// Keeps the best lead in each area of the template's size, and returns the others, best first.
+fn keep_best_of_each_area(edit leads: List<Lead>, spacing: Spacing) -> List<Lead> {
+  leads.sort_by_int(lead => lead.rank)
+  var areas = Set<(Int, Int)>(), best = List<Lead>(), others = List<Lead>()
+  for lead in leads {
+    area = (Int(lead.x) / spacing.width, Int(lead.y) / spacing.height)
+    if areas.add(area) { best.push(lead) } else { others.push(lead) }
+  }
+
+  leads = best
+  others
+}
+
+fn Hunt.add_guesses(edit self, grid: Grid<F64>, leads: [Lead], rank: Rank) {
+  @look_closely(grid, leads)
+  for guess in @take_guesses(rank) { @guesses.push(guess, ranks_before) }
+}
+
+// Every placement up to this rank has to be suppressed, or among the guesses, or scored.
+fn Hunt.report_up_to(edit self, rank: Int, cost_of: pure fn(Detection) -> F64) {
+  while @guesses.peek() is some(best) and @gauge.rank_of_cost(best.cost, best.y) <= rank {
+    guess = best
+    @guesses.pop(ranks_before)
+    @report_while((_, detection) => ranks_before(detection, guess))
     if @chosen.is_full() or @patience < 0 { return }
-    if likely.get(passed) == guess {
-      passed += 1
-    } else if not @chosen.suppresses(guess.x, guess.y, guess.orientation) {
+    if not @chosen.suppresses(guess.x, guess.y, guess.orientation) {
       @add_score(guess, cost_of(guess))
     }
   }
 
-  gauge = @gauge
-  @report_while(detection => gauge.rank_of_cost(detection.cost, detection.y) <= rank)
+  @report_while((gauge, detection) => gauge.rank_of_cost(detection.cost, detection.y) <= rank)
 }
 
 fn Hunt.add_score(edit self, placement: Detection, cost: F64) {
@@ -265,8 +323,8 @@ fn Hunt.add_score(edit self, placement: Detection, cost: F64) {
   if cost <= @max_cost { @scored.push(Detection { ..placement, cost }, ranks_before) }
 }
 
-fn Hunt.report_while(edit self, is_sure: fn(Detection) -> Bool) {
-  while @scored.peek() is some(best) and is_sure(best) {
+fn Hunt.report_while(edit self, is_sure: fn(Gauge, Detection) -> Bool) {
+  while @scored.peek() is some(best) and is_sure(@gauge, best) {
     before = @chosen.detections.size
     @chosen.offer(best)
     @patience += 8 * (@chosen.detections.size - before)

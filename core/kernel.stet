@@ -187,7 +187,7 @@ inline fn along_row<parts>(
   require width > 0, taps.size == parts * ((width + 1) / 2)
   require reals.size == width + lanes - 1, imaginaries.size == reals.size
 
-  var totals = [complex_zeros; parts]
+  var totals = [[[F32(0); lanes]; 2]; parts]
   for x in 0..(width + 1) / 2 {
     left = [load(reals, x), load(imaginaries, x)]
     right = [load(reals, width - 1 - x), load(imaginaries, width - 1 - x)]

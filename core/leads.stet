@@ -3,6 +3,7 @@
 // Far more placements may qualify than can be reported, so a sweep keeps only a quota of leads. If
 // those run out, the grid is swept again for the next best, apart from those suppressed by then.
 
+import masks
 import ./gauge { Rank }
 import ./lead { Lead, is_earlier }
 import ./chosen { Chosen }
@@ -11,12 +12,14 @@ pub type Leads {
   shares: List<Share>,
   // No lead has been left out unless it ranks above this.
   pub readonly ceiling: Int = -1,
+  // The ranks to take the leads up to, in turn. The last is the ceiling.
+  pub readonly rounds: List<Rank> = [],
 }
 
 // One job's leads.
 type Share {
   job: Size,
-  // As the sweep gave them, with the best last.
+  // As the sweep gave them, grouped by round, with the first round's last.
   fresh: List<Lead> = [],
   // Those that have been tightened since.
   tightened: Heap<Lead> = Heap(),
@@ -40,7 +43,7 @@ pub fn Leads.new(jobs: Size) -> Leads {
 // sweep(job, ceiling) lists a job's leads that are above the old ceiling, and up to the one given.
 pub fn Leads.refill(
   edit self,
-  quota: Size,
+  quota: F64,
   limit: Rank,
   may_cut: Bool,
   sweep: pure fn(Size, Rank) -> List<Lead>,
@@ -53,13 +56,15 @@ pub fn Leads.refill(
     (end, ceiling) = (min(max(4, 4 * done), @shares.size), Rank(@ceiling))
     @shares[done..end].parallel_each((_, edit share) => { share.fresh = sweep(share.job, ceiling) })
     done = end
-    allowed = (F64(quota) * (F64(done) / F64(@shares.size)).sqrt()).to_int_clamped(1)
+    allowed = (quota * (F64(done) / F64(@shares.size)).sqrt()).to_int_clamped(1)
     if @count() <= allowed { continue }
     if not may_cut { return false }
     @cut_to(allowed)
   }
 
-  @shares.parallel_each((_, edit share) => share.fresh.sort_by_int(lead => -Int(lead.rank)))
+  rounds = @plan_rounds()
+  @shares.parallel_each((_, edit share) => group_by_round(edit share.fresh, rounds))
+  @rounds = rounds
   true
 }
 
@@ -97,15 +102,15 @@ fn Leads.sampled_ranks(self) -> List<Rank> {
   ranks
 }
 
-// Returns rising ranks that end at the ceiling. Each has a quarter more leads below it than the one
-// before, so that few leads are followed just before a match would have suppressed them.
-pub fn Leads.rounds(self) -> List<Rank> {
+// Each round has a quarter more leads below it than the one before, so that few leads are followed
+// just before a match would have suppressed them. The samples make for at most 27 rounds.
+fn Leads.plan_rounds(self) -> List<Rank> {
   ranks = @sampled_ranks()
-  least_step = 16 * ranks.size / max(@count(), 1) + 1
-  var rounds = List<Rank>(), at = least_step
+  least_step = 16 * ranks.size / max(@count(), 1)
+  var rounds = List<Rank>(), at = least_step + 1
   while at < ranks.size {
     rounds.push(ranks[at])
-    at += max(least_step, at / 4)
+    at += max(least_step, at / 4) + 1
   }
 
   rounds.push(Rank(@ceiling))
@@ -113,8 +118,27 @@ pub fn Leads.rounds(self) -> List<Rank> {
   rounds
 }
 
+// This is a counting sort, so it's quick, and leaves neighbors together.
+simd fn group_by_round(edit leads: List<Lead>, rounds: [Rank]) {
+  require rounds.size <= 32
+
+  if leads.size < 2 { return }
+  var ranks = [~Rank(0); 32], ends = [0; 33]
+  for i, rank in rounds { ranks[i] = rank }
+  numbers = leads.map(lead => u8(masks.bitmask_x32(i => ranks[i] < lead.rank).count_ones()))
+  for number in numbers { ends[number] += 1 }
+  for i in reverse 0..32 { ends[i] += ends[i + 1] }
+  var grouped = List.filled(leads.size, leads[0])
+  for i, number in numbers {
+    ends[number] -= 1
+    grouped[ends[number]] = leads[i]
+  }
+
+  leads = grouped
+}
+
 // Removes and returns the leads that are up to this rank once they're tightened, apart from those
-// that are suppressed. Neighbors stay together. `tighten` is given some scratch space.
+// that are suppressed. `tighten` is given some scratch space.
 pub fn Leads.take_up_to(
   edit self,
   rank: Rank,
@@ -138,8 +162,6 @@ pub fn Leads.take_up_to(
       if lead.open == 0 { continue }
       if lead.rank <= rank { share.due.push(lead) } else { share.tightened.push(lead, is_earlier) }
     }
-
-    share.due.sort_by_int(lead => Int(lead.y) / 16 * (1 << 32) + Int(lead.x))
   })
 
   var due = List<Lead>()

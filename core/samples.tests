@@ -60,7 +60,12 @@ pub fn random_options(edit rng: Rng) -> Options {
 
 // Hunts in a grid of any size, and never gives up. It leaves the blocks at once, late or never.
 pub fn dogged(edit rng: Rng) -> Effort {
-  Effort { least_work: 0, patience: 1 << 40, block_cycles: [0.0, 3e4, 1e12][rng.below(3)] }
+  Effort {
+    least_work: 0,
+    patience: 1 << 40,
+    costly: [0, 600][rng.below(2)],
+    block_cycles: [0.0, 3e4, 1e12][rng.below(3)],
+  }
 }
 
 // Returns a placement's distance, or none if it has no score.

@@ -41,7 +41,7 @@ fn quick_detections(
   cells: [Cell<F64>],
   options: Options,
   max_cost: F64,
-  effort: Effort = hunt.usual,
+  effort: Effort = Effort {},
 ) -> List<Detection>? {
   hunt.run(:squares, grid, template, options, max_cost, effort, placement => {
     total_of(cells, found_under(grid, template, cells, placement))

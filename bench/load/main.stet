@@ -14,22 +14,22 @@ fn search_numbers(edit watch: Stopwatch, name: Str, grid: Grid<F64>, template: T
   room = grid.cells.size * 2 / (5 * template.cells.cells.size)
   many = Options { max_matches: min(300, room) }
 
-  if watch.wants("{name} squares") {
-    watch.time("{name} squares, best 10", () => {
-      patches.find_by_squared_difference(grid, template, F64.infinity(), best_ten)
-    })
+  watch.time("{name} squares, best 10", () => {
+    patches.find_by_squared_difference(grid, template, F64.infinity(), best_ten)
+  })
 
+  if watch.wants("{name} squares, to") {
     limit = last_score(patches.find_by_squared_difference(grid, template, F64.infinity(), many))
     watch.time("{name} squares, to {limit.to_fixed(0)}", () => {
       patches.find_by_squared_difference(grid, template, limit)
     })
   }
 
-  if watch.wants("{name} correlation") {
-    watch.time("{name} correlation, best 10", () => {
-      patches.find_by_correlation(grid, template, -1.0, best_ten)
-    })
+  watch.time("{name} correlation, best 10", () => {
+    patches.find_by_correlation(grid, template, -1.0, best_ten)
+  })
 
+  if watch.wants("{name} correlation, from") {
     limit = last_score(patches.find_by_correlation(grid, template, -1.0, many))
     watch.time("{name} correlation, from {limit.to_fixed(3)}", () => {
       patches.find_by_correlation(grid, template, limit)
