@@ -4,7 +4,7 @@
 import masks
 import parallel
 import ./gauge { Gauge, energy_of, underflow }
-import ./grid { Grid }
+import ./grid { Grid, Rect }
 import ./lead { Lead, side }
 import ./orientation { Orientation }
 import ./rows { Row, add_product, lanes, load, plus, roundoff, row_of, zeros }
@@ -25,6 +25,30 @@ pub fn Closeups.of(self, orientation: Orientation) -> read Closeup {
   @all[Int(orientation)] else panic("a lead's orientation is one that's searched")
 }
 
+// Returns the part of a lead's window that's inside the grid.
+pub inline fn Closeups.window_of(self, lead: Lead, grid: Grid<F64>) -> Rect {
+  cover = @of(lead.orientation).cover
+  (x, y) = (max(Int(lead.x), 0), max(Int(lead.y), 0))
+  (right, bottom) = (min(lead.x + cover.width, grid.width), min(lead.y + cover.height, grid.height))
+  Rect { x, y, width: right - x, height: bottom - y }
+}
+
+// Returns the smallest rectangle around all of those, if there are any leads.
+pub fn Closeups.around(self, leads: [Lead], grid: Grid<F64>) -> Rect? {
+  var left = grid.width, top = grid.height, right = 0, bottom = 0
+  for lead in leads {
+    Rect { x, y, width, height } = @window_of(lead, grid)
+    (left, top, right, bottom) =
+      (min(left, x), min(top, y), max(right, x + width), max(bottom, y + height))
+  }
+
+  if leads.is_empty() {
+    none
+  } else {
+    Rect { x: left, y: top, width: right - left, height: bottom - top }
+  }
+}
+
 // The template in one orientation. A lead's window is the rectangle that its placements cover.
 pub type Closeup {
   // For each cell of the window, a bit for each placement that compares it.
@@ -34,7 +58,7 @@ pub type Closeup {
   fringe: List<Fringe>,
   strips: List<Strip>,
   // A compared cell that's near the template's middle.
-  anchor: (Size, Size),
+  pub readonly anchor: (Size, Size),
   count: Size,
   energy: F32,
 }

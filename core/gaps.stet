@@ -7,20 +7,22 @@ import ./lead { Lead }
 
 // The leads should be near each other.
 pub fn rule_out(edit leads: List<Lead>, grid: Grid<F64>, closeups: Closeups) {
-  var left = grid.width, top = grid.height, right = 0, bottom = 0
-  for lead in leads {
-    cover = closeups.of(lead.orientation).cover
-    (left, top) = (min(left, max(lead.x, 0)), min(top, max(lead.y, 0)))
-    (right, bottom) = (max(right, lead.x + cover.width), max(bottom, lead.y + cover.height))
-  }
+  // One look is enough for most of the leads in a large gap.
+  leads.retain(lead => {
+    closeup = closeups.of(lead.orientation)
+    (x, y) = closeup.anchor
+    (lead.open & ~closeup.cover.at(x, y)) != 0 or grid.at(lead.x + x, lead.y + y).is_finite()
+  })
+
+  area = closeups.around(leads, grid) else return
 
   // Each is a row and a column, and they're in order.
   var gaps = List<(Int, Int)>()
-  for y in top..min(bottom, grid.height) {
-    cells = grid.row(y)[left..min(right, grid.width)]
+  for y in area.y..area.y + area.height {
+    cells = grid.row(y)[area.x..area.x + area.width]
     if are_finite(cells) { continue }
     for x, cell in cells {
-      if not cell.is_finite() { gaps.push((y, left + x)) }
+      if not cell.is_finite() { gaps.push((y, area.x + x)) }
     }
   }
 

@@ -12,6 +12,7 @@ import ./orientation { Orientation }
 import ./sketch { Sketch }
 import ./chosen { Chosen }
 import ./closeup { Closeups }
+import ./flats
 import ./gaps
 import ./gauge { Gauge, Metric, Rank, first_imperfect, most_distance, rank_of_bound }
 import ./grid { Grid }
@@ -163,6 +164,7 @@ fn Hunt.follow(
     is_filled = leads.refill(quota, limit, coarse is none or coverage < 0.125, (i, ceiling) => {
       wanted = Wanted { floor, ceiling, limit }
       var found = sweeps[jobs[i].sweep].run(coarse?.blocks.sums else grid, jobs[i], wanted, @chosen)
+      if @gauge.metric is :correlation { flats.rule_out(edit found, grid, @closeups) }
       gaps.rule_out(edit found, grid, @closeups)
       found
     })
