@@ -1,12 +1,11 @@
 // Scores a placement by Pearson's correlation between its compared cells and the template's.
 
-import parallel
 import ./correlation_bound { Bound }
 import ./grid { Grid }
 import ./hunt { Effort }
 import ./levels { Scale, ascending, which_differ }
 import ./numbers { NonNegative, extremes_first }
-import ./report { Match, describe, found_under }
+import ./report { Match, describe, describe_all, found_under }
 import ./search { Costs, Options, lanes }
 import ./suppression { Detection }
 import ./template { Cell, Template, TemplateError }
@@ -33,7 +32,7 @@ pub fn find(
     else plain_detections(grid, template, cells, shape, options, -min_correlation)
 
   order = ascending(levels)
-  parallel.map(detections, detection => {
+  describe_all(template, detections, detection => {
     found = found_under(grid, template, cells, detection)
     var differs = List.filled(template.cells.cells.size, false), count = 0
     for i, is_off in which_differ(levels, order, found, tolerance) {

@@ -56,8 +56,10 @@ type Hunt {
   // Placements that are due in this round, each with the least that it could cost.
   guesses: Heap<Detection> = Heap(),
   scored: Heap<Detection> = Heap(),
-  // How many more exact scores may go unreported.
+  // How many more exact scores may go unreported, and how many estimates and guesses may be held.
   patience: Int,
+  capacity: Size,
+  has_given_up: Bool = false,
   is_costly: Bool,
 }
 
@@ -88,6 +90,7 @@ pub fn run(
 
   spacing = spacing_of(template, options)
   placements = grid.cells.size * orientations.size
+  patience = effort.patience + placements / 2000
   var hunt = Hunt {
     gauge,
     spacing,
@@ -96,19 +99,24 @@ pub fn run(
     orientations,
     closeups: Closeups.new(gauge, orientations),
     chosen: Chosen.new(spacing, grid.width, grid.height, options.max_matches),
-    patience: effort.patience + placements / 2000,
+    patience,
+    capacity: 16 * effort.patience + placements / 200,
     is_costly: gauge.mask.cells.size >= effort.costly,
   }
 
   if Coarse.new(gauge, grid, orientations, effort) is some(coarse) {
-    match hunt.follow(grid, coarse, cost_of) {
-      :finished => return hunt.chosen.finish()
-      :too_many_ties => return none
-      :too_slow => (hunt.estimates, hunt.guesses, hunt.scored) = (Heap(), Heap(), Heap())
+    if hunt.follow(grid, coarse, cost_of) { return hunt.chosen.finish() }
+    hunt = Hunt {
+      ..hunt,
+      estimates: Heap(),
+      guesses: Heap(),
+      scored: Heap(),
+      patience,
+      has_given_up: false,
     }
   }
 
-  if hunt.follow(grid, none, cost_of) is :finished { hunt.chosen.finish() } else { none }
+  if hunt.follow(grid, none, cost_of) { hunt.chosen.finish() } else { none }
 }
 
 // Sweeping the blocks is far quicker than sweeping the cells, but gives far more leads. It's given
@@ -132,16 +140,14 @@ fn Coarse.new(
   }
 }
 
-type Outcome = finished | too_many_ties | too_slow
-
-// Sweeps the grid or its blocks, and follows the leads. The matches that it has reported stand,
-// whatever the outcome.
+// Sweeps the grid or its blocks, and follows the leads. Returns false if that's given up, though
+// the matches that it has reported stand.
 fn Hunt.follow(
   edit self,
   grid: Grid<F64>,
   coarse: Coarse?,
   cost_of: pure fn(Detection) -> F64,
-) -> Outcome {
+) -> Bool {
   sweeps = sweeps_for(@gauge, coarse?.sketch, grid, @orientations)
   jobs = jobs_of(sweeps)
   limit = @limit
@@ -169,7 +175,7 @@ fn Hunt.follow(
       found
     })
 
-    if not is_filled { return :too_slow }
+    if not is_filled { return false }
     for rank in copy leads.rounds {
       due = leads.take_up_to(rank, @chosen, (edit lead, edit window) => {
         if coarse is some(view) {
@@ -179,20 +185,25 @@ fn Hunt.follow(
 
       closeups += due.size
       spent = F64(leads.work()) * tightening + F64(closeups) * closeup
-      if coarse is some(view) and spent > view.cycles { return :too_slow }
+      if coarse is some(view) and spent > view.cycles { return false }
       @settle(grid, due, coarse is none, rank, cost_of)
-      if @patience < 0 { return :too_many_ties }
-      if @chosen.is_full() { return :finished }
+      if @has_given_up { return false }
+      if @chosen.is_full() { return true }
     }
 
-    if coarse is not none and leads.ceiling < limit { return :too_slow }
+    if coarse is not none and leads.ceiling < limit { return false }
     quota *= 8.0
   }
 
-  :finished
+  true
 }
 
 fn Hunt.look_closely(edit self, grid: Grid<F64>, leads: [Lead]) {
+  if leads.size > @spare_capacity() {
+    @has_given_up = true
+    return
+  }
+
   limit = most_distance(@limit)
   batch = (leads.size / 16).clamp(1, 64)
   found = parallel.map(leads.chunks(batch).list(), part => {
@@ -212,6 +223,14 @@ fn Hunt.look_closely(edit self, grid: Grid<F64>, leads: [Lead]) {
   }
 }
 
+// Masses of ties would otherwise take far more memory than the grid.
+fn Hunt.spare_capacity(self) -> Int {
+  @capacity
+    + max(32, @gauge.mask.cells.size) * @chosen.detections.size
+    - @estimates.size
+    - @guesses.size
+}
+
 fn is_likelier(a: Estimate, b: Estimate) -> Bool { a.lead.rank < b.lead.rank }
 
 // Removes the placements up to this rank from the estimates. Returns those that aren't suppressed,
@@ -223,6 +242,11 @@ fn Hunt.take_guesses(edit self, rank: Rank) -> List<Detection> {
     distances = best.distances
     @estimates.pop(is_likelier)
     if not lead.survives(@chosen) { continue }
+    if guesses.size > @spare_capacity() {
+      @has_given_up = true
+      return []
+    }
+
     for k, distance in distances {
       if (lead.open >> k) & 1 == 0 or rank_of_bound(distance, lead.y) > rank { continue }
       (x, y) = lead.position(k)
@@ -271,7 +295,7 @@ fn Hunt.settle(
     if batch.is_empty() {
       reported = @chosen.detections.size
       @report_up_to(Int(other.rank) - 1, cost_of)
-      if @chosen.is_full() or @patience < 0 { return }
+      if @chosen.is_full() or @has_given_up { return }
       if @chosen.detections.size > reported { wanted = 4 }
     }
 
@@ -311,7 +335,7 @@ fn Hunt.report_up_to(edit self, rank: Int, cost_of: pure fn(Detection) -> F64) {
     guess = best
     @guesses.pop(ranks_before)
     @report_while((_, detection) => ranks_before(detection, guess))
-    if @chosen.is_full() or @patience < 0 { return }
+    if @chosen.is_full() or @has_given_up { return }
     if not @chosen.suppresses(guess.x, guess.y, guess.orientation) {
       @add_score(guess, cost_of(guess))
     }
@@ -322,11 +346,12 @@ fn Hunt.report_up_to(edit self, rank: Int, cost_of: pure fn(Detection) -> F64) {
 
 fn Hunt.add_score(edit self, placement: Detection, cost: F64) {
   @patience -= 1
+  if @patience < 0 { @has_given_up = true }
   if cost <= @max_cost { @scored.push(Detection { ..placement, cost }, ranks_before) }
 }
 
 fn Hunt.report_while(edit self, is_sure: fn(Gauge, Detection) -> Bool) {
-  while @scored.peek() is some(best) and is_sure(@gauge, best) {
+  while not @has_given_up and @scored.peek() is some(best) and is_sure(@gauge, best) {
     before = @chosen.detections.size
     @chosen.offer(best)
     @patience += 8 * (@chosen.detections.size - before)

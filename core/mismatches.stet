@@ -10,7 +10,7 @@ import ./chosen { Chosen, set_bits }
 import ./grid { Grid }
 import ./orientation { Orientation }
 import ./probes { Family, Plan, Probe }
-import ./report { Match, describe }
+import ./report { Match, describe, describe_all }
 import ./search { Options, spacing_of }
 import ./suppression { Detection }
 import ./tally { Format, Plane, block, out, words }
@@ -44,7 +44,7 @@ pub fn find<T: Owned + Copy + Equal>(
   })
 
   choose(edit stretches, format, grid.width, edit chosen)
-  parallel.map(chosen.finish(), detection => {
+  describe_all(template, chosen.finish(), detection => {
     wrong = detection.cost.to_int() else panic("a count is finite")
     describe(grid, template, detection, detection.cost, wrong, (at, found) => {
       template.cells.cells[at] is some(value) and found != value

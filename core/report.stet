@@ -1,5 +1,6 @@
 // Turns a detection into what the caller sees.
 
+import parallel
 import ./grid { Grid, Rect }
 import ./orientation { Orientation }
 import ./search { area_of }
@@ -28,6 +29,21 @@ internal fn found_under(
   steps = detection.orientation.steps(template.cells.width, template.cells.height, grid.width)
   window = grid.cells[detection.y * grid.width + detection.x..]
   cells.map(cell => window[steps.to(cell.x, cell.y)])
+}
+
+// Matches are described in parallel if they have at least this many cells in all.
+const least_parallel_cells = 10_000
+
+internal inline fn describe_all<T: Owned + Copy + Equal>(
+  template: Template<T>,
+  detections: [Detection],
+  describe_one: pure fn(Detection) -> Match,
+) -> List<Match> {
+  if detections.size < least_parallel_cells / template.cells.cells.size {
+    detections.map(describe_one)
+  } else {
+    parallel.map(detections, describe_one)
+  }
 }
 
 // differs(at, found) says whether a cell of the template differs from the grid's value, where `at`

@@ -1,5 +1,7 @@
-// Slides a template over a grid. What a placement costs is left to a scoring function.
+// The plain search, which slides a template over a grid and scores every placement that it can't
+// abandon. What a placement costs is left to a scoring function.
 
+import parallel
 import ./grid { Grid, Rect }
 import ./orientation { Orientation }
 import ./shortlist { Shortlist }
@@ -69,7 +71,7 @@ internal fn run<T: Owned + Copy + Equal>(
   order: [Cell<T>],
   options: Options,
   max_cost: F64,
-  score: fn([T], [Size], F64) -> Costs?,
+  score: pure fn([T], [Size], F64) -> Costs?,
 ) -> List<Detection> {
   claim if options.max_matches is some(most) { result.size <= most }
   claim every i in 0..result.size {
@@ -98,27 +100,70 @@ internal fn run<T: Owned + Copy + Equal>(
   }
 }
 
+// A job is this many positions of one row.
+const job_width = 256
+
+// Jobs run in parallel if they'd compare at least this many cells, were nothing abandoned.
+const least_parallel_work = 1_000_000
+
+// The jobs of a wave share one limit, so waves start small, while that's still falling quickly.
 fn scan<T: Owned + Copy>(
   grid: Grid<T>,
   layouts: [Layout],
   edit shortlist: Shortlist,
-  score: fn([T], [Size], F64) -> Costs?,
+  score: pure fn([T], [Size], F64) -> Costs?,
 ) {
-  for y in 0..grid.height {
-    for x in 0..grid.width by lanes {
-      for layout in layouts {
-        costs = score_block(grid, layout, x, y, shortlist.limit, score) else continue
-        for lane in 0..min(lanes, grid.width - layout.width + 1 - x) {
-          cost = costs[lane]
-          if cost <= shortlist.limit {
-            shortlist.add(Detection { cost, x: x + lane, y, orientation: layout.orientation })
-          }
-        }
-      }
+  across = grid.width.ceil_div(job_width)
+  job_work = min(grid.width, job_width) * layouts.sum(layout => layout.offsets.size)
+  var done = 0
+  while done < across * grid.height {
+    (first, limit) = (done, shortlist.limit)
+    wave = min(4 + min(done / 8, 250), across * grid.height - done)
+    if job_work < least_parallel_work / wave {
+      shortlist.add_all(
+        scan_job(grid, layouts, done % across * job_width, done / across, limit, score)
+      )
+      done += 1
+    } else {
+      found = parallel.filled_by(wave, i => {
+        scan_job(
+          grid,
+          layouts,
+          (first + i) % across * job_width,
+          (first + i) / across,
+          limit,
+          score,
+        )
+      })
 
-      shortlist.review()
+      for detections in found { shortlist.add_all(detections) }
+      done += wave
     }
   }
+}
+
+fn scan_job<T: Owned + Copy>(
+  grid: Grid<T>,
+  layouts: [Layout],
+  left: Size,
+  y: Size,
+  limit: F64,
+  score: pure fn([T], [Size], F64) -> Costs?,
+) -> List<Detection> {
+  var found = List<Detection>()
+  for x in left..min(left + job_width, grid.width) by lanes {
+    for layout in layouts {
+      costs = score_block(grid, layout, x, y, limit, score) else continue
+      for lane in 0..min(lanes, grid.width - layout.width + 1 - x) {
+        cost = costs[lane]
+        if cost <= limit {
+          found.push(Detection { cost, x: x + lane, y, orientation: layout.orientation })
+        }
+      }
+    }
+  }
+
+  found
 }
 
 fn lay_out<T: Owned + Copy + Equal>(
@@ -145,7 +190,7 @@ inline fn score_block<T: Owned + Copy>(
   x: Size,
   y: Size,
   limit: F64,
-  score: fn([T], [Size], F64) -> Costs?,
+  score: pure fn([T], [Size], F64) -> Costs?,
 ) -> Costs? {
   if x + layout.width > grid.width or y + layout.height > grid.height { return none }
   window = grid.cells[y * grid.width + x..]

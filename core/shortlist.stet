@@ -28,6 +28,15 @@ internal fn Shortlist.new(spacing: Spacing, quota: Size?, limit: F64) -> Shortli
 // Adds a detection that costs no more than the limit.
 internal fn Shortlist.add(edit self, detection: Detection) { @detections.push(detection) }
 
+// Adds those that cost no more than the limit, and then reviews it.
+internal fn Shortlist.add_all(edit self, detections: [Detection]) {
+  for detection in detections {
+    if detection.cost <= @limit { @add(detection) }
+  }
+
+  @review()
+}
+
 // Moves the cutoff up if it can. Every detection that's added afterward has to be later in reading
 // order than all those before, so that it loses a tie.
 internal fn Shortlist.review(edit self) {

@@ -1,10 +1,9 @@
 // Scores a placement by the sum of the squares of its cells' differences.
 
-import parallel
 import ./grid { Grid }
 import ./hunt { Effort }
 import ./numbers { NonNegative, extremes_first }
-import ./report { Match, describe, found_under }
+import ./report { Match, describe, describe_all, found_under }
 import ./search { Costs, Options, batch, lanes }
 import ./suppression { Detection }
 import ./template { Cell, Template, TemplateError }
@@ -23,7 +22,7 @@ pub fn find(
   detections = quick_detections(grid, template, cells, options, max_cost)
     else plain_detections(grid, template, cells, options, max_cost)
 
-  parallel.map(detections, detection => {
+  describe_all(template, detections, detection => {
     var count = 0
     for i, found in found_under(grid, template, cells, detection) {
       count += Int((found - cells[i].value).abs() > tolerance)

@@ -56,6 +56,21 @@ test "a correlation that's halfway between two scores is rounded to one of them"
   check_correlation(random_scene(edit rng), -1.0)
 }
 
+test "a grid that's wide enough to be scanned in parallel agrees too" {
+  set_time_limit(120s)
+  var rng = random.new(1)
+  scene = Scene {
+    grid: List.filled_by(13, _ => List.filled_by(270, _ => F64(rng.below(2)))),
+    pattern: List.filled_by(12, _ => List.filled_by(11, _ => F64(rng.below(2)))),
+    ignore: List.filled(12, List.filled(11, false)),
+    options: Options { max_matches: 5 },
+  }
+
+  matches = find_by_squared_difference(grid_of(scene), template_of(scene), 70.0, scene.options)
+  expect matches.size == 5
+  expect matches == model.by_squared_difference(scene, 70.0, 0.0)
+}
+
 test "a qualifying placement is reported, or overlaps a match that's as good" (seed: u64) {
   set_time_limit(120s)
   var rng = random.new(seed)
