@@ -8,7 +8,7 @@ import ./lead { side }
 // Each of `sums` is for a block of 4 by 4 cells, and is divided by 4. That way two grids' blocks
 // are never further apart than their cells are. Blocks at the right and bottom edges may be
 // partial. Rounding has moved each by at most `blur`.
-pub data Blocks { sums: Grid<F64>, blur: F64 }
+pub data Blocks { sums: Grid<F64>, blur: F64, has_gap: Bool }
 
 // How many rows of blocks make one job.
 const band = 8
@@ -16,12 +16,15 @@ const band = 8
 pub fn Blocks.of(grid: Grid<F64>) -> Blocks {
   (width, height) = (grid.width.ceil_div(side), grid.height.ceil_div(side))
   var sums = List.filled(width * height, 0.0), largest = List.filled(height.ceil_div(band), 0.0)
+  var are_whole = List.filled(largest.size, true)
   parallel.each_index(largest.size, i => {
     edit part = sums.chunk_up_to(i, band * width)
     for row in 0..part.size / width {
       found = add_up(grid, (i * band + row) * side, edit part.chunk(row, width))
       largest[i] = max(largest[i], found)
     }
+
+    are_whole[i] = are_finite(part)
   })
 
   // A cell goes through at most 5 additions, and the sum of 16 is then quartered.
@@ -29,6 +32,7 @@ pub fn Blocks.of(grid: Grid<F64>) -> Blocks {
   Blocks {
     sums: Grid<F64>.new(width, height, sums) catch _ { panic("each block has a sum") },
     blur,
+    has_gap: are_whole.has(false),
   }
 }
 
@@ -75,4 +79,10 @@ simd fn add_up(grid: Grid<F64>, top: Size, edit sums: [F64]) -> F64 {
 
 inline fn larger(magnitude: F64, cell: F64) -> F64 {
   if (cell.abs() > magnitude) & (cell.abs() < F64.infinity()) { cell.abs() } else { magnitude }
+}
+
+pub simd fn are_finite(cells: [F64]) -> Bool {
+  var missing = 0
+  for cell in cells { missing += Int(not cell.is_finite()) }
+  missing == 0
 }

@@ -11,5 +11,6 @@ test "each block has a quarter of its cells' sum, and a missing cell spoils only
 
   blocks = Blocks.of(grid)
   expect blocks.sums.cells == expected
+  expect blocks.has_gap == (width > 9)
   expect blocks.blur == 10.0 * F64.epsilon() * F64(width - 1 + 100 * (height - 1))
 }

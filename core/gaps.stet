@@ -1,12 +1,15 @@
 // Rules out the placements that compare a missing cell. The bounds take such a cell for an ordinary
 // one, so without this they'd each be scored.
 
+import ./blocks { Blocks, are_finite }
 import ./closeup { Closeups }
-import ./grid { Grid }
-import ./lead { Lead }
+import ./grid { Grid, Rect }
+import ./lead { Lead, side }
 
-// The leads should be near each other.
-pub fn rule_out(edit leads: List<Lead>, grid: Grid<F64>, closeups: Closeups) {
+// The leads should be near each other. The grid's blocks only make it quicker.
+pub fn rule_out(edit leads: List<Lead>, grid: Grid<F64>, blocks: Blocks?, closeups: Closeups) {
+  if blocks?.has_gap == false { return }
+
   // One look is enough for most of the leads in a large gap.
   leads.retain(lead => {
     closeup = closeups.of(lead.orientation)
@@ -20,7 +23,7 @@ pub fn rule_out(edit leads: List<Lead>, grid: Grid<F64>, closeups: Closeups) {
   var gaps = List<(Int, Int)>()
   for y in area.y..area.y + area.height {
     cells = grid.row(y)[area.x..area.x + area.width]
-    if are_finite(cells) { continue }
+    if is_known_whole(area, y, blocks) or are_finite(cells) { continue }
     for x, cell in cells {
       if not cell.is_finite() { gaps.push((y, area.x + x)) }
     }
@@ -34,10 +37,10 @@ pub fn rule_out(edit leads: List<Lead>, grid: Grid<F64>, closeups: Closeups) {
   leads.retain(lead => lead.open != 0)
 }
 
-simd fn are_finite(cells: [F64]) -> Bool {
-  var missing = 0
-  for cell in cells { missing += Int(not cell.is_finite()) }
-  missing == 0
+// Whether the blocks show that this row of the area has no gap.
+fn is_known_whole(area: Rect, y: Size, blocks: Blocks?) -> Bool {
+  blocks is some(known)
+    and are_finite(known.sums.row(y / side)[area.x / side..(area.x + area.width).ceil_div(side)])
 }
 
 // Returns the lead's open placements that compare none of the gaps.

@@ -31,6 +31,11 @@ test "a placement stays open just if it compares no missing cell" (seed: u64) {
     if lead.open != 0 { expected.push(lead) }
   }
 
-  rule_out(edit leads, grid, Closeups.new(gauge, [orientation]))
+  rule_out(
+    edit leads,
+    grid,
+    if rng.chance(0.5) { Blocks.of(grid) } else { none },
+    Closeups.new(gauge, [orientation]),
+  )
   expect leads == expected
 }

@@ -77,17 +77,20 @@ fn spread_of(grid: Grid<F64>) -> F64 {
 }
 
 // Measures the 16 cells from this index. A cell that's missing, or outside the list, comes out as
-// 0, since no placement that has a score compares it.
-pub inline fn measure(cells: [F64], at: Int, origin: F64, scale: F64) -> Row {
+// 0, since no placement that has a score compares it. `is_odd` is set if there may be one.
+pub inline fn measure(cells: [F64], at: Int, origin: F64, scale: F64, edit is_odd: Bool) -> Row {
   if 0 <= at <= cells.size - lanes {
     // The scale is a power of two, so this rounds as subtracting first would.
     (part, offset) = (cells[at..at + lanes], -origin * scale)
     row = row_of(k => F32(part[k].mul_add(scale, offset)))
     if masks.bitmask_x16(k => not row[k].is_finite()) == 0 { return row }
+    is_odd = true
     return row_of(k => if part[k].is_finite() { row[k] } else { 0.0 })
   }
 
-  if at >= cells.size { zeros } else { measure_at_edge(cells, at, origin, scale) }
+  if at >= cells.size { return zeros }
+  is_odd = true
+  measure_at_edge(cells, at, origin, scale)
 }
 
 fn measure_at_edge(cells: [F64], at: Int, origin: F64, scale: F64) -> Row {

@@ -169,9 +169,16 @@ fn Hunt.follow(
     floor = leads.ceiling
     is_filled = leads.refill(quota, limit, coarse is none or coverage < 0.125, (i, ceiling) => {
       wanted = Wanted { floor, ceiling, limit }
-      var found = sweeps[jobs[i].sweep].run(coarse?.blocks.sums else grid, jobs[i], wanted, @chosen)
+      (listed, has_gap) =
+        sweeps[jobs[i].sweep].run(coarse?.blocks.sums else grid, jobs[i], wanted, @chosen)
+      var found = listed
       if @gauge.metric is :correlation { flats.rule_out(edit found, grid, @closeups) }
-      gaps.rule_out(edit found, grid, @closeups)
+
+      // A lead's window reaches a little past the blocks that were swept.
+      if has_gap or coarse is not none {
+        gaps.rule_out(edit found, grid, coarse?.blocks, @closeups)
+      }
+
       found
     })
 

@@ -132,23 +132,42 @@ pub fn Kernels.place_of(self, rectangle: Size, orientation: Orientation) -> (Siz
   (4 * rectangle + mirrored + 2 * inverted, inverted * (@height - 1))
 }
 
+// Cells that will be needed soon: 16 in each row, from `start` on. A slide keeps the processor busy
+// for long enough that it can have them fetched for nothing.
+pub data Upcoming { cells: [F64], start: Size, stride: Size }
+
 // Fills `sums` with the spectra of the sums for one strip of positions, one after another.
-pub simd fn Kernels.slide(self, spectra: Spectra, strip: Size, edit sums: [Complex]) {
+pub simd fn Kernels.slide(
+  self,
+  spectra: Spectra,
+  strip: Size,
+  upcoming: Upcoming,
+  edit sums: [Complex],
+) {
   match (@flipped, @has_symmetric) {
-    (0, _) => @slide_parts<2>(spectra, strip, edit sums)
-    (1, false) => @slide_parts<4>(spectra, strip, edit sums)
-    (1, true) => @slide_parts<6>(spectra, strip, edit sums)
-    (_, false) => @slide_parts<8>(spectra, strip, edit sums)
-    (_, true) => @slide_parts<10>(spectra, strip, edit sums)
+    (0, _) => @slide_parts<2>(spectra, strip, upcoming, edit sums)
+    (1, false) => @slide_parts<4>(spectra, strip, upcoming, edit sums)
+    (1, true) => @slide_parts<6>(spectra, strip, upcoming, edit sums)
+    (_, false) => @slide_parts<8>(spectra, strip, upcoming, edit sums)
+    (_, true) => @slide_parts<10>(spectra, strip, upcoming, edit sums)
   }
 }
 
-simd fn Kernels.slide_parts<parts>(self, spectra: Spectra, strip: Size, edit sums: [Complex]) {
+simd fn Kernels.slide_parts<parts>(
+  self,
+  spectra: Spectra,
+  strip: Size,
+  upcoming: Upcoming,
+  edit sums: [Complex],
+) {
   hint.no_inline()
   (size, width, stride) = (sums.size / @outputs(), @width, spectra.width)
   (span, step) = (width + lanes - 1, parts * width.ceil_div(2))
-  var numbers = spectra.numbers[strip * lanes..], taps = @taps[..]
+  var numbers = spectra.numbers[strip * lanes..], taps = @taps[..], ahead = upcoming.start
   for frequency in 0..size {
+    upcoming.cells.prefetch(ahead + 7)
+    upcoming.cells.prefetch(ahead + 15)
+    ahead += upcoming.stride
     totals = along_row<parts>(numbers[..span], numbers[stride..][..span], taps[..step], width)
     for i in 0..parts / 4 {
       (even_real, even_imaginary) = (totals[4 * i], totals[4 * i + 1])

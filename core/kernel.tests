@@ -35,7 +35,7 @@ test "each flip's sums are those of a plain loop, within the stated error" (seed
   }
 
   var sums = List.filled(kernels.outputs() * fourier.size, complex_zeros)
-  kernels.slide(spectra, 0, edit sums)
+  kernels.slide(spectra, 0, Upcoming { cells: tiles[0].cells, start: 0, stride: 0 }, edit sums)
   orientation = Orientation.all.filter(each => not each.is_sideways)[rng.below(4)]
   (which, top) = kernels.place_of(rectangle, orientation)
   edit flipped = sums.chunk(which, fourier.size)

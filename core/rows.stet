@@ -46,6 +46,11 @@ pub inline fn lower(a: Row, b: Row) -> Row {
 }
 
 // No lane can be NaN.
+pub inline fn higher(a: Row, b: Row) -> Row {
+  row_of(k => if b[k] > a[k] { b[k] } else { a[k] })
+}
+
+// No lane can be NaN.
 pub inline fn least(row: Row) -> F32 {
   var lows = row
   for half in [8, 4, 2, 1] { lows = lower(lows, row_of(k => lows[k ^ half])) }

@@ -5,12 +5,12 @@ import ./chosen { Chosen }
 import ./fourier { Complex, Fourier, complex_zeros }
 import ./gauge { Gauge, Metric, Rank, any_room, energy_of, margin, most_distance, rank_of_bound }
 import ./grid { Grid }
-import ./kernel { Kernels, is_symmetric }
+import ./kernel { Kernels, Upcoming, is_symmetric }
 import ./lead { Lead, side, within }
 import ./orientation { Orientation }
 import ./rows { Row, lanes, plus, row_of, zeros }
 import ./sketch { Leeway, Sketch }
-import ./tile { Tile }
+import ./tile { Band, Tile }
 
 // A sweep covers the orientations that have one width and height. It goes a tile at a time, and a
 // tile is two bands of positions, one above the other.
@@ -153,13 +153,14 @@ type Sums {
 // The first position of a strip.
 data Place { left: Size, top: Size, orientation: Orientation }
 
+// Returns the job's leads, and whether it may have met a missing cell.
 pub simd fn Sweep.run(
   self,
   grid: Grid<F64>,
   job: Job,
   wanted: Wanted,
   chosen: Chosen,
-) -> List<Lead> {
+) -> (List<Lead>, Bool) {
   size = @fourier.size
   needs_totals = @metric is :correlation and not @has_one_mask
   var sums = Sums {
@@ -178,20 +179,18 @@ pub simd fn Sweep.run(
   reach = (@energy.sqrt() + most_misfit.sqrt()) / @count.sqrt() * 1.01
   can_skip = @metric is :squares and @leeway is none
 
-  var tile = Tile.new(@tile_strips, @width, @fourier), leads = List<Lead>()
+  var tile = Tile.new(@tile_strips, @width, @scale, @fourier), leads = List<Lead>()
   for left in job.left..min(job.left + @job_width(), @columns) by @tile_strips * lanes {
-    strips = min(@tile_strips, (@columns - left).ceil_div(lanes))
-    for band in 0..2 {
-      top = job.top + band * @band_rows
-      tile.read(band, grid, left, top, strips, @origin_for(grid, left, top), @scale)
-    }
-
-    for strip in 0..strips {
+    tile.move_to([@band_at(grid, left, job.top), @band_at(grid, left, job.top + @band_rows)])
+    for strip in 0..min(@tile_strips, (@columns - left).ceil_div(lanes)) {
+      tile.read(strip, grid)
       if can_skip and tile.is_all_beyond(strip, reach) { continue }
-      (lengths, square_lengths) = tile.prepare(strip, @fourier)
-      @masks.slide(tile.squares, strip, edit sums.squares)
-      if needs_totals { @masks.slide(tile.cells, strip, edit sums.totals) }
-      @weights.slide(tile.cells, strip, edit sums.products)
+      (lengths, square_lengths) = tile.transform(strip, @fourier)
+      upper = Upcoming { cells: grid.cells, start: tile.next_start(0), stride: grid.width }
+      lower = Upcoming { ..upper, start: tile.next_start(1) }
+      @masks.slide(tile.squares, strip, upper, edit sums.squares)
+      if needs_totals { @masks.slide(tile.cells, strip, upper, edit sums.totals) }
+      @weights.slide(tile.cells, strip, lower, edit sums.products)
 
       if @has_one_mask {
         @find_spreads(0, :upright, lengths, square_lengths, edit sums)
@@ -212,6 +211,7 @@ pub simd fn Sweep.run(
             doubts,
             spreads: sums.spreads,
             most_misfit,
+            rows: [@rows - job.top, @rows - job.top - @band_rows],
           }
 
           place = Place { left: left + strip * lanes, top: job.top, orientation }
@@ -225,12 +225,18 @@ pub simd fn Sweep.run(
     }
   }
 
-  leads
+  (leads, tile.has_odd_cell)
+}
+
+fn Sweep.band_at(self, grid: Grid<F64>, left: Size, top: Size) -> Band {
+  Band {
+    start: top * grid.width + left,
+    origin: if @metric is :squares { @center } else { @origin_for(grid, left, top) },
+  }
 }
 
 // Rounding grows with the cells' distance from the origin, so a band's is the mean of a few.
 fn Sweep.origin_for(self, grid: Grid<F64>, left: Size, top: Size) -> F64 {
-  if @metric is :squares { return @center }
   (width, height) = (@tile_strips * lanes + @width, @fourier.size)
   var total = 0.0, count = 0
   for i in 0..9 {
@@ -291,9 +297,14 @@ simd fn Sweep.find_spreads(
 }
 
 // What one strip's positions are judged by, in one orientation. Each product may be off by its
-// lane's doubt.
-data Bounds { products: [Complex], doubts: Row, spreads: [Complex], most_misfit: F32 }
-  where spreads.size == products.size
+// lane's doubt. `rows` counts the positions from the top of each band to the bottom of the grid.
+data Bounds {
+  products: [Complex],
+  doubts: Row,
+  spreads: [Complex],
+  most_misfit: F32,
+  rows: [Int; 2],
+} where spreads.size == products.size
 
 // Returns the first of the strip's items, from `start` on and in steps of 4, at which some position
 // of 4 rows in either band may be close enough. Most strips have none.
@@ -306,7 +317,7 @@ inline fn Sweep.next_close(self, bounds: Bounds, start: Size) -> Size? {
 }
 
 inline fn next_close_by(metric: Metric, energy: F32, bounds: Bounds, start: Size) -> Size? {
-  for y in start..bounds.products.size by side {
+  for y in start..min(bounds.products.size, bounds.rows[0]) by side {
     (products, spreads) = (bounds.products[y..y + side], bounds.spreads[y..y + side])
     var rooms = [zeros; 2 * side]
     for i in 0..2 * side {
@@ -314,7 +325,8 @@ inline fn next_close_by(metric: Metric, energy: F32, bounds: Bounds, start: Size
       rooms[i] = metric.room_to_fit(energy, most, spreads[i / 2][i % 2], bounds.most_misfit)
     }
 
-    if any_room(rooms) != 0 { return y }
+    if any_room(rooms) == 0 { continue }
+    if y < bounds.rows[1] or any_room([rooms[0], rooms[2], rooms[4], rooms[6]]) != 0 { return y }
   }
 
   none
@@ -338,6 +350,7 @@ simd fn Sweep.list_leads(
   while @next_close(bounds, start) is some(y) {
     start = y + side
     for band in 0..2 {
+      if y >= bounds.rows[band] { continue }
       top = place.top + band * @band_rows + y
       var least = [F32.infinity(); lanes], open: u64 = 0
       for i in 0..side {
@@ -385,6 +398,7 @@ simd fn Sweep.list_block_leads(
     start = first + side
     for i in 0..2 * side {
       (y, band) = (first + i / 2, i % 2)
+      if y >= bounds.rows[band] { continue }
       misfits = @misfits(bounds, y, band)
       if masks.bitmask_x16(k => misfits[k] <= bounds.most_misfit) == 0 { continue }
       distances = @metric.least_distance(leeway.loosen(@metric, @energy, misfits))

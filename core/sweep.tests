@@ -20,7 +20,7 @@ test "a placement that's close enough is open in a lead that doesn't rank above 
   sweeps = sweeps_for(gauge, sketch, grid, orientations)
   source = if sketch is none { grid } else { blocks.sums }
   leads = jobs_of(sweeps).flat_map(job => {
-    sweeps[job.sweep].run(source, job, Wanted { floor: -1, ceiling: limit, limit }, chosen)
+    sweeps[job.sweep].run(source, job, Wanted { floor: -1, ceiling: limit, limit }, chosen).0
   })
 
   for _ in 0..40 {

@@ -1,24 +1,31 @@
-// The part of a grid that a sweep works on at one time: two bands of rows, a few strips wide.
+// The part of a grid that a sweep works on at one time: two bands of rows, a few strips wide. It's
+// read and transformed a strip at a time, as the sweep gets to it.
 
-import masks
 import ./fourier { Complex, Fourier, complex_zeros }
 import ./gauge { margin, measure, underflow }
 import ./grid { Grid }
 import ./kernel { Spectra }
 import ./rows { Row, add_product, lanes, load, plus, row_of, store, zeros }
 
+// Where a band starts in the grid's list of cells, and what its cells are measured from.
+pub data Band { start: Size, origin: F64 }
+
 pub type Tile {
   // The width of what's slid over it, and how many more strips that reaches into.
   width: Size,
   margin_strips: Size,
-  // Each strip's measured cells, with one band in each part. One more holds a strip's squares.
-  strips: List<List<Complex>>,
+  scale: F64,
+  bands: [Band; 2] = [Band { start: 0, origin: 0.0 }; 2],
+  // How many strips have been read, and how many have been transformed or passed over.
+  strips_read: Size = 0,
+  strips_ready: Size = 0,
+  // The measured cells of the last few strips that were read, with one band in each part.
+  recent: List<List<Complex>>,
   scratch: List<Complex>,
-  // Each strip's lowest and highest cells, in each band and column.
-  lows: List<Complex>,
-  highs: List<Complex>,
-  // Those before this strip have been transformed, if they're needed.
-  ready: Size = 0,
+  // For each strip, how near its cells come to the origin, if each column is all on one side.
+  nearest: List<F32>,
+  // Whether it has read a cell that's missing, or too large to measure.
+  pub readonly has_odd_cell: Bool = false,
   // The spectra of the cells and of their squares, and the energy of each of their columns.
   pub readonly cells: Spectra,
   pub readonly squares: Spectra,
@@ -27,16 +34,16 @@ pub type Tile {
 }
 
 // It has room for this many strips of positions.
-pub fn Tile.new(strips: Size, width: Size, fourier: Fourier) -> Tile {
+pub fn Tile.new(strips: Size, width: Size, scale: F64, fourier: Fourier) -> Tile {
   margin_strips = (width - 1).ceil_div(lanes)
   all = strips + margin_strips
   Tile {
     width,
     margin_strips,
-    strips: List.filled_by(all, _ => List.filled(fourier.size, complex_zeros)),
+    scale,
+    recent: List.filled_by(margin_strips + 1, _ => List.filled(fourier.size, complex_zeros)),
     scratch: List.filled(fourier.size, complex_zeros),
-    lows: List.filled(all, complex_zeros),
-    highs: List.filled(all, complex_zeros),
+    nearest: List.filled(all, F32(0)),
     cells: Spectra.new(all, fourier),
     squares: Spectra.new(all, fourier),
     energies: List.filled(all * lanes, F32(0)),
@@ -44,56 +51,53 @@ pub fn Tile.new(strips: Size, width: Size, fourier: Fourier) -> Tile {
   }
 }
 
-// Reads one band's cells for this many strips of positions from (left, top).
-pub simd fn Tile.read(
-  edit self,
-  band: Size,
-  grid: Grid<F64>,
-  left: Size,
-  top: Size,
-  strips: Size,
-  origin: F64,
-  scale: F64,
-) {
-  require band < 2
+pub fn Tile.move_to(edit self, bands: [Band; 2]) {
+  (@bands, @strips_read, @strips_ready) = (bands, 0, 0)
+}
 
-  @ready = 0
-  cells = grid.cells[..]
-  for strip in 0..strips + @margin_strips {
-    var at = top * grid.width + left + strip * lanes
-    var lows = [F32.infinity(); lanes], highs = [-F32.infinity(); lanes]
-    for edit item in @strips[strip] {
-      cells.prefetch(at + lanes + 7)
-      cells.prefetch(at + lanes + 15)
-      row = measure(cells, at, origin, scale)
-      item[band] = row
-      (lows, highs) =
-        (rows.lower(lows, row), row_of(k => if row[k] > highs[k] { row[k] } else { highs[k] }))
-      at += grid.width
+// Reads what a strip's positions cover. Each strip has to be asked for in turn.
+pub simd fn Tile.read(edit self, strip: Size, grid: Grid<F64>) {
+  (cells, scale) = (grid.cells[..], @scale)
+  var has_odd_cell = false
+  for next in @strips_read..=strip + @margin_strips {
+    var nearest = [F32.infinity(); lanes]
+    edit items = @recent[next % @recent.size][..]
+    for band in 0..2 {
+      var lows = [F32.infinity(); lanes], highs = [-F32.infinity(); lanes]
+      var at = @bands[band].start + next * lanes
+      origin = @bands[band].origin
+      for edit item in items {
+        cells.prefetch(at + 8 * grid.width + 7)
+        cells.prefetch(at + 8 * grid.width + 15)
+        row = measure(cells, at, origin, scale, edit has_odd_cell)
+        item[band] = row
+        (lows, highs) = (rows.lower(lows, row), rows.higher(highs, row))
+        at += grid.width
+      }
+
+      nearest = rows.lower(nearest, rows.higher(lows, row_of(k => -highs[k])))
     }
 
-    (@lows[strip][band], @highs[strip][band]) = (lows, highs)
+    @nearest[next] = rows.least(nearest)
   }
+
+  @strips_read = strip + @margin_strips + 1
+  @has_odd_cell = @has_odd_cell or has_odd_cell
 }
+
+// Returns where a band's next strip starts in the grid's list of cells.
+pub fn Tile.next_start(self, band: Size) -> Size { @bands[band].start + @strips_read * lanes }
 
 // Whether all the cells that a strip's positions cover are further than this from the origin.
-pub inline fn Tile.is_all_beyond(self, strip: Size, reach: F32) -> Bool {
-  for each in strip..=strip + @margin_strips {
-    for band in 0..2 {
-      (lows, highs) = (@lows[each][band], @highs[each][band])
-      if masks.bitmask_x16(k => (lows[k] > reach) | (highs[k] < -reach)) != ~u16(0) { return false }
-    }
-  }
-
-  true
+pub fn Tile.is_all_beyond(self, strip: Size, reach: F32) -> Bool {
+  @nearest[strip..=strip + @margin_strips].all(nearest => nearest > reach)
 }
 
-// Transforms what a strip's positions cover. Strips have to be asked for in order. For each of its
-// positions, returns upper bounds on the Euclidean length of the columns that it covers, and on
-// that of their squares.
-pub simd fn Tile.prepare(edit self, strip: Size, fourier: Fourier) -> (Row, Row) {
-  for next in max(@ready, strip)..=strip + @margin_strips {
-    edit items = @strips[next][..]
+// Transforms what was read for the latest strip. For each of its positions, returns upper bounds on
+// the Euclidean length of the columns that it covers, and on that of their squares.
+pub simd fn Tile.transform(edit self, strip: Size, fourier: Fourier) -> (Row, Row) {
+  for next in max(@strips_ready, strip)..@strips_read {
+    edit items = @recent[next % @recent.size][..]
     edit all_squares = @scratch[..items.size]
     var energies = [zeros; 2], square_energies = [zeros; 2]
     for y, item in items {
@@ -111,7 +115,7 @@ pub simd fn Tile.prepare(edit self, strip: Size, fourier: Fourier) -> (Row, Row)
     @squares.set(next, edit all_squares, fourier)
   }
 
-  @ready = strip + @margin_strips + 1
+  @strips_ready = @strips_read
   (@lengths_from(@energies[strip * lanes..]), @lengths_from(@square_energies[strip * lanes..]))
 }
 

@@ -43,7 +43,7 @@ pub simd fn Stencil.read(
   window.grow_to(@bits.size * lanes + lanes, 0.0)
   store(edit window, @bits.size * lanes, zeros)
   (cells, chunks) = (grid.cells[..], @chunks)
-  var totals = zeros, squares = zeros, start = top * grid.width + left
+  var totals = zeros, squares = zeros, start = top * grid.width + left, is_odd = false
   for y in 0..@height {
     var row_totals = zeros, row_squares = zeros
     edit line = window[y * chunks * lanes..(y + 1) * chunks * lanes]
@@ -51,7 +51,7 @@ pub simd fn Stencil.read(
     for chunk, bits in @bits[y * chunks..y * chunks + chunks] {
       cells.prefetch(ahead + chunk * lanes)
       cells.prefetch(ahead + chunk * lanes + 8)
-      row = measure(cells, start + chunk * lanes, origin, scale)
+      row = measure(cells, start + chunk * lanes, origin, scale, edit is_odd)
       store(edit line, chunk * lanes, row)
       counted = row_of(k => if (bits >> k) & 1 == 1 { row[k] } else { 0.0 })
       row_totals = plus(row_totals, counted)
