@@ -34,15 +34,20 @@ pub inline fn within(x: Int, y: Int, columns: Int, rows: Int) -> u16 {
 // Rules out the placements that a match has suppressed, and says whether any are left.
 pub inline fn Lead.survives(edit self, chosen: Chosen) -> Bool {
   if not chosen.detections.is_empty() {
-    for row in 0..side {
-      if (@open >> (side * row)) & 15 == 0 { continue }
-      at = (Int(@y) + row) * chosen.width + Int(@x)
-      suppressed = chosen.suppressed_from(@orientation, max(at, 0)) <<% (max(-at, 0) & 3)
-      @open &= ~(u16(suppressed & 15) << (side * row))
-    }
+    // A lead that overhangs the top or the left is looked up from the edge.
+    (x, y) = (max(Int(@x), 0), max(Int(@y), 0))
+    var suppressed = chosen.suppressed_square(@orientation, y * chosen.width + x)
+    if @x < 0 or @y < 0 { suppressed = moved(suppressed, x - @x, y - @y) }
+    @open &= ~suppressed
   }
 
   @open != 0
+}
+
+fn moved(placements: u16, across: Size, down: Size) -> u16 {
+  if across >= side or down >= side { return 0 }
+  staying = u16(15 >> across) * 0x1111
+  (placements & staying) <<% (side * down + across)
 }
 
 // Takes a lower bound on each placement's distance. Rules out those beyond the limit, and raises

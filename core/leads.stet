@@ -56,9 +56,13 @@ pub fn Leads.refill(
     (end, ceiling) = (min(max(4, 4 * done), @shares.size), Rank(@ceiling))
     @shares[done..end].parallel_each((_, edit share) => { share.fresh = sweep(share.job, ceiling) })
     done = end
-    allowed = (quota * (F64(done) / F64(@shares.size)).sqrt()).to_int_clamped(1)
+    part = F64(done) / F64(@shares.size)
+    allowed = (quota * part.sqrt()).to_int_clamped(1)
+    if not may_cut and @count() > min(allowed, (3.0 * quota * part).to_int_clamped(1)) {
+      return false
+    }
+
     if @count() <= allowed { continue }
-    if not may_cut { return false }
     @cut_to(allowed)
   }
 

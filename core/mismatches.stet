@@ -9,6 +9,7 @@ import parallel
 import ./chosen { Chosen, set_bits }
 import ./grid { Grid }
 import ./orientation { Orientation }
+import ./packed { Packed, differing }
 import ./probes { Family, Plan, Probe }
 import ./report { Match, describe, describe_all }
 import ./search { Options, spacing_of }
@@ -43,7 +44,7 @@ pub fn find<T: Owned + Copy + Equal>(
     count(grid, plan, format, i * length, min((i + 1) * length, end), reach)
   })
 
-  choose(edit stretches, format, grid.width, edit chosen)
+  choose(edit stretches, format, edit chosen)
   describe_all(template, chosen.finish(), detection => {
     wrong = detection.cost.to_int() else panic("a count is finite")
     describe(grid, template, detection, detection.cost, wrong, (at, found) => {
@@ -61,9 +62,6 @@ data Block { start: Size, family: Orientation, planes: Size, lowest: Size? = 0 }
 
 const orientation_planes = 3
 
-// Where four probes' bits start, in a stretch's packed cells.
-type PackedStep = [Size; 4]
-
 // Counts the mismatches of placements start..end.
 simd fn count<T: Owned + Copy + Equal>(
   grid: Grid<T>,
@@ -73,32 +71,23 @@ simd fn count<T: Owned + Copy + Equal>(
   end: Size,
   reach: Size,
 ) -> Stretch {
-  // Each symbol has a row of bits that are set where the grid differs. A last row of zeros is for
-  // the probes that fill up a step.
-  stride = ((end - start).round_up(block) + reach) / 64 + 2
-  var bits = List.filled((plan.packed.size + 1) * stride, u64(0))
-  pack(grid.cells[start..min(end + reach, grid.cells.size)], plan.packed, edit bits, stride)
-
+  cells = grid.cells[start..min(end + reach, grid.cells.size)]
+  packed = Packed.of(cells, plan.packed, (end - start).round_up(block) + reach, plan.is_dense)
   var stretch = Stretch {}
   var shared = List<Plane>.filled(format.planes, [0; words]), own = copy shared, best = copy shared
   for family in plan.families {
-    shared_steps = steps_of(family.shared, stride, plan.packed.size)
-    own_steps = family.poses.map(pose => steps_of(pose.packed, stride, plan.packed.size))
+    shared_steps = packed.steps_of(family.shared)
+    own_steps = family.poses.map(pose => packed.steps_of(pose.packed))
     direct_steps = family.poses.map(pose => pose.direct.chunks(4).list())
     for at in start..end by block {
-      window = bits[(at - start) / 64..]
       format.reset(edit shared, placements_at(grid.width, grid.height, family, at))
-      if not tally.add(edit shared, shared_steps, (step, i, _) => bits_from(window, step[i])) {
-        continue
-      }
+      if not packed.add(edit shared, shared_steps, at - start) { continue }
 
       var orientations = [[u64(0); words]; orientation_planes]
       best[out] = [~u64(0); words]
       for p, pose in family.poses {
         for plane in 0..format.planes { own[plane] = shared[plane] }
-        if not tally.add(edit own, own_steps[p], (step, i, _) => bits_from(window, step[i])) {
-          continue
-        }
+        if not packed.add(edit own, own_steps[p], at - start) { continue }
 
         if not add_direct(edit own, direct_steps[p], plan.direct, grid.cells[at..]) { continue }
         are_better = tally.keep_lower(edit best, own)
@@ -122,52 +111,6 @@ simd fn count<T: Owned + Copy + Equal>(
 
   stretch.blocks.sort_by(each => each.start)
   stretch
-}
-
-simd fn pack<T: Equal>(cells: [T], symbols: [T], edit bits: [u64], stride: Size) {
-  for word in 0..cells.size / 64 {
-    part = cells[64 * word..64 * word + 64]
-    for line in 0..4 { cells.prefetch(64 * word + 1024 + 16 * line) }
-    for i, symbol in symbols { bits[i * stride + word] = differing(part, symbol) }
-  }
-
-  whole = cells.size / 64
-  for i, symbol in symbols {
-    bits[i * stride + whole] = differing(cells[64 * whole..], symbol)
-  }
-}
-
-// Returns a bit for each of the first 64 cells, which is set if it isn't the symbol.
-inline fn differing<T: Equal>(cells: [T], symbol: T) -> u64 {
-  var bits: u64 = 0
-  if cells.size < 64 {
-    for k, cell in cells { bits |= u64(Int(cell != symbol)) << k }
-  } else {
-    for part in 0..4 {
-      bits |= u64(masks.bitmask_x16(k => cells[16 * part + k] != symbol)) << (16 * part)
-    }
-  }
-
-  bits
-}
-
-fn steps_of(probes: [Probe], stride: Size, zero_row: Size) -> List<PackedStep> {
-  var steps = List<PackedStep>.filled(probes.size.ceil_div(4), [64 * stride * zero_row; 4])
-  for i, probe in probes {
-    steps[i / 4][i % 4] = 64 * stride * probe.symbol + probe.offset
-  }
-
-  steps
-}
-
-inline fn bits_from(bits: [u64], start: Size) -> Plane {
-  (part, shift) = (bits[start / 64..start / 64 + words + 1], start % 64)
-  var plane: Plane = [0; words]
-  for k in 0..words {
-    plane[k] = (part[k] >> shift) | ((part[k + 1] <<% 1) <<% (63 - shift))
-  }
-
-  plane
 }
 
 simd fn add_direct<T: Equal>(
@@ -200,35 +143,25 @@ fn placements_at(width: Size, height: Size, family: Family, start: Size) -> Plan
 }
 
 // Offers the placements that have each count in turn, in reading order.
-fn choose(edit stretches: [Stretch], format: Format, width: Size, edit chosen: Chosen) {
-  var next: Size? = 0, offers = List<(Size, Orientation)>()
+simd fn choose(edit stretches: [Stretch], format: Format, edit chosen: Chosen) {
+  var next: Size? = 0, due = List<Plane>.filled(Orientation.all.size, [0; words])
   while next.take() is some(wrong) {
     for edit stretch in stretches {
-      for i in 0..stretch.blocks.size {
-        edit each = stretch.blocks[i]
-        if each.lowest == wrong {
-          edit planes =
-            stretch.planes[each.planes..each.planes + format.planes + orientation_planes]
-          each.take_lowest(edit planes, format, chosen, edit offers)
-        }
-
-        next = lower(next, each.lowest)
-
+      edit planes = stretch.planes[..]
+      edit blocks = stretch.blocks[..]
+      var first = 0
+      while first < blocks.size {
         // A block is listed once for each family, and their placements have to be merged.
-        start = each.start
-        if offers.is_empty() or stretch.blocks.get(i + 1)?.start == start { continue }
-        if i > 0 and stretch.blocks[i - 1].start == start {
-          offers.sort_by(offer => (offer.0, Int(offer.1)))
-        }
-
-        var y = start / width
-        for (at, orientation) in offers {
-          while at >= (y + 1) * width { y += 1 }
-          chosen.offer(Detection { cost: F64(wrong), x: at - y * width, y, orientation })
+        var end = first + 1
+        while end < blocks.size and blocks[end].start == blocks[first].start { end += 1 }
+        edit alike = blocks[first..end]
+        if alike.any(each => each.lowest == wrong) {
+          offer_all(edit alike, edit planes, format, wrong, edit due, edit chosen)
         }
 
         if chosen.is_full() { return }
-        offers.clear()
+        for each in alike { next = lower(next, each.lowest) }
+        first = end
       }
     }
   }
@@ -238,32 +171,64 @@ fn lower(a: Size?, b: Size?) -> Size? {
   if a is some(first) and b is some(second) { min(first, second) } else { a else b }
 }
 
-// Moves the placements whose count is `lowest` to `offers`, apart from those that are suppressed.
-fn Block.take_lowest(
-  edit self,
+// Offers the placements that have this count, from blocks that have one start, and puts them out.
+// `due` is scratch space, with a plane for each block.
+inline fn offer_all(
+  edit blocks: [Block],
   edit planes: [Plane],
   format: Format,
-  chosen: Chosen,
-  edit offers: List<(Size, Orientation)>,
+  wrong: Size,
+  edit due: [Plane],
+  edit chosen: Chosen,
 ) {
-  wanted = @lowest.take()
-  for word in 0..words {
-    if planes[out][word] == ~u64(0) { continue }
-    start = @start + 64 * word
-    planes[out][word] |= chosen.suppressed_from(@family, start)
-    if format.lowest(planes[..format.planes], word) is some((wrong, which)) and wrong == wanted {
-      planes[out][word] |= which
-      digits = planes[format.planes..format.planes + orientation_planes]
-      var left = which
-      while left != 0 {
-        k = masks.first_set_bit(left)
-        left = masks.clear_first_set_bit(left)
-        var number: u64 = 0
-        for digit in 0..orientation_planes { number |= ((digits[digit][word] >> k) & 1) << digit }
-        offers.push((start + k, Orientation.all[Int(number)]))
-      }
-    }
-
-    @lowest = lower(@lowest, format.lowest(planes[..format.planes], word)?.0)
+  for i, edit each in blocks {
+    due[i] = [0; words]
+    if each.lowest != wrong { continue }
+    edit counts = planes[each.planes..each.planes + format.planes]
+    tally.put_out(edit counts, chosen.suppressed_block(each.family, each.start))
+    each.lowest = none
+    if tally.is_full(counts[out]) { continue }
+    (count, which) = format.lowest(counts)
+    each.lowest = count
+    if count > wrong { continue }
+    due[i] = which
+    tally.put_out(edit counts, which)
+    each.lowest = if tally.is_full(counts[out]) { none } else { format.lowest(counts).0 }
   }
+
+  for word in 0..words {
+    // A placement that's taken suppresses itself, so each pass clears a bit.
+    start = blocks[0].start + 64 * word
+    loop {
+      for i, each in blocks {
+        if due[i][word] != 0 { due[i][word] &= ~chosen.suppressed_from(each.family, start) }
+      }
+
+      (k, orientation) = first_due(blocks, due, planes[format.planes..], word) else break
+      (x, y) = ((start + k) % chosen.width, (start + k) / chosen.width)
+      chosen.offer(Detection { cost: F64(wrong), x, y, orientation })
+      if chosen.is_full() { return }
+    }
+  }
+}
+
+// Returns the first of a word's placements that's due in some block, in its earliest orientation.
+// Each block's index into `planes` gives its orientations.
+inline fn first_due(
+  blocks: [Block],
+  due: [Plane],
+  planes: [Plane],
+  word: Size,
+) -> (Size, Orientation)? {
+  var first = 64 * 8
+  for i, each in blocks {
+    if due[i][word] == 0 { continue }
+    (k, digits) =
+      (masks.first_set_bit(due[i][word]), planes[each.planes..each.planes + orientation_planes])
+    var number: u64 = 0
+    for digit in 0..orientation_planes { number |= ((digits[digit][word] >> k) & 1) << digit }
+    first = min(first, 8 * k + Int(number))
+  }
+
+  if first < 64 * 8 { (first / 8, Orientation.all[first % 8]) } else { none }
 }

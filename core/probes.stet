@@ -20,7 +20,14 @@ pub data Family { width: Size, height: Size, shared: List<Probe>, poses: List<Po
 
 // The grid is compared with each of the `packed` symbols once, giving a bit for each cell. Their
 // cells rule out nearly every placement, so the others are compared directly, where it's needed.
-pub data Plan<T: Owned + Copy> { packed: List<T>, direct: List<T>, families: List<Family> }
+// `is_dense` says that it's mostly the commonest symbol, so that few placements are ruled out
+// early.
+pub data Plan<T: Owned + Copy> {
+  packed: List<T>,
+  direct: List<T>,
+  families: List<Family>,
+  is_dense: Bool,
+}
 
 // How many of the grid's cells are sampled to tell common symbols from rare ones.
 const samples = 32
@@ -66,8 +73,7 @@ pub fn Plan.new<T: Owned + Copy + Equal>(
     }
   }
 
-  // With so few telling cells, most placements last until the end, and it pays to share the work.
-  can_share = expected < F64(limit) + 2.5
+  is_dense = expected < F64(limit) + 2.5
 
   var families = List<Family>()
   for orientation in orientations {
@@ -94,7 +100,7 @@ pub fn Plan.new<T: Owned + Copy + Equal>(
     }
   }
 
-  if can_share {
+  if is_dense {
     for edit family in families { family.share() }
   }
 
@@ -102,6 +108,7 @@ pub fn Plan.new<T: Owned + Copy + Equal>(
     packed: packed.map(usage => usage.symbol),
     direct: others.map(cell => cell.value),
     families,
+    is_dense,
   }
 }
 

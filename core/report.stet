@@ -59,23 +59,32 @@ internal inline fn describe<T: Owned + Copy + Equal>(
   claim identical(result.score, score)
   claim result.area == area_of(template, detection)
 
-  area = area_of(template, detection)
-  orientation = detection.orientation
-  (is_sideways, flips_x, flips_y) =
-    (orientation.is_sideways, orientation.flips_x, orientation.flips_y)
+  (area, orientation) = (area_of(template, detection), detection.orientation)
+  width = template.cells.width
 
+  // Each step along a row of the grid is a step along a row or a column of the upright template.
+  (first, next) = if orientation.flips_x { (area.width - 1, -1) } else { (0, 1) }
+  (step_x, step_y) = orientation.size_of(1, 0)
   var differences = List<Difference>()
   differences.reserve(count)
+  for y in 0..if count == 0 { 0 } else { min(area.height, 16) } {
+    grid.cells.prefetch((area.y + y) * grid.width + area.x)
+  }
+
   for y in 0..area.height {
     if differences.size == count { break }
     start = (area.y + y) * grid.width + area.x
-    row = if flips_y { area.height - 1 - y } else { y }
+    (first_x, first_y) =
+      orientation.size_of(first, if orientation.flips_y { area.height - 1 - y } else { y })
+    var at = first_y * width + first_x
+    stride = next * (step_y * width + step_x)
     for x, found in grid.cells[start..start + area.width] {
-      column = if flips_x { area.width - 1 - x } else { x }
-      (template_x, template_y) = if is_sideways { (row, column) } else { (column, row) }
-      if differs(template_y * template.cells.width + template_x, found) {
+      if differs(at, found) {
+        (template_x, template_y) = (first_x + x * next * step_x, first_y + x * next * step_y)
         differences.push(Difference { x: area.x + x, y: area.y + y, template_x, template_y })
       }
+
+      at += stride
     }
   }
 

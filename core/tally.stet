@@ -90,15 +90,21 @@ pub inline fn copy_where(edit to: Plane, from: Plane, which: Plane) {
   for k in 0..words { to[k] = (to[k] & ~which[k]) | (from[k] & which[k]) }
 }
 
-// Returns the lowest count among one word's placements that aren't out, and which of them have it.
-pub fn Format.lowest(self, tally: [Plane], word: Size) -> (Size, u64)? {
-  var left = ~tally[out][word], count = 0
-  if left == 0 { return none }
+// Returns the lowest count among the placements that aren't out, and which of them have it. There
+// has to be one.
+pub inline fn Format.lowest(self, tally: [Plane]) -> (Size, Plane) {
+  var others = tally[out], count = 0
   for digit in reverse 1..tally.size {
-    zeros = left & ~tally[digit][word]
-    count = 2 * count + Int(zeros == 0)
-    left = if zeros == 0 { left } else { zeros }
+    var with_ones = others
+    for k in 0..words { with_ones[k] |= tally[digit][k] }
+    count *= 2
+    if is_full(with_ones) { count += 1 } else { others = with_ones }
   }
 
-  (count - @zero, left)
+  for k in 0..words { others[k] = ~others[k] }
+  (count - @zero, others)
+}
+
+pub inline fn put_out(edit tally: [Plane], which: Plane) {
+  for k in 0..words { tally[out][k] |= which[k] }
 }

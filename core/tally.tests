@@ -17,13 +17,12 @@ test "a placement is out once its count passes the limit" {
   format = Format.new(limit)
   tally = tally_of(format, [limit + 1, limit, 12, limit])
   expect tally[out][0] == ~u64(0b1010)
-  expect format.lowest(tally, 0) == (limit, 0b1010)
-  expect format.lowest(tally, 1) is none
+  expect format.lowest(tally) == (limit, [0b1010, 0, 0, 0, 0, 0, 0, 0])
 }
 
 test "only a count that's lower, and within the limit, replaces the best" {
   format = Format.new(9)
   var best = tally_of(format, [5, 5, 5, 10, 10, 9])
   expect keep_lower(edit best, tally_of(format, [4, 5, 6, 9, 11, 10]))[0] == 0b001001
-  expect format.lowest(best, 0) == (4, 0b1)
+  expect format.lowest(best) == (4, [0b1, 0, 0, 0, 0, 0, 0, 0])
 }
