@@ -61,7 +61,7 @@ pub fn find_by_squared_difference(
   max_total: NonNegative,
   options: Options = Options {},
   tolerance: NonNegative = 0.0,
-) -> List<Match> fails TemplateError uses Clock, Console {
+) -> List<Match> fails TemplateError {
   tested claim if succeeds {
     if options.max_matches is some(most) { result.size <= most }
   }
@@ -87,7 +87,7 @@ pub fn find_by_correlation(
   min_correlation: Correlation,
   options: Options = Options {},
   tolerance: NonNegative = 0.0,
-) -> List<Match> fails TemplateError uses Clock, Console {
+) -> List<Match> fails TemplateError {
   tested claim if succeeds {
     if options.max_matches is some(most) { result.size <= most }
   }
