@@ -1,4 +1,5 @@
 import random
+import ./gauge { Gauge }
 import ./samples { dogged, random_options, random_sample }
 
 test "a hunt finds what the plain search does" (seed: u64) {
@@ -9,12 +10,12 @@ test "a hunt finds what the plain search does" (seed: u64) {
   (grid, template, options) = (sample.grid, sample.template, random_options(edit rng))
   cells = extremes_first(template)
   scale = Scale.of(cells.map(cell => cell.value))
-  if scale.range == 0.0 { return }
+  if scale.range == 0.0 or Gauge.new(:correlation, grid, template) is none { return }
   shape = Shape.of(cells.map(cell => scale.level(cell.value)))
   var limit = 1.0
   for _ in 0..2 {
-    found =
-      quick_detections(grid, template, cells, shape, options, limit, dogged(edit rng)) else return
+    found = quick_detections(grid, template, cells, shape, options, limit, dogged(edit rng))
+      else panic("a dogged hunt doesn't give up")
     expect found == plain_detections(grid, template, cells, shape, options, limit)
 
     // A limit that equals a score is the likeliest to be misjudged.

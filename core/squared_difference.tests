@@ -1,4 +1,5 @@
 import random
+import ./gauge { Gauge }
 import ./samples { dogged, random_options, random_sample }
 
 test "a hunt finds what the plain search does" (seed: u64) {
@@ -7,10 +8,12 @@ test "a hunt finds what the plain search does" (seed: u64) {
   (least, most, spare) = [(1, 4, 40), (2, 10, 10), (11, 22, 12)][rng.below(3)]
   sample = random_sample(edit rng, least, most, spare)
   (grid, template, options) = (sample.grid, sample.template, random_options(edit rng))
+  if Gauge.new(:squares, grid, template) is none { return }
   cells = extremes_first(template)
   var limit = F64.max_value()
   for _ in 0..2 {
-    found = quick_detections(grid, template, cells, options, limit, dogged(edit rng)) else return
+    found = quick_detections(grid, template, cells, options, limit, dogged(edit rng))
+      else panic("a dogged hunt doesn't give up")
     expect found == plain_detections(grid, template, cells, options, limit)
 
     // A limit that equals a score is the likeliest to be misjudged.
