@@ -4,7 +4,6 @@
 // in scaled units, or 1 less the correlation. Each step errs toward 0, and so does a NaN, which is
 // what an overflow leads to. So odd numbers can only make a bound useless, and never wrong.
 
-import hint
 import masks
 import ./grid { Grid }
 import ./levels { Scale }
@@ -94,7 +93,6 @@ pub inline fn measure(cells: [F64], at: Int, origin: F64, scale: F64, edit is_od
 }
 
 fn measure_at_edge(cells: [F64], at: Int, origin: F64, scale: F64) -> Row {
-  hint.no_inline()
   row_of(k => if cells.get(at + k) is some(cell) and cell.is_finite() {
     F32((cell - origin) * scale)
   } else {

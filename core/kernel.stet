@@ -5,7 +5,6 @@
 // the weights upside down only conjugates their spectrum, and mirroring them only negates their odd
 // part. The weights are real, so the real and imaginary parts carry two separate tiles.
 
-import hint
 import parallel
 import ./fourier { Complex, Fourier, complex_zeros, difference, minus_i, plus_i, sum }
 import ./gauge { energy_of }
@@ -160,7 +159,6 @@ simd fn Kernels.slide_parts<parts>(
   upcoming: Upcoming,
   edit sums: [Complex],
 ) {
-  hint.no_inline()
   (size, width, stride) = (sums.size / @outputs(), @width, spectra.width)
   (span, step) = (width + lanes - 1, parts * width.ceil_div(2))
   var numbers = spectra.numbers[strip * lanes..], taps = @taps[..], ahead = upcoming.start
