@@ -13,6 +13,7 @@
 5. Matches come best first, and no two overlap by more than the caller allows.
 6. A match's position, orientation, score and differing cells are true of the grid.
 7. Brightness and contrast don't affect a correlation.
+8. The results don't depend on which way a search is run, or on how many cores there are. So no placement scores better than its bound, whatever the rounding, and an exact score is rounded the same way everywhere.
 
 ## Other rules that a user would notice
 - The whole template has to lie inside the grid, including its masked margins. Nothing wraps around an edge.

@@ -66,28 +66,41 @@ The two searches over numbers:
 - fail if the template has a NaN or an infinity that isn't masked. Correlation also fails if its compared cells are all equal.
 
 ## Speed
-A search scores 16 placements at a time, and abandons them once none can qualify, so a tight limit makes it much quicker. These times are from bench/main.stet, on one core with AVX-512, for a 4096 by 4096 grid and a round 32 by 32 template in all eight orientations.
+A large search uses every core, and returns the same matches on any number of them.
 
-| Search | Noise | Smooth hills |
-|-|-:|-:|
-| At most 40 mismatches | 1.1 s | 1.0 s |
-| Squared difference up to 50,000 | 0.3 s | 1.1 s |
-| Correlation of 0.9 or more | 2.7 s | 4.6 s |
-| The best 10 by squared difference, with only 8 good ones to find | 15 s | 2.9 s |
-| The same by correlation | 23 s | 11 s |
+- Mismatches are counted for 512 placements at a time, which are abandoned once none can qualify.
+- A search over numbers first finds a score that each placement can't beat, for all of them at once. It then works out the exact scores of only those that could still be reported.
+- A small grid of numbers gets the plain search, which scores 16 placements at a time. So does one where masses of placements tie or nearly tie, as in a flat or striped grid, and that can take seconds for a few million cells.
 
-Without `max_matches`, every placement that qualifies is kept until the end, at about 50 bytes each. So set it whenever the limit on the score is loose.
+These times are from bench/load, with AVX-512, in all eight orientations. Each is the range for one search: over whole and masked templates, both scores, and the best 10 or a limit that up to 300 places meet.
+
+| Grid | Template | 4 cores | 1 core |
+|-|-|-:|-:|
+| A photograph, 4000 by 3000 | 16 by 16 | 13 to 60 ms | 40 to 200 ms |
+| | 48 by 48 | 40 to 110 ms | 110 to 340 ms |
+| | 128 by 128 | 28 to 400 ms | 70 to 1300 ms |
+| A heat map with gaps, 2000 by 1500 | 16 by 16 | 5 to 15 ms | 13 to 40 ms |
+| | 48 by 48 | 6 to 40 ms | 13 to 90 ms |
+| | 128 by 128 | 12 to 110 ms | 19 to 210 ms |
+| A tile map, 4096 by 4096, with every match wanted | 5 by 5 to 16 by 16 | 3 to 60 ms | 9 to 100 ms |
+
+Beyond the grid and the matches, those searches take a few tens of MB at most. Each difference that a match lists takes 32 bytes, so set a `tolerance` if you'll get many large, inexact matches. Without `max_matches`, the plain search keeps every placement that qualifies until the end, at about 50 bytes each. So set it if the grid may be mostly ties.
 
 ## What's proved and what's tested
-Proved, for calls that return, and for the kinds of cell that the demo and the benchmark use (Char and F64):
-- Every search returns its matches best first, and no more than `max_matches`. No two have the same area, or overlap by more than is allowed. So a symmetric template isn't reported twice in one area.
-- Of the detections that suppression is given, each is reported, or overlaps a reported one that scores at least as well, or is no better than any in a list that's already full. That it's given every detection that matters is only tested.
-- A template keeps nothing of its masked cells' values, so they can't affect a score.
+Proved, for calls that return:
+- A template keeps nothing of its masked cells' values, so they can't affect a score. That's proved for the kinds of cell that the demo and the benchmarks mask (Char and F64).
+- The plain search over numbers chooses its places best first, and no more than `max_matches`. No two have the same area, or overlap by more than is allowed.
+- Of the detections that its suppression is given, each is reported, or overlaps a reported one that scores at least as well, or is no better than any in a list that's already full. That it's given every detection that matters is only tested.
+
+The last two don't cover the search by mismatches, or the quick search over numbers, which is what most large grids get.
 
 Only tested:
-- Scores, orientations, differences and the choice of matches agree with a plain search that abandons nothing (tests/model.tests). Correlation's differences are tested by examples instead.
-- Early abandonment never changes the results, even with extreme, missing or nearly equal numbers.
+- Every search returns its matches best first, and no more than `max_matches`. No two have the same area, or overlap by more than is allowed. These are the `tested` claims in patches.stet.
+- The quick searches suppress just what the proved suppression does, and the quick search over numbers chooses the same places as the plain one, with the same scores to the last bit.
+- Scores, orientations, differences and the choice of matches agree with a simple search that abandons nothing (tests/model.tests). Correlation's differences are tested by examples and against a simple fit instead.
+- Early abandonment never changes the results, even with extreme, missing or nearly equal numbers. That rests on margins for rounding, which are worked out by hand.
 - A masked margin on one side doesn't get the same cells reported twice, from two areas.
 - The grid's cells under the mask never affect a score, and brightness and contrast don't affect a correlation, beyond rounding.
+- The full-size searches in bench/load return what they did before the package was tuned (test/load.sh).
 
 Indexes, sums and the ranges of arguments are checked at run time. A NaN or an out-of-range number for a limit, a tolerance or a percentage panics.

@@ -8,8 +8,6 @@
 
 import parallel
 import ./blocks { Blocks }
-import ./orientation { Orientation }
-import ./sketch { Sketch }
 import ./chosen { Chosen }
 import ./closeup { Closeups }
 import ./flats
@@ -18,8 +16,10 @@ import ./gauge { Gauge, Metric, Rank, first_imperfect, most_distance, rank_of_bo
 import ./grid { Grid }
 import ./lead { Lead, side }
 import ./leads { Leads }
+import ./orientation { Orientation }
 import ./rows { Row, row_of }
 import ./search { Options, spacing_of }
+import ./sketch { Sketch }
 import ./suppression { Detection, Spacing, ranks_before, select }
 import ./sweep { Wanted, cycles_to_sweep, jobs_of, sweeps_for }
 import ./template { Template }
