@@ -44,5 +44,5 @@ test "a run of placements is answered as each is" {
   expect chosen.suppressed_from(:upright, 58) == 0b1111100
   expect chosen.suppressed_from(:turned_90, 70 + 58) == 0b1111000
   expect chosen.suppressed_from(:upright, 140) == 0
-  expect chosen.suppressed_square(:upright, 58) == 0b1100_1100
+  expect chosen.suppressed_square(58, 0, :upright) == 0b1100_1100
 }

@@ -36,7 +36,7 @@ pub inline fn Lead.survives(edit self, chosen: Chosen) -> Bool {
   if not chosen.detections.is_empty() {
     // A lead that overhangs the top or the left is looked up from the edge.
     (x, y) = (max(Int(@x), 0), max(Int(@y), 0))
-    var suppressed = chosen.suppressed_square(@orientation, y * chosen.width + x)
+    var suppressed = chosen.suppressed_square(x, y, @orientation)
     if @x < 0 or @y < 0 { suppressed = moved(suppressed, x - @x, y - @y) }
     @open &= ~suppressed
   }

@@ -6,7 +6,8 @@
 
 import masks
 import parallel
-import ./chosen { Chosen, set_bits }
+import ./bitmap { set_bits }
+import ./chosen { Chosen }
 import ./grid { Grid }
 import ./orientation { Orientation }
 import ./packed { Packed, differing }
