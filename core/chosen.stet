@@ -3,15 +3,16 @@
 // It keeps a bit for each placement, so a search can ask about many at once, and needn't score
 // those that could no longer be reported.
 
-import ./bitmap { Bitmap }
+import ./bitmap { Bitmap, is_set }
+import ./grid { Rect }
 import ./orientation { Orientation }
-import ./suppression { Detection, Spacing }
-import ./tally { Plane }
+import ./suppression { Detection, Extent, Spacing, cells_in_common }
+import ./tally { Plane, block }
 
 pub type Chosen {
-  spacing: Spacing,
-  pub readonly width: Size,
-  height: Size,
+  pub readonly spacing: Spacing,
+  pub readonly width: Extent,
+  pub readonly height: Extent,
   // The first orientation of each footprint. Orientations share one if they clash with the same
   // detections, as all eight do for a square template that may not overlap.
   footprints: List<Orientation>,
@@ -19,14 +20,58 @@ pub type Chosen {
   // For each footprint, a bit for each cell of the grid. It's set if a placement with its top left
   // corner there would clash with a detection that's been taken.
   clashing: List<Bitmap>,
-  max_matches: Size?,
+  pub readonly max_matches: Size?,
   pub readonly detections: List<Detection> = [],
+  pub readonly offered: ProofOnly<List<Detection>> = proof_only([]),
+}
+  claim if @max_matches is some(most) { @detections.size <= most }
+  claim @spacing.is_well_spaced(@detections)
+  claim every detection in @offered { @spacing.accounts_for(@detections, @max_matches, detection) }
+  claim every orientation: Orientation {
+    @footprint_of[Int(orientation)] < @footprints.size
+      and have_one_footprint(@spacing, @footprints[@footprint_of[Int(orientation)]], orientation)
+  }
+
+  claim @clashing.size == @footprints.size and every i, bits in @clashing {
+    bits.width == @width
+      and bits.height == @height
+      and shows_clashes(bits, @spacing, @detections, @footprints[i])
+  }
+
+// Whether a placement is at the place of a detection that's been taken, or overlaps it too much.
+pub spec fn Chosen.has_clash(self, x: Extent, y: Extent, orientation: Orientation) -> Bool {
+  any taken in @detections { not @spacing.are_apart(taken, placed(x, y, orientation)) }
+}
+
+spec fn shows_clashes(
+  bits: Bitmap,
+  spacing: Spacing,
+  detections: [Detection],
+  orientation: Orientation,
+) -> Bool {
+  every x: Extent {
+    every y: Extent {
+      if x < bits.width and y < bits.height {
+        bits.has(x, y)
+          == any taken in detections { not spacing.are_apart(taken, placed(x, y, orientation)) }
+      }
+    }
+  }
 }
 
 // `width` and `height` are the grid's.
-pub fn Chosen.new(spacing: Spacing, width: Size, height: Size, max_matches: Size?) -> Chosen {
+pub fn Chosen.new(spacing: Spacing, width: Extent, height: Extent, max_matches: Size?) -> Chosen {
+  claim result.detections.is_empty() and result.offered.is_empty()
+
   var footprints = List<Orientation>(), footprint_of: [Size; 8] = [0; 8]
   for i, orientation in Orientation.all {
+    invariant every done: Orientation {
+      if Int(done) < i {
+        footprint_of[Int(done)] < footprints.size
+          and have_one_footprint(spacing, footprints[footprint_of[Int(done)]], done)
+      }
+    }
+
     footprint_of[i] = footprints.find_where(
       other => have_one_footprint(spacing, other, orientation)
     ) else footprints.size
@@ -38,13 +83,27 @@ pub fn Chosen.new(spacing: Spacing, width: Size, height: Size, max_matches: Size
 }
 
 fn have_one_footprint(spacing: Spacing, a: Orientation, b: Orientation) -> Bool {
-  (first, second) = (at_origin(a), at_origin(b))
+  (first, second) = (placed(0, 0, a), placed(0, 0, b))
   spacing.area(first) == spacing.area(second)
     and (spacing.max_overlap == 0 or spacing.compared_area(first) == spacing.compared_area(second))
 }
 
-fn at_origin(orientation: Orientation) -> Detection {
-  Detection { cost: 0.0, x: 0, y: 0, orientation }
+proof fn footprints_clash_alike(
+  spacing: Spacing,
+  a: Orientation,
+  b: Orientation,
+  x: Extent,
+  y: Extent,
+) {
+  require have_one_footprint(spacing, a, b)
+  claim every taken: Detection {
+    spacing.are_apart(taken, placed(x, y, a)) == spacing.are_apart(taken, placed(x, y, b))
+  }
+}
+
+// Costs play no part in a clash.
+fn placed(x: Extent, y: Extent, orientation: Orientation) -> Detection {
+  Detection { cost: 0.0, x, y, orientation }
 }
 
 // At one position, only the best of the orientations that share a footprint can be reported.
@@ -55,66 +114,170 @@ pub fn Chosen.room(self) -> Size? { @max_matches.map(most => most - @detections.
 
 pub fn Chosen.is_full(self) -> Bool { @max_matches == @detections.size }
 
+proof fn bits_are_clashes(chosen: Chosen, orientation: Orientation) {
+  claim every x in 0..chosen.width {
+    every y in 0..chosen.height {
+      chosen.clashing[chosen.footprint(orientation)].has(x, y)
+        == chosen.has_clash(x, y, orientation)
+    }
+  } by {
+    footprints_clash_alike(
+      chosen.spacing,
+      chosen.footprints[chosen.footprint(orientation)],
+      orientation,
+      x,
+      y,
+    )
+  }
+}
+
 // Returns a bit for each of the 64 placements from this index into the grid's cells, which is set
 // if the placement is suppressed.
 pub inline fn Chosen.suppressed_from(self, orientation: Orientation, at: Size) -> u64 {
+  claim every x in 0..@width {
+    every y in 0..@height {
+      if at <= y * @width + x < at + 64 {
+        has_bit(result, y * @width + x - at) == @has_clash(x, y, orientation)
+      }
+    }
+  }
+
+  proof bits_are_clashes(self, orientation)
   @clashing[@footprint(orientation)].run_from(at)
 }
 
 // Returns those bits for a block of placements, which starts at a multiple of its size.
 pub inline fn Chosen.suppressed_block(self, orientation: Orientation, at: Size) -> Plane {
+  claim every x in 0..@width {
+    every y in 0..@height {
+      if at % block == 0 and at <= y * @width + x < at + block {
+        is_set(result, y * @width + x - at) == @has_clash(x, y, orientation)
+      }
+    }
+  }
+
+  proof bits_are_clashes(self, orientation)
   @clashing[@footprint(orientation)].block_from(at)
 }
 
 // Returns those bits for 4 by 4 placements, row by row.
 pub inline fn Chosen.suppressed_square(self, x: Size, y: Size, orientation: Orientation) -> u16 {
+  claim every k in 0..16 {
+    if x + k % 4 < @width and y + k / 4 < @height {
+      has_bit(result, k) == @has_clash(x + k % 4, y + k / 4, orientation)
+    }
+  }
+
+  proof bits_are_clashes(self, orientation)
   @clashing[@footprint(orientation)].square_from(x, y)
 }
 
 pub fn Chosen.suppresses(self, x: Size, y: Size, orientation: Orientation) -> Bool {
+  claim if x < @width and y < @height { result == @has_clash(x, y, orientation) }
+
+  proof bits_are_clashes(self, orientation)
   @clashing[@footprint(orientation)].at(x, y)
 }
 
-// Takes a detection, unless it's suppressed or there's no room. It mustn't rank before any that
-// was offered earlier.
+// Whether a detection of this cost would come too late, since a worse one has been taken.
+pub fn Chosen.has_passed(self, cost: F64) -> Bool {
+  @detections.last() is some(latest) and latest.cost > cost
+}
+
+// Takes a detection, unless it's suppressed or there's no room.
 pub fn Chosen.offer(edit self, detection: Detection) {
-  if @is_full() or @suppresses(detection.x, detection.y, detection.orientation) { return }
-  @detections.push(detection)
-  for footprint in 0..@footprints.size { @mark_clashes(footprint, detection) }
+  require detection.x < @width, detection.y < @height
+  proved require not @has_passed(detection.cost)
+  claim identical(@offered, old @offered + [detection])
+  claim @detections
+    == if (old self).is_full()
+        or (old self).has_clash(detection.x, detection.y, detection.orientation) {
+          old @detections
+        } else {
+          old @detections + [detection]
+        }
+
+  if not @is_full() and not @suppresses(detection.x, detection.y, detection.orientation) {
+    @detections.push(detection)
+    for i, edit bits in @clashing { mark_clashes(edit bits, @spacing, detection, @footprints[i]) }
+  }
+
+  @offered = proof_only(@offered + [detection])
 }
 
 pub fn Chosen.finish(take self) -> List<Detection> { take @detections }
 
-fn Chosen.mark_clashes(edit self, footprint: Size, detection: Detection) {
-  taken = @spacing.area(detection)
-  other = at_origin(@footprints[footprint])
-  (width, height) = other.orientation.size_of(@spacing.width, @spacing.height)
-  (top, bottom) = (taken.y - height + 1, taken.y + taken.height)
-  allowed = @spacing.max_overlap * (width * height) / 100
-  if allowed == 0 {
-    return @clashing[footprint].mark(taken.x - width + 1, taken.x + taken.width, top, bottom)
-  }
-
-  if allowed < width * height {
-    for y in top..bottom {
-      columns = allowed / (min(y + height, bottom) - max(y, taken.y)) + 1
-      if columns <= min(width, taken.width) {
-        @clashing[footprint].mark(
-          taken.x + columns - width,
-          taken.x + taken.width - columns + 1,
-          y,
-          y + 1,
-        )
+// Sets the bit of each placement in this orientation that clashes with the detection.
+fn mark_clashes(
+  edit bits: Bitmap,
+  spacing: Spacing,
+  detection: Detection,
+  orientation: Orientation,
+) {
+  claim bits.width == old bits.width and bits.height == old bits.height
+  claim every x: Extent {
+    every y: Extent {
+      if x < bits.width and y < bits.height {
+        bits.has(x, y)
+          == ((old bits).has(x, y) or not spacing.are_apart(detection, placed(x, y, orientation)))
       }
     }
   }
 
+  taken = spacing.area(detection)
+  (width, height) = orientation.size_of(spacing.width, spacing.height)
+  allowed = spacing.max_overlap * (width * height) / 100
+  prove taken.width * taken.height == width * height
+  mark_overlaps(edit bits, taken, width, height, allowed)
+  if allowed == 0 { return }
+
   // One place is reported once, however much overlap is allowed.
-  if width == taken.width {
-    @clashing[footprint].mark(taken.x, taken.x + 1, taken.y, taken.y + 1)
+  if width == taken.width { bits.mark(taken.x, taken.x + 1, taken.y, taken.y + 1) }
+  core = spacing.compared_area(detection)
+  other_core = spacing.compared_area(placed(0, 0, orientation))
+  (x, y) = (core.x - other_core.x, core.y - other_core.y)
+  if core.width == other_core.width { bits.mark(x, x + 1, y, y + 1) }
+}
+
+// Sets the bit of each rectangle of this size that shares more than `allowed` cells with `taken`.
+inline fn mark_overlaps(edit bits: Bitmap, taken: Rect, width: Size, height: Size, allowed: Size) {
+  proved require width > 0, height > 0, taken.width > 0, taken.height > 0
+  claim bits.width == old bits.width and bits.height == old bits.height
+  claim every x in 0..bits.width {
+    every y in 0..bits.height {
+      bits.has(x, y)
+        == ((old bits).has(x, y) or cells_in_common(taken, Rect { x, y, width, height }) > allowed)
+    }
   }
 
-  (core, other_core) = (@spacing.compared_area(detection), @spacing.compared_area(other))
-  (x, y) = (core.x - other_core.x, core.y - other_core.y)
-  if core.width == other_core.width { @clashing[footprint].mark(x, x + 1, y, y + 1) }
+  (top, bottom) = (taken.y - height + 1, taken.y + taken.height)
+  if allowed == 0 {
+    return bits.mark(taken.x - width + 1, taken.x + taken.width, top, bottom)
+  }
+
+  if allowed >= width * height { return }
+  for row in top..bottom {
+    invariant bits.width == old bits.width and bits.height == old bits.height
+    invariant every x in 0..bits.width {
+      every y in 0..bits.height {
+        bits.has(x, y)
+          == ((old bits).has(x, y)
+            or (y < row and cells_in_common(taken, Rect { x, y, width, height }) > allowed))
+      }
+    }
+
+    rows = min(row + height, bottom) - max(row, taken.y)
+    columns = allowed / rows + 1
+    prove every shared in 0..=width { (shared * rows > allowed) == (shared >= columns) }
+    prove every x in 0..bits.width {
+      if 0 <= row < bits.height {
+        (cells_in_common(taken, Rect { x, y: row, width, height }) > allowed)
+          == (min(taken.x + taken.width, x + width) - max(taken.x, x) >= columns)
+      }
+    }
+
+    if columns <= min(width, taken.width) {
+      bits.mark(taken.x + columns - width, taken.x + taken.width - columns + 1, row, row + 1)
+    }
+  }
 }

@@ -62,6 +62,9 @@ type Hunt {
   has_given_up: Bool = false,
   is_costly: Bool,
 }
+  claim every method {
+    @chosen.spacing == old @chosen.spacing and @chosen.max_matches == old @chosen.max_matches
+  }
 
 // A lead that's had a closeup, and the least distance of each of its placements.
 data Estimate { lead: Lead, distances: Row }
@@ -359,6 +362,12 @@ fn Hunt.add_score(edit self, placement: Detection, cost: F64) {
 
 fn Hunt.report_while(edit self, is_sure: fn(Gauge, Detection) -> Bool) {
   while not @has_given_up and @scored.peek() is some(best) and is_sure(@gauge, best) {
+    // Only a wrong bound could bring this about, and the plain search doesn't need the bounds.
+    if @chosen.has_passed(best.cost) {
+      @has_given_up = true
+      return
+    }
+
     before = @chosen.detections.size
     @chosen.offer(best)
     @patience += 8 * (@chosen.detections.size - before)

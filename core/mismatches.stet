@@ -45,7 +45,7 @@ pub fn find<T: Owned + Copy + Equal>(
     count(grid, plan, format, i * length, min((i + 1) * length, end), reach)
   })
 
-  choose(edit stretches, format, edit chosen)
+  choose(edit stretches, format, limit, edit chosen)
   describe_all(template, chosen.finish(), detection => {
     wrong = detection.cost.to_int() else panic("a count is finite")
     describe(grid, template, detection, detection.cost, wrong, (at, found) => {
@@ -144,9 +144,16 @@ fn placements_at(width: Size, height: Size, family: Family, start: Size) -> Plan
 }
 
 // Offers the placements that have each count in turn, in reading order.
-simd fn choose(edit stretches: [Stretch], format: Format, edit chosen: Chosen) {
+simd fn choose(edit stretches: [Stretch], format: Format, limit: Size, edit chosen: Chosen) {
+  proved require chosen.detections.is_empty()
+  claim chosen.spacing == old chosen.spacing and chosen.max_matches == old chosen.max_matches
+
   var next: Size? = 0, due = List<Plane>.filled(Orientation.all.size, [0; words])
-  while next.take() is some(wrong) {
+  for wrong in 0..=limit {
+    invariant not chosen.has_passed(F64(wrong))
+
+    if next != wrong { continue }
+    next = none
     for edit stretch in stretches {
       edit planes = stretch.planes[..]
       edit blocks = stretch.blocks[..]
@@ -182,6 +189,10 @@ inline fn offer_all(
   edit due: [Plane],
   edit chosen: Chosen,
 ) {
+  proved require not chosen.has_passed(F64(wrong))
+  claim not chosen.has_passed(F64(wrong))
+  claim chosen.spacing == old chosen.spacing and chosen.max_matches == old chosen.max_matches
+
   for i, edit each in blocks {
     due[i] = [0; words]
     if each.lowest != wrong { continue }

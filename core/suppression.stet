@@ -75,13 +75,7 @@ pub fn select(edit detections: [Detection], spacing: Spacing, limit: Size) -> Li
   claim result.size <= limit
   claim every reported in result { (old detections).has(reported) }
   claim spacing.is_well_spaced(result)
-
-  // A detection is left out only for one that overlaps it and is as good, or for lack of room.
-  claim every detection in old detections {
-    result.has(detection)
-      or (any reported in result { spacing.suppresses(reported, detection) })
-      or (result.size == limit and every reported in result { reported.cost <= detection.cost })
-  }
+  claim every detection in old detections { spacing.accounts_for(result, limit, detection) }
 
   detections.sort_with(ranks_before)
 
@@ -178,7 +172,7 @@ pub spec fn Spacing.is_well_spaced(self, reported: [Detection]) -> Bool {
   }
 }
 
-spec fn Spacing.are_apart(self, a: Detection, b: Detection) -> Bool {
+pub spec fn Spacing.are_apart(self, a: Detection, b: Detection) -> Bool {
   is_apart(@area(a), @area(b), @max_overlap) and @compared_area(a) != @compared_area(b)
 }
 
@@ -186,14 +180,28 @@ pub spec fn is_apart(a: Rect, b: Rect, max_overlap: Percent) -> Bool {
   a != b and 100 * cells_in_common(a, b) <= max_overlap * (a.width * a.height)
 }
 
-spec fn cells_in_common(a: Rect, b: Rect) -> Int {
+pub spec fn cells_in_common(a: Rect, b: Rect) -> Int {
   columns = max(0, min(a.x + a.width, b.x + b.width) - max(a.x, b.x))
   rows = max(0, min(a.y + a.height, b.y + b.height) - max(a.y, b.y))
   columns * rows
 }
 
 spec fn Spacing.suppresses(self, reported: Detection, other: Detection) -> Bool {
-  reported.cost <= other.cost and @clashes(reported, other)
+  reported.cost <= other.cost and not @are_apart(reported, other)
+}
+
+// A detection is left out only for one that overlaps it and is as good, or for lack of room.
+pub spec fn Spacing.accounts_for(
+  self,
+  reported: [Detection],
+  limit: Size?,
+  detection: Detection,
+) -> Bool {
+  reported.has(detection)
+    or (any other in reported { @suppresses(other, detection) })
+    or (limit is some(most)
+      and reported.size == most
+      and every other in reported { other.cost <= detection.cost })
 }
 
 spec fn covers(area: Rect, x: Int, y: Int) -> Bool {
