@@ -11,10 +11,10 @@ import ./core/mismatches
 import ./core/numbers
 import ./core/orientation as orientations
 import ./core/report
-import ./core/search
 import ./core/squared_difference
 import ./core/suppression
 import ./core/template as templates
+import ./core/terms
 
 pub type Grid<T: Owned + Copy> = grids.Grid<T>
 pub type GridError = grids.GridError
@@ -22,7 +22,7 @@ pub type Rect = grids.Rect
 pub type Orientation = orientations.Orientation
 pub type Template<T: Owned + Copy + Equal> = templates.Template<T>
 pub type TemplateError = templates.TemplateError
-pub type Options = search.Options
+pub type Options = terms.Options
 pub type Percent = suppression.Percent
 pub type NonNegative = numbers.NonNegative
 pub type Correlation = correlation.Correlation
@@ -43,9 +43,9 @@ pub fn find_by_mismatches<T: Owned + Copy + Equal>(
   max_mismatches: Size,
   options: Options = Options {},
 ) -> List<Match> {
-  tested claim if options.max_matches is some(most) { result.size <= most }
-  tested claim report.are_distinct(result, options.max_overlap_percent)
-  tested claim every i in 1..result.size { result[i - 1].score <= result[i].score }
+  claim if options.max_matches is some(most) { result.size <= most }
+  claim report.are_distinct(result, options.max_overlap_percent)
+  claim every i in 1..result.size { result[i - 1].score <= result[i].score }
 
   mismatches.find(grid, template, max_mismatches, options)
 }
@@ -62,12 +62,12 @@ pub fn find_by_squared_difference(
   options: Options = Options {},
   tolerance: NonNegative = 0.0,
 ) -> List<Match> fails TemplateError {
-  tested claim if succeeds {
+  claim if succeeds {
     if options.max_matches is some(most) { result.size <= most }
   }
 
-  tested claim if succeeds { report.are_distinct(result, options.max_overlap_percent) }
-  tested claim if succeeds {
+  claim if succeeds { report.are_distinct(result, options.max_overlap_percent) }
+  claim if succeeds {
     every i in 1..result.size { result[i - 1].score <= result[i].score }
   }
 
@@ -88,12 +88,12 @@ pub fn find_by_correlation(
   options: Options = Options {},
   tolerance: NonNegative = 0.0,
 ) -> List<Match> fails TemplateError {
-  tested claim if succeeds {
+  claim if succeeds {
     if options.max_matches is some(most) { result.size <= most }
   }
 
-  tested claim if succeeds { report.are_distinct(result, options.max_overlap_percent) }
-  tested claim if succeeds {
+  claim if succeeds { report.are_distinct(result, options.max_overlap_percent) }
+  claim if succeeds {
     every i in 1..result.size { result[i - 1].score >= result[i].score }
   }
 

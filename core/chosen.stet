@@ -24,8 +24,7 @@ pub type Chosen {
   pub readonly detections: List<Detection> = [],
   pub readonly offered: ProofOnly<List<Detection>> = proof_only([]),
 }
-  claim if @max_matches is some(most) { @detections.size <= most }
-  claim @spacing.is_well_spaced(@detections)
+  claim @spacing.is_selection(@detections, @max_matches)
   claim every detection in @offered { @spacing.accounts_for(@detections, @max_matches, detection) }
   claim every orientation: Orientation {
     @footprint_of[Int(orientation)] < @footprints.size
@@ -61,6 +60,8 @@ spec fn shows_clashes(
 
 // `width` and `height` are the grid's.
 pub fn Chosen.new(spacing: Spacing, width: Extent, height: Extent, max_matches: Size?) -> Chosen {
+  claim result.spacing == spacing and result.max_matches == max_matches
+  claim result.width == width and result.height == height
   claim result.detections.is_empty() and result.offered.is_empty()
 
   var footprints = List<Orientation>(), footprint_of: [Size; 8] = [0; 8]

@@ -6,9 +6,10 @@ import ./hunt { Effort }
 import ./levels { Scale, ascending, which_differ }
 import ./numbers { NonNegative, extremes_first }
 import ./report { Match, describe, describe_all, found_under }
-import ./search { Costs, Options, lanes }
+import ./search { Costs, lanes }
 import ./suppression { Detection }
 import ./template { Cell, Template, TemplateError }
+import ./terms { Options, Terms }
 
 pub type Correlation = F64 where -1.0 <= it <= 1.0
 
@@ -23,26 +24,53 @@ pub fn find(
   options: Options,
   tolerance: NonNegative,
 ) -> List<Match> fails TemplateError {
+  claim if succeeds {
+    if options.max_matches is some(most) { result.size <= most }
+  }
+
+  claim if succeeds { report.are_distinct(result, options.max_overlap_percent) }
+  claim if succeeds {
+    every i in 1..result.size { result[i - 1].score >= result[i].score }
+  }
+
   cells = extremes_first(template)
   scale = Scale.of(cells.map(cell => cell.value))
   if scale.range == 0.0 { fail :flat }
   levels = cells.map(cell => scale.level(cell.value))
   shape = Shape.of(levels)
-  detections = quick_detections(grid, template, cells, shape, options, -min_correlation)
-    else plain_detections(grid, template, cells, shape, options, -min_correlation)
+  terms = Terms.new(template, options, -min_correlation)
+  detections = quick_detections(grid, template, cells, shape, terms)
+    else plain_detections(grid, template, cells, shape, terms)
 
   order = ascending(levels)
-  describe_all(template, detections, detection => {
-    found = found_under(grid, template, cells, detection)
-    var differs = List.filled(template.cells.cells.size, false), count = 0
-    for i, is_off in which_differ(levels, order, found, tolerance) {
-      differs[cells[i].y * template.cells.width + cells[i].x] = is_off
-      count += Int(is_off)
-    }
-
-    // Subtracting from 0 never gives -0.
-    describe(grid, template, detection, 0.0 - detection.cost, count, (at, _) => differs[at])
+  matches = describe_all(template, detections, detection => {
+    match_at(grid, template, cells, levels, order, tolerance, detection)
   })
+
+  proof report.stay_distinct(matches, template, terms.spacing, detections)
+  matches
+}
+
+fn match_at(
+  grid: Grid<F64>,
+  template: Template<F64>,
+  cells: [Cell<F64>],
+  levels: [F64],
+  order: [Size],
+  tolerance: F64,
+  detection: Detection,
+) -> Match {
+  claim report.shows(result, template, detection) and result.score == -detection.cost
+
+  found = found_under(grid, template, cells, detection)
+  var differs = List.filled(template.cells.cells.size, false), count = 0
+  for i, is_off in which_differ(levels, order, found, tolerance) {
+    differs[cells[i].y * template.cells.width + cells[i].x] = is_off
+    count += Int(is_off)
+  }
+
+  // Subtracting from 0 never gives -0.
+  describe(grid, template, detection, 0.0 - detection.cost, count, (at, _) => differs[at])
 }
 
 fn quick_detections(
@@ -50,11 +78,10 @@ fn quick_detections(
   template: Template<F64>,
   cells: [Cell<F64>],
   shape: Shape,
-  options: Options,
-  max_cost: F64,
+  terms: Terms,
   effort: Effort = Effort {},
 ) -> List<Detection>? {
-  hunt.run(:correlation, grid, template, options, max_cost, effort, placement => {
+  hunt.run(:correlation, grid, template, terms, effort, placement => {
     shape.cost_at(found_under(grid, template, cells, placement))
   })
 }
@@ -64,11 +91,10 @@ fn plain_detections(
   template: Template<F64>,
   cells: [Cell<F64>],
   shape: Shape,
-  options: Options,
-  max_cost: F64,
+  terms: Terms,
 ) -> List<Detection> {
   bound = Bound.new(shape.deviations, shape.energy)
-  search.run(grid, template, cells, options, max_cost, (window, offsets, limit) => {
+  search.run(grid, template, cells, terms, (window, offsets, limit) => {
     if bound.rules_out(window, offsets, -limit) { none } else { score(shape, window, offsets) }
   })
 }

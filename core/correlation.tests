@@ -14,9 +14,10 @@ test "a hunt finds what the plain search does" (seed: u64) {
   shape = Shape.of(cells.map(cell => scale.level(cell.value)))
   var limit = 1.0
   for _ in 0..2 {
-    found = quick_detections(grid, template, cells, shape, options, limit, dogged(edit rng))
+    terms = Terms.new(template, options, limit)
+    found = quick_detections(grid, template, cells, shape, terms, dogged(edit rng))
       else panic("a dogged hunt doesn't give up")
-    expect found == plain_detections(grid, template, cells, shape, options, limit)
+    expect found == plain_detections(grid, template, cells, shape, terms)
 
     // A limit that equals a score is the likeliest to be misjudged.
     limit = rng.choice(found)?.cost else return

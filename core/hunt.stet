@@ -18,11 +18,11 @@ import ./lead { Lead, side }
 import ./leads { Leads }
 import ./orientation { Orientation }
 import ./rows { Row, row_of }
-import ./search { Options, spacing_of }
 import ./sketch { Sketch }
 import ./suppression { Detection, Spacing, ranks_before, select }
 import ./sweep { Wanted, cycles_to_sweep, jobs_of, sweeps_for }
 import ./template { Template }
+import ./terms { Terms }
 
 // Where one way of working gives way to another. That never changes the results, and tests move the
 // lines, to reach every stage in a small grid.
@@ -45,9 +45,8 @@ fn Effort.is_worthwhile(self, grid: Grid<F64>, template: Template<F64>) -> Bool 
 
 type Hunt {
   gauge: Gauge,
-  spacing: Spacing,
-  max_cost: F64,
-  // The rank of that cost.
+  terms: Terms,
+  // The rank of their `max_cost`.
   limit: Rank,
   orientations: List<Orientation>,
   closeups: Closeups,
@@ -62,9 +61,7 @@ type Hunt {
   has_given_up: Bool = false,
   is_costly: Bool,
 }
-  claim every method {
-    @chosen.spacing == old @chosen.spacing and @chosen.max_matches == old @chosen.max_matches
-  }
+  claim @chosen.spacing == @terms.spacing and @chosen.max_matches == @terms.max_matches
 
 // A lead that's had a closeup, and the least distance of each of its placements.
 data Estimate { lead: Lead, distances: Row }
@@ -72,36 +69,35 @@ data Estimate { lead: Lead, distances: Row }
 // Returns the detections to report, best first. Returns none if the plain search would be quicker:
 // if the grid is small, or if bounds can't tell the placements apart, as when many of them tie.
 //
-// cost_of(placement) is the exact cost, which is NaN or above `max_cost` if it doesn't qualify.
+// cost_of(placement) is the exact cost, which is NaN or above the limit if it doesn't qualify.
 pub fn run(
   metric: Metric,
   grid: Grid<F64>,
   template: Template<F64>,
-  options: Options,
-  max_cost: F64,
+  terms: Terms,
   effort: Effort,
   cost_of: pure fn(Detection) -> F64,
 ) -> List<Detection>? {
+  claim if result is some(detections) { terms.are_met_by(detections) }
+
   if not effort.is_worthwhile(grid, template) { return none }
   if max(grid.width, grid.height) >= first_imperfect - side { return none }
-  if options.max_matches == 0 { return [] }
+  if terms.max_matches == 0 { return [] }
   gauge = try Gauge.new(metric, grid, template)
-  orientations = template.distinct_orientations(options.orientations).filter(orientation => {
+  orientations = terms.orientations.filter(orientation => {
     (width, height) = orientation.size_of(template.cells.width, template.cells.height)
     width <= grid.width and height <= grid.height
   })
 
-  spacing = spacing_of(template, options)
   placements = grid.cells.size * orientations.size
   patience = effort.patience + placements / 2000
   var hunt = Hunt {
     gauge,
-    spacing,
-    max_cost,
-    limit: gauge.rank_of_cost(max_cost, grid.height),
+    terms,
+    limit: gauge.rank_of_cost(terms.max_cost, grid.height),
     orientations,
     closeups: Closeups.new(gauge, orientations),
-    chosen: Chosen.new(spacing, grid.width, grid.height, options.max_matches),
+    chosen: Chosen.new(terms.spacing, grid.width, grid.height, terms.max_matches),
     patience,
     capacity: 16 * effort.patience + placements / 200,
     is_costly: gauge.mask.cells.size >= effort.costly,
@@ -289,11 +285,19 @@ fn Hunt.settle(
   cost_of: pure fn(Detection) -> F64,
 ) {
   // What's likely to be reported is done first, in parallel. Most of the rest is then suppressed.
-  others = if @is_costly and are_tight { keep_best_of_each_area(edit leads, @spacing) } else { [] }
+  others = if @is_costly and are_tight {
+    keep_best_of_each_area(edit leads, @terms.spacing)
+  } else {
+    []
+  }
+
   @look_closely(grid, leads)
   var guesses = @take_guesses(rank)
-  likely =
-    select(edit guesses, @spacing, if @is_costly { @chosen.room() else guesses.size } else { 0 })
+  likely = select(
+    edit guesses,
+    @terms.spacing,
+    if @is_costly { @chosen.room() else guesses.size } else { 0 },
+  )
   for i, cost in parallel.map(likely, cost_of) { @add_score(likely[i], cost) }
   var passed = 0
   for guess in guesses {
@@ -357,7 +361,7 @@ fn Hunt.report_up_to(edit self, rank: Int, cost_of: pure fn(Detection) -> F64) {
 fn Hunt.add_score(edit self, placement: Detection, cost: F64) {
   @patience -= 1
   if @patience < 0 { @has_given_up = true }
-  if cost <= @max_cost { @scored.push(Detection { ..placement, cost }, ranks_before) }
+  if cost <= @terms.max_cost { @scored.push(Detection { ..placement, cost }, ranks_before) }
 }
 
 fn Hunt.report_while(edit self, is_sure: fn(Gauge, Detection) -> Bool) {

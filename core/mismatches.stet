@@ -13,10 +13,10 @@ import ./orientation { Orientation }
 import ./packed { Packed, differing }
 import ./probes { Family, Plan, Probe }
 import ./report { Match, describe, describe_all }
-import ./search { Options, spacing_of }
 import ./suppression { Detection }
 import ./tally { Format, Plane, block, out, words }
 import ./template { Template }
+import ./terms { Options, Terms }
 
 // A stretch has at least this many blocks, unless a test asks for fewer.
 const usual_stretch = 128
@@ -28,13 +28,16 @@ pub fn find<T: Owned + Copy + Equal>(
   options: Options,
   least_stretch: Size = usual_stretch,
 ) -> List<Match> {
+  claim if options.max_matches is some(most) { result.size <= most }
+  claim report.are_distinct(result, options.max_overlap_percent)
+  claim every i in 1..result.size { result[i - 1].score <= result[i].score }
+
   if options.max_matches == 0 or grid.cells.is_empty() { return [] }
   limit = min(max_mismatches, template.cells.cells.size)
   format = Format.new(limit)
-  var chosen =
-    Chosen.new(spacing_of(template, options), grid.width, grid.height, options.max_matches)
-  plan =
-    Plan<T>.new(grid, template, template.distinct_orientations(options.orientations), limit, chosen)
+  terms = Terms.new(template, options, F64(limit))
+  var chosen = Chosen.new(terms.spacing, grid.width, grid.height, terms.max_matches)
+  plan = Plan<T>.new(grid, template, terms.orientations, limit, chosen)
 
   // A stretch also reads as far past its end as a placement reaches, so it should be much longer.
   reaches = plan.families.map(family => (family.height - 1) * grid.width + family.width - 1)
@@ -46,11 +49,22 @@ pub fn find<T: Owned + Copy + Equal>(
   })
 
   choose(edit stretches, format, limit, edit chosen)
-  describe_all(template, chosen.finish(), detection => {
-    wrong = detection.cost.to_int() else panic("a count is finite")
-    describe(grid, template, detection, detection.cost, wrong, (at, found) => {
-      template.cells.cells[at] is some(value) and found != value
-    })
+  detections = chosen.finish()
+  matches = describe_all(template, detections, detection => match_at(grid, template, detection))
+  proof report.stay_distinct(matches, template, terms.spacing, detections)
+  matches
+}
+
+fn match_at<T: Owned + Copy + Equal>(
+  grid: Grid<T>,
+  template: Template<T>,
+  detection: Detection,
+) -> Match {
+  claim report.shows(result, template, detection) and result.score == detection.cost
+
+  wrong = detection.cost.to_int() else panic("a count is finite")
+  describe(grid, template, detection, detection.cost, wrong, (at, found) => {
+    template.cells.cells[at] is some(value) and found != value
   })
 }
 

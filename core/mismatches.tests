@@ -27,7 +27,7 @@ fn plain_detections(
     }
   }
 
-  select(edit all, spacing_of(template, options), options.max_matches else all.size)
+  select(edit all, Terms.new(template, options, 0.0).spacing, options.max_matches else all.size)
 }
 
 // The grids are long enough for several stretches, and range from plain ground to more symbols than

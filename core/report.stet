@@ -4,7 +4,7 @@ import parallel
 import ./grid { Grid, Rect }
 import ./orientation { Orientation }
 import ./search { area_of }
-import ./suppression { Detection, Percent, is_apart }
+import ./suppression { Detection, Percent, Spacing, is_apart }
 import ./template { Cell, Template }
 
 pub data Match {
@@ -57,7 +57,7 @@ internal inline fn describe<T: Owned + Copy + Equal>(
   differs: fn(Size, T) -> Bool,
 ) -> Match {
   claim identical(result.score, score)
-  claim result.area == area_of(template, detection)
+  claim shows(result, template, detection)
 
   (area, orientation) = (area_of(template, detection), detection.orientation)
   width = template.cells.width
@@ -96,4 +96,27 @@ pub spec fn are_distinct(matches: [Match], max_overlap: Percent) -> Bool {
   every i in 0..matches.size {
     every j in 0..i { is_apart(matches[j].area, matches[i].area, max_overlap) }
   }
+}
+
+// The match is where the detection is.
+pub spec fn shows<T: Owned + Copy + Equal>(
+  found: Match,
+  template: Template<T>,
+  detection: Detection,
+) -> Bool {
+  found.area == area_of(template, detection) and found.orientation == detection.orientation
+}
+
+pub proof fn stay_distinct<T: Owned + Copy + Equal>(
+  matches: [Match],
+  template: Template<T>,
+  spacing: Spacing,
+  detections: [Detection],
+) {
+  require spacing.width == template.cells.width, spacing.height == template.cells.height
+  require spacing.is_well_spaced(detections), matches.size == detections.size
+  require every i, found in matches { shows(found, template, detections[i]) }
+  claim are_distinct(matches, spacing.max_overlap)
+
+  prove every i, found in matches { found.area == spacing.area(detections[i]) }
 }

@@ -5,8 +5,8 @@ import ./gauge { Gauge, Metric }
 import ./grid { Grid, Rect }
 import ./hunt { Effort }
 import ./orientation { Orientation }
-import ./search { Options }
 import ./template { Template }
+import ./terms { Options }
 
 pub data Sample { metric: Metric, grid: Grid<F64>, template: Template<F64> }
 

@@ -5,17 +5,9 @@ import parallel
 import ./grid { Grid, Rect }
 import ./orientation { Orientation }
 import ./shortlist { Shortlist }
-import ./suppression { Detection, Percent, Spacing, is_apart }
+import ./suppression { Detection }
 import ./template { Cell, Template }
-
-pub data Options {
-  // The ways in which the template may lie. Their order doesn't matter.
-  orientations: List<Orientation> = Orientation.all,
-  // The most matches to return. Without a limit, all that qualify and aren't suppressed are.
-  max_matches: Size? = none,
-  // How much of its area a match may share with any one other match.
-  max_overlap_percent: Percent = 0,
-}
+import ./terms { Terms }
 
 // Placements are scored this many at a time, side by side, so that each takes one lane of a vector.
 pub const lanes = 16
@@ -44,15 +36,6 @@ type Layout {
   offsets: List<Size>,
 }
 
-pub fn spacing_of<T: Owned + Copy + Equal>(template: Template<T>, options: Options) -> Spacing {
-  Spacing {
-    width: template.cells.width,
-    height: template.cells.height,
-    core: template.core(),
-    max_overlap: options.max_overlap_percent,
-  }
-}
-
 // Returns the cells that a detection covers, whether or not they're masked.
 pub fn area_of<T: Owned + Copy + Equal>(template: Template<T>, detection: Detection) -> Rect {
   (width, height) = detection.orientation.size_of(template.cells.width, template.cells.height)
@@ -69,33 +52,21 @@ internal fn run<T: Owned + Copy + Equal>(
   grid: Grid<T>,
   template: Template<T>,
   order: [Cell<T>],
-  options: Options,
-  max_cost: F64,
+  terms: Terms,
   score: pure fn([T], [Size], F64) -> Costs?,
 ) -> List<Detection> {
-  claim if options.max_matches is some(most) { result.size <= most }
-  claim every i in 0..result.size {
-    every j in 0..i {
-      result[j].cost <= result[i].cost
-        and is_apart(
-          area_of(template, result[j]),
-          area_of(template, result[i]),
-          options.max_overlap_percent,
-        )
-    }
-  }
+  claim terms.are_met_by(result)
 
-  if options.max_matches == 0 or grid.cells.is_empty() { return [] }
-  layouts = template.distinct_orientations(options.orientations)
-    .map(orientation => lay_out(template, order, orientation, grid.width))
+  if terms.max_matches == 0 or grid.cells.is_empty() { return [] }
+  layouts = terms.orientations.map(orientation => lay_out(template, order, orientation, grid.width))
 
   // If a cutoff was too tight, the scan is repeated with room for twice as many detections. A quota
   // that the grid can't fill cuts nothing off, so this ends.
-  var quota = options.max_matches
+  var quota = terms.max_matches
   loop {
-    var shortlist = Shortlist.new(spacing_of(template, options), quota, max_cost)
+    var shortlist = Shortlist.new(terms.spacing, quota, terms.max_cost)
     scan(grid, layouts, edit shortlist, score)
-    if shortlist.finish(options.max_matches) is some(detections) { return detections }
+    if shortlist.finish(terms.max_matches) is some(detections) { return detections }
     quota = 2 * (quota else panic("only a quota can cut detections off"))
   }
 }

@@ -4,9 +4,10 @@ import ./grid { Grid }
 import ./hunt { Effort }
 import ./numbers { NonNegative, extremes_first }
 import ./report { Match, describe, describe_all, found_under }
-import ./search { Costs, Options, batch, lanes }
+import ./search { Costs, batch, lanes }
 import ./suppression { Detection }
 import ./template { Cell, Template, TemplateError }
+import ./terms { Options, Terms }
 
 pub fn find(
   grid: Grid<F64>,
@@ -15,22 +16,46 @@ pub fn find(
   options: Options,
   tolerance: NonNegative,
 ) -> List<Match> fails TemplateError {
+  claim if succeeds {
+    if options.max_matches is some(most) { result.size <= most }
+  }
+
+  claim if succeeds { report.are_distinct(result, options.max_overlap_percent) }
+  claim if succeeds {
+    every i in 1..result.size { result[i - 1].score <= result[i].score }
+  }
+
   cells = extremes_first(template)
 
   // An infinite total is no score, so it mustn't pass an infinite limit.
-  max_cost = min(max_total, F64.max_value())
-  detections = quick_detections(grid, template, cells, options, max_cost)
-    else plain_detections(grid, template, cells, options, max_cost)
+  terms = Terms.new(template, options, min(max_total, F64.max_value()))
+  detections = quick_detections(grid, template, cells, terms)
+    else plain_detections(grid, template, cells, terms)
 
-  describe_all(template, detections, detection => {
-    var count = 0
-    for i, found in found_under(grid, template, cells, detection) {
-      count += Int((found - cells[i].value).abs() > tolerance)
-    }
+  matches = describe_all(template, detections, detection => {
+    match_at(grid, template, cells, tolerance, detection)
+  })
 
-    describe(grid, template, detection, detection.cost, count, (at, found) => {
-      template.cells.cells[at] is some(value) and (found - value).abs() > tolerance
-    })
+  proof report.stay_distinct(matches, template, terms.spacing, detections)
+  matches
+}
+
+fn match_at(
+  grid: Grid<F64>,
+  template: Template<F64>,
+  cells: [Cell<F64>],
+  tolerance: F64,
+  detection: Detection,
+) -> Match {
+  claim report.shows(result, template, detection) and result.score == detection.cost
+
+  var count = 0
+  for i, found in found_under(grid, template, cells, detection) {
+    count += Int((found - cells[i].value).abs() > tolerance)
+  }
+
+  describe(grid, template, detection, detection.cost, count, (at, found) => {
+    template.cells.cells[at] is some(value) and (found - value).abs() > tolerance
   })
 }
 
@@ -38,11 +63,10 @@ fn quick_detections(
   grid: Grid<F64>,
   template: Template<F64>,
   cells: [Cell<F64>],
-  options: Options,
-  max_cost: F64,
+  terms: Terms,
   effort: Effort = Effort {},
 ) -> List<Detection>? {
-  hunt.run(:squares, grid, template, options, max_cost, effort, placement => {
+  hunt.run(:squares, grid, template, terms, effort, placement => {
     total_of(cells, found_under(grid, template, cells, placement))
   })
 }
@@ -58,11 +82,10 @@ fn plain_detections(
   grid: Grid<F64>,
   template: Template<F64>,
   cells: [Cell<F64>],
-  options: Options,
-  max_cost: F64,
+  terms: Terms,
 ) -> List<Detection> {
   values = cells.map(cell => cell.value)
-  search.run(grid, template, cells, options, max_cost, (window, offsets, limit) => {
+  search.run(grid, template, cells, terms, (window, offsets, limit) => {
     score(values, window, offsets, limit)
   })
 }

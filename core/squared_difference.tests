@@ -12,9 +12,10 @@ test "a hunt finds what the plain search does" (seed: u64) {
   cells = extremes_first(template)
   var limit = F64.max_value()
   for _ in 0..2 {
-    found = quick_detections(grid, template, cells, options, limit, dogged(edit rng))
+    terms = Terms.new(template, options, limit)
+    found = quick_detections(grid, template, cells, terms, dogged(edit rng))
       else panic("a dogged hunt doesn't give up")
-    expect found == plain_detections(grid, template, cells, options, limit)
+    expect found == plain_detections(grid, template, cells, terms)
 
     // A limit that equals a score is the likeliest to be misjudged.
     limit = rng.choice(found)?.cost else return

@@ -172,6 +172,11 @@ pub spec fn Spacing.is_well_spaced(self, reported: [Detection]) -> Bool {
   }
 }
 
+// They're well spaced, and there are no more than are wanted.
+pub spec fn Spacing.is_selection(self, reported: [Detection], limit: Size?) -> Bool {
+  @is_well_spaced(reported) and if limit is some(most) { reported.size <= most }
+}
+
 pub spec fn Spacing.are_apart(self, a: Detection, b: Detection) -> Bool {
   is_apart(@area(a), @area(b), @max_overlap) and @compared_area(a) != @compared_area(b)
 }
