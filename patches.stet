@@ -46,6 +46,9 @@ pub fn find_by_mismatches<T: Owned + Copy + Equal>(
   claim if options.max_matches is some(most) { result.size <= most }
   claim report.are_distinct(result, options.max_overlap_percent)
   claim every i in 1..result.size { result[i - 1].score <= result[i].score }
+  claim every found in result {
+    report.is_placement(grid, template, options, found) and found.score <= F64(max_mismatches)
+  }
 
   mismatches.find(grid, template, max_mismatches, options)
 }
@@ -69,6 +72,12 @@ pub fn find_by_squared_difference(
   claim if succeeds { report.are_distinct(result, options.max_overlap_percent) }
   claim if succeeds {
     every i in 1..result.size { result[i - 1].score <= result[i].score }
+  }
+
+  claim if succeeds {
+    every found in result {
+      report.is_placement(grid, template, options, found) and found.score <= max_total
+    }
   }
 
   squared_difference.find(grid, template, max_total, options, tolerance)
@@ -95,6 +104,12 @@ pub fn find_by_correlation(
   claim if succeeds { report.are_distinct(result, options.max_overlap_percent) }
   claim if succeeds {
     every i in 1..result.size { result[i - 1].score >= result[i].score }
+  }
+
+  claim if succeeds {
+    every found in result {
+      report.is_placement(grid, template, options, found) and found.score >= min_correlation
+    }
   }
 
   correlation.find(grid, template, min_correlation, options, tolerance)

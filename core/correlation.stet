@@ -33,12 +33,18 @@ pub fn find(
     every i in 1..result.size { result[i - 1].score >= result[i].score }
   }
 
+  claim if succeeds {
+    every found in result {
+      report.is_placement(grid, template, options, found) and found.score >= min_correlation
+    }
+  }
+
   cells = extremes_first(template)
   scale = Scale.of(cells.map(cell => cell.value))
   if scale.range == 0.0 { fail :flat }
   levels = cells.map(cell => scale.level(cell.value))
   shape = Shape.of(levels)
-  terms = Terms.new(template, options, -min_correlation)
+  terms = Terms.new(grid, template, options, -min_correlation)
   detections = quick_detections(grid, template, cells, shape, terms)
     else plain_detections(grid, template, cells, shape, terms)
 
@@ -47,7 +53,7 @@ pub fn find(
     match_at(grid, template, cells, levels, order, tolerance, detection)
   })
 
-  proof report.stay_distinct(matches, template, terms.spacing, detections)
+  proof report.matches_meet_terms(grid, template, options, terms, detections, matches)
   matches
 }
 
@@ -93,6 +99,9 @@ fn plain_detections(
   shape: Shape,
   terms: Terms,
 ) -> List<Detection> {
+  proved require terms.are_about(grid, template)
+  claim terms.are_met_by(result)
+
   bound = Bound.new(shape.deviations, shape.energy)
   search.run(grid, template, cells, terms, (window, offsets, limit) => {
     if bound.rules_out(window, offsets, -limit) { none } else { score(shape, window, offsets) }

@@ -14,7 +14,7 @@ test "a hunt finds what the plain search does" (seed: u64) {
   shape = Shape.of(cells.map(cell => scale.level(cell.value)))
   var limit = 1.0
   for _ in 0..2 {
-    terms = Terms.new(template, options, limit)
+    terms = Terms.new(grid, template, options, limit)
     found = quick_detections(grid, template, cells, shape, terms, dogged(edit rng))
       else panic("a dogged hunt doesn't give up")
     expect found == plain_detections(grid, template, cells, shape, terms)

@@ -62,6 +62,7 @@ type Hunt {
   is_costly: Bool,
 }
   claim @chosen.spacing == @terms.spacing and @chosen.max_matches == @terms.max_matches
+  claim every detection in @chosen.detections { @terms.allow(detection) }
 
 // A lead that's had a closeup, and the least distance of each of its placements.
 data Estimate { lead: Lead, distances: Row }
@@ -366,8 +367,8 @@ fn Hunt.add_score(edit self, placement: Detection, cost: F64) {
 
 fn Hunt.report_while(edit self, is_sure: fn(Gauge, Detection) -> Bool) {
   while not @has_given_up and @scored.peek() is some(best) and is_sure(@gauge, best) {
-    // Only a wrong bound could bring this about, and the plain search doesn't need the bounds.
-    if @chosen.has_passed(best.cost) {
+    // Only a wrong bound or lead could bring this about, and the plain search needs neither.
+    if @chosen.has_passed(best.cost) or not @terms.allow(best) {
       @has_given_up = true
       return
     }

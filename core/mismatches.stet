@@ -31,11 +31,14 @@ pub fn find<T: Owned + Copy + Equal>(
   claim if options.max_matches is some(most) { result.size <= most }
   claim report.are_distinct(result, options.max_overlap_percent)
   claim every i in 1..result.size { result[i - 1].score <= result[i].score }
+  claim every found in result {
+    report.is_placement(grid, template, options, found) and found.score <= F64(max_mismatches)
+  }
 
   if options.max_matches == 0 or grid.cells.is_empty() { return [] }
   limit = min(max_mismatches, template.cells.cells.size)
   format = Format.new(limit)
-  terms = Terms.new(template, options, F64(limit))
+  terms = Terms.new(grid, template, options, F64(max_mismatches))
   var chosen = Chosen.new(terms.spacing, grid.width, grid.height, terms.max_matches)
   plan = Plan<T>.new(grid, template, terms.orientations, limit, chosen)
 
@@ -50,8 +53,12 @@ pub fn find<T: Owned + Copy + Equal>(
 
   choose(edit stretches, format, limit, edit chosen)
   detections = chosen.finish()
+  if not detections.all(detection => terms.allow(detection)) {
+    panic("only placements are counted")
+  }
+
   matches = describe_all(template, detections, detection => match_at(grid, template, detection))
-  proof report.stay_distinct(matches, template, terms.spacing, detections)
+  proof report.matches_meet_terms(grid, template, options, terms, detections, matches)
   matches
 }
 

@@ -27,7 +27,11 @@ fn plain_detections(
     }
   }
 
-  select(edit all, Terms.new(template, options, 0.0).spacing, options.max_matches else all.size)
+  select(
+    edit all,
+    Terms.new(grid, template, options, 0.0).spacing,
+    options.max_matches else all.size,
+  )
 }
 
 // The grids are long enough for several stretches, and range from plain ground to more symbols than

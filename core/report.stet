@@ -4,8 +4,9 @@ import parallel
 import ./grid { Grid, Rect }
 import ./orientation { Orientation }
 import ./search { area_of }
-import ./suppression { Detection, Percent, Spacing, is_apart }
+import ./suppression { Detection, Percent, is_apart }
 import ./template { Cell, Template }
+import ./terms { Options, Terms }
 
 pub data Match {
   // The cells of the grid that the oriented template covers, masked or not.
@@ -98,6 +99,22 @@ pub spec fn are_distinct(matches: [Match], max_overlap: Percent) -> Bool {
   }
 }
 
+// The match has an allowed orientation, and its area is the template's in that orientation, and is
+// inside the grid.
+pub spec fn is_placement<T: Owned + Copy + Equal>(
+  grid: Grid<T>,
+  template: Template<T>,
+  options: Options,
+  found: Match,
+) -> Bool {
+  (area, upright) = (found.area, template.cells)
+  options.orientations.has(found.orientation)
+    and area.width == (if found.orientation.is_sideways { upright.height } else { upright.width })
+    and area.height == (if found.orientation.is_sideways { upright.width } else { upright.height })
+    and area.x + area.width <= grid.width
+    and area.y + area.height <= grid.height
+}
+
 // The match is where the detection is.
 pub spec fn shows<T: Owned + Copy + Equal>(
   found: Match,
@@ -107,16 +124,19 @@ pub spec fn shows<T: Owned + Copy + Equal>(
   found.area == area_of(template, detection) and found.orientation == detection.orientation
 }
 
-pub proof fn stay_distinct<T: Owned + Copy + Equal>(
-  matches: [Match],
+pub proof fn matches_meet_terms<T: Owned + Copy + Equal>(
+  grid: Grid<T>,
   template: Template<T>,
-  spacing: Spacing,
+  options: Options,
+  terms: Terms,
   detections: [Detection],
+  matches: [Match],
 ) {
-  require spacing.width == template.cells.width, spacing.height == template.cells.height
-  require spacing.is_well_spaced(detections), matches.size == detections.size
+  require terms.are_for(grid, template, options), terms.are_met_by(detections)
+  require matches.size == detections.size
   require every i, found in matches { shows(found, template, detections[i]) }
-  claim are_distinct(matches, spacing.max_overlap)
+  claim are_distinct(matches, options.max_overlap_percent)
+  claim every found in matches { is_placement(grid, template, options, found) }
 
-  prove every i, found in matches { found.area == spacing.area(detections[i]) }
+  prove every i, found in matches { found.area == terms.spacing.area(detections[i]) }
 }

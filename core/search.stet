@@ -55,6 +55,7 @@ internal fn run<T: Owned + Copy + Equal>(
   terms: Terms,
   score: pure fn([T], [Size], F64) -> Costs?,
 ) -> List<Detection> {
+  proved require terms.are_about(grid, template)
   claim terms.are_met_by(result)
 
   if terms.max_matches == 0 or grid.cells.is_empty() { return [] }
@@ -65,7 +66,7 @@ internal fn run<T: Owned + Copy + Equal>(
   var quota = terms.max_matches
   loop {
     var shortlist = Shortlist.new(terms.spacing, quota, terms.max_cost)
-    scan(grid, layouts, edit shortlist, score)
+    scan(grid, terms, layouts, edit shortlist, score)
     if shortlist.finish(terms.max_matches) is some(detections) { return detections }
     quota = 2 * (quota else panic("only a quota can cut detections off"))
   }
@@ -80,25 +81,37 @@ const least_parallel_work = 1_000_000
 // The jobs of a wave share one limit, so waves start small, while that's still falling quickly.
 fn scan<T: Owned + Copy>(
   grid: Grid<T>,
+  terms: Terms,
   layouts: [Layout],
   edit shortlist: Shortlist,
   score: pure fn([T], [Size], F64) -> Costs?,
 ) {
+  proved require are_laid_out(grid, terms, layouts)
+  proved require shortlist.detections.is_empty()
+  claim every detection in shortlist.detections {
+    terms.have_placement(detection.x, detection.y, detection.orientation)
+  }
+
   across = grid.width.ceil_div(job_width)
   job_work = min(grid.width, job_width) * layouts.sum(layout => layout.offsets.size)
   var done = 0
   while done < across * grid.height {
+    invariant every detection in shortlist.detections {
+      terms.have_placement(detection.x, detection.y, detection.orientation)
+    }
+
     (first, limit) = (done, shortlist.limit)
     wave = min(4 + min(done / 8, 250), across * grid.height - done)
     if job_work < least_parallel_work / wave {
       shortlist.add_all(
-        scan_job(grid, layouts, done % across * job_width, done / across, limit, score)
+        scan_job(grid, terms, layouts, done % across * job_width, done / across, limit, score)
       )
       done += 1
     } else {
       found = parallel.filled_by(wave, i => {
         scan_job(
           grid,
+          terms,
           layouts,
           (first + i) % across * job_width,
           (first + i) / across,
@@ -115,12 +128,18 @@ fn scan<T: Owned + Copy>(
 
 fn scan_job<T: Owned + Copy>(
   grid: Grid<T>,
+  terms: Terms,
   layouts: [Layout],
   left: Size,
   y: Size,
   limit: F64,
   score: pure fn([T], [Size], F64) -> Costs?,
 ) -> List<Detection> {
+  proved require are_laid_out(grid, terms, layouts)
+  claim every detection in result {
+    terms.have_placement(detection.x, detection.y, detection.orientation)
+  }
+
   var found = List<Detection>()
   for x in left..min(left + job_width, grid.width) by lanes {
     for layout in layouts {
@@ -135,6 +154,14 @@ fn scan_job<T: Owned + Copy>(
   }
 
   found
+}
+
+spec fn are_laid_out<T: Owned + Copy>(grid: Grid<T>, terms: Terms, layouts: [Layout]) -> Bool {
+  (terms.width, terms.height) == (grid.width, grid.height) and every layout in layouts {
+    terms.orientations.has(layout.orientation)
+      and (layout.width, layout.height)
+        == layout.orientation.size_of(terms.spacing.width, terms.spacing.height)
+  }
 }
 
 fn lay_out<T: Owned + Copy + Equal>(

@@ -6,30 +6,40 @@
 // may give too few of them, since a later detection can suppress two that the cutoff counted on.
 // `finish` says when that has happened.
 
-import ./suppression { Detection, Spacing, ranks_before, select }
+import ./suppression { Cost, Detection, Spacing, ranks_before, select }
 
 // Holds every detection so far that doesn't rank after the cutoff.
 internal type Shortlist {
-  spacing: Spacing,
+  pub readonly spacing: Spacing,
   // The cutoff is put at the detection that would be reported in this position. None means no
   // cutoff.
   quota: Size?,
+  pub readonly max_cost: F64,
   // The most that the next detection may cost.
   pub readonly limit: F64,
-  detections: List<Detection> = [],
+  pub readonly detections: List<Detection> = [],
   is_cut: Bool = false,
   size_at_last_review: Size = 0,
 }
+  claim every cost: Cost {
+    if cost <= @limit { cost <= @max_cost }
+  }
+  claim every detection in @detections { detection.cost <= @max_cost }
 
-internal fn Shortlist.new(spacing: Spacing, quota: Size?, limit: F64) -> Shortlist {
-  Shortlist { spacing, quota, limit }
+internal fn Shortlist.new(spacing: Spacing, quota: Size?, max_cost: F64) -> Shortlist {
+  Shortlist { spacing, quota, max_cost, limit: max_cost }
 }
 
-// Adds a detection that costs no more than the limit.
-internal fn Shortlist.add(edit self, detection: Detection) { @detections.push(detection) }
+internal fn Shortlist.add(edit self, detection: Detection) {
+  proved require detection.cost <= @limit
+
+  @detections.push(detection)
+}
 
 // Adds those that cost no more than the limit, and then reviews it.
 internal fn Shortlist.add_all(edit self, detections: [Detection]) {
+  claim every kept in @detections { (old @detections).has(kept) or detections.has(kept) }
+
   for detection in detections {
     if detection.cost <= @limit { @add(detection) }
   }

@@ -25,10 +25,16 @@ pub fn find(
     every i in 1..result.size { result[i - 1].score <= result[i].score }
   }
 
+  claim if succeeds {
+    every found in result {
+      report.is_placement(grid, template, options, found) and found.score <= max_total
+    }
+  }
+
   cells = extremes_first(template)
 
   // An infinite total is no score, so it mustn't pass an infinite limit.
-  terms = Terms.new(template, options, min(max_total, F64.max_value()))
+  terms = Terms.new(grid, template, options, min(max_total, F64.max_value()))
   detections = quick_detections(grid, template, cells, terms)
     else plain_detections(grid, template, cells, terms)
 
@@ -36,7 +42,7 @@ pub fn find(
     match_at(grid, template, cells, tolerance, detection)
   })
 
-  proof report.stay_distinct(matches, template, terms.spacing, detections)
+  proof report.matches_meet_terms(grid, template, options, terms, detections, matches)
   matches
 }
 
@@ -84,6 +90,9 @@ fn plain_detections(
   cells: [Cell<F64>],
   terms: Terms,
 ) -> List<Detection> {
+  proved require terms.are_about(grid, template)
+  claim terms.are_met_by(result)
+
   values = cells.map(cell => cell.value)
   search.run(grid, template, cells, terms, (window, offsets, limit) => {
     score(values, window, offsets, limit)

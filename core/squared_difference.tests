@@ -12,7 +12,7 @@ test "a hunt finds what the plain search does" (seed: u64) {
   cells = extremes_first(template)
   var limit = F64.max_value()
   for _ in 0..2 {
-    terms = Terms.new(template, options, limit)
+    terms = Terms.new(grid, template, options, limit)
     found = quick_detections(grid, template, cells, terms, dogged(edit rng))
       else panic("a dogged hunt doesn't give up")
     expect found == plain_detections(grid, template, cells, terms)

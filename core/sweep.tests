@@ -15,8 +15,12 @@ test "a placement that's close enough is open in a lead that doesn't rank above 
   var sketch = Sketch.new(gauge)
   if edit sketch is some(each) and not each.allow_for(blocks) { sketch = none }
   orientations = rng.sample(Orientation.all, [1, 3, 8][rng.below(3)])
-  chosen =
-    Chosen.new(Terms.new(sample.template, Options {}, 0.0).spacing, grid.width, grid.height, none)
+  chosen = Chosen.new(
+    Terms.new(grid, sample.template, Options {}, 0.0).spacing,
+    grid.width,
+    grid.height,
+    none,
+  )
   limit = first_imperfect | F32([0.01, 0.3, 1.5][rng.below(3)]).bits()
   sweeps = sweeps_for(gauge, sketch, grid, orientations)
   source = if sketch is none { grid } else { blocks.sums }

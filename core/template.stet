@@ -91,6 +91,8 @@ pub fn Template.distinct_orientations(
   self,
   allowed: [Orientation] = Orientation.all,
 ) -> List<Orientation> {
+  claim every orientation in result { allowed.has(orientation) }
+
   var distinct = List<Orientation>(), looks = List<Grid<T?>>()
   for orientation in Orientation.all {
     if not allowed.has(orientation) { continue }

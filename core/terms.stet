@@ -1,5 +1,6 @@
 // What a search has to return, apart from anything that depends on the values of the cells.
 
+import ./grid { Grid }
 import ./orientation { Orientation }
 import ./suppression { Detection, Percent, Spacing }
 import ./template { Template }
@@ -14,6 +15,9 @@ pub data Options {
 }
 
 pub data Terms {
+  // The grid's.
+  width: Size,
+  height: Size,
   spacing: Spacing,
   // The allowed orientations, less those that look like an earlier one.
   orientations: List<Orientation>,
@@ -22,13 +26,16 @@ pub data Terms {
 }
 
 pub fn Terms.new<T: Owned + Copy + Equal>(
+  grid: Grid<T>,
   template: Template<T>,
   options: Options,
   max_cost: F64,
 ) -> Terms {
-  claim result.are_for(template, options) and identical(result.max_cost, max_cost)
+  claim result.are_for(grid, template, options) and identical(result.max_cost, max_cost)
 
   Terms {
+    width: grid.width,
+    height: grid.height,
     spacing: Spacing {
       width: template.cells.width,
       height: template.cells.height,
@@ -43,15 +50,36 @@ pub fn Terms.new<T: Owned + Copy + Equal>(
 
 pub spec fn Terms.are_for<T: Owned + Copy + Equal>(
   self,
+  grid: Grid<T>,
   template: Template<T>,
   options: Options,
 ) -> Bool {
-  @spacing.width == template.cells.width
-    and @spacing.height == template.cells.height
+  @are_about(grid, template)
     and @spacing.max_overlap == options.max_overlap_percent
     and @max_matches == options.max_matches
+    and every orientation in @orientations { options.orientations.has(orientation) }
+}
+
+// Whether a detection lies inside the grid, in one of the orientations, and meets the limit.
+pub fn Terms.allow(self, detection: Detection) -> Bool {
+  @have_placement(detection.x, detection.y, detection.orientation) and detection.cost <= @max_cost
+}
+
+pub fn Terms.have_placement(self, x: Size, y: Size, orientation: Orientation) -> Bool {
+  (width, height) = orientation.size_of(@spacing.width, @spacing.height)
+  x + width <= @width and y + height <= @height and @orientations.has(orientation)
+}
+
+pub spec fn Terms.are_about<T: Owned + Copy + Equal>(
+  self,
+  grid: Grid<T>,
+  template: Template<T>,
+) -> Bool {
+  (@width, @height) == (grid.width, grid.height)
+    and (@spacing.width, @spacing.height) == (template.cells.width, template.cells.height)
 }
 
 pub spec fn Terms.are_met_by(self, detections: [Detection]) -> Bool {
   @spacing.is_selection(detections, @max_matches)
+    and every detection in detections { @allow(detection) }
 }
