@@ -5,6 +5,9 @@
 
 pub module
 
+// Every loop is proved to end.
+must terminate
+
 import ./core/correlation
 import ./core/grid as grids
 import ./core/mismatches

@@ -48,13 +48,14 @@ fn clear_of(gaps: [(Int, Int)], lead: Lead, cover: Grid<u16>) -> u16 {
   (left, top) = (Int(lead.x), Int(lead.y))
   var open = lead.open, rest = gaps[gaps.partition_point(gap => gap < (top, left))..]
   while open != 0 and rest.first() is some((y, x)) and y < top + cover.height {
+    rest = rest[1..]
     if left <= x < left + cover.width {
       open &= ~cover.at(x - left, y - top)
-      rest = rest[1..]
     } else {
       next = (if x < left { y } else { y + 1 }, left)
-      is_near = rest.get(1) is some(gap) and gap >= next
-      rest = rest[if is_near { 1 } else { rest.partition_point(gap => gap < next) }..]
+      if rest.first() is some(gap) and gap < next {
+        rest = rest[rest.partition_point(later => later < next)..]
+      }
     }
   }
 

@@ -166,6 +166,8 @@ fn Hunt.follow(
 
   var leads = Leads.new(jobs.size), closeups = 0
   while leads.ceiling < limit {
+    decreases limit - leads.ceiling
+
     floor = leads.ceiling
     is_filled = leads.refill(quota, limit, coarse is none or coverage < 0.125, (i, ceiling) => {
       wanted = Wanted { floor, ceiling, limit }
@@ -243,13 +245,15 @@ fn is_likelier(a: Estimate, b: Estimate) -> Bool { a.lead.rank < b.lead.rank }
 // Removes the placements up to this rank from the estimates. Returns those that aren't suppressed,
 // each with the least that it could cost.
 fn Hunt.take_guesses(edit self, rank: Rank) -> List<Detection> {
-  var guesses = List<Detection>()
+  var guesses = List<Detection>(), later = List<Estimate>()
   while @estimates.peek() is some(best) and best.lead.rank <= rank {
+    decreases @estimates.size
+
     var lead = best.lead
     distances = best.distances
     @estimates.pop(is_likelier)
     if not lead.survives(@chosen) { continue }
-    if guesses.size > @spare_capacity() {
+    if guesses.size + later.size > @spare_capacity() {
       @has_given_up = true
       return []
     }
@@ -269,9 +273,10 @@ fn Hunt.take_guesses(edit self, rank: Rank) -> List<Detection> {
 
     if lead.open == 0 { continue }
     lead.narrow(distances, F32.infinity())
-    @estimates.push(Estimate { lead, distances }, is_likelier)
+    later.push(Estimate { lead, distances })
   }
 
+  for estimate in later { @estimates.push(estimate, is_likelier) }
   guesses
 }
 

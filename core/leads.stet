@@ -34,7 +34,9 @@ const samples = 1024
 // The jobs are put in a scattered order, so that the first few are a fair sample.
 pub fn Leads.new(jobs: Size) -> Leads {
   var stride = jobs * 5 / 13 + 1
-  while stride.gcd(jobs) > 1 { stride += 1 }
+
+  // At worst it ends at `jobs + 1`, which has no factor in common with `jobs`.
+  while stride <= jobs and stride.gcd(jobs) > 1 { stride += 1 }
   Leads { shares: List.filled_by(jobs, i => Share { job: i * stride % jobs }) }
 }
 
@@ -48,9 +50,11 @@ pub fn Leads.refill(
   may_cut: Bool,
   sweep: pure fn(Size, Rank) -> List<Lead>,
 ) -> Bool {
+  claim if old @ceiling < limit { @ceiling > old @ceiling }
+
   // The jobs run in growing waves, each of which lowers the ceiling for the next. Early waves may
   // not be typical, so they keep more than their share.
-  @ceiling = limit
+  floor = replace(edit @ceiling, limit)
   var done = 0
   while done < @shares.size {
     (end, ceiling) = (min(max(4, 4 * done), @shares.size), Rank(@ceiling))
@@ -63,7 +67,7 @@ pub fn Leads.refill(
     }
 
     if @count() <= allowed { continue }
-    @cut_to(allowed)
+    @cut_to(allowed, floor)
   }
 
   rounds = @plan_rounds()
@@ -76,11 +80,14 @@ pub fn Leads.work(self) -> Size { @shares.sum(share => share.work) }
 
 fn Leads.count(self) -> Size { @shares.sum(share => share.fresh.size) }
 
-// Lowers the ceiling so that about this many leads are left, which is fewer than there are.
-fn Leads.cut_to(edit self, allowed: Size) {
+// Lowers the ceiling so that about this many leads are left, which is fewer than there are. They
+// all rank above `floor`, and so does the new ceiling.
+fn Leads.cut_to(edit self, allowed: Size, floor: Int) {
+  claim @ceiling > floor
+
   count = @count()
   ranks = @sampled_ranks()
-  ceiling = ranks[ranks.size * allowed / count]
+  ceiling = max(Int(ranks[ranks.size * allowed / count]), floor + 1)
   @shares.parallel_each((_, edit share) => {
     share.fresh.retain(lead => lead.rank <= ceiling)
     share.fresh.shrink_to_fit()

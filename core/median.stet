@@ -7,8 +7,10 @@ const few = 16
 pub fn nth_lowest(take values: List<F64>, rank: Size) -> F64 {
   require rank < values.size
 
+  // Each pass drops at least its pivot.
   var wanted = rank
-  while values.size > few {
+  for _ in 0..values.size {
+    if values.size <= few { break }
     pivot = pivot_of(values, F64(wanted) / F64(values.size))
     (below, equal) = counts_around(values, pivot)
     if wanted < below {
@@ -38,7 +40,10 @@ pub fn weighted_median(items: [Weighted], total: F64) -> F64 {
   // The sums here are in another order, so they only decide what rounding couldn't change.
   doubt = 4.0 * F64(items.size) * F64.epsilon() * total
   var left = copy items, passed = 0.0
-  while not left.is_empty() {
+
+  // Each pass drops at least its pivot.
+  for _ in 0..items.size {
+    if left.is_empty() { break }
     pivot = middle_of_three(left[0].value, left[left.size / 2].value, left[left.size - 1].value)
     (below, through) = weights_around(left, pivot)
     if passed + below > half + doubt {

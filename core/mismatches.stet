@@ -232,7 +232,7 @@ inline fn offer_all(
   for word in 0..words {
     // A placement that's taken suppresses itself, so each pass clears a bit.
     start = blocks[0].start + 64 * word
-    loop {
+    for _ in 0..64 * blocks.size {
       for i, each in blocks {
         if due[i][word] != 0 { due[i][word] &= ~chosen.suppressed_from(each.family, start) }
       }

@@ -63,13 +63,17 @@ internal fn run<T: Owned + Copy + Equal>(
 
   // If a cutoff was too tight, the scan is repeated with room for twice as many detections. A quota
   // that the grid can't fill cuts nothing off, so this ends.
-  var quota = terms.max_matches
-  loop {
+  var quota = terms.max_matches else 0
+  while 0 < quota <= Size.max_items() {
     var shortlist = Shortlist.new(terms.spacing, quota, terms.max_cost)
     scan(grid, terms, layouts, edit shortlist, score)
     if shortlist.finish(terms.max_matches) is some(detections) { return detections }
-    quota = 2 * (quota else panic("only a quota can cut detections off"))
+    quota *= 2
   }
+
+  var shortlist = Shortlist.new(terms.spacing, none, terms.max_cost)
+  scan(grid, terms, layouts, edit shortlist, score)
+  shortlist.finish(terms.max_matches) else panic("only a quota can cut detections off")
 }
 
 // A job is this many positions of one row.
