@@ -186,7 +186,7 @@ pub fn Chosen.has_passed(self, cost: F64) -> Bool {
 }
 
 // Takes a detection, unless it's suppressed or there's no room.
-pub fn Chosen.offer(edit self, detection: Detection) {
+internal fn Chosen.offer(edit self, detection: Detection) {
   require detection.x < @width, detection.y < @height
   proved require not @has_passed(detection.cost)
   claim identical(@offered, old @offered + [detection])
