@@ -4,8 +4,8 @@ import ./correlation_bound { Bound }
 import ./grid { Grid }
 import ./hunt { Effort }
 import ./levels { Scale, ascending, which_differ }
-import ./numbers { NonNegative, extremes_first }
-import ./report { Match, describe, describe_all, found_under }
+import ./numbers { NonNegative, extremes_first, found_under, values_under }
+import ./report { Match, describe, describe_all }
 import ./search { Costs, lanes }
 import ./suppression { Detection }
 import ./template { Cell, Template, TemplateError }
@@ -68,7 +68,7 @@ fn match_at(
 ) -> Match {
   claim report.shows(result, template, detection) and result.score == -detection.cost
 
-  found = found_under(grid, template, cells, detection)
+  found = found_under(grid, template, cells, detection.x, detection.y, detection.orientation)
   var differs = List.filled(template.cells.cells.size, false), count = 0
   for i, is_off in which_differ(levels, order, found, tolerance) {
     differs[cells[i].y * template.cells.width + cells[i].x] = is_off
@@ -87,8 +87,8 @@ fn quick_detections(
   terms: Terms,
   effort: Effort = Effort {},
 ) -> List<Detection>? {
-  hunt.run(:correlation, grid, template, terms, effort, placement => {
-    shape.cost_at(found_under(grid, template, cells, placement))
+  hunt.run(:correlation, grid, template, terms, effort, (x, y, orientation) => {
+    shape.cost_at(found_under(grid, template, cells, x, y, orientation))
   })
 }
 

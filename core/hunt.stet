@@ -64,22 +64,31 @@ type Hunt {
   claim @chosen.spacing == @terms.spacing and @chosen.max_matches == @terms.max_matches
   claim every detection in @chosen.detections { @terms.allow(detection) }
 
+// Whether this is one of the detections that have been scored.
+spec fn Hunt.holds(self, detection: Detection) -> Bool {
+  @scored.items().has(detection) or @chosen.detections.has(detection)
+}
+
 // A lead that's had a closeup, and the least distance of each of its placements.
 data Estimate { lead: Lead, distances: Row }
 
 // Returns the detections to report, best first. Returns none if the plain search would be quicker:
 // if the grid is small, or if bounds can't tell the placements apart, as when many of them tie.
 //
-// cost_of(placement) is the exact cost, which is NaN or above the limit if it doesn't qualify.
+// cost_of(x, y, orientation) is the exact cost, which is NaN or above the limit if the placement
+// doesn't qualify.
 pub fn run(
   metric: Metric,
   grid: Grid<F64>,
   template: Template<F64>,
   terms: Terms,
   effort: Effort,
-  cost_of: pure fn(Detection) -> F64,
+  cost_of: pure fn(Size, Size, Orientation) -> F64,
 ) -> List<Detection>? {
   claim if result is some(detections) { terms.are_met_by(detections) }
+  claim if result is some(detections) {
+    every each in detections { each.cost == cost_of(each.x, each.y, each.orientation) }
+  }
 
   if not effort.is_worthwhile(grid, template) { return none }
   if max(grid.width, grid.height) >= first_imperfect - side { return none }
@@ -146,8 +155,14 @@ fn Hunt.follow(
   edit self,
   grid: Grid<F64>,
   coarse: Coarse?,
-  cost_of: pure fn(Detection) -> F64,
+  cost_of: pure fn(Size, Size, Orientation) -> F64,
 ) -> Bool {
+  claim every each: Detection {
+    if @holds(each) {
+      (old self).holds(each) or each.cost == cost_of(each.x, each.y, each.orientation)
+    }
+  }
+
   sweeps = sweeps_for(@gauge, coarse?.sketch, grid, @orientations)
   jobs = jobs_of(sweeps)
   limit = @limit
@@ -288,8 +303,14 @@ fn Hunt.settle(
   take leads: List<Lead>,
   are_tight: Bool,
   rank: Rank,
-  cost_of: pure fn(Detection) -> F64,
+  cost_of: pure fn(Size, Size, Orientation) -> F64,
 ) {
+  claim every each: Detection {
+    if @holds(each) {
+      (old self).holds(each) or each.cost == cost_of(each.x, each.y, each.orientation)
+    }
+  }
+
   // What's likely to be reported is done first, in parallel. Most of the rest is then suppressed.
   others = if @is_costly and are_tight {
     keep_best_of_each_area(edit leads, @terms.spacing)
@@ -304,7 +325,8 @@ fn Hunt.settle(
     @terms.spacing,
     if @is_costly { @chosen.room() else guesses.size } else { 0 },
   )
-  for i, cost in parallel.map(likely, cost_of) { @add_score(likely[i], cost) }
+  costs = parallel.map(likely, guess => cost_of(guess.x, guess.y, guess.orientation))
+  for i, cost in costs { @add_score(likely[i], cost) }
   var passed = 0
   for guess in guesses {
     if likely.get(passed) == guess { passed += 1 } else { @guesses.push(guess, ranks_before) }
@@ -350,14 +372,20 @@ fn Hunt.add_guesses(edit self, grid: Grid<F64>, leads: [Lead], rank: Rank) {
 }
 
 // Every placement up to this rank has to be suppressed, or among the guesses, or scored.
-fn Hunt.report_up_to(edit self, rank: Int, cost_of: pure fn(Detection) -> F64) {
+fn Hunt.report_up_to(edit self, rank: Int, cost_of: pure fn(Size, Size, Orientation) -> F64) {
+  claim every each: Detection {
+    if @holds(each) {
+      (old self).holds(each) or each.cost == cost_of(each.x, each.y, each.orientation)
+    }
+  }
+
   while @guesses.peek() is some(best) and @gauge.rank_of_cost(best.cost, best.y) <= rank {
     guess = best
     @guesses.pop(ranks_before)
     @report_while((_, detection) => ranks_before(detection, guess))
     if @chosen.is_full() or @has_given_up { return }
     if not @chosen.suppresses(guess.x, guess.y, guess.orientation) {
-      @add_score(guess, cost_of(guess))
+      @add_score(guess, cost_of(guess.x, guess.y, guess.orientation))
     }
   }
 
@@ -365,12 +393,24 @@ fn Hunt.report_up_to(edit self, rank: Int, cost_of: pure fn(Detection) -> F64) {
 }
 
 fn Hunt.add_score(edit self, placement: Detection, cost: F64) {
+  claim every each: Detection {
+    if @holds(each) {
+      (old self).holds(each)
+        or ((each.x, each.y, each.orientation) == (placement.x, placement.y, placement.orientation)
+          and each.cost == cost)
+    }
+  }
+
   @patience -= 1
   if @patience < 0 { @has_given_up = true }
   if cost <= @terms.max_cost { @scored.push(Detection { ..placement, cost }, ranks_before) }
 }
 
 fn Hunt.report_while(edit self, is_sure: fn(Gauge, Detection) -> Bool) {
+  claim every each: Detection {
+    if @holds(each) { (old self).holds(each) }
+  }
+
   while not @has_given_up and @scored.peek() is some(best) and is_sure(@gauge, best) {
     // Only a wrong bound or lead could bring this about, and the plain search needs neither.
     if @chosen.has_passed(best.cost) or not @terms.allow(best) {

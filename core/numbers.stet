@@ -1,5 +1,7 @@
 // What the two searches over numbers have in common.
 
+import ./grid { Grid }
+import ./orientation { Orientation }
 import ./template { Cell, Template, TemplateError }
 
 pub type NonNegative = F64 where it >= 0.0
@@ -8,6 +10,8 @@ pub type NonNegative = F64 where it >= 0.0
 // most placements. The order affects how a score is rounded, so it mustn't depend on the grid, or a
 // cell under the mask could change a score.
 internal fn extremes_first(template: Template<F64>) -> List<Cell<F64>> fails TemplateError {
+  claim if succeeds { is_permutation(result, template.compared()) }
+
   cells = template.compared()
   if cells.first_where(cell => not cell.value.is_finite()) is some(cell) {
     fail :not_finite(cell.x, cell.y)
@@ -17,4 +21,34 @@ internal fn extremes_first(template: Template<F64>) -> List<Cell<F64>> fails Tem
   var mean = 0.0
   for cell in cells { mean += cell.value / F64(cells.size) }
   cells.sorted_by(cell => -(cell.value - mean).abs())
+}
+
+// Returns the grid's value under each of the cells, for a placement at (x, y).
+internal fn found_under(
+  grid: Grid<F64>,
+  template: Template<F64>,
+  cells: [Cell<F64>],
+  x: Size,
+  y: Size,
+  orientation: Orientation,
+) -> List<F64> {
+  claim identical(result, values_under(grid, template, cells, x, y, orientation))
+
+  steps = orientation.steps(template.cells.width, template.cells.height, grid.width)
+  window = grid.cells[y * grid.width + x..]
+  cells.map(cell => window[steps.to(cell.x, cell.y)])
+}
+
+internal spec fn values_under(
+  grid: Grid<F64>,
+  template: Template<F64>,
+  cells: [Cell<F64>],
+  x: Int,
+  y: Int,
+  orientation: Orientation,
+) -> [F64] {
+  cells.map(cell => {
+    (across, down) = template.landing(cell.x, cell.y, orientation)
+    grid.cells.get((y + down) * grid.width + x + across) else F64.nan()
+  })
 }

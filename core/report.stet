@@ -5,7 +5,7 @@ import ./grid { Grid, Rect }
 import ./orientation { Orientation }
 import ./search { area_of }
 import ./suppression { Detection, Percent, is_apart }
-import ./template { Cell, Template }
+import ./template { Template }
 import ./terms { Options, Terms }
 
 pub data Match {
@@ -19,18 +19,6 @@ pub data Match {
 
 // A cell of the grid, and the cell of the upright template that it was compared with.
 pub data Difference { x: Size, y: Size, template_x: Size, template_y: Size }
-
-// Returns the grid's value under each of the cells.
-internal fn found_under(
-  grid: Grid<F64>,
-  template: Template<F64>,
-  cells: [Cell<F64>],
-  detection: Detection,
-) -> List<F64> {
-  steps = detection.orientation.steps(template.cells.width, template.cells.height, grid.width)
-  window = grid.cells[detection.y * grid.width + detection.x..]
-  cells.map(cell => window[steps.to(cell.x, cell.y)])
-}
 
 // Matches are described in parallel if they have at least this many cells in all.
 const least_parallel_cells = 10_000

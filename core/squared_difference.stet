@@ -2,8 +2,8 @@
 
 import ./grid { Grid }
 import ./hunt { Effort }
-import ./numbers { NonNegative, extremes_first }
-import ./report { Match, describe, describe_all, found_under }
+import ./numbers { NonNegative, extremes_first, found_under, values_under }
+import ./report { Match, describe, describe_all }
 import ./search { Costs, batch, lanes }
 import ./suppression { Detection }
 import ./template { Cell, Template, TemplateError }
@@ -56,7 +56,9 @@ fn match_at(
   claim report.shows(result, template, detection) and result.score == detection.cost
 
   var count = 0
-  for i, found in found_under(grid, template, cells, detection) {
+  for i, found in found_under(
+    grid, template, cells, detection.x, detection.y, detection.orientation,
+  ) {
     count += Int((found - cells[i].value).abs() > tolerance)
   }
 
@@ -72,8 +74,8 @@ fn quick_detections(
   terms: Terms,
   effort: Effort = Effort {},
 ) -> List<Detection>? {
-  hunt.run(:squares, grid, template, terms, effort, placement => {
-    total_of(cells, found_under(grid, template, cells, placement))
+  hunt.run(:squares, grid, template, terms, effort, (x, y, orientation) => {
+    total_of(cells, found_under(grid, template, cells, x, y, orientation))
   })
 }
 

@@ -68,6 +68,19 @@ fn Template.of_cells(take cells: Grid<T?>) -> Template<T> fails TemplateError {
 
 // Lists the cells that aren't masked, row by row.
 internal fn Template.compared(self) -> List<Cell<T>> {
+  claim @has_cells(result)
+  claim every x in 0..@cells.width {
+    every y in 0..@cells.height {
+      if @cells.at(x, y) is not none {
+        any cell in result { (cell.x, cell.y) == (x, y) }
+      }
+    }
+  }
+
+  claim every i in 1..result.size {
+    (result[i - 1].y, result[i - 1].x) < (result[i].y, result[i].x)
+  }
+
   var compared = List<Cell<T>>()
   for y in 0..@cells.height {
     for x in 0..@cells.width {
@@ -78,8 +91,33 @@ internal fn Template.compared(self) -> List<Cell<T>> {
   compared
 }
 
-// Returns where a cell ends up in an orientation, counted from the new top left corner.
+internal spec fn Template.has_cells(self, cells: [Cell<T>]) -> Bool {
+  every cell in cells {
+    cell.x < @cells.width
+      and cell.y < @cells.height
+      and identical(@cells.cells.get(cell.y * @cells.width + cell.x), some(some(cell.value)))
+  }
+}
+
+// Where the upright template's cell (x, y) ends up in an orientation, counted from the new top left
+// corner.
+internal spec fn Template.landing(self, x: Int, y: Int, orientation: Orientation) -> (Int, Int) {
+  (column, row, width, height) = if orientation.is_sideways {
+    (y, x, @cells.height, @cells.width)
+  } else {
+    (x, y, @cells.width, @cells.height)
+  }
+
+  (
+    if orientation.flips_x { width - 1 - column } else { column },
+    if orientation.flips_y { height - 1 - row } else { row },
+  )
+}
+
 internal fn Template.position(self, cell: Cell<T>, orientation: Orientation) -> (Size, Size) {
+  claim cell.x < @cells.width and cell.y < @cells.height
+  claim result == @landing(cell.x, cell.y, orientation)
+
   part = Rect { x: cell.x, y: cell.y, width: 1, height: 1 }
   moved = orientation.move(part, @cells.width, @cells.height)
   (moved.x, moved.y)
