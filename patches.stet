@@ -11,7 +11,7 @@ must terminate
 import ./core/correlation
 import ./core/grid as grids
 import ./core/mismatches
-import ./core/numbers
+import ./core/numbers { extremes_first }
 import ./core/orientation as orientations
 import ./core/report
 import ./core/squared_difference
@@ -83,6 +83,18 @@ pub fn find_by_squared_difference(
     }
   }
 
+  claim if succeeds {
+    every found in result {
+      found.score == squared_difference.true_score(
+        grid,
+        template,
+        extremes_first(template),
+        found.area,
+        found.orientation,
+      )
+    }
+  }
+
   squared_difference.find(grid, template, max_total, options, tolerance)
 }
 
@@ -112,6 +124,18 @@ pub fn find_by_correlation(
   claim if succeeds {
     every found in result {
       report.is_placement(grid, template, options, found) and found.score >= min_correlation
+    }
+  }
+
+  claim if succeeds {
+    every found in result {
+      found.score == correlation.true_score(
+        grid,
+        template,
+        extremes_first(template),
+        found.area,
+        found.orientation,
+      )
     }
   }
 

@@ -1,12 +1,14 @@
 // Scores a placement by Pearson's correlation between its compared cells and the template's.
 
 import ./correlation_bound { Bound }
-import ./grid { Grid }
-import ./hunt { Effort }
-import ./levels { Scale, ascending, which_differ }
+import ./grid { Grid, Rect }
+import ./hunt
+import ./levels { Scale, ascending, highest, levels_of, lowest, which_differ }
 import ./numbers { NonNegative, extremes_first, found_under, values_under }
+import ./orientation { Orientation }
 import ./report { Match, describe, describe_all }
-import ./search { Costs, lanes }
+import ./scoring { Costs, Scorer, Scoring, lanes, values_at }
+import ./search
 import ./suppression { Detection }
 import ./template { Cell, Template, TemplateError }
 import ./terms { Options, Terms }
@@ -39,14 +41,23 @@ pub fn find(
     }
   }
 
+  claim if succeeds {
+    every found in result {
+      found.score
+        == true_score(grid, template, extremes_first(template), found.area, found.orientation)
+    }
+  }
+
   cells = extremes_first(template)
   scale = Scale.of(cells.map(cell => cell.value))
   if scale.range == 0.0 { fail :flat }
   levels = cells.map(cell => scale.level(cell.value))
-  shape = Shape.of(levels)
+  scorer = Pearson.new(Shape.of(levels))
+  scoring = Scoring { grid, template, cells, scorer }
   terms = Terms.new(grid, template, options, -min_correlation)
-  detections = quick_detections(grid, template, cells, shape, terms)
-    else plain_detections(grid, template, cells, shape, terms)
+  prove identical(levels, levels_of(cells.map(cell => cell.value)))
+  prove identical(scorer.shape.deviations, deviations_of(cells.map(cell => cell.value)))
+  detections = hunt.run(:correlation, scoring, terms) else search.run(scoring, terms)
 
   order = ascending(levels)
   matches = describe_all(template, detections, detection => {
@@ -79,54 +90,95 @@ fn match_at(
   describe(grid, template, detection, 0.0 - detection.cost, count, (at, _) => differs[at])
 }
 
-fn quick_detections(
-  grid: Grid<F64>,
-  template: Template<F64>,
-  cells: [Cell<F64>],
-  shape: Shape,
-  terms: Terms,
-  effort: Effort = Effort {},
-) -> List<Detection>? {
-  hunt.run(:correlation, grid, template, terms, effort, (x, y, orientation) => {
-    shape.cost_at(found_under(grid, template, cells, x, y, orientation))
-  })
+// Costs are negated correlations.
+data Pearson { shape: Shape, bound: Bound }
+
+fn Pearson.new(take shape: Shape) -> Pearson {
+  Pearson { bound: Bound.new(shape.deviations, shape.energy), shape }
 }
 
-fn plain_detections(
+Pearson is Scorer {
+  spec fn cost_of(self, found: [F64]) -> F64 { @shape.cost_of(found) }
+
+  fn score_one(self, take found: List<F64>) -> F64 { @shape.cost_at(found) }
+
+  fn score_lanes(self, window: [F64], offsets: [Size], limit: F64) -> Costs? {
+    if @bound.rules_out(window, offsets, -limit) { none } else { @shape.costs(window, offsets) }
+  }
+}
+
+// The score of a placement. `cells` are the template's compared cells, in the order that they're
+// added up, which only affects the rounding.
+pub spec fn true_score(
   grid: Grid<F64>,
   template: Template<F64>,
   cells: [Cell<F64>],
-  shape: Shape,
-  terms: Terms,
-) -> List<Detection> {
-  proved require terms.are_about(grid, template)
-  claim terms.are_met_by(result)
+  area: Rect,
+  orientation: Orientation,
+) -> F64 {
+  wanted = deviations_of(cells.map(cell => cell.value))
+  found = deviations_of(values_under(grid, template, cells, area.x, area.y, orientation))
+  -cost_between(wanted, dot(wanted, wanted, wanted.size), found)
+}
 
-  bound = Bound.new(shape.deviations, shape.energy)
-  search.run(grid, template, cells, terms, (window, offsets, limit) => {
-    if bound.rules_out(window, offsets, -limit) { none } else { score(shape, window, offsets) }
-  })
+// The values' levels, less the mean of those.
+spec fn deviations_of(values: [F64]) -> [F64] {
+  levels = levels_of(values)
+  levels.map(level => level - levels.sum() / F64(values.size))
+}
+
+spec fn cost_between(wanted: [F64], energy: F64, found: [F64]) -> F64 {
+  cost_from(dot(found, wanted, found.size), energy, dot(found, found, found.size))
+}
+
+// Adds up the products of the first `count` pairs, in order.
+spec fn dot(a: [F64], b: [F64], count: Int) -> F64 {
+  range_list(0, count).sum(i => (a.get(i) else F64.nan()) * (b.get(i) else F64.nan()))
 }
 
 // The template's levels less their mean, and the sum of the squares of those.
 data Shape { deviations: List<F64>, energy: F64 }
 
-// This adds in the order that `score` does, so an exact copy scores 1 however large it is.
+spec fn Shape.cost_of(self, found: [F64]) -> F64 {
+  cost_between(@deviations, @energy, deviations_of(found))
+}
+
+// This adds in the order that `costs` does, so an exact copy scores 1 however large it is.
 fn Shape.of(levels: [F64]) -> Shape {
+  claim identical(result.deviations, levels.map(level => level - levels.sum() / F64(levels.size)))
+  claim identical(result.energy, dot(result.deviations, result.deviations, levels.size))
+
   var total = 0.0, energy = 0.0
-  for level in levels { total += level }
+  for i, level in levels {
+    invariant identical(total, levels[..i].sum())
+
+    total += level
+  }
+
   deviations = levels.map(level => level - total / F64(levels.size))
-  for deviation in deviations { energy += deviation * deviation }
+  for i, deviation in deviations {
+    invariant identical(energy, dot(deviations, deviations, i))
+
+    energy += deviation * deviation
+  }
+
   Shape { deviations, energy }
 }
 
-// A scoring function for `search.run`, whose costs are negated correlations. A place that's flat,
-// or has a value that isn't finite, comes out as NaN.
-simd fn score(shape: Shape, window: [F64], offsets: [Size]) -> Costs {
-  require offsets.size == shape.deviations.size
+// A place that's flat, or has a value that isn't finite, comes out as NaN.
+simd fn Shape.costs(self, window: [F64], offsets: [Size]) -> Costs {
+  require offsets.size == @deviations.size
+  claim every lane in 0..lanes {
+    identical(result[lane], @cost_of(values_at(window, offsets, lane)))
+  }
 
   var lows = [F64.infinity(); lanes], highs = [-F64.infinity(); lanes]
-  for offset in offsets {
+  for i, offset in offsets {
+    invariant every lane in 0..lanes {
+      identical(lows[lane], lowest(values_at(window, offsets, lane), i))
+        and identical(highs[lane], highest(values_at(window, offsets, lane), i))
+    }
+
     found = window[offset..offset + lanes]
     for lane in 0..lanes {
       lows[lane] = if found[lane] < lows[lane] { found[lane] } else { lows[lane] }
@@ -135,7 +187,11 @@ simd fn score(shape: Shape, window: [F64], offsets: [Size]) -> Costs {
   }
 
   var means = [0.0; lanes]
-  for offset in offsets {
+  for i, offset in offsets {
+    invariant every lane in 0..lanes {
+      identical(means[lane], levels_of(values_at(window, offsets, lane))[..i].sum())
+    }
+
     found = window[offset..offset + lanes]
     for lane in 0..lanes {
       means[lane] += Scale.between(lows[lane], highs[lane]).level(found[lane])
@@ -145,7 +201,13 @@ simd fn score(shape: Shape, window: [F64], offsets: [Size]) -> Costs {
   for lane in 0..lanes { means[lane] /= F64(offsets.size) }
 
   var products = [0.0; lanes], energies = [0.0; lanes]
-  for i, wanted in shape.deviations {
+  for i, wanted in @deviations {
+    invariant every lane in 0..lanes {
+      own = deviations_of(values_at(window, offsets, lane))
+      identical(products[lane], dot(own, @deviations, i))
+        and identical(energies[lane], dot(own, own, i))
+    }
+
     found = window[offsets[i]..offsets[i] + lanes]
     for lane in 0..lanes {
       deviation = Scale.between(lows[lane], highs[lane]).level(found[lane]) - means[lane]
@@ -156,31 +218,40 @@ simd fn score(shape: Shape, window: [F64], offsets: [Size]) -> Costs {
 
   var costs = [0.0; lanes]
   for lane in 0..lanes {
-    costs[lane] = shape.cost_from(products[lane], energies[lane])
+    costs[lane] = cost_from(products[lane], @energy, energies[lane])
   }
 
   costs
 }
 
-// Rounds just as one lane of `score` does.
 fn Shape.cost_at(self, take found: List<F64>) -> F64 {
   require found.size == @deviations.size
+  claim identical(result, @cost_of(old found))
 
+  spec own = deviations_of(found)
   Scale.of(found).apply(edit found)
   var mean = 0.0, product = 0.0, energy = 0.0
-  for level in found { mean += level }
+  prove identical(found, levels_of(old found))
+  for i, level in found {
+    invariant identical(mean, found[..i].sum())
+
+    mean += level
+  }
+
   mean /= F64(found.size)
   for i, wanted in @deviations {
+    invariant identical(product, dot(own, @deviations, i)) and identical(energy, dot(own, own, i))
+
     deviation = found[i] - mean
     product += deviation * wanted
     energy += deviation * deviation
   }
 
-  @cost_from(product, energy)
+  cost_from(product, @energy, energy)
 }
 
-inline fn Shape.cost_from(self, product: F64, energy: F64) -> F64 {
+inline fn cost_from(product: F64, wanted_energy: F64, found_energy: F64) -> F64 {
   // Rounding could take it just past 1.
-  correlation = (product / (@energy * energy).sqrt()).clamp(-1.0, 1.0)
+  correlation = (product / (wanted_energy * found_energy).sqrt()).clamp(-1.0, 1.0)
   -(correlation * steps_per_unit).round_half_even() / steps_per_unit
 }

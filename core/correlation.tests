@@ -11,13 +11,14 @@ test "a hunt finds what the plain search does" (seed: u64) {
   cells = extremes_first(template)
   scale = Scale.of(cells.map(cell => cell.value))
   if scale.range == 0.0 or Gauge.new(:correlation, grid, template) is none { return }
-  shape = Shape.of(cells.map(cell => scale.level(cell.value)))
+  scorer = Pearson.new(Shape.of(cells.map(cell => scale.level(cell.value))))
+  scoring = Scoring { grid, template, cells, scorer }
   var limit = 1.0
   for _ in 0..2 {
     terms = Terms.new(grid, template, options, limit)
-    found = quick_detections(grid, template, cells, shape, terms, dogged(edit rng))
+    found = hunt.run(:correlation, scoring, terms, dogged(edit rng))
       else panic("a dogged hunt doesn't give up")
-    expect found == plain_detections(grid, template, cells, shape, terms)
+    expect found == search.run(scoring, terms)
 
     // A limit that equals a score is the likeliest to be misjudged.
     limit = rng.choice(found)?.cost else return

@@ -7,7 +7,8 @@
 //
 // That needs no sums over the whole placement, so masked cells play no part.
 
-import ./search { batch, lanes }
+import ./scoring { lanes }
+import ./search { batch }
 
 pub type Bound {
   // The template's values less their mean, scaled so that their squares add up to 1.

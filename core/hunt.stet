@@ -18,6 +18,7 @@ import ./lead { Lead, side }
 import ./leads { Leads }
 import ./orientation { Orientation }
 import ./rows { Row, row_of }
+import ./scoring { Scorer, Scoring }
 import ./sketch { Sketch }
 import ./suppression { Detection, Spacing, ranks_before, select }
 import ./sweep { Wanted, cycles_to_sweep, jobs_of, sweeps_for }
@@ -74,22 +75,17 @@ data Estimate { lead: Lead, distances: Row }
 
 // Returns the detections to report, best first. Returns none if the plain search would be quicker:
 // if the grid is small, or if bounds can't tell the placements apart, as when many of them tie.
-//
-// cost_of(x, y, orientation) is the exact cost, which is NaN or above the limit if the placement
-// doesn't qualify.
-pub fn run(
+internal fn run<S: Scorer>(
   metric: Metric,
-  grid: Grid<F64>,
-  template: Template<F64>,
+  scoring: Scoring<S>,
   terms: Terms,
-  effort: Effort,
-  cost_of: pure fn(Size, Size, Orientation) -> F64,
+  effort: Effort = Effort {},
 ) -> List<Detection>? {
-  claim if result is some(detections) { terms.are_met_by(detections) }
   claim if result is some(detections) {
-    every each in detections { each.cost == cost_of(each.x, each.y, each.orientation) }
+    terms.are_met_by(detections) and every detection in detections { scoring.is_exact(detection) }
   }
 
+  (grid, template) = (scoring.grid, scoring.template)
   if not effort.is_worthwhile(grid, template) { return none }
   if max(grid.width, grid.height) >= first_imperfect - side { return none }
   if terms.max_matches == 0 { return [] }
@@ -114,7 +110,7 @@ pub fn run(
   }
 
   if Coarse.new(gauge, grid, orientations, effort) is some(coarse) {
-    if hunt.follow(grid, coarse, cost_of) { return hunt.chosen.finish() }
+    if hunt.follow(grid, coarse, scoring) { return hunt.chosen.finish() }
     hunt = Hunt {
       ..hunt,
       estimates: Heap(),
@@ -125,7 +121,7 @@ pub fn run(
     }
   }
 
-  if hunt.follow(grid, none, cost_of) { hunt.chosen.finish() } else { none }
+  if hunt.follow(grid, none, scoring) { hunt.chosen.finish() } else { none }
 }
 
 // Sweeping the blocks is far quicker than sweeping the cells, but gives far more leads. It's given
@@ -151,16 +147,14 @@ fn Coarse.new(
 
 // Sweeps the grid or its blocks, and follows the leads. Returns false if that's given up, though
 // the matches that it has reported stand.
-fn Hunt.follow(
+fn Hunt.follow<S: Scorer>(
   edit self,
   grid: Grid<F64>,
   coarse: Coarse?,
-  cost_of: pure fn(Size, Size, Orientation) -> F64,
+  scoring: Scoring<S>,
 ) -> Bool {
   claim every each: Detection {
-    if @holds(each) {
-      (old self).holds(each) or each.cost == cost_of(each.x, each.y, each.orientation)
-    }
+    if @holds(each) { (old self).holds(each) or scoring.is_exact(each) }
   }
 
   sweeps = sweeps_for(@gauge, coarse?.sketch, grid, @orientations)
@@ -210,7 +204,7 @@ fn Hunt.follow(
       closeups += due.size
       spent = F64(leads.work()) * tightening + F64(closeups) * closeup
       if coarse is some(view) and spent > view.cycles { return false }
-      @settle(grid, due, coarse is none, rank, cost_of)
+      @settle(grid, due, coarse is none, rank, scoring)
       if @has_given_up { return false }
       if @chosen.is_full() { return true }
     }
@@ -297,18 +291,16 @@ fn Hunt.take_guesses(edit self, rank: Rank) -> List<Detection> {
 
 // Reports every detection up to this rank, unless the hunt's patience runs out. `leads` are all
 // that are left up to it, and `are_tight` says whether their ranks are close to the truth.
-fn Hunt.settle(
+fn Hunt.settle<S: Scorer>(
   edit self,
   grid: Grid<F64>,
   take leads: List<Lead>,
   are_tight: Bool,
   rank: Rank,
-  cost_of: pure fn(Size, Size, Orientation) -> F64,
+  scoring: Scoring<S>,
 ) {
   claim every each: Detection {
-    if @holds(each) {
-      (old self).holds(each) or each.cost == cost_of(each.x, each.y, each.orientation)
-    }
+    if @holds(each) { (old self).holds(each) or scoring.is_exact(each) }
   }
 
   // What's likely to be reported is done first, in parallel. Most of the rest is then suppressed.
@@ -325,7 +317,7 @@ fn Hunt.settle(
     @terms.spacing,
     if @is_costly { @chosen.room() else guesses.size } else { 0 },
   )
-  costs = parallel.map(likely, guess => cost_of(guess.x, guess.y, guess.orientation))
+  costs = parallel.map(likely, guess => scoring.cost_at(guess.x, guess.y, guess.orientation))
   for i, cost in costs { @add_score(likely[i], cost) }
   var passed = 0
   for guess in guesses {
@@ -336,7 +328,7 @@ fn Hunt.settle(
   for other in others {
     if batch.is_empty() {
       reported = @chosen.detections.size
-      @report_up_to(Int(other.rank) - 1, cost_of)
+      @report_up_to(Int(other.rank) - 1, scoring)
       if @chosen.is_full() or @has_given_up { return }
       if @chosen.detections.size > reported { wanted = 4 }
     }
@@ -350,7 +342,7 @@ fn Hunt.settle(
   }
 
   @add_guesses(grid, batch, rank)
-  @report_up_to(rank, cost_of)
+  @report_up_to(rank, scoring)
 }
 
 // Keeps the best lead in each area of the template's size, and returns the others, best first.
@@ -372,11 +364,9 @@ fn Hunt.add_guesses(edit self, grid: Grid<F64>, leads: [Lead], rank: Rank) {
 }
 
 // Every placement up to this rank has to be suppressed, or among the guesses, or scored.
-fn Hunt.report_up_to(edit self, rank: Int, cost_of: pure fn(Size, Size, Orientation) -> F64) {
+fn Hunt.report_up_to<S: Scorer>(edit self, rank: Int, scoring: Scoring<S>) {
   claim every each: Detection {
-    if @holds(each) {
-      (old self).holds(each) or each.cost == cost_of(each.x, each.y, each.orientation)
-    }
+    if @holds(each) { (old self).holds(each) or scoring.is_exact(each) }
   }
 
   while @guesses.peek() is some(best) and @gauge.rank_of_cost(best.cost, best.y) <= rank {
@@ -385,7 +375,7 @@ fn Hunt.report_up_to(edit self, rank: Int, cost_of: pure fn(Size, Size, Orientat
     @report_while((_, detection) => ranks_before(detection, guess))
     if @chosen.is_full() or @has_given_up { return }
     if not @chosen.suppresses(guess.x, guess.y, guess.orientation) {
-      @add_score(guess, cost_of(guess.x, guess.y, guess.orientation))
+      @add_score(guess, scoring.cost_at(guess.x, guess.y, guess.orientation))
     }
   }
 

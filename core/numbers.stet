@@ -9,7 +9,7 @@ pub type NonNegative = F64 where it >= 0.0
 // Returns the compared cells, with those furthest from their mean first, since they rule out the
 // most placements. The order affects how a score is rounded, so it mustn't depend on the grid, or a
 // cell under the mask could change a score.
-internal fn extremes_first(template: Template<F64>) -> List<Cell<F64>> fails TemplateError {
+pub fn extremes_first(template: Template<F64>) -> List<Cell<F64>> fails TemplateError {
   claim if succeeds { is_permutation(result, template.compared()) }
 
   cells = template.compared()

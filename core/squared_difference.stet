@@ -1,10 +1,12 @@
 // Scores a placement by the sum of the squares of its cells' differences.
 
-import ./grid { Grid }
-import ./hunt { Effort }
+import ./grid { Grid, Rect }
+import ./hunt
 import ./numbers { NonNegative, extremes_first, found_under, values_under }
+import ./orientation { Orientation }
 import ./report { Match, describe, describe_all }
-import ./search { Costs, batch, lanes }
+import ./scoring { Costs, Scorer, Scoring, lanes, values_at }
+import ./search { batch }
 import ./suppression { Detection }
 import ./template { Cell, Template, TemplateError }
 import ./terms { Options, Terms }
@@ -31,12 +33,20 @@ pub fn find(
     }
   }
 
+  claim if succeeds {
+    every found in result {
+      found.score
+        == true_score(grid, template, extremes_first(template), found.area, found.orientation)
+    }
+  }
+
   cells = extremes_first(template)
 
   // An infinite total is no score, so it mustn't pass an infinite limit.
   terms = Terms.new(grid, template, options, min(max_total, F64.max_value()))
-  detections = quick_detections(grid, template, cells, terms)
-    else plain_detections(grid, template, cells, terms)
+  scorer = Squares { values: cells.map(cell => cell.value) }
+  scoring = Scoring { grid, template, cells, scorer }
+  detections = hunt.run(:squares, scoring, terms) else search.run(scoring, terms)
 
   matches = describe_all(template, detections, detection => {
     match_at(grid, template, cells, tolerance, detection)
@@ -67,47 +77,72 @@ fn match_at(
   })
 }
 
-fn quick_detections(
-  grid: Grid<F64>,
-  template: Template<F64>,
-  cells: [Cell<F64>],
-  terms: Terms,
-  effort: Effort = Effort {},
-) -> List<Detection>? {
-  hunt.run(:squares, grid, template, terms, effort, (x, y, orientation) => {
-    total_of(cells, found_under(grid, template, cells, x, y, orientation))
+// The template's compared values, in the order that their squares are added.
+data Squares { values: List<F64> }
+
+Squares is Scorer {
+  spec fn cost_of(self, found: [F64]) -> F64 { sum_of_squares(@values, found, @values.size) }
+
+  fn score_one(self, take found: List<F64>) -> F64 { total_of(@values, found) }
+
+  fn score_lanes(self, window: [F64], offsets: [Size], limit: F64) -> Costs? {
+    totals_of(@values, window, offsets, limit)
+  }
+}
+
+// Adds up the squares of the first `count` differences, in order.
+spec fn sum_of_squares(wanted: [F64], found: [F64], count: Int) -> F64 {
+  range_list(0, count).sum(i => {
+    difference = (found.get(i) else F64.nan()) - (wanted.get(i) else F64.nan())
+    difference * difference
   })
 }
 
-// Rounds just as one lane of `score` does.
-fn total_of(cells: [Cell<F64>], found: [F64]) -> F64 {
+// The score of a placement. `cells` are the template's compared cells, in the order that they're
+// added up, which only affects the rounding.
+pub spec fn true_score(
+  grid: Grid<F64>,
+  template: Template<F64>,
+  cells: [Cell<F64>],
+  area: Rect,
+  orientation: Orientation,
+) -> F64 {
+  sum_of_squares(
+    cells.map(cell => cell.value),
+    values_under(grid, template, cells, area.x, area.y, orientation),
+    cells.size,
+  )
+}
+
+fn total_of(values: [F64], found: [F64]) -> F64 {
+  claim identical(result, sum_of_squares(values, found, values.size))
+
   var total = 0.0
-  for i, cell in cells { total += (found[i] - cell.value) * (found[i] - cell.value) }
+  for i, value in values {
+    invariant identical(total, sum_of_squares(values, found, i))
+
+    total += (found[i] - value) * (found[i] - value)
+  }
+
   total
 }
 
-fn plain_detections(
-  grid: Grid<F64>,
-  template: Template<F64>,
-  cells: [Cell<F64>],
-  terms: Terms,
-) -> List<Detection> {
-  proved require terms.are_about(grid, template)
-  claim terms.are_met_by(result)
-
-  values = cells.map(cell => cell.value)
-  search.run(grid, template, cells, terms, (window, offsets, limit) => {
-    score(values, window, offsets, limit)
-  })
-}
-
-// A scoring function for `search.run`. Adding a square never lowers a total, even with rounding,
+// Adding a square never lowers a total, even with rounding,
 // and NaN stays NaN. So once no lane is within the limit, none of them can qualify.
-simd fn score(values: [F64], window: [F64], offsets: [Size], limit: F64) -> Costs? {
+simd fn totals_of(values: [F64], window: [F64], offsets: [Size], limit: F64) -> Costs? {
   require offsets.size == values.size
+  claim if result is some(costs) {
+    every lane in 0..lanes {
+      identical(costs[lane], sum_of_squares(values, values_at(window, offsets, lane), values.size))
+    }
+  }
 
   var totals = [0.0; lanes]
   for i, value in values {
+    invariant every lane in 0..lanes {
+      identical(totals[lane], sum_of_squares(values, values_at(window, offsets, lane), i))
+    }
+
     found = window[offsets[i]..offsets[i] + lanes]
     for lane in 0..lanes {
       difference = found[lane] - value

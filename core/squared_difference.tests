@@ -10,12 +10,14 @@ test "a hunt finds what the plain search does" (seed: u64) {
   (grid, template, options) = (sample.grid, sample.template, random_options(edit rng))
   if Gauge.new(:squares, grid, template) is none { return }
   cells = extremes_first(template)
+  scorer = Squares { values: cells.map(cell => cell.value) }
+  scoring = Scoring { grid, template, cells, scorer }
   var limit = F64.max_value()
   for _ in 0..2 {
     terms = Terms.new(grid, template, options, limit)
-    found = quick_detections(grid, template, cells, terms, dogged(edit rng))
+    found = hunt.run(:squares, scoring, terms, dogged(edit rng))
       else panic("a dogged hunt doesn't give up")
-    expect found == plain_detections(grid, template, cells, terms)
+    expect found == search.run(scoring, terms)
 
     // A limit that equals a score is the likeliest to be misjudged.
     limit = rng.choice(found)?.cost else return

@@ -8,7 +8,7 @@ pub type Template<T: Owned + Copy + Equal> { pub readonly cells: Grid<T?> }
   claim @cells.cells.any(cell => cell is not none)
 
 // A cell of the upright template that isn't masked.
-internal data Cell<T: Owned + Copy> { x: Size, y: Size, value: T }
+pub data Cell<T: Owned + Copy> { x: Size, y: Size, value: T }
 
 // `not_finite` holds the cell's column and row.
 pub type TemplateError = wrong_mask_size | nothing_to_compare | not_finite(Size, Size) | flat
