@@ -48,6 +48,7 @@ pub fn find_by_mismatches<T: Owned + Copy + Equal>(
 ) -> List<Match> {
   claim if options.max_matches is some(most) { result.size <= most }
   claim report.are_distinct(result, options.max_overlap_percent)
+  claim report.compare_different_cells(result, template)
   claim every i in 1..result.size { result[i - 1].score <= result[i].score }
   claim every found in result {
     report.is_placement(grid, template, options, found) and found.score <= F64(max_mismatches)
@@ -73,6 +74,7 @@ pub fn find_by_squared_difference(
   }
 
   claim if succeeds { report.are_distinct(result, options.max_overlap_percent) }
+  claim if succeeds { report.compare_different_cells(result, template) }
   claim if succeeds {
     every i in 1..result.size { result[i - 1].score <= result[i].score }
   }
@@ -117,6 +119,7 @@ pub fn find_by_correlation(
   }
 
   claim if succeeds { report.are_distinct(result, options.max_overlap_percent) }
+  claim if succeeds { report.compare_different_cells(result, template) }
   claim if succeeds {
     every i in 1..result.size { result[i - 1].score >= result[i].score }
   }

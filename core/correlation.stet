@@ -31,6 +31,7 @@ pub fn find(
   }
 
   claim if succeeds { report.are_distinct(result, options.max_overlap_percent) }
+  claim if succeeds { report.compare_different_cells(result, template) }
   claim if succeeds {
     every i in 1..result.size { result[i - 1].score >= result[i].score }
   }

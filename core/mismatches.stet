@@ -30,6 +30,7 @@ pub fn find<T: Owned + Copy + Equal>(
 ) -> List<Match> {
   claim if options.max_matches is some(most) { result.size <= most }
   claim report.are_distinct(result, options.max_overlap_percent)
+  claim report.compare_different_cells(result, template)
   claim every i in 1..result.size { result[i - 1].score <= result[i].score }
   claim every found in result {
     report.is_placement(grid, template, options, found) and found.score <= F64(max_mismatches)

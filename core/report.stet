@@ -87,6 +87,26 @@ pub spec fn are_distinct(matches: [Match], max_overlap: Percent) -> Bool {
   }
 }
 
+// No two matches compare the same cells, as a symmetric template with a masked margin on one side
+// could from two different areas.
+pub spec fn compare_different_cells<T: Owned + Copy + Equal>(
+  matches: [Match],
+  template: Template<T>,
+) -> Bool {
+  every i in 0..matches.size {
+    every j in 0..i {
+      bounds_of(matches[j], template) != bounds_of(matches[i], template)
+    }
+  }
+}
+
+spec fn bounds_of<T: Owned + Copy + Equal>(
+  found: Match,
+  template: Template<T>,
+) -> (Int, Int, Int, Int) {
+  template.compared_bounds(found.area.x, found.area.y, found.orientation)
+}
+
 // The match has an allowed orientation, and its area is the template's in that orientation, and is
 // inside the grid.
 pub spec fn is_placement<T: Owned + Copy + Equal>(
@@ -124,7 +144,13 @@ pub proof fn matches_meet_terms<T: Owned + Copy + Equal>(
   require matches.size == detections.size
   require every i, found in matches { shows(found, template, detections[i]) }
   claim are_distinct(matches, options.max_overlap_percent)
+  claim compare_different_cells(matches, template)
   claim every found in matches { is_placement(grid, template, options, found) }
 
   prove every i, found in matches { found.area == terms.spacing.area(detections[i]) }
+  prove every i, found in matches {
+    core = terms.spacing.compared_area(detections[i])
+    bounds_of(found, template)
+      == (core.x, core.y, core.x + core.width - 1, core.y + core.height - 1)
+  }
 }

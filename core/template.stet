@@ -71,7 +71,7 @@ internal fn Template.compared(self) -> List<Cell<T>> {
   claim @has_cells(result)
   claim every x in 0..@cells.width {
     every y in 0..@cells.height {
-      if @cells.at(x, y) is not none {
+      if @compares(x, y) {
         any cell in result { (cell.x, cell.y) == (x, y) }
       }
     }
@@ -130,9 +130,22 @@ pub fn Template.distinct_orientations(
   allowed: [Orientation] = Orientation.all,
 ) -> List<Orientation> {
   claim every orientation in result { allowed.has(orientation) }
+  claim every orientation in allowed {
+    any kept in result {
+      kept == orientation or kept.apply(@cells) == orientation.apply(@cells)
+    }
+  }
 
   var distinct = List<Orientation>(), looks = List<Grid<T?>>()
-  for orientation in Orientation.all {
+  for i, orientation in Orientation.all {
+    invariant looks.size == distinct.size
+      and every j, look in looks { identical(look, distinct[j].apply(@cells)) }
+    invariant every done in allowed {
+      if Int(done) < i {
+        any kept in distinct { kept == done or kept.apply(@cells) == done.apply(@cells) }
+      }
+    }
+
     if not allowed.has(orientation) { continue }
     look = orientation.apply(@cells)
     if not looks.has(look) {
@@ -146,11 +159,98 @@ pub fn Template.distinct_orientations(
 
 // Returns the smallest rectangle around the upright template's compared cells.
 internal fn Template.core(self) -> Rect {
+  claim (result.x, result.x + result.width) == @compared_columns()
+  claim (result.y, result.y + result.height) == @compared_rows()
+
   var left = @cells.width, top = @cells.height, right = 0, bottom = 0
-  for cell in @compared() {
+  cells = @compared()
+  for i, cell in cells {
+    invariant every done in cells[..i] { left <= done.x < right and top <= done.y < bottom }
+    invariant if i == 0 {
+      (left, top, right, bottom) == (@cells.width, @cells.height, 0, 0)
+    } else {
+      @has_column(left) and @has_column(right - 1) and @has_row(top) and @has_row(bottom - 1)
+    }
+
+    prove @compares(cell.x, cell.y)
     (left, top) = (min(left, cell.x), min(top, cell.y))
     (right, bottom) = (max(right, cell.x + 1), max(bottom, cell.y + 1))
   }
 
+  prove every x in 0..@cells.width {
+    if @has_column(x) { left <= x < right }
+  }
+
+  prove every y in 0..@cells.height {
+    if @has_row(y) { top <= y < bottom }
+  }
+
+  prove any cell in cells { @compares(cell.x, cell.y) } by { has_a_cell(self) }
+  prove @has_column(left) and @has_column(right - 1) and @has_row(top) and @has_row(bottom - 1)
+  proof has_span(@used_columns(), left, right)
+  proof has_span(@used_rows(), top, bottom)
   Rect { x: left, y: top, width: right - left, height: bottom - top }
+}
+
+internal spec fn Template.compares(self, x: Int, y: Int) -> Bool {
+  0 <= x < @cells.width
+    and 0 <= y < @cells.height
+    and @cells.cells.get(y * @cells.width + x) is some(some(_))
+}
+
+spec fn Template.has_column(self, x: Int) -> Bool {
+  any y in 0..@cells.height { @compares(x, y) }
+}
+
+spec fn Template.has_row(self, y: Int) -> Bool {
+  any x in 0..@cells.width { @compares(x, y) }
+}
+
+// The first column that has a compared cell, and the one after the last.
+internal spec fn Template.compared_columns(self) -> (Int, Int) { span_of(@used_columns()) }
+
+internal spec fn Template.compared_rows(self) -> (Int, Int) { span_of(@used_rows()) }
+
+spec fn Template.used_columns(self) -> [Bool] {
+  range_list(0, @cells.width).map(x => @has_column(x))
+}
+
+spec fn Template.used_rows(self) -> [Bool] { range_list(0, @cells.height).map(y => @has_row(y)) }
+
+spec fn span_of(used: [Bool]) -> (Int, Int) {
+  (
+    used.find_where(is_used => is_used) else 0,
+    (used.find_last_where(is_used => is_used) else 0) + 1,
+  )
+}
+
+proof fn has_span(used: [Bool], start: Int, end: Int) {
+  require 0 <= start < end <= used.size, used[start], used[end - 1]
+  require every i, is_used in used {
+    if is_used { start <= i < end }
+  }
+
+  claim span_of(used) == (start, end)
+}
+
+// The left, top, right and bottom of the grid's cells that a placement at (x, y) compares.
+internal spec fn Template.compared_bounds(
+  self,
+  x: Int,
+  y: Int,
+  orientation: Orientation,
+) -> (Int, Int, Int, Int) {
+  (columns, rows) = (@compared_columns(), @compared_rows())
+  (a, b) =
+    (@landing(columns.0, rows.0, orientation), @landing(columns.1 - 1, rows.1 - 1, orientation))
+  (x + min(a.0, b.0), y + min(a.1, b.1), x + max(a.0, b.0), y + max(a.1, b.1))
+}
+
+proof fn has_a_cell<T: Owned + Copy + Equal>(template: Template<T>) {
+  claim any x in 0..template.cells.width { template.has_column(x) }
+
+  if template.cells.cells.find_where(cell => cell is not none) is some(at) {
+    prove template.compares(at % template.cells.width, at / template.cells.width)
+    prove template.has_column(at % template.cells.width)
+  }
 }

@@ -55,6 +55,8 @@ pub spec fn Terms.are_for<T: Owned + Copy + Equal>(
   options: Options,
 ) -> Bool {
   @are_about(grid, template)
+    and (@spacing.core.x, @spacing.core.x + @spacing.core.width) == template.compared_columns()
+    and (@spacing.core.y, @spacing.core.y + @spacing.core.height) == template.compared_rows()
     and @spacing.max_overlap == options.max_overlap_percent
     and @max_matches == options.max_matches
     and every orientation in @orientations { options.orientations.has(orientation) }
