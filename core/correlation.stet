@@ -101,6 +101,9 @@ fn Pearson.new(take shape: Shape) -> Pearson {
 Pearson is Scorer {
   spec fn cost_of(self, found: [F64]) -> F64 { @shape.cost_of(found) }
 
+  // The bound's slack for rounding is worked out by hand.
+  spec fn abandons_surely(self) -> Bool { false }
+
   fn score_one(self, take found: List<F64>) -> F64 { @shape.cost_at(found) }
 
   fn score_lanes(self, window: [F64], offsets: [Size], limit: F64) -> Costs? {

@@ -312,11 +312,7 @@ fn Hunt.settle<S: Scorer>(
 
   @look_closely(grid, leads)
   var guesses = @take_guesses(rank)
-  likely = select(
-    edit guesses,
-    @terms.spacing,
-    if @is_costly { @chosen.room() else guesses.size } else { 0 },
-  )
+  likely = select(edit guesses, @terms.spacing, if @is_costly { @chosen.room() } else { 0 })
   costs = parallel.map(likely, guess => scoring.cost_at(guess.x, guess.y, guess.orientation))
   for i, cost in costs { @add_score(likely[i], cost) }
   var passed = 0

@@ -17,6 +17,9 @@ internal trait Scorer {
   // The exact cost of a placement that has these values under the compared cells.
   spec cost_of(self, found: [F64]) -> F64
 
+  // Whether it's proved that `score_lanes` never abandons a placement that's within the limit.
+  spec abandons_surely(self) -> Bool
+
   score_one(self, take found: List<F64>) -> F64 uses nothing
     claim identical(result, @cost_of(old found))
 
@@ -27,6 +30,9 @@ internal trait Scorer {
       every lane in 0..lanes {
         identical(costs[lane], @cost_of(values_at(window, offsets, lane)))
       }
+    }
+    claim if result is none and @abandons_surely() {
+      every lane in 0..lanes { not (@cost_of(values_at(window, offsets, lane)) <= limit) }
     }
 }
 

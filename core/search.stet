@@ -3,6 +3,7 @@
 
 import parallel
 import ./grid { Grid, Rect }
+import ./numbers { values_under }
 import ./orientation { Orientation }
 import ./scoring { Costs, Scorer, Scoring, lanes, values_at }
 import ./shortlist { Shortlist }
@@ -14,6 +15,8 @@ import ./terms { Terms }
 pub const batch = 4
 
 pub inline fn any_within(costs: Costs, limit: F64) -> Bool {
+  claim result == any lane in 0..lanes { costs[lane] <= limit }
+
   var within: u32 = 0
   for lane in 0..lanes {
     within |= if costs[lane] <= limit { u32(1) << lane } else { 0 }
@@ -33,7 +36,9 @@ type Layout {
 
 // Each compared cell is inside the layout's rectangle.
 spec fn Layout.suits(self, grid_width: Size) -> Bool {
-  every offset in @offsets { offset < (@height - 1) * grid_width + @width }
+  @width > 0
+    and @height > 0
+    and every offset in @offsets { offset < (@height - 1) * grid_width + @width }
 }
 
 // Returns the cells that a detection covers, whether or not they're masked.
@@ -47,12 +52,31 @@ internal fn run<S: Scorer>(scoring: Scoring<S>, terms: Terms) -> List<Detection>
   proved require terms.are_about(scoring.grid, scoring.template)
   claim terms.are_met_by(result)
   claim every detection in result { scoring.is_exact(detection) }
+  claim if scoring.scorer.abandons_surely() {
+    every each: Detection {
+      if terms.allow(each) and scoring.is_exact(each) {
+        terms.spacing.accounts_for(result, terms.max_matches, each)
+      }
+    }
+  }
 
   (grid, scorer) = (scoring.grid, scoring.scorer)
   if terms.max_matches == 0 or grid.cells.is_empty() { return [] }
   layouts = terms.orientations.map(
     orientation => lay_out(scoring.template, scoring.cells, orientation, grid.width)
   )
+
+  prove every each: Detection {
+    is_true(grid, layouts, scorer, each)
+      == (terms.have_placement(each.x, each.y, each.orientation) and scoring.is_exact(each))
+  } by {
+    prove every layout in layouts {
+      identical(
+        values_at(grid.cells, layout.offsets, each.y * grid.width + each.x),
+        values_under(grid, scoring.template, scoring.cells, each.x, each.y, layout.orientation),
+      )
+    }
+  }
 
   // If a cutoff was too tight, the scan is repeated with room for twice as many detections. A quota
   // that the grid can't fill cuts nothing off, so this ends.
@@ -80,33 +104,48 @@ fn scan(grid: Grid<F64>, layouts: [Layout], edit shortlist: Shortlist, scorer: a
   proved require every layout in layouts { layout.suits(grid.width) }
   proved require shortlist.detections.is_empty()
   claim every detection in shortlist.detections { is_true(grid, layouts, scorer, detection) }
+  claim every each: Detection {
+    if is_due(grid, layouts, scorer, shortlist.max_cost, each) { shortlist.covers(each) }
+  }
 
   across = grid.width.ceil_div(job_width)
   job_work = min(grid.width, job_width) * layouts.sum(layout => layout.offsets.size)
   var done = 0
   while done < across * grid.height {
     invariant every detection in shortlist.detections { is_true(grid, layouts, scorer, detection) }
+    invariant every each: Detection {
+      if is_due(grid, layouts, scorer, shortlist.max_cost, each) and job_of(grid, each) < done {
+        shortlist.covers(each)
+      }
+    }
 
     (first, limit) = (done, shortlist.limit)
     wave = min(4 + min(done / 8, 250), across * grid.height - done)
     if job_work < least_parallel_work / wave {
-      shortlist.add_all(
-        scan_job(grid, layouts, done % across * job_width, done / across, limit, scorer)
-      )
+      shortlist.add_all(scan_job(grid, layouts, done, limit, scorer))
       done += 1
     } else {
-      found = parallel.filled_by(wave, i => {
-        scan_job(
-          grid,
-          layouts,
-          (first + i) % across * job_width,
-          (first + i) / across,
-          limit,
-          scorer,
-        )
-      })
+      found = parallel.filled_by(wave, i => scan_job(grid, layouts, first + i, limit, scorer))
+      spec before = shortlist
+      for i, detections in found {
+        invariant every detection in shortlist.detections {
+          is_true(grid, layouts, scorer, detection)
+        }
 
-      for detections in found { shortlist.add_all(detections) }
+        invariant every each: Detection {
+          if before.covers(each) { shortlist.covers(each) }
+        }
+
+        invariant every each: Detection {
+          if is_due(grid, layouts, scorer, limit, each)
+              and first <= job_of(grid, each) < first + i {
+            shortlist.covers(each)
+          }
+        }
+
+        shortlist.add_all(detections)
+      }
+
       done += wave
     }
   }
@@ -115,28 +154,105 @@ fn scan(grid: Grid<F64>, layouts: [Layout], edit shortlist: Shortlist, scorer: a
 fn scan_job(
   grid: Grid<F64>,
   layouts: [Layout],
-  left: Size,
-  y: Size,
+  job: Size,
   limit: F64,
   scorer: any Scorer,
 ) -> List<Detection> {
   proved require every layout in layouts { layout.suits(grid.width) }
   claim every detection in result { is_true(grid, layouts, scorer, detection) }
+  claim every each: Detection {
+    if is_due(grid, layouts, scorer, limit, each) and job_of(grid, each) == job { result.has(each) }
+  }
 
+  across = grid.width.ceil_div(job_width)
+  (left, y) = (job % across * job_width, job / across)
   var found = List<Detection>()
-  for x in left..min(left + job_width, grid.width) by lanes {
-    for layout in layouts {
-      costs = score_block(grid, layout, x, y, limit, scorer) else continue
-      for lane in 0..min(lanes, grid.width - layout.width + 1 - x) {
-        cost = costs[lane]
-        if cost <= limit {
-          found.push(Detection { cost, x: x + lane, y, orientation: layout.orientation })
+  for step in 0..min(job_width, grid.width - left).ceil_div(lanes) {
+    invariant every detection in found { is_true(grid, layouts, scorer, detection) }
+    invariant every each: Detection {
+      if is_due(grid, layouts, scorer, limit, each)
+          and each.y == y
+          and left <= each.x < left + lanes * step {
+        found.has(each)
+      }
+    }
+
+    spec before = found
+    x = left + lanes * step
+    for i, layout in layouts {
+      invariant every detection in found { is_true(grid, layouts, scorer, detection) }
+      invariant every each in before { found.has(each) }
+      invariant every each: Detection {
+        if is_due(grid, layouts[..i], scorer, limit, each)
+            and each.y == y
+            and x <= each.x < x + lanes {
+          found.has(each)
         }
       }
+
+      scan_block(grid, layout, x, y, limit, scorer, edit found)
     }
   }
 
   found
+}
+
+// Adds the placements from (x, y) rightward that are within the limit.
+inline fn scan_block(
+  grid: Grid<F64>,
+  layout: Layout,
+  x: Size,
+  y: Size,
+  limit: F64,
+  scorer: any Scorer,
+  edit found: List<Detection>,
+) {
+  proved require layout.suits(grid.width)
+  claim every each in found { (old found).has(each) or layout.has(grid, scorer, each) }
+  claim every each in old found { found.has(each) }
+  claim every each: Detection {
+    if scorer.abandons_surely()
+        and layout.has(grid, scorer, each)
+        and each.cost <= limit
+        and each.y == y
+        and x <= each.x < x + lanes {
+      found.has(each)
+    }
+  }
+
+  costs = score_block(grid, layout, x, y, limit, scorer) else return
+  for lane in 0..min(lanes, grid.width - layout.width + 1 - x) {
+    invariant every each in found { (old found).has(each) or layout.has(grid, scorer, each) }
+    invariant every each in old found { found.has(each) }
+    invariant every each: Detection {
+      if layout.has(grid, scorer, each)
+          and each.cost <= limit
+          and each.y == y
+          and x <= each.x < x + lane {
+        found.has(each)
+      }
+    }
+
+    cost = costs[lane]
+    if cost <= limit {
+      found.push(Detection { cost, x: x + lane, y, orientation: layout.orientation })
+    }
+  }
+}
+
+spec fn job_of(grid: Grid<F64>, detection: Detection) -> Int {
+  detection.y * grid.width.ceil_div(job_width) + detection.x / job_width
+}
+
+// The detection is one that a scan is proved to find.
+spec fn is_due(
+  grid: Grid<F64>,
+  layouts: [Layout],
+  scorer: any Scorer,
+  limit: F64,
+  detection: Detection,
+) -> Bool {
+  scorer.abandons_surely() and is_true(grid, layouts, scorer, detection) and detection.cost <= limit
 }
 
 // The detection is inside the grid in one of the layouts, and has its exact cost.
@@ -199,6 +315,15 @@ inline fn score_block(
           costs[lane],
           scorer.cost_of(values_at(grid.cells, layout.offsets, y * grid.width + x + lane)),
         )
+      }
+    }
+  }
+
+  claim if result is none and scorer.abandons_surely() and y + layout.height <= grid.height {
+    every lane in 0..lanes {
+      if x + lane + layout.width <= grid.width {
+        not (scorer.cost_of(values_at(grid.cells, layout.offsets, y * grid.width + x + lane))
+          <= limit)
       }
     }
   }

@@ -18,13 +18,22 @@ internal type Shortlist {
   // The most that the next detection may cost.
   pub readonly limit: F64,
   pub readonly detections: List<Detection> = [],
-  is_cut: Bool = false,
+  cutoff: Cost? = none,
   size_at_last_review: Size = 0,
 }
   claim every cost: Cost {
-    if cost <= @limit { cost <= @max_cost }
+    (cost <= @limit) == (cost <= @max_cost and if @cutoff is some(last) { cost < last })
   }
-  claim every detection in @detections { detection.cost <= @max_cost }
+
+  claim if @cutoff is some(last) { last <= @max_cost }
+  claim every detection in @detections {
+    detection.cost <= @max_cost and if @cutoff is some(last) { detection.cost <= last }
+  }
+
+// The detection is on the list, or is no better than any that can be.
+internal spec fn Shortlist.covers(self, detection: Detection) -> Bool {
+  @detections.has(detection) or (@cutoff is some(last) and last <= detection.cost)
+}
 
 internal fn Shortlist.new(spacing: Spacing, quota: Size?, max_cost: F64) -> Shortlist {
   Shortlist { spacing, quota, max_cost, limit: max_cost }
@@ -39,8 +48,22 @@ internal fn Shortlist.add(edit self, detection: Detection) {
 // Adds those that cost no more than the limit, and then reviews it.
 internal fn Shortlist.add_all(edit self, detections: [Detection]) {
   claim every kept in @detections { (old @detections).has(kept) or detections.has(kept) }
+  claim every each: Detection {
+    if (old self).covers(each) { @covers(each) }
+  }
 
-  for detection in detections {
+  claim every each in detections {
+    if each.cost <= @max_cost { @covers(each) }
+  }
+
+  for i, detection in detections {
+    invariant @cutoff == old @cutoff
+    invariant every kept in @detections { (old @detections).has(kept) or detections.has(kept) }
+    invariant every each in old @detections { @detections.has(each) }
+    invariant every each in detections[..i] {
+      if each.cost <= @max_cost { @covers(each) }
+    }
+
     if detection.cost <= @limit { @add(detection) }
   }
 
@@ -50,6 +73,11 @@ internal fn Shortlist.add_all(edit self, detections: [Detection]) {
 // Moves the cutoff up if it can. Every detection that's added afterward has to be later in reading
 // order than all those before, so that it loses a tie.
 internal fn Shortlist.review(edit self) {
+  claim every kept in @detections { (old @detections).has(kept) }
+  claim every each: Detection {
+    if (old self).covers(each) { @covers(each) }
+  }
+
   quota = @quota else return
 
   // Waiting for the list to double keeps the time spent on sorting in proportion.
@@ -59,7 +87,7 @@ internal fn Shortlist.review(edit self) {
   if best.size == quota and best.last() is some(cutoff) {
     @detections.retain(detection => not ranks_before(cutoff, detection))
     @limit = cutoff.cost.nextafter(-F64.infinity())
-    @is_cut = true
+    @cutoff = cutoff.cost
   }
 
   @size_at_last_review = @detections.size
@@ -67,7 +95,16 @@ internal fn Shortlist.review(edit self) {
 
 // Returns the detections to report, or none if some of them may have been cut off.
 internal fn Shortlist.finish(edit self, max_matches: Size?) -> List<Detection>? {
-  limit = max_matches else @detections.size
-  best = select(edit @detections, @spacing, limit)
-  if @is_cut and best.size != max_matches { none } else { best }
+  claim if result is some(best) {
+    @spacing.is_selection(best, max_matches) and every each in best { (old @detections).has(each) }
+  }
+
+  claim if result is some(best) {
+    every each: Detection {
+      if (old self).covers(each) { @spacing.accounts_for(best, max_matches, each) }
+    }
+  }
+
+  best = select(edit @detections, @spacing, max_matches)
+  if @cutoff is not none and best.size != max_matches { none } else { best }
 }

@@ -84,6 +84,8 @@ data Squares { values: List<F64> }
 Squares is Scorer {
   spec fn cost_of(self, found: [F64]) -> F64 { sum_of_squares(@values, found, @values.size) }
 
+  spec fn abandons_surely(self) -> Bool { true }
+
   fn score_one(self, take found: List<F64>) -> F64 { total_of(@values, found) }
 
   fn score_lanes(self, window: [F64], offsets: [Size], limit: F64) -> Costs? {
@@ -138,6 +140,12 @@ simd fn totals_of(values: [F64], window: [F64], offsets: [Size], limit: F64) -> 
     }
   }
 
+  claim if result is none {
+    every lane in 0..lanes {
+      not (sum_of_squares(values, values_at(window, offsets, lane), values.size) <= limit)
+    }
+  }
+
   var totals = [0.0; lanes]
   for i, value in values {
     invariant every lane in 0..lanes {
@@ -150,8 +158,25 @@ simd fn totals_of(values: [F64], window: [F64], offsets: [Size], limit: F64) -> 
       totals[lane] += difference * difference
     }
 
-    if i % batch == batch - 1 and not search.any_within(totals, limit) { return none }
+    if i % batch == batch - 1 and not search.any_within(totals, limit) {
+      prove every lane in 0..lanes {
+        not (sum_of_squares(values, values_at(window, offsets, lane), values.size) <= limit)
+      } by {
+        totals_only_rise(values, values_at(window, offsets, lane), i + 1, values.size, limit)
+      }
+
+      return none
+    }
   }
 
   totals
+}
+
+proof fn totals_only_rise(wanted: [F64], found: [F64], done: Int, count: Int, limit: F64) {
+  require 0 <= done <= count
+  claim if sum_of_squares(wanted, found, count) <= limit {
+    sum_of_squares(wanted, found, done) <= limit
+  }
+
+  if done < count { totals_only_rise(wanted, found, done, count - 1, limit) }
 }

@@ -70,24 +70,23 @@ pub fn ranks_before(a: Detection, b: Detection) -> Bool {
 
 // Sorts the detections best first, and returns up to `limit` of them. Each is taken unless it
 // clashes with one that has been taken already.
-pub fn select(edit detections: [Detection], spacing: Spacing, limit: Size) -> List<Detection> {
+pub fn select(edit detections: [Detection], spacing: Spacing, limit: Size?) -> List<Detection> {
   claim is_permutation(detections, old detections)
-  claim result.size <= limit
   claim every reported in result { (old detections).has(reported) }
-  claim spacing.is_well_spaced(result)
+  claim spacing.is_selection(result, limit)
   claim every detection in old detections { spacing.accounts_for(result, limit, detection) }
 
   detections.sort_with(ranks_before)
 
   var taken = List<Detection>(), neighbors = Neighbors { spacing, blocks: Map() }
   for at, detection in detections {
-    invariant taken.size <= limit and neighbors.spacing == spacing
+    invariant neighbors.spacing == spacing
     invariant every reported in taken { detections[..at].has(reported) }
     invariant every reported in taken {
       every later in detections[at..] { reported.cost <= later.cost }
     }
 
-    invariant spacing.is_well_spaced(taken)
+    invariant spacing.is_selection(taken, limit)
     invariant every reported in taken { neighbors.holds(reported) }
     invariant every _, filed in neighbors.blocks {
       every other in filed { taken.has(other) }
@@ -97,7 +96,7 @@ pub fn select(edit detections: [Detection], spacing: Spacing, limit: Size) -> Li
       taken.has(earlier) or any reported in taken { spacing.suppresses(reported, earlier) }
     }
 
-    if taken.size == limit { break }
+    if limit == taken.size { break }
     if neighbors.has_clash(detection) { continue }
     taken.push(detection)
     neighbors.add(detection)
