@@ -10,6 +10,7 @@ must terminate
 
 import ./core/correlation
 import ./core/grid as grids
+import ./core/hunt
 import ./core/mismatches
 import ./core/numbers { extremes_first }
 import ./core/orientation as orientations
@@ -97,6 +98,31 @@ pub fn find_by_squared_difference(
     }
   }
 
+  // A large search is only tested, since it rests on margins for rounding.
+  claim if succeeds and grid.cells.size * template.cells.cells.size <= hunt.small_search {
+    squared_difference.misses_nothing(
+      result,
+      grid,
+      template,
+      extremes_first(template),
+      template.distinct_orientations(options.orientations),
+      options,
+      max_total,
+    )
+  }
+
+  tested claim if succeeds {
+    squared_difference.misses_nothing(
+      result,
+      grid,
+      template,
+      extremes_first(template),
+      template.distinct_orientations(options.orientations),
+      options,
+      max_total,
+    )
+  }
+
   squared_difference.find(grid, template, max_total, options, tolerance)
 }
 
@@ -140,6 +166,18 @@ pub fn find_by_correlation(
         found.orientation,
       )
     }
+  }
+
+  tested claim if succeeds {
+    correlation.misses_nothing(
+      result,
+      grid,
+      template,
+      extremes_first(template),
+      template.distinct_orientations(options.orientations),
+      options,
+      min_correlation,
+    )
   }
 
   correlation.find(grid, template, min_correlation, options, tolerance)

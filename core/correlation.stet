@@ -125,6 +125,30 @@ pub spec fn true_score(
   -cost_between(wanted, dot(wanted, wanted, wanted.size), found)
 }
 
+// The matches account for every placement in these orientations that qualifies.
+pub spec fn misses_nothing(
+  matches: [Match],
+  grid: Grid<F64>,
+  template: Template<F64>,
+  cells: [Cell<F64>],
+  orientations: [Orientation],
+  options: Options,
+  min_correlation: F64,
+) -> Bool {
+  every orientation in orientations {
+    every y in 0..grid.height {
+      every x in 0..grid.width {
+        if report.area_at(grid, template, x, y, orientation) is some(area) {
+          score = true_score(grid, template, cells, area, orientation)
+          if score >= min_correlation {
+            report.accounts_for(matches, template, options, area, orientation, score, :highest)
+          }
+        }
+      }
+    }
+  }
+}
+
 // The values' levels, less the mean of those.
 spec fn deviations_of(values: [F64]) -> [F64] {
   levels = levels_of(values)

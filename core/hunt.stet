@@ -25,11 +25,14 @@ import ./sweep { Wanted, cycles_to_sweep, jobs_of, sweeps_for }
 import ./template { Template }
 import ./terms { Terms }
 
+// A search is never a hunt unless the grid's cells times the template's are more than this.
+pub const small_search = 3_000_000
+
 // Where one way of working gives way to another. That never changes the results, and tests move the
 // lines, to reach every stage in a small grid.
 pub data Effort {
   // The plain search is quicker if it would compare fewer cells than this, in one orientation.
-  least_work: Size = 3_000_000,
+  least_work: Size = small_search,
   // How many placements may be scored in vain. A large grid adds to it.
   patience: Size = 256,
   // A template with this many cells takes so long to compare that it pays to look ahead.
@@ -39,6 +42,8 @@ pub data Effort {
 }
 
 fn Effort.is_worthwhile(self, grid: Grid<F64>, template: Template<F64>) -> Bool {
+  claim if result { grid.cells.size * template.cells.cells.size > @least_work }
+
   shortest = min(template.cells.width, template.cells.height)
   positions = max(grid.width - shortest + 1, 0) * max(grid.height - shortest + 1, 0)
   positions > @least_work / min(template.cells.cells.size, 50_000)
@@ -83,6 +88,10 @@ internal fn run<S: Scorer>(
 ) -> List<Detection>? {
   claim if result is some(detections) {
     terms.are_met_by(detections) and every detection in detections { scoring.is_exact(detection) }
+  }
+
+  claim if scoring.grid.cells.size * scoring.template.cells.cells.size <= effort.least_work {
+    result is none
   }
 
   (grid, template) = (scoring.grid, scoring.template)

@@ -123,6 +123,50 @@ pub spec fn is_placement<T: Owned + Copy + Equal>(
     and area.y + area.height <= grid.height
 }
 
+// A placement that has this score is reported, or is too close to a match that's as good, or is no
+// better than any in a list that's full.
+pub spec fn accounts_for<T: Owned + Copy + Equal>(
+  matches: [Match],
+  template: Template<T>,
+  options: Options,
+  area: Rect,
+  orientation: Orientation,
+  score: F64,
+  best: Best,
+) -> Bool {
+  bounds = template.compared_bounds(area.x, area.y, orientation)
+  (any found in matches {
+    best.is_as_good(found.score, score)
+      and (not is_apart(found.area, area, options.max_overlap_percent)
+        or bounds_of(found, template) == bounds)
+  })
+    or (options.max_matches is some(most)
+      and matches.size == most
+      and every found in matches { best.is_as_good(found.score, score) })
+}
+
+pub type Best = lowest | highest
+
+spec fn Best.is_as_good(self, score: F64, other: F64) -> Bool {
+  if self is :lowest { score <= other } else { score >= other }
+}
+
+// The area of a placement at (x, y), if that's inside the grid.
+pub spec fn area_at<T: Owned + Copy + Equal>(
+  grid: Grid<T>,
+  template: Template<T>,
+  x: Size,
+  y: Size,
+  orientation: Orientation,
+) -> Rect? {
+  (width, height) = orientation.size_of(template.cells.width, template.cells.height)
+  if x + width <= grid.width and y + height <= grid.height {
+    Rect { x, y, width, height }
+  } else {
+    none
+  }
+}
+
 // The match is where the detection is.
 pub spec fn shows<T: Owned + Copy + Equal>(
   found: Match,
@@ -153,4 +197,38 @@ pub proof fn matches_meet_terms<T: Owned + Copy + Equal>(
     bounds_of(found, template)
       == (core.x, core.y, core.x + core.width - 1, core.y + core.height - 1)
   }
+}
+
+pub proof fn matches_account_for<T: Owned + Copy + Equal>(
+  grid: Grid<T>,
+  template: Template<T>,
+  options: Options,
+  terms: Terms,
+  detections: [Detection],
+  matches: [Match],
+  other: Detection,
+) {
+  require terms.are_for(grid, template, options), matches.size == detections.size
+  require every i, found in matches {
+    shows(found, template, detections[i]) and found.score == detections[i].cost
+  }
+
+  require terms.spacing.accounts_for(detections, terms.max_matches, other)
+  claim accounts_for(
+    matches,
+    template,
+    options,
+    area_of(template, other),
+    other.orientation,
+    other.cost,
+    :lowest,
+  )
+
+  prove every each: Detection {
+    core = terms.spacing.compared_area(each)
+    template.compared_bounds(each.x, each.y, each.orientation)
+      == (core.x, core.y, core.x + core.width - 1, core.y + core.height - 1)
+  }
+
+  prove every i, found in matches { found.area == terms.spacing.area(detections[i]) }
 }

@@ -32,6 +32,7 @@ pub fn Terms.new<T: Owned + Copy + Equal>(
   max_cost: F64,
 ) -> Terms {
   claim result.are_for(grid, template, options) and identical(result.max_cost, max_cost)
+  claim result.orientations == template.distinct_orientations(options.orientations)
 
   Terms {
     width: grid.width,
