@@ -2,7 +2,7 @@
 
 import ./correlation_bound { Bound }
 import ./grid { Grid, Rect }
-import ./hunt
+import ./hunt { Effort }
 import ./levels { Scale, ascending, highest, levels_of, lowest, which_differ }
 import ./numbers { NonNegative, extremes_first, found_under, values_under }
 import ./orientation { Orientation }
@@ -25,6 +25,7 @@ pub fn find(
   min_correlation: Correlation,
   options: Options,
   tolerance: NonNegative,
+  effort: Effort = Effort {},
 ) -> List<Match> fails TemplateError {
   claim if succeeds {
     if options.max_matches is some(most) { result.size <= most }
@@ -58,7 +59,7 @@ pub fn find(
   terms = Terms.new(grid, template, options, -min_correlation)
   prove identical(levels, levels_of(cells.map(cell => cell.value)))
   prove identical(scorer.shape.deviations, deviations_of(cells.map(cell => cell.value)))
-  detections = hunt.run(:correlation, scoring, terms) else search.run(scoring, terms)
+  detections = hunt.run(:correlation, scoring, terms, effort) else search.run(scoring, terms)
 
   order = ascending(levels)
   matches = describe_all(template, detections, detection => {

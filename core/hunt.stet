@@ -84,7 +84,7 @@ internal fn run<S: Scorer>(
   metric: Metric,
   scoring: Scoring<S>,
   terms: Terms,
-  effort: Effort = Effort {},
+  effort: Effort,
 ) -> List<Detection>? {
   claim if result is some(detections) {
     terms.are_met_by(detections) and every detection in detections { scoring.is_exact(detection) }

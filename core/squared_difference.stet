@@ -1,7 +1,7 @@
 // Scores a placement by the sum of the squares of its cells' differences.
 
 import ./grid { Grid, Rect }
-import ./hunt
+import ./hunt { Effort }
 import ./numbers { NonNegative, extremes_first, found_under, values_under }
 import ./orientation { Orientation }
 import ./report { Match, describe, describe_all }
@@ -17,6 +17,7 @@ pub fn find(
   max_total: NonNegative,
   options: Options,
   tolerance: NonNegative,
+  effort: Effort = Effort {},
 ) -> List<Match> fails TemplateError {
   claim if succeeds {
     if options.max_matches is some(most) { result.size <= most }
@@ -41,7 +42,7 @@ pub fn find(
     }
   }
 
-  claim if succeeds and grid.cells.size * template.cells.cells.size <= hunt.small_search {
+  claim if succeeds and grid.cells.size * template.cells.cells.size <= effort.least_work {
     misses_nothing(
       result,
       grid,
@@ -59,14 +60,14 @@ pub fn find(
   terms = Terms.new(grid, template, options, min(max_total, F64.max_value()))
   scorer = Squares { values: cells.map(cell => cell.value) }
   scoring = Scoring { grid, template, cells, scorer }
-  detections = hunt.run(:squares, scoring, terms) else search.run(scoring, terms)
+  detections = hunt.run(:squares, scoring, terms, effort) else search.run(scoring, terms)
 
   matches = describe_all(template, detections, detection => {
     match_at(grid, template, cells, tolerance, detection)
   })
 
   proof report.matches_meet_terms(grid, template, options, terms, detections, matches)
-  prove if grid.cells.size * template.cells.cells.size <= hunt.small_search {
+  prove if grid.cells.size * template.cells.cells.size <= effort.least_work {
     misses_nothing(matches, grid, template, cells, terms.orientations, options, max_total)
   } by {
     nothing_is_missed(scoring, options, terms, max_total, detections, matches)

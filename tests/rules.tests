@@ -1,43 +1,22 @@
-// The rules of NOTES.md that compare one search with another, on awkward numbers.
+// The rules of NOTES.md that compare one search with another, on awkward numbers, and in every way
+// that a search may be run.
 
-import patches {
-  Match, Options, find_by_correlation, find_by_mismatches, find_by_squared_difference,
-}
+import patches { Options, Rect }
 import random { Rng }
+import ../core/hunt
 import ./model { Scene }
-import ./scenes { grid_of, random_scene, template_of }
-
-type Metric = mismatches | squared_difference | correlation
-
-// With no limit, no placement can be abandoned.
-fn find(metric: Metric, scene: Scene, limit: F64? = none) -> List<Match> {
-  (grid, template) = (grid_of(scene), template_of(scene))
-  match metric {
-    :mismatches => {
-      most = (limit else F64(template.cells.cells.size)).to_int() else panic("a count is finite")
-      find_by_mismatches(grid, template, most, scene.options)
-    }
-    :squared_difference =>
-      find_by_squared_difference(grid, template, limit else F64.infinity(), scene.options)
-    :correlation => find_by_correlation(
-      grid,
-      template,
-      limit else -1.0,
-      scene.options,
-    ) catch :flat {
-      []
-    }
-  }
-}
+import ./scenes { any_scene }
+import ./ways { Metric, Way }
 
 const odd_values = [F64.nan(), F64.infinity(), -F64.max_value(), 1e300, 1e-300, 5e-324, -0.0, 0.1]
 
 // Has fractions, large offsets, extreme magnitudes and missing values.
 fn awkward_scene(edit rng: Rng) -> Scene {
-  var scene = random_scene(edit rng)
+  var scene = any_scene(edit rng)
   gain = [1.0, 0.1, 1e-160, 1e-99, 1e99, 1e153][rng.below(6)]
   offset = [0.0, 0.0, 1e9][rng.below(3)]
   noise = [0.0, 1e-9, 0.5][rng.below(3)]
+  spoiled = if scene.pattern.size > 4 { 0.002 } else { 0.02 }
   for edit row in scene.pattern {
     for edit value in row { value = (value + offset) * gain }
   }
@@ -45,7 +24,7 @@ fn awkward_scene(edit rng: Rng) -> Scene {
   for edit row in scene.grid {
     for edit value in row {
       value = (value + offset + noise * rng.float()) * gain
-      if rng.chance(0.02) { value = odd_values[rng.below(odd_values.size)] }
+      if rng.chance(spoiled) { value = odd_values[rng.below(odd_values.size)] }
     }
   }
 
@@ -56,10 +35,11 @@ fn with_max_matches(scene: Scene, max_matches: Size?) -> Scene {
   Scene { ..scene, options: Options { ..scene.options, max_matches } }
 }
 
-fn check_abandoning(metric: Metric, scene: Scene) {
-  all = find(metric, scene)
+fn check_abandoning(way: Way, metric: Metric, scene: Scene) {
+  all = way.find(metric, scene)
+  expect all == Way.plain.find(metric, scene)
   for count in [1, 2, 5] {
-    expect find(metric, with_max_matches(scene, count)) == all.first_items(count)
+    expect way.find(metric, with_max_matches(scene, count)) == all.first_items(count)
   }
 
   // A limit that equals a score is the likeliest to be misjudged.
@@ -68,7 +48,7 @@ fn check_abandoning(metric: Metric, scene: Scene) {
       if metric == :correlation { found.score >= last.score } else { found.score <= last.score }
     })
 
-    expect find(metric, scene, last.score) == as_good
+    expect way.find(metric, scene, last.score) == as_good
   }
 }
 
@@ -76,7 +56,7 @@ test "abandoning placements never changes the results" (metric: Metric, seed: u6
   set_time_limit(120s)
   var rng = random.new(seed)
   scene = with_max_matches(awkward_scene(edit rng), none)
-  check_abandoning(metric, scene)
+  check_abandoning(each(Way.all), metric, scene)
 }
 
 test "nor does it for a large template on a smooth grid, where many places come close" {
@@ -92,7 +72,7 @@ test "nor does it for a large template on a smooth grid, where many places come 
   )
   pattern = grid[5..17].map(row => copy row[20..33])
   ignore = pattern.map(row => row.map(_ => rng.chance(0.1)))
-  check_abandoning(each(Metric.all), Scene {
+  check_abandoning(each(Way.all), each(Metric.all), Scene {
     grid,
     pattern,
     ignore,
@@ -103,7 +83,7 @@ test "nor does it for a large template on a smooth grid, where many places come 
 test "the template's masked cells change nothing" (metric: Metric, seed: u64) {
   set_time_limit(120s)
   var rng = random.new(seed)
-  scene = awkward_scene(edit rng)
+  (scene, way) = (awkward_scene(edit rng), each(Way.all))
   var changed = copy scene
   for y, row in scene.ignore {
     for x, is_masked in row {
@@ -113,31 +93,71 @@ test "the template's masked cells change nothing" (metric: Metric, seed: u64) {
     }
   }
 
-  expect find(metric, changed) == find(metric, scene)
+  expect way.find(metric, changed) == way.find(metric, scene)
 }
 
 test "only the cells that a match compares affect it" (metric: Metric, seed: u64) {
   set_time_limit(120s)
   var rng = random.new(seed)
-  scene = awkward_scene(edit rng)
-  best = find(metric, with_max_matches(scene, 1)).first() else return
+  (scene, way) = (awkward_scene(edit rng), each(Way.all))
+  best = way.find(metric, with_max_matches(scene, 1)).first() else return
   placement = model.placements(scene).first_where(placement => {
     placement.area == best.area and placement.orientation == best.orientation
   }) else panic("a match is a placement")
 
-  // Every other cell is spoiled, including those under the mask.
+  // Every other cell is spoiled, including those under the mask. A hunt gives way at once if the
+  // grid is mostly odd values, so they're also shuffled instead.
   var changed = copy scene
-  changed.grid = scene.grid.map(row => row.map(_ => odd_values[rng.below(odd_values.size)]))
+  others = if each(true, false) { copy odd_values[..] } else { scene.grid.flat_map(row => row) }
+  changed.grid = scene.grid.map(row => row.map(_ => others[rng.below(others.size)]))
   for pair in placement.pairs { changed.grid[pair.cell.y][pair.cell.x] = pair.found }
   changed.options = Options { orientations: [best.orientation], max_overlap_percent: 100 }
-  expect find(metric, changed, best.score).has(best)
+  expect way.find(metric, changed, best.score).has(best)
 }
 
 test "brightness and contrast don't change a search by correlation" (seed: u64) {
   set_time_limit(120s)
   var rng = random.new(seed)
-  scene = random_scene(edit rng)
+  (scene, way) = (any_scene(edit rng), each(Way.all))
   (gain, offset) = (F64(1 + rng.below(1000)), F64(rng.between(-1_000_000, 1_000_000)))
   brighter = Scene { ..scene, grid: scene.grid.map(row => row.map(value => value * gain + offset)) }
-  expect find(:correlation, brighter, 0.5) == find(:correlation, scene, 0.5)
+  expect way.find(:correlation, brighter, 0.5) == way.find(:correlation, scene, 0.5)
+}
+
+fn large_scene() -> Scene {
+  var rng = random.new(1)
+  grid = List.filled_by(100, y => List.filled_by(120, x => {
+    (40.0 * (F64(x) / 9.0 + (F64(y) / 13.0).sin()).sin() * (F64(y) / 7.0).cos()).round()
+      + F64(rng.below(4))
+  }))
+
+  pattern = grid[30..54].map(row => copy row[50..74])
+  ignore = List.filled_by(24, y => List.filled_by(24, x => x + y < 6 or (x, y) == (15, 15)))
+  Scene { grid, pattern, ignore, options: Options { max_matches: 4, max_overlap_percent: 25 } }
+}
+
+test "the rules hold in a grid that's large enough for the public searches to hunt in" {
+  set_time_limit(120s)
+  (scene, metric) = (large_scene(), each(Metric.squared_difference, :correlation))
+  expect (120 - 23) * (100 - 23) * 24 * 24 > hunt.small_search
+  found = Way.as_called.find(metric, scene)
+  expect found.size == 4 and found[0].area == Rect { x: 50, y: 30, width: 24, height: 24 }
+  expect found == Way.plain.find(metric, scene)
+  expect Way.as_called.find(metric, with_max_matches(scene, none), found[3].score) == found
+
+  var spoiled = copy scene
+  for y, row in scene.ignore {
+    for x, is_masked in row {
+      odd = odd_values[(x + y) % odd_values.size]
+      if is_masked {
+        (spoiled.pattern[y][x], spoiled.grid[30 + y][50 + x]) = (odd, odd)
+      }
+    }
+  }
+
+  expect Way.as_called.find(metric, spoiled)[0] == found[0]
+  if metric is :correlation {
+    brighter = scene.grid.map(row => row.map(value => 37.0 * value - 1e6))
+    expect Way.as_called.find(metric, Scene { ..scene, grid: brighter }) == found
+  }
 }

@@ -24,6 +24,29 @@ pub fn random_scene(edit rng: Rng) -> Scene {
   Scene { grid, pattern, ignore, options }
 }
 
+// The template is large enough to be looked for in the grid's blocks. It's cut from the grid, which
+// has gentle slopes, and is then damaged a little.
+fn roomy_scene(edit rng: Rng) -> Scene {
+  (width, height) = (7 + rng.below(6), 7 + rng.below(6))
+  (columns, rows) = (12 + rng.below(12), 12 + rng.below(6))
+  grain = [1, 2, 8][rng.below(3)]
+  grid = List.filled_by(rows, y => List.filled_by(columns, x => {
+    (9.0 * (F64(x) / 3.0).sin() * (F64(y) / 4.0).cos()).round() + F64(rng.below(grain))
+  }))
+
+  (left, top) = (rng.below(columns - width + 1), rng.below(rows - height + 1))
+  var pattern = grid[top..top + height].map(row => copy row[left..left + width])
+  pattern[rng.below(height)][rng.below(width)] += F64(rng.below(3))
+  holes = [0.0, 0.01, 0.3][rng.below(3)]
+  var ignore = pattern.map(row => row.map(_ => rng.chance(holes)))
+  ignore[rng.below(height)][rng.below(width)] = false
+  Scene { grid, pattern, ignore, options: random_scene(edit rng).options }
+}
+
+pub fn any_scene(edit rng: Rng) -> Scene {
+  if rng.chance(0.2) { roomy_scene(edit rng) } else { random_scene(edit rng) }
+}
+
 fn random_rows(edit rng: Rng, width: Size, height: Size, levels: Int) -> Rows {
   List.filled_by(height, _ => List.filled_by(width, _ => F64(rng.below(levels))))
 }
