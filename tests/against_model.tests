@@ -1,59 +1,63 @@
-import patches {
-  Match, Options, find_by_correlation, find_by_mismatches, find_by_squared_difference,
-}
+import patches { Options, find_by_correlation, find_by_squared_difference }
 import random
 import ./model { Scene }
-import ./scenes { grid_of, random_scene, template_of }
+import ./scenes { any_scene, grid_of, random_scene, template_of }
+import ./ways { Metric, Way }
 
 test "a search by mismatches agrees with the plain one" (seed: u64) {
   set_time_limit(120s)
   var rng = random.new(seed)
-  scene = random_scene(edit rng)
+  scene = any_scene(edit rng)
   limit = rng.below(9)
-  matches = find_by_mismatches(grid_of(scene), template_of(scene), limit, scene.options)
-  expect matches == model.by_mismatches(scene, limit)
+  expect Way.as_called.find(:mismatches, scene, F64(limit)) == model.by_mismatches(scene, limit)
 }
 
 test "a search by squared difference agrees with the plain one" (seed: u64) {
   set_time_limit(120s)
   var rng = random.new(seed)
-  scene = random_scene(edit rng)
+  scene = any_scene(edit rng)
   limit = if rng.chance(0.3) { F64.infinity() } else { F64(rng.below(60)) }
   tolerance = F64(rng.below(3))
-  matches =
-    find_by_squared_difference(grid_of(scene), template_of(scene), limit, scene.options, tolerance)
-  expect matches == model.by_squared_difference(scene, limit, tolerance)
+  expected = model.by_squared_difference(scene, limit, tolerance)
+  for way in Way.all {
+    expect way.find(:squared_difference, scene, limit, tolerance) == expected
+  }
 }
 
-fn check_correlation(scene: Scene, limit: F64) {
-  (grid, template) = (grid_of(scene), template_of(scene))
+fn check_correlation(scene: Scene, limit: F64, tolerance: F64) {
   if model.has_flat_template(scene) {
-    expect find_by_correlation(grid, template, limit, scene.options) fails :flat
+    expect find_by_correlation(grid_of(scene), template_of(scene), limit, scene.options) fails :flat
     return
   }
 
-  // The model doesn't list differences, and this tolerance hides them all.
-  matches = find_by_correlation(grid, template, limit, scene.options, F64.infinity())
-  expected = model.by_correlation(scene, limit)
+  matches = Way.as_called.find(:correlation, scene, limit, tolerance)
+  expected = model.reported(model.ranked_by_correlation(scene, limit), scene.options)
   expect matches.size == expected.size
   for i, found in matches {
-    expect found == Match { ..expected[i], score: found.score }
+    placement = expected[i].placement
+    expect (found.area, found.orientation) == (placement.area, placement.orientation)
+    expect model.differences_after_fit(placement.pairs, tolerance).has(found.differences)
 
     // A correlation that's halfway between two 12-place numbers may be rounded to either.
     expect (found.score - expected[i].score).abs() <= 0.501e-12
+  }
+
+  for way in Way.all {
+    expect way.find(:correlation, scene, limit, tolerance) == matches
   }
 }
 
 test "a search by correlation agrees with the plain one" (seed: u64) {
   set_time_limit(120s)
   var rng = random.new(seed)
-  scene = random_scene(edit rng)
-  check_correlation(scene, [-1.0, -0.5, 0.0, 0.25, 0.5, 0.75, 0.9, 1.0][rng.below(8)])
+  scene = any_scene(edit rng)
+  limit = [-1.0, -0.5, 0.0, 0.25, 0.5, 0.75, 0.9, 1.0][rng.below(8)]
+  check_correlation(scene, limit, [0.0, 0.0, 0.5, 1.0, 3.0, F64.infinity()][rng.below(6)])
 }
 
 test "a correlation that's halfway between two scores is rounded to one of them" {
   var rng = random.new(each(2717, 3635))
-  check_correlation(random_scene(edit rng), -1.0)
+  check_correlation(random_scene(edit rng), -1.0, 0.0)
 }
 
 test "a grid that's wide enough to be scanned in parallel agrees too" {
@@ -71,16 +75,38 @@ test "a grid that's wide enough to be scanned in parallel agrees too" {
   expect matches == model.by_squared_difference(scene, 70.0, 0.0)
 }
 
-test "a qualifying placement is reported, or overlaps a match that's as good" (seed: u64) {
+test "a qualifying placement is reported, or overlaps a match that's as good" (
+  metric: Metric,
+  seed: u64,
+) {
   set_time_limit(120s)
   var rng = random.new(seed)
-  scene = random_scene(edit rng)
-  limit = rng.below(9)
-  options = Options { ..scene.options, max_matches: none }
-  matches = find_by_mismatches(grid_of(scene), template_of(scene), limit, options)
-  expect model.ranked_by_mismatches(scene, limit).all(scored => {
-    matches.any(found => {
-      found.score <= scored.score and model.shared_cells(found.area, scored.placement.area) > 0
+  var scene = any_scene(edit rng)
+  scene.options.max_matches = none
+  limit = match metric {
+    :mismatches => F64(rng.below(9))
+    :squared_difference => F64(rng.below(60))
+    :correlation => F64(rng.between(-4, 4)) / 4.0
+  }
+
+  qualifying = match metric {
+    :mismatches => model.ranked_by_mismatches(scene, limit.to_int_clamped(0, 9))
+    :squared_difference => model.ranked_by_squared_difference(scene, limit)
+    :correlation => model.ranked_by_correlation(scene, limit)
+  }
+
+  for way in Way.all {
+    matches = way.find(metric, scene, limit)
+    expect qualifying.all(scored => {
+      matches.any(found => {
+        is_as_good = if metric is :correlation {
+          found.score >= scored.score - 0.501e-12
+        } else {
+          found.score <= scored.score
+        }
+
+        is_as_good and model.shared_cells(found.area, scored.placement.area) > 0
+      })
     })
-  })
+  }
 }

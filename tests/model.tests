@@ -124,7 +124,7 @@ pub fn by_mismatches(scene: Scene, max_mismatches: Size) -> List<Match> {
     .map(scored => as_match(scored, 0.0))
 }
 
-pub fn by_squared_difference(scene: Scene, max_total: F64, tolerance: F64) -> List<Match> {
+pub fn ranked_by_squared_difference(scene: Scene, max_total: F64) -> List<Scored> {
   var ranked = List<Scored>()
   for placement in placements(scene) {
     var score = 0.0
@@ -135,8 +135,12 @@ pub fn by_squared_difference(scene: Scene, max_total: F64, tolerance: F64) -> Li
     if score.is_finite() and score <= max_total { ranked.push(Scored { placement, score }) }
   }
 
-  ranked.sort_by(scored => scored.score)
-  reported(ranked, scene.options).map(scored => as_match(scored, tolerance))
+  ranked.sorted_by(scored => scored.score)
+}
+
+pub fn by_squared_difference(scene: Scene, max_total: F64, tolerance: F64) -> List<Match> {
+  reported(ranked_by_squared_difference(scene, max_total), scene.options)
+    .map(scored => as_match(scored, tolerance))
 }
 
 pub fn has_flat_template(scene: Scene) -> Bool {
@@ -167,11 +171,42 @@ pub fn correlation(pairs: [Pair]) -> F64 {
 fn to_12_places(score: F64) -> F64 { (score * 1e12).round() / 1e12 }
 
 // Scores are ranked to 12 places, but returned unrounded.
-pub fn by_correlation(scene: Scene, min_correlation: F64) -> List<Match> {
-  ranked = placements(scene)
+pub fn ranked_by_correlation(scene: Scene, min_correlation: F64) -> List<Scored> {
+  placements(scene)
     .map(placement => Scored { placement, score: correlation(placement.pairs) })
     .filter(scored => to_12_places(scored.score) >= min_correlation)
     .sorted_by(scored => -to_12_places(scored.score))
+}
 
-  reported(ranked, scene.options).map(scored => as_match(scored, F64.infinity()))
+// Returns the cells that still differ once the template has the place's brightness and contrast, in
+// the grid's reading order. There's one such list for each contrast that suits the place best.
+pub fn differences_after_fit(pairs: [Pair], tolerance: F64) -> List<List<Difference>> {
+  found = pairs.map(pair => pair.found).sorted_by(value => value)
+  allowed = tolerance + 1e-9 * (found[found.size - 1] - found[0])
+  median_slopes(pairs).map(slope => {
+    gain = max(slope, 0.0)
+    offsets = pairs.map(pair => pair.found - gain * pair.wanted)
+    brightness = offsets.sorted_by(offset => offset)[pairs.size / 2]
+    pairs
+      .filter(pair => (pair.found - gain * pair.wanted - brightness).abs() > allowed)
+      .map(pair => pair.cell)
+  })
+}
+
+// Each cell in the template's darker half is paired with one in its brighter half, and their slope
+// counts for as much as they differ. There are two medians if the weights split exactly in half.
+fn median_slopes(pairs: [Pair]) -> List<F64> {
+  order = pairs.sorted_by(pair => (pair.wanted, pair.cell.template_y, pair.cell.template_x))
+  var slopes = List<(F64, F64)>()
+  for i in order.size / 2..order.size {
+    (dark, bright) = (order[i - order.size / 2], order[i])
+    weight = bright.wanted - dark.wanted
+    if weight > 0.0 { slopes.push(((bright.found - dark.found) / weight, weight)) }
+  }
+
+  half = slopes.sum(((_, weight)) => weight) / 2.0
+  slopes.map(((slope, _)) => slope).filter(median => {
+    slopes.sum(((slope, weight)) => if slope < median { weight } else { 0.0 }) <= half
+      and slopes.sum(((slope, weight)) => if slope > median { weight } else { 0.0 }) <= half
+  })
 }
