@@ -1,6 +1,7 @@
 import random
+import ../tests/scenes
 import ./gauge { Gauge }
-import ./samples { dogged, random_options, random_sample }
+import ./samples { dogged, impatient, never_hunting, random_options, random_sample }
 
 test "a hunt finds what the plain search does" (seed: u64) {
   set_time_limit(120s)
@@ -23,4 +24,44 @@ test "a hunt finds what the plain search does" (seed: u64) {
     // A limit that equals a score is the likeliest to be misjudged.
     limit = rng.choice(found)?.cost else return
   }
+}
+
+// Returns whether the hunt handed over, or none if it never began.
+fn check_impatient_hunt(seed: u64) -> Bool? {
+  var rng = random.new(seed)
+  (least, most, spare) = [(1, 4, 40), (2, 10, 10), (11, 22, 12)][rng.below(3)]
+  sample = random_sample(edit rng, least, most, spare)
+  (grid, template, options) = (sample.grid, sample.template, random_options(edit rng))
+  cells = extremes_first(template)
+  scale = Scale.of(cells.map(cell => cell.value))
+  if scale.range == 0.0 or Gauge.new(:correlation, grid, template) is none { return none }
+  scorer = Pearson.new(Shape.of(cells.map(cell => scale.level(cell.value))))
+  effort = impatient(edit rng)
+  expect find(grid, template, -1.0, options, 0.0, effort)
+    == find(grid, template, -1.0, options, 0.0, never_hunting)
+
+  terms = Terms.new(grid, template, options, 1.0)
+  hunt.run(:correlation, Scoring { grid, template, cells, scorer }, terms, effort) is none
+}
+
+test "a hunt that hands over to the plain search changes nothing" (seed: u64) {
+  set_time_limit(120s)
+  _ = check_impatient_hunt(seed)
+}
+
+test "impatient hunts often do hand over, and often don't" {
+  set_time_limit(120s)
+  outcomes = List.filled_by(40, seed => check_impatient_hunt(u64(seed)))
+  expect outcomes.count(each => each == true) >= 8 and outcomes.count(each => each == false) >= 8
+}
+
+test "the large scene of the tests of the rules is hunted to its end" {
+  scene = scenes.large_scene()
+  (grid, template) = (scenes.grid_of(scene), scenes.template_of(scene))
+  cells = extremes_first(template)
+  scale = Scale.of(cells.map(cell => cell.value))
+  scorer = Pearson.new(Shape.of(cells.map(cell => scale.level(cell.value))))
+  terms = Terms.new(grid, template, scene.options, 1.0)
+  expect hunt.run(:correlation, Scoring { grid, template, cells, scorer }, terms, Effort {})?.size
+    == 4
 }

@@ -68,6 +68,14 @@ pub fn dogged(edit rng: Rng) -> Effort {
   }
 }
 
+// Hunts in a grid of any size, and may give up at any stage: for want of room for leads or guesses,
+// or of patience for scores.
+pub fn impatient(edit rng: Rng) -> Effort {
+  Effort { ..dogged(edit rng), patience: [0, 1, 3, 10, 40][rng.below(5)] }
+}
+
+pub const never_hunting = Effort { least_work: 1 << 56 }
+
 // Returns a placement's distance, or none if it has no score.
 pub fn Sample.distance(self, gauge: Gauge, x: Size, y: Size, orientation: Orientation) -> F64? {
   var wanted = List<F64>(), found = List<F64>()

@@ -1,6 +1,7 @@
 import random
+import ../tests/scenes
 import ./gauge { Gauge }
-import ./samples { dogged, random_options, random_sample }
+import ./samples { dogged, impatient, never_hunting, random_options, random_sample }
 
 test "a hunt finds what the plain search does" (seed: u64) {
   set_time_limit(120s)
@@ -22,4 +23,74 @@ test "a hunt finds what the plain search does" (seed: u64) {
     // A limit that equals a score is the likeliest to be misjudged.
     limit = rng.choice(found)?.cost else return
   }
+}
+
+// Returns whether the hunt handed over, or none if it never began.
+fn check_impatient_hunt(seed: u64) -> Bool? {
+  var rng = random.new(seed)
+  (least, most, spare) = [(1, 4, 40), (2, 10, 10), (11, 22, 12)][rng.below(3)]
+  sample = random_sample(edit rng, least, most, spare)
+  (grid, template, options) = (sample.grid, sample.template, random_options(edit rng))
+  cells = extremes_first(template)
+  if Gauge.new(:squares, grid, template) is none { return none }
+  scorer = Squares { values: cells.map(cell => cell.value) }
+  effort = impatient(edit rng)
+  expect find(grid, template, F64.infinity(), options, 0.0, effort)
+    == find(grid, template, F64.infinity(), options, 0.0, never_hunting)
+
+  terms = Terms.new(grid, template, options, F64.max_value())
+  hunt.run(:squares, Scoring { grid, template, cells, scorer }, terms, effort) is none
+}
+
+test "a hunt that hands over to the plain search changes nothing" (seed: u64) {
+  set_time_limit(120s)
+  _ = check_impatient_hunt(seed)
+}
+
+test "impatient hunts often do hand over, and often don't" {
+  set_time_limit(120s)
+  outcomes = List.filled_by(40, seed => check_impatient_hunt(u64(seed)))
+  expect outcomes.count(each => each == true) >= 8 and outcomes.count(each => each == false) >= 8
+}
+
+// The scorer looks for the template's values plus `lie`, which the hunt's bounds know nothing of.
+fn usual_hunt(grid: Grid<F64>, template: Template<F64>, lie: F64 = 0.0) -> List<Detection>? {
+  cells = extremes_first(template)
+  scorer = Squares { values: cells.map(cell => cell.value + lie) }
+  terms = Terms.new(grid, template, Options { max_matches: 4 }, F64.max_value())
+  hunt.run(:squares, Scoring { grid, template, cells, scorer }, terms, Effort {})
+}
+
+test "the large scene of the tests of the rules is hunted to its end" {
+  scene = scenes.large_scene()
+  expect usual_hunt(scenes.grid_of(scene), scenes.template_of(scene))?.size == 4
+}
+
+test "a hunt that meets masses of ties after its first match hands over, and loses nothing" {
+  set_time_limit(120s)
+  pattern = Grid<F64>.filled_by(16, 16, (x, y) => F64((x * x + 3 * y) % 7))
+  grid = Grid<F64>.filled_by(140, 130, (x, y) => {
+    if x >= 124 and y >= 114 {
+      pattern.at(x - 124, y - 114)
+    } else if x >= 100 and y >= 90 {
+      50.0
+    } else {
+      3.0
+    }
+  })
+
+  template = Template<F64>.new(pattern)
+  expect usual_hunt(grid, template) is none
+  matches = find(grid, template, F64.infinity(), Options { max_matches: 4 }, 0.0)
+  expect matches.map(found => (found.area.x, found.area.y))
+    == [(124, 114), (0, 0), (16, 0), (32, 0)]
+}
+
+test "a hunt whose bounds turn out to be wrong hands over" {
+  // By its bounds the left is the best, and by its scores the right is.
+  var rng = random.new(1)
+  grid = Grid<F64>.filled_by(140, 130, (x, _) => F64(x) + rng.float())
+  template = Template<F64>.new(grid.crop(Rect { x: 0, y: 0, width: 16, height: 16 }))
+  expect usual_hunt(grid, template) is not none
+  expect usual_hunt(grid, template, lie: 120.0) is none
 }

@@ -3,9 +3,8 @@
 
 import patches { Options, Rect }
 import random { Rng }
-import ../core/hunt
 import ./model { Scene }
-import ./scenes { any_scene }
+import ./scenes { any_scene, large_scene }
 import ./ways { Metric, Way }
 
 const odd_values = [F64.nan(), F64.infinity(), -F64.max_value(), 1e300, 1e-300, 5e-324, -0.0, 0.1]
@@ -124,22 +123,9 @@ test "brightness and contrast don't change a search by correlation" (seed: u64) 
   expect way.find(:correlation, brighter, 0.5) == way.find(:correlation, scene, 0.5)
 }
 
-fn large_scene() -> Scene {
-  var rng = random.new(1)
-  grid = List.filled_by(100, y => List.filled_by(120, x => {
-    (40.0 * (F64(x) / 9.0 + (F64(y) / 13.0).sin()).sin() * (F64(y) / 7.0).cos()).round()
-      + F64(rng.below(4))
-  }))
-
-  pattern = grid[30..54].map(row => copy row[50..74])
-  ignore = List.filled_by(24, y => List.filled_by(24, x => x + y < 6 or (x, y) == (15, 15)))
-  Scene { grid, pattern, ignore, options: Options { max_matches: 4, max_overlap_percent: 25 } }
-}
-
 test "the rules hold in a grid that's large enough for the public searches to hunt in" {
   set_time_limit(120s)
   (scene, metric) = (large_scene(), each(Metric.squared_difference, :correlation))
-  expect (120 - 23) * (100 - 23) * 24 * 24 > hunt.small_search
   found = Way.as_called.find(metric, scene)
   expect found.size == 4 and found[0].area == Rect { x: 50, y: 30, width: 24, height: 24 }
   expect found == Way.plain.find(metric, scene)

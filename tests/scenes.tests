@@ -56,3 +56,16 @@ pub fn grid_of(scene: Scene) -> Grid<F64> { Grid<F64>.from_rows(scene.grid) }
 pub fn template_of(scene: Scene) -> Template<F64> {
   Template<F64>.masked(Grid<F64>.from_rows(scene.pattern), Grid<Bool>.from_rows(scene.ignore))
 }
+
+// Large enough for the public searches to hunt in. The template is cut from (50, 30).
+pub fn large_scene() -> Scene {
+  var rng = random.new(1)
+  grid = List.filled_by(100, y => List.filled_by(120, x => {
+    (40.0 * (F64(x) / 9.0 + (F64(y) / 13.0).sin()).sin() * (F64(y) / 7.0).cos()).round()
+      + F64(rng.below(4))
+  }))
+
+  pattern = grid[30..54].map(row => copy row[50..74])
+  ignore = List.filled_by(24, y => List.filled_by(24, x => x + y < 6 or (x, y) == (15, 15)))
+  Scene { grid, pattern, ignore, options: Options { max_matches: 4, max_overlap_percent: 25 } }
+}
