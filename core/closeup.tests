@@ -1,7 +1,7 @@
 import random
 import ./gauge { Metric }
 import ./lead { within }
-import ./samples { Sample, random_sample }
+import ./samples { Sample, close_sample, random_sample, spare }
 import ./template { Template }
 
 // Returns the bound and the true distance of each placement that has one.
@@ -41,7 +41,7 @@ test "on ordinary numbers the bounds are tight" {
 }
 
 test "a flat placement is ruled out of a correlation, but not one that's nearly flat" {
-  faint = each(0.0, 1e-60)
+  faint = each(0.0, 1e-24, 1e-60)
   grid = Grid<F64>.filled_by(9, 1, (x, _) => [0.0, faint, 0.0, 0.0, 0.0, 1.0, 2.0, 3.0, 4.0][x])
   template = Template<F64>.new(Grid<F64>.new(3, 1, [1.0, 2.0, 1.0]))
   gauge = Gauge.new(:correlation, grid, template) else panic("the numbers are ordinary")
@@ -49,4 +49,33 @@ test "a flat placement is ruled out of a correlation, but not one that's nearly 
   if faint > 0.0 { lead.open = 0b1100 }
   _ = Closeup.new(gauge, :upright).distances(gauge, grid, edit lead, edit window)
   expect lead.open == if faint > 0.0 { 0b1100 } else { 0b1000 }
+}
+
+fn spare_at_copy(metric: Metric, size: Size) -> F64 {
+  sample = close_sample(metric, size, 0.1)
+  gauge = Gauge.new(metric, sample.grid, sample.template) else panic("the numbers are ordinary")
+  (bound, distance) = bounds_at(sample, 4, 4, :upright)[0]
+  spare(gauge, F32(bound), distance)
+}
+
+test "the doubts leave room to spare below a close placement's distance" {
+  expect spare_at_copy(:squares, 5) > 250.0 and spare_at_copy(:squares, 90) > 440.0
+  expect spare_at_copy(:correlation, 5) > 195.0 and spare_at_copy(:correlation, 90) > 650.0
+}
+
+test "a copy that's so faint that its squares underflow isn't put off" {
+  unit = F64(1).ldexp(each(-90..-50))
+  faint = [0.0, 7.0, 1.0, 3.0, 6.0]
+  cells = faint.map(level => level * unit) + List.filled_by(30, i => F64(i % 2))
+  template = Template<F64>.new(Grid<F64>.new(5, 1, copy faint[..]))
+  sample = Sample { metric: :correlation, grid: Grid<F64>.new(35, 1, cells), template }
+  expect bounds_at(sample, 0, 0, :upright)[0].0 == 0.0
+}
+
+test "a square that underflows and is rounded up doesn't raise a bound" {
+  unit = 1.3 * F64(1).ldexp(each(-80..-60))
+  grid = Grid<F64>.filled_by(35, 1, (x, _) => if x < 5 { unit } else { F64(x % 2) })
+  template = Template<F64>.new(Grid<F64>.new(2, 1, [0.0, 0.0]))
+  (bound, distance) = bounds_at(Sample { metric: :squares, grid, template }, 0, 0, :upright)[0]
+  expect bound <= distance
 }

@@ -1,3 +1,5 @@
+import random
+
 // Asks about one placement, by putting it in every lane.
 fn is_ruled_out(found: [F64], min_correlation: F64) -> Bool {
   bound = Bound.new([-3.0, 3.0, -1.0, 1.0], 20.0)
@@ -23,4 +25,31 @@ test "negative, flat and missing placements are ruled out" {
 test "a copy is never ruled out, at any magnitude" {
   unit = F64(1).ldexp(each(-1074..1022))
   expect not is_ruled_out([-3.0, 3.0, -1.0, 1.0].map(value => value * unit), 1.0)
+}
+
+// A score is rounded to 12 places, which may raise it by half of the last. The first cell is far
+// from the rest, which is the worst case for sums that are measured from it.
+test "the slack covers the rounding of a score and of long sums" {
+  set_time_limit(120s)
+  var rng = random.new(1)
+  (count, tries) = each((5, 200), (20_000, 4))
+  for _ in 0..tries {
+    level = rng.float()
+    values = [100.0] + List.filled_by(count - 1, i => level + F64(i % 2) * 0.1)
+    mean = values.sum() / F64(count)
+    deviations = values.map(value => value - mean)
+    var found = copy values
+    found[1] += 10.0 * rng.float()
+
+    // The correlation, from sums about the means.
+    found_mean = found.sum() / F64(count)
+    var product = 0.0
+    for i, value in found { product += (value - found_mean) * deviations[i] }
+    energy = deviations.sum(each => each * each)
+    score = product / (energy * found.sum(value => (value - found_mean).powi(2))).sqrt()
+
+    window = found.flat_map(value => List.filled(lanes, value))
+    offsets = List<Size>.filled_by(count, i => i * lanes)
+    expect not Bound.new(deviations, energy).rules_out(window, offsets, score + 2e-12)
+  }
 }

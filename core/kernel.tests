@@ -1,4 +1,5 @@
 import random
+import ./rows { row_of }
 
 test "each flip's sums are those of a plain loop, within the stated error" (seed: u64) {
   set_time_limit(120s)
@@ -56,4 +57,38 @@ test "each flip's sums are those of a plain loop, within the stated error" (seed
     expect F64(flipped[top + y][part][x])
       .is_near(expected, kernels.errors[rectangle] * energy.sqrt())
   }
+}
+
+// Equal products round the same way each time, so their errors add up and don't cancel. The weights
+// fill the tile, so that the sum is as large as the lengths allow.
+fn worst_part_of_error(height: Size, width: Size) -> F64 {
+  var rng = random.new(1)
+  fourier = Fourier.new(height)
+  strips = (width + lanes - 1).ceil_div(lanes)
+  var worst = 0.0
+  for _ in 0..20 {
+    (weight, cell) = (1.0 + rng.float(), F32(1.0 + rng.float()))
+    weights = Grid<F64>.filled_by(width, fourier.size, (_, _) => weight)
+    kernels = Kernels.new([weights], none, fourier)
+    var spectra = Spectra.new(strips, fourier)
+    for strip in 0..strips {
+      var items = List.filled(fourier.size, [row_of(_ => cell), row_of(_ => 0.0)])
+      spectra.set(strip, edit items, fourier)
+    }
+
+    var sums = List.filled(kernels.outputs() * fourier.size, complex_zeros)
+    kernels.slide(spectra, 0, Upcoming { cells: [], start: 0, stride: 0 }, edit sums)
+    fourier.inverse(edit sums.chunk(0, fourier.size))
+    count = F64(width * fourier.size)
+    error = (F64(sums[0][0][0]) - count * weight * F64(cell)).abs()
+    worst = max(worst, error / (kernels.errors[0] * count.sqrt() * F64(cell)))
+  }
+
+  worst
+}
+
+test "a sum's rounding uses only a small part of the stated error" {
+  set_time_limit(120s)
+  expect worst_part_of_error(64, 1) < 0.025
+  expect worst_part_of_error(4, 400) < 0.15
 }

@@ -1,10 +1,11 @@
 // Random searches over numbers, and a plain measure of their placements, for the tests of bounds.
 
 import random { Rng }
-import ./gauge { Gauge, Metric }
+import ./gauge { Gauge, Metric, energy_of }
 import ./grid { Grid, Rect }
 import ./hunt { Effort }
 import ./orientation { Orientation }
+import ./rows { roundoff }
 import ./template { Template }
 import ./terms { Options }
 
@@ -105,4 +106,22 @@ fn direction_of(values: [F64]) -> List<F64> {
   for step in steps { mean += step / F64(steps.size) }
   for step in steps { energy += (step - mean).powi(2) }
   steps.map(step => (step - mean) / energy.sqrt())
+}
+
+// A grid of noise on a slope, with a template that's cut from (4, 4) and then blurred by `noise`.
+pub fn close_sample(metric: Metric, size: Size, noise: F64) -> Sample {
+  var rng = random.new(size)
+  grid = Grid<F64>.filled_by(size + 12, size + 12, (x, y) => {
+    (F64(x) / 5.0).sin() + (F64(y) / 3.0).cos() + rng.float()
+  })
+
+  pattern = Grid<F64>.filled_by(size, size, (x, y) => grid.at(4 + x, 4 + y) + noise * rng.float())
+  Sample { metric, grid, template: Template<F64>.new(pattern) catch _ { panic("it has cells") } }
+}
+
+// How far a bound is below a distance, in roundoffs of the weights' energy. Real rounding seldom
+// comes near a margin, so a test that only compared the two would pass with one that's too small.
+// The tests ask for most of what's spare today instead.
+pub fn spare(gauge: Gauge, bound: F32, distance: F64) -> F64 {
+  (distance - F64(bound)) / (roundoff * energy_of(gauge.weights.cells))
 }

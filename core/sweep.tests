@@ -1,7 +1,8 @@
 import random
 import ./blocks { Blocks }
 import ./gauge { first_imperfect, most_distance }
-import ./samples { random_sample }
+import ./samples { Sample, close_sample, random_sample, spare }
+import ./template { Template }
 import ./terms { Options, Terms }
 
 test "a placement that's close enough is open in a lead that doesn't rank above it" (seed: u64) {
@@ -46,4 +47,45 @@ test "a placement that's close enough is open in a lead that doesn't rank above 
     expect (lead.open >> (side * (y - lead.y) + x - lead.x)) & 1 == 1
     expect F64(most_distance(lead.rank)) <= distance
   }
+}
+
+// Returns the upright leads within a limit.
+fn leads_of(sample: Sample, gauge: Gauge, limit: Rank) -> List<Lead> {
+  grid = sample.grid
+  terms = Terms.new(grid, sample.template, Options {}, 0.0)
+  chosen = Chosen.new(terms.spacing, grid.width, grid.height, none)
+  sweeps = sweeps_for(gauge, none, grid, [:upright])
+  jobs_of(sweeps).flat_map(job => {
+    sweeps[job.sweep].run(grid, job, Wanted { floor: -1, ceiling: limit, limit }, chosen).0
+  })
+}
+
+// `lift` brightens the copy's corner of the grid, which takes it away from a band's origin.
+fn spare_at_copy(metric: Metric, size: Size, lift: F64 = 0.0) -> F64 {
+  var sample = close_sample(metric, size, 0.3)
+  sample.grid = Grid<F64>.filled_by(size + 12, size + 12, (x, y) => {
+    sample.grid.at(x, y) + if max(x, y) < 4 + size { lift } else { 0.0 }
+  })
+
+  gauge = Gauge.new(metric, sample.grid, sample.template) else panic("the numbers are ordinary")
+  distance = sample.distance(gauge, 4, 4, :upright) else panic("it has a score")
+  leads = leads_of(sample, gauge, rank_of_bound(F32(distance), 0))
+  lead = leads.first_where(each => (each.x, each.y) == (4, 4)) else panic("it has a lead")
+  spare(gauge, most_distance(lead.rank), distance)
+}
+
+test "the doubts leave room to spare below a close placement's distance" {
+  expect spare_at_copy(:squares, 5) > 750.0 and spare_at_copy(:squares, 20) > 520.0
+  expect spare_at_copy(:correlation, 5) > 520.0 and spare_at_copy(:correlation, 20) > 280.0
+  expect spare_at_copy(:correlation, 5, lift: 3.0) > 5000.0
+}
+
+test "a strip isn't skipped if it's only just close enough" {
+  // Every cell is as far from the template's as the limit allows.
+  off = 1.0 + F64(each(0..40)) / 41.0
+  template = Template<F64>.new(Grid<F64>.filled_by(3, 3, (_, _) => 0.0))
+  sample = Sample { metric: :squares, grid: Grid<F64>.filled_by(64, 200, (_, _) => off), template }
+  gauge = Gauge.new(:squares, sample.grid, template) else panic("the numbers are ordinary")
+  leads = leads_of(sample, gauge, gauge.rank_of_cost(9.0 * off * off, 0))
+  expect leads.any(lead => (lead.x, lead.y) == (0, 0))
 }
