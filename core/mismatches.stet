@@ -14,7 +14,7 @@ import ./packed { Packed, differing }
 import ./probes { Family, Plan, Probe }
 import ./report { Match, describe, describe_all }
 import ./suppression { Detection }
-import ./tally { Format, Plane, block, out, words }
+import ./tally { Adder, Format, Plane, block, out, words }
 import ./template { Template }
 import ./terms { Options, Terms }
 
@@ -52,7 +52,7 @@ pub fn find<T: Owned + Copy + Equal>(
     count(grid, plan, format, i * length, min((i + 1) * length, end), reach)
   })
 
-  choose(edit stretches, format, limit, edit chosen)
+  choose(edit stretches, format, edit chosen)
   detections = chosen.finish()
   if not detections.all(detection => terms.allow(detection)) {
     panic("only placements are counted")
@@ -142,16 +142,21 @@ simd fn add_direct<T: Equal>(
   symbols: [T],
   cells: [T],
 ) -> Bool {
-  tally.add(edit counts, steps, (step, i, are_out) => {
-    var plane: Plane = [0; words]
-    probe = step.get(i) else return plane
-    for k in 0..words {
-      if are_out[k] == ~u64(0) { continue }
-      plane[k] = differing(cells[probe.offset + 64 * k..], symbols[probe.symbol])
+  var adder = Adder.of(counts)
+  for step in steps {
+    var planes = [tally.filled(false); 4]
+    for i, probe in step {
+      for k in 0..words {
+        if adder.are_out[k] == ~u64(0) { continue }
+        planes[i][k] = differing(cells[probe.offset + 64 * k..], symbols[probe.symbol])
+      }
     }
 
-    plane
-  })
+    if not adder.add(edit counts, planes[0], planes[1], planes[2], planes[3]) { return false }
+  }
+
+  adder.store(edit counts)
+  true
 }
 
 // Says which of a block's placements lie inside the grid.
@@ -166,12 +171,12 @@ fn placements_at(width: Size, height: Size, family: Family, start: Size) -> Plan
 }
 
 // Offers the placements that have each count in turn, in reading order.
-simd fn choose(edit stretches: [Stretch], format: Format, limit: Size, edit chosen: Chosen) {
+simd fn choose(edit stretches: [Stretch], format: Format, edit chosen: Chosen) {
   proved require chosen.detections.is_empty()
   claim chosen.spacing == old chosen.spacing and chosen.max_matches == old chosen.max_matches
 
   var next: Size? = 0, due = List<Plane>.filled(Orientation.all.size, [0; words])
-  for wrong in 0..=limit {
+  for wrong in 0..=format.limit {
     invariant not chosen.has_passed(F64(wrong))
 
     if next != wrong { continue }
@@ -222,12 +227,17 @@ inline fn offer_all(
     tally.put_out(edit counts, chosen.suppressed_block(each.family, each.start))
     each.lowest = none
     if tally.is_full(counts[out]) { continue }
-    (count, which) = format.lowest(counts)
+    (level, which) = tally.lowest(counts)
+    count = level - format.zero
     each.lowest = count
     if count > wrong { continue }
     due[i] = which
     tally.put_out(edit counts, which)
-    each.lowest = if tally.is_full(counts[out]) { none } else { format.lowest(counts).0 }
+    each.lowest = if tally.is_full(counts[out]) {
+      none
+    } else {
+      tally.lowest(counts).0 - format.zero
+    }
   }
 
   for word in 0..words {

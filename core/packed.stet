@@ -3,7 +3,7 @@
 
 import masks
 import ./probes { Probe }
-import ./tally { Plane, block, words }
+import ./tally { Adder, Plane, block, words }
 
 // Each symbol has a row of `stride` bytes. If it's `spread`, seven more follow that start one cell
 // later each, so that any probe's bits start at a whole byte. That pays if most probes are used.
@@ -75,11 +75,31 @@ pub fn Packed.steps_of(self, probes: [Probe]) -> List<Step> {
 // Returns false if every placement is then out.
 pub inline fn Packed.add(self, edit counts: [Plane], steps: [Step], start: Size) -> Bool {
   bytes = @bytes[start / 8..]
-  if @is_spread {
-    tally.add(edit counts, steps, (step, i, _) => plane_at(bytes, step[i] / 8))
-  } else {
-    tally.add(edit counts, steps, (step, i, _) => shifted_plane(bytes, step[i]))
+  var adder = Adder.of(counts)
+  for step in steps {
+    is_open = if @is_spread {
+      adder.add(
+        edit counts,
+        plane_at(bytes, step[0] / 8),
+        plane_at(bytes, step[1] / 8),
+        plane_at(bytes, step[2] / 8),
+        plane_at(bytes, step[3] / 8),
+      )
+    } else {
+      adder.add(
+        edit counts,
+        shifted_plane(bytes, step[0]),
+        shifted_plane(bytes, step[1]),
+        shifted_plane(bytes, step[2]),
+        shifted_plane(bytes, step[3]),
+      )
+    }
+
+    if not is_open { return false }
   }
+
+  adder.store(edit counts)
+  true
 }
 
 inline fn plane_at(bytes: [u8], at: Size) -> Plane {

@@ -1,6 +1,9 @@
 // Counts for 512 placements at once. Each placement has one bit in each of a few planes, and its
 // bits spell its count in binary.
 
+import masks
+import ./bitmap { is_set }
+
 pub const words = 8
 pub const block = 64 * words
 
@@ -10,56 +13,247 @@ pub type Plane = [u64; words]
 // lowest first. A count starts high enough that it overflows just as it passes the limit.
 pub const out = 0
 
-// How many planes a tally needs for a limit, and the count that stands for 0.
-pub data Format { planes: Size, zero: Size }
+// The number that placement k's bits spell, or `top` if it's out.
+pub spec fn level(tally: [Plane], k: Int) -> Int {
+  claim 0 <= result <= top(tally.size)
+
+  if tally.size == 0 or is_set(tally[out], k) { top(tally.size) } else { digits_from(tally, 1, k) }
+}
+
+// The first number that a tally with this many planes has no room for.
+pub spec fn top(planes: Int) -> Int {
+  claim result >= 1
+
+  if planes <= 1 { 1 } else { 2 * top(planes - 1) }
+}
+
+spec fn digits_from(tally: [Plane], first: Int, k: Int) -> Int {
+  claim 0 <= result < top(tally.size - first + 1)
+  decreases tally.size - first
+
+  if first < 0 or first >= tally.size { return 0 }
+  Int(is_set(tally[first], k)) + 2 * digits_from(tally, first + 1, k)
+}
+
+proof fn same_digits(a: [Plane], b: [Plane], first: Int, k: Int) {
+  require a.size == b.size, first >= 0
+  require every digit in first..a.size { is_set(a[digit], k) == is_set(b[digit], k) }
+  claim digits_from(a, first, k) == digits_from(b, first, k)
+  decreases a.size - first
+
+  if first < a.size { same_digits(a, b, first + 1, k) }
+}
+
+// How many planes a tally needs for a limit, and the level that stands for a count of 0.
+pub type Format { pub readonly limit: Size, pub readonly planes: Size, pub readonly zero: Size }
+  claim @planes >= 3 and @zero + @limit + 1 == top(@planes)
 
 pub fn Format.new(limit: Size) -> Format {
-  digits = max(2, u64(limit).bit_width())
-  Format { planes: 1 + digits, zero: (1 << digits) - 1 - limit }
+  claim result.limit == limit
+
+  var planes = 3, room = 4
+  while room <= limit {
+    invariant room == top(planes) and planes >= 3
+
+    (planes, room) = (planes + 1, 2 * room)
+  }
+
+  Format { limit, planes, zero: room - 1 - limit }
 }
 
 // Sets each count to 0, and puts out the placements that aren't `wanted`.
 pub inline fn Format.reset(self, edit tally: [Plane], wanted: Plane) {
-  for k in 0..words { tally[out][k] = ~wanted[k] }
-  for digit in 1..tally.size {
-    tally[digit] = [if (@zero >> (digit - 1)) & 1 == 1 { ~u64(0) } else { 0 }; words]
+  require tally.size == @planes
+  claim every k in 0..block {
+    level(tally, k) == if is_set(wanted, k) { @zero } else { top(@planes) }
   }
+
+  var rest: Size = @zero
+  for digit in 1..tally.size {
+    invariant rest == halved(@zero, digit - 1)
+    invariant every done in 1..digit {
+      every k in 0..block { is_set(tally[done], k) == (halved(@zero, done - 1) % 2 == 1) }
+    }
+
+    tally[digit] = filled(rest % 2 == 1)
+    rest /= 2
+  }
+
+  tally[out] = opposite(wanted)
+  prove every k in 0..block { digits_from(tally, 1, k) == @zero } by { spells(tally, @zero, 1, k) }
+}
+
+spec fn halved(number: Int, times: Int) -> Int {
+  if times <= 0 { number } else { halved(number, times - 1) / 2 }
+}
+
+proof fn spells(tally: [Plane], number: Int, first: Int, k: Int) {
+  require 1 <= first <= tally.size, 0 <= halved(number, first - 1) < top(tally.size - first + 1)
+  require every digit in first..tally.size {
+    is_set(tally[digit], k) == (halved(number, digit - 1) % 2 == 1)
+  }
+
+  claim digits_from(tally, first, k) == halved(number, first - 1)
+  decreases tally.size - first
+
+  if first < tally.size { spells(tally, number, first + 1, k) }
+}
+
+pub inline fn filled(bit: Bool) -> Plane {
+  claim every k in 0..block { is_set(result, k) == bit }
+
+  [if bit { ~u64(0) } else { 0 }; words]
+}
+
+inline fn opposite(plane: Plane) -> Plane {
+  claim every k in 0..block { is_set(result, k) == not is_set(plane, k) }
+
+  var flipped = plane
+  for k in 0..words { flipped[k] = ~plane[k] }
+  flipped
+}
+
+inline fn either(a: Plane, b: Plane) -> Plane {
+  claim every k in 0..block { is_set(result, k) == (is_set(a, k) or is_set(b, k)) }
+
+  var both = a
+  for k in 0..words { both[k] |= b[k] }
+  both
 }
 
 pub inline fn is_full(plane: Plane) -> Bool {
+  claim result == every k in 0..block { is_set(plane, k) }
+
   var clear: u32 = 0
   for k in 0..words {
     clear |= if plane[k] != ~u64(0) { u32(1) << k } else { 0 }
   }
 
+  prove (clear == 0) == every word in 0..words { plane[word] == ~u64(0) }
+  prove every word in 0..words {
+    plane[word] == ~u64(0) or not is_set(plane, 64 * word + masks.first_set_bit(~plane[word]))
+  }
+
   clear == 0
 }
 
-// Adds the four planes of `step` to the tally, for each step in turn. Returns false as soon as
-// every placement is out. plane_of(step, i, out) may give anything for placements that are out.
-pub inline fn add<T: Any>(
+// A tally's first three planes, which stay in registers while it's being added to.
+pub type Adder { pub readonly are_out: Plane, ones: Plane, twos: Plane }
+
+pub spec fn Adder.level(self, tally: [Plane], k: Int) -> Int {
+  if is_set(@are_out, k) { return top(tally.size) }
+  Int(is_set(@ones, k)) + 2 * Int(is_set(@twos, k)) + 4 * digits_from(tally, 3, k)
+}
+
+pub inline fn Adder.of(tally: [Plane]) -> Adder {
+  require tally.size >= 3
+  claim every k in 0..block { result.level(tally, k) == level(tally, k) }
+
+  Adder { are_out: tally[out], ones: tally[1], twos: tally[2] }
+}
+
+// Adds four planes. Returns false if every placement is then out.
+pub inline fn Adder.add(
+  edit self,
   edit tally: [Plane],
-  steps: [T],
-  plane_of: fn(T, Size, Plane) -> Plane,
+  a: Plane,
+  b: Plane,
+  c: Plane,
+  d: Plane,
 ) -> Bool {
   require tally.size >= 3
-
-  var are_out = tally[out], ones = tally[1], twos = tally[2]
-  for step in steps {
-    first = add_two(edit ones, plane_of(step, 0, are_out), plane_of(step, 1, are_out))
-    second = add_two(edit ones, plane_of(step, 2, are_out), plane_of(step, 3, are_out))
-    var carry = add_two(edit twos, first, second)
-    for digit in 3..tally.size { carry = add_two(edit tally[digit], carry, [0; words]) }
-    for k in 0..words { are_out[k] |= carry[k] }
-    if is_full(are_out) { return false }
+  claim every k in 0..block {
+    @level(tally, k) == min(
+      (old self).level(old tally, k)
+        + Int(is_set(a, k))
+        + Int(is_set(b, k))
+        + Int(is_set(c, k))
+        + Int(is_set(d, k)),
+      top(tally.size),
+    )
   }
 
-  (tally[out], tally[1], tally[2]) = (are_out, ones, twos)
-  true
+  claim result or every k in 0..block { @level(tally, k) == top(tally.size) }
+
+  (first, second) = (add_two(edit @ones, a, b), add_two(edit @ones, c, d))
+  overflow = carry_from_fours(edit tally, add_two(edit @twos, first, second))
+  @are_out = either(@are_out, overflow)
+  prove top(tally.size) == 4 * top(tally.size - 2)
+  not is_full(@are_out)
+}
+
+pub inline fn Adder.store(self, edit tally: [Plane]) {
+  require tally.size >= 3
+  claim every k in 0..block { level(tally, k) == @level(old tally, k) }
+
+  (tally[out], tally[1], tally[2]) = (@are_out, @ones, @twos)
+  prove every k in 0..block { digits_from(tally, 3, k) == digits_from(old tally, 3, k) } by {
+    same_digits(tally, old tally, 3, k)
+  }
+}
+
+// Adds a plane to the third digit, and returns what overflows the last.
+inline fn carry_from_fours(edit tally: [Plane], fours: Plane) -> Plane {
+  require tally.size >= 3
+  claim every k in 0..block {
+    digits_from(tally, 3, k) + (if is_set(result, k) { top(tally.size - 2) } else { 0 })
+      == digits_from(old tally, 3, k) + Int(is_set(fours, k))
+  }
+
+  var carry = fours
+  for digit in 3..tally.size {
+    invariant every later in digit..tally.size { tally[later] == (old tally)[later] }
+    invariant every k in 0..block {
+      is_set(carry, k) == carries(old tally, is_set(fours, k), digit, k)
+    }
+
+    invariant every done in 3..digit {
+      every k in 0..block {
+        is_set(tally[done], k)
+          == (is_set((old tally)[done], k) != carries(old tally, is_set(fours, k), done, k))
+      }
+    }
+
+    carry = add_two(edit tally[digit], carry, filled(false))
+  }
+
+  prove every k in 0..block {
+    digits_from(tally, 3, k) + (if is_set(carry, k) { top(tally.size - 2) } else { 0 })
+      == digits_from(old tally, 3, k) + Int(is_set(fours, k))
+  } by {
+    carrying_adds(old tally, tally, is_set(fours, k), 3, k)
+  }
+
+  carry
+}
+
+// Whether a carry into the third digit gets as far as this one.
+spec fn carries(tally: [Plane], has_carry: Bool, digit: Int, k: Int) -> Bool {
+  if digit <= 3 or digit > tally.size { return has_carry }
+  carries(tally, has_carry, digit - 1, k) and is_set(tally[digit - 1], k)
+}
+
+proof fn carrying_adds(before: [Plane], after: [Plane], has_carry: Bool, first: Int, k: Int) {
+  require 3 <= first <= before.size, after.size == before.size
+  require every digit in first..before.size {
+    is_set(after[digit], k) == (is_set(before[digit], k) != carries(before, has_carry, digit, k))
+  }
+
+  claim digits_from(after, first, k)
+      + (if carries(before, has_carry, before.size, k) { top(before.size - first + 1) } else { 0 })
+    == digits_from(before, first, k) + Int(carries(before, has_carry, first, k))
+  decreases before.size - first
+
+  if first < before.size { carrying_adds(before, after, has_carry, first + 1, k) }
 }
 
 // Adds two planes to a digit, and returns the carry.
 inline fn add_two(edit digit: Plane, a: Plane, b: Plane) -> Plane {
+  claim every k in 0..block {
+    Int(is_set(digit, k)) + 2 * Int(is_set(result, k))
+      == Int(is_set(old digit, k)) + Int(is_set(a, k)) + Int(is_set(b, k))
+  }
+
   var carry: Plane = [0; words]
   for k in 0..words {
     carry[k] = (a[k] & b[k]) | (digit[k] & (a[k] ^ b[k]))
@@ -72,39 +266,110 @@ inline fn add_two(edit digit: Plane, a: Plane, b: Plane) -> Plane {
 // Copies each count that's lower than best's into it, and returns which they are.
 pub inline fn keep_lower(edit best: [Plane], tally: [Plane]) -> Plane {
   require best.size == tally.size, tally.size > 0
+  claim every k in 0..block {
+    is_set(result, k) == (level(tally, k) < level(old best, k))
+      and level(best, k) == min(level(tally, k), level(old best, k))
+  }
 
-  var is_lower: Plane = [0; words]
-  for digit in 1..tally.size {
-    (ours, theirs) = (tally[digit], best[digit])
-    for k in 0..words {
-      is_lower[k] = (~ours[k] & theirs[k]) | (is_lower[k] & ~(ours[k] ^ theirs[k]))
+  var is_lower = filled(false), is_settled = filled(false)
+  for digit in reverse 1..tally.size {
+    invariant every k in 0..block {
+      is_set(is_lower, k) == (digits_from(tally, digit, k) < digits_from(best, digit, k))
+        and is_set(is_settled, k) == (digits_from(tally, digit, k) != digits_from(best, digit, k))
+    }
+
+    copy_where(edit is_lower, best[digit], both(opposite(is_settled), opposite(tally[digit])))
+    is_settled = either(is_settled, unlike(tally[digit], best[digit]))
+  }
+
+  is_lower = both(opposite(tally[out]), either(is_lower, best[out]))
+  for plane in 0..tally.size {
+    invariant every later in plane..tally.size { best[later] == (old best)[later] }
+    invariant every done in 0..plane {
+      every k in 0..block {
+        is_set(best[done], k)
+          == is_set(if is_set(is_lower, k) { tally[done] } else { (old best)[done] }, k)
+      }
+    }
+
+    copy_where(edit best[plane], tally[plane], is_lower)
+  }
+
+  prove every k in 0..block {
+    level(best, k) == if is_set(is_lower, k) { level(tally, k) } else { level(old best, k) }
+  } by {
+    if is_set(is_lower, k) {
+      same_digits(best, tally, 1, k)
+    } else {
+      same_digits(best, old best, 1, k)
     }
   }
 
-  for k in 0..words { is_lower[k] = ~tally[out][k] & (is_lower[k] | best[out][k]) }
-  for plane in 0..tally.size { copy_where(edit best[plane], tally[plane], is_lower) }
   is_lower
 }
 
+inline fn both(a: Plane, b: Plane) -> Plane {
+  claim every k in 0..block { is_set(result, k) == (is_set(a, k) and is_set(b, k)) }
+
+  var plane = a
+  for k in 0..words { plane[k] &= b[k] }
+  plane
+}
+
+inline fn unlike(a: Plane, b: Plane) -> Plane {
+  claim every k in 0..block { is_set(result, k) == (is_set(a, k) != is_set(b, k)) }
+
+  var plane = a
+  for k in 0..words { plane[k] ^= b[k] }
+  plane
+}
+
 pub inline fn copy_where(edit to: Plane, from: Plane, which: Plane) {
+  claim every k in 0..block {
+    is_set(to, k) == if is_set(which, k) { is_set(from, k) } else { is_set(old to, k) }
+  }
+
   for k in 0..words { to[k] = (to[k] & ~which[k]) | (from[k] & which[k]) }
 }
 
-// Returns the lowest count among the placements that aren't out, and which of them have it. There
+// Returns the lowest level among the placements that aren't out, and which of them have it. There
 // has to be one.
-pub inline fn Format.lowest(self, tally: [Plane]) -> (Size, Plane) {
-  var others = tally[out], count = 0
-  for digit in reverse 1..tally.size {
-    var with_ones = others
-    for k in 0..words { with_ones[k] |= tally[digit][k] }
-    count *= 2
-    if is_full(with_ones) { count += 1 } else { others = with_ones }
+pub inline fn lowest(tally: [Plane]) -> (Size, Plane) {
+  require tally.size > 0
+  claim every k in 0..block {
+    if is_set(tally[out], k) {
+      not is_set(result.1, k)
+    } else {
+      level(tally, k) >= result.0 and is_set(result.1, k) == (level(tally, k) == result.0)
+    }
   }
 
-  for k in 0..words { others[k] = ~others[k] }
-  (count - @zero, others)
+  var others = tally[out], least: Size = 0
+  for digit in reverse 1..tally.size {
+    invariant every k in 0..block {
+      if is_set(tally[out], k) {
+        is_set(others, k)
+      } else {
+        digits_from(tally, digit, k) >= least
+          and is_set(others, k) == (digits_from(tally, digit, k) > least)
+      }
+    }
+
+    with_ones = either(others, tally[digit])
+    least *= 2
+    if is_full(with_ones) { least += 1 } else { others = with_ones }
+  }
+
+  (least, opposite(others))
 }
 
 pub inline fn put_out(edit tally: [Plane], which: Plane) {
-  for k in 0..words { tally[out][k] |= which[k] }
+  claim every k in 0..block {
+    level(tally, k) == if is_set(which, k) { top(tally.size) } else { level(old tally, k) }
+  }
+
+  tally[out] = either(tally[out], which)
+  prove every k in 0..block { digits_from(tally, 1, k) == digits_from(old tally, 1, k) } by {
+    same_digits(tally, old tally, 1, k)
+  }
 }
