@@ -2,62 +2,277 @@
 // isn't that symbol.
 
 import masks
-import ./probes { Probe }
-import ./tally { Adder, Plane, block, words }
+import ./bitmap { is_set }
+import ./probes { Probe, differs, wrong_probes }
+import ./tally { Adder, Plane, block, level, top, words }
 
 // Each symbol has a row of `stride` bytes. If it's `spread`, seven more follow that start one cell
 // later each, so that any probe's bits start at a whole byte. That pays if most probes are used.
 // A last row of zeros is for the probes that fill up a step.
 pub type Packed { bytes: List<u8>, stride: Size, is_spread: Bool }
 
-// Where four probes' bits start.
-pub type Step = [Size; 4]
+// A step adds this many probes.
+const step = 4
+
+spec fn bit_at(bytes: [u8], at: Int) -> Bool {
+  0 <= at < 8 * bytes.size and has_bit(bytes[at / 8], at % 8)
+}
+
+spec fn row_bit(bytes: [u8], stride: Int, row: Int, at: Int) -> Bool {
+  bit_at(bytes, 8 * stride * row + at)
+}
+
+// Where a probe's bits start.
+spec fn Packed.address_of(self, probe: Probe) -> Int {
+  if @is_spread {
+    8 * @stride * (8 * probe.symbol + probe.offset % 8) + probe.offset - probe.offset % 8
+  } else {
+    8 * @stride * probe.symbol + probe.offset
+  }
+}
+
+// It has each probe's bit for each of the cells, and its row of zeros.
+pub spec fn Packed.shows<T: Equal>(self, cells: [T], symbols: [T]) -> Bool {
+  (every probe: Probe {
+    every at in 0..cells.size - probe.offset {
+      if probe.symbol < symbols.size {
+        bit_at(@bytes, @address_of(probe) + at)
+          == differs(cells, at + probe.offset, symbols[probe.symbol])
+      }
+    }
+  })
+    and @stride <= @bytes.size
+    and every at in 8 * (@bytes.size - @stride)..8 * @bytes.size { not bit_at(@bytes, at) }
+}
 
 // `length` is at least the number of cells. Any bits past those are 0.
 pub simd fn Packed.of<T: Equal>(cells: [T], symbols: [T], length: Size, is_spread: Bool) -> Packed {
+  require cells.size <= length
+  claim result.shows(cells, symbols)
+
   stride = (length + 2 * block) / block * (block / 8)
-  each = if is_spread { 8 * stride } else { stride }
-  var bytes = List.filled(symbols.size * each + stride, u8(0))
-  whole = cells.size / 64
-  for word in 0..whole {
-    part = cells[64 * word..64 * word + 64]
+  each = if is_spread { 8 } else { 1 }
+  rows = symbols.size * each
+  var bytes = List.filled((rows + 1) * stride, u8(0))
+  for word in 0..cells.size / 64 + 1 {
+    invariant bytes.size == (rows + 1) * stride
+    invariant every at in 0..8 * stride { not row_bit(bytes, stride, rows, at) }
+    invariant every i, symbol in symbols {
+      has_row(bytes, stride, i * each, cells, symbol, 0, 64 * word)
+    }
+
+    part = cells[64 * word..]
     for line in 0..4 { cells.prefetch(64 * word + 1024 + 16 * line) }
-    for i, symbol in symbols {
-      bytes.store_le64(i * each + 8 * word, differing(part, symbol))
+    for next, symbol in symbols {
+      invariant bytes.size == (rows + 1) * stride
+      invariant every at in 0..8 * stride { not row_bit(bytes, stride, rows, at) }
+      invariant every i, other in symbols {
+        has_row(bytes, stride, i * each, cells, other, 0, 64 * word + if i < next { 64 } else { 0 })
+      }
+
+      store_word(edit bytes, stride, next * each, word, differing(part, symbol))
     }
   }
 
-  for i, symbol in symbols {
-    bytes.store_le64(i * each + 8 * whole, differing(cells[64 * whole..], symbol))
-    if not is_spread { continue }
-    for at in i * each..i * each + stride - 8 * words by 8 * words {
-      for shift in 1..8 {
-        plane = shifted_plane(bytes, 8 * at + shift)
-        edit row = bytes[at + shift * stride..][..8 * words]
-        for k in 0..words { row.store_le64(8 * k, plane[k]) }
+  if is_spread {
+    for row in 0..rows {
+      invariant bytes.size == (rows + 1) * stride
+      invariant every at in 0..8 * stride { not row_bit(bytes, stride, rows, at) }
+      invariant every done in 0..rows {
+        if done < row or done % 8 == 0 {
+          has_row(bytes, stride, done, cells, symbols[done / 8], done % 8, cells.size)
+        }
+      }
+
+      if row % 8 != 0 { copy_shifted(edit bytes, stride, row - row % 8, row % 8) }
+    }
+  }
+
+  packed = Packed { bytes, stride, is_spread }
+  proof rows_show(packed, cells, symbols)
+  packed
+}
+
+proof fn rows_show<T: Equal>(packed: Packed, cells: [T], symbols: [T]) {
+  spec each = if packed.is_spread { 8 } else { 1 }
+  spec rows = symbols.size * each
+
+  require packed.bytes.size == (rows + 1) * packed.stride
+  require every at in 0..8 * packed.stride { not row_bit(packed.bytes, packed.stride, rows, at) }
+  require every row in 0..rows {
+    has_row(packed.bytes, packed.stride, row, cells, symbols[row / each], row % each, cells.size)
+  }
+
+  claim packed.shows(cells, symbols)
+
+  prove every probe: Probe {
+    every at in 0..cells.size - probe.offset {
+      if probe.symbol < symbols.size {
+        bit_at(packed.bytes, packed.address_of(probe) + at)
+          == differs(cells, at + probe.offset, symbols[probe.symbol])
       }
     }
+  } by {
+    shift = probe.offset % each
+    row = each * probe.symbol + shift
+    prove row / each == probe.symbol and row % each == shift and row < rows
+    prove has_row(packed.bytes, packed.stride, row, cells, symbols[probe.symbol], shift, cells.size)
+    prove row_bit(packed.bytes, packed.stride, row, probe.offset - shift + at)
+      == differs(cells, at + probe.offset, symbols[probe.symbol])
   }
 
-  Packed { bytes, stride, is_spread }
+  prove every at in 8 * (packed.bytes.size - packed.stride)..8 * packed.bytes.size {
+    not bit_at(packed.bytes, at)
+  } by {
+    prove not row_bit(packed.bytes, packed.stride, rows, at - 8 * packed.stride * rows)
+  }
+}
+
+// The row's first `count` bits are for the cells from `shift` on.
+spec fn has_row<T: Equal>(
+  bytes: [u8],
+  stride: Int,
+  row: Int,
+  cells: [T],
+  symbol: T,
+  shift: Int,
+  count: Int,
+) -> Bool {
+  every at in 0..min(count, cells.size - shift) {
+    row_bit(bytes, stride, row, at) == differs(cells, at + shift, symbol)
+  }
+}
+
+inline fn store_word(edit bytes: [u8], stride: Size, row: Size, word: Size, bits: u64) {
+  proved require 8 * word + 8 <= stride
+  claim every other in 0..bytes.size {
+    every at in 0..8 * stride {
+      row_bit(bytes, stride, other, at)
+        == if other == row and at / 64 == word {
+          has_bit(bits, at % 64)
+        } else {
+          row_bit(old bytes, stride, other, at)
+        }
+    }
+  }
+
+  start = row * stride + 8 * word
+  bytes.store_le64(start, bits)
+  prove every k in 0..64 { bit_at(bytes, 8 * start + k) == has_bit(bits, k) }
+  prove every other in 0..bytes.size {
+    every at in 0..8 * stride {
+      (8 * start <= 8 * stride * other + at < 8 * start + 64) == (other == row and at / 64 == word)
+    }
+  }
+}
+
+// Fills the row that's `shift` after `source` with that one's bits from `shift` on, apart from its
+// last block.
+inline fn copy_shifted(edit bytes: [u8], stride: Size, source: Size, shift: Size) {
+  proved require 0 < shift < 8, stride % (8 * words) == 0
+  claim every at in 0..8 * stride - block {
+    row_bit(bytes, stride, source + shift, at) == row_bit(old bytes, stride, source, at + shift)
+  }
+
+  claim every other in 0..bytes.size {
+    every at in 0..8 * stride {
+      other == source + shift
+        or row_bit(bytes, stride, other, at) == row_bit(old bytes, stride, other, at)
+    }
+  }
+
+  for word in 0..stride / 8 - words {
+    invariant every at in 0..64 * word {
+      row_bit(bytes, stride, source + shift, at) == row_bit(old bytes, stride, source, at + shift)
+    }
+
+    invariant every other in 0..bytes.size {
+      every at in 0..8 * stride {
+        other == source + shift
+          or row_bit(bytes, stride, other, at) == row_bit(old bytes, stride, other, at)
+      }
+    }
+
+    start = source * stride + 8 * word
+    bits = shifted(load_word(bytes, start), load_word(bytes, start + 1), shift)
+    prove every k in 0..64 {
+      has_bit(bits, k) == row_bit(bytes, stride, source, 64 * word + k + shift)
+    }
+
+    store_word(edit bytes, stride, source + shift, word, bits)
+  }
+}
+
+inline fn load_word(bytes: [u8], at: Size) -> u64 {
+  claim every k in 0..64 { has_bit(result, k) == bit_at(bytes, 8 * at + k) }
+
+  bytes.load_le64(at)
+}
+
+// `next` starts a byte after `first`.
+inline fn shifted(first: u64, next: u64, shift: Size) -> u64 {
+  proved require shift < 8
+  claim every k in 0..64 {
+    has_bit(result, k) == (has_bit(first, k + shift) or has_bit(next, k + shift - 8))
+  }
+
+  (first >> shift) | (next <<% (8 - shift))
 }
 
 // Returns a bit for each of the first 64 cells, which is set if it isn't the symbol.
 pub inline fn differing<T: Equal>(cells: [T], symbol: T) -> u64 {
+  claim every k in 0..64 { has_bit(result, k) == differs(cells, k, symbol) }
+
   var bits: u64 = 0
   if cells.size < 64 {
-    for k, cell in cells { bits |= u64(Int(cell != symbol)) << k }
+    for k, cell in cells {
+      invariant every j in 0..64 { has_bit(bits, j) == (j < k and differs(cells, j, symbol)) }
+
+      proof set_bit_if(bits, k, cell != symbol)
+      bits |= if cell != symbol { u64(1) <<% k } else { 0 }
+    }
   } else {
     for part in 0..4 {
-      bits |= u64(masks.bitmask_x16(k => cells[16 * part + k] != symbol)) << (16 * part)
+      invariant every j in 0..64 {
+        has_bit(bits, j) == (j < 16 * part and differs(cells, j, symbol))
+      }
+
+      bits = with_quarter(bits, part, masks.bitmask_x16(k => cells[16 * part + k] != symbol))
     }
   }
 
   bits
 }
 
-pub fn Packed.steps_of(self, probes: [Probe]) -> List<Step> {
-  var steps = List<Step>.filled(probes.size.ceil_div(4), [8 * (@bytes.size - @stride); 4])
+inline fn with_quarter(bits: u64, part: Size, quarter: u16) -> u64 {
+  proved require part < 4
+  claim every k in 0..64 {
+    has_bit(result, k) == (has_bit(bits, k) or has_bit(quarter, k - 16 * part))
+  }
+
+  bits | (u64(quarter) <<% (16 * part))
+}
+
+// Where some probes' bits start, with enough more in the row of zeros to make whole steps.
+pub type Steps { addresses: List<Size>, pub readonly probes: ProofOnly<List<Probe>> }
+
+pub spec fn Packed.has_steps(self, steps: Steps) -> Bool {
+  steps.addresses.size % step == 0
+    and steps.addresses.size >= steps.probes.size
+    and every i, address in steps.addresses {
+      address
+        == if i < steps.probes.size {
+          @address_of(steps.probes[i])
+        } else {
+          8 * (@bytes.size - @stride)
+        }
+    }
+}
+
+pub fn Packed.steps_of(self, probes: [Probe]) -> Steps {
+  claim @has_steps(result) and identical(result.probes, probes)
+
+  var addresses = List<Size>.filled(probes.size.round_up(step), 8 * (@bytes.size - @stride))
   for i, probe in probes {
     (row, bit) = if @is_spread {
       (8 * probe.symbol + probe.offset % 8, probe.offset - probe.offset % 8)
@@ -65,56 +280,140 @@ pub fn Packed.steps_of(self, probes: [Probe]) -> List<Step> {
       (probe.symbol, probe.offset)
     }
 
-    steps[i / 4][i % 4] = 8 * @stride * row + bit
+    addresses[i] = 8 * @stride * row + bit
   }
 
-  steps
+  Steps { addresses, probes: proof_only(probes) }
+}
+
+// How many of the steps' bits are set for the placement at this cell of the stretch.
+pub spec fn Packed.wrong(self, steps: Steps, at: Int) -> Int { @wrong_among(steps.addresses, at) }
+
+spec fn Packed.wrong_among(self, addresses: [Size], at: Int) -> Int {
+  addresses.count(address => bit_at(@bytes, address + at))
+}
+
+pub proof fn counts_the_probes<T: Equal>(
+  packed: Packed,
+  cells: [T],
+  symbols: [T],
+  steps: Steps,
+  at: Int,
+) {
+  require packed.shows(cells, symbols), packed.has_steps(steps), at >= 0
+  require every probe in steps.probes {
+    probe.symbol < symbols.size and at + probe.offset < cells.size
+  }
+
+  claim packed.wrong(steps, at) == wrong_probes(steps.probes, symbols, cells, at)
+
+  prove every i in 0..steps.addresses.size + 1 {
+    packed.wrong_among(steps.addresses[..i], at)
+      == wrong_probes(steps.probes[..min(i, steps.probes.size)], symbols, cells, at)
+  }
 }
 
 // Adds the steps' mismatches to the tally of the block that starts at this cell of the stretch.
-// Returns false if every placement is then out.
-pub inline fn Packed.add(self, edit counts: [Plane], steps: [Step], start: Size) -> Bool {
+// Returns false if every placement is then out, and may then leave anything in the tally.
+internal inline fn Packed.add(self, edit counts: [Plane], steps: Steps, start: Size) -> Bool {
+  proved require @has_steps(steps), start % 8 == 0
+  claim every k in 0..block {
+    sum = level(old counts, k) + @wrong(steps, start + k)
+    if result { level(counts, k) == min(sum, top(counts.size)) } else { sum >= top(counts.size) }
+  }
+
   bytes = @bytes[start / 8..]
   var adder = Adder.of(counts)
-  for step in steps {
-    is_open = if @is_spread {
-      adder.add(
-        edit counts,
-        plane_at(bytes, step[0] / 8),
-        plane_at(bytes, step[1] / 8),
-        plane_at(bytes, step[2] / 8),
-        plane_at(bytes, step[3] / 8),
-      )
-    } else {
-      adder.add(
-        edit counts,
-        shifted_plane(bytes, step[0]),
-        shifted_plane(bytes, step[1]),
-        shifted_plane(bytes, step[2]),
-        shifted_plane(bytes, step[3]),
+  for i in 0..steps.addresses.size / step {
+    invariant every k in 0..block {
+      adder.level(counts, k) == min(
+        level(old counts, k) + @wrong_among(steps.addresses[..step * i], start + k),
+        top(counts.size),
       )
     }
 
-    if not is_open { return false }
+    four = steps.addresses[step * i..step * i + step]
+    prove if @is_spread {
+      every address in four { address % 8 == 0 }
+    }
+
+    planes = if @is_spread {
+      [
+        plane_at(bytes, four[0] / 8),
+        plane_at(bytes, four[1] / 8),
+        plane_at(bytes, four[2] / 8),
+        plane_at(bytes, four[3] / 8),
+      ]
+    } else {
+      [
+        shifted_plane(bytes, four[0]),
+        shifted_plane(bytes, four[1]),
+        shifted_plane(bytes, four[2]),
+        shifted_plane(bytes, four[3]),
+      ]
+    }
+
+    prove every j in 0..step {
+      every k in 0..block { is_set(planes[j], k) == bit_at(@bytes, four[j] + start + k) }
+    }
+
+    proof one_more_step(self, steps.addresses, i, start, planes)
+    if not adder.add(edit counts, planes[0], planes[1], planes[2], planes[3]) { return false }
   }
 
   adder.store(edit counts)
   true
 }
 
+proof fn one_more_step(
+  packed: Packed,
+  addresses: [Size],
+  i: Int,
+  start: Int,
+  planes: [Plane; step],
+) {
+  require 0 <= i, step * i + step <= addresses.size
+  require every j in 0..step {
+    every k in 0..block {
+      is_set(planes[j], k) == bit_at(packed.bytes, addresses[step * i + j] + start + k)
+    }
+  }
+
+  claim every k in 0..block {
+    packed.wrong_among(addresses[..step * i + step], start + k)
+      == packed.wrong_among(addresses[..step * i], start + k)
+        + Int(is_set(planes[0], k))
+        + Int(is_set(planes[1], k))
+        + Int(is_set(planes[2], k))
+        + Int(is_set(planes[3], k))
+  } by {
+    one_more(packed, addresses, step * i, start + k)
+    one_more(packed, addresses, step * i + 1, start + k)
+    one_more(packed, addresses, step * i + 2, start + k)
+    one_more(packed, addresses, step * i + 3, start + k)
+  }
+}
+
+proof fn one_more(packed: Packed, addresses: [Size], done: Int, at: Int) {
+  require 0 <= done < addresses.size
+  claim packed.wrong_among(addresses[..done + 1], at)
+    == packed.wrong_among(addresses[..done], at) + Int(bit_at(packed.bytes, addresses[done] + at))
+}
+
 inline fn plane_at(bytes: [u8], at: Size) -> Plane {
+  claim every k in 0..block { is_set(result, k) == bit_at(bytes, 8 * at + k) }
+
   part = bytes[at..at + 8 * words]
   var plane: Plane = [0; words]
-  for k in 0..words { plane[k] = part.load_le64(8 * k) }
+  for k in 0..words { plane[k] = load_word(part, 8 * k) }
   plane
 }
 
 inline fn shifted_plane(bytes: [u8], bit: Size) -> Plane {
+  claim every k in 0..block { is_set(result, k) == bit_at(bytes, bit + k) }
+
   (first, next) = (plane_at(bytes, bit / 8), plane_at(bytes, bit / 8 + 1))
   var plane: Plane = [0; words]
-  for k in 0..words {
-    plane[k] = (first[k] >> (bit % 8)) | (next[k] <<% (8 - bit % 8))
-  }
-
+  for k in 0..words { plane[k] = shifted(first[k], next[k], bit % 8) }
   plane
 }

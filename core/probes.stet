@@ -10,6 +10,18 @@ import ./template { Cell, Template }
 // symbol's index.
 pub data Probe { offset: Size, symbol: Size }
 
+pub spec fn differs<T: Equal>(cells: [T], at: Int, symbol: T) -> Bool {
+  0 <= at < cells.size and cells[at] != symbol
+}
+
+// How many of the probes don't find their symbols, for the placement at this index.
+pub spec fn wrong_probes<T: Equal>(probes: [Probe], symbols: [T], cells: [T], at: Int) -> Int {
+  probes.count(
+    probe => probe.symbol < symbols.size
+      and differs(cells, at + probe.offset, symbols[probe.symbol])
+  )
+}
+
 // One orientation of the template. The symbols of `packed` are indexes into Plan.packed, and those
 // of `direct` into Plan.direct.
 pub data Pose { orientation: Orientation, packed: List<Probe>, direct: List<Probe> }
