@@ -83,7 +83,8 @@ pub fn Chosen.new(spacing: Spacing, width: Extent, height: Extent, max_matches: 
   Chosen { spacing, width, height, footprints, footprint_of, clashing, max_matches }
 }
 
-fn have_one_footprint(spacing: Spacing, a: Orientation, b: Orientation) -> Bool {
+// At one position, only the best of the orientations that share a footprint can be reported.
+pub fn have_one_footprint(spacing: Spacing, a: Orientation, b: Orientation) -> Bool {
   (first, second) = (placed(0, 0, a), placed(0, 0, b))
   spacing.area(first) == spacing.area(second)
     and (spacing.max_overlap == 0 or spacing.compared_area(first) == spacing.compared_area(second))
@@ -107,8 +108,7 @@ fn placed(x: Extent, y: Extent, orientation: Orientation) -> Detection {
   Detection { cost: 0.0, x, y, orientation }
 }
 
-// At one position, only the best of the orientations that share a footprint can be reported.
-pub fn Chosen.footprint(self, orientation: Orientation) -> Size { @footprint_of[Int(orientation)] }
+fn Chosen.footprint(self, orientation: Orientation) -> Size { @footprint_of[Int(orientation)] }
 
 // Returns how many more detections may be taken, if there's a limit.
 pub fn Chosen.room(self) -> Size? { @max_matches.map(most => most - @detections.size) }

@@ -11,7 +11,7 @@ import ./chosen { Chosen }
 import ./grid { Grid }
 import ./orientation { Orientation }
 import ./packed { Packed, differing }
-import ./probes { Family, Plan, Probe }
+import ./probes { Counting, Family, Plan, Probe }
 import ./report { Match, describe, describe_all }
 import ./suppression { Detection }
 import ./tally { Adder, Format, Plane, block, out, words }
@@ -41,7 +41,9 @@ pub fn find<T: Owned + Copy + Equal>(
   format = Format.new(limit)
   terms = Terms.new(grid, template, options, F64(max_mismatches))
   var chosen = Chosen.new(terms.spacing, grid.width, grid.height, terms.max_matches)
-  plan = Plan<T>.new(grid, template, terms.orientations, limit, chosen)
+  cells = template.compared()
+  counting = Counting { grid, template, cells, terms }
+  plan = Plan<T>.new(counting, limit)
 
   // A stretch also reads as far past its end as a placement reaches, so it should be much longer.
   reaches = plan.families.map(family => (family.height - 1) * grid.width + family.width - 1)
@@ -121,11 +123,7 @@ simd fn count<T: Owned + Copy + Equal>(
       }
 
       if tally.is_full(best[out]) { continue }
-      stretch.blocks.push(Block {
-        start: at,
-        family: family.poses[0].orientation,
-        planes: stretch.planes.size,
-      })
+      stretch.blocks.push(Block { start: at, family: family.leader, planes: stretch.planes.size })
 
       stretch.planes.extend(best)
       stretch.planes.extend(orientations)

@@ -1,10 +1,11 @@
 // Plans which cells a search by mismatches compares, and in what order. No plan changes the counts,
 // only the time that they take.
 
-import ./chosen { Chosen }
+import ./chosen { have_one_footprint }
 import ./grid { Grid }
 import ./orientation { Orientation }
 import ./template { Cell, Template }
+import ./terms { Terms }
 
 // A cell's distance from a placement's top left corner in the grid's list of cells, and its
 // symbol's index.
@@ -16,29 +17,335 @@ pub spec fn differs<T: Equal>(cells: [T], at: Int, symbol: T) -> Bool {
 
 // How many of the probes don't find their symbols, for the placement at this index.
 pub spec fn wrong_probes<T: Equal>(probes: [Probe], symbols: [T], cells: [T], at: Int) -> Int {
-  probes.count(
-    probe => probe.symbol < symbols.size
-      and differs(cells, at + probe.offset, symbols[probe.symbol])
-  )
+  probes.count(probe => {
+    probe.symbol < symbols.size and differs(cells, at + probe.offset, symbols[probe.symbol])
+  })
+}
+
+// What's counted. `cells` are the template's compared cells.
+pub data Counting<T: Owned + Copy + Equal> {
+  grid: read Grid<T>,
+  template: read Template<T>,
+  cells: [Cell<T>],
+  terms: read Terms,
+}
+
+spec fn Counting.differs(self, cell: Cell<T>, orientation: Orientation, at: Int) -> Bool {
+  differs(@grid.cells, at + @offset_of(cell, orientation), cell.value)
+}
+
+spec fn Counting.offset_of(self, cell: Cell<T>, orientation: Orientation) -> Int {
+  (across, down) = @template.landing(cell.x, cell.y, orientation)
+  down * @grid.width + across
+}
+
+// The mismatches of the placement at this index.
+pub spec fn Counting.wrong(self, orientation: Orientation, at: Int) -> Int {
+  @cells.count(cell => @differs(cell, orientation, at))
 }
 
 // One orientation of the template. The symbols of `packed` are indexes into Plan.packed, and those
 // of `direct` into Plan.direct.
 pub data Pose { orientation: Orientation, packed: List<Probe>, direct: List<Probe> }
 
-// Orientations with one footprint. `shared` has packed cells that they all agree on, which are left
-// out of each pose.
-pub data Family { width: Size, height: Size, shared: List<Probe>, poses: List<Pose> }
+// Orientations with one footprint, of which `leader` is the first. `shared` has packed cells that
+// they all agree on, which are left out of each pose.
+pub data Family {
+  leader: Orientation,
+  width: Size,
+  height: Size,
+  shared: List<Probe>,
+  poses: List<Pose>,
+}
 
 // The grid is compared with each of the `packed` symbols once, giving a bit for each cell. Their
 // cells rule out nearly every placement, so the others are compared directly, where it's needed.
 // `is_dense` says that it's mostly the commonest symbol, so that few placements are ruled out
 // early.
-pub data Plan<T: Owned + Copy> {
+pub data Plan<T: Owned + Copy + Equal> {
   packed: List<T>,
   direct: List<T>,
   families: List<Family>,
   is_dense: Bool,
+}
+
+// Each orientation that fits the grid has a pose, and each pose's probes count its mismatches.
+pub spec fn Plan.is_for(self, counting: Counting<T>) -> Bool {
+  (every family in @families { family.is_for(counting, @packed, @direct) })
+    and every orientation in counting.terms.orientations {
+      if counting.terms.have_placement(0, 0, orientation) { has_pose(@families, orientation) }
+    }
+}
+
+spec fn has_pose(families: [Family], orientation: Orientation) -> Bool {
+  any family in families {
+    any pose in family.poses { pose.orientation == orientation }
+  }
+}
+
+pub spec fn Family.is_for<T: Owned + Copy + Equal>(
+  self,
+  counting: Counting<T>,
+  packed: [T],
+  direct: [T],
+) -> Bool {
+  (terms, cells, reach) = (counting.terms, counting.grid.cells, @reach(counting.grid.width))
+  (@width, @height) == @leader.size_of(terms.spacing.width, terms.spacing.height)
+    and terms.have_placement(0, 0, @leader)
+    and are_within(@shared, packed.size, reach)
+    and every pose in @poses {
+      terms.orientations.has(pose.orientation)
+        and have_one_footprint(terms.spacing, @leader, pose.orientation)
+        and are_within(pose.packed, packed.size, reach)
+        and every at: Size {
+          wrong_probes(@shared, packed, cells, at)
+              + wrong_probes(pose.packed, packed, cells, at)
+              + wrong_probes(pose.direct, direct, cells, at)
+            == counting.wrong(pose.orientation, at)
+        }
+    }
+}
+
+// How far a placement's last cell is from its first, in the grid's list of cells.
+pub spec fn Family.reach(self, grid_width: Int) -> Int { (@height - 1) * grid_width + @width - 1 }
+
+pub spec fn are_within(probes: [Probe], symbols: Int, reach: Int) -> Bool {
+  every probe in probes { probe.symbol < symbols and probe.offset <= reach }
+}
+
+// The grid can't be empty.
+internal fn Plan.new<T: Owned + Copy + Equal>(counting: Counting<T>, limit: Size) -> Plan<T> {
+  proved require counting.terms.are_about(counting.grid, counting.template)
+  proved require counting.template.has_cells(counting.cells)
+  claim result.is_for(counting)
+
+  Ranking { symbols, packed: packed_count, is_dense } =
+    rank_symbols(counting.grid, counting.cells, limit)
+  packed = copy symbols[..packed_count]
+  ranked = counting.cells
+    .map(cell => Ranked { cell, rank: symbols.find(cell.value) else symbols.size })
+    .sorted_by(each => each.rank)
+  (telling, others) = (
+    ranked.filter(each => each.rank < packed.size),
+    ranked.filter(each => each.rank >= packed.size),
+  )
+  direct = others.map(each => each.cell.value)
+  prove every orientation: Orientation {
+    every at: Size {
+      wrong_ranked(counting, telling, orientation, at)
+          + wrong_ranked(counting, others, orientation, at)
+        == counting.wrong(orientation, at)
+    }
+  }
+
+  terms = counting.terms
+  var families = List<Family>()
+  for done, orientation in terms.orientations {
+    invariant every family in families {
+      family.shared.is_empty() and family.is_for(counting, packed, direct)
+    }
+
+    invariant every earlier in terms.orientations[..done] {
+      if terms.have_placement(0, 0, earlier) { has_pose(families, earlier) }
+    }
+
+    if not terms.have_placement(0, 0, orientation) { continue }
+    pose = Pose.new(counting, orientation, telling, others)
+    proof probes_count_cells(counting, pose, telling, packed, others, direct)
+    if families.find_where(family => have_one_footprint(terms.spacing, family.leader, orientation))
+        is some(i) {
+      families[i].poses.push(pose)
+    } else {
+      (width, height) = orientation.size_of(terms.spacing.width, terms.spacing.height)
+      families.push(Family { leader: orientation, width, height, shared: [], poses: [pose] })
+    }
+  }
+
+  if not is_dense { return Plan { packed, direct, families, is_dense } }
+  sharing = families.map(family => family.sharing())
+  prove every i, family in sharing { family.is_for(counting, packed, direct) } by {
+    sharing_changes_no_count(counting, families[i], family, packed, direct)
+  }
+
+  prove every orientation: Orientation {
+    if has_pose(families, orientation) { has_pose(sharing, orientation) }
+  }
+
+  Plan { packed, direct, families: sharing, is_dense }
+}
+
+// A compared cell, and its symbol's index.
+data Ranked<T: Owned + Copy> { cell: Cell<T>, rank: Size }
+
+spec fn wrong_ranked<T: Owned + Copy + Equal>(
+  counting: Counting<T>,
+  ranked: [Ranked<T>],
+  orientation: Orientation,
+  at: Int,
+) -> Int {
+  ranked.count(each => counting.differs(each.cell, orientation, at))
+}
+
+fn Pose.new<T: Owned + Copy + Equal>(
+  counting: Counting<T>,
+  orientation: Orientation,
+  packed: [Ranked<T>],
+  direct: [Ranked<T>],
+) -> Pose {
+  claim result.orientation == orientation and result.has_probes(counting, packed, direct)
+
+  upright = counting.template.cells
+  steps = orientation.steps(upright.width, upright.height, counting.grid.width)
+  Pose {
+    orientation,
+    packed: packed.map(each => Probe {
+      offset: steps.to(each.cell.x, each.cell.y),
+      symbol: each.rank,
+    }),
+    direct: List.filled_by(direct.size, symbol => {
+      Probe { offset: steps.to(direct[symbol].cell.x, direct[symbol].cell.y), symbol }
+    }),
+  }
+}
+
+spec fn Pose.has_probes<T: Owned + Copy + Equal>(
+  self,
+  counting: Counting<T>,
+  packed: [Ranked<T>],
+  direct: [Ranked<T>],
+) -> Bool {
+  (@packed.size, @direct.size) == (packed.size, direct.size)
+    and (every i, probe in @packed {
+      probe.symbol == packed[i].rank
+        and probe.offset == counting.offset_of(packed[i].cell, @orientation)
+    })
+    and every i, probe in @direct {
+      probe.symbol == i and probe.offset == counting.offset_of(direct[i].cell, @orientation)
+    }
+}
+
+proof fn probes_count_cells<T: Owned + Copy + Equal>(
+  counting: Counting<T>,
+  pose: Pose,
+  telling: [Ranked<T>],
+  packed: [T],
+  others: [Ranked<T>],
+  direct: [T],
+) {
+  spec cells = counting.grid.cells
+  spec upright = counting.template.cells
+  spec size = pose.orientation.size_of(upright.width, upright.height)
+
+  require pose.has_probes(counting, telling, others)
+  require every each in telling {
+    each.cell.x < upright.width
+      and each.cell.y < upright.height
+      and each.rank < packed.size
+      and packed[each.rank] == each.cell.value
+  }
+
+  require identical(direct, others.map(each => each.cell.value))
+
+  claim are_within(pose.packed, packed.size, (size.1 - 1) * counting.grid.width + size.0 - 1)
+  claim every at: Size {
+    wrong_probes(pose.packed, packed, cells, at)
+      == wrong_ranked(counting, telling, pose.orientation, at)
+  } by {
+    prove every i in 0..telling.size + 1 {
+      wrong_probes(pose.packed[..i], packed, cells, at)
+        == wrong_ranked(counting, telling[..i], pose.orientation, at)
+    }
+  }
+
+  claim every at: Size {
+    wrong_probes(pose.direct, direct, cells, at)
+      == wrong_ranked(counting, others, pose.orientation, at)
+  } by {
+    prove every i in 0..others.size + 1 {
+      wrong_probes(pose.direct[..i], direct, cells, at)
+        == wrong_ranked(counting, others[..i], pose.orientation, at)
+    }
+  }
+}
+
+// Moves the probes that every pose has into `shared`.
+fn Family.sharing(self) -> Family {
+  claim result.regroups(self)
+
+  var uses = Map<Probe, Int>()
+  for pose in @poses {
+    for probe in pose.packed { uses.increment(probe) }
+  }
+
+  // Every pose has the same common probes, since none has a probe twice.
+  count = @poses.size
+  common = @poses.map(pose => {
+    pose.packed
+      .filter(probe => uses.get(probe) == count)
+      .sorted_by(probe => (probe.symbol, probe.offset))
+  })
+
+  if not common.all(probes => probes == common[0]) { return self }
+  poses = @poses.map(pose => Pose {
+    ..pose,
+    packed: pose.packed.filter(probe => uses.get(probe) != count),
+  })
+
+  Family { ..self, shared: @shared + common[0], poses }
+}
+
+// It has the same poses, and each has the same probes once the shared ones are counted.
+spec fn Family.regroups(self, other: Family) -> Bool {
+  (@leader, @width, @height, @poses.size)
+      == (other.leader, other.width, other.height, other.poses.size)
+    and (@poses.size > 0 or @shared == other.shared)
+    and every i, pose in @poses {
+      before = other.poses[i]
+      pose.orientation == before.orientation
+        and pose.direct == before.direct
+        and is_permutation(@shared + pose.packed, other.shared + before.packed)
+    }
+}
+
+proof fn sharing_changes_no_count<T: Owned + Copy + Equal>(
+  counting: Counting<T>,
+  before: Family,
+  after: Family,
+  packed: [T],
+  direct: [T],
+) {
+  require before.is_for(counting, packed, direct), after.regroups(before)
+  claim after.is_for(counting, packed, direct)
+
+  prove every i, pose in after.poses {
+    every at: Size {
+      wrong_probes(after.shared + pose.packed, packed, counting.grid.cells, at)
+        == wrong_probes(before.shared + before.poses[i].packed, packed, counting.grid.cells, at)
+    }
+  } by {
+    order_changes_no_count(
+      after.shared + pose.packed,
+      before.shared + before.poses[i].packed,
+      packed,
+      counting.grid.cells,
+      at,
+    )
+  }
+
+  prove every pose in after.poses {
+    are_within(after.shared + pose.packed, packed.size, before.reach(counting.grid.width))
+  }
+}
+
+proof fn order_changes_no_count<T: Equal>(
+  a: [Probe],
+  b: [Probe],
+  symbols: [T],
+  cells: [T],
+  at: Int,
+) {
+  require is_permutation(a, b)
+  claim wrong_probes(a, symbols, cells, at) == wrong_probes(b, symbols, cells, at)
 }
 
 // How many of the grid's cells are sampled to tell common symbols from rare ones.
@@ -47,80 +354,44 @@ const samples = 32
 // Symbols can only be told apart by `==`, so finding more than this would take too long.
 const most_packed = 64
 
-// One of the template's symbols, the cells that have it, and the part of the grid that doesn't.
-data Usage<T: Owned + Copy> { symbol: T, cells: List<Cell<T>>, rarity: F64 }
+// One of the template's symbols, how many cells have it, and the part of the grid that doesn't.
+data Usage<T: Owned + Copy> { symbol: T, cells: Size, rarity: F64 }
 
 // The mismatches that these cells are expected to have, if the symbol isn't most of the grid.
 fn Usage.telling_cells(self) -> F64 {
-  if @rarity > 0.5 { @rarity * F64(@cells.size) } else { 0.0 }
+  if @rarity > 0.5 { @rarity * F64(@cells) } else { 0.0 }
 }
 
-// The grid can't be empty.
-pub fn Plan.new<T: Owned + Copy + Equal>(
+// Symbols with the most telling first, and how many of them are worth packing.
+data Ranking<T: Owned + Copy> { symbols: List<T>, packed: Size, is_dense: Bool }
+
+fn rank_symbols<T: Owned + Copy + Equal>(
   grid: Grid<T>,
-  template: Template<T>,
-  orientations: [Orientation],
+  cells: [Cell<T>],
   limit: Size,
-  chosen: Chosen,
-) -> Plan<T> {
-  var usages = List<Usage<T>>(), others = List<Cell<T>>()
-  for cell in take template.compared() {
+) -> Ranking<T> {
+  claim result.packed <= result.symbols.size
+
+  var usages = List<Usage<T>>()
+  for cell in cells {
     if usages.find_where(usage => usage.symbol == cell.value) is some(i) {
-      usages[i].cells.push(cell)
+      usages[i].cells += 1
     } else if usages.size < most_packed {
-      usages.push(Usage { symbol: cell.value, cells: [cell], rarity: rarity_in(grid, cell.value) })
-    } else {
-      others.push(cell)
+      usages.push(Usage { symbol: cell.value, cells: 1, rarity: rarity_in(grid, cell.value) })
     }
   }
 
   usages.sort_by(usage => -usage.telling_cells())
-  var packed = List<Usage<T>>(), expected = 0.0
-  for usage in take usages {
-    if packed.size < 3 or expected < 1.25 * F64(limit) + 5.0 {
-      expected += usage.telling_cells()
-      packed.push(usage)
-    } else {
-      others.extend(usage.cells)
-    }
+  var packed = 0, expected = 0.0
+  while packed < usages.size and (packed < 3 or expected < 1.25 * F64(limit) + 5.0) {
+    expected += usages[packed].telling_cells()
+    packed += 1
   }
 
-  is_dense = expected < F64(limit) + 2.5
-
-  var families = List<Family>()
-  for orientation in orientations {
-    (width, height) = orientation.size_of(template.cells.width, template.cells.height)
-    if width > grid.width or height > grid.height { continue }
-    steps = orientation.steps(template.cells.width, template.cells.height, grid.width)
-    var pose = Pose { orientation, packed: [], direct: [] }
-    for symbol, usage in packed {
-      for cell in usage.cells {
-        pose.packed.push(Probe { offset: steps.to(cell.x, cell.y), symbol })
-      }
-    }
-
-    for symbol, cell in others {
-      pose.direct.push(Probe { offset: steps.to(cell.x, cell.y), symbol })
-    }
-
-    footprint = chosen.footprint(orientation)
-    if families.find_where(family => chosen.footprint(family.poses[0].orientation) == footprint)
-        is some(i) {
-      families[i].poses.push(pose)
-    } else {
-      families.push(Family { width, height, shared: [], poses: [pose] })
-    }
-  }
-
-  if is_dense {
-    for edit family in families { family.share() }
-  }
-
-  Plan {
-    packed: packed.map(usage => usage.symbol),
-    direct: others.map(cell => cell.value),
-    families,
-    is_dense,
+  Ranking {
+    symbols: usages.map(usage => usage.symbol),
+    packed,
+    is_dense: expected < F64(limit) + 2.5,
   }
 }
 
@@ -132,15 +403,4 @@ fn rarity_in<T: Owned + Copy + Equal>(grid: Grid<T>, symbol: T) -> F64 {
   }
 
   F64(others) / F64(samples)
-}
-
-fn Family.share(edit self) {
-  var uses = Map<Probe, Int>()
-  for pose in @poses {
-    for probe in pose.packed { uses.increment(probe) }
-  }
-
-  count = @poses.size
-  @shared = @poses[0].packed.filter(probe => uses.get(probe) == count)
-  for edit pose in @poses { pose.packed.retain(probe => uses.get(probe) != count) }
 }
