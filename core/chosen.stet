@@ -90,7 +90,7 @@ pub fn have_one_footprint(spacing: Spacing, a: Orientation, b: Orientation) -> B
     and (spacing.max_overlap == 0 or spacing.compared_area(first) == spacing.compared_area(second))
 }
 
-proof fn footprints_clash_alike(
+pub proof fn footprints_clash_alike(
   spacing: Spacing,
   a: Orientation,
   b: Orientation,
@@ -190,6 +190,7 @@ internal fn Chosen.offer(edit self, detection: Detection) {
   require detection.x < @width, detection.y < @height
   proved require not @has_passed(detection.cost)
   claim identical(@offered, old @offered + [detection])
+  claim @is_full() or @has_clash(detection.x, detection.y, detection.orientation)
   claim @detections
     == if (old self).is_full()
         or (old self).has_clash(detection.x, detection.y, detection.orientation) {
@@ -199,6 +200,7 @@ internal fn Chosen.offer(edit self, detection: Detection) {
         }
 
   if not @is_full() and not @suppresses(detection.x, detection.y, detection.orientation) {
+    prove not @spacing.are_apart(detection, placed(detection.x, detection.y, detection.orientation))
     @detections.push(detection)
     for i, edit bits in @clashing { mark_clashes(edit bits, @spacing, detection, @footprints[i]) }
   }

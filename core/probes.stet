@@ -39,6 +39,23 @@ spec fn Counting.offset_of(self, cell: Cell<T>, orientation: Orientation) -> Int
   down * @grid.width + across
 }
 
+// Whether the placement at this index is inside the grid, in one of the orientations.
+pub spec fn Counting.has_placement(self, orientation: Orientation, at: Int) -> Bool {
+  (width, height) = orientation.size_of(@terms.spacing.width, @terms.spacing.height)
+  @terms.orientations.has(orientation) and fits(width, height, @grid.width, @grid.height, at)
+}
+
+spec fn fits(width: Int, height: Int, grid_width: Int, grid_height: Int, at: Int) -> Bool {
+  grid_width > 0
+    and at >= 0
+    and at % grid_width + width <= grid_width
+    and at / grid_width + height <= grid_height
+}
+
+pub spec fn Family.fits(self, grid_width: Int, grid_height: Int, at: Int) -> Bool {
+  fits(@width, @height, grid_width, grid_height, at)
+}
+
 // The mismatches of the placement at this index.
 pub spec fn Counting.wrong(self, orientation: Orientation, at: Int) -> Int {
   @cells.count(cell => @differs(cell, orientation, at))
@@ -108,6 +125,27 @@ pub spec fn Family.is_for<T: Owned + Copy + Equal>(
 
 // How far a placement's last cell is from its first, in the grid's list of cells.
 pub spec fn Family.reach(self, grid_width: Int) -> Int { (@height - 1) * grid_width + @width - 1 }
+
+// A placement's last cell is in the grid, and is as far from its first as in some family.
+pub proof fn ends_inside<T: Owned + Copy + Equal>(
+  plan: Plan<T>,
+  counting: Counting<T>,
+  orientation: Orientation,
+  at: Size,
+) {
+  require plan.is_for(counting), counting.terms.are_about(counting.grid, counting.template)
+  claim if counting.has_placement(orientation, at) {
+    any family in plan.families {
+      at + family.reach(counting.grid.width) < counting.grid.cells.size
+    }
+  }
+
+  prove every family in plan.families {
+    if family.fits(counting.grid.width, counting.grid.height, at) {
+      at + family.reach(counting.grid.width) < counting.grid.cells.size
+    }
+  }
+}
 
 pub spec fn are_within(probes: [Probe], symbols: Int, reach: Int) -> Bool {
   every probe in probes { probe.symbol < symbols and probe.offset <= reach }

@@ -46,9 +46,10 @@ proof fn same_digits(a: [Plane], b: [Plane], first: Int, k: Int) {
 
 // How many planes a tally needs for a limit, and the level that stands for a count of 0.
 pub type Format { pub readonly limit: Size, pub readonly planes: Size, pub readonly zero: Size }
-  claim @planes >= 3 and @zero + @limit + 1 == top(@planes)
+  claim @limit <= Size.max_items() and @planes >= 3 and @zero + @limit + 1 == top(@planes)
 
 pub fn Format.new(limit: Size) -> Format {
+  require limit <= Size.max_items()
   claim result.limit == limit
 
   var planes = 3, room = 4
@@ -135,6 +136,18 @@ pub inline fn is_full(plane: Plane) -> Bool {
   }
 
   clear == 0
+}
+
+pub inline fn is_clear(plane: Plane) -> Bool {
+  claim result == every k in 0..block { not is_set(plane, k) }
+
+  is_full(opposite(plane))
+}
+
+pub inline fn has(plane: Plane, k: Size) -> Bool {
+  claim result == is_set(plane, k)
+
+  (plane[k / 64] >> (k % 64)) & 1 == 1
 }
 
 // A tally's first three planes, which stay in registers while it's being added to.
@@ -344,6 +357,8 @@ pub inline fn lowest(tally: [Plane]) -> (Size, Plane) {
     }
   }
 
+  claim is_full(tally[out]) or any k in 0..block { is_set(result.1, k) }
+
   var others = tally[out], least: Size = 0
   for digit in reverse 1..tally.size {
     invariant every k in 0..block {
@@ -354,6 +369,8 @@ pub inline fn lowest(tally: [Plane]) -> (Size, Plane) {
           and is_set(others, k) == (digits_from(tally, digit, k) > least)
       }
     }
+
+    invariant is_full(tally[out]) or any k in 0..block { not is_set(others, k) }
 
     with_ones = either(others, tally[digit])
     least *= 2
