@@ -11,7 +11,7 @@ must terminate
 import ./core/correlation
 import ./core/grid as grids
 import ./core/hunt
-import ./core/mismatches
+import ./core/mismatches { compared_cells }
 import ./core/numbers { extremes_first }
 import ./core/orientation as orientations
 import ./core/report
@@ -54,6 +54,22 @@ pub fn find_by_mismatches<T: Owned + Copy + Equal>(
   claim every found in result {
     report.is_placement(grid, template, options, found) and found.score <= F64(max_mismatches)
   }
+
+  claim every found in result {
+    found.score == F64(
+      mismatches.true_score(grid, template, compared_cells(template), found.area, found.orientation)
+    )
+  }
+
+  claim mismatches.misses_nothing(
+    result,
+    grid,
+    template,
+    compared_cells(template),
+    template.distinct_orientations(options.orientations),
+    options,
+    max_mismatches,
+  )
 
   mismatches.find(grid, template, max_mismatches, options)
 }

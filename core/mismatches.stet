@@ -9,7 +9,7 @@ import ./counted { Block, cover }
 import ./grid { Grid, Rect }
 import ./offers { is_exact }
 import ./orientation { Orientation }
-import ./probes { Counting, Plan }
+import ./probes { Counting, Plan, differs }
 import ./report { Match, describe, describe_all }
 import ./suppression { Detection }
 import ./tally { Format, block }
@@ -34,16 +34,31 @@ pub fn find<T: Owned + Copy + Equal>(
     report.is_placement(grid, template, options, found) and found.score <= F64(max_mismatches)
   }
 
-  if options.max_matches == 0 or grid.cells.is_empty() { return [] }
-  format = Format.new(min(max_mismatches, template.cells.cells.size))
-  (cells, terms) = (template.compared(), Terms.new(grid, template, options, F64(max_mismatches)))
-  detections = detect(Counting { grid, template, cells, terms }, format, least_stretch)
-  if not detections.all(detection => terms.allow(detection)) {
-    panic("only placements are counted")
+  claim every found in result {
+    found.score
+      == F64(true_score(grid, template, compared_cells(template), found.area, found.orientation))
   }
 
+  claim misses_nothing(
+    result,
+    grid,
+    template,
+    compared_cells(template),
+    template.distinct_orientations(options.orientations),
+    options,
+    max_mismatches,
+  )
+
+  if options.max_matches == 0 or grid.cells.is_empty() { return [] }
+  format = Format.new(min(max_mismatches, template.cells.cells.size))
+  (cells, terms) =
+    (compared_cells(template), Terms.new(grid, template, options, F64(max_mismatches)))
+  counting = Counting { grid, template, cells, terms }
+  detections = detect(counting, format, least_stretch)
+  proof exact_means_allowed(counting, format, max_mismatches, detections)
   matches = describe_all(template, detections, detection => match_at(grid, template, detection))
   proof report.matches_meet_terms(grid, template, options, terms, detections, matches)
+  proof nothing_is_missed(counting, format, options, max_mismatches, detections, matches)
   matches
 }
 
@@ -137,4 +152,130 @@ fn match_at<T: Owned + Copy + Equal>(
   describe(grid, template, detection, detection.cost, wrong, (at, found) => {
     template.cells.cells[at] is some(value) and found != value
   })
+}
+
+// Lets the public search's claims name the template's compared cells.
+pub fn compared_cells<T: Owned + Copy + Equal>(template: Template<T>) -> List<Cell<T>> {
+  template.compared()
+}
+
+// How many of the template's compared cells differ from the grid's, in a placement.
+pub spec fn true_score<T: Owned + Copy + Equal>(
+  grid: Grid<T>,
+  template: Template<T>,
+  cells: [Cell<T>],
+  area: Rect,
+  orientation: Orientation,
+) -> Int {
+  cells.count(cell => {
+    (across, down) = template.landing(cell.x, cell.y, orientation)
+    differs(grid.cells, (area.y + down) * grid.width + area.x + across, cell.value)
+  })
+}
+
+// The matches account for every placement in these orientations that qualifies.
+pub spec fn misses_nothing<T: Owned + Copy + Equal>(
+  matches: [Match],
+  grid: Grid<T>,
+  template: Template<T>,
+  cells: [Cell<T>],
+  orientations: [Orientation],
+  options: Options,
+  max_mismatches: Size,
+) -> Bool {
+  every orientation in orientations {
+    every y in 0..grid.height {
+      every x in 0..grid.width {
+        if report.area_at(grid, template, x, y, orientation) is some(area) {
+          score = true_score(grid, template, cells, area, orientation)
+          if score <= max_mismatches {
+            report.accounts_for(matches, template, options, area, orientation, F64(score), :lowest)
+          }
+        }
+      }
+    }
+  }
+}
+
+proof fn exact_means_allowed<T: Owned + Copy + Equal>(
+  counting: Counting<T>,
+  format: Format,
+  max_mismatches: Size,
+  detections: [Detection],
+) {
+  require identical(counting.terms.max_cost, F64(max_mismatches)), format.limit <= max_mismatches
+  require every each in detections { is_exact(counting, format, each) }
+  claim every each in detections { counting.terms.allow(each) }
+
+  prove F64(format.limit) <= F64(max_mismatches) by { cases max_mismatches <= Size.max_items() }
+}
+
+proof fn counts_true_score<T: Owned + Copy + Equal>(
+  counting: Counting<T>,
+  area: Rect,
+  orientation: Orientation,
+) {
+  claim counting.wrong(orientation, area.y * counting.grid.width + area.x)
+    == true_score(counting.grid, counting.template, counting.cells, area, orientation)
+}
+
+proof fn nothing_is_missed<T: Owned + Copy + Equal>(
+  counting: Counting<T>,
+  format: Format,
+  options: Options,
+  max_mismatches: Size,
+  detections: [Detection],
+  matches: [Match],
+) {
+  spec grid = counting.grid
+  spec template = counting.template
+  spec terms = counting.terms
+
+  require terms.are_for(grid, template, options), matches.size == detections.size
+  require format.limit >= min(max_mismatches, counting.cells.size)
+  require every i, found in matches {
+    report.shows(found, template, detections[i])
+      and found.score == detections[i].cost
+      and is_exact(counting, format, detections[i])
+  }
+
+  require every other: Detection {
+    if is_exact(counting, format, other) {
+      terms.spacing.accounts_for(detections, terms.max_matches, other)
+    }
+  }
+
+  claim every found in matches {
+    found.score == F64(true_score(grid, template, counting.cells, found.area, found.orientation))
+  } by {
+    counts_true_score(counting, found.area, found.orientation)
+  }
+
+  claim misses_nothing(
+    matches, grid, template, counting.cells, terms.orientations, options, max_mismatches,
+  )
+
+  prove every orientation in terms.orientations {
+    every y in 0..grid.height {
+      every x in 0..grid.width {
+        if report.area_at(grid, template, x, y, orientation) is some(area) {
+          score = true_score(grid, template, counting.cells, area, orientation)
+          if score <= max_mismatches {
+            report.accounts_for(matches, template, options, area, orientation, F64(score), :lowest)
+          }
+        }
+      }
+    }
+  } by {
+    if report.area_at(grid, template, x, y, orientation) is some(area) {
+      counts_true_score(counting, area, orientation)
+      count = counting.wrong(orientation, y * grid.width + x)
+      if count <= max_mismatches {
+        prove x < grid.cells.size and y < grid.cells.size
+        other = Detection { cost: F64(count), x, y, orientation }
+        prove is_exact(counting, format, other)
+        report.matches_account_for(grid, template, options, terms, detections, matches, other)
+      }
+    }
+  }
 }

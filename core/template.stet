@@ -68,7 +68,7 @@ fn Template.of_cells(take cells: Grid<T?>) -> Template<T> fails TemplateError {
 
 // Lists the cells that aren't masked, row by row.
 internal fn Template.compared(self) -> List<Cell<T>> {
-  claim @has_cells(result)
+  claim @has_cells(result) and result.size <= @cells.cells.size
   claim every x in 0..@cells.width {
     every y in 0..@cells.height {
       if @compares(x, y) {
@@ -83,7 +83,11 @@ internal fn Template.compared(self) -> List<Cell<T>> {
 
   var compared = List<Cell<T>>()
   for y in 0..@cells.height {
+    invariant compared.size <= y * @cells.width
+
     for x in 0..@cells.width {
+      invariant compared.size <= y * @cells.width + x
+
       if @cells.at(x, y) is some(value) { compared.push(Cell { x, y, value }) }
     }
   }
