@@ -112,6 +112,7 @@ pub fn Bitmap.mark(edit self, left: Int, right: Int, top: Int, bottom: Int) {
       set_bits(edit bits, start, start + length)
     }
 
+    // A run never spills into another row.
     prove every x in 0..width {
       every y in 0..@height {
         (start <= y * width + x < start + length) == (y == row and left <= x < right)

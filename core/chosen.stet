@@ -230,7 +230,6 @@ fn mark_clashes(
   taken = spacing.area(detection)
   (width, height) = orientation.size_of(spacing.width, spacing.height)
   allowed = spacing.max_overlap * (width * height) / 100
-  prove taken.width * taken.height == width * height
   mark_overlaps(edit bits, taken, width, height, allowed)
   if allowed == 0 { return }
 
@@ -260,7 +259,6 @@ inline fn mark_overlaps(edit bits: Bitmap, taken: Rect, width: Size, height: Siz
 
   if allowed >= width * height { return }
   for row in top..bottom {
-    invariant bits.width == old bits.width and bits.height == old bits.height
     invariant every x in 0..bits.width {
       every y in 0..bits.height {
         bits.has(x, y)
@@ -271,6 +269,8 @@ inline fn mark_overlaps(edit bits: Bitmap, taken: Rect, width: Size, height: Siz
 
     rows = min(row + height, bottom) - max(row, taken.y)
     columns = allowed / rows + 1
+
+    // That's the fewest columns in common that make too many cells.
     prove every shared in 0..=width { (shared * rows > allowed) == (shared >= columns) }
     prove every x in 0..bits.width {
       if 0 <= row < bits.height {

@@ -260,7 +260,6 @@ fn Shape.cost_at(self, take found: List<F64>) -> F64 {
   spec own = deviations_of(found)
   Scale.of(found).apply(edit found)
   var mean = 0.0, product = 0.0, energy = 0.0
-  prove identical(found, levels_of(old found))
   for i, level in found {
     invariant identical(mean, found[..i].sum())
 

@@ -278,6 +278,7 @@ inline fn count_block<T: Owned + Copy + Equal>(
         and (each.start, each.family, each.lowest) == (first, family.leader, 0)
     }
 
+    // `best` stands for every placement that qualifies in the poses so far.
     invariant every earlier in family.poses[..p] {
       every k in 0..block {
         count = counting.wrong(earlier.orientation, first + k)
@@ -431,10 +432,6 @@ fn placements_at(width: Size, height: Size, family: Family, start: Size) -> Plan
 
     left = y * width - start
     set_bits(edit inside, max(left, 0), min(left + width - family.width + 1, block))
-    prove every k in 0..block {
-      (left <= k < left + width - family.width + 1)
-        == ((start + k) / width == y and (start + k) % width + family.width <= width)
-    }
   }
 
   inside

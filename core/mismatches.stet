@@ -128,7 +128,6 @@ fn count_all<T: Owned + Copy + Equal>(
 
   var blocks = List<Block>()
   for i, stretch in take stretches {
-    invariant every each in blocks { each.is_true(counting, format) }
     invariant every orientation: Orientation {
       every at in 0..block * min(i * length, all) {
         cover(blocks, counting, format, orientation, at)
@@ -207,7 +206,7 @@ proof fn exact_means_allowed<T: Owned + Copy + Equal>(
   require every each in detections { is_exact(counting, format, each) }
   claim every each in detections { counting.terms.allow(each) }
 
-  prove F64(format.limit) <= F64(max_mismatches) by { cases max_mismatches <= Size.max_items() }
+  prove F64(format.limit) <= F64(max_mismatches)
 }
 
 proof fn counts_true_score<T: Owned + Copy + Equal>(
@@ -268,12 +267,9 @@ proof fn nothing_is_missed<T: Owned + Copy + Equal>(
     }
   } by {
     if report.area_at(grid, template, x, y, orientation) is some(area) {
-      counts_true_score(counting, area, orientation)
       count = counting.wrong(orientation, y * grid.width + x)
       if count <= max_mismatches {
-        prove x < grid.cells.size and y < grid.cells.size
         other = Detection { cost: F64(count), x, y, orientation }
-        prove is_exact(counting, format, other)
         report.matches_account_for(grid, template, options, terms, detections, matches, other)
       }
     }

@@ -177,15 +177,12 @@ proof fn stays_covered<T: Owned + Copy + Equal>(
   if not is_exact(counting, format, other) { return }
   count = counting.wrong(other.orientation, at)
   prove at % chosen.width == other.x and at / chosen.width == other.y
-  prove counting.has_placement(other.orientation, at)
   if blocks_before.find_where(
     each => each.stands_for(chosen.spacing, format, other.orientation, at, count)
   ) is some(i) {
     prove wrong <= count and F64(wrong) <= other.cost
     footprints_clash_alike(chosen.spacing, blocks[i].family, other.orientation, other.x, other.y)
     prove if is_shut(chosen, blocks[i].family, at) { is_accounted }
-    prove blocks[i].stands_for(chosen.spacing, format, other.orientation, at, count)
-      or is_shut(chosen, blocks[i].family, at)
   }
 }
 
@@ -213,8 +210,6 @@ inline fn offer_count<T: Owned + Copy + Equal>(
 
   var first = 0, next = format.limit + 1, due = [tally.filled(false); 8]
   while first < blocks.size and not chosen.is_full() {
-    invariant 0 <= first <= blocks.size and next <= format.limit + 1
-    invariant is_up_to(chosen, counting, format, wrong) and extends(chosen, old chosen)
     invariant every i in first..blocks.size { blocks[i] == (old blocks)[i] }
     invariant every i in 0..first {
       blocks[i].is_true(counting, format)
@@ -225,13 +220,11 @@ inline fn offer_count<T: Owned + Copy + Equal>(
     // A block is listed once for each family, and their placements have to be merged.
     var end = first + 1
     while end < min(blocks.size, first + due.size) and blocks[end].start == blocks[first].start {
-      invariant first < end <= min(blocks.size, first + due.size)
       invariant every i in first..end { blocks[i].start == blocks[first].start }
 
       end += 1
     }
 
-    spec chosen_before = chosen
     least = offer_alike(
       counting,
       format,
@@ -240,9 +233,6 @@ inline fn offer_count<T: Owned + Copy + Equal>(
       edit due[..end - first],
       edit chosen,
     )
-    prove every i in 0..first { follows(blocks[i], (old blocks)[i], format, chosen) } by {
-      stays_shut(chosen, chosen_before, blocks[i].family)
-    }
 
     (first, next) = (end, min(next, least))
   }
@@ -284,7 +274,6 @@ inline fn offer_alike<T: Owned + Copy + Equal>(
   var least = format.limit + 1, has_due = false
   for i in 0..blocks.size {
     invariant least <= format.limit + 1
-    invariant every j in i..blocks.size { blocks[j] == (old blocks)[j] }
     invariant every j in 0..i {
       has_set_aside(counting, format, wrong, blocks[j], (old blocks)[j], due[j], chosen)
         and has_none_below(blocks[j], format, least)
@@ -300,13 +289,9 @@ inline fn offer_alike<T: Owned + Copy + Equal>(
   }
 
   for word in 0..if has_due { words } else { 0 } {
-    invariant is_up_to(chosen, counting, format, wrong) and extends(chosen, old chosen)
-    invariant are_shut_before(blocks, due, chosen, 64 * word)
-
     offer_word(counting, format, wrong, blocks, due, word, edit chosen)
   }
 
-  prove are_shut_before(blocks, due, chosen, block)
   prove every i, each in blocks { follows(each, (old blocks)[i], format, chosen) } by {
     stays_shut(chosen, old chosen, each.family)
   }
@@ -379,13 +364,10 @@ inline fn take_due<T: Owned + Copy + Equal>(
     if is_set(suppressed, k) and each.count(format, k) <= format.limit {
       is_shut(chosen, each.family, each.start + k)
     }
-  } by {
-    at = each.start + k
-    prove at == at / chosen.width * chosen.width + at % chosen.width
   }
 
   tally.put_out(edit each.counts, suppressed)
-  var due = update_lowest(edit each, format)
+  due = update_lowest(edit each, format)
   if each.lowest > wrong { return tally.filled(false) }
   tally.put_out(edit each.counts, due)
   _ = update_lowest(edit each, format)
@@ -404,7 +386,6 @@ inline fn update_lowest(edit each: Block, format: Format) -> Plane {
 
   if tally.is_full(each.counts[out]) {
     each.lowest = format.limit + 1
-    prove each.count(format, 0) == each.lowest
     return tally.filled(false)
   }
 
@@ -437,21 +418,9 @@ inline fn offer_word<T: Owned + Copy + Equal>(
 
   var next: Size = 0
   while next < 64 and not chosen.is_full() {
-    invariant is_up_to(chosen, counting, format, wrong) and extends(chosen, old chosen)
-    invariant are_shut_before(blocks, due, chosen, 64 * word + next) and next <= 64
-
     bit = first_open(counting, format, wrong, blocks, due, word, next, chosen)
     if bit == 64 { return }
-    spec before = chosen
     offer_position(counting, format, wrong, blocks, due, 64 * word + bit, edit chosen)
-    prove every i, each in blocks {
-      every k in 0..64 * word + bit {
-        if is_set(due[i], k) { is_shut(chosen, each.family, each.start + k) }
-      }
-    } by {
-      stays_shut(chosen, before, each.family)
-    }
-
     next = bit + 1
   }
 }
@@ -483,15 +452,6 @@ inline fn first_open<T: Owned + Copy + Equal>(
 
     if due[i][word] >> next == 0 { continue }
     suppressed = chosen.suppressed_from(each.family, each.start + 64 * word)
-    prove every bit in 0..64 {
-      if has_bit(suppressed, bit) and is_set(due[i], 64 * word + bit) {
-        is_shut(chosen, each.family, each.start + 64 * word + bit)
-      }
-    } by {
-      at = each.start + 64 * word + bit
-      prove at == at / chosen.width * chosen.width + at % chosen.width
-    }
-
     first = min(first, first_bit_from(due[i][word], suppressed, next))
   }
 
@@ -540,7 +500,6 @@ inline fn offer_position<T: Owned + Copy + Equal>(
     }
 
     (is_due, number) = (tally.has(due[i], k), each.orientation_number(k))
-    proof set_bit_if(turns, number, is_due)
     turns |= if is_due { u64(1) <<% number } else { 0 }
   }
 
@@ -564,8 +523,6 @@ inline fn offer_position<T: Owned + Copy + Equal>(
     prove counting.has_placement(orientation, at) and counting.wrong(orientation, at) == wrong
     spec before = chosen
     chosen.offer(Detection { cost: F64(wrong), x, y, orientation })
-    prove y < chosen.height and chosen.width == before.width
-    prove extends(chosen, before) and is_shut(chosen, orientation, at)
     prove every i, each in blocks {
       if is_set(due[i], k) {
         has_bit(turns, Int(spelled(each.orientations, k))) or is_shut(chosen, each.family, at)

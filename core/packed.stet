@@ -55,17 +55,9 @@ pub simd fn Packed.of<T: Equal>(cells: [T], symbols: [T], length: Size, is_sprea
   rows = symbols.size * each
   var bytes = List.filled((rows + 1) * stride, u8(0))
   for word in 0..cells.size / 64 + 1 {
-    invariant bytes.size == (rows + 1) * stride
-    invariant every at in 0..8 * stride { not row_bit(bytes, stride, rows, at) }
-    invariant every i, symbol in symbols {
-      has_row(bytes, stride, i * each, cells, symbol, 0, 64 * word)
-    }
-
     part = cells[64 * word..]
     for line in 0..4 { cells.prefetch(64 * word + 1024 + 16 * line) }
     for next, symbol in symbols {
-      invariant bytes.size == (rows + 1) * stride
-      invariant every at in 0..8 * stride { not row_bit(bytes, stride, rows, at) }
       invariant every i, other in symbols {
         has_row(bytes, stride, i * each, cells, other, 0, 64 * word + if i < next { 64 } else { 0 })
       }
@@ -76,8 +68,6 @@ pub simd fn Packed.of<T: Equal>(cells: [T], symbols: [T], length: Size, is_sprea
 
   if is_spread {
     for row in 0..rows {
-      invariant bytes.size == (rows + 1) * stride
-      invariant every at in 0..8 * stride { not row_bit(bytes, stride, rows, at) }
       invariant every done in 0..rows {
         if done < row or done % 8 == 0 {
           has_row(bytes, stride, done, cells, symbols[done / 8], done % 8, cells.size)
@@ -116,15 +106,6 @@ proof fn rows_show<T: Equal>(packed: Packed, cells: [T], symbols: [T]) {
     shift = probe.offset % each
     row = each * probe.symbol + shift
     prove row / each == probe.symbol and row % each == shift and row < rows
-    prove has_row(packed.bytes, packed.stride, row, cells, symbols[probe.symbol], shift, cells.size)
-    prove row_bit(packed.bytes, packed.stride, row, probe.offset - shift + at)
-      == differs(cells, at + probe.offset, symbols[probe.symbol])
-  }
-
-  prove every at in 8 * (packed.bytes.size - packed.stride)..8 * packed.bytes.size {
-    not bit_at(packed.bytes, at)
-  } by {
-    prove not row_bit(packed.bytes, packed.stride, rows, at - 8 * packed.stride * rows)
   }
 }
 
@@ -158,12 +139,6 @@ inline fn store_word(edit bytes: [u8], stride: Size, row: Size, word: Size, bits
 
   start = row * stride + 8 * word
   bytes.store_le64(start, bits)
-  prove every k in 0..64 { bit_at(bytes, 8 * start + k) == has_bit(bits, k) }
-  prove every other in 0..bytes.size {
-    every at in 0..8 * stride {
-      (8 * start <= 8 * stride * other + at < 8 * start + 64) == (other == row and at / 64 == word)
-    }
-  }
 }
 
 // Fills the row that's `shift` after `source` with that one's bits from `shift` on, apart from its
@@ -195,10 +170,6 @@ inline fn copy_shifted(edit bytes: [u8], stride: Size, source: Size, shift: Size
 
     start = source * stride + 8 * word
     bits = shifted(load_word(bytes, start), load_word(bytes, start + 1), shift)
-    prove every k in 0..64 {
-      has_bit(bits, k) == row_bit(bytes, stride, source, 64 * word + k + shift)
-    }
-
     store_word(edit bytes, stride, source + shift, word, bits)
   }
 }
@@ -226,9 +197,6 @@ pub inline fn differing<T: Equal>(cells: [T], symbol: T) -> u64 {
   var bits: u64 = 0
   if cells.size < 64 {
     for k, cell in cells {
-      invariant every j in 0..64 { has_bit(bits, j) == (j < k and differs(cells, j, symbol)) }
-
-      proof set_bit_if(bits, k, cell != symbol)
       bits |= if cell != symbol { u64(1) <<% k } else { 0 }
     }
   } else {
@@ -353,10 +321,6 @@ internal inline fn Packed.add(self, edit counts: [Plane], steps: Steps, start: S
       ]
     }
 
-    prove every j in 0..step {
-      every k in 0..block { is_set(planes[j], k) == bit_at(@bytes, four[j] + start + k) }
-    }
-
     proof one_more_step(self, steps.addresses, i, start, planes)
     if not adder.add(edit counts, planes[0], planes[1], planes[2], planes[3]) { return false }
   }
@@ -387,6 +351,7 @@ proof fn one_more_step(
         + Int(is_set(planes[2], k))
         + Int(is_set(planes[3], k))
   } by {
+    // A step is four addresses, one after another.
     one_more(packed, addresses, step * i, start + k)
     one_more(packed, addresses, step * i + 1, start + k)
     one_more(packed, addresses, step * i + 2, start + k)

@@ -139,12 +139,6 @@ pub proof fn ends_inside<T: Owned + Copy + Equal>(
       at + family.reach(counting.grid.width) < counting.grid.cells.size
     }
   }
-
-  prove every family in plan.families {
-    if family.fits(counting.grid.width, counting.grid.height, at) {
-      at + family.reach(counting.grid.width) < counting.grid.cells.size
-    }
-  }
 }
 
 pub spec fn are_within(probes: [Probe], symbols: Int, reach: Int) -> Bool {
@@ -288,21 +282,11 @@ proof fn probes_count_cells<T: Owned + Copy + Equal>(
   claim every at: Size {
     wrong_probes(pose.packed, packed, cells, at)
       == wrong_ranked(counting, telling, pose.orientation, at)
-  } by {
-    prove every i in 0..telling.size + 1 {
-      wrong_probes(pose.packed[..i], packed, cells, at)
-        == wrong_ranked(counting, telling[..i], pose.orientation, at)
-    }
   }
 
   claim every at: Size {
     wrong_probes(pose.direct, direct, cells, at)
       == wrong_ranked(counting, others, pose.orientation, at)
-  } by {
-    prove every i in 0..others.size + 1 {
-      wrong_probes(pose.direct[..i], direct, cells, at)
-        == wrong_ranked(counting, others[..i], pose.orientation, at)
-    }
   }
 }
 
@@ -368,10 +352,6 @@ proof fn sharing_changes_no_count<T: Owned + Copy + Equal>(
       counting.grid.cells,
       at,
     )
-  }
-
-  prove every pose in after.poses {
-    are_within(after.shared + pose.packed, packed.size, before.reach(counting.grid.width))
   }
 }
 

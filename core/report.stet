@@ -229,6 +229,4 @@ pub proof fn matches_account_for<T: Owned + Copy + Equal>(
     template.compared_bounds(each.x, each.y, each.orientation)
       == (core.x, core.y, core.x + core.width - 1, core.y + core.height - 1)
   }
-
-  prove every i, found in matches { found.area == terms.spacing.area(detections[i]) }
 }

@@ -168,7 +168,6 @@ fn scan_job(
   (left, y) = (job % across * job_width, job / across)
   var found = List<Detection>()
   for step in 0..min(job_width, grid.width - left).ceil_div(lanes) {
-    invariant every detection in found { is_true(grid, layouts, scorer, detection) }
     invariant every each: Detection {
       if is_due(grid, layouts, scorer, limit, each)
           and each.y == y
@@ -177,21 +176,8 @@ fn scan_job(
       }
     }
 
-    spec before = found
     x = left + lanes * step
-    for i, layout in layouts {
-      invariant every detection in found { is_true(grid, layouts, scorer, detection) }
-      invariant every each in before { found.has(each) }
-      invariant every each: Detection {
-        if is_due(grid, layouts[..i], scorer, limit, each)
-            and each.y == y
-            and x <= each.x < x + lanes {
-          found.has(each)
-        }
-      }
-
-      scan_block(grid, layout, x, y, limit, scorer, edit found)
-    }
+    for layout in layouts { scan_block(grid, layout, x, y, limit, scorer, edit found) }
   }
 
   found
@@ -222,8 +208,6 @@ inline fn scan_block(
 
   costs = score_block(grid, layout, x, y, limit, scorer) else return
   for lane in 0..min(lanes, grid.width - layout.width + 1 - x) {
-    invariant every each in found { (old found).has(each) or layout.has(grid, scorer, each) }
-    invariant every each in old found { found.has(each) }
     invariant every each: Detection {
       if layout.has(grid, scorer, each)
           and each.cost <= limit

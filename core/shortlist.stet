@@ -56,13 +56,8 @@ internal fn Shortlist.add_all(edit self, detections: [Detection]) {
     if each.cost <= @max_cost { @covers(each) }
   }
 
-  for i, detection in detections {
-    invariant @cutoff == old @cutoff
+  for detection in detections {
     invariant every kept in @detections { (old @detections).has(kept) or detections.has(kept) }
-    invariant every each in old @detections { @detections.has(each) }
-    invariant every each in detections[..i] {
-      if each.cost <= @max_cost { @covers(each) }
-    }
 
     if detection.cost <= @limit { @add(detection) }
   }

@@ -164,11 +164,7 @@ fn total_of(values: [F64], found: [F64]) -> F64 {
   claim identical(result, sum_of_squares(values, found, values.size))
 
   var total = 0.0
-  for i, value in values {
-    invariant identical(total, sum_of_squares(values, found, i))
-
-    total += (found[i] - value) * (found[i] - value)
-  }
+  for i, value in values { total += (found[i] - value) * (found[i] - value) }
 
   total
 }
@@ -267,7 +263,6 @@ proof fn nothing_is_missed(
   } by {
     cost = scoring.true_cost(x, y, orientation)
     if cost.is_finite() and cost <= max_total and terms.have_placement(x, y, orientation) {
-      prove x < grid.cells.size and y < grid.cells.size
       other = Detection { cost, x, y, orientation }
       report.matches_account_for(grid, template, options, terms, detections, matches, other)
     }

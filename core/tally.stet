@@ -1,7 +1,6 @@
 // Counts for 512 placements at once. Each placement has one bit in each of a few planes, and its
 // bits spell its count in binary.
 
-import masks
 import ./bitmap { is_set }
 
 pub const words = 8
@@ -53,11 +52,7 @@ pub fn Format.new(limit: Size) -> Format {
   claim result.limit == limit
 
   var planes = 3, room = 4
-  while room <= limit {
-    invariant room == top(planes) and planes >= 3
-
-    (planes, room) = (planes + 1, 2 * room)
-  }
+  while room <= limit { (planes, room) = (planes + 1, 2 * room) }
 
   Format { limit, planes, zero: room - 1 - limit }
 }
@@ -130,11 +125,6 @@ pub inline fn is_full(plane: Plane) -> Bool {
     clear |= if plane[k] != ~u64(0) { u32(1) << k } else { 0 }
   }
 
-  prove (clear == 0) == every word in 0..words { plane[word] == ~u64(0) }
-  prove every word in 0..words {
-    plane[word] == ~u64(0) or not is_set(plane, 64 * word + masks.first_set_bit(~plane[word]))
-  }
-
   clear == 0
 }
 
@@ -191,7 +181,6 @@ pub inline fn Adder.add(
   (first, second) = (add_two(edit @ones, a, b), add_two(edit @ones, c, d))
   overflow = carry_from_fours(edit tally, add_two(edit @twos, first, second))
   @are_out = either(@are_out, overflow)
-  prove top(tally.size) == 4 * top(tally.size - 2)
   not is_full(@are_out)
 }
 
@@ -200,9 +189,6 @@ pub inline fn Adder.store(self, edit tally: [Plane]) {
   claim every k in 0..block { level(tally, k) == @level(old tally, k) }
 
   (tally[out], tally[1], tally[2]) = (@are_out, @ones, @twos)
-  prove every k in 0..block { digits_from(tally, 3, k) == digits_from(old tally, 3, k) } by {
-    same_digits(tally, old tally, 3, k)
-  }
 }
 
 // Adds a plane to the third digit, and returns what overflows the last.
@@ -218,13 +204,6 @@ inline fn carry_from_fours(edit tally: [Plane], fours: Plane) -> Plane {
     invariant every later in digit..tally.size { tally[later] == (old tally)[later] }
     invariant every k in 0..block {
       is_set(carry, k) == carries(old tally, is_set(fours, k), digit, k)
-    }
-
-    invariant every done in 3..digit {
-      every k in 0..block {
-        is_set(tally[done], k)
-          == (is_set((old tally)[done], k) != carries(old tally, is_set(fours, k), done, k))
-      }
     }
 
     carry = add_two(edit tally[digit], carry, filled(false))
@@ -296,26 +275,12 @@ pub inline fn keep_lower(edit best: [Plane], tally: [Plane]) -> Plane {
   }
 
   is_lower = both(opposite(tally[out]), either(is_lower, best[out]))
-  for plane in 0..tally.size {
-    invariant every later in plane..tally.size { best[later] == (old best)[later] }
-    invariant every done in 0..plane {
-      every k in 0..block {
-        is_set(best[done], k)
-          == is_set(if is_set(is_lower, k) { tally[done] } else { (old best)[done] }, k)
-      }
-    }
-
-    copy_where(edit best[plane], tally[plane], is_lower)
-  }
+  for plane in 0..tally.size { copy_where(edit best[plane], tally[plane], is_lower) }
 
   prove every k in 0..block {
     level(best, k) == if is_set(is_lower, k) { level(tally, k) } else { level(old best, k) }
   } by {
-    if is_set(is_lower, k) {
-      same_digits(best, tally, 1, k)
-    } else {
-      same_digits(best, old best, 1, k)
-    }
+    if is_set(is_lower, k) { same_digits(best, tally, 1, k) }
   }
 
   is_lower
@@ -386,7 +351,4 @@ pub inline fn put_out(edit tally: [Plane], which: Plane) {
   }
 
   tally[out] = either(tally[out], which)
-  prove every k in 0..block { digits_from(tally, 1, k) == digits_from(old tally, 1, k) } by {
-    same_digits(tally, old tally, 1, k)
-  }
 }

@@ -83,11 +83,7 @@ internal fn Template.compared(self) -> List<Cell<T>> {
 
   var compared = List<Cell<T>>()
   for y in 0..@cells.height {
-    invariant compared.size <= y * @cells.width
-
     for x in 0..@cells.width {
-      invariant compared.size <= y * @cells.width + x
-
       if @cells.at(x, y) is some(value) { compared.push(Cell { x, y, value }) }
     }
   }
@@ -255,6 +251,5 @@ proof fn has_a_cell<T: Owned + Copy + Equal>(template: Template<T>) {
 
   if template.cells.cells.find_where(cell => cell is not none) is some(at) {
     prove template.compares(at % template.cells.width, at / template.cells.width)
-    prove template.has_column(at % template.cells.width)
   }
 }
