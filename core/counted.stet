@@ -2,6 +2,8 @@
 //
 // The grid is treated as one long row, in which a placement is the index of its top left corner.
 
+part proofs/counted
+
 import ./bitmap { is_set, set_bits }
 import ./chosen { have_one_footprint }
 import ./orientation { Orientation }
@@ -155,85 +157,6 @@ internal simd fn count<T: Owned + Copy + Equal>(
 // The steps of a family's shared probes, and those of each pose's own.
 data Route { shared: Steps, own: List<Steps> }
 
-spec fn Route.is_for(self, packed: Packed, family: Family) -> Bool {
-  packed.has_steps(@shared)
-    and identical(@shared.probes, family.shared)
-    and @own.size == family.poses.size
-    and every p, steps in @own {
-      packed.has_steps(steps) and identical(steps.probes, family.poses[p].packed)
-    }
-}
-
-// For each of a block's placements that's inside the grid, the packed bits and the direct probes
-// add up to its mismatches.
-spec fn Route.adds_up<T: Owned + Copy + Equal>(
-  self,
-  counting: Counting<T>,
-  plan: Plan<T>,
-  family: Family,
-  packed: Packed,
-  first: Int,
-  offset: Int,
-  inside: Plane,
-) -> Bool {
-  every p, pose in family.poses {
-    every k in 0..block {
-      is_set(inside, k) == counting.has_placement(pose.orientation, first + k)
-        and if is_set(inside, k) and p < @own.size {
-          packed.wrong(@shared, offset + k)
-              + packed.wrong(@own[p], offset + k)
-              + wrong_probes(pose.direct, plan.direct, counting.grid.cells, first + k)
-            == counting.wrong(pose.orientation, first + k)
-        }
-    }
-  }
-}
-
-proof fn route_counts<T: Owned + Copy + Equal>(
-  counting: Counting<T>,
-  plan: Plan<T>,
-  family: Family,
-  packed: Packed,
-  route: Route,
-  start: Size,
-  cells: [T],
-  first: Size,
-  inside: Plane,
-) {
-  spec grid = counting.grid
-
-  require counting.terms.are_about(grid, counting.template), grid.width > 0
-  require family.is_for(counting, plan.packed, plan.direct), route.is_for(packed, family)
-  require start <= first, start + cells.size <= grid.cells.size
-  require identical(cells, grid.cells[start..start + cells.size]), packed.shows(cells, plan.packed)
-  require start + cells.size >= min(first + block + family.reach(grid.width), grid.cells.size)
-  require every k in 0..block {
-    is_set(inside, k) == family.fits(grid.width, grid.height, first + k)
-  }
-
-  claim route.adds_up(counting, plan, family, packed, first, first - start, inside)
-
-  prove every p, pose in family.poses {
-    every k in 0..block {
-      if is_set(inside, k) {
-        packed.wrong(route.shared, first - start + k)
-            + packed.wrong(route.own[p], first - start + k)
-            + wrong_probes(pose.direct, plan.direct, grid.cells, first + k)
-          == counting.wrong(pose.orientation, first + k)
-      }
-    }
-  } by {
-    at = first + k
-    prove at + family.reach(grid.width) < grid.cells.size
-    counts_the_probes(packed, cells, plan.packed, route.shared, at - start)
-    counts_the_probes(packed, cells, plan.packed, route.own[p], at - start)
-    prove wrong_probes(family.shared, plan.packed, cells, at - start)
-      == wrong_probes(family.shared, plan.packed, grid.cells, at)
-    prove wrong_probes(pose.packed, plan.packed, cells, at - start)
-      == wrong_probes(pose.packed, plan.packed, grid.cells, at)
-  }
-}
-
 // The block starts at the grid's cell `first`, which is `offset` into what's packed. Returns none
 // if none of its placements is within the limit. `shared` and `own` are scratch space.
 inline fn count_block<T: Owned + Copy + Equal>(
@@ -373,19 +296,6 @@ simd fn add_direct<T: Equal>(
 
   adder.store(edit counts)
   true
-}
-
-spec fn wrong_among<T: Equal>(
-  probes: [Probe],
-  count: Int,
-  symbols: [T],
-  cells: [T],
-  at: Int,
-) -> Int {
-  claim 0 <= result <= wrong_probes(probes, symbols, cells, at)
-  claim if count >= probes.size { result == wrong_probes(probes, symbols, cells, at) }
-
-  wrong_probes(probes[..max(0, min(count, probes.size))], symbols, cells, at)
 }
 
 // Returns probe i's mismatches, if there's such a probe. It may give anything for placements that

@@ -3,6 +3,8 @@
 // Stretches of the grid are counted in parallel. The placements that are within the limit are then
 // offered in order of their counts.
 
+part proofs/mismatches
+
 import parallel
 import ./chosen { Chosen }
 import ./counted { Block, cover }
@@ -191,86 +193,6 @@ pub spec fn misses_nothing<T: Owned + Copy + Equal>(
             report.accounts_for(matches, template, options, area, orientation, F64(score), :lowest)
           }
         }
-      }
-    }
-  }
-}
-
-proof fn exact_means_allowed<T: Owned + Copy + Equal>(
-  counting: Counting<T>,
-  format: Format,
-  max_mismatches: Size,
-  detections: [Detection],
-) {
-  require identical(counting.terms.max_cost, F64(max_mismatches)), format.limit <= max_mismatches
-  require every each in detections { is_exact(counting, format, each) }
-  claim every each in detections { counting.terms.allow(each) }
-
-  prove F64(format.limit) <= F64(max_mismatches)
-}
-
-proof fn counts_true_score<T: Owned + Copy + Equal>(
-  counting: Counting<T>,
-  area: Rect,
-  orientation: Orientation,
-) {
-  claim counting.wrong(orientation, area.y * counting.grid.width + area.x)
-    == true_score(counting.grid, counting.template, counting.cells, area, orientation)
-}
-
-proof fn nothing_is_missed<T: Owned + Copy + Equal>(
-  counting: Counting<T>,
-  format: Format,
-  options: Options,
-  max_mismatches: Size,
-  detections: [Detection],
-  matches: [Match],
-) {
-  spec grid = counting.grid
-  spec template = counting.template
-  spec terms = counting.terms
-
-  require terms.are_for(grid, template, options), matches.size == detections.size
-  require format.limit >= min(max_mismatches, counting.cells.size)
-  require every i, found in matches {
-    report.shows(found, template, detections[i])
-      and found.score == detections[i].cost
-      and is_exact(counting, format, detections[i])
-  }
-
-  require every other: Detection {
-    if is_exact(counting, format, other) {
-      terms.spacing.accounts_for(detections, terms.max_matches, other)
-    }
-  }
-
-  claim every found in matches {
-    found.score == F64(true_score(grid, template, counting.cells, found.area, found.orientation))
-  } by {
-    counts_true_score(counting, found.area, found.orientation)
-  }
-
-  claim misses_nothing(
-    matches, grid, template, counting.cells, terms.orientations, options, max_mismatches,
-  )
-
-  prove every orientation in terms.orientations {
-    every y in 0..grid.height {
-      every x in 0..grid.width {
-        if report.area_at(grid, template, x, y, orientation) is some(area) {
-          score = true_score(grid, template, counting.cells, area, orientation)
-          if score <= max_mismatches {
-            report.accounts_for(matches, template, options, area, orientation, F64(score), :lowest)
-          }
-        }
-      }
-    }
-  } by {
-    if report.area_at(grid, template, x, y, orientation) is some(area) {
-      count = counting.wrong(orientation, y * grid.width + x)
-      if count <= max_mismatches {
-        other = Detection { cost: F64(count), x, y, orientation }
-        report.matches_account_for(grid, template, options, terms, detections, matches, other)
       }
     }
   }

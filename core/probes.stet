@@ -1,6 +1,8 @@
 // Plans which cells a search by mismatches compares, and in what order. No plan changes the counts,
 // only the time that they take.
 
+part proofs/probes
+
 import ./chosen { have_one_footprint }
 import ./grid { Grid }
 import ./orientation { Orientation }
@@ -30,26 +32,10 @@ pub data Counting<T: Owned + Copy + Equal> {
   terms: read Terms,
 }
 
-spec fn Counting.differs(self, cell: Cell<T>, orientation: Orientation, at: Int) -> Bool {
-  differs(@grid.cells, at + @offset_of(cell, orientation), cell.value)
-}
-
-spec fn Counting.offset_of(self, cell: Cell<T>, orientation: Orientation) -> Int {
-  (across, down) = @template.landing(cell.x, cell.y, orientation)
-  down * @grid.width + across
-}
-
 // Whether the placement at this index is inside the grid, in one of the orientations.
 pub spec fn Counting.has_placement(self, orientation: Orientation, at: Int) -> Bool {
   (width, height) = orientation.size_of(@terms.spacing.width, @terms.spacing.height)
   @terms.orientations.has(orientation) and fits(width, height, @grid.width, @grid.height, at)
-}
-
-spec fn fits(width: Int, height: Int, grid_width: Int, grid_height: Int, at: Int) -> Bool {
-  grid_width > 0
-    and at >= 0
-    and at % grid_width + width <= grid_width
-    and at / grid_width + height <= grid_height
 }
 
 pub spec fn Family.fits(self, grid_width: Int, grid_height: Int, at: Int) -> Bool {
@@ -94,12 +80,6 @@ pub spec fn Plan.is_for(self, counting: Counting<T>) -> Bool {
     }
 }
 
-spec fn has_pose(families: [Family], orientation: Orientation) -> Bool {
-  any family in families {
-    any pose in family.poses { pose.orientation == orientation }
-  }
-}
-
 pub spec fn Family.is_for<T: Owned + Copy + Equal>(
   self,
   counting: Counting<T>,
@@ -125,21 +105,6 @@ pub spec fn Family.is_for<T: Owned + Copy + Equal>(
 
 // How far a placement's last cell is from its first, in the grid's list of cells.
 pub spec fn Family.reach(self, grid_width: Int) -> Int { (@height - 1) * grid_width + @width - 1 }
-
-// A placement's last cell is in the grid, and is as far from its first as in some family.
-pub proof fn ends_inside<T: Owned + Copy + Equal>(
-  plan: Plan<T>,
-  counting: Counting<T>,
-  orientation: Orientation,
-  at: Size,
-) {
-  require plan.is_for(counting), counting.terms.are_about(counting.grid, counting.template)
-  claim if counting.has_placement(orientation, at) {
-    any family in plan.families {
-      at + family.reach(counting.grid.width) < counting.grid.cells.size
-    }
-  }
-}
 
 pub spec fn are_within(probes: [Probe], symbols: Int, reach: Int) -> Bool {
   every probe in probes { probe.symbol < symbols and probe.offset <= reach }
@@ -209,15 +174,6 @@ internal fn Plan.new<T: Owned + Copy + Equal>(counting: Counting<T>, limit: Size
 // A compared cell, and its symbol's index.
 data Ranked<T: Owned + Copy> { cell: Cell<T>, rank: Size }
 
-spec fn wrong_ranked<T: Owned + Copy + Equal>(
-  counting: Counting<T>,
-  ranked: [Ranked<T>],
-  orientation: Orientation,
-  at: Int,
-) -> Int {
-  ranked.count(each => counting.differs(each.cell, orientation, at))
-}
-
 fn Pose.new<T: Owned + Copy + Equal>(
   counting: Counting<T>,
   orientation: Orientation,
@@ -237,56 +193,6 @@ fn Pose.new<T: Owned + Copy + Equal>(
     direct: List.filled_by(direct.size, symbol => {
       Probe { offset: steps.to(direct[symbol].cell.x, direct[symbol].cell.y), symbol }
     }),
-  }
-}
-
-spec fn Pose.has_probes<T: Owned + Copy + Equal>(
-  self,
-  counting: Counting<T>,
-  packed: [Ranked<T>],
-  direct: [Ranked<T>],
-) -> Bool {
-  (@packed.size, @direct.size) == (packed.size, direct.size)
-    and (every i, probe in @packed {
-      probe.symbol == packed[i].rank
-        and probe.offset == counting.offset_of(packed[i].cell, @orientation)
-    })
-    and every i, probe in @direct {
-      probe.symbol == i and probe.offset == counting.offset_of(direct[i].cell, @orientation)
-    }
-}
-
-proof fn probes_count_cells<T: Owned + Copy + Equal>(
-  counting: Counting<T>,
-  pose: Pose,
-  telling: [Ranked<T>],
-  packed: [T],
-  others: [Ranked<T>],
-  direct: [T],
-) {
-  spec cells = counting.grid.cells
-  spec upright = counting.template.cells
-  spec size = pose.orientation.size_of(upright.width, upright.height)
-
-  require pose.has_probes(counting, telling, others)
-  require every each in telling {
-    each.cell.x < upright.width
-      and each.cell.y < upright.height
-      and each.rank < packed.size
-      and packed[each.rank] == each.cell.value
-  }
-
-  require identical(direct, others.map(each => each.cell.value))
-
-  claim are_within(pose.packed, packed.size, (size.1 - 1) * counting.grid.width + size.0 - 1)
-  claim every at: Size {
-    wrong_probes(pose.packed, packed, cells, at)
-      == wrong_ranked(counting, telling, pose.orientation, at)
-  }
-
-  claim every at: Size {
-    wrong_probes(pose.direct, direct, cells, at)
-      == wrong_ranked(counting, others, pose.orientation, at)
   }
 }
 
@@ -314,56 +220,6 @@ fn Family.sharing(self) -> Family {
   })
 
   Family { ..self, shared: @shared + common[0], poses }
-}
-
-// It has the same poses, and each has the same probes once the shared ones are counted.
-spec fn Family.regroups(self, other: Family) -> Bool {
-  (@leader, @width, @height, @poses.size)
-      == (other.leader, other.width, other.height, other.poses.size)
-    and (@poses.size > 0 or @shared == other.shared)
-    and every i, pose in @poses {
-      before = other.poses[i]
-      pose.orientation == before.orientation
-        and pose.direct == before.direct
-        and is_permutation(@shared + pose.packed, other.shared + before.packed)
-    }
-}
-
-proof fn sharing_changes_no_count<T: Owned + Copy + Equal>(
-  counting: Counting<T>,
-  before: Family,
-  after: Family,
-  packed: [T],
-  direct: [T],
-) {
-  require before.is_for(counting, packed, direct), after.regroups(before)
-  claim after.is_for(counting, packed, direct)
-
-  prove every i, pose in after.poses {
-    every at: Size {
-      wrong_probes(after.shared + pose.packed, packed, counting.grid.cells, at)
-        == wrong_probes(before.shared + before.poses[i].packed, packed, counting.grid.cells, at)
-    }
-  } by {
-    order_changes_no_count(
-      after.shared + pose.packed,
-      before.shared + before.poses[i].packed,
-      packed,
-      counting.grid.cells,
-      at,
-    )
-  }
-}
-
-proof fn order_changes_no_count<T: Equal>(
-  a: [Probe],
-  b: [Probe],
-  symbols: [T],
-  cells: [T],
-  at: Int,
-) {
-  require is_permutation(a, b)
-  claim wrong_probes(a, symbols, cells, at) == wrong_probes(b, symbols, cells, at)
 }
 
 // How many of the grid's cells are sampled to tell common symbols from rare ones.

@@ -1,6 +1,8 @@
 // Counts for 512 placements at once. Each placement has one bit in each of a few planes, and its
 // bits spell its count in binary.
 
+part proofs/tally
+
 import ./bitmap { is_set }
 
 pub const words = 8
@@ -24,23 +26,6 @@ pub spec fn top(planes: Int) -> Int {
   claim result >= 1
 
   if planes <= 1 { 1 } else { 2 * top(planes - 1) }
-}
-
-spec fn digits_from(tally: [Plane], first: Int, k: Int) -> Int {
-  claim 0 <= result < top(tally.size - first + 1)
-  decreases tally.size - first
-
-  if first < 0 or first >= tally.size { return 0 }
-  Int(is_set(tally[first], k)) + 2 * digits_from(tally, first + 1, k)
-}
-
-proof fn same_digits(a: [Plane], b: [Plane], first: Int, k: Int) {
-  require a.size == b.size, first >= 0
-  require every digit in first..a.size { is_set(a[digit], k) == is_set(b[digit], k) }
-  claim digits_from(a, first, k) == digits_from(b, first, k)
-  decreases a.size - first
-
-  if first < a.size { same_digits(a, b, first + 1, k) }
 }
 
 // How many planes a tally needs for a limit, and the level that stands for a count of 0.
@@ -77,22 +62,6 @@ pub inline fn Format.reset(self, edit tally: [Plane], wanted: Plane) {
 
   tally[out] = opposite(wanted)
   prove every k in 0..block { digits_from(tally, 1, k) == @zero } by { spells(tally, @zero, 1, k) }
-}
-
-spec fn halved(number: Int, times: Int) -> Int {
-  if times <= 0 { number } else { halved(number, times - 1) / 2 }
-}
-
-proof fn spells(tally: [Plane], number: Int, first: Int, k: Int) {
-  require 1 <= first <= tally.size, 0 <= halved(number, first - 1) < top(tally.size - first + 1)
-  require every digit in first..tally.size {
-    is_set(tally[digit], k) == (halved(number, digit - 1) % 2 == 1)
-  }
-
-  claim digits_from(tally, first, k) == halved(number, first - 1)
-  decreases tally.size - first
-
-  if first < tally.size { spells(tally, number, first + 1, k) }
 }
 
 pub inline fn filled(bit: Bool) -> Plane {
@@ -217,26 +186,6 @@ inline fn carry_from_fours(edit tally: [Plane], fours: Plane) -> Plane {
   }
 
   carry
-}
-
-// Whether a carry into the third digit gets as far as this one.
-spec fn carries(tally: [Plane], has_carry: Bool, digit: Int, k: Int) -> Bool {
-  if digit <= 3 or digit > tally.size { return has_carry }
-  carries(tally, has_carry, digit - 1, k) and is_set(tally[digit - 1], k)
-}
-
-proof fn carrying_adds(before: [Plane], after: [Plane], has_carry: Bool, first: Int, k: Int) {
-  require 3 <= first <= before.size, after.size == before.size
-  require every digit in first..before.size {
-    is_set(after[digit], k) == (is_set(before[digit], k) != carries(before, has_carry, digit, k))
-  }
-
-  claim digits_from(after, first, k)
-      + (if carries(before, has_carry, before.size, k) { top(before.size - first + 1) } else { 0 })
-    == digits_from(before, first, k) + Int(carries(before, has_carry, first, k))
-  decreases before.size - first
-
-  if first < before.size { carrying_adds(before, after, has_carry, first + 1, k) }
 }
 
 // Adds two planes to a digit, and returns the carry.

@@ -1,5 +1,7 @@
 // The pattern to look for, with its mask.
 
+part proofs/template
+
 import ./grid { Grid, Rect }
 import ./orientation { Orientation }
 
@@ -198,40 +200,10 @@ internal spec fn Template.compares(self, x: Int, y: Int) -> Bool {
     and @cells.cells.get(y * @cells.width + x) is some(some(_))
 }
 
-spec fn Template.has_column(self, x: Int) -> Bool {
-  any y in 0..@cells.height { @compares(x, y) }
-}
-
-spec fn Template.has_row(self, y: Int) -> Bool {
-  any x in 0..@cells.width { @compares(x, y) }
-}
-
 // The first column that has a compared cell, and the one after the last.
 internal spec fn Template.compared_columns(self) -> (Int, Int) { span_of(@used_columns()) }
 
 internal spec fn Template.compared_rows(self) -> (Int, Int) { span_of(@used_rows()) }
-
-spec fn Template.used_columns(self) -> [Bool] {
-  range_list(0, @cells.width).map(x => @has_column(x))
-}
-
-spec fn Template.used_rows(self) -> [Bool] { range_list(0, @cells.height).map(y => @has_row(y)) }
-
-spec fn span_of(used: [Bool]) -> (Int, Int) {
-  (
-    used.find_where(is_used => is_used) else 0,
-    (used.find_last_where(is_used => is_used) else 0) + 1,
-  )
-}
-
-proof fn has_span(used: [Bool], start: Int, end: Int) {
-  require 0 <= start < end <= used.size, used[start], used[end - 1]
-  require every i, is_used in used {
-    if is_used { start <= i < end }
-  }
-
-  claim span_of(used) == (start, end)
-}
 
 // The left, top, right and bottom of the grid's cells that a placement at (x, y) compares.
 internal spec fn Template.compared_bounds(
@@ -244,12 +216,4 @@ internal spec fn Template.compared_bounds(
   (a, b) =
     (@landing(columns.0, rows.0, orientation), @landing(columns.1 - 1, rows.1 - 1, orientation))
   (x + min(a.0, b.0), y + min(a.1, b.1), x + max(a.0, b.0), y + max(a.1, b.1))
-}
-
-proof fn has_a_cell<T: Owned + Copy + Equal>(template: Template<T>) {
-  claim any x in 0..template.cells.width { template.has_column(x) }
-
-  if template.cells.cells.find_where(cell => cell is not none) is some(at) {
-    prove template.compares(at % template.cells.width, at / template.cells.width)
-  }
 }

@@ -1,0 +1,58 @@
+// Lemmas for report.stet.
+
+part of report
+
+pub proof fn matches_meet_terms<T: Owned + Copy + Equal>(
+  grid: Grid<T>,
+  template: Template<T>,
+  options: Options,
+  terms: Terms,
+  detections: [Detection],
+  matches: [Match],
+) {
+  require terms.are_for(grid, template, options), terms.are_met_by(detections)
+  require matches.size == detections.size
+  require every i, found in matches { shows(found, template, detections[i]) }
+  claim are_distinct(matches, options.max_overlap_percent)
+  claim compare_different_cells(matches, template)
+  claim every found in matches { is_placement(grid, template, options, found) }
+
+  prove every i, found in matches { found.area == terms.spacing.area(detections[i]) }
+  prove every i, found in matches {
+    core = terms.spacing.compared_area(detections[i])
+    bounds_of(found, template)
+      == (core.x, core.y, core.x + core.width - 1, core.y + core.height - 1)
+  }
+}
+
+pub proof fn matches_account_for<T: Owned + Copy + Equal>(
+  grid: Grid<T>,
+  template: Template<T>,
+  options: Options,
+  terms: Terms,
+  detections: [Detection],
+  matches: [Match],
+  other: Detection,
+) {
+  require terms.are_for(grid, template, options), matches.size == detections.size
+  require every i, found in matches {
+    shows(found, template, detections[i]) and found.score == detections[i].cost
+  }
+
+  require terms.spacing.accounts_for(detections, terms.max_matches, other)
+  claim accounts_for(
+    matches,
+    template,
+    options,
+    area_of(template, other),
+    other.orientation,
+    other.cost,
+    :lowest,
+  )
+
+  prove every each: Detection {
+    core = terms.spacing.compared_area(each)
+    template.compared_bounds(each.x, each.y, each.orientation)
+      == (core.x, core.y, core.x + core.width - 1, core.y + core.height - 1)
+  }
+}

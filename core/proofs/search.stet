@@ -1,0 +1,43 @@
+// Lemmas and private definitions for search.stet.
+
+part of search
+
+// Each compared cell is inside the layout's rectangle.
+spec fn Layout.suits(self, grid_width: Size) -> Bool {
+  @width > 0
+    and @height > 0
+    and every offset in @offsets { offset < (@height - 1) * grid_width + @width }
+}
+
+spec fn job_of(grid: Grid<F64>, detection: Detection) -> Int {
+  detection.y * grid.width.ceil_div(job_width) + detection.x / job_width
+}
+
+// The detection is one that a scan is proved to find.
+spec fn is_due(
+  grid: Grid<F64>,
+  layouts: [Layout],
+  scorer: any Scorer,
+  limit: F64,
+  detection: Detection,
+) -> Bool {
+  scorer.abandons_surely() and is_true(grid, layouts, scorer, detection) and detection.cost <= limit
+}
+
+// The detection is inside the grid in one of the layouts, and has its exact cost.
+spec fn is_true(
+  grid: Grid<F64>,
+  layouts: [Layout],
+  scorer: any Scorer,
+  detection: Detection,
+) -> Bool {
+  any layout in layouts { layout.has(grid, scorer, detection) }
+}
+
+spec fn Layout.has(self, grid: Grid<F64>, scorer: any Scorer, detection: Detection) -> Bool {
+  detection.orientation == @orientation
+    and detection.x + @width <= grid.width
+    and detection.y + @height <= grid.height
+    and detection.cost
+      == scorer.cost_of(values_at(grid.cells, @offsets, detection.y * grid.width + detection.x))
+}
