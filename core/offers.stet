@@ -262,7 +262,10 @@ inline fn offer_word<T: Owned + Copy + Equal>(
   claim are_shut_before(blocks, due, chosen, 64 * word + 64)
 
   var next: Size = 0
-  while next < 64 and not chosen.is_full() {
+  for pass in 0..64 {
+    invariant pass <= next <= 64
+
+    if next == 64 or chosen.is_full() { return }
     bit = first_open(counting, format, wrong, blocks, due, word, next, chosen)
     if bit == 64 { return }
     offer_position(counting, format, wrong, blocks, due, 64 * word + bit, edit chosen)
