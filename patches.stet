@@ -86,6 +86,7 @@ pub fn find_by_squared_difference(
   options: Options = Options {},
   tolerance: NonNegative = 0.0,
 ) -> List<Match> fails TemplateError {
+  claim fails == numbers.has_odd_value(template)
   claim if succeeds {
     if options.max_matches is some(most) { result.size <= most }
   }
@@ -156,6 +157,7 @@ pub fn find_by_correlation(
   options: Options = Options {},
   tolerance: NonNegative = 0.0,
 ) -> List<Match> fails TemplateError {
+  claim fails == (numbers.has_odd_value(template) or numbers.is_flat(template))
   claim if succeeds {
     if options.max_matches is some(most) { result.size <= most }
   }

@@ -1,9 +1,11 @@
 // Scores a placement by Pearson's correlation between its compared cells and the template's.
 
+part proofs/correlation
+
 import ./correlation_bound { Bound }
 import ./grid { Grid, Rect }
 import ./hunt { Effort }
-import ./levels { Scale, ascending, highest, levels_of, lowest, which_differ }
+import ./levels { Scale, ascending, highest, levels_of, lowest, scale_of, which_differ }
 import ./numbers { NonNegative, extremes_first, found_under, values_under }
 import ./orientation { Orientation }
 import ./report { Match, describe, describe_all }
@@ -27,6 +29,7 @@ pub fn find(
   tolerance: NonNegative,
   effort: Effort = Effort {},
 ) -> List<Match> fails TemplateError {
+  claim fails == (numbers.has_odd_value(template) or numbers.is_flat(template))
   claim if succeeds {
     if options.max_matches is some(most) { result.size <= most }
   }
@@ -52,6 +55,7 @@ pub fn find(
 
   cells = extremes_first(template)
   scale = Scale.of(cells.map(cell => cell.value))
+  proof flat_means_no_range(template, cells)
   if scale.range == 0.0 { fail :flat }
   levels = cells.map(cell => scale.level(cell.value))
   scorer = Pearson.new(Shape.of(levels))

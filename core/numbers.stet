@@ -6,11 +6,36 @@ import ./template { Cell, Template, TemplateError }
 
 pub type NonNegative = F64 where it >= 0.0
 
+// Some compared cell is a NaN or an infinity.
+pub spec fn has_odd_value(template: Template<F64>) -> Bool {
+  any cell in template.cells.cells { cell is some(value) and not value.is_finite() }
+}
+
+// The compared cells are all equal.
+pub spec fn is_flat(template: Template<F64>) -> Bool {
+  every first in template.cells.cells {
+    every second in template.cells.cells {
+      if first is some(a) and second is some(b) { a == b }
+    }
+  }
+}
+
+pub spec fn has_values_of(template: Template<F64>, cells: [Cell<F64>]) -> Bool {
+  template.has_cells(cells) and every each in template.cells.cells {
+    if each is some(value) {
+      any cell in cells { identical(cell.value, value) }
+    }
+  }
+}
+
 // Returns the compared cells, with those furthest from their mean first, since they rule out the
 // most placements. The order affects how a score is rounded, so it mustn't depend on the grid, or a
 // cell under the mask could change a score.
 pub fn extremes_first(template: Template<F64>) -> List<Cell<F64>> fails TemplateError {
-  claim if succeeds { is_permutation(result, template.compared()) }
+  claim fails == has_odd_value(template)
+  claim if succeeds {
+    is_permutation(result, template.compared()) and has_values_of(template, result)
+  }
 
   cells = template.compared()
   if cells.first_where(cell => not cell.value.is_finite()) is some(cell) {

@@ -21,6 +21,7 @@ pub fn find(
   tolerance: NonNegative,
   effort: Effort = Effort {},
 ) -> List<Match> fails TemplateError {
+  claim fails == numbers.has_odd_value(template)
   claim if succeeds {
     if options.max_matches is some(most) { result.size <= most }
   }

@@ -79,6 +79,12 @@ internal fn Template.compared(self) -> List<Cell<T>> {
     }
   }
 
+  claim every each in @cells.cells {
+    if each is some(value) {
+      any cell in result { identical(cell.value, value) }
+    }
+  }
+
   claim every i in 1..result.size {
     (result[i - 1].y, result[i - 1].x) < (result[i].y, result[i].x)
   }
