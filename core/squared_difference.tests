@@ -53,10 +53,9 @@ test "impatient hunts often do hand over, and often don't" {
   expect outcomes.count(each => each == true) >= 8 and outcomes.count(each => each == false) >= 8
 }
 
-// The scorer looks for the template's values plus `lie`, which the hunt's bounds know nothing of.
-fn usual_hunt(grid: Grid<F64>, template: Template<F64>, lie: F64 = 0.0) -> List<Detection>? {
+fn usual_hunt(grid: Grid<F64>, template: Template<F64>) -> List<Detection>? {
   cells = extremes_first(template)
-  scorer = Squares { values: cells.map(cell => cell.value + lie) }
+  scorer = Squares { values: cells.map(cell => cell.value) }
   terms = Terms.new(grid, template, Options { max_matches: 4 }, F64.max_value())
   hunt.run(:squares, Scoring { grid, template, cells, scorer }, terms, Effort {})
 }
@@ -86,11 +85,16 @@ test "a hunt that meets masses of ties after its first match hands over, and los
     == [(124, 114), (0, 0), (16, 0), (32, 0)]
 }
 
-test "a hunt whose bounds turn out to be wrong hands over" {
-  // By its bounds the left is the best, and by its scores the right is.
+test "a hunt whose bounds turn out to be wrong hands over, however patient it is" {
   var rng = random.new(1)
-  grid = Grid<F64>.filled_by(140, 130, (x, _) => F64(x) + rng.float())
-  template = Template<F64>.new(grid.crop(Rect { x: 0, y: 0, width: 16, height: 16 }))
-  expect usual_hunt(grid, template) is not none
-  expect usual_hunt(grid, template, lie: 120.0) is none
+  grid = Grid<F64>.filled_by(60, 8, (x, _) => F64(x) + rng.float())
+  template = Template<F64>.new(grid.crop(Rect { x: 0, y: 0, width: 4, height: 4 }))
+  (cells, terms) = (extremes_first(template), Terms.new(grid, template, Options {}, 1e9))
+
+  // The bounds say that the left is the best. A scorer that wants brighter cells prefers the right.
+  brighter = each(0.0, 55.0)
+  scorer = Squares { values: cells.map(cell => cell.value + brighter) }
+  effort = Effort { least_work: 0, patience: 1 << 40 }
+  found = hunt.run(:squares, Scoring { grid, template, cells, scorer }, terms, effort)
+  expect (found is none) == (brighter > 0.0)
 }
