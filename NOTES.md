@@ -9,9 +9,9 @@
 1. A masked cell never affects a score, whatever the template or the grid holds there.
 2. A symmetric template isn't reported twice at one place.
 3. Abandoning placements early never changes the results.
-4. Every suppressed detection overlaps a reported one that scores at least as well.
-5. Matches come best first, and no two overlap by more than the caller allows.
-6. A match's position, orientation, score and differing cells are true of the grid.
+4. Every suppressed detection overlaps a reported one that scores at least as well. A placement that qualifies is left out only if it's suppressed, or if the list is full of matches that are as good.
+5. Matches come best first, there are no more than the caller asked for, and no two overlap by more than the caller allows.
+6. A match lies inside the grid, has an allowed orientation and meets the limit. Its position, orientation, score and differing cells are true of the grid.
 7. Brightness and contrast don't affect a correlation.
 8. The results don't depend on which way a search is run, or on how many cores there are. So no placement scores better than its bound, whatever the rounding, and an exact score is rounded the same way everywhere.
 

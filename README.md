@@ -87,20 +87,38 @@ These times are from bench/load, with AVX-512, in all eight orientations. Each i
 Beyond the grid and the matches, those searches take a few tens of MB at most. Each difference that a match lists takes 32 bytes, so set a `tolerance` if you'll get many large, inexact matches. Without `max_matches`, the plain search keeps every placement that qualifies until the end, at about 50 bytes each. So set it if the grid may be mostly ties.
 
 ## What's proved and what's tested
-Proved, for calls that return:
-- A template keeps nothing of its masked cells' values, so they can't affect a score. That's proved for the kinds of cell that the demo and the benchmarks mask (Char and F64).
-- The plain search over numbers chooses its places best first, and no more than `max_matches`. No two have the same area, or overlap by more than is allowed.
-- Of the detections that its suppression is given, each is reported, or overlaps a reported one that scores at least as well, or is no better than any in a list that's already full. That it's given every detection that matters is only tested.
+The claims are on the three searches in patches.stet.
 
-The last two don't cover the search by mismatches, or the quick search over numbers, which is what most large grids get.
+**Proved of every search,** for calls that return:
+- Matches come best first, and there are no more than `max_matches`.
+- No two have the same area, or the same rectangle around their compared cells, or overlap by more than is allowed. So a symmetric template isn't reported twice at one place.
+- Each lies inside the grid, has an allowed orientation, and meets the limit.
+- Each has its true score, which depends only on the compared cells. So a masked cell never affects it, in the template or in the grid. Over numbers, that's the formula as it's worked out in F64, in one fixed order, however the search was run.
+- A search over numbers refuses a template just if it compares a NaN or an infinity, or for correlation, if its compared cells are all equal.
+- Every loop ends.
 
-Only tested:
-- Every search returns its matches best first, and no more than `max_matches`. No two have the same area, or overlap by more than is allowed. These are the `tested` claims in patches.stet.
-- The quick searches suppress just what the proved suppression does, and the quick search over numbers chooses the same places as the plain one, with the same scores to the last bit.
-- Scores, orientations, differences and the choice of matches agree with a simple search that abandons nothing (tests/model.tests). Correlation's differences are tested by examples and against a simple fit instead.
-- Early abandonment never changes the results, even with extreme, missing or nearly equal numbers. That rests on margins for rounding, which are worked out by hand.
-- A masked margin on one side doesn't get the same cells reported twice, from two areas.
-- The grid's cells under the mask never affect a score, and brightness and contrast don't affect a correlation, beyond rounding.
+The quick search over numbers isn't proved to come upon its matches in order, or inside the grid and in an allowed orientation. It checks those for each match, and would hand over to the plain search if a check failed.
+
+**Nothing is missed** if every placement that qualifies is reported, or is too close to a match that scores at least as well, or is no better than any in a list that's full. That rules out an empty list where there's something to find, and a better place that's lost by abandoning it.
+
+| Search | That nothing is missed is |
+|-|-|
+| By mismatches | Proved |
+| By squared difference, if the grid's cells times the template's are at most 3 million | Proved |
+| By squared difference, if they're more | Only tested |
+| By correlation | Only tested |
+
+The last two abandon placements by bounds, whose margins for rounding are worked out by hand. Their suppression is proved: each detection that it's given is accounted for in that way, and it calls a placement suppressed just if that's too close to a match.
+
+**Where the proofs stop:**
+- They cover the kinds of cell that the demo and the benchmarks use: Char, F64 and Text, and for `Template.masked`, the first two.
+- Of orientations in which the template looks the same, they cover only the one that's searched. They take `orientation.apply` on trust to tell which those are.
+- The code and the claims share the table of how each orientation flips and swaps, and correlation's scaling and its last step from sums to a score. Those are tested against the model below.
+- Nothing proves that a search doesn't panic. Indexes, sums and the ranges of arguments are checked at run time, and a NaN or an out-of-range number for a limit, a tolerance or a percentage panics.
+
+**Only tested:**
+- Which of several tied placements is reported, and each match's differing cells. Those, the scores and the choice of matches are compared with a simple search that abandons nothing (tests/model.tests). Drawn grids go through the plain search, the quick one, and a quick one that gives up and hands over.
+- Early abandonment never changes the results, even with extreme, missing or nearly equal numbers.
+- The margins for rounding. Each step of a bound is compared with the same step in double precision, and most have to leave room to spare. slow/margins.sh shrinks 41 margins in turn, and checks that a test notices each. That guards the margins against a change, and doesn't show that they're enough for every grid.
+- Brightness and contrast don't affect a correlation, beyond rounding.
 - The full-size searches in bench/load return what they did before the package was tuned (test/load.sh).
-
-Indexes, sums and the ranges of arguments are checked at run time. A NaN or an out-of-range number for a limit, a tolerance or a percentage panics.
