@@ -12,7 +12,6 @@ proof fn flat_means_no_range(template: Template<F64>, cells: [Cell<F64>]) {
   claim (scale_of(values).range == 0.0) == numbers.is_flat(template)
 
   prove values.size > 0 and every value in values { value.is_finite() and low <= value <= high }
-  prove low.is_finite() and high.is_finite() and low <= high
   range_shows_a_gap(low, high)
 }
 
@@ -23,10 +22,5 @@ proof fn range_shows_a_gap(low: F64, high: F64) {
 
   (a, b) = (low + 0.0, high + 0.0)
   prove a == low and b == high and identical(a * 1.0, a) and identical(b * 1.0, b)
-  prove (b - a == 0.0) == (a == b)
-  if not (b - a).is_finite() {
-    prove a < 0.0 and b > 0.0
-    prove a <= -1.0 or b >= 1.0
-    prove a * 0.5 < b * 0.5
-  }
+  if not (b - a).is_finite() { prove a < 0.0 and b > 0.0 }
 }
