@@ -1,4 +1,5 @@
-import patches { Grid, Match, Options, Template, find_by_squared_difference }
+import patches { Grid, Match, Options, Rect, Template, find_by_squared_difference }
+import random
 
 const upright = Options { orientations: [:upright] }
 
@@ -34,4 +35,20 @@ test "a template may hold a missing value only under its mask" {
   expect find_by_squared_difference(grid, Template<F64>.new(pattern), 1.0) fails :not_finite(1, 0)
   masked = Template<F64>.masked(pattern, pattern.map(value => not value.is_finite()))
   expect scores(find_by_squared_difference(grid, masked, 1.0)) == [(0, 0.0)]
+}
+
+test "the best place is found in a large grid that has a few wild readings" {
+  set_time_limit(120s)
+
+  // The template is colder than any of the grid, which is coldest along row 300.
+  var rng = random.new(1)
+  grid = Grid<F64>.filled_by(80, 800, (x, y) => {
+    if (x + 80 * y) % 201 == 0 { 9999.0 } else { 20.0 + F64((y - 300).abs()) / 10.0 + rng.float() }
+  })
+
+  template = Template<F64>.new(Grid<F64>.filled_by(8, 8, (x, _) => 15.0 + F64(x % 2)))
+  valley = grid.crop(Rect { x: 0, y: 292, width: 80, height: 16 })
+  best = Options { max_matches: 1 }
+  expect scores(find_by_squared_difference(grid, template, F64.infinity(), best))
+    == scores(find_by_squared_difference(valley, template, F64.infinity(), best))
 }
