@@ -49,15 +49,13 @@ test "a placement that's close enough is open in a lead that doesn't rank above 
   }
 }
 
-// Returns the upright leads within a limit.
-fn leads_of(sample: Sample, gauge: Gauge, limit: Rank) -> List<Lead> {
-  grid = sample.grid
+// Returns the upright leads within a limit, or within a lower ceiling.
+fn leads_of(sample: Sample, gauge: Gauge, limit: Rank, ceiling: Rank? = none) -> List<Lead> {
+  (grid, wanted) = (sample.grid, Wanted { floor: -1, ceiling: ceiling else limit, limit })
   terms = Terms.new(grid, sample.template, Options {}, 0.0)
   chosen = Chosen.new(terms.spacing, grid.width, grid.height, none)
   sweeps = sweeps_for(gauge, none, grid, [:upright])
-  jobs_of(sweeps).flat_map(job => {
-    sweeps[job.sweep].run(grid, job, Wanted { floor: -1, ceiling: limit, limit }, chosen).0
-  })
+  jobs_of(sweeps).flat_map(job => sweeps[job.sweep].run(grid, job, wanted, chosen).0)
 }
 
 // `lift` brightens the copy's corner of the grid, which takes it away from a band's origin.
@@ -88,4 +86,29 @@ test "a strip isn't skipped if it's only just close enough" {
   gauge = Gauge.new(:squares, sample.grid, template) else panic("the numbers are ordinary")
   leads = leads_of(sample, gauge, gauge.rank_of_cost(9.0 * off * off, 0))
   expect leads.any(lead => (lead.x, lead.y) == (0, 0))
+}
+
+// Tall enough for many tiles, which are each at their own distance from the template. The spikes
+// loosen the bounds of those that have one.
+fn sloping_sample(edit rng: random.Rng, metric: Metric) -> Sample {
+  (slope, spike) = ([0.0, 0.02, 1.0][rng.below(3)], [9.0, 1e4, -1e4, 1e30, 1e300][rng.below(5)])
+  grid = Grid<F64>.filled_by(8 + rng.below(12), 150 + rng.below(60), (_, y) => {
+    if rng.chance(0.002) { spike } else { slope * F64(y) + rng.float() }
+  })
+
+  pattern = Grid<F64>.filled_by(2 + rng.below(5), 1 + rng.below(6), (_, _) => rng.float())
+  Sample { metric, grid, template: Template<F64>.new(pattern) }
+}
+
+// The next sweep lists only what ranks above this one's ceiling. So a lead that's within a ceiling
+// and is passed over, even for a good reason, is lost for good.
+test "a ceiling leaves out just the leads that rank above it" (metric: Metric, seed: u64) {
+  set_time_limit(120s)
+  var rng = random.new(seed)
+  sample = sloping_sample(edit rng, metric)
+  gauge = Gauge.new(metric, sample.grid, sample.template) else panic("most numbers are ordinary")
+  limit = rank_of_bound(F32.infinity(), 0)
+  all = leads_of(sample, gauge, limit)
+  ceiling = all[rng.below(all.size)].rank
+  expect leads_of(sample, gauge, limit, ceiling) == all.filter(lead => lead.rank <= ceiling)
 }
