@@ -3,7 +3,9 @@
 import masks
 import ./chosen { Chosen }
 import ./fourier { Complex, Fourier, complex_zeros }
-import ./gauge { Gauge, Metric, Rank, any_room, energy_of, margin, most_distance, rank_of_bound }
+import ./gauge {
+  Gauge, Metric, Rank, any_room, energy_of, margin, most_distance, rank_of_bound, underflow,
+}
 import ./grid { Grid }
 import ./kernel { Kernels, Upcoming, is_symmetric }
 import ./lead { Lead, side, within }
@@ -175,16 +177,13 @@ pub simd fn Sweep.run(
     most_misfit = leeway.most_before_loosening(@metric, @energy, most_misfit)
   }
 
-  // A placement that's close enough by squares has some cell that's no further out than this.
-  reach = (@energy.sqrt() + most_misfit.sqrt()) / @count.sqrt() * 1.01
-  can_skip = @metric is :squares and @leeway is none
-
   var tile = Tile.new(@tile_strips, @width, @scale, @fourier), leads = List<Lead>()
   for left in job.left..min(job.left + @job_width(), @columns) by @tile_strips * lanes {
     tile.move_to([@band_at(grid, left, job.top), @band_at(grid, left, job.top + @band_rows)])
     for strip in 0..min(@tile_strips, (@columns - left).ceil_div(lanes)) {
       tile.read(strip, grid)
-      if can_skip and tile.is_all_beyond(strip, reach) { continue }
+      least_misfit = @least_misfit_in(tile, strip)
+      if least_misfit > most_misfit { continue }
       (lengths, square_lengths) = tile.transform(strip, @fourier)
       upper = Upcoming { cells: grid.cells, start: tile.next_start(0), stride: grid.width }
       lower = Upcoming { ..upper, start: tile.next_start(1) }
@@ -210,6 +209,7 @@ pub simd fn Sweep.run(
             products: sums.products[output * size + first..][..@band_rows],
             doubts,
             spreads: sums.spreads,
+            least_misfit,
             most_misfit,
             rows: [@rows - job.top, @rows - job.top - @band_rows],
           }
@@ -226,6 +226,14 @@ pub simd fn Sweep.run(
   }
 
   (leads, tile.has_odd_cell)
+}
+
+// Returns a misfit that none of a strip's positions can beat, from how far its cells are from the
+// template's. That only tells for squares, in the grid's own cells.
+fn Sweep.least_misfit_in(self, tile: Tile, strip: Size) -> F32 {
+  if @metric is :correlation or @leeway is not none { return 0.0 }
+  length = tile.nearest_in(strip) * @count.sqrt() / 1.01 - @energy.sqrt()
+  if length > 0.0 and length * length > underflow { length * length } else { 0.0 }
 }
 
 fn Sweep.band_at(self, grid: Grid<F64>, left: Size, top: Size) -> Band {
@@ -298,10 +306,14 @@ simd fn Sweep.find_spreads(
 
 // What one strip's positions are judged by, in one orientation. Each product may be off by its
 // lane's doubt. `rows` counts the positions from the top of each band to the bottom of the grid.
+//
+// No misfit is taken to be below `least_misfit`, by which a strip is skipped. Otherwise its leads
+// could rank within the ceiling of a sweep that skipped them, and so under the floor of the next.
 data Bounds {
   products: [Complex],
   doubts: Row,
   spreads: [Complex],
+  least_misfit: F32,
   most_misfit: F32,
   rows: [Int; 2],
 } where spreads.size == products.size
@@ -334,7 +346,8 @@ inline fn next_close_by(metric: Metric, energy: F32, bounds: Bounds, start: Size
 
 inline fn Sweep.misfits(self, bounds: Bounds, y: Size, band: Size) -> Row {
   most = plus(bounds.products[y][band], bounds.doubts)
-  @metric.least_misfit(row_of(_ => @energy), most, bounds.spreads[y][band])
+  misfits = @metric.least_misfit(row_of(_ => @energy), most, bounds.spreads[y][band])
+  rows.higher(misfits, row_of(_ => bounds.least_misfit))
 }
 
 simd fn Sweep.list_leads(

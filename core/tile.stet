@@ -88,9 +88,11 @@ pub simd fn Tile.read(edit self, strip: Size, grid: Grid<F64>) {
 // Returns where a band's next strip starts in the grid's list of cells.
 pub fn Tile.next_start(self, band: Size) -> Size { @bands[band].start + @strips_read * lanes }
 
-// Whether all the cells that a strip's positions cover are further than this from the origin.
-pub fn Tile.is_all_beyond(self, strip: Size, reach: F32) -> Bool {
-  @nearest[strip..=strip + @margin_strips].all(nearest => nearest > reach)
+// None of the cells that a strip's positions cover is nearer to the origin than this.
+pub fn Tile.nearest_in(self, strip: Size) -> F32 {
+  var least = F32.infinity()
+  for nearest in @nearest[strip..=strip + @margin_strips] { least = min(least, nearest) }
+  least
 }
 
 // Transforms what was read for the latest strip. For each of its positions, returns upper bounds on

@@ -48,7 +48,7 @@ shrink tile 'mul_add(growth, underflow)' 'mul_add(growth, 0.0 * underflow)'
 shrink sweep ' doubts = row_of(k => lengths[k].mul_add(error,' ' doubts = row_of(k => lengths[k].mul_add(0.5 * error,'
 shrink sweep 'square_lengths[k].mul_add(error,' 'square_lengths[k].mul_add(0.5 * error,'
 shrink sweep 'lengths[k] * error' 'lengths[k] * 0.5 * error'
-shrink sweep '@count.sqrt() * 1.01' '@count.sqrt()'
+shrink sweep '@count.sqrt() / 1.01' '@count.sqrt()'
 shrink closeup '/ batch + 16) * roundoff' '/ batch + 16) * roundoff / 2.0'
 shrink closeup '(squares[k] + underflow).sqrt() * doubt' '(squares[k] + underflow).sqrt() * doubt / 2.0'
 shrink closeup 'lengths[k] * mask_length' 'lengths[k] * mask_length / 2.0'
