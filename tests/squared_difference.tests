@@ -52,3 +52,14 @@ test "the best place is found in a large grid that has a few wild readings" {
   expect scores(find_by_squared_difference(grid, template, F64.infinity(), best))
     == scores(find_by_squared_difference(valley, template, F64.infinity(), best))
 }
+
+test "a block of the lowest float, which often stands for no data, is found in a large grid" {
+  set_time_limit(120s)
+  var rng = random.new(1)
+  grid = Grid<F64>.filled_by(16, 6012, (x, y) => {
+    if 5 <= x < 13 and 20 <= y < 28 { -F64.max_value() } else { rng.float() }
+  })
+
+  template = Template<F64>.new(grid.crop(Rect { x: 5, y: 20, width: 8, height: 8 }))
+  expect scores(find_by_squared_difference(grid, template, 0.0)) == [(5, 0.0)]
+}
