@@ -78,6 +78,12 @@ fn spread_of(grid: Grid<F64>) -> F64 {
 // Measures the 16 cells from this index. A cell that's missing, or outside the list, comes out as
 // 0, since no placement that has a score compares it. `is_odd` is set if there may be one.
 pub inline fn measure(cells: [F64], at: Int, origin: F64, scale: F64, edit is_odd: Bool) -> Row {
+  claim every k in 0..lanes {
+    if cells.get(at + k) is some(cell) and cell.is_finite() {
+      identical(result[k], F32((cell - origin) * scale))
+    }
+  }
+
   if 0 <= at <= cells.size - lanes {
     // The scale is a power of two, so this rounds as subtracting first would.
     (part, offset) = (cells[at..at + lanes], -origin * scale)

@@ -81,3 +81,10 @@ test "the quick test leaves room for every placement whose bound is within the c
     }
   }
 }
+
+test "a cell that equals the origin is measured as 0, at any magnitude" {
+  origin = each(-1.0, 1.0) * F64(1).ldexp(each(-1074, -500, 0, 500, 1023))
+  (scale, at) = (F64(1).ldexp(each(-332, 0, 1, 332)), each(-3, 0, 9))
+  var is_odd = false
+  expect measure(List.filled(20, origin), at, origin, scale, edit is_odd) == zeros
+}
