@@ -85,9 +85,8 @@ pub inline fn measure(cells: [F64], at: Int, origin: F64, scale: F64, edit is_od
   }
 
   if 0 <= at <= cells.size - lanes {
-    // The scale is a power of two, so this rounds as subtracting first would.
-    (part, offset) = (cells[at..at + lanes], -origin * scale)
-    row = row_of(k => F32(part[k].mul_add(scale, offset)))
+    part = cells[at..at + lanes]
+    row = row_of(k => F32((part[k] - origin) * scale))
     if masks.bitmask_x16(k => not row[k].is_finite()) == 0 { return row }
     is_odd = true
     return row_of(k => if part[k].is_finite() { row[k] } else { 0.0 })
