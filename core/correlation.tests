@@ -65,3 +65,23 @@ test "the large scene of the tests of the rules is hunted to its end" {
   expect hunt.run(:correlation, Scoring { grid, template, cells, scorer }, terms, Effort {})?.size
     == 4
 }
+
+// The template is noise with one tall spike. The grid has other noise, and a few such spikes.
+fn check_spiked_hunt(seed: u64, spike: F64) {
+  var rng = random.new(seed)
+  at = (rng.below(11), rng.below(11))
+  pattern = Grid<F64>.filled_by(11, 11, (x, y) => if (x, y) == at { spike } else { rng.float() })
+  grid = Grid<F64>.filled_by(44, 22, (x, y) => {
+    if x % 11 == 10 and y == 10 { spike } else { rng.float() }
+  })
+
+  (template, options) = (Template<F64>.new(pattern), Options { orientations: [:upright] })
+  in_blocks = Effort { least_work: 0, patience: 1 << 40, block_cycles: 1e12 }
+  limit = find(grid, template, 0.9, options, 0.0, never_hunting)[0].score
+  expect find(grid, template, limit, options, 0.0, in_blocks)
+    == find(grid, template, limit, options, 0.0, never_hunting)
+}
+
+test "a hunt in blocks finds a place whose correlation is only 1 once it's rounded" {
+  check_spiked_hunt(2, 1e7)
+}
