@@ -85,3 +85,9 @@ fn check_spiked_hunt(seed: u64, spike: F64) {
 test "a hunt in blocks finds a place whose correlation is only 1 once it's rounded" {
   check_spiked_hunt(2, 1e7)
 }
+
+// The taller the spike, the less the rest of the template counts, until rounding hides it.
+test "a hunt in blocks finds what the plain search does, however little they show" (seed: u64) {
+  set_time_limit(120s)
+  check_spiked_hunt(seed, F64(10).pow(2.0 + F64(seed % 12) / 2.0))
+}
