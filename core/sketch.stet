@@ -200,6 +200,10 @@ pub fn Leeway.most_before_loosening(self, metric: Metric, energy: F32, most: F32
   energy * (angle.sin().powi(2) + 0.001)
 }
 
+// More than rounding can raise an exact correlation. `margin` doesn't cover that here, since it's a
+// part of the blocks' energy, which may be next to none.
+const score_doubt: F32 = 1e-9
+
 // Tightens a lead by each phase's own weights, and rules out the placements that are beyond the
 // limit. `window` is scratch space.
 pub simd fn Sketch.tighten(
@@ -242,5 +246,6 @@ pub simd fn Sketch.tighten(
 
   most_products = row_of(k => products[k] + length.mul_add(@lengths[k], @leeway.product_doubt))
   by_phase = metric.least_distance(metric.least_misfit(@energies, most_products, spreads))
-  lead.narrow(row_of(k => by_phase[Int(view.phases[k] & 15)]), limit)
+  spare = if metric is :correlation { score_doubt } else { 0.0 }
+  lead.narrow(row_of(k => by_phase[Int(view.phases[k] & 15)] - spare), limit)
 }

@@ -66,6 +66,7 @@ shrink sketch 'mul_add(1.0 - margin, -@across)' 'mul_add(1.0, -@across)'
 shrink sketch '(1.0 - margin) / energy' '1.0 / energy'
 shrink sketch '.powi(2) * 1.001' '.powi(2)'
 shrink sketch '.powi(2) + 0.001' '.powi(2)'
+shrink sketch 'score_doubt: F32 = 1e-9' 'score_doubt: F32 = 0.0'
 shrink correlation_bound '1e-11 + 16.0' '1e-12 + 16.0'
 shrink correlation_bound '16.0 * n * n' '0.0 * n * n'
 shrink correlation_bound 'least_safe_distance = 1e-100' 'least_safe_distance = 1e-200'
