@@ -30,3 +30,10 @@ test "a weighted median is the one that sorting finds" (seed: u64) {
   for item in items { total += item.weight }
   expect weighted_median(items, total) == plain_weighted_median(items, total)
 }
+
+// This sets no time limit, so that the limit on a test's steps stops a quadratic search.
+test "a weighted median of values that rise and then fall is found in good time" {
+  items =
+    List.filled_by(1_000_001, i => Weighted { value: F64(min(i, 1_000_000 - i)), weight: 1.0 })
+  expect weighted_median(items, 1_000_001.0) == 250_000.0
+}
