@@ -37,3 +37,12 @@ test "a weighted median of values that rise and then fall is found in good time"
     List.filled_by(1_000_001, i => Weighted { value: F64(min(i, 1_000_000 - i)), weight: 1.0 })
   expect weighted_median(items, 1_000_001.0) == 250_000.0
 }
+
+test "so are both medians of any zigzag" {
+  (legs, sign) = (each(1..=4), each(-1.0, 1.0))
+  length = 600_000 / legs
+  values = List.filled_by(600_001, i => sign * F64((i % (2 * length) - length).abs()))
+  middle = sign * F64(length / 2)
+  expect nth_lowest(values, 300_000) == middle
+  expect weighted_median(values.map(value => Weighted { value, weight: 1.0 }), 600_001.0) == middle
+}
