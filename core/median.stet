@@ -3,13 +3,16 @@
 // A list this short is sorted instead.
 const few = 16
 
+// So is one that has had this many passes. Values that rise and then fall can make every pivot a
+// poor one, and a pass then drops only a few of them.
+const most_passes = 64
+
 // Returns the value that would be at index `rank` if the values, which can't be NaN, were sorted.
 pub fn nth_lowest(take values: List<F64>, rank: Size) -> F64 {
   require rank < values.size
 
-  // Each pass drops at least its pivot.
   var wanted = rank
-  for _ in 0..values.size {
+  for _ in 0..most_passes {
     if values.size <= few { break }
     pivot = pivot_of(values, F64(wanted) / F64(values.size))
     (below, equal) = counts_around(values, pivot)
@@ -40,9 +43,7 @@ pub fn weighted_median(items: [Weighted], total: F64) -> F64 {
   // The sums here are in another order, so they only decide what rounding couldn't change.
   doubt = 4.0 * F64(items.size) * F64.epsilon() * total
   var left = copy items, passed = 0.0
-
-  // Each pass drops at least its pivot.
-  for _ in 0..items.size {
+  for _ in 0..most_passes {
     if left.is_empty() { break }
     pivot = middle_of_three(left[0].value, left[left.size / 2].value, left[left.size - 1].value)
     (below, through) = weights_around(left, pivot)
