@@ -54,3 +54,10 @@ test "a dim, turned copy names its one damaged cell" {
   expect found.orientation == :turned_90
   expect found.differences == [Difference { x: 2, y: 1, template_x: 1, template_y: 0 }]
 }
+
+test "a hot spot that has cooled is the one cell that differs" {
+  pattern = Grid<F64>.from_rows([[1.0, 2.0, 3.0], [4.0, 50.0, 5.0], [6.0, 7.0, 8.0]])
+  grid = Grid<F64>.from_rows([[1.0, 2.0, 3.0], [4.0, 30.0, 5.0], [6.0, 7.0, 8.0]])
+  [found] = find_by_correlation(grid, Template<F64>.new(pattern), 0.9) else panic("one match")
+  expect found.differences == [Difference { x: 1, y: 1, template_x: 1, template_y: 1 }]
+}
