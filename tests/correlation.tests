@@ -1,4 +1,5 @@
 import patches { Difference, Grid, Match, Options, Template, find_by_correlation }
+import random { Rng }
 
 const upright = Options { orientations: [:upright] }
 
@@ -60,4 +61,35 @@ test "a hot spot that has cooled is the one cell that differs" {
   grid = Grid<F64>.from_rows([[1.0, 2.0, 3.0], [4.0, 30.0, 5.0], [6.0, 7.0, 8.0]])
   [found] = find_by_correlation(grid, Template<F64>.new(pattern), 0.9) else panic("one match")
   expect found.differences == [Difference { x: 1, y: 1, template_x: 1, template_y: 1 }]
+}
+
+type Look = even | two_tone | long_tailed | hot_spot | cold_spot
+
+fn Look.value(self, at: Size, edit rng: Rng) -> F64 {
+  spot = 900.0 * F64(0.3).powi(at) + rng.float()
+  match self {
+    :even => 255.0 * rng.float()
+    :two_tone => 100.0 * F64(at % 2)
+    :long_tailed => 10.0 * (8.0 * rng.float()).exp()
+    :hot_spot => spot
+    :cold_spot => -spot
+  }
+}
+
+test "a copy with a few damaged cells lists just those, whichever they are" {
+  set_time_limit(120s)
+  var rng = random.new(1)
+  (look, count, tolerance) = (each(Look.all), each(9, 25, 100), each(0.0, 0.01))
+  for first in 0..9 {
+    values = List.filled_by(count, at => look.value(at, edit rng))
+    var cells = values.map(value => 3.0 * value - 70.0 + 0.01 * tolerance * rng.float())
+    var damaged = [first] + List.filled_by(rng.below(count / 5), _ => rng.below(count))
+    for at in damaged { cells[at] += [-700.0, -30.0, 2.0, 400.0][rng.below(4)] }
+    damaged.sort()
+    damaged.dedup()
+
+    matches =
+      find_by_correlation(row(cells), Template<F64>.new(row(values)), -1.0, upright, tolerance)
+    expect matches[0].differences.map(cell => Int(cell.x)) == damaged
+  }
 }
