@@ -5,7 +5,7 @@ part proofs/correlation
 import ./correlation_bound { Bound }
 import ./grid { Grid, Rect }
 import ./hunt { Effort }
-import ./levels { Scale, ascending, highest, levels_of, lowest, scale_of, which_differ }
+import ./levels { Scale, Shades, highest, levels_of, lowest, scale_of }
 import ./numbers { NonNegative, extremes_first, found_under, values_under }
 import ./orientation { Orientation }
 import ./report { Match, describe, describe_all }
@@ -65,9 +65,9 @@ pub fn find(
   prove identical(scorer.shape.deviations, deviations_of(cells.map(cell => cell.value)))
   detections = hunt.run(:correlation, scoring, terms, effort) else search.run(scoring, terms)
 
-  order = ascending(levels)
+  shades = Shades.new(levels)
   matches = describe_all(template, detections, detection => {
-    match_at(grid, template, cells, levels, order, tolerance, detection)
+    match_at(grid, template, cells, shades, tolerance, detection)
   })
 
   proof report.matches_meet_terms(grid, template, options, terms, detections, matches)
@@ -78,8 +78,7 @@ fn match_at(
   grid: Grid<F64>,
   template: Template<F64>,
   cells: [Cell<F64>],
-  levels: [F64],
-  order: [Size],
+  shades: Shades,
   tolerance: F64,
   detection: Detection,
 ) -> Match {
@@ -87,7 +86,7 @@ fn match_at(
 
   found = found_under(grid, template, cells, detection.x, detection.y, detection.orientation)
   var differs = List.filled(template.cells.cells.size, false), count = 0
-  for i, is_off in which_differ(levels, order, found, tolerance) {
+  for i, is_off in shades.which_differ(found, tolerance) {
     differs[cells[i].y * template.cells.width + cells[i].x] = is_off
     count += Int(is_off)
   }

@@ -1,5 +1,6 @@
 // Takes brightness and contrast out of a set of numbers.
 
+import random
 import ./median { Weighted, nth_lowest, weighted_median }
 
 // Maps the lowest of some numbers to level 0, and the highest to level 1. Squares of levels can't
@@ -102,47 +103,88 @@ pub simd fn Scale.apply(self, edit values: [F64]) {
   for edit value in values { value = @level(value) }
 }
 
-// Returns the indexes of the levels, from the lowest level to the highest.
-pub fn ascending(levels: [F64]) -> List<Size> {
+// A template's levels, ready to be fitted to a place. `order` has their indexes from the lowest
+// level to the highest, and each of `pairs` has the indexes of two that differ.
+pub type Shades { levels: List<F64>, order: List<Size>, pairs: List<(Size, Size)> }
+
+const pairs_to_try = 32
+
+// The levels can't all be equal.
+pub fn Shades.new(take levels: List<F64>) -> Shades {
   var order = List<Size>.filled_by(levels.size, i => i)
   order.sort_by_int(i => Int(levels[i].abs().bits()))
-  order
+
+  // A few cells may have all of the contrast, so one of each pair is among the darkest or the
+  // brightest 2, 4, 8 and so on. The seed is fixed, so a template always gets the same pairs.
+  var rng = random.new(0)
+  pairs = List<(Size, Size)>.filled_by(pairs_to_try, i => {
+    depth = rng.below(min(2 << (i / 2), order.size))
+    first = order[if i % 2 == 0 { depth } else { order.size - 1 - depth }]
+    darker = order.partition_point(at => levels[at] < levels[first])
+    alike = order[darker..].partition_point(at => levels[at] == levels[first])
+    other = rng.below(order.size - alike)
+    (first, order[if other < darker { other } else { other + alike }])
+  })
+
+  Shades { levels, order, pairs }
 }
 
 // A level that's off by less than this is put down to rounding.
 const rounding = 1e-9
 
+// Takes the template's levels to a place's, give or take `allowed`.
+data Fit { gain: F64, brightness: F64, allowed: F64 }
+
+inline fn Fit.suits(self, level: F64, found_level: F64) -> Bool {
+  (found_level - @gain * level - @brightness).abs() <= @allowed
+}
+
+simd fn Fit.count_suited(self, levels: [F64], found_levels: [F64]) -> Size {
+  require found_levels.size == levels.size
+
+  var count = 0
+  for i, level in levels { count += Int(@suits(level, found_levels[i])) }
+  count
+}
+
 // Says which of the found values are more than `tolerance` away from the template's, once the
-// template has been given their brightness and contrast. `levels` are the template's, and `order`
-// is `ascending(levels)`. The values have to be finite, and not all equal.
-//
-// The fit uses medians. With least squares, one damaged cell would make all the others differ too.
-pub simd fn which_differ(
-  levels: [F64],
-  order: [Size],
-  take found: List<F64>,
-  tolerance: F64,
-) -> List<Bool> {
-  require found.size == levels.size, order.size == levels.size
+// template has been given their brightness and contrast. They have to be finite, and not all equal.
+pub simd fn Shades.which_differ(self, take found: List<F64>, tolerance: F64) -> List<Bool> {
+  require found.size == @levels.size
 
   scale = Scale.of(found)
   scale.apply(edit found)
+  fit = @best_fit(found, tolerance * scale.factor / scale.range + rounding)
+  List.filled_by(found.size, i => not fit.suits(@levels[i], found[i]))
+}
 
-  // Contrast can fade to nothing, but a negative image isn't the same picture.
-  gain = max(median_slope(levels, order, found), 0.0)
-  var offsets = found
-  for i in 0..offsets.size { offsets[i] -= gain * levels[i] }
+// Medians see through noise, but a few damaged cells can mislead them if those have most of the
+// contrast. So a fit through just two cells is taken if it suits more, and more than half of them.
+inline fn Shades.best_fit(self, found_levels: [F64], allowed: F64) -> Fit {
+  var best = @median_fit(found_levels, allowed)
+  var to_beat = max(best.count_suited(@levels, found_levels), @levels.size / 2)
+  for (a, b) in @pairs {
+    if to_beat == @levels.size { break }
 
-  // A gain that overflows leaves a NaN among the offsets, which only a sort can place.
-  middle = offsets.size / 2
-  brightness = if gain.is_finite() {
-    nth_lowest(offsets, middle)
-  } else {
-    offsets.sorted_by(offset => offset)[middle]
+    // Cells that may only differ by noise show no contrast. Their fit would be nearly flat, and
+    // would suit a plain background and nothing that's on it.
+    rise = found_levels[b] - found_levels[a]
+    gain = rise / (@levels[b] - @levels[a])
+    if rise.abs() <= 2.0 * allowed or gain < 0.0 { continue }
+    fit = Fit { gain, brightness: found_levels[a] - gain * @levels[a], allowed }
+    suited = fit.count_suited(@levels, found_levels)
+    if suited > to_beat { (best, to_beat) = (fit, suited) }
   }
 
-  allowed = tolerance * scale.factor / scale.range + rounding
-  offsets.map(offset => (offset - brightness).abs() > allowed)
+  best
+}
+
+// With least squares, one damaged cell would make all the others differ too.
+inline fn Shades.median_fit(self, found_levels: [F64], allowed: F64) -> Fit {
+  // Contrast can fade to nothing, but a negative image isn't the same picture.
+  gain = max(median_slope(@levels, @order, found_levels), 0.0)
+  offsets = List.filled_by(found_levels.size, i => found_levels[i] - gain * @levels[i])
+  Fit { gain, brightness: nth_lowest(offsets, found_levels.size / 2), allowed }
 }
 
 // Pairs each cell in the template's darker half with one in its brighter half. A pair counts for as

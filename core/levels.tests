@@ -3,7 +3,7 @@ import random
 fn differing(template: [F64], found: [F64], tolerance: F64 = 0.0) -> List<Size> {
   scale = Scale.of(template)
   levels = template.map(value => scale.level(value))
-  differs = which_differ(levels, ascending(levels), found, tolerance)
+  differs = Shades.new(levels).which_differ(found, tolerance)
   List<Size>.filled_by(found.size, i => i).filter(i => differs[i])
 }
 
@@ -40,7 +40,12 @@ test "noise in a template's faint tails doesn't upset the fit" {
 
 test "a negative image differs" { expect differing([1.0, 2.0, 3.0], [3.0, 2.0, 1.0]) == [0, 2] }
 
-// The plain version, which sorts.
+test "a fit with no contrast isn't taken, though it would suit a plain background" {
+  peak = [0.0, 3.0, 1.0, 2.0, 0.0, 3.0, 1.0, 2.0, 100.0]
+  expect not differing(peak, [1.2, 1.3, 1.1, 1.4, 1.0, 1.2, 1.3, 1.1, 100.0], 0.5).has(8)
+}
+
+// The fit by medians, plainly, with sorts.
 fn plain_differing(template: [F64], found: [F64], tolerance: F64) -> List<Size> {
   (wanted_scale, scale) = (plain_scale(template), plain_scale(found))
   levels = template.map(value => wanted_scale.level(value))
@@ -76,11 +81,18 @@ fn plain_scale(values: [F64]) -> Scale {
   Scale.between(sorted[0], sorted[sorted.size - 1])
 }
 
-test "the cells that differ are those that the plain version finds" (seed: u64) {
+test "the fit by medians leaves out the cells that the plain version does" (seed: u64) {
   var rng = random.new(seed)
   kinds = [2, 10, 1000][rng.below(3)]
   template = [-0.0, 1.0] + List.filled_by(rng.below(100), _ => F64(rng.below(kinds)))
   found = template.map(value => 3.0 * value + F64(rng.below(3)))
   tolerance = F64(rng.below(3)) / 2.0
-  expect differing(template, found, tolerance) == plain_differing(template, found, tolerance)
+  levels = template.map(value => Scale.of(template).level(value))
+  scale = Scale.of(found)
+  found_levels = found.map(value => scale.level(value))
+  fit = Shades.new(levels).median_fit(found_levels, tolerance / scale.range + rounding)
+  expect List<Size>
+      .filled_by(found.size, i => i)
+      .filter(i => not fit.suits(levels[i], found_levels[i]))
+    == plain_differing(template, found, tolerance)
 }

@@ -36,7 +36,7 @@ fn check_correlation(scene: Scene, limit: F64, tolerance: F64) {
   for i, found in matches {
     placement = expected[i].placement
     expect (found.area, found.orientation) == (placement.area, placement.orientation)
-    expect model.differences_after_fit(placement.pairs, tolerance).has(found.differences)
+    expect model.are_left_by_a_fit(found.differences, placement.pairs, tolerance)
 
     // A correlation that's halfway between two 12-place numbers may be rounded to either.
     expect (found.score - expected[i].score).abs() <= 0.501e-12

@@ -178,19 +178,36 @@ pub fn ranked_by_correlation(scene: Scene, min_correlation: F64) -> List<Scored>
     .sorted_by(scored => -to_12_places(scored.score))
 }
 
-// Returns the cells that still differ once the template has the place's brightness and contrast, in
-// the grid's reading order. There's one such list for each contrast that suits the place best.
-pub fn differences_after_fit(pairs: [Pair], tolerance: F64) -> List<List<Difference>> {
+// Whether these are the cells that still differ once the template has the place's brightness and
+// contrast, in the grid's reading order. The fit is by medians, or else it's through two cells, and
+// suits more of them than that does, and more than half.
+pub fn are_left_by_a_fit(listed: [Difference], pairs: [Pair], tolerance: F64) -> Bool {
   found = pairs.map(pair => pair.found).sorted_by(value => value)
   allowed = tolerance + 1e-9 * (found[found.size - 1] - found[0])
-  median_slopes(pairs).map(slope => {
+  by_medians = median_slopes(pairs).map(slope => {
     gain = max(slope, 0.0)
     offsets = pairs.map(pair => pair.found - gain * pair.wanted)
-    brightness = offsets.sorted_by(offset => offset)[pairs.size / 2]
-    pairs
-      .filter(pair => (pair.found - gain * pair.wanted - brightness).abs() > allowed)
-      .map(pair => pair.cell)
+    left_by(pairs, gain, offsets.sorted_by(offset => offset)[pairs.size / 2], allowed)
   })
+
+  if by_medians.any(left => left == listed) { return true }
+  if 2 * listed.size >= pairs.size or by_medians.all(left => left.size <= listed.size) {
+    return false
+  }
+
+  suited = pairs.filter(pair => not listed.has(pair.cell))
+  suited.any(dark => suited.any(bright => {
+    gain = (bright.found - dark.found) / (bright.wanted - dark.wanted)
+    bright.wanted > dark.wanted
+      and bright.found - dark.found > 2.0 * allowed
+      and left_by(pairs, gain, dark.found - gain * dark.wanted, allowed) == listed
+  }))
+}
+
+fn left_by(pairs: [Pair], gain: F64, brightness: F64, allowed: F64) -> List<Difference> {
+  pairs
+    .filter(pair => (pair.found - gain * pair.wanted - brightness).abs() > allowed)
+    .map(pair => pair.cell)
 }
 
 // Each cell in the template's darker half is paired with one in its brighter half, and their slope
