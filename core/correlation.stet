@@ -70,6 +70,13 @@ pub fn find(
     match_at(grid, template, cells, shades, tolerance, detection)
   })
 
+  // This step only makes the proof of the matches' order quicker.
+  prove every i in 1..matches.size { matches[i - 1].score >= matches[i].score } by {
+    prove detections[i - 1].cost <= detections[i].cost
+    prove matches[i - 1].score == -detections[i - 1].cost
+      and matches[i].score == -detections[i].cost
+  }
+
   proof report.matches_meet_terms(grid, template, options, terms, detections, matches)
   matches
 }
