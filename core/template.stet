@@ -29,6 +29,13 @@ pub TemplateError is Shown {
 
 // Makes a template in which every cell counts.
 pub fn Template.new(pattern: Grid<T>) -> Template<T> fails TemplateError {
+  claim fails == pattern.cells.is_empty()
+  claim if succeeds {
+    result.cells.width == pattern.width
+      and result.cells.height == pattern.height
+      and every i, cell in result.cells.cells { identical(cell, some(pattern.cells[i])) }
+  }
+
   Template<T>.of_cells(pattern.map(value => some(value)))
 }
 
@@ -55,6 +62,19 @@ pub fn Template.masked(pattern: Grid<T>, ignore: Grid<Bool>) -> Template<T> fail
 
 // Makes a template that ignores each cell that equals the wildcard.
 pub fn Template.with_wildcard(pattern: Grid<T>, wildcard: T) -> Template<T> fails TemplateError {
+  claim fails == pattern.cells.all(value => value == wildcard)
+  claim if succeeds {
+    result.cells.width == pattern.width
+      and result.cells.height == pattern.height
+      and every i, cell in result.cells.cells {
+        if pattern.cells[i] == wildcard {
+          cell is none
+        } else {
+          identical(cell, some(pattern.cells[i]))
+        }
+      }
+  }
+
   Template<T>.masked(pattern, pattern.map(value => value == wildcard))
 }
 
