@@ -61,7 +61,7 @@ Each takes a grid, a template, the worst score to accept, and optionally `Option
 Matches come best first. Each has an `area`, an `orientation`, a `score` and its `differences`, which give each cell's position in the grid (`x`, `y`) and in the upright template (`template_x`, `template_y`).
 
 The two searches over numbers:
-- take a `tolerance`, which is how far off a cell may be and not be listed as a difference. It doesn't affect scores. Correlation first gives the template the brightness and contrast that suit most of the place's cells.
+- take a `tolerance`, which is how far off a cell may be and not be listed as a difference. It doesn't affect scores. Correlation first gives the template the brightness and contrast that suit most of the place's cells. It tries a few dozen fits, so it may miss the best if many cells are damaged.
 - never match a place where they'd compare a NaN or an infinity, or where the sum of squared differences overflows. Correlation also never matches a place whose cells are all equal.
 - fail if the template has a NaN or an infinity that isn't masked. Correlation also fails if its compared cells are all equal.
 
@@ -84,10 +84,10 @@ These times are from bench/load, with AVX-512, in all eight orientations. Each i
 | | 128 by 128 | 12 to 110 ms | 19 to 210 ms |
 | A tile map, 4096 by 4096, with every match wanted | 5 by 5 to 16 by 16 | 3 to 60 ms | 9 to 100 ms |
 
-Beyond the grid and the matches, those searches take a few tens of MB at most. Each difference that a match lists takes 32 bytes, so set a `tolerance` if you'll get many large, inexact matches. Without `max_matches`, the plain search keeps every placement that qualifies until the end, at about 50 bytes each. So set it if the grid may be mostly ties.
+Beyond the grid and the matches, those searches take a few tens of MB at most. Each difference that a match lists takes 32 bytes, so set a `tolerance` if you'll get many large, inexact matches. Without `max_matches`, the plain search keeps every placement that qualifies until the end, at about 50 bytes each. So set it if the grid may be mostly ties, or if you accept any score: with neither limit, a 16 by 16 search of that photograph by squared difference takes 18 s and 4.6 GB.
 
 ## What's proved and what's tested
-The claims are on the three searches in patches.stet.
+The claims are on the three searches in patches.stet. Each way of making a template is also proved to keep just the cells that aren't masked.
 
 **Proved of every search,** for calls that return:
 - Matches come best first, and there are no more than `max_matches`.
@@ -111,14 +111,15 @@ The quick search over numbers isn't proved to come upon its matches in order, or
 The last two abandon placements by bounds, whose margins for rounding are worked out by hand. Their suppression is proved: each detection that it's given is accounted for in that way, and it calls a placement suppressed just if that's too close to a match.
 
 **Where the proofs stop:**
-- They cover the kinds of cell that the demo and the benchmarks use: Char, F64 and Text, and for `Template.masked`, the first two.
-- Of orientations in which the template looks the same, they cover only the one that's searched. They take `orientation.apply` on trust to tell which those are.
+- They cover the kinds of cell that the demo and the benchmarks use: Char, F64 and Text, and for each way of making a template, those of them that it's used with.
+- Of orientations in which the template looks the same, they cover only the one that's searched. They take `orientation.apply` on trust to tell which those are. Over numbers, the others' scores may differ from it in the last digit (see NOTES.md).
 - The code and the claims share the table of how each orientation flips and swaps, and correlation's scaling and its last step from sums to a score. Those are tested against the model below.
 - Nothing proves that a search doesn't panic. Indexes, sums and the ranges of arguments are checked at run time, and a NaN or an out-of-range number for a limit, a tolerance or a percentage panics.
 
 **Only tested:**
 - Which of several tied placements is reported, and each match's differing cells. Those, the scores and the choice of matches are compared with a simple search that abandons nothing (tests/model.tests). Drawn grids go through the plain search, the quick one, and a quick one that gives up and hands over.
-- Early abandonment never changes the results, even with extreme, missing or nearly equal numbers.
-- The margins for rounding. Each step of a bound is compared with the same step in double precision, and most have to leave room to spare. slow/margins.sh shrinks 41 margins in turn, and checks that a test notices each. That guards the margins against a change, and doesn't show that they're enough for every grid.
+- Under correlation, a copy with up to a fifth of its cells damaged lists just those.
+- Early abandonment never changes the results, even with extreme, missing or nearly equal numbers. slow/patchwork.sh tries that on 30,000 large grids.
+- The margins for rounding. Each step of a bound is compared with the same step in double precision, and most have to leave room to spare. slow/margins.sh shrinks 42 margins in turn, and checks that a test notices each. That guards the margins against a change, and doesn't show that they're enough for every grid.
 - Brightness and contrast don't affect a correlation, beyond rounding.
 - The full-size searches in bench/load return what they did before the package was tuned (test/load.sh).
