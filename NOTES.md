@@ -1,11 +1,7 @@
 # Notes
 
 ## Open questions about the spec
-- **What overlaps?** SPEC.md doesn't say whether masked cells count. Here two detections overlap when their whole rectangles share cells, masked or not. A caller whose shapes interlock can allow some overlap.
-- **Is a detection past the caller's limit on matches "suppressed"?** Here it isn't. The limit only cuts the list short, so such a detection need not overlap a reported one.
-- **Which cells "differ" under correlation?** Here, those that still differ once the template has been given the brightness and contrast of the place.
-- **Must look-alike orientations of a symmetric template score the same to the last digit?** Here they needn't: each adds up its cells in its own order, and only the first that's allowed is searched. So a search in `[:mirrored]` alone can give a score that a search in all eight just fails to meet as a limit. The alternative is always to score such orientations as one of them.
-- **May a search with no limit on scores or matches take gigabytes?** Here it may, as README.md says under Speed. The alternative is to scan the grid several times, keeping only the next best placements, which would take longer.
+- **Must a program that spells out a whole `Match` or `Options` be unaffected by their new fields?** The fields have defaults, so a program that builds either still builds. But Stet makes a pattern that lists every field add `..`, and a `Match` that's built without `corner` and `seen` no longer equals one that a search found. No way of adding to a match avoids both.
 
 ## Rules that must always hold
 1. A masked cell never affects a score, whatever the template or the grid holds there.
@@ -13,17 +9,23 @@
 3. Abandoning placements early never changes the results.
 4. Every suppressed detection overlaps a reported one that scores at least as well. A placement that qualifies is left out only if it's suppressed, or if the list is full of matches that are as good.
 5. Matches come best first, there are no more than the caller asked for, and no two overlap by more than the caller allows.
-6. A match lies inside the grid, has an allowed orientation and meets the limit. Its position, orientation, score and differing cells are true of the grid.
+6. A match has an allowed orientation and meets the limit. With `min_seen_percent`, at least that share of its compared cells is seen, and without it, all of them are, and its whole rectangle is inside the grid. Its area is the part of that rectangle that's inside the grid. Its corner, orientation, seen count, score and differing cells are true of the grid.
 7. Brightness and contrast don't affect a correlation.
 8. The results don't depend on which way a search is run, or on how many cores there are. So no placement scores better than its bound, whatever the rounding, and an exact score is rounded the same way everywhere.
+9. Beyond the edge and missing are the same. With `min_seen_percent`, surrounding a grid of numbers with NaNs only shifts the corners and differences of what squared difference or correlation finds.
+10. A placement with every compared cell seen scores exactly the same with `min_seen_percent` as those cells do without it.
+11. An unseen cell is never listed as a difference, or used to fit brightness and contrast.
 
 ## Other rules that a user would notice
-- The whole template has to lie inside the grid, including its masked margins. Nothing wraps around an edge.
+- Without `min_seen_percent`, even the template's masked margins have to lie inside the grid. Nothing ever wraps around an edge.
 - A score that equals the limit qualifies.
-- Ties go to the higher place, then the one further left, and then the earlier orientation in `Orientation.all`. So a symmetric template is reported in the first allowed orientation that fits.
-- Matches are chosen greedily, best first, and a suppressed detection suppresses nothing. A limit on matches gives the start of the list that there would be without it.
-- Two detections are at one place if they have the same rectangle, or the same rectangle around their compared cells.
-- A template that's larger than the grid, an empty grid, or an empty list of orientations gives no matches, and isn't an error.
+- Ties go to the match with more seen cells, then the higher corner, then the one further left, and then the earlier orientation in `Orientation.all`. So a symmetric template is reported in the first allowed orientation that fits.
+- Matches are chosen greedily, best first, and a suppressed detection suppresses nothing. A limit on matches gives the start of the list that there would be without it, and suppresses nothing.
+- Overlap goes by whole rectangles, including their masked cells and what's beyond the grid's edge.
+- Two detections are at one place if they have the same rectangle, or the same rectangle around their compared cells, seen or not.
+- An empty grid or an empty list of orientations gives no matches, and isn't an error. Without `min_seen_percent`, so does a template that's larger than the grid.
+- A partly seen total is multiplied by the number compared before it's divided by the number seen. It overflows only if the result does, and not if just the product would.
+- Look-alike orientations of a symmetric template may score differently in the last digit, and only the first that's allowed is searched.
 - Counting mismatches uses `==`, so a NaN differs from everything, and can't be a wildcard. Mask it with `Template.masked`.
-- Under correlation, the brightness and contrast are fitted by medians, unless a fit through one of 32 pairs of cells suits more of the cells, and more than half. The pair's two values in the grid have to differ by more than twice the tolerance, in the same direction as the template's.
+- Under correlation, the cells that differ are those that still do once the template has the place's brightness and contrast. Those are fitted by medians, unless a fit through one of 32 pairs of cells suits more of the cells, and more than half. The pair's two values in the grid have to differ by more than twice the tolerance, in the same direction as the template's.
 - Under correlation, a cell that's off by less than a billionth of the place's range isn't a difference, whatever the tolerance.
