@@ -31,6 +31,7 @@ pub type Percent = suppression.Percent
 pub type NonNegative = numbers.NonNegative
 pub type Correlation = correlation.Correlation
 pub type Match = report.Match
+pub type Corner = report.Corner
 pub type Difference = report.Difference
 
 // For Options.orientations, to allow quarter turns but not mirror images.
@@ -48,7 +49,7 @@ pub fn find_by_mismatches<T: Owned + Copy + Equal>(
   options: Options = Options {},
 ) -> List<Match> {
   claim if options.max_matches is some(most) { result.size <= most }
-  claim report.are_distinct(result, options.max_overlap_percent)
+  claim report.are_distinct(result, template, options.max_overlap_percent)
   claim report.compare_different_cells(result, template)
   claim every i in 1..result.size { result[i - 1].score <= result[i].score }
   claim every found in result {
@@ -57,7 +58,14 @@ pub fn find_by_mismatches<T: Owned + Copy + Equal>(
 
   claim every found in result {
     found.score == F64(
-      mismatches.true_score(grid, template, compared_cells(template), found.area, found.orientation)
+      mismatches.true_score(
+        grid,
+        template,
+        compared_cells(template),
+        found.corner.x,
+        found.corner.y,
+        found.orientation,
+      )
     )
   }
 
@@ -91,7 +99,10 @@ pub fn find_by_squared_difference(
     if options.max_matches is some(most) { result.size <= most }
   }
 
-  claim if succeeds { report.are_distinct(result, options.max_overlap_percent) }
+  claim if succeeds {
+    report.are_distinct(result, template, options.max_overlap_percent)
+  }
+
   claim if succeeds { report.compare_different_cells(result, template) }
   claim if succeeds {
     every i in 1..result.size { result[i - 1].score <= result[i].score }
@@ -109,7 +120,8 @@ pub fn find_by_squared_difference(
         grid,
         template,
         extremes_first(template),
-        found.area,
+        found.corner.x,
+        found.corner.y,
         found.orientation,
       )
     }
@@ -162,7 +174,10 @@ pub fn find_by_correlation(
     if options.max_matches is some(most) { result.size <= most }
   }
 
-  claim if succeeds { report.are_distinct(result, options.max_overlap_percent) }
+  claim if succeeds {
+    report.are_distinct(result, template, options.max_overlap_percent)
+  }
+
   claim if succeeds { report.compare_different_cells(result, template) }
   claim if succeeds {
     every i in 1..result.size { result[i - 1].score >= result[i].score }
@@ -180,7 +195,8 @@ pub fn find_by_correlation(
         grid,
         template,
         extremes_first(template),
-        found.area,
+        found.corner.x,
+        found.corner.y,
         found.orientation,
       )
     }

@@ -4,7 +4,7 @@
 // those that could no longer be reported.
 
 import ./bitmap { Bitmap, is_set }
-import ./grid { Rect }
+import ./grid { Frame }
 import ./orientation { Orientation }
 import ./suppression { Detection, Extent, Spacing, cells_in_common }
 import ./tally { Plane, block }
@@ -242,13 +242,13 @@ fn mark_clashes(
 }
 
 // Sets the bit of each rectangle of this size that shares more than `allowed` cells with `taken`.
-inline fn mark_overlaps(edit bits: Bitmap, taken: Rect, width: Size, height: Size, allowed: Size) {
+inline fn mark_overlaps(edit bits: Bitmap, taken: Frame, width: Size, height: Size, allowed: Size) {
   proved require width > 0, height > 0, taken.width > 0, taken.height > 0
   claim bits.width == old bits.width and bits.height == old bits.height
   claim every x in 0..bits.width {
     every y in 0..bits.height {
       bits.has(x, y)
-        == ((old bits).has(x, y) or cells_in_common(taken, Rect { x, y, width, height }) > allowed)
+        == ((old bits).has(x, y) or cells_in_common(taken, Frame { x, y, width, height }) > allowed)
     }
   }
 
@@ -263,7 +263,7 @@ inline fn mark_overlaps(edit bits: Bitmap, taken: Rect, width: Size, height: Siz
       every y in 0..bits.height {
         bits.has(x, y)
           == ((old bits).has(x, y)
-            or (y < row and cells_in_common(taken, Rect { x, y, width, height }) > allowed))
+            or (y < row and cells_in_common(taken, Frame { x, y, width, height }) > allowed))
       }
     }
 
@@ -274,7 +274,7 @@ inline fn mark_overlaps(edit bits: Bitmap, taken: Rect, width: Size, height: Siz
     prove every shared in 0..=width { (shared * rows > allowed) == (shared >= columns) }
     prove every x in 0..bits.width {
       if 0 <= row < bits.height {
-        (cells_in_common(taken, Rect { x, y: row, width, height }) > allowed)
+        (cells_in_common(taken, Frame { x, y: row, width, height }) > allowed)
           == (min(taken.x + taken.width, x + width) - max(taken.x, x) >= columns)
       }
     }

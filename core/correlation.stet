@@ -3,7 +3,7 @@
 part proofs/correlation
 
 import ./correlation_bound { Bound }
-import ./grid { Grid, Rect }
+import ./grid { Grid }
 import ./hunt { Effort }
 import ./levels { Scale, Shades, highest, levels_of, lowest, scale_of }
 import ./numbers { NonNegative, extremes_first, found_under, values_under }
@@ -34,7 +34,10 @@ pub fn find(
     if options.max_matches is some(most) { result.size <= most }
   }
 
-  claim if succeeds { report.are_distinct(result, options.max_overlap_percent) }
+  claim if succeeds {
+    report.are_distinct(result, template, options.max_overlap_percent)
+  }
+
   claim if succeeds { report.compare_different_cells(result, template) }
   claim if succeeds {
     every i in 1..result.size { result[i - 1].score >= result[i].score }
@@ -48,8 +51,14 @@ pub fn find(
 
   claim if succeeds {
     every found in result {
-      found.score
-        == true_score(grid, template, extremes_first(template), found.area, found.orientation)
+      found.score == true_score(
+        grid,
+        template,
+        extremes_first(template),
+        found.corner.x,
+        found.corner.y,
+        found.orientation,
+      )
     }
   }
 
@@ -77,7 +86,7 @@ pub fn find(
       and matches[i].score == -detections[i].cost
   }
 
-  proof report.matches_meet_terms(grid, template, options, terms, detections, matches)
+  proof report.matches_meet_terms(grid, template, cells.size, options, terms, detections, matches)
   matches
 }
 
@@ -89,7 +98,8 @@ fn match_at(
   tolerance: F64,
   detection: Detection,
 ) -> Match {
-  claim report.shows(result, template, detection) and result.score == -detection.cost
+  claim report.shows(result, grid, template, cells.size, detection)
+    and result.score == -detection.cost
 
   found = found_under(grid, template, cells, detection.x, detection.y, detection.orientation)
   var differs = List.filled(template.cells.cells.size, false), count = 0
@@ -99,7 +109,15 @@ fn match_at(
   }
 
   // Subtracting from 0 never gives -0.
-  describe(grid, template, detection, 0.0 - detection.cost, count, (at, _) => differs[at])
+  describe(
+    grid,
+    template,
+    cells.size,
+    detection,
+    0.0 - detection.cost,
+    count,
+    (at, _) => differs[at],
+  )
 }
 
 // Costs are negated correlations.
@@ -128,11 +146,12 @@ pub spec fn true_score(
   grid: Grid<F64>,
   template: Template<F64>,
   cells: [Cell<F64>],
-  area: Rect,
+  x: Int,
+  y: Int,
   orientation: Orientation,
 ) -> F64 {
   wanted = deviations_of(cells.map(cell => cell.value))
-  found = deviations_of(values_under(grid, template, cells, area.x, area.y, orientation))
+  found = deviations_of(values_under(grid, template, cells, x, y, orientation))
   -cost_between(wanted, dot(wanted, wanted, wanted.size), found)
 }
 
@@ -150,7 +169,7 @@ pub spec fn misses_nothing(
     every y in 0..grid.height {
       every x in 0..grid.width {
         if report.area_at(grid, template, x, y, orientation) is some(area) {
-          score = true_score(grid, template, cells, area, orientation)
+          score = true_score(grid, template, cells, x, y, orientation)
           if score >= min_correlation {
             report.accounts_for(matches, template, options, area, orientation, score, :highest)
           }

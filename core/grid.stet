@@ -2,6 +2,20 @@
 
 pub data Rect { x: Size, y: Size, width: Size, height: Size }
 
+// A rectangle that may hang over a grid's edges.
+internal data Frame { x: Int, y: Int, width: Size, height: Size }
+
+// Returns the part that's inside a grid of this size.
+internal fn Frame.clipped(self, width: Size, height: Size) -> Rect {
+  (x, y) = (@x.clamp(0, width), @y.clamp(0, height))
+  (right, bottom) = ((@x + @width).clamp(0, width), (@y + @height).clamp(0, height))
+  Rect { x, y, width: right - x, height: bottom - y }
+}
+
+internal fn Frame.is_inside(self, width: Size, height: Size) -> Bool {
+  0 <= @x <= width - @width and 0 <= @y <= height - @height
+}
+
 // The cells are stored row by row.
 pub type Grid<T: Owned + Copy> {
   pub readonly width: Size,

@@ -36,3 +36,10 @@ test "an error says what's wrong" {
   expect "{GridError.uneven_row(2)}" == "row 2 isn't as long as row 0"
   expect "{GridError.wrong_cell_count(3)}" == "3 cells don't make a grid of that width and height"
 }
+
+test "a frame is cut by each edge that it hangs over" {
+  frame = Frame { x: -1, y: 2, width: 5, height: 3 }
+  expect frame.clipped(3, 4) == Rect { x: 0, y: 2, width: 3, height: 2 }
+  expect frame.clipped(9, 1).height == 0
+  expect not frame.is_inside(9, 9) and Frame { ..frame, x: 0 }.is_inside(5, 5)
+}

@@ -8,7 +8,7 @@ part proofs/mismatches
 import parallel
 import ./chosen { Chosen }
 import ./counted { Block, cover }
-import ./grid { Grid, Rect }
+import ./grid { Grid }
 import ./offers { is_exact }
 import ./orientation { Orientation }
 import ./probes { Counting, Plan, differs }
@@ -29,7 +29,7 @@ pub fn find<T: Owned + Copy + Equal>(
   least_stretch: Size = usual_stretch,
 ) -> List<Match> {
   claim if options.max_matches is some(most) { result.size <= most }
-  claim report.are_distinct(result, options.max_overlap_percent)
+  claim report.are_distinct(result, template, options.max_overlap_percent)
   claim report.compare_different_cells(result, template)
   claim every i in 1..result.size { result[i - 1].score <= result[i].score }
   claim every found in result {
@@ -37,8 +37,16 @@ pub fn find<T: Owned + Copy + Equal>(
   }
 
   claim every found in result {
-    found.score
-      == F64(true_score(grid, template, compared_cells(template), found.area, found.orientation))
+    found.score == F64(
+      true_score(
+        grid,
+        template,
+        compared_cells(template),
+        found.corner.x,
+        found.corner.y,
+        found.orientation,
+      )
+    )
   }
 
   claim misses_nothing(
@@ -58,8 +66,9 @@ pub fn find<T: Owned + Copy + Equal>(
   counting = Counting { grid, template, cells, terms }
   detections = detect(counting, format, least_stretch)
   proof exact_means_allowed(counting, format, max_mismatches, detections)
-  matches = describe_all(template, detections, detection => match_at(grid, template, detection))
-  proof report.matches_meet_terms(grid, template, options, terms, detections, matches)
+  matches =
+    describe_all(template, detections, detection => match_at(grid, template, cells.size, detection))
+  proof report.matches_meet_terms(grid, template, cells.size, options, terms, detections, matches)
   proof nothing_is_missed(counting, format, options, max_mismatches, detections, matches)
   matches
 }
@@ -145,12 +154,13 @@ fn count_all<T: Owned + Copy + Equal>(
 fn match_at<T: Owned + Copy + Equal>(
   grid: Grid<T>,
   template: Template<T>,
+  compared: Size,
   detection: Detection,
 ) -> Match {
-  claim report.shows(result, template, detection) and result.score == detection.cost
+  claim report.shows(result, grid, template, compared, detection) and result.score == detection.cost
 
   wrong = detection.cost.to_int() else panic("a count is finite")
-  describe(grid, template, detection, detection.cost, wrong, (at, found) => {
+  describe(grid, template, compared, detection, detection.cost, wrong, (at, found) => {
     template.cells.cells[at] is some(value) and found != value
   })
 }
@@ -165,12 +175,13 @@ pub spec fn true_score<T: Owned + Copy + Equal>(
   grid: Grid<T>,
   template: Template<T>,
   cells: [Cell<T>],
-  area: Rect,
+  x: Int,
+  y: Int,
   orientation: Orientation,
 ) -> Int {
   cells.count(cell => {
     (across, down) = template.landing(cell.x, cell.y, orientation)
-    differs(grid.cells, (area.y + down) * grid.width + area.x + across, cell.value)
+    differs(grid.cells, (y + down) * grid.width + x + across, cell.value)
   })
 }
 
@@ -188,7 +199,7 @@ pub spec fn misses_nothing<T: Owned + Copy + Equal>(
     every y in 0..grid.height {
       every x in 0..grid.width {
         if report.area_at(grid, template, x, y, orientation) is some(area) {
-          score = true_score(grid, template, cells, area, orientation)
+          score = true_score(grid, template, cells, x, y, orientation)
           if score <= max_mismatches {
             report.accounts_for(matches, template, options, area, orientation, F64(score), :lowest)
           }

@@ -11,7 +11,7 @@ import ./probes { Counting }
 import ./suppression { Detection }
 import ./tally { Format, Plane, block, out, words }
 
-// The detection is a placement within the limit, and has its true count.
+// The detection is a whole placement within the limit, and has its true count.
 pub spec fn is_exact<T: Owned + Copy + Equal>(
   counting: Counting<T>,
   format: Format,
@@ -19,6 +19,7 @@ pub spec fn is_exact<T: Owned + Copy + Equal>(
 ) -> Bool {
   count = counting.wrong(detection.orientation, detection.y * counting.grid.width + detection.x)
   counting.terms.have_placement(detection.x, detection.y, detection.orientation)
+    and detection.unseen == 0
     and count <= format.limit
     and detection.cost == F64(count)
 }

@@ -3,9 +3,8 @@
 part proofs/report
 
 import parallel
-import ./grid { Grid, Rect }
+import ./grid { Frame, Grid, Rect }
 import ./orientation { Orientation }
-import ./search { area_of }
 import ./suppression { Detection, Percent, is_apart }
 import ./template { Template }
 import ./terms { Options, Terms }
@@ -15,9 +14,16 @@ pub data Match {
   area: Rect,
   orientation: Orientation,
   score: F64,
-  // The compared cells that differ, in the grid's reading order.
+  // The seen cells that differ, in the grid's reading order.
   differences: List<Difference>,
+  // A search always sets the rest. Their defaults are for programs that make their own matches.
+  // The top left corner of the oriented template, which is the area's unless it overhangs.
+  corner: Corner = Corner { x: 0, y: 0 },
+  // How many of the template's compared cells were seen.
+  seen: Size = 0,
 }
+
+pub data Corner { x: Int, y: Int }
 
 // A cell of the grid, and the cell of the upright template that it was compared with.
 pub data Difference { x: Size, y: Size, template_x: Size, template_y: Size }
@@ -38,23 +44,27 @@ internal inline fn describe_all<T: Owned + Copy + Equal>(
 }
 
 // differs(at, found) says whether a cell of the template differs from the grid's value, where `at`
-// is its index among all of the upright template's cells. `count` is how many do.
+// is its index among all of the upright template's cells. `count` is how many do, and `compared` is
+// how many cells the template compares.
 internal inline fn describe<T: Owned + Copy + Equal>(
   grid: Grid<T>,
   template: Template<T>,
+  compared: Size,
   detection: Detection,
   score: F64,
   count: Size,
   differs: fn(Size, T) -> Bool,
 ) -> Match {
   claim identical(result.score, score)
-  claim shows(result, template, detection)
+  claim shows(result, grid, template, compared, detection)
 
-  (area, orientation) = (area_of(template, detection), detection.orientation)
+  (frame, orientation) = (frame_of(template, detection), detection.orientation)
+  area = frame.clipped(grid.width, grid.height)
+  (left, top) = (area.x - frame.x, area.y - frame.y)
   width = template.cells.width
 
   // Each step along a row of the grid is a step along a row or a column of the upright template.
-  (first, next) = if orientation.flips_x { (area.width - 1, -1) } else { (0, 1) }
+  (first, next) = if orientation.flips_x { (frame.width - 1 - left, -1) } else { (left, 1) }
   (step_x, step_y) = orientation.size_of(1, 0)
   var differences = List<Difference>()
   differences.reserve(count)
@@ -65,8 +75,10 @@ internal inline fn describe<T: Owned + Copy + Equal>(
   for y in 0..area.height {
     if differences.size == count { break }
     start = (area.y + y) * grid.width + area.x
-    (first_x, first_y) =
-      orientation.size_of(first, if orientation.flips_y { area.height - 1 - y } else { y })
+    (first_x, first_y) = orientation.size_of(
+      first,
+      if orientation.flips_y { frame.height - 1 - top - y } else { top + y },
+    )
     var at = first_y * width + first_x
     stride = next * (step_y * width + step_x)
     for x, found in grid.cells[start..start + area.width] {
@@ -79,13 +91,32 @@ internal inline fn describe<T: Owned + Copy + Equal>(
     }
   }
 
-  Match { area, orientation, score, differences }
+  corner = Corner { x: frame.x, y: frame.y }
+  Match { area, orientation, score, differences, corner, seen: compared - detection.unseen }
 }
 
-// No two matches have the same area, or share more of their cells than `max_overlap` percent.
-pub spec fn are_distinct(matches: [Match], max_overlap: Percent) -> Bool {
+// Returns the cells that a detection covers, whether or not they're masked or seen.
+internal fn frame_of<T: Owned + Copy + Equal>(
+  template: Template<T>,
+  detection: Detection,
+) -> Frame {
+  template.frame_at(detection.x, detection.y, detection.orientation)
+}
+
+spec fn uncut<T: Owned + Copy + Equal>(found: Match, template: Template<T>) -> Frame {
+  template.frame_at(found.corner.x, found.corner.y, found.orientation)
+}
+
+// No two matches have the same rectangle, or share more of it than `max_overlap` percent.
+pub spec fn are_distinct<T: Owned + Copy + Equal>(
+  matches: [Match],
+  template: Template<T>,
+  max_overlap: Percent,
+) -> Bool {
   every i in 0..matches.size {
-    every j in 0..i { is_apart(matches[j].area, matches[i].area, max_overlap) }
+    every j in 0..i {
+      is_apart(uncut(matches[j], template), uncut(matches[i], template), max_overlap)
+    }
   }
 }
 
@@ -106,7 +137,7 @@ spec fn bounds_of<T: Owned + Copy + Equal>(
   found: Match,
   template: Template<T>,
 ) -> (Int, Int, Int, Int) {
-  template.compared_bounds(found.area.x, found.area.y, found.orientation)
+  template.compared_bounds(found.corner.x, found.corner.y, found.orientation)
 }
 
 // The match has an allowed orientation, and its area is the template's in that orientation, and is
@@ -131,7 +162,7 @@ pub spec fn accounts_for<T: Owned + Copy + Equal>(
   matches: [Match],
   template: Template<T>,
   options: Options,
-  area: Rect,
+  area: Frame,
   orientation: Orientation,
   score: F64,
   best: Best,
@@ -139,7 +170,7 @@ pub spec fn accounts_for<T: Owned + Copy + Equal>(
   bounds = template.compared_bounds(area.x, area.y, orientation)
   (any found in matches {
     best.is_as_good(found.score, score)
-      and (not is_apart(found.area, area, options.max_overlap_percent)
+      and (not is_apart(uncut(found, template), area, options.max_overlap_percent)
         or bounds_of(found, template) == bounds)
   })
     or (options.max_matches is some(most)
@@ -160,20 +191,25 @@ pub spec fn area_at<T: Owned + Copy + Equal>(
   x: Size,
   y: Size,
   orientation: Orientation,
-) -> Rect? {
+) -> Frame? {
   (width, height) = orientation.size_of(template.cells.width, template.cells.height)
   if x + width <= grid.width and y + height <= grid.height {
-    Rect { x, y, width, height }
+    Frame { x, y, width, height }
   } else {
     none
   }
 }
 
-// The match is where the detection is.
+// The match is where the detection is, and sees as much.
 pub spec fn shows<T: Owned + Copy + Equal>(
   found: Match,
+  grid: Grid<T>,
   template: Template<T>,
+  compared: Int,
   detection: Detection,
 ) -> Bool {
-  found.area == area_of(template, detection) and found.orientation == detection.orientation
+  (found.corner.x, found.corner.y) == (detection.x, detection.y)
+    and found.orientation == detection.orientation
+    and found.area == frame_of(template, detection).clipped(grid.width, grid.height)
+    and found.seen == compared - detection.unseen
 }

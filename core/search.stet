@@ -4,7 +4,7 @@
 part proofs/search
 
 import parallel
-import ./grid { Grid, Rect }
+import ./grid { Grid }
 import ./numbers { values_under }
 import ./orientation { Orientation }
 import ./scoring { Costs, Scorer, Scoring, lanes, values_at }
@@ -36,12 +36,6 @@ type Layout {
   offsets: List<Size>,
 }
 
-// Returns the cells that a detection covers, whether or not they're masked.
-pub fn area_of<T: Owned + Copy + Equal>(template: Template<T>, detection: Detection) -> Rect {
-  (width, height) = detection.orientation.size_of(template.cells.width, template.cells.height)
-  Rect { x: detection.x, y: detection.y, width, height }
-}
-
 // Returns the detections to report, best first.
 internal fn run<S: Scorer>(scoring: Scoring<S>, terms: Terms) -> List<Detection> {
   proved require terms.are_about(scoring.grid, scoring.template)
@@ -63,7 +57,9 @@ internal fn run<S: Scorer>(scoring: Scoring<S>, terms: Terms) -> List<Detection>
 
   prove every each: Detection {
     is_true(grid, layouts, scorer, each)
-      == (terms.have_placement(each.x, each.y, each.orientation) and scoring.is_exact(each))
+      == (terms.have_placement(each.x, each.y, each.orientation)
+        and each.unseen == 0
+        and scoring.is_exact(each))
   } by {
     prove every layout in layouts {
       identical(

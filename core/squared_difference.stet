@@ -2,7 +2,7 @@
 
 part proofs/squared_difference
 
-import ./grid { Grid, Rect }
+import ./grid { Grid }
 import ./hunt { Effort }
 import ./numbers { NonNegative, extremes_first, found_under, values_under }
 import ./orientation { Orientation }
@@ -26,7 +26,10 @@ pub fn find(
     if options.max_matches is some(most) { result.size <= most }
   }
 
-  claim if succeeds { report.are_distinct(result, options.max_overlap_percent) }
+  claim if succeeds {
+    report.are_distinct(result, template, options.max_overlap_percent)
+  }
+
   claim if succeeds { report.compare_different_cells(result, template) }
   claim if succeeds {
     every i in 1..result.size { result[i - 1].score <= result[i].score }
@@ -40,8 +43,14 @@ pub fn find(
 
   claim if succeeds {
     every found in result {
-      found.score
-        == true_score(grid, template, extremes_first(template), found.area, found.orientation)
+      found.score == true_score(
+        grid,
+        template,
+        extremes_first(template),
+        found.corner.x,
+        found.corner.y,
+        found.orientation,
+      )
     }
   }
 
@@ -69,7 +78,7 @@ pub fn find(
     match_at(grid, template, cells, tolerance, detection)
   })
 
-  proof report.matches_meet_terms(grid, template, options, terms, detections, matches)
+  proof report.matches_meet_terms(grid, template, cells.size, options, terms, detections, matches)
   prove if grid.cells.size * template.cells.cells.size <= effort.least_work {
     misses_nothing(matches, grid, template, cells, terms.orientations, options, max_total)
   } by {
@@ -93,7 +102,7 @@ pub spec fn misses_nothing(
     every y in 0..grid.height {
       every x in 0..grid.width {
         if report.area_at(grid, template, x, y, orientation) is some(area) {
-          score = true_score(grid, template, cells, area, orientation)
+          score = true_score(grid, template, cells, x, y, orientation)
           if score.is_finite() and score <= max_total {
             report.accounts_for(matches, template, options, area, orientation, score, :lowest)
           }
@@ -110,7 +119,8 @@ fn match_at(
   tolerance: F64,
   detection: Detection,
 ) -> Match {
-  claim report.shows(result, template, detection) and result.score == detection.cost
+  claim report.shows(result, grid, template, cells.size, detection)
+    and result.score == detection.cost
 
   var count = 0
   for i, found in found_under(
@@ -119,7 +129,7 @@ fn match_at(
     count += Int((found - cells[i].value).abs() > tolerance)
   }
 
-  describe(grid, template, detection, detection.cost, count, (at, found) => {
+  describe(grid, template, cells.size, detection, detection.cost, count, (at, found) => {
     template.cells.cells[at] is some(value) and (found - value).abs() > tolerance
   })
 }
@@ -153,12 +163,13 @@ pub spec fn true_score(
   grid: Grid<F64>,
   template: Template<F64>,
   cells: [Cell<F64>],
-  area: Rect,
+  x: Int,
+  y: Int,
   orientation: Orientation,
 ) -> F64 {
   sum_of_squares(
     cells.map(cell => cell.value),
-    values_under(grid, template, cells, area.x, area.y, orientation),
+    values_under(grid, template, cells, x, y, orientation),
     cells.size,
   )
 }

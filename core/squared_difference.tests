@@ -1,5 +1,6 @@
 import random
 import ../tests/scenes
+import ./grid { Rect }
 import ./gauge { Gauge }
 import ./samples { dogged, impatient, never_hunting, random_options, random_sample }
 

@@ -1,6 +1,6 @@
 // Chooses which detections to report, when several of them overlap.
 
-import ./grid { Rect }
+import ./grid { Frame, Rect }
 import ./orientation { Orientation }
 
 pub type Percent = Int where 0 <= it <= 100
@@ -13,8 +13,18 @@ const max_cells = 1 << 48
 
 pub type Extent = Int where 0 <= it <= max_cells
 
-// A placement that qualifies. x and y give the top left corner of the oriented template.
-pub data Detection { cost: Cost, x: Extent, y: Extent, orientation: Orientation }
+// A column or a row, which is negative if it's left of the grid or above it.
+pub type Coordinate = Int where -max_cells <= it <= max_cells
+
+// A placement that qualifies. x and y give the top left corner of the oriented template, and
+// `unseen` counts its compared cells that are outside the grid or missing.
+pub data Detection {
+  cost: Cost,
+  x: Coordinate,
+  y: Coordinate,
+  orientation: Orientation,
+  unseen: u32 = 0,
+}
 
 // What suppression needs to know: the upright template's size, the rectangle around its compared
 // cells, and how much of their rectangles two reported detections may share.
@@ -26,15 +36,15 @@ pub data Spacing { width: Extent, height: Extent, core: Rect, max_overlap: Perce
     core.y + core.height <= height
 
 // Returns the cells that a detection covers, whether or not they're masked.
-pub fn Spacing.area(self, detection: Detection) -> Rect {
+pub fn Spacing.area(self, detection: Detection) -> Frame {
   (width, height) = detection.orientation.size_of(@width, @height)
-  Rect { x: detection.x, y: detection.y, width, height }
+  Frame { x: detection.x, y: detection.y, width, height }
 }
 
 // Returns the rectangle around the cells that a detection compares.
-pub fn Spacing.compared_area(self, detection: Detection) -> Rect {
+pub fn Spacing.compared_area(self, detection: Detection) -> Frame {
   core = detection.orientation.move(@core, @width, @height)
-  Rect { ..core, x: detection.x + core.x, y: detection.y + core.y }
+  Frame { x: detection.x + core.x, y: detection.y + core.y, width: core.width, height: core.height }
 }
 
 // Whether two detections can't both be reported. One place is reported once however much overlap
@@ -51,7 +61,7 @@ fn Spacing.clashes(self, a: Detection, b: Detection) -> Bool {
     or @compared_area(a) == @compared_area(b)
 }
 
-fn shared_cells(a: Rect, b: Rect) -> Int {
+fn shared_cells(a: Frame, b: Frame) -> Int {
   claim 0 <= result <= a.width * a.height
   claim result == cells_in_common(a, b)
 
@@ -60,9 +70,11 @@ fn shared_cells(a: Rect, b: Rect) -> Int {
   if columns > 0 and rows > 0 { columns * rows } else { 0 }
 }
 
-// Ties go to the higher place, then the one further left, and then the earlier orientation.
+// Ties go to the one that sees more, then the higher place, then the one further left, and then the
+// earlier orientation.
 pub fn ranks_before(a: Detection, b: Detection) -> Bool {
   if a.cost != b.cost { return a.cost < b.cost }
+  if a.unseen != b.unseen { return a.unseen < b.unseen }
   if a.y != b.y { return a.y < b.y }
   if a.x != b.x { return a.x < b.x }
   Int(a.orientation) < Int(b.orientation)
@@ -118,7 +130,7 @@ fn Spacing.reach(self) -> Int {
 }
 
 fn Spacing.block(self, detection: Detection) -> (Int, Int) {
-  (detection.x / @reach(), detection.y / @reach())
+  (detection.x.floor_div(@reach()), detection.y.floor_div(@reach()))
 }
 
 spec fn Neighbors.holds(self, detection: Detection) -> Bool {
@@ -180,11 +192,11 @@ pub spec fn Spacing.are_apart(self, a: Detection, b: Detection) -> Bool {
   is_apart(@area(a), @area(b), @max_overlap) and @compared_area(a) != @compared_area(b)
 }
 
-pub spec fn is_apart(a: Rect, b: Rect, max_overlap: Percent) -> Bool {
+pub spec fn is_apart(a: Frame, b: Frame, max_overlap: Percent) -> Bool {
   a != b and 100 * cells_in_common(a, b) <= max_overlap * (a.width * a.height)
 }
 
-pub spec fn cells_in_common(a: Rect, b: Rect) -> Int {
+pub spec fn cells_in_common(a: Frame, b: Frame) -> Int {
   columns = max(0, min(a.x + a.width, b.x + b.width) - max(a.x, b.x))
   rows = max(0, min(a.y + a.height, b.y + b.height) - max(a.y, b.y))
   columns * rows
@@ -208,7 +220,7 @@ pub spec fn Spacing.accounts_for(
       and every other in reported { other.cost <= detection.cost })
 }
 
-spec fn covers(area: Rect, x: Int, y: Int) -> Bool {
+spec fn covers(area: Frame, x: Int, y: Int) -> Bool {
   area.x <= x < area.x + area.width and area.y <= y < area.y + area.height
 }
 

@@ -2,7 +2,7 @@ fn unmasked(width: Size, height: Size, max_overlap: Percent = 0) -> Spacing {
   Spacing { width, height, core: Rect { x: 0, y: 0, width, height }, max_overlap }
 }
 
-fn at(x: Size, y: Size, cost: Cost, orientation: Orientation = :upright) -> Detection {
+fn at(x: Int, y: Int, cost: Cost, orientation: Orientation = :upright) -> Detection {
   Detection { cost, x, y, orientation }
 }
 
@@ -36,6 +36,11 @@ test "ties go by row, column and orientation" {
   expect selected(copy tied[..], unmasked(1, 1), limit: 0) == []
 }
 
+test "before that, a tie goes to the detection that sees more" {
+  tied = [Detection { ..at(-1, 0, 0.0), unseen: 1 }, at(1, 0, 0.0)]
+  expect selected(copy tied[..], unmasked(3, 1)) == [tied[1]]
+}
+
 test "exactly the allowed overlap is allowed" {
   expect selected([at(0, 0, 1.0), at(1, 1, 2.0)], unmasked(2, 2, max_overlap: 25)).size == 2
   expect selected([at(0, 0, 1.0), at(1, 1, 2.0)], unmasked(2, 2, max_overlap: 24)).size == 1
@@ -51,7 +56,7 @@ test "one place is reported once, even if any overlap is allowed" {
 }
 
 test "an overlap is found from every side, wherever the blocks' edges are" {
-  (x, y) = (each(3..6), each(3..6))
+  (x, y) = (each(-3..6), each(-3..6))
   (right, down) = (each(-3..=3), each(-3..=3))
   overlaps = right.abs() < 3 and down.abs() < 3
   reported = selected([at(x, y, 1.0), at(x + right, y + down, 2.0)], unmasked(3, 3))

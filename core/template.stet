@@ -2,7 +2,7 @@
 
 part proofs/template
 
-import ./grid { Grid, Rect }
+import ./grid { Frame, Grid, Rect }
 import ./orientation { Orientation }
 
 // A masked cell's value is dropped as the template is made, so nothing can depend on it.
@@ -149,6 +149,12 @@ internal fn Template.position(self, cell: Cell<T>, orientation: Orientation) -> 
   part = Rect { x: cell.x, y: cell.y, width: 1, height: 1 }
   moved = orientation.move(part, @cells.width, @cells.height)
   (moved.x, moved.y)
+}
+
+// Returns the whole rectangle of a placement whose top left corner is at (x, y).
+internal fn Template.frame_at(self, x: Int, y: Int, orientation: Orientation) -> Frame {
+  (width, height) = orientation.size_of(@cells.width, @cells.height)
+  Frame { x, y, width, height }
 }
 
 // Returns the allowed orientations in the order of Orientation.all, leaving out each one in which

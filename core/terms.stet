@@ -63,14 +63,16 @@ pub spec fn Terms.are_for<T: Owned + Copy + Equal>(
     and every orientation in @orientations { options.orientations.has(orientation) }
 }
 
-// Whether a detection lies inside the grid, in one of the orientations, and meets the limit.
+// Whether a detection is whole, in one of the orientations, and meets the limit.
 pub fn Terms.allow(self, detection: Detection) -> Bool {
-  @have_placement(detection.x, detection.y, detection.orientation) and detection.cost <= @max_cost
+  @have_placement(detection.x, detection.y, detection.orientation)
+    and detection.unseen == 0
+    and detection.cost <= @max_cost
 }
 
-pub fn Terms.have_placement(self, x: Size, y: Size, orientation: Orientation) -> Bool {
+pub fn Terms.have_placement(self, x: Int, y: Int, orientation: Orientation) -> Bool {
   (width, height) = orientation.size_of(@spacing.width, @spacing.height)
-  x + width <= @width and y + height <= @height and @orientations.has(orientation)
+  0 <= x <= @width - width and 0 <= y <= @height - height and @orientations.has(orientation)
 }
 
 pub spec fn Terms.are_about<T: Owned + Copy + Equal>(

@@ -1,4 +1,6 @@
-import patches { Difference, Grid, Match, Options, Rect, Template, find_by_mismatches, text_grid }
+import patches {
+  Corner, Difference, Grid, Match, Options, Rect, Template, find_by_mismatches, text_grid,
+}
 
 fn find(
   grid: Str,
@@ -21,6 +23,8 @@ test "a turned match names the cell that differs, in the grid and in the templat
       orientation: :turned_90,
       score: 1.0,
       differences: [Difference { x: 2, y: 3, template_x: 2, template_y: 0 }],
+      corner: Corner { x: 1, y: 1 },
+      seen: 6,
     },
   ]
 

@@ -1,7 +1,7 @@
 // A plain search, written from the spec. It scores every placement in full, in every allowed
 // orientation, and calls none of the package's functions.
 
-import patches { Difference, Match, Options, Orientation, Rect }
+import patches { Corner, Difference, Match, Options, Orientation, Rect }
 
 pub type Rows = List<List<F64>>
 
@@ -106,7 +106,14 @@ pub fn reported(ranked: [Scored], options: Options) -> List<Scored> {
 fn as_match(scored: Scored, tolerance: F64) -> Match {
   Placement { area, orientation, pairs } = scored.placement
   differing = pairs.filter(pair => not ((pair.found - pair.wanted).abs() <= tolerance))
-  Match { area, orientation, score: scored.score, differences: differing.map(pair => pair.cell) }
+  Match {
+    area,
+    orientation,
+    score: scored.score,
+    differences: differing.map(pair => pair.cell),
+    corner: Corner { x: area.x, y: area.y },
+    seen: pairs.size,
+  }
 }
 
 pub fn ranked_by_mismatches(scene: Scene, max_mismatches: Size) -> List<Scored> {

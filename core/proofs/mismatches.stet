@@ -17,11 +17,12 @@ proof fn exact_means_allowed<T: Owned + Copy + Equal>(
 
 proof fn counts_true_score<T: Owned + Copy + Equal>(
   counting: Counting<T>,
-  area: Rect,
+  x: Int,
+  y: Int,
   orientation: Orientation,
 ) {
-  claim counting.wrong(orientation, area.y * counting.grid.width + area.x)
-    == true_score(counting.grid, counting.template, counting.cells, area, orientation)
+  claim counting.wrong(orientation, y * counting.grid.width + x)
+    == true_score(counting.grid, counting.template, counting.cells, x, y, orientation)
 }
 
 proof fn nothing_is_missed<T: Owned + Copy + Equal>(
@@ -39,7 +40,7 @@ proof fn nothing_is_missed<T: Owned + Copy + Equal>(
   require terms.are_for(grid, template, options), matches.size == detections.size
   require format.limit >= min(max_mismatches, counting.cells.size)
   require every i, found in matches {
-    report.shows(found, template, detections[i])
+    report.shows(found, grid, template, counting.cells.size, detections[i])
       and found.score == detections[i].cost
       and is_exact(counting, format, detections[i])
   }
@@ -51,9 +52,11 @@ proof fn nothing_is_missed<T: Owned + Copy + Equal>(
   }
 
   claim every found in matches {
-    found.score == F64(true_score(grid, template, counting.cells, found.area, found.orientation))
+    found.score == F64(
+      true_score(grid, template, counting.cells, found.corner.x, found.corner.y, found.orientation)
+    )
   } by {
-    counts_true_score(counting, found.area, found.orientation)
+    counts_true_score(counting, found.corner.x, found.corner.y, found.orientation)
   }
 
   claim misses_nothing(
@@ -64,7 +67,7 @@ proof fn nothing_is_missed<T: Owned + Copy + Equal>(
     every y in 0..grid.height {
       every x in 0..grid.width {
         if report.area_at(grid, template, x, y, orientation) is some(area) {
-          score = true_score(grid, template, counting.cells, area, orientation)
+          score = true_score(grid, template, counting.cells, x, y, orientation)
           if score <= max_mismatches {
             report.accounts_for(matches, template, options, area, orientation, F64(score), :lowest)
           }
@@ -76,7 +79,9 @@ proof fn nothing_is_missed<T: Owned + Copy + Equal>(
       count = counting.wrong(orientation, y * grid.width + x)
       if count <= max_mismatches {
         other = Detection { cost: F64(count), x, y, orientation }
-        report.matches_account_for(grid, template, options, terms, detections, matches, other)
+        report.matches_account_for(
+          grid, template, counting.cells.size, options, terms, detections, matches, other,
+        )
       }
     }
   }

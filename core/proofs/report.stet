@@ -5,6 +5,7 @@ part of report
 pub proof fn matches_meet_terms<T: Owned + Copy + Equal>(
   grid: Grid<T>,
   template: Template<T>,
+  compared: Size,
   options: Options,
   terms: Terms,
   detections: [Detection],
@@ -12,12 +13,12 @@ pub proof fn matches_meet_terms<T: Owned + Copy + Equal>(
 ) {
   require terms.are_for(grid, template, options), terms.are_met_by(detections)
   require matches.size == detections.size
-  require every i, found in matches { shows(found, template, detections[i]) }
-  claim are_distinct(matches, options.max_overlap_percent)
+  require every i, found in matches { shows(found, grid, template, compared, detections[i]) }
+  claim are_distinct(matches, template, options.max_overlap_percent)
   claim compare_different_cells(matches, template)
   claim every found in matches { is_placement(grid, template, options, found) }
 
-  prove every i, found in matches { found.area == terms.spacing.area(detections[i]) }
+  prove every i, found in matches { uncut(found, template) == terms.spacing.area(detections[i]) }
   prove every i, found in matches {
     core = terms.spacing.compared_area(detections[i])
     bounds_of(found, template)
@@ -28,6 +29,7 @@ pub proof fn matches_meet_terms<T: Owned + Copy + Equal>(
 pub proof fn matches_account_for<T: Owned + Copy + Equal>(
   grid: Grid<T>,
   template: Template<T>,
+  compared: Size,
   options: Options,
   terms: Terms,
   detections: [Detection],
@@ -36,7 +38,7 @@ pub proof fn matches_account_for<T: Owned + Copy + Equal>(
 ) {
   require terms.are_for(grid, template, options), matches.size == detections.size
   require every i, found in matches {
-    shows(found, template, detections[i]) and found.score == detections[i].cost
+    shows(found, grid, template, compared, detections[i]) and found.score == detections[i].cost
   }
 
   require terms.spacing.accounts_for(detections, terms.max_matches, other)
@@ -44,7 +46,7 @@ pub proof fn matches_account_for<T: Owned + Copy + Equal>(
     matches,
     template,
     options,
-    area_of(template, other),
+    frame_of(template, other),
     other.orientation,
     other.cost,
     :lowest,

@@ -24,7 +24,7 @@ spec fn is_due(
   scorer.abandons_surely() and is_true(grid, layouts, scorer, detection) and detection.cost <= limit
 }
 
-// The detection is inside the grid in one of the layouts, and has its exact cost.
+// The detection is whole in one of the layouts, and has its exact cost.
 spec fn is_true(
   grid: Grid<F64>,
   layouts: [Layout],
@@ -36,8 +36,9 @@ spec fn is_true(
 
 spec fn Layout.has(self, grid: Grid<F64>, scorer: any Scorer, detection: Detection) -> Bool {
   detection.orientation == @orientation
-    and detection.x + @width <= grid.width
-    and detection.y + @height <= grid.height
+    and 0 <= detection.x <= grid.width - @width
+    and 0 <= detection.y <= grid.height - @height
+    and detection.unseen == 0
     and detection.cost
       == scorer.cost_of(values_at(grid.cells, @offsets, detection.y * grid.width + detection.x))
 }

@@ -27,7 +27,8 @@ proof fn nothing_is_missed(
   require identical(scoring.scorer.values, scoring.cells.map(cell => cell.value))
   require matches.size == detections.size
   require every i, found in matches {
-    report.shows(found, template, detections[i]) and found.score == detections[i].cost
+    report.shows(found, grid, template, scoring.cells.size, detections[i])
+      and found.score == detections[i].cost
   }
 
   require every each: Detection {
@@ -44,7 +45,7 @@ proof fn nothing_is_missed(
     every y in 0..grid.height {
       every x in 0..grid.width {
         if report.area_at(grid, template, x, y, orientation) is some(area) {
-          score = true_score(grid, template, scoring.cells, area, orientation)
+          score = true_score(grid, template, scoring.cells, x, y, orientation)
           if score.is_finite() and score <= max_total {
             report.accounts_for(matches, template, options, area, orientation, score, :lowest)
           }
@@ -55,7 +56,9 @@ proof fn nothing_is_missed(
     cost = scoring.true_cost(x, y, orientation)
     if cost.is_finite() and cost <= max_total and terms.have_placement(x, y, orientation) {
       other = Detection { cost, x, y, orientation }
-      report.matches_account_for(grid, template, options, terms, detections, matches, other)
+      report.matches_account_for(
+        grid, template, scoring.cells.size, options, terms, detections, matches, other,
+      )
     }
   }
 }
