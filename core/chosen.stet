@@ -2,11 +2,14 @@
 //
 // It keeps a bit for each placement, so a search can ask about many at once, and needn't score
 // those that could no longer be reported.
+//
+// Such a search only meets whole placements. Partly seen ones are found beforehand, and are given
+// as *rivals*, each of which gets its turn just before the first detection that it outranks.
 
 import ./bitmap { Bitmap, is_set }
 import ./grid { Frame }
 import ./orientation { Orientation }
-import ./suppression { Detection, Extent, Spacing, cells_in_common }
+import ./suppression { Detection, Extent, Neighbors, Spacing, cells_in_common, ranks_before }
 import ./tally { Plane, block }
 
 pub type Chosen {
@@ -23,9 +26,29 @@ pub type Chosen {
   pub readonly max_matches: Size?,
   pub readonly detections: List<Detection> = [],
   pub readonly offered: ProofOnly<List<Detection>> = proof_only([]),
+  // These are best first, and the first `turns` of them have had their turn.
+  pub readonly rivals: List<Detection>,
+  turns: Size = 0,
+  // A rival's corner may be outside the grid, and have no bit. So if there are rivals, the
+  // detections are filed here too.
+  neighbors: Neighbors,
 }
   claim @spacing.is_selection(@detections, @max_matches)
   claim every detection in @offered { @spacing.accounts_for(@detections, @max_matches, detection) }
+  claim @turns <= @rivals.size and every i, rival in @rivals {
+    if i < @turns {
+      @spacing.accounts_for(@detections, @max_matches, rival)
+    } else {
+      every taken in @detections { taken.cost <= rival.cost }
+    }
+  }
+
+  claim every i in 0..@rivals.size {
+    every j in 0..i { @rivals[j].cost <= @rivals[i].cost }
+  }
+
+  claim @neighbors.spacing == @spacing
+    and (@rivals.is_empty() or @neighbors.holds_just(@detections))
   claim every orientation: Orientation {
     @footprint_of[Int(orientation)] < @footprints.size
       and have_one_footprint(@spacing, @footprints[@footprint_of[Int(orientation)]], orientation)
@@ -59,11 +82,19 @@ spec fn shows_clashes(
 }
 
 // `width` and `height` are the grid's.
-pub fn Chosen.new(spacing: Spacing, width: Extent, height: Extent, max_matches: Size?) -> Chosen {
+pub fn Chosen.new(
+  spacing: Spacing,
+  width: Extent,
+  height: Extent,
+  max_matches: Size?,
+  take rivals: List<Detection> = [],
+) -> Chosen {
   claim result.spacing == spacing and result.max_matches == max_matches
   claim result.width == width and result.height == height
   claim result.detections.is_empty() and result.offered.is_empty()
+  claim is_permutation(result.rivals, old rivals)
 
+  rivals.sort_with(ranks_before)
   var footprints = List<Orientation>(), footprint_of: [Size; 8] = [0; 8]
   for i, orientation in Orientation.all {
     invariant every done: Orientation {
@@ -80,7 +111,18 @@ pub fn Chosen.new(spacing: Spacing, width: Extent, height: Extent, max_matches: 
   }
 
   clashing = footprints.map(_ => Bitmap.new(width, height))
-  Chosen { spacing, width, height, footprints, footprint_of, clashing, max_matches }
+  neighbors = Neighbors.new(spacing)
+  Chosen {
+    spacing,
+    width,
+    height,
+    footprints,
+    footprint_of,
+    clashing,
+    max_matches,
+    rivals,
+    neighbors,
+  }
 }
 
 // At one position, only the best of the orientations that share a footprint can be reported.
@@ -185,30 +227,93 @@ pub fn Chosen.has_passed(self, cost: F64) -> Bool {
   @detections.last() is some(latest) and latest.cost > cost
 }
 
+// It has all that `before` had. Whatever else it has is this detection, or a rival that's as good.
+pub spec fn Chosen.follows(self, before: Chosen, detection: Detection?) -> Bool {
+  (every taken in before.detections { @detections.has(taken) })
+    and (if before.is_full() { @detections == before.detections })
+    and every taken in @detections {
+      before.detections.has(taken)
+        or taken == detection
+        or (@rivals.has(taken) and if detection is some(last) { taken.cost <= last.cost })
+    }
+}
+
 // Takes a detection, unless it's suppressed or there's no room.
 internal fn Chosen.offer(edit self, detection: Detection) {
-  require detection.x < @width, detection.y < @height
+  require 0 <= detection.x < @width, 0 <= detection.y < @height
   proved require not @has_passed(detection.cost)
   claim identical(@offered, old @offered + [detection])
   claim @is_full() or @has_clash(detection.x, detection.y, detection.orientation)
-  claim @detections
-    == if (old self).is_full()
-        or (old self).has_clash(detection.x, detection.y, detection.orientation) {
-          old @detections
-        } else {
-          old @detections + [detection]
-        }
+  claim @follows(old self, detection)
+  claim if @rivals.is_empty() {
+    @detections
+      == if (old self).is_full()
+          or (old self).has_clash(detection.x, detection.y, detection.orientation) {
+            old @detections
+          } else {
+            old @detections + [detection]
+          }
+  }
+
+  while @turns < @rivals.size and ranks_before(@rivals[@turns], detection) {
+    invariant @follows(old self, detection) and not @has_passed(detection.cost)
+    invariant if @rivals.is_empty() { @detections == old @detections }
+
+    @offer_rival()
+  }
 
   if not @is_full() and not @suppresses(detection.x, detection.y, detection.orientation) {
     prove not @spacing.are_apart(detection, placed(detection.x, detection.y, detection.orientation))
-    @detections.push(detection)
-    for i, edit bits in @clashing { mark_clashes(edit bits, @spacing, detection, @footprints[i]) }
+    @keep(detection)
   }
 
   @offered = proof_only(@offered + [detection])
 }
 
-pub fn Chosen.finish(take self) -> List<Detection> { take @detections }
+fn Chosen.offer_rival(edit self) {
+  require @turns < @rivals.size
+  claim @turns == old @turns + 1
+  claim @detections == old @detections
+    or (not (old self).is_full() and @detections == old @detections + [@rivals[old @turns]])
+
+  rival = @rivals[@turns]
+  if not @is_full() and not @neighbors.has_clash(rival) { @keep(rival) }
+  @turns += 1
+}
+
+inline fn Chosen.keep(edit self, detection: Detection) {
+  proved require not @is_full()
+  proved require every taken in @detections {
+    taken.cost <= detection.cost and @spacing.are_apart(taken, detection)
+  }
+
+  proved require every i in @turns..@rivals.size { detection.cost <= @rivals[i].cost }
+  claim @detections == old @detections + [detection]
+
+  @detections.push(detection)
+  if not @rivals.is_empty() { @neighbors.add(detection) }
+  for i, edit bits in @clashing { mark_clashes(edit bits, @spacing, detection, @footprints[i]) }
+}
+
+// Gives the last rivals their turns, and returns the detections to report.
+pub fn Chosen.finish(take self) -> List<Detection> {
+  claim @spacing.is_selection(result, @max_matches)
+  claim every taken in result { @detections.has(taken) or @rivals.has(taken) }
+  claim every other: Detection {
+    if @rivals.has(other) or @spacing.accounts_for(@detections, @max_matches, other) {
+      @spacing.accounts_for(result, @max_matches, other)
+    }
+  }
+
+  var rest = take self
+  while rest.turns < rest.rivals.size {
+    invariant rest.follows(old self, none)
+
+    rest.offer_rival()
+  }
+
+  take rest.detections
+}
 
 // Sets the bit of each placement in this orientation that clashes with the detection.
 fn mark_clashes(

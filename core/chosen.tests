@@ -2,7 +2,7 @@ import random
 import ./grid { Rect }
 import ./suppression { select }
 
-test "it takes what the proved suppression takes" (seed: u64) {
+test "it takes what the proved suppression takes, with or without rivals" (seed: u64) {
   var rng = random.new(seed)
   (width, height) = (1 + rng.below([4, 80][rng.below(2)]), 1 + rng.below(5))
   (left, top) = (rng.below(width), rng.below(height))
@@ -24,9 +24,19 @@ test "it takes what the proved suppression takes" (seed: u64) {
     Detection { cost: F64(rng.below(4)), x, y, orientation }
   })
 
+  rivals = List.filled_by(each(0, 30), _ => Detection {
+    cost: F64(rng.below(9)) / 2.0,
+    x: rng.between(-side, grid_width),
+    y: rng.between(-side, grid_height),
+    orientation: Orientation.all[rng.below(8)],
+    unseen: u32(rng.below(3)),
+  })
+
   limit = [3, 60][rng.below(2)]
-  expected = select(edit detections, spacing, limit)
-  var chosen = Chosen.new(spacing, grid_width, grid_height, limit)
+  var all = detections + rivals
+  expected = select(edit all, spacing, limit)
+  var chosen = Chosen.new(spacing, grid_width, grid_height, limit, rivals)
+  detections.sort_with(ranks_before)
   for detection in detections { chosen.offer(detection) }
   expect chosen.finish() == expected
 }

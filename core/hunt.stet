@@ -68,11 +68,15 @@ type Hunt {
   is_costly: Bool,
 }
   claim @chosen.spacing == @terms.spacing and @chosen.max_matches == @terms.max_matches
-  claim every detection in @chosen.detections { @terms.allow(detection) }
+  claim every detection in @chosen.detections {
+    @terms.allow(detection) or @chosen.rivals.has(detection)
+  }
 
 // Whether this is one of the detections that have been scored.
 spec fn Hunt.holds(self, detection: Detection) -> Bool {
-  @scored.items().has(detection) or @chosen.detections.has(detection)
+  @scored.items().has(detection)
+    or @chosen.detections.has(detection)
+    or @chosen.rivals.has(detection)
 }
 
 // A lead that's had a closeup, and the least distance of each of its placements.
@@ -85,9 +89,11 @@ internal fn run<S: Scorer>(
   scoring: Scoring<S>,
   terms: Terms,
   effort: Effort,
+  rivals: [Detection] = [],
 ) -> List<Detection>? {
   claim if result is some(detections) {
-    terms.are_met_by(detections) and every detection in detections { scoring.is_exact(detection) }
+    terms.are_met_by(detections, rivals)
+      and every detection in detections { scoring.is_exact(detection) or rivals.has(detection) }
   }
 
   claim if scoring.grid.cells.size * scoring.template.cells.cells.size <= effort.least_work {
@@ -112,7 +118,7 @@ internal fn run<S: Scorer>(
     limit: gauge.rank_of_cost(terms.max_cost, grid.height),
     orientations,
     closeups: Closeups.new(gauge, orientations),
-    chosen: Chosen.new(terms.spacing, grid.width, grid.height, terms.max_matches),
+    chosen: Chosen.new(terms.spacing, grid.width, grid.height, terms.max_matches, rivals),
     patience,
     capacity: 16 * effort.patience + placements / 200,
     is_costly: gauge.mask.cells.size >= effort.costly,

@@ -36,11 +36,15 @@ type Layout {
   offsets: List<Size>,
 }
 
-// Returns the detections to report, best first.
-internal fn run<S: Scorer>(scoring: Scoring<S>, terms: Terms) -> List<Detection> {
+// Returns the detections to report, best first, out of the whole placements and the rivals.
+internal fn run<S: Scorer>(
+  scoring: Scoring<S>,
+  terms: Terms,
+  rivals: [Detection] = [],
+) -> List<Detection> {
   proved require terms.are_about(scoring.grid, scoring.template)
-  claim terms.are_met_by(result)
-  claim every detection in result { scoring.is_exact(detection) }
+  claim terms.are_met_by(result, rivals)
+  claim every detection in result { scoring.is_exact(detection) or rivals.has(detection) }
   claim if scoring.scorer.abandons_surely() {
     every each: Detection {
       if terms.allow(each) and scoring.is_exact(each) {
@@ -75,12 +79,14 @@ internal fn run<S: Scorer>(scoring: Scoring<S>, terms: Terms) -> List<Detection>
   while 0 < quota <= Size.max_items() {
     var shortlist = Shortlist.new(terms.spacing, quota, terms.max_cost)
     scan(grid, layouts, edit shortlist, scorer)
+    shortlist.add_all(rivals)
     if shortlist.finish(terms.max_matches) is some(detections) { return detections }
     quota *= 2
   }
 
   var shortlist = Shortlist.new(terms.spacing, none, terms.max_cost)
   scan(grid, layouts, edit shortlist, scorer)
+  shortlist.add_all(rivals)
   shortlist.finish(terms.max_matches) else panic("only a quota can cut detections off")
 }
 
@@ -91,6 +97,7 @@ const job_width = 256
 const least_parallel_work = 1_000_000
 
 // The jobs of a wave share one limit, so waves start small, while that's still falling quickly.
+// They go in reading order, so that a placement would lose a tie with any in an earlier wave.
 fn scan(grid: Grid<F64>, layouts: [Layout], edit shortlist: Shortlist, scorer: any Scorer) {
   proved require every layout in layouts { layout.suits(grid.width) }
   proved require shortlist.detections.is_empty()

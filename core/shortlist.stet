@@ -15,37 +15,46 @@ internal type Shortlist {
   // cutoff.
   quota: Size?,
   pub readonly max_cost: F64,
-  // The most that the next detection may cost.
+  // The most that the next detection may cost, if it would lose a tie with all those so far.
   pub readonly limit: F64,
   pub readonly detections: List<Detection> = [],
-  cutoff: Cost? = none,
+  pub readonly cutoff: Detection? = none,
   size_at_last_review: Size = 0,
 }
   claim every cost: Cost {
-    (cost <= @limit) == (cost <= @max_cost and if @cutoff is some(last) { cost < last })
+    (cost <= @limit) == (cost <= @max_cost and if @cutoff is some(last) { cost < last.cost })
   }
 
-  claim if @cutoff is some(last) { last <= @max_cost }
+  claim if @cutoff is some(last) { last.cost <= @max_cost }
   claim every detection in @detections {
-    detection.cost <= @max_cost and if @cutoff is some(last) { detection.cost <= last }
+    detection.cost <= @max_cost and if @cutoff is some(last) { detection.cost <= last.cost }
   }
 
 // The detection is on the list, or is no better than any that can be.
 internal spec fn Shortlist.covers(self, detection: Detection) -> Bool {
-  @detections.has(detection) or (@cutoff is some(last) and last <= detection.cost)
+  @detections.has(detection) or (@cutoff is some(last) and last.cost <= detection.cost)
 }
 
 internal fn Shortlist.new(spacing: Spacing, quota: Size?, max_cost: F64) -> Shortlist {
   Shortlist { spacing, quota, max_cost, limit: max_cost }
 }
 
+// Whether a detection meets the limit, and doesn't rank after the cutoff.
+internal fn Shortlist.admits(self, detection: Detection) -> Bool {
+  if @cutoff is some(last) {
+    not ranks_before(last, detection)
+  } else {
+    detection.cost <= @max_cost
+  }
+}
+
 internal fn Shortlist.add(edit self, detection: Detection) {
-  proved require detection.cost <= @limit
+  proved require @admits(detection)
 
   @detections.push(detection)
 }
 
-// Adds those that cost no more than the limit, and then reviews it.
+// Adds those that it admits, and then reviews the cutoff.
 internal fn Shortlist.add_all(edit self, detections: [Detection]) {
   claim every kept in @detections { (old @detections).has(kept) or detections.has(kept) }
   claim every each: Detection {
@@ -59,14 +68,13 @@ internal fn Shortlist.add_all(edit self, detections: [Detection]) {
   for detection in detections {
     invariant every kept in @detections { (old @detections).has(kept) or detections.has(kept) }
 
-    if detection.cost <= @limit { @add(detection) }
+    if @admits(detection) { @add(detection) }
   }
 
   @review()
 }
 
-// Moves the cutoff up if it can. Every detection that's added afterward has to be later in reading
-// order than all those before, so that it loses a tie.
+// Moves the cutoff up if it can.
 internal fn Shortlist.review(edit self) {
   claim every kept in @detections { (old @detections).has(kept) }
   claim every each: Detection {
@@ -82,7 +90,7 @@ internal fn Shortlist.review(edit self) {
   if best.size == quota and best.last() is some(cutoff) {
     @detections.retain(detection => not ranks_before(cutoff, detection))
     @limit = cutoff.cost.nextafter(-F64.infinity())
-    @cutoff = cutoff.cost
+    @cutoff = cutoff
   }
 
   @size_at_last_review = @detections.size

@@ -36,3 +36,11 @@ test "too few detections are an answer if nothing was cut off" {
   list.review()
   expect list.finish(2) == [at(0, 5.0)]
 }
+
+test "a detection that comes late still wins a tie with the cutoff" {
+  var list = Shortlist.new(three_wide, 1, 99.0)
+  list.add_all([at(10, 5.0)])
+  list.add_all([at(20, 5.0), at(0, 5.0)])
+  expect list.detections == [at(10, 5.0), at(0, 5.0)]
+  expect list.finish(1) == [at(0, 5.0)]
+}

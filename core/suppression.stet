@@ -90,7 +90,7 @@ pub fn select(edit detections: [Detection], spacing: Spacing, limit: Size?) -> L
 
   detections.sort_with(ranks_before)
 
-  var taken = List<Detection>(), neighbors = Neighbors { spacing, blocks: Map() }
+  var taken = List<Detection>(), neighbors = Neighbors.new(spacing)
   for at, detection in detections {
     invariant neighbors.spacing == spacing
     invariant every reported in taken { detections[..at].has(reported) }
@@ -99,11 +99,7 @@ pub fn select(edit detections: [Detection], spacing: Spacing, limit: Size?) -> L
     }
 
     invariant spacing.is_selection(taken, limit)
-    invariant every reported in taken { neighbors.holds(reported) }
-    invariant every _, filed in neighbors.blocks {
-      every other in filed { taken.has(other) }
-    }
-
+    invariant neighbors.holds_just(taken)
     invariant every earlier in detections[..at] {
       taken.has(earlier) or any reported in taken { spacing.suppresses(reported, earlier) }
     }
@@ -119,7 +115,9 @@ pub fn select(edit detections: [Detection], spacing: Spacing, limit: Size?) -> L
 
 // Detections filed by the square block that their top left corner is in. Detections that clash are
 // in the same block or in touching ones.
-type Neighbors { spacing: Spacing, blocks: Map<(Int, Int), List<Detection>> }
+internal type Neighbors { pub readonly spacing: Spacing, blocks: Map<(Int, Int), List<Detection>> }
+
+internal fn Neighbors.new(spacing: Spacing) -> Neighbors { Neighbors { spacing, blocks: Map() } }
 
 // The corners of two detections that clash are less than this far apart, across and down. If any
 // overlap is allowed, only a masked margin can come between them. Smaller blocks matter then, since
@@ -137,11 +135,17 @@ spec fn Neighbors.holds(self, detection: Detection) -> Bool {
   @blocks.get(@spacing.block(detection)) is some(filed) and filed.has(detection)
 }
 
-fn Neighbors.add(edit self, detection: Detection) {
+internal spec fn Neighbors.holds_just(self, detections: [Detection]) -> Bool {
+  (every detection in detections { @holds(detection) }) and every _, filed in @blocks {
+    every other in filed { detections.has(other) }
+  }
+}
+
+internal fn Neighbors.add(edit self, detection: Detection) {
   @blocks.get_or_insert(@spacing.block(detection), []).push(detection)
 }
 
-fn Neighbors.has_clash(self, detection: Detection) -> Bool {
+internal fn Neighbors.has_clash(self, detection: Detection) -> Bool {
   claim if result {
     any _, filed in @blocks {
       any other in filed { @spacing.clashes(other, detection) }

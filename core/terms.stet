@@ -84,7 +84,8 @@ pub spec fn Terms.are_about<T: Owned + Copy + Equal>(
     and (@spacing.width, @spacing.height) == (template.cells.width, template.cells.height)
 }
 
-pub spec fn Terms.are_met_by(self, detections: [Detection]) -> Bool {
+// `rivals` are the partly seen placements that compete with the whole ones.
+pub spec fn Terms.are_met_by(self, detections: [Detection], rivals: [Detection]) -> Bool {
   @spacing.is_selection(detections, @max_matches)
-    and every detection in detections { @allow(detection) }
+    and every detection in detections { @allow(detection) or rivals.has(detection) }
 }

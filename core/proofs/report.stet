@@ -11,7 +11,7 @@ pub proof fn matches_meet_terms<T: Owned + Copy + Equal>(
   detections: [Detection],
   matches: [Match],
 ) {
-  require terms.are_for(grid, template, options), terms.are_met_by(detections)
+  require terms.are_for(grid, template, options), terms.are_met_by(detections, [])
   require matches.size == detections.size
   require every i, found in matches { shows(found, grid, template, compared, detections[i]) }
   claim are_distinct(matches, template, options.max_overlap_percent)
