@@ -28,6 +28,7 @@ pub type Template<T: Owned + Copy + Equal> = templates.Template<T>
 pub type TemplateError = templates.TemplateError
 pub type Options = terms.Options
 pub type Percent = suppression.Percent
+pub type SeenPercent = terms.SeenPercent
 pub type NonNegative = numbers.NonNegative
 pub type Correlation = correlation.Correlation
 pub type Match = report.Match
@@ -41,7 +42,8 @@ pub const turns: List<Orientation> = [:upright, :turned_90, :turned_180, :turned
 pub fn text_grid(text: Str) -> Grid<Char> fails GridError { grids.from_text(text) }
 
 // Finds the places where at most `max_mismatches` cells differ from the template's. A match's score
-// is the number that do.
+// is the number that do. If it overhangs the grid, that's scaled up from the cells that are seen to
+// all that are compared, and the limit applies to the result.
 pub fn find_by_mismatches<T: Owned + Copy + Equal>(
   grid: Grid<T>,
   template: Template<T>,
@@ -53,20 +55,12 @@ pub fn find_by_mismatches<T: Owned + Copy + Equal>(
   claim report.compare_different_cells(result, template)
   claim every i in 1..result.size { result[i - 1].score <= result[i].score }
   claim every found in result {
-    report.is_placement(grid, template, options, found) and found.score <= F64(max_mismatches)
+    report.is_placement(grid, template, compared_cells(template).size, options, found)
+      and found.score <= F64(max_mismatches)
   }
 
   claim every found in result {
-    found.score == F64(
-      mismatches.true_score(
-        grid,
-        template,
-        compared_cells(template),
-        found.corner.x,
-        found.corner.y,
-        found.orientation,
-      )
-    )
+    mismatches.is_true(grid, template, compared_cells(template), options, found)
   }
 
   claim mismatches.misses_nothing(
@@ -110,7 +104,8 @@ pub fn find_by_squared_difference(
 
   claim if succeeds {
     every found in result {
-      report.is_placement(grid, template, options, found) and found.score <= max_total
+      report.is_placement(grid, template, extremes_first(template).size, options, found)
+        and found.score <= max_total
     }
   }
 
@@ -185,7 +180,8 @@ pub fn find_by_correlation(
 
   claim if succeeds {
     every found in result {
-      report.is_placement(grid, template, options, found) and found.score >= min_correlation
+      report.is_placement(grid, template, extremes_first(template).size, options, found)
+        and found.score >= min_correlation
     }
   }
 

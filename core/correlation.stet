@@ -45,7 +45,8 @@ pub fn find(
 
   claim if succeeds {
     every found in result {
-      report.is_placement(grid, template, options, found) and found.score >= min_correlation
+      report.is_placement(grid, template, extremes_first(template).size, options, found)
+        and found.score >= min_correlation
     }
   }
 

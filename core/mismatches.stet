@@ -11,6 +11,8 @@ import ./counted { Block, cover }
 import ./grid { Grid }
 import ./offers { is_exact }
 import ./orientation { Orientation }
+import ./partial { Share }
+import ./partial_symbols { SymbolViewer, has_score }
 import ./probes { Counting, Plan, differs }
 import ./report { Match, describe, describe_all }
 import ./suppression { Detection }
@@ -33,20 +35,12 @@ pub fn find<T: Owned + Copy + Equal>(
   claim report.compare_different_cells(result, template)
   claim every i in 1..result.size { result[i - 1].score <= result[i].score }
   claim every found in result {
-    report.is_placement(grid, template, options, found) and found.score <= F64(max_mismatches)
+    report.is_placement(grid, template, compared_cells(template).size, options, found)
+      and found.score <= F64(max_mismatches)
   }
 
   claim every found in result {
-    found.score == F64(
-      true_score(
-        grid,
-        template,
-        compared_cells(template),
-        found.corner.x,
-        found.corner.y,
-        found.orientation,
-      )
-    )
+    is_true(grid, template, compared_cells(template), options, found)
   }
 
   claim misses_nothing(
@@ -64,8 +58,16 @@ pub fn find<T: Owned + Copy + Equal>(
   (cells, terms) =
     (compared_cells(template), Terms.new(grid, template, options, F64(max_mismatches)))
   counting = Counting { grid, template, cells, terms }
-  detections = detect(counting, format, least_stretch)
-  proof exact_means_allowed(counting, format, max_mismatches, detections)
+  detections = if options.min_seen_percent is some(percent) {
+    viewer = SymbolViewer { grid, template, cells }
+    partial.run(viewer, terms, Share.new(cells.size, percent), rivals => {
+      detect(counting, format, least_stretch, rivals)
+    })
+  } else {
+    detect(counting, format, least_stretch, [])
+  }
+
+  proof exact_means_allowed(counting, format, max_mismatches)
   matches =
     describe_all(template, detections, detection => match_at(grid, template, cells.size, detection))
   proof report.matches_meet_terms(grid, template, cells.size, options, terms, detections, matches)
@@ -73,18 +75,22 @@ pub fn find<T: Owned + Copy + Equal>(
   matches
 }
 
-// Returns the detections to report, best first.
+// Returns the detections to report, best first, out of the whole placements and the rivals.
 fn detect<T: Owned + Copy + Equal>(
   counting: Counting<T>,
   format: Format,
   least_stretch: Size,
+  rivals: [Detection],
 ) -> List<Detection> {
   spec terms = counting.terms
 
   proved require terms.are_about(counting.grid, counting.template), counting.grid.width > 0
   proved require counting.template.has_cells(counting.cells)
   claim terms.spacing.is_selection(result, terms.max_matches)
-  claim every detection in result { is_exact(counting, format, detection) }
+  claim every detection in result {
+    is_exact(counting, format, detection) or rivals.has(detection)
+  }
+
   claim every other: Detection {
     if is_exact(counting, format, other) {
       terms.spacing.accounts_for(result, terms.max_matches, other)
@@ -94,6 +100,7 @@ fn detect<T: Owned + Copy + Equal>(
   var blocks = count_all(counting, format, least_stretch)
   var chosen = Chosen.new(
     counting.terms.spacing, counting.grid.width, counting.grid.height, counting.terms.max_matches,
+    rivals,
   )
   offers.choose(counting, format, edit blocks, edit chosen)
   chosen.finish()
@@ -159,7 +166,8 @@ fn match_at<T: Owned + Copy + Equal>(
 ) -> Match {
   claim report.shows(result, grid, template, compared, detection) and result.score == detection.cost
 
-  wrong = detection.cost.to_int() else panic("a count is finite")
+  // This is too many if the cost has been scaled up.
+  wrong = detection.cost.floor().to_int() else panic("a count is finite")
   describe(grid, template, compared, detection, detection.cost, wrong, (at, found) => {
     template.cells.cells[at] is some(value) and found != value
   })
@@ -170,7 +178,22 @@ pub fn compared_cells<T: Owned + Copy + Equal>(template: Template<T>) -> List<Ce
   template.compared()
 }
 
-// How many of the template's compared cells differ from the grid's, in a placement.
+// The match has its true score. That's the score of the cells inside the grid, if it may overhang.
+pub spec fn is_true<T: Owned + Copy + Equal>(
+  grid: Grid<T>,
+  template: Template<T>,
+  cells: [Cell<T>],
+  options: Options,
+  found: Match,
+) -> Bool {
+  (x, y, orientation) = (found.corner.x, found.corner.y, found.orientation)
+  (report.is_whole(grid, template, cells.size, found)
+      and found.score == F64(true_score(grid, template, cells, x, y, orientation)))
+    or (options.min_seen_percent is not none
+      and has_score(grid, template, cells, x, y, orientation, found.score, found.seen))
+}
+
+// How many of the template's compared cells differ from the grid's, in a whole placement.
 pub spec fn true_score<T: Owned + Copy + Equal>(
   grid: Grid<T>,
   template: Template<T>,
@@ -185,7 +208,7 @@ pub spec fn true_score<T: Owned + Copy + Equal>(
   })
 }
 
-// The matches account for every placement in these orientations that qualifies.
+// The matches account for every whole placement in these orientations that qualifies.
 pub spec fn misses_nothing<T: Owned + Copy + Equal>(
   matches: [Match],
   grid: Grid<T>,

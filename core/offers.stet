@@ -50,7 +50,11 @@ internal simd fn choose<T: Owned + Copy + Equal>(
   proved require chosen.detections.is_empty() and is_up_to(chosen, counting, format, 0)
   proved require every each in blocks { each.is_true(counting, format) }
   claim chosen.spacing == old chosen.spacing and chosen.max_matches == old chosen.max_matches
-  claim every taken in chosen.detections { is_exact(counting, format, taken) }
+  claim identical(chosen.rivals, old chosen.rivals)
+  claim every taken in chosen.detections {
+    is_exact(counting, format, taken) or chosen.rivals.has(taken)
+  }
+
   claim every other: Detection {
     if cover_detection(old blocks, counting, format, other) { accounts_for(chosen, other) }
   }

@@ -44,7 +44,7 @@ internal inline fn describe_all<T: Owned + Copy + Equal>(
 }
 
 // differs(at, found) says whether a cell of the template differs from the grid's value, where `at`
-// is its index among all of the upright template's cells. `count` is how many do, and `compared` is
+// is its index among all of the upright template's cells. At most `count` do, and `compared` is
 // how many cells the template compares.
 internal inline fn describe<T: Owned + Copy + Equal>(
   grid: Grid<T>,
@@ -140,20 +140,45 @@ spec fn bounds_of<T: Owned + Copy + Equal>(
   template.compared_bounds(found.corner.x, found.corner.y, found.orientation)
 }
 
-// The match has an allowed orientation, and its area is the template's in that orientation, and is
-// inside the grid.
+// The match has an allowed orientation, and its area is the part of the template's rectangle that's
+// inside the grid. It sees enough of the template's cells, of which `compared` aren't masked.
 pub spec fn is_placement<T: Owned + Copy + Equal>(
   grid: Grid<T>,
   template: Template<T>,
+  compared: Int,
   options: Options,
   found: Match,
 ) -> Bool {
-  (area, upright) = (found.area, template.cells)
+  (area, corner, upright) = (found.area, found.corner, template.cells)
+  width = if found.orientation.is_sideways { upright.height } else { upright.width }
+  height = if found.orientation.is_sideways { upright.width } else { upright.height }
   options.orientations.has(found.orientation)
-    and area.width == (if found.orientation.is_sideways { upright.height } else { upright.width })
-    and area.height == (if found.orientation.is_sideways { upright.width } else { upright.height })
-    and area.x + area.width <= grid.width
-    and area.y + area.height <= grid.height
+    and if options.min_seen_percent is some(percent) {
+      100 * found.seen >= percent * compared
+        and is_cut(area.x, area.width, corner.x, width, grid.width)
+        and is_cut(area.y, area.height, corner.y, height, grid.height)
+    } else {
+      found.seen == compared
+        and (area.x, area.y, area.width, area.height) == (corner.x, corner.y, width, height)
+        and area.x + area.width <= grid.width
+        and area.y + area.height <= grid.height
+    }
+}
+
+// The first span is the part of the second that's within 0..end.
+spec fn is_cut(start: Int, length: Int, whole_start: Int, whole_length: Int, end: Int) -> Bool {
+  start == min(max(whole_start, 0), end)
+    and start + length == min(max(whole_start + whole_length, 0), end)
+}
+
+// The match's whole rectangle is inside the grid, and it sees every compared cell.
+pub spec fn is_whole<T: Owned + Copy + Equal>(
+  grid: Grid<T>,
+  template: Template<T>,
+  compared: Int,
+  found: Match,
+) -> Bool {
+  uncut(found, template).is_inside(grid.width, grid.height) and found.seen == compared
 }
 
 // A placement that has this score is reported, or is too close to a match that's as good, or is no

@@ -13,6 +13,20 @@ pub const lanes = 16
 // A lane's cost is NaN or above the limit if its placement doesn't qualify.
 pub type Costs = [F64; lanes]
 
+// The most that a partly seen placement may cost, and the fewest cells that it may see.
+pub data Bar { cost: F64, seen: Size }
+
+// Scales a total over the seen cells up to all of the compared ones.
+pub inline fn prorated(total: F64, compared: Size, seen: Size) -> F64 {
+  if seen == compared { return total }
+  product = total * F64(compared)
+  if product.is_finite() { return product / F64(seen) }
+  total / headroom * F64(compared) / F64(seen) * headroom
+}
+
+// This is more than any count, and is a power of two, so scaling by it rounds nothing.
+const headroom = F64(1 << 60)
+
 internal trait Scorer {
   // The exact cost of a placement that has these values under the compared cells.
   spec cost_of(self, found: [F64]) -> F64

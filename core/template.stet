@@ -151,6 +151,39 @@ internal fn Template.position(self, cell: Cell<T>, orientation: Orientation) -> 
   (moved.x, moved.y)
 }
 
+// The index of the grid's cell that's under one of the template's, for a placement at (x, y). It's
+// none if that's outside the grid.
+internal spec fn Template.index_under(
+  self,
+  grid: Grid<T>,
+  cell: Cell<T>,
+  x: Int,
+  y: Int,
+  orientation: Orientation,
+) -> Int? {
+  (across, down) = @landing(cell.x, cell.y, orientation)
+  if 0 <= x + across < grid.width and 0 <= y + down < grid.height {
+    (y + down) * grid.width + x + across
+  } else {
+    none
+  }
+}
+
+internal inline fn Template.locate(
+  self,
+  grid: Grid<T>,
+  cell: Cell<T>,
+  x: Int,
+  y: Int,
+  orientation: Orientation,
+) -> Int? {
+  claim result == @index_under(grid, cell, x, y, orientation)
+
+  (across, down) = @position(cell, orientation)
+  (column, row) = (x + across, y + down)
+  if 0 <= column < grid.width and 0 <= row < grid.height { row * grid.width + column } else { none }
+}
+
 // Returns the whole rectangle of a placement whose top left corner is at (x, y).
 internal fn Template.frame_at(self, x: Int, y: Int, orientation: Orientation) -> Frame {
   (width, height) = orientation.size_of(@cells.width, @cells.height)

@@ -5,6 +5,8 @@ import ./orientation { Orientation }
 import ./suppression { Detection, Percent, Spacing }
 import ./template { Template }
 
+pub type SeenPercent = Int where 1 <= it <= 100
+
 pub data Options {
   // The ways in which the template may lie. Their order doesn't matter.
   orientations: List<Orientation> = Orientation.all,
@@ -12,6 +14,9 @@ pub data Options {
   max_matches: Size? = none,
   // How much of its area a match may share with any one other match.
   max_overlap_percent: Percent = 0,
+  // The least share of the template's compared cells that have to be seen. With it, the template
+  // may overhang the grid, and a search over numbers passes over each NaN and infinity.
+  min_seen_percent: SeenPercent? = none,
 }
 
 pub data Terms {

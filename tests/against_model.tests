@@ -1,13 +1,21 @@
 import patches { Options, find_by_correlation, find_by_squared_difference }
 import random
 import ./model { Scene }
-import ./scenes { any_scene, grid_of, random_scene, template_of }
+import ./scenes { any_scene, grid_of, partly_seen, random_scene, template_of }
 import ./ways { Metric, Way }
 
 test "a search by mismatches agrees with the plain one" (seed: u64) {
   set_time_limit(120s)
   var rng = random.new(seed)
   scene = any_scene(edit rng)
+  limit = rng.below(9)
+  expect Way.as_called.find(:mismatches, scene, F64(limit)) == model.by_mismatches(scene, limit)
+}
+
+test "a search by mismatches agrees about partly seen places" (seed: u64) {
+  set_time_limit(120s)
+  var rng = random.new(seed)
+  scene = partly_seen(edit rng, any_scene(edit rng))
   limit = rng.below(9)
   expect Way.as_called.find(:mismatches, scene, F64(limit)) == model.by_mismatches(scene, limit)
 }
@@ -105,7 +113,8 @@ test "a qualifying placement is reported, or overlaps a match that's as good" (
           found.score <= scored.score
         }
 
-        is_as_good and model.shared_cells(found.area, scored.placement.area) > 0
+        is_as_good
+          and model.shared_cells(model.outline_of(scene, found), scored.placement.outline) > 0
       })
     })
   }

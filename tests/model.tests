@@ -10,7 +10,17 @@ pub data Scene { grid: Rows, pattern: Rows, ignore: List<List<Bool>>, options: O
 // A compared cell of a placement, with the template's value and the grid's.
 pub data Pair { cell: Difference, wanted: F64, found: F64 }
 
-pub data Placement { area: Rect, orientation: Orientation, pairs: List<Pair> }
+// A rectangle, which may reach outside the grid.
+pub data Outline { x: Int, y: Int, width: Size, height: Size }
+
+// `compared` has the column and row of each cell that isn't masked, and `pairs` has the seen ones.
+pub data Placement {
+  outline: Outline,
+  area: Rect,
+  orientation: Orientation,
+  compared: List<(Int, Int)>,
+  pairs: List<Pair>,
+}
 
 pub data Scored { placement: Placement, score: F64 }
 
@@ -30,43 +40,64 @@ fn picture_of(pattern: Rows, orientation: Orientation) -> Picture {
   picture
 }
 
-// Lists every placement, by row, column and orientation.
-pub fn placements(scene: Scene) -> List<Placement> {
+// Lists every placement that sees enough, by how much it sees, and then by row, column and
+// orientation.
+pub fn placements(scene: Scene, sees_odd_values: Bool = false) -> List<Placement> {
   pictures = Orientation.all.map(orientation => picture_of(scene.pattern, orientation))
+  (columns, rows) = (scene.grid[0].size, scene.grid.size)
+  percent = scene.options.min_seen_percent
+  overhang = if percent is none { 0 } else { max(scene.pattern.size, scene.pattern[0].size) }
   var all = List<Placement>()
-  for y, row in scene.grid {
-    for x in 0..row.size {
+  for y in -overhang..rows {
+    for x in -overhang..columns {
       for i, orientation in Orientation.all {
-        area = Rect { x, y, width: pictures[i][0].size, height: pictures[i].size }
-        fits = x + area.width <= row.size and y + area.height <= scene.grid.size
-        if fits and scene.options.orientations.has(orientation) {
-          all.push(Placement { area, orientation, pairs: pairs_at(scene, pictures[i], x, y) })
-        }
+        if not scene.options.orientations.has(orientation) { continue }
+        outline = Outline { x, y, width: pictures[i][0].size, height: pictures[i].size }
+        (left, top) = (max(x, 0), max(y, 0))
+        width = min(x + outline.width, columns) - left
+        height = min(y + outline.height, rows) - top
+        if width <= 0 or height <= 0 { continue }
+        if percent is none and (width < outline.width or height < outline.height) { continue }
+
+        (compared, inside) = cells_at(scene, pictures[i], x, y)
+        pairs = inside.filter(pair => sees_odd_values or pair.found.is_finite())
+        if 100 * pairs.size < (percent else 100) * compared.size { continue }
+        area = Rect { x: left, y: top, width, height }
+        all.push(Placement { outline, area, orientation, compared, pairs })
       }
     }
   }
 
+  all.sort_by(placement => -placement.pairs.size)
   all
 }
 
-fn pairs_at(scene: Scene, picture: Picture, left: Size, top: Size) -> List<Pair> {
-  var pairs = List<Pair>()
+// Returns where each compared cell is, and the pairs of those that are inside the grid.
+fn cells_at(scene: Scene, picture: Picture, left: Int, top: Int) -> (List<(Int, Int)>, List<Pair>) {
+  var compared = List<(Int, Int)>(), pairs = List<Pair>()
   for down, row in picture {
     for right, (template_x, template_y) in row {
       if scene.ignore[template_y][template_x] { continue }
-      cell = Difference { x: left + right, y: top + down, template_x, template_y }
+      (x, y) = (left + right, top + down)
+      compared.push((x, y))
+      if not (0 <= y < scene.grid.size and 0 <= x < scene.grid[y].size) { continue }
       pairs.push(Pair {
-        cell,
+        cell: Difference { x, y, template_x, template_y },
         wanted: scene.pattern[template_y][template_x],
-        found: scene.grid[cell.y][cell.x],
+        found: scene.grid[y][x],
       })
     }
   }
 
-  pairs
+  (compared, pairs)
 }
 
-pub fn shared_cells(a: Rect, b: Rect) -> Int {
+pub fn outline_of(scene: Scene, found: Match) -> Outline {
+  picture = picture_of(scene.pattern, found.orientation)
+  Outline { x: found.corner.x, y: found.corner.y, width: picture[0].size, height: picture.size }
+}
+
+pub fn shared_cells(a: Outline, b: Outline) -> Int {
   var count = 0
   for y in a.y..a.y + a.height {
     if y < b.y or y >= b.y + b.height { continue }
@@ -78,16 +109,16 @@ pub fn shared_cells(a: Rect, b: Rect) -> Int {
   count
 }
 
-fn compared_bounds(placement: Placement) -> List<Size?> {
-  xs = placement.pairs.map(pair => pair.cell.x)
-  ys = placement.pairs.map(pair => pair.cell.y)
+fn compared_bounds(placement: Placement) -> List<Int?> {
+  xs = placement.compared.map(((x, _)) => x)
+  ys = placement.compared.map(((_, y)) => y)
   [xs.min(), xs.max(), ys.min(), ys.max()]
 }
 
 fn is_too_close(a: Placement, b: Placement, options: Options) -> Bool {
-  shared = shared_cells(a.area, b.area)
-  shared * 100 > options.max_overlap_percent * a.area.width * a.area.height
-    or (shared > 0 and (a.area == b.area or compared_bounds(a) == compared_bounds(b)))
+  shared = shared_cells(a.outline, b.outline)
+  shared * 100 > options.max_overlap_percent * a.outline.width * a.outline.height
+    or (shared > 0 and (a.outline == b.outline or compared_bounds(a) == compared_bounds(b)))
 }
 
 // Takes the qualifying placements, best first, and returns those to report.
@@ -104,23 +135,28 @@ pub fn reported(ranked: [Scored], options: Options) -> List<Scored> {
 }
 
 fn as_match(scored: Scored, tolerance: F64) -> Match {
-  Placement { area, orientation, pairs } = scored.placement
+  Placement { outline, area, orientation, pairs, .. } = scored.placement
   differing = pairs.filter(pair => not ((pair.found - pair.wanted).abs() <= tolerance))
   Match {
     area,
     orientation,
     score: scored.score,
     differences: differing.map(pair => pair.cell),
-    corner: Corner { x: area.x, y: area.y },
+    corner: Corner { x: outline.x, y: outline.y },
     seen: pairs.size,
   }
 }
 
+fn scaled_up(total: F64, placement: Placement) -> F64 {
+  (compared, seen) = (placement.compared.size, placement.pairs.size)
+  if seen < compared { total * F64(compared) / F64(seen) } else { total }
+}
+
 pub fn ranked_by_mismatches(scene: Scene, max_mismatches: Size) -> List<Scored> {
-  placements(scene)
+  placements(scene, sees_odd_values: true)
     .map(placement => Scored {
       placement,
-      score: F64(placement.pairs.count(pair => pair.found != pair.wanted)),
+      score: scaled_up(F64(placement.pairs.count(pair => pair.found != pair.wanted)), placement),
     })
     .filter(scored => scored.score <= F64(max_mismatches))
     .sorted_by(scored => scored.score)
@@ -139,6 +175,7 @@ pub fn ranked_by_squared_difference(scene: Scene, max_total: F64) -> List<Scored
       score += (pair.found - pair.wanted) * (pair.found - pair.wanted)
     }
 
+    score = scaled_up(score, placement)
     if score.is_finite() and score <= max_total { ranked.push(Scored { placement, score }) }
   }
 

@@ -100,7 +100,7 @@ test "only the cells that a match compares affect it" (metric: Metric, seed: u64
   var rng = random.new(seed)
   (scene, way) = (awkward_scene(edit rng), each(Way.all))
   best = way.find(metric, with_max_matches(scene, 1)).first() else return
-  placement = model.placements(scene).first_where(placement => {
+  placement = model.placements(scene, metric is :mismatches).first_where(placement => {
     placement.area == best.area and placement.orientation == best.orientation
   }) else panic("a match is a placement")
 

@@ -47,6 +47,28 @@ pub fn any_scene(edit rng: Rng) -> Scene {
   if rng.chance(0.2) { roomy_scene(edit rng) } else { random_scene(edit rng) }
 }
 
+// Lets the template be partly seen. It may also blank some cells, and shrink the grid until the
+// template doesn't fit.
+pub fn partly_seen(edit rng: Rng, take scene: Scene) -> Scene {
+  scene.options.min_seen_percent = [1, 50, 75, 100, 1 + rng.below(100)][rng.below(5)]
+  if rng.chance(0.2) {
+    scene.grid.truncate(1 + rng.below(scene.pattern.size))
+    width = 1 + rng.below(scene.pattern[0].size)
+    for edit row in scene.grid { row.truncate(width) }
+  }
+
+  missing = [0.0, 0.01, 0.1, 0.4][rng.below(4)]
+  for edit row in scene.grid {
+    for edit value in row {
+      if rng.chance(missing) {
+        value = [F64.nan(), F64.infinity(), -F64.infinity()][rng.below(3)]
+      }
+    }
+  }
+
+  scene
+}
+
 fn random_rows(edit rng: Rng, width: Size, height: Size, levels: Int) -> Rows {
   List.filled_by(height, _ => List.filled_by(width, _ => F64(rng.below(levels))))
 }

@@ -6,11 +6,11 @@ proof fn exact_means_allowed<T: Owned + Copy + Equal>(
   counting: Counting<T>,
   format: Format,
   max_mismatches: Size,
-  detections: [Detection],
 ) {
   require identical(counting.terms.max_cost, F64(max_mismatches)), format.limit <= max_mismatches
-  require every each in detections { is_exact(counting, format, each) }
-  claim every each in detections { counting.terms.allow(each) }
+  claim every each: Detection {
+    if is_exact(counting, format, each) { counting.terms.allow(each) }
+  }
 
   prove F64(format.limit) <= F64(max_mismatches)
 }
@@ -42,21 +42,12 @@ proof fn nothing_is_missed<T: Owned + Copy + Equal>(
   require every i, found in matches {
     report.shows(found, grid, template, counting.cells.size, detections[i])
       and found.score == detections[i].cost
-      and is_exact(counting, format, detections[i])
   }
 
   require every other: Detection {
     if is_exact(counting, format, other) {
       terms.spacing.accounts_for(detections, terms.max_matches, other)
     }
-  }
-
-  claim every found in matches {
-    found.score == F64(
-      true_score(grid, template, counting.cells, found.corner.x, found.corner.y, found.orientation)
-    )
-  } by {
-    counts_true_score(counting, found.corner.x, found.corner.y, found.orientation)
   }
 
   claim misses_nothing(

@@ -2,7 +2,7 @@
 
 part of offers
 
-// It's for this search, and has taken only true detections, of which none is worse than `wrong`.
+// It's for this search, and has taken only rivals and true detections, none worse than `wrong`.
 spec fn is_up_to<T: Owned + Copy + Equal>(
   chosen: Chosen,
   counting: Counting<T>,
@@ -14,7 +14,7 @@ spec fn is_up_to<T: Owned + Copy + Equal>(
     and counting.terms.are_about(counting.grid, counting.template)
     and chosen.width > 0
     and every taken in chosen.detections {
-      is_exact(counting, format, taken) and taken.cost <= F64(wrong)
+      (is_exact(counting, format, taken) or chosen.rivals.has(taken)) and taken.cost <= F64(wrong)
     }
 }
 
@@ -31,6 +31,7 @@ spec fn is_shut(chosen: Chosen, family: Orientation, at: Int) -> Bool {
 spec fn extends(chosen: Chosen, before: Chosen) -> Bool {
   (chosen.width, chosen.height, chosen.spacing, chosen.max_matches)
       == (before.width, before.height, before.spacing, before.max_matches)
+    and identical(chosen.rivals, before.rivals)
     and (every taken in before.detections { chosen.detections.has(taken) })
     and if before.max_matches == before.detections.size { chosen.detections == before.detections }
 }

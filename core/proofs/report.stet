@@ -11,12 +11,20 @@ pub proof fn matches_meet_terms<T: Owned + Copy + Equal>(
   detections: [Detection],
   matches: [Match],
 ) {
-  require terms.are_for(grid, template, options), terms.are_met_by(detections, [])
+  require terms.are_for(grid, template, options),
+    terms.spacing.is_selection(detections, terms.max_matches)
+  require every each in detections {
+    terms.allow(each)
+      or (terms.orientations.has(each.orientation)
+        and options.min_seen_percent is some(percent)
+        and 100 * (compared - each.unseen) >= percent * compared)
+  }
+
   require matches.size == detections.size
   require every i, found in matches { shows(found, grid, template, compared, detections[i]) }
   claim are_distinct(matches, template, options.max_overlap_percent)
   claim compare_different_cells(matches, template)
-  claim every found in matches { is_placement(grid, template, options, found) }
+  claim every found in matches { is_placement(grid, template, compared, options, found) }
 
   prove every i, found in matches { uncut(found, template) == terms.spacing.area(detections[i]) }
   prove every i, found in matches {
