@@ -79,7 +79,8 @@ pub fn find_by_mismatches<T: Owned + Copy + Equal>(
 // Finds the places where the squares of the cells' differences add up to at most `max_total`, which
 // may be infinity. A match's score is that sum.
 //
-// A placement has no score if it compares a NaN or an infinity, or if its sum overflows.
+// A placement has no score if it compares a NaN or an infinity, or if its sum overflows. With
+// `min_seen_percent`, the sum is over the seen cells, and is scaled up to all that are compared.
 // `tolerance` only affects a match's differences: it's how far off a cell may be and not be listed.
 pub fn find_by_squared_difference(
   grid: Grid<F64>,
@@ -111,14 +112,7 @@ pub fn find_by_squared_difference(
 
   claim if succeeds {
     every found in result {
-      found.score == squared_difference.true_score(
-        grid,
-        template,
-        extremes_first(template),
-        found.corner.x,
-        found.corner.y,
-        found.orientation,
-      )
+      squared_difference.is_true(grid, template, extremes_first(template), options, found)
     }
   }
 

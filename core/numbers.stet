@@ -48,20 +48,21 @@ pub fn extremes_first(template: Template<F64>) -> List<Cell<F64>> fails Template
   cells.sorted_by(cell => -(cell.value - mean).abs())
 }
 
-// Returns the grid's value under each of the cells, for a placement at (x, y).
+// Returns the grid's value under each of the cells, for a placement at (x, y) that has them all
+// inside the grid.
 internal fn found_under(
   grid: Grid<F64>,
   template: Template<F64>,
   cells: [Cell<F64>],
-  x: Size,
-  y: Size,
+  x: Int,
+  y: Int,
   orientation: Orientation,
 ) -> List<F64> {
   claim identical(result, values_under(grid, template, cells, x, y, orientation))
 
   steps = orientation.steps(template.cells.width, template.cells.height, grid.width)
-  window = grid.cells[y * grid.width + x..]
-  cells.map(cell => window[steps.to(cell.x, cell.y)])
+  corner = y * grid.width + x
+  cells.map(cell => grid.cells[corner + steps.to(cell.x, cell.y)])
 }
 
 internal spec fn values_under(

@@ -16,6 +16,9 @@ pub type Costs = [F64; lanes]
 // The most that a partly seen placement may cost, and the fewest cells that it may see.
 pub data Bar { cost: F64, seen: Size }
 
+// How many cells of partly seen placements are compared between one look at the bar and the next.
+pub const sifting_batch = 16
+
 // Scales a total over the seen cells up to all of the compared ones.
 pub inline fn prorated(total: F64, compared: Size, seen: Size) -> F64 {
   if seen == compared { return total }

@@ -2,12 +2,14 @@
 
 part proofs/squared_difference
 
+import masks
 import ./grid { Grid }
 import ./hunt { Effort }
 import ./numbers { NonNegative, extremes_first, found_under, values_under }
 import ./orientation { Orientation }
+import ./partial_numbers { PartialScorer, list_seen, seen_cells }
 import ./report { Match, describe, describe_all }
-import ./scoring { Costs, Scorer, Scoring, lanes, values_at }
+import ./scoring { Bar, Costs, Scorer, Scoring, lanes, prorated, sifting_batch, values_at }
 import ./search { batch }
 import ./suppression { Detection }
 import ./template { Cell, Template, TemplateError }
@@ -44,14 +46,7 @@ pub fn find(
 
   claim if succeeds {
     every found in result {
-      found.score == true_score(
-        grid,
-        template,
-        extremes_first(template),
-        found.corner.x,
-        found.corner.y,
-        found.orientation,
-      )
+      is_true(grid, template, extremes_first(template), options, found)
     }
   }
 
@@ -73,7 +68,7 @@ pub fn find(
   terms = Terms.new(grid, template, options, min(max_total, F64.max_value()))
   scorer = Squares { values: cells.map(cell => cell.value) }
   scoring = Scoring { grid, template, cells, scorer }
-  detections = hunt.run(:squares, scoring, terms, effort) else search.run(scoring, terms)
+  detections = partial_numbers.detect(:squares, scoring, terms, options.min_seen_percent, effort)
 
   matches = describe_all(template, detections, detection => {
     match_at(grid, template, cells, tolerance, detection)
@@ -89,7 +84,7 @@ pub fn find(
   matches
 }
 
-// The matches account for every placement in these orientations that qualifies.
+// The matches account for every whole placement in these orientations that qualifies.
 pub spec fn misses_nothing(
   matches: [Match],
   grid: Grid<F64>,
@@ -123,16 +118,25 @@ fn match_at(
   claim report.shows(result, grid, template, cells.size, detection)
     and result.score == detection.cost
 
-  var count = 0
-  for i, found in found_under(
-    grid, template, cells, detection.x, detection.y, detection.orientation,
-  ) {
-    count += Int((found - cells[i].value).abs() > tolerance)
+  (x, y, orientation) = (detection.x, detection.y, detection.orientation)
+  count = if detection.unseen == 0 {
+    count_differing(cells, found_under(grid, template, cells, x, y, orientation), tolerance)
+  } else {
+    seen = list_seen(grid, template, cells, x, y, orientation)
+    count_differing(seen, found_under(grid, template, seen, x, y, orientation), tolerance)
   }
 
   describe(grid, template, cells.size, detection, detection.cost, count, (at, found) => {
-    template.cells.cells[at] is some(value) and (found - value).abs() > tolerance
+    template.cells.cells[at] is some(value)
+      and found.is_finite()
+      and (found - value).abs() > tolerance
   })
+}
+
+fn count_differing(cells: [Cell<F64>], found: [F64], tolerance: F64) -> Size {
+  var count = 0
+  for i, value in found { count += Int((value - cells[i].value).abs() > tolerance) }
+  count
 }
 
 // The template's compared values, in the order that their squares are added.
@@ -147,6 +151,22 @@ Squares is Scorer {
 
   fn score_lanes(self, window: [F64], offsets: [Size], limit: F64) -> Costs? {
     totals_of(@values, window, offsets, limit)
+  }
+}
+
+Squares is PartialScorer {
+  spec fn cost_of_seen(self, wanted: [F64], found: [F64]) -> F64 {
+    prorated(sum_of_squares(wanted, found, wanted.size), @values.size, wanted.size)
+  }
+
+  fn score_seen(self, wanted: [F64], take found: List<F64>) -> F64 {
+    prorated(total_of(wanted, found), @values.size, wanted.size)
+  }
+
+  fn perfect_cost(self) -> F64 { 0.0 }
+
+  fn sift_lanes(self, window: [F64], offsets: [Size], bar: Bar) -> u16 {
+    lanes_that_meet(@values, window, offsets, bar)
   }
 }
 
@@ -173,6 +193,24 @@ pub spec fn true_score(
     values_under(grid, template, cells, x, y, orientation),
     cells.size,
   )
+}
+
+// The match has its true score. That's the score of its seen cells, if it may be partly seen.
+pub spec fn is_true(
+  grid: Grid<F64>,
+  template: Template<F64>,
+  cells: [Cell<F64>],
+  options: Options,
+  found: Match,
+) -> Bool {
+  (x, y, orientation) = (found.corner.x, found.corner.y, found.orientation)
+  seen = seen_cells(grid, template, cells, x, y, orientation)
+  (report.is_whole(grid, template, cells.size, found)
+      and found.score == true_score(grid, template, cells, x, y, orientation))
+    or (options.min_seen_percent is not none
+      and found.seen == seen.size
+      and found.score
+        == prorated(true_score(grid, template, seen, x, y, orientation), cells.size, seen.size))
 }
 
 fn total_of(values: [F64], found: [F64]) -> F64 {
@@ -224,4 +262,30 @@ simd fn totals_of(values: [F64], window: [F64], offsets: [Size], limit: F64) -> 
   }
 
   totals
+}
+
+// An unseen cell adds 0, so each lane's total is the one that `total_of` gives for its seen cells.
+// Prorating never lowers a total.
+simd fn lanes_that_meet(values: [F64], window: [F64], offsets: [Size], bar: Bar) -> u16 {
+  require offsets.size == values.size
+
+  most_unseen = values.size - bar.seen
+  var totals = [0.0; lanes], unseen = [0; lanes]
+  for i, value in values {
+    found = window[offsets[i]..offsets[i] + lanes]
+    for lane in 0..lanes {
+      (is_seen, difference) = (found[lane].is_finite(), found[lane] - value)
+      totals[lane] += if is_seen { difference * difference } else { 0.0 }
+      unseen[lane] += Int(not is_seen)
+    }
+
+    if i % sifting_batch != sifting_batch - 1 { continue }
+    open = masks.bitmask_x16(lane => (totals[lane] <= bar.cost) & (unseen[lane] <= most_unseen))
+    if open == 0 { return 0 }
+  }
+
+  masks.bitmask_x16(lane => {
+    unseen[lane] <= most_unseen
+      and prorated(totals[lane], values.size, values.size - unseen[lane]) <= bar.cost
+  })
 }

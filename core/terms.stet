@@ -75,6 +75,19 @@ pub fn Terms.allow(self, detection: Detection) -> Bool {
     and detection.cost <= @max_cost
 }
 
+// Whether it qualifies as a partly seen one, for a template that compares this many cells.
+pub spec fn Terms.allow_partial(
+  self,
+  detection: Detection,
+  compared: Int,
+  min_seen_percent: SeenPercent?,
+) -> Bool {
+  min_seen_percent is some(percent)
+    and 100 * (compared - detection.unseen) >= percent * compared
+    and @orientations.has(detection.orientation)
+    and detection.cost <= @max_cost
+}
+
 pub fn Terms.have_placement(self, x: Int, y: Int, orientation: Orientation) -> Bool {
   (width, height) = orientation.size_of(@spacing.width, @spacing.height)
   0 <= x <= @width - width and 0 <= y <= @height - height and @orientations.has(orientation)

@@ -1,5 +1,5 @@
 import patches { Options, find_by_correlation, find_by_squared_difference }
-import random
+import random { Rng }
 import ./model { Scene }
 import ./scenes { any_scene, grid_of, partly_seen, random_scene, template_of }
 import ./ways { Metric, Way }
@@ -23,7 +23,16 @@ test "a search by mismatches agrees about partly seen places" (seed: u64) {
 test "a search by squared difference agrees with the plain one" (seed: u64) {
   set_time_limit(120s)
   var rng = random.new(seed)
-  scene = any_scene(edit rng)
+  check_squared_difference(any_scene(edit rng), edit rng)
+}
+
+test "a search by squared difference agrees about partly seen places" (seed: u64) {
+  set_time_limit(120s)
+  var rng = random.new(seed)
+  check_squared_difference(partly_seen(edit rng, any_scene(edit rng)), edit rng)
+}
+
+fn check_squared_difference(scene: Scene, edit rng: Rng) {
   limit = if rng.chance(0.3) { F64.infinity() } else { F64(rng.below(60)) }
   tolerance = F64(rng.below(3))
   expected = model.by_squared_difference(scene, limit, tolerance)

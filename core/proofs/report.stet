@@ -14,10 +14,7 @@ pub proof fn matches_meet_terms<T: Owned + Copy + Equal>(
   require terms.are_for(grid, template, options),
     terms.spacing.is_selection(detections, terms.max_matches)
   require every each in detections {
-    terms.allow(each)
-      or (terms.orientations.has(each.orientation)
-        and options.min_seen_percent is some(percent)
-        and 100 * (compared - each.unseen) >= percent * compared)
+    terms.allow(each) or terms.allow_partial(each, compared, options.min_seen_percent)
   }
 
   require matches.size == detections.size
