@@ -149,6 +149,7 @@ pub fn find_by_squared_difference(
 // contrast, and -1 for a negative image.
 //
 // A placement has no score if its compared cells are all equal, or include a NaN or an infinity.
+// With `min_seen_percent`, only its seen cells are compared, in both the template and the grid.
 // A match's differences are the cells that are off by more than `tolerance`, in the grid's units,
 // once the template has been given the brightness and contrast that suit most of them.
 pub fn find_by_correlation(
@@ -181,14 +182,7 @@ pub fn find_by_correlation(
 
   claim if succeeds {
     every found in result {
-      found.score == correlation.true_score(
-        grid,
-        template,
-        extremes_first(template),
-        found.corner.x,
-        found.corner.y,
-        found.orientation,
-      )
+      correlation.is_true(grid, template, extremes_first(template), options, found)
     }
   }
 

@@ -8,8 +8,9 @@ import ./hunt { Effort }
 import ./levels { Scale, Shades, highest, levels_of, lowest, scale_of }
 import ./numbers { NonNegative, extremes_first, found_under, values_under }
 import ./orientation { Orientation }
+import ./partial_numbers { PartialScorer, list_seen, seen_cells }
 import ./report { Match, describe, describe_all }
-import ./scoring { Costs, Scorer, Scoring, lanes, values_at }
+import ./scoring { Bar, Costs, Scorer, Scoring, lanes, values_at }
 import ./search
 import ./suppression { Detection }
 import ./template { Cell, Template, TemplateError }
@@ -52,14 +53,7 @@ pub fn find(
 
   claim if succeeds {
     every found in result {
-      found.score == true_score(
-        grid,
-        template,
-        extremes_first(template),
-        found.corner.x,
-        found.corner.y,
-        found.orientation,
-      )
+      is_true(grid, template, extremes_first(template), options, found)
     }
   }
 
@@ -73,7 +67,8 @@ pub fn find(
   terms = Terms.new(grid, template, options, -min_correlation)
   prove identical(levels, levels_of(cells.map(cell => cell.value)))
   prove identical(scorer.shape.deviations, deviations_of(cells.map(cell => cell.value)))
-  detections = hunt.run(:correlation, scoring, terms, effort) else search.run(scoring, terms)
+  detections =
+    partial_numbers.detect(:correlation, scoring, terms, options.min_seen_percent, effort)
 
   shades = Shades.new(levels)
   matches = describe_all(template, detections, detection => {
@@ -102,6 +97,28 @@ fn match_at(
   claim report.shows(result, grid, template, cells.size, detection)
     and result.score == -detection.cost
 
+  if detection.unseen == 0 {
+    return fitted_match(grid, template, cells.size, cells, shades, tolerance, detection)
+  }
+
+  seen = list_seen(grid, template, cells, detection.x, detection.y, detection.orientation)
+  seen_shades = Shades.new(levels_from(seen.map(cell => cell.value)))
+  fitted_match(grid, template, cells.size, seen, seen_shades, tolerance, detection)
+}
+
+// `cells` are those that the detection sees, and `shades` are theirs.
+fn fitted_match(
+  grid: Grid<F64>,
+  template: Template<F64>,
+  compared: Size,
+  cells: [Cell<F64>],
+  shades: Shades,
+  tolerance: F64,
+  detection: Detection,
+) -> Match {
+  claim report.shows(result, grid, template, compared, detection)
+    and result.score == -detection.cost
+
   found = found_under(grid, template, cells, detection.x, detection.y, detection.orientation)
   var differs = List.filled(template.cells.cells.size, false), count = 0
   for i, is_off in shades.which_differ(found, tolerance) {
@@ -110,15 +127,7 @@ fn match_at(
   }
 
   // Subtracting from 0 never gives -0.
-  describe(
-    grid,
-    template,
-    cells.size,
-    detection,
-    0.0 - detection.cost,
-    count,
-    (at, _) => differs[at],
-  )
+  describe(grid, template, compared, detection, 0.0 - detection.cost, count, (at, _) => differs[at])
 }
 
 // Costs are negated correlations.
@@ -141,6 +150,47 @@ Pearson is Scorer {
   }
 }
 
+Pearson is PartialScorer {
+  spec fn cost_of_seen(self, wanted: [F64], found: [F64]) -> F64 {
+    own = deviations_of(wanted)
+    cost_between(own, dot(own, own, own.size), deviations_of(found))
+  }
+
+  fn score_seen(self, wanted: [F64], take found: List<F64>) -> F64 {
+    Shape.of(levels_from(wanted)).cost_at(found)
+  }
+
+  fn perfect_cost(self) -> F64 { -1.0 }
+
+  fn sift_lanes(self, window: [F64], offsets: [Size], bar: Bar) -> u16 {
+    @bound.sift(window, offsets, -bar.cost, bar.seen)
+  }
+}
+
+fn levels_from(take values: List<F64>) -> List<F64> {
+  claim identical(result, levels_of(old values))
+
+  Scale.of(values).apply(edit values)
+  values
+}
+
+// The match has its true score. That's the score of its seen cells, if it may be partly seen.
+pub spec fn is_true(
+  grid: Grid<F64>,
+  template: Template<F64>,
+  cells: [Cell<F64>],
+  options: Options,
+  found: Match,
+) -> Bool {
+  (x, y, orientation) = (found.corner.x, found.corner.y, found.orientation)
+  seen = seen_cells(grid, template, cells, x, y, orientation)
+  (report.is_whole(grid, template, cells.size, found)
+      and found.score == true_score(grid, template, cells, x, y, orientation))
+    or (options.min_seen_percent is not none
+      and found.seen == seen.size
+      and found.score == true_score(grid, template, seen, x, y, orientation))
+}
+
 // The score of a placement. `cells` are the template's compared cells, in the order that they're
 // added up, which only affects the rounding.
 pub spec fn true_score(
@@ -156,7 +206,7 @@ pub spec fn true_score(
   -cost_between(wanted, dot(wanted, wanted, wanted.size), found)
 }
 
-// The matches account for every placement in these orientations that qualifies.
+// The matches account for every whole placement in these orientations that qualifies.
 pub spec fn misses_nothing(
   matches: [Match],
   grid: Grid<F64>,

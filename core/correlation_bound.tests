@@ -27,6 +27,30 @@ test "a copy is never ruled out, at any magnitude" {
   expect not is_ruled_out([-3.0, 3.0, -1.0, 1.0].map(value => value * unit), 1.0)
 }
 
+// The template has most of its energy in its first two cells, and the placement sees neither.
+fn survives_sifting(seen: [F64], min_correlation: F64, least_seen: Size = 4) -> Bool {
+  bound = Bound.new([-10.0, 10.0, -3.0, 3.0, -1.0, 1.0], 220.0)
+  window = ([F64.nan(), F64.infinity()] + seen).flat_map(value => List.filled(lanes, value))
+  bound.sift(window, List<Size>.filled_by(6, i => i * lanes), min_correlation, least_seen) != 0
+}
+
+test "a partly seen placement is sifted out just above its correlation, or if it sees too little" {
+  seen = [-3.0, 1.0, -1.0, 3.0].map(value => value + 1e9)
+  expect survives_sifting(seen, 0.8)
+  expect not survives_sifting(seen, 0.800001)
+  expect not survives_sifting(seen, 0.8, least_seen: 5)
+}
+
+test "sifting with no limit drops a flat placement, and keeps a negative one" {
+  expect not survives_sifting([5.0, 5.0, 5.0, 5.0], -1.0)
+  expect survives_sifting([3.0, -3.0, 1.0, -1.0], -1.0)
+}
+
+test "a partly seen copy is never sifted out, at any magnitude" {
+  unit = F64(1).ldexp(each(-1074..1023))
+  expect survives_sifting([-3.0, 3.0, -1.0, 1.0].map(value => value * unit), 1.0)
+}
+
 // A score is rounded to 12 places, which may raise it by half of the last. The first cell is far
 // from the rest, which is the worst case for sums that are measured from it.
 test "the slack covers the rounding of a score and of long sums" {
@@ -50,6 +74,8 @@ test "the slack covers the rounding of a score and of long sums" {
 
     window = found.flat_map(value => List.filled(lanes, value))
     offsets = List<Size>.filled_by(count, i => i * lanes)
-    expect not Bound.new(deviations, energy).rules_out(window, offsets, score + 2e-12)
+    bound = Bound.new(deviations, energy)
+    expect not bound.rules_out(window, offsets, score + 2e-12)
+    expect bound.sift(window, offsets, score + 2e-12, count) != 0
   }
 }

@@ -53,6 +53,7 @@ fn check_correlation(scene: Scene, limit: F64, tolerance: F64) {
   for i, found in matches {
     placement = expected[i].placement
     expect (found.area, found.orientation) == (placement.area, placement.orientation)
+    expect (model.outline_of(scene, found), found.seen) == (placement.outline, placement.pairs.size)
     expect model.are_left_by_a_fit(found.differences, placement.pairs, tolerance)
 
     // A correlation that's halfway between two 12-place numbers may be rounded to either.
@@ -68,6 +69,14 @@ test "a search by correlation agrees with the plain one" (seed: u64) {
   set_time_limit(120s)
   var rng = random.new(seed)
   scene = any_scene(edit rng)
+  limit = [-1.0, -0.5, 0.0, 0.25, 0.5, 0.75, 0.9, 1.0][rng.below(8)]
+  check_correlation(scene, limit, [0.0, 0.0, 0.5, 1.0, 3.0, F64.infinity()][rng.below(6)])
+}
+
+test "a search by correlation agrees about partly seen places" (seed: u64) {
+  set_time_limit(120s)
+  var rng = random.new(seed)
+  scene = partly_seen(edit rng, any_scene(edit rng))
   limit = [-1.0, -0.5, 0.0, 0.25, 0.5, 0.75, 0.9, 1.0][rng.below(8)]
   check_correlation(scene, limit, [0.0, 0.0, 0.5, 1.0, 3.0, F64.infinity()][rng.below(6)])
 }

@@ -1,6 +1,8 @@
 import patches {
-  Difference, Grid, Match, Options, SeenPercent, Template, find_by_squared_difference,
+  Difference, Grid, Match, Options, SeenPercent, Template, find_by_correlation,
+  find_by_squared_difference,
 }
+import random
 
 fn row(take cells: List<F64>) -> Grid<F64> { Grid<F64>.new(cells.size, 1, cells) }
 
@@ -33,4 +35,53 @@ test "a total that overflows once it's scaled up is no score" {
 test "a template still can't compare a missing value" {
   template = Template<F64>.new(row([1.0, F64.nan()]))
   expect find_by_squared_difference(row([1.0]), template, 0.0, upright(50)) fails :not_finite(1, 0)
+}
+
+test "a correlation is of the seen cells alone" {
+  grid = row([12.0, 20.0, F64.infinity(), 18.0])
+  template = Template<F64>.new(row([1.0, 5.0, 2.0, 4.0]))
+  matches = find_by_correlation(grid, template, -1.0, upright(75))
+  expect places(matches) == [(0, 0, 3, 1.0)]
+  expect matches[0].differences == []
+}
+
+test "there's no correlation if the seen cells are all equal, in the template or in the grid" {
+  spike = Template<F64>.new(row([3.0, 3.0, 9.0, 3.0]))
+  expect find_by_correlation(row([12.0, 20.0, F64.infinity(), 18.0]), spike, -1.0, upright(75))
+    == []
+  expect find_by_correlation(row([5.0, F64.nan(), 5.0, 5.0]), spike, -1.0, upright(75)) == []
+  flat = Template<F64>.new(row([3.0, 3.0]))
+  expect find_by_correlation(row([1.0]), flat, -1.0, upright(50)) fails :flat
+}
+
+test "an unseen cell of the template doesn't drown out the rest, however large it is" {
+  template = Template<F64>.new(row([1.0, 5.0, each(1e9, 1e300, -F64.max_value()), 4.0]))
+  matches = find_by_correlation(row([12.0, 20.0, F64.nan(), 18.0]), template, 1.0, upright(75))
+  expect places(matches) == [(0, 0, 3, 1.0)]
+  expect matches[0].differences == []
+}
+
+test "ten copies are all found, though nine have missing readings" {
+  set_time_limit(120s)
+  var rng = random.new(1)
+  var cells = List.filled_by(400 * 300, _ => rng.float())
+  pattern = Grid<F64>.filled_by(24, 24, (_, _) => rng.float())
+  corners = List.filled_by(10, i => (7 + 90 * (i % 4), 11 + 100 * (i / 4)))
+  intact = corners[6]
+  for (x, y) in corners {
+    gaps = rng.sample(List.filled_by(576, i => i), if (x, y) == intact { 0 } else { 6 })
+    for i, value in pattern.cells {
+      cells[(y + i / 24) * 400 + x + i % 24] = if gaps.has(i) { F64.nan() } else { value }
+    }
+  }
+
+  percents: [SeenPercent?; 3] = [75, 99, none]
+  options = Options { min_seen_percent: each(percents) }
+  var expected: List<(Int, Int, Size, F64)> = [(intact.0, intact.1, 576, 1.0)]
+  for (x, y) in corners {
+    if options.min_seen_percent == 75 and (x, y) != intact { expected.push((x, y, 570, 1.0)) }
+  }
+
+  (grid, template) = (Grid<F64>.new(400, 300, cells), Template<F64>.new(pattern))
+  expect places(find_by_correlation(grid, template, 0.999, options)) == expected
 }
