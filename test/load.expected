@@ -90,6 +90,11 @@ tiles 16: 14 by 14, 3 wrong: 35305 matches, 536044435167486954
 tiles 17: 14 by 10, 0 wrong: 124 matches, 7425917905343596450
 tiles 18: 15 by 15, 1 wrong: 213 matches, 6885683073097337209
 tiles 19: 16 by 16, 2 wrong: 279 matches, 4604066182493832920
+partly 0% missing, squares: 10 matches, 2171748193126388601
+partly 0% missing, correlation: 10 matches, 10142571854942494293
+partly 1% missing, squares: 10 matches, 5366238390702890720
+partly 1% missing, correlation: 10 matches, 5727089270116893157
+partly cut rooms: 342 matches, 15095941173289291928
 odd 1000 of 12 by 12, squares: 2 matches, 2229155829183380186
 odd 1000 of 12 by 12, correlation: 1 matches, 12118642725342071690
 odd 100 of 60 by 60, squares: 1 matches, 707415556665493213

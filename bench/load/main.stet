@@ -3,6 +3,7 @@
 
 import patches { Grid, Match, Options, Template }
 import ./odd
+import ./partly
 import ./scenery { Outline }
 import ./stopwatch { Stopwatch }
 
@@ -66,6 +67,7 @@ fn main() {
   if watch.wants("photo") { search_selections(edit watch, "photo", scenery.photograph()) }
   if watch.wants("heat") { search_selections(edit watch, "heat", scenery.heat_map()) }
   if watch.wants("tiles") { search_tiles(edit watch) }
+  if watch.wants("partly") { partly.search(edit watch) }
   if watch.only.starts_with("odd") { odd.search(edit watch) }
   Console.print("In all: {watch.total.ms()} ms")
 }
