@@ -1,10 +1,10 @@
 // The rules of NOTES.md that compare one search with another, on awkward numbers, and in every way
 // that a search may be run.
 
-import patches { Options, Rect }
+import patches { Corner, Difference, Match, Options, Rect }
 import random { Rng }
 import ./model { Scene }
-import ./scenes { any_scene, large_scene }
+import ./scenes { any_scene, large_scene, partly_seen }
 import ./ways { Metric, Way }
 
 const odd_values = [F64.nan(), F64.infinity(), -F64.max_value(), 1e300, 1e-300, 5e-324, -0.0, 0.1]
@@ -41,13 +41,14 @@ fn check_abandoning(way: Way, metric: Metric, scene: Scene) {
     expect way.find(metric, with_max_matches(scene, count)) == all.first_items(count)
   }
 
-  // A limit that equals a score is the likeliest to be misjudged.
+  // A limit that equals a score is the likeliest to be misjudged. One on mismatches is whole.
   for last in all.first_items(4) {
+    limit = if metric is :mismatches { last.score.ceil() } else { last.score }
     as_good = all.filter(found => {
-      if metric == :correlation { found.score >= last.score } else { found.score <= last.score }
+      if metric == :correlation { found.score >= limit } else { found.score <= limit }
     })
 
-    expect way.find(metric, scene, last.score) == as_good
+    expect way.find(metric, scene, limit) == as_good
   }
 }
 
@@ -56,6 +57,13 @@ test "abandoning placements never changes the results" (metric: Metric, seed: u6
   var rng = random.new(seed)
   scene = with_max_matches(awkward_scene(edit rng), none)
   check_abandoning(each(Way.all), metric, scene)
+}
+
+test "nor does it when places may be partly seen" (metric: Metric, way: Way, seed: u64) {
+  set_time_limit(120s)
+  var rng = random.new(seed)
+  scene = partly_seen(edit rng, awkward_scene(edit rng))
+  check_abandoning(way, metric, with_max_matches(scene, none))
 }
 
 test "nor does it for a large template on a smooth grid, where many places come close" {
@@ -82,7 +90,16 @@ test "nor does it for a large template on a smooth grid, where many places come 
 test "the template's masked cells change nothing" (metric: Metric, seed: u64) {
   set_time_limit(120s)
   var rng = random.new(seed)
-  (scene, way) = (awkward_scene(edit rng), each(Way.all))
+  check_masking(each(Way.all), metric, awkward_scene(edit rng), edit rng)
+}
+
+test "nor do they when places may be partly seen" (metric: Metric, way: Way, seed: u64) {
+  set_time_limit(120s)
+  var rng = random.new(seed)
+  check_masking(way, metric, partly_seen(edit rng, awkward_scene(edit rng)), edit rng)
+}
+
+fn check_masking(way: Way, metric: Metric, scene: Scene, edit rng: Rng) {
   var changed = copy scene
   for y, row in scene.ignore {
     for x, is_masked in row {
@@ -121,6 +138,54 @@ test "brightness and contrast don't change a search by correlation" (seed: u64) 
   (gain, offset) = (F64(1 + rng.below(1000)), F64(rng.between(-1_000_000, 1_000_000)))
   brighter = Scene { ..scene, grid: scene.grid.map(row => row.map(value => value * gain + offset)) }
   expect way.find(:correlation, brighter, 0.5) == way.find(:correlation, scene, 0.5)
+}
+
+// Moves a match's corner and differences, and drops its area, which depends on the grid's edges.
+fn shifted(found: Match, across: Size, down: Size) -> Match {
+  Match {
+    ..found,
+    area: Rect { x: 0, y: 0, width: 0, height: 0 },
+    corner: Corner { x: found.corner.x + across, y: found.corner.y + down },
+    differences: found.differences.map(cell => {
+      Difference { ..cell, x: cell.x + across, y: cell.y + down }
+    }),
+  }
+}
+
+test "surrounding a grid with NaNs only shifts what's found" (way: Way, seed: u64) {
+  set_time_limit(120s)
+  var rng = random.new(seed)
+  scene = partly_seen(edit rng, awkward_scene(edit rng))
+  (left, top) = (rng.below(20), rng.below(6))
+  width = left + scene.grid[0].size + rng.below(20)
+  grid = List.filled_by(top + scene.grid.size + rng.below(6), y => {
+    List.filled_by(width, x => scene.grid.get(y - top)?.get(x - left) else F64.nan())
+  })
+
+  metric = each(Metric.squared_difference, :correlation)
+  expect way.find(metric, Scene { ..scene, grid }).map(found => shifted(found, 0, 0))
+    == way.find(metric, scene).map(found => shifted(found, left, top))
+}
+
+test "a place that's fully seen scores as it does without the option, even if it overhangs" (
+  metric: Metric,
+  seed: u64,
+) {
+  set_time_limit(120s)
+  var rng = random.new(seed)
+  var scene = awkward_scene(edit rng)
+  scene.options = Options { orientations: [:upright], max_overlap_percent: 100 }
+  expected = Way.as_called.find(metric, scene).map(found => shifted(found, 0, 0))
+
+  // This masked margin hangs over the bottom edge wherever the template lies.
+  for _ in scene.grid {
+    scene.pattern.push(scene.pattern[0])
+    scene.ignore.push(scene.ignore[0].map(_ => true))
+  }
+
+  scene.options.min_seen_percent = 100
+  overhanging = Way.as_called.find(metric, scene).map(found => shifted(found, 0, 0))
+  expect expected.all(found => overhanging.has(found))
 }
 
 test "the rules hold in a grid that's large enough for the public searches to hunt in" {

@@ -1,6 +1,8 @@
 // Compares hunts with the plain search, on drawn grids that are patched together from very
 // different zones. They're large enough for many jobs and several sweeps, so this needs an
 // optimized build. The arguments are the first seed, and the one after the last.
+//
+// One grid in 20 is also searched for partly seen patches, with and without abandoning any.
 
 import patches { Grid, Match, Options, Orientation, Rect, Template }
 import random { Rng }
@@ -185,6 +187,22 @@ fn hunts_agree(seed: Int) -> Bool {
   true
 }
 
+// With no limit of either kind, no placement is abandoned.
+fn partial_searches_agree(seed: Int) -> Bool {
+  var rng = random.new(seed)
+  var search = random_search(edit rng) else return true
+  search.options.min_seen_percent = one_of(edit rng, [1, 50, 75, 99, 100])
+  search.options.max_overlap_percent = min(search.options.max_overlap_percent, 30)
+  search.options.max_matches = none
+  all = search.run(none, Effort { least_work: 1 << 56 })
+
+  wanted = one_of(edit rng, [1, 3, 10, 100])
+  best = all.first_items(wanted)
+  search.options.max_matches = wanted
+  hunting = Effort { least_work: 0 }
+  search.run(none, hunting) == best and search.run(best.last()?.score, hunting) == best
+}
+
 fn main() -> u8 {
   [first, end] = Env.args().filter_map(arg => arg.to_int()) else {
     Log.line("give the first seed, and the one after the last")
@@ -193,6 +211,11 @@ fn main() -> u8 {
 
   var code: u8 = 0
   for seed in first..end {
+    if seed % 20 == 0 and not partial_searches_agree(seed) {
+      Log.line("with seed {seed}, abandoning partly seen placements changes the results")
+      code = 1
+    }
+
     if hunts_agree(seed) { continue }
     Log.line("with seed {seed}, a hunt differs from the plain search")
     code = 1
