@@ -278,6 +278,9 @@ fn Chosen.offer_rival(edit self) {
 
   rival = @rivals[@turns]
   if not @is_full() and not @neighbors.has_clash(rival) { @keep(rival) }
+  prove every taken in @detections { taken.cost <= rival.cost }
+  prove @is_full() or any taken in @detections { not @spacing.are_apart(taken, rival) }
+  prove @spacing.accounts_for(@detections, @max_matches, rival)
   @turns += 1
 }
 

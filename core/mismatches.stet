@@ -71,6 +71,11 @@ pub fn find<T: Owned + Copy + Equal>(
   matches =
     describe_all(template, detections, detection => match_at(grid, template, cells.size, detection))
   proof report.matches_meet_terms(grid, template, cells.size, options, terms, detections, matches)
+  prove every i, found in matches { is_true(grid, template, cells, options, found) } by {
+    counts_true_score(counting, found.corner.x, found.corner.y, found.orientation)
+    cases is_exact(counting, format, detections[i])
+  }
+
   proof nothing_is_missed(counting, format, options, max_mismatches, detections, matches)
   matches
 }

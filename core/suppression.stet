@@ -262,4 +262,11 @@ proof fn clashes_are_near(spacing: Spacing, a: Detection, b: Detection) {
   }
 
   if not spacing.clashes(a, b) { return }
+  blocks_are_near(a.x, b.x, spacing.reach())
+  blocks_are_near(a.y, b.y, spacing.reach())
+}
+
+proof fn blocks_are_near(a: Coordinate, b: Coordinate, reach: Int) {
+  require -reach < a - b < reach
+  claim -1 <= a.floor_div(reach) - b.floor_div(reach) <= 1
 }

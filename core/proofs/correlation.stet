@@ -24,3 +24,16 @@ proof fn range_shows_a_gap(low: F64, high: F64) {
   prove a == low and b == high and identical(a * 1.0, a) and identical(b * 1.0, b)
   if not (b - a).is_finite() { prove a < 0.0 and b > 0.0 }
 }
+
+// A match that sees every compared cell has the score of a whole one, even if it overhangs.
+pub proof fn fully_seen_scores_as_whole(
+  grid: Grid<F64>,
+  template: Template<F64>,
+  cells: [Cell<F64>],
+  options: Options,
+  found: Match,
+) {
+  require is_true(grid, template, cells, options, found), found.seen == cells.size
+  claim found.score
+    == true_score(grid, template, cells, found.corner.x, found.corner.y, found.orientation)
+}

@@ -77,3 +77,16 @@ proof fn nothing_is_missed<T: Owned + Copy + Equal>(
     }
   }
 }
+
+// A match that sees every compared cell has the score of a whole one, even if it overhangs.
+pub proof fn fully_seen_scores_as_whole<T: Owned + Copy + Equal>(
+  grid: Grid<T>,
+  template: Template<T>,
+  cells: [Cell<T>],
+  options: Options,
+  found: Match,
+) {
+  require is_true(grid, template, cells, options, found), found.seen == cells.size
+  claim found.score
+    == F64(true_score(grid, template, cells, found.corner.x, found.corner.y, found.orientation))
+}

@@ -62,3 +62,16 @@ proof fn nothing_is_missed(
     }
   }
 }
+
+// A match that sees every compared cell has the score of a whole one, even if it overhangs.
+pub proof fn fully_seen_scores_as_whole(
+  grid: Grid<F64>,
+  template: Template<F64>,
+  cells: [Cell<F64>],
+  options: Options,
+  found: Match,
+) {
+  require is_true(grid, template, cells, options, found), found.seen == cells.size
+  claim found.score
+    == true_score(grid, template, cells, found.corner.x, found.corner.y, found.orientation)
+}
