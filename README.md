@@ -57,13 +57,42 @@ Each takes a grid, a template, the worst score to accept, and optionally `Option
 | `orientations` | All eight | Any list, such as `[:upright]` or `patches.turns`. Turns are clockwise, and `mirrored_90` swaps left and right before it turns |
 | `max_matches` | No limit | The most matches to return |
 | `max_overlap_percent` | 0 | How much of its rectangle a match may share with any one other. Even at 100, a place is reported only once |
+| `min_seen_percent` | None | The least share of the compared cells that has to be seen, from 1 to 100. Without it, the whole template has to lie inside the grid |
 
-Matches come best first. Each has an `area`, an `orientation`, a `score` and its `differences`, which give each cell's position in the grid (`x`, `y`) and in the upright template (`template_x`, `template_y`).
+Matches come best first. Each has an `area`, an `orientation`, a `score` and its `differences`, which give each cell's position in the grid (`x`, `y`) and in the upright template (`template_x`, `template_y`). It also has the top left `corner` of the template's rectangle, and the number of compared cells that were `seen`.
 
 The two searches over numbers:
 - take a `tolerance`, which is how far off a cell may be and not be listed as a difference. It doesn't affect scores. Correlation first gives the template the brightness and contrast that suit most of the place's cells. It tries a few dozen fits, so it may miss the best if many cells are damaged.
-- never match a place where they'd compare a NaN or an infinity, or where the sum of squared differences overflows. Correlation also never matches a place whose cells are all equal.
+- never match a place where they'd compare a NaN or an infinity, unless you set `min_seen_percent`.
+- never match a place whose score overflows. Correlation also never matches one whose cells are all equal.
 - fail if the template has a NaN or an infinity that isn't masked. Correlation also fails if its compared cells are all equal.
+
+## Patches that are only partly seen
+With `min_seen_percent`, the template may hang over any edges, and may be larger than the grid. A compared cell is unseen if it's outside the grid or, in the searches over numbers, if the grid has a NaN or an infinity there. When counting mismatches, a NaN is seen, and differs.
+
+```stet
+import you/patches { Grid, Options, Template }
+
+fn main() {
+  readings = Grid<F64>.new(8, 1, [2.0, 3.0, 4.0, 50.0, 1.0, F64.nan(), 3.0, 7.0])
+  rise = Template<F64>.new(Grid<F64>.new(4, 1, [1.0, 2.0, 3.0, 4.0]))
+  options = Options { min_seen_percent: 75 }
+  for found in patches.find_by_squared_difference(readings, rise, 12.0, options) {
+    Console.print("{found.score} at column {found.corner.x}, with {found.seen} cells seen")
+  }
+}
+```
+```text
+0 at column -1, with 3 cells seen
+12 at column 4, with 3 cells seen
+```
+
+- Mismatches and squared differences are added up over the seen cells, multiplied by the number compared, and divided by the number seen. The limit applies to that score.
+- A correlation is that of the seen cells alone. There's no match if those are all equal, in the template or in the grid.
+- A match's `corner` may be negative. Its `area` is the part that's inside the grid, so you can crop it. Only seen cells are listed as differences.
+- Whole and partial matches are in one list, where a tie goes to the one that sees more. Overlap goes by whole rectangles, uncut by the edge.
+
+**A low percentage invites chance matches.** A few cells at a corner can easily fit perfectly, and then they outrank a whole copy that has one flaw. Any two cells that differ in the right direction have a correlation of 1. Use the highest percentage that you can.
 
 ## Speed
 A large search uses every core, and returns the same matches on any number of them.
@@ -86,14 +115,25 @@ These times are from bench/load, with AVX-512, in all eight orientations. Each i
 
 Beyond the grid and the matches, those searches take a few tens of MB at most. Each difference that a match lists takes 32 bytes, so set a `tolerance` if you'll get many large, inexact matches. Without `max_matches`, the plain search keeps every placement that qualifies until the end, at about 50 bytes each. So set it if the grid may be mostly ties, or if you accept any score: with neither limit, a 16 by 16 search of that photograph by squared difference takes 18 s and 4.6 GB.
 
+With `min_seen_percent`, the placements near an edge or a missing reading are scanned separately, so the time grows with their number and the template's size. These are from `bench/load partly`, in all eight orientations:
+
+| Grid | Search | 4 cores | 1 core |
+|-|-|-:|-:|
+| A heat map, 2000 by 1500, with no reading missing | The best 10 for 24 by 24, at 75% | 60 to 110 ms | 120 to 150 ms |
+| The same, with 1% missing at random | | 190 to 280 ms | 650 to 1100 ms |
+| A tile map, 2048 by 2048 | A 9 by 7 room, at 50%, with up to 3 mismatches | 10 ms | 25 ms |
+
+On four cores, pure noise with 1% missing takes up to 0.9 s, and 128 by 128 in the photograph at 75% takes about 4 s.
+
 ## What's proved and what's tested
 The claims are on the three searches in patches.stet. Each way of making a template is also proved to keep just the cells that aren't masked.
 
-**Proved of every search,** for calls that return:
+**Proved of every search,** with or without `min_seen_percent`, for calls that return:
 - Matches come best first, and there are no more than `max_matches`.
-- No two have the same area, or the same rectangle around their compared cells, or overlap by more than is allowed. So a symmetric template isn't reported twice at one place.
-- Each lies inside the grid, has an allowed orientation, and meets the limit.
+- No two have the same rectangle, or the same rectangle around their compared cells, or overlap by more than is allowed. So a symmetric template isn't reported twice at one place.
+- Each has an allowed orientation, and meets the limit. Without `min_seen_percent`, it lies inside the grid. With it, its `seen` is at least that share, and its area is the part that's inside.
 - Each has its true score, which depends only on the compared cells. So a masked cell never affects it, in the template or in the grid. Over numbers, that's the formula as it's worked out in F64, in one fixed order, however the search was run.
+- A match that says it sees every compared cell has the score of them all, even if it overhangs. Any other has the true number of seen cells, and the score of just those.
 - A search over numbers refuses a template just if it compares a NaN or an infinity, or for correlation, if its compared cells are all equal.
 - Every loop ends.
 
@@ -107,19 +147,21 @@ The quick search over numbers isn't proved to come upon its matches in order, or
 | By squared difference, if the grid's cells times the template's are at most 3 million | Proved |
 | By squared difference, if they're more | Only tested |
 | By correlation | Only tested |
+| Any, for a placement that overhangs the grid or has an unseen cell | Only tested |
 
-The last two abandon placements by bounds, whose margins for rounding are worked out by hand. Their suppression is proved: each detection that it's given is accounted for in that way, and it calls a placement suppressed just if that's too close to a match.
+Correlation, and a large search by squared difference, abandon placements by bounds, whose margins for rounding are worked out by hand. Their suppression is proved: each detection that it's given is accounted for in that way, and it calls a placement suppressed just if that's too close to a match.
 
 **Where the proofs stop:**
 - They cover the kinds of cell that the demo and the benchmarks use: Char, F64 and Text, and for each way of making a template, those of them that it's used with.
 - Of orientations in which the template looks the same, they cover only the one that's searched. They take `orientation.apply` on trust to tell which those are. Over numbers, the others' scores may differ from it in the last digit (see NOTES.md).
-- The code and the claims share the table of how each orientation flips and swaps, and correlation's scaling and its last step from sums to a score. Those are tested against the model below.
+- The code and the claims share the table of how each orientation flips and swaps, the scaling up of a partly seen total, and correlation's scaling and its last step from sums to a score. Those are tested against the model below.
 - Nothing proves that a search doesn't panic. Indexes, sums and the ranges of arguments are checked at run time, and a NaN or an out-of-range number for a limit, a tolerance or a percentage panics.
 
 **Only tested:**
 - Which of several tied placements is reported, and each match's differing cells. Those, the scores and the choice of matches are compared with a simple search that abandons nothing (tests/model.tests). Drawn grids go through the plain search, the quick one, and a quick one that gives up and hands over.
 - Under correlation, a copy with up to a fifth of its cells damaged lists just those.
-- Early abandonment never changes the results, even with extreme, missing or nearly equal numbers. slow/patchwork.sh tries that on 30,000 large grids.
+- Early abandonment never changes the results, even with extreme, missing or nearly equal numbers. slow/patchwork.sh tries that on 30,000 large grids, and on 1,500 of them with `min_seen_percent`.
+- With `min_seen_percent`, surrounding a grid of numbers with NaNs only shifts what's found.
 - The margins for rounding. Each step of a bound is compared with the same step in double precision, and most have to leave room to spare. slow/margins.sh shrinks 42 margins in turn, and checks that a test notices each. That guards the margins against a change, and doesn't show that they're enough for every grid.
 - Brightness and contrast don't affect a correlation, beyond rounding.
-- The full-size searches in bench/load return what they did before the package was tuned (test/load.sh).
+- The full-size searches in bench/load return what they did before the package was tuned, or for the `partly` ones, when they were added (test/load.sh).
