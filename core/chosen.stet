@@ -267,6 +267,16 @@ internal fn Chosen.offer(edit self, detection: Detection) {
     @keep(detection)
   }
 
+  // This step only makes the proof quicker.
+  prove @spacing.accounts_for(@detections, @max_matches, detection) by {
+    prove every taken in @detections { taken.cost <= detection.cost }
+    prove @is_full() or @has_clash(detection.x, detection.y, detection.orientation)
+    prove every taken: Detection {
+      @spacing.are_apart(taken, detection)
+        == @spacing.are_apart(taken, placed(detection.x, detection.y, detection.orientation))
+    }
+  }
+
   @offered = proof_only(@offered + [detection])
 }
 

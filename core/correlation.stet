@@ -82,6 +82,13 @@ pub fn find(
       and matches[i].score == -detections[i].cost
   }
 
+  // So does this one, for their scores.
+  prove every i, found in matches { is_true(grid, template, cells, options, found) } by {
+    prove report.shows(found, grid, template, cells.size, detections[i])
+      and found.score == -detections[i].cost
+    cases terms.allow(detections[i]) and scoring.is_exact(detections[i])
+  }
+
   proof report.matches_meet_terms(grid, template, cells.size, options, terms, detections, matches)
   matches
 }
