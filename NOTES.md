@@ -1,13 +1,13 @@
 # Notes
 
 ## Open questions about the spec
-- **Must a program that spells out a whole `Match` or `Options` be unaffected by their new fields?** The fields have defaults, so a program that builds either still builds. But Stet makes a pattern that lists every field add `..`, and a `Match` that's built without `corner` and `seen` no longer equals one that a search found. No way of adding to a match avoids both.
+None.
 
 ## Rules that must always hold
 1. A masked cell never affects a score, whatever the template or the grid holds there.
 2. A symmetric template isn't reported twice at one place.
 3. Abandoning placements early never changes the results.
-4. Every suppressed detection overlaps a reported one that scores at least as well. A placement that qualifies is left out only if it's suppressed, or if the list is full of matches that are as good.
+4. Every suppressed detection overlaps a reported one that scores at least as well. A placement that qualifies goes unreported only if it's suppressed, or shares a cell with a rectangle in `leave_out`, or if the list is full of matches that are as good.
 5. Matches come best first, there are no more than the caller asked for, and no two overlap by more than the caller allows.
 6. A match has an allowed orientation and meets the limit. With `min_seen_percent`, at least that share of its compared cells is seen, and without it, all of them are, and its whole rectangle is inside the grid. Its area is the part of that rectangle that's inside the grid. Its corner, orientation, seen count, score and differing cells are true of the grid.
 7. Brightness and contrast don't affect a correlation.
@@ -15,12 +15,15 @@
 9. Beyond the edge and missing are the same. With `min_seen_percent`, surrounding a grid of numbers with NaNs only shifts the corners and differences of what squared difference or correlation finds.
 10. A placement with every compared cell seen scores exactly the same with `min_seen_percent` as those cells do without it.
 11. An unseen cell is never listed as a difference, or used to fit brightness and contrast.
+12. No match shares a cell with a rectangle in `leave_out`. That goes by the template's whole rectangle, with its masked cells and what's beyond the grid's edge.
+13. Leaving places out never changes the score, seen count or differing cells of a placement that's reported.
 
 ## Other rules that a user would notice
 - Without `min_seen_percent`, even the template's masked margins have to lie inside the grid. Nothing ever wraps around an edge.
 - A score that equals the limit qualifies.
 - Ties go to the match with more seen cells, then the higher corner, then the one further left, and then the earlier orientation in `Orientation.all`. So a symmetric template is reported in the first allowed orientation that fits.
 - Matches are chosen greedily, best first, and a suppressed detection suppresses nothing. A limit on matches gives the start of the list that there would be without it, and suppresses nothing.
+- A placement that's left out suppresses nothing, as rule 4 requires. So leaving one out can bring in a neighbor that it would have suppressed.
 - Overlap goes by whole rectangles, including their masked cells and what's beyond the grid's edge.
 - Two detections are at one place if they have the same rectangle, or the same rectangle around their compared cells, seen or not.
 - An empty grid or an empty list of orientations gives no matches, and isn't an error. Without `min_seen_percent`, so does a template that's larger than the grid.
@@ -29,3 +32,4 @@
 - Counting mismatches uses `==`, so a NaN differs from everything, and can't be a wildcard. Mask it with `Template.masked`.
 - Under correlation, the cells that differ are those that still do once the template has the place's brightness and contrast. Those are fitted by medians, unless a fit through one of 32 pairs of cells suits more of the cells, and more than half. The pair's two values in the grid have to differ by more than twice the tolerance, in the same direction as the template's.
 - Under correlation, a cell that's off by less than a billionth of the place's range isn't a difference, whatever the tolerance.
+- When `Match` or `Options` gains a field, a pattern that lists every field needs `..`. A hand-built `Match` needs its `corner` and `seen` to equal a found one.
