@@ -1,13 +1,15 @@
 // Suppresses detections as they come, for a search that meets them best first.
 //
 // It keeps a bit for each placement, so a search can ask about many at once, and needn't score
-// those that could no longer be reported.
+// those that could no longer be reported. Those that the caller leaves out count as suppressed from
+// the start.
 //
 // Such a search only meets whole placements. Partly seen ones are found beforehand, and are given
 // as *rivals*, each of which gets its turn just before the first detection that it outranks.
 
 import ./bitmap { Bitmap, is_set }
-import ./grid { Frame }
+import ./grid { Frame, Rect }
+import ./left_out { corners_left_out, is_left_out }
 import ./orientation { Orientation }
 import ./suppression { Detection, Extent, Neighbors, Spacing, cells_in_common, ranks_before }
 import ./tally { Plane, block }
@@ -21,9 +23,10 @@ pub type Chosen {
   footprints: List<Orientation>,
   footprint_of: [Size; 8],
   // For each footprint, a bit for each cell of the grid. It's set if a placement with its top left
-  // corner there would clash with a detection that's been taken.
+  // corner there is left out, or would clash with a detection that's been taken.
   clashing: List<Bitmap>,
   pub readonly max_matches: Size?,
+  pub readonly left_out: List<Rect>,
   pub readonly detections: List<Detection> = [],
   pub readonly offered: ProofOnly<List<Detection>> = proof_only([]),
   // These are best first, and the first `turns` of them have had their turn.
@@ -34,7 +37,10 @@ pub type Chosen {
   neighbors: Neighbors,
 }
   claim @spacing.is_selection(@detections, @max_matches)
-  claim every detection in @offered { @spacing.accounts_for(@detections, @max_matches, detection) }
+  claim every detection in @offered {
+    @leaves_out(detection) or @spacing.accounts_for(@detections, @max_matches, detection)
+  }
+
   claim @turns <= @rivals.size and every i, rival in @rivals {
     if i < @turns {
       @spacing.accounts_for(@detections, @max_matches, rival)
@@ -57,42 +63,51 @@ pub type Chosen {
   claim @clashing.size == @footprints.size and every i, bits in @clashing {
     bits.width == @width
       and bits.height == @height
-      and shows_clashes(bits, @spacing, @detections, @footprints[i])
+      and shows_clashes(bits, @spacing, @detections, @left_out, @footprints[i])
   }
 
-// Whether a placement is at the place of a detection that's been taken, or overlaps it too much.
+pub spec fn Chosen.leaves_out(self, detection: Detection) -> Bool {
+  is_left_out(@spacing.area(detection), @left_out)
+}
+
+// Whether a placement is left out, or is at the place of a detection that's been taken, or overlaps
+// it too much.
 pub spec fn Chosen.has_clash(self, x: Extent, y: Extent, orientation: Orientation) -> Bool {
-  any taken in @detections { not @spacing.are_apart(taken, placed(x, y, orientation)) }
+  @leaves_out(placed(x, y, orientation))
+    or any taken in @detections { not @spacing.are_apart(taken, placed(x, y, orientation)) }
 }
 
 spec fn shows_clashes(
   bits: Bitmap,
   spacing: Spacing,
   detections: [Detection],
+  left_out: [Rect],
   orientation: Orientation,
 ) -> Bool {
   every x: Extent {
     every y: Extent {
       if x < bits.width and y < bits.height {
         bits.has(x, y)
-          == any taken in detections { not spacing.are_apart(taken, placed(x, y, orientation)) }
+          == (is_left_out(spacing.area(placed(x, y, orientation)), left_out)
+            or any taken in detections { not spacing.are_apart(taken, placed(x, y, orientation)) })
       }
     }
   }
 }
 
-// `width` and `height` are the grid's.
+// `width` and `height` are the grid's. It's for the caller to drop any rivals that are left out.
 pub fn Chosen.new(
   spacing: Spacing,
   width: Extent,
   height: Extent,
   max_matches: Size?,
   take rivals: List<Detection> = [],
+  left_out: [Rect] = [],
 ) -> Chosen {
   claim result.spacing == spacing and result.max_matches == max_matches
   claim result.width == width and result.height == height
   claim result.detections.is_empty() and result.offered.is_empty()
-  claim is_permutation(result.rivals, old rivals)
+  claim is_permutation(result.rivals, old rivals) and result.left_out == left_out
 
   rivals.sort_with(ranks_before)
   var footprints = List<Orientation>(), footprint_of: [Size; 8] = [0; 8]
@@ -110,7 +125,11 @@ pub fn Chosen.new(
     if footprint_of[i] == footprints.size { footprints.push(orientation) }
   }
 
-  clashing = footprints.map(_ => Bitmap.new(width, height))
+  clashing = footprints.map(footprint => {
+    (across, down) = footprint.size_of(spacing.width, spacing.height)
+    corners_left_out(width, height, across, down, left_out)
+  })
+
   neighbors = Neighbors.new(spacing)
   Chosen {
     spacing,
@@ -120,6 +139,7 @@ pub fn Chosen.new(
     footprint_of,
     clashing,
     max_matches,
+    left_out,
     rivals,
     neighbors,
   }
@@ -156,6 +176,9 @@ fn Chosen.footprint(self, orientation: Orientation) -> Size { @footprint_of[Int(
 pub fn Chosen.room(self) -> Size? { @max_matches.map(most => most - @detections.size) }
 
 pub fn Chosen.is_full(self) -> Bool { @max_matches == @detections.size }
+
+// If this is false, no placement is suppressed yet.
+pub fn Chosen.may_suppress(self) -> Bool { not (@detections.is_empty() and @left_out.is_empty()) }
 
 proof fn bits_are_clashes(chosen: Chosen, orientation: Orientation) {
   claim every x in 0..chosen.width {
@@ -227,13 +250,14 @@ pub fn Chosen.has_passed(self, cost: F64) -> Bool {
   @detections.last() is some(latest) and latest.cost > cost
 }
 
-// It has all that `before` had. Whatever else it has is this detection, or a rival that's as good.
+// It has all that `before` had. Whatever else it has is this detection, if that isn't left out, or
+// a rival that's as good.
 pub spec fn Chosen.follows(self, before: Chosen, detection: Detection?) -> Bool {
   (every taken in before.detections { @detections.has(taken) })
     and (if before.is_full() { @detections == before.detections })
     and every taken in @detections {
       before.detections.has(taken)
-        or taken == detection
+        or (taken == detection and not @leaves_out(taken))
         or (@rivals.has(taken) and if detection is some(last) { taken.cost <= last.cost })
     }
 }
@@ -268,7 +292,7 @@ internal fn Chosen.offer(edit self, detection: Detection) {
   }
 
   // This step only makes the proof quicker.
-  prove @spacing.accounts_for(@detections, @max_matches, detection) by {
+  prove @leaves_out(detection) or @spacing.accounts_for(@detections, @max_matches, detection) by {
     prove every taken in @detections { taken.cost <= detection.cost }
     prove @is_full() or @has_clash(detection.x, detection.y, detection.orientation)
     prove every taken: Detection {

@@ -41,6 +41,21 @@ test "it takes what the proved suppression takes, with or without rivals" (seed:
   expect chosen.finish() == expected
 }
 
+test "what's left out is suppressed from the start, and suppresses nothing" {
+  core = Rect { x: 0, y: 0, width: 3, height: 2 }
+  spacing = Spacing { width: 3, height: 2, core, max_overlap: each(0, 10) }
+  left_out = [Rect { x: 62, y: 1, width: 1, height: 1 }, Rect { x: 58, y: 0, width: 0, height: 4 }]
+  var chosen = Chosen.new(spacing, 70, 4, 1, left_out: left_out)
+  expect chosen.suppressed_from(:upright, 58) == 0b11100
+  expect chosen.suppressed_from(:turned_90, 70 + 58) == 0b11000
+  expect chosen.suppressed_from(:upright, 140) == 0
+
+  beside = Detection { cost: 1.0, x: 63, y: 0, orientation: :upright }
+  chosen.offer(Detection { ..beside, cost: 0.0, x: 62 })
+  chosen.offer(beside)
+  expect chosen.finish() == [beside]
+}
+
 test "a run of placements is answered as each is" {
   spacing = Spacing {
     width: 3,

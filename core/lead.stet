@@ -31,9 +31,9 @@ pub inline fn within(x: Int, y: Int, columns: Int, rows: Int) -> u16 {
   open
 }
 
-// Rules out the placements that a match has suppressed, and says whether any are left.
+// Rules out the placements that are suppressed or left out, and says whether any remain.
 pub inline fn Lead.survives(edit self, chosen: Chosen) -> Bool {
-  if not chosen.detections.is_empty() {
+  if chosen.may_suppress() {
     // A lead that overhangs the top or the left is looked up from the edge.
     (x, y) = (max(Int(@x), 0), max(Int(@y), 0))
     var suppressed = chosen.suppressed_square(x, y, @orientation)
