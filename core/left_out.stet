@@ -1,6 +1,7 @@
 // Tells which placements the caller wants left out: those whose whole rectangle shares a cell with
 // one of a list.
 
+import masks
 import ./bitmap { Bitmap }
 import ./grid { Frame, Rect }
 
@@ -9,6 +10,42 @@ internal spec fn is_left_out(area: Frame, left_out: [Rect]) -> Bool {
     max(area.x, rect.x) < min(area.x + area.width, rect.x + rect.width)
       and max(area.y, rect.y) < min(area.y + area.height, rect.y + rect.height)
   }
+}
+
+inline fn shares_a_cell(area: Frame, rect: Rect) -> Bool {
+  (max(area.x, rect.x) < min(area.x + area.width, rect.x + rect.width))
+    & (max(area.y, rect.y) < min(area.y + area.height, rect.y + rect.height))
+}
+
+// Returns just the rectangles that matter to the placements inside `reach`, which are usually none.
+internal fn left_out_near(reach: Frame, left_out: [Rect]) -> List<Rect> {
+  claim every area: Frame {
+    if reach.x <= area.x <= reach.x + reach.width - area.width
+        and reach.y <= area.y <= reach.y + reach.height - area.height {
+      is_left_out(area, result) == is_left_out(area, left_out)
+    }
+  }
+
+  left_out.filter(rect => shares_a_cell(reach, rect))
+}
+
+// Returns a bit for each of the 16 placements from `first` rightward, which is set unless it's left
+// out.
+internal inline fn lanes_left_in(first: Frame, left_out: [Rect]) -> u16 {
+  claim every lane in 0..16 {
+    has_bit(result, lane) == not is_left_out(Frame { ..first, x: first.x + lane }, left_out)
+  }
+
+  var kept = ~u16(0)
+  for i, rect in left_out {
+    invariant every lane in 0..16 {
+      has_bit(kept, lane) == not is_left_out(Frame { ..first, x: first.x + lane }, left_out[..i])
+    }
+
+    kept &= ~masks.bitmask_x16(lane => shares_a_cell(Frame { ..first, x: first.x + lane }, rect))
+  }
+
+  kept
 }
 
 // Returns a bit for each cell of a grid, which is set if a placement of this size would be left out

@@ -105,7 +105,7 @@ fn detect<T: Owned + Copy + Equal>(
   var blocks = count_all(counting, format, least_stretch)
   var chosen = Chosen.new(
     counting.terms.spacing, counting.grid.width, counting.grid.height, counting.terms.max_matches,
-    rivals,
+    rivals, counting.terms.left_out,
   )
   offers.choose(counting, format, edit blocks, edit chosen)
   chosen.finish()

@@ -5,6 +5,7 @@ import masks
 import parallel
 import random
 import ./grid { Frame }
+import ./left_out { lanes_left_in, left_out_near }
 import ./orientation { Orientation }
 import ./scoring { Bar, lanes }
 import ./shortlist { Shortlist }
@@ -40,12 +41,13 @@ internal fn Share.new(compared: Size, percent: SeenPercent) -> Share {
   Share { compared, least: (percent * compared).ceil_div(100) }
 }
 
-// The detection qualifies, and is true of the grid.
+// The detection qualifies, isn't left out, and is true of the grid.
 internal spec fn is_rival(viewer: any Viewer, terms: Terms, share: Share, each: Detection) -> Bool {
   seen = share.compared - each.unseen
   terms.orientations.has(each.orientation)
     and each.cost <= terms.max_cost
     and seen >= share.least
+    and not terms.leave_out(each)
     and viewer.sees(each.x, each.y, each.orientation, each.cost, seen)
 }
 
@@ -154,11 +156,17 @@ fn scan_job(
     Bar { cost: terms.max_cost, seen: share.least }
   }
 
+  side = max(terms.spacing.width, terms.spacing.height)
+  reach = Frame { x: job.x, y: job.y, width: job_width + lanes + side, height: side }
+  near = left_out_near(reach, terms.left_out)
   var found = List<Detection>()
   for Range { orientation, corners } in ranges {
     if job.y < corners.y or job.y >= corners.y + corners.height { continue }
+    (width, height) = orientation.size_of(terms.spacing.width, terms.spacing.height)
     for left in max(job.x, corners.x)..min(job.x + job_width, corners.x + corners.width) by lanes {
-      var open = u64(viewer.sift(left, job.y, orientation, bar))
+      left_in = lanes_left_in(Frame { x: left, y: job.y, width, height }, near)
+      if left_in == 0 { continue }
+      var open = u64(left_in & viewer.sift(left, job.y, orientation, bar))
       while open != 0 {
         x = left + masks.first_set_bit(open)
         open = masks.clear_first_set_bit(open)

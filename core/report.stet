@@ -4,6 +4,7 @@ part proofs/report
 
 import parallel
 import ./grid { Frame, Grid, Rect }
+import ./left_out { is_left_out }
 import ./orientation { Orientation }
 import ./suppression { Detection, Percent, is_apart }
 import ./template { Template }
@@ -182,7 +183,7 @@ pub spec fn is_whole<T: Owned + Copy + Equal>(
 }
 
 // A placement that has this score is reported, or is too close to a match that's as good, or is no
-// better than any in a list that's full.
+// better than any in a list that's full, or is one that the caller leaves out.
 pub spec fn accounts_for<T: Owned + Copy + Equal>(
   matches: [Match],
   template: Template<T>,
@@ -201,6 +202,7 @@ pub spec fn accounts_for<T: Owned + Copy + Equal>(
     or (options.max_matches is some(most)
       and matches.size == most
       and every found in matches { best.is_as_good(found.score, score) })
+    or is_left_out(area, options.leave_out)
 }
 
 pub type Best = lowest | highest

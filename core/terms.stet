@@ -1,6 +1,7 @@
 // What a search has to return, apart from anything that depends on the values of the cells.
 
-import ./grid { Grid }
+import ./grid { Grid, Rect }
+import ./left_out { is_left_out }
 import ./orientation { Orientation }
 import ./suppression { Detection, Percent, Spacing }
 import ./template { Template }
@@ -17,6 +18,8 @@ pub data Options {
   // The least share of the template's compared cells that have to be seen. With it, the template
   // may overhang the grid, and a search over numbers passes over each NaN and infinity.
   min_seen_percent: SeenPercent? = none,
+  // No match's rectangle shares a cell with any of these, even a masked one or one beyond the edge.
+  leave_out: List<Rect> = [],
 }
 
 pub data Terms {
@@ -28,6 +31,7 @@ pub data Terms {
   orientations: List<Orientation>,
   max_cost: F64,
   max_matches: Size?,
+  left_out: List<Rect> = [],
 }
 
 pub fn Terms.new<T: Owned + Copy + Equal>(
@@ -51,6 +55,7 @@ pub fn Terms.new<T: Owned + Copy + Equal>(
     orientations: template.distinct_orientations(options.orientations),
     max_cost,
     max_matches: options.max_matches,
+    left_out: options.leave_out,
   }
 }
 
@@ -65,7 +70,12 @@ pub spec fn Terms.are_for<T: Owned + Copy + Equal>(
     and (@spacing.core.y, @spacing.core.y + @spacing.core.height) == template.compared_rows()
     and @spacing.max_overlap == options.max_overlap_percent
     and @max_matches == options.max_matches
+    and @left_out == options.leave_out
     and every orientation in @orientations { options.orientations.has(orientation) }
+}
+
+pub spec fn Terms.leave_out(self, detection: Detection) -> Bool {
+  is_left_out(@spacing.area(detection), @left_out)
 }
 
 // Whether a detection is whole, in one of the orientations, and meets the limit.

@@ -1,7 +1,7 @@
 import patches { Options, find_by_correlation, find_by_squared_difference }
 import random { Rng }
 import ./model { Scene }
-import ./scenes { any_scene, grid_of, partly_seen, random_scene, template_of }
+import ./scenes { any_scene, grid_of, leaving_out, partly_seen, random_scene, template_of }
 import ./ways { Metric, Way }
 
 test "a search by mismatches agrees with the plain one" (seed: u64) {
@@ -16,6 +16,14 @@ test "a search by mismatches agrees about partly seen places" (seed: u64) {
   set_time_limit(120s)
   var rng = random.new(seed)
   scene = partly_seen(edit rng, any_scene(edit rng))
+  limit = rng.below(9)
+  expect Way.as_called.find(:mismatches, scene, F64(limit)) == model.by_mismatches(scene, limit)
+}
+
+test "a search by mismatches agrees when places are left out" (seed: u64) {
+  set_time_limit(120s)
+  var rng = random.new(seed)
+  scene = leaving_out(edit rng, any_scene(edit rng))
   limit = rng.below(9)
   expect Way.as_called.find(:mismatches, scene, F64(limit)) == model.by_mismatches(scene, limit)
 }

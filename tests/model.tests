@@ -40,8 +40,8 @@ fn picture_of(pattern: Rows, orientation: Orientation) -> Picture {
   picture
 }
 
-// Lists every placement that sees enough, by how much it sees, and then by row, column and
-// orientation.
+// Lists every placement that sees enough and isn't left out, by how much it sees, and then by row,
+// column and orientation.
 pub fn placements(scene: Scene, sees_odd_values: Bool = false) -> List<Placement> {
   pictures = Orientation.all.map(orientation => picture_of(scene.pattern, orientation))
   (columns, rows) = (scene.grid[0].size, scene.grid.size)
@@ -58,6 +58,8 @@ pub fn placements(scene: Scene, sees_odd_values: Bool = false) -> List<Placement
         height = min(y + outline.height, rows) - top
         if width <= 0 or height <= 0 { continue }
         if percent is none and (width < outline.width or height < outline.height) { continue }
+
+        if is_left_out(outline, scene.options) { continue }
 
         (compared, inside) = cells_at(scene, pictures[i], x, y)
         pairs = inside.filter(pair => sees_odd_values or pair.found.is_finite())
@@ -107,6 +109,13 @@ pub fn shared_cells(a: Outline, b: Outline) -> Int {
   }
 
   count
+}
+
+pub fn is_left_out(outline: Outline, options: Options) -> Bool {
+  options.leave_out.any(rect => {
+    Rect { x, y, width, height } = rect
+    shared_cells(outline, Outline { x, y, width, height }) > 0
+  })
 }
 
 fn compared_bounds(placement: Placement) -> List<Int?> {

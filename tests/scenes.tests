@@ -1,6 +1,6 @@
 // Random searches, for the package and the plain model to share.
 
-import patches { Grid, Options, Orientation, Percent, Template }
+import patches { Grid, Options, Orientation, Percent, Rect, Template }
 import random { Rng }
 import ./model { Rows, Scene }
 
@@ -65,6 +65,21 @@ pub fn partly_seen(edit rng: Rng, take scene: Scene) -> Scene {
       }
     }
   }
+
+  scene
+}
+
+// Leaves out a few rectangles, of which some are empty, vast, or beyond the grid. Half of the time,
+// it also lets the template be partly seen.
+pub fn leaving_out(edit rng: Rng, take scene: Scene) -> Scene {
+  if rng.chance(0.5) { scene = partly_seen(edit rng, scene) }
+  lengths = [0, 1, 1, 1, 2, 3, 5, 20, 1 << 56]
+  scene.options.leave_out = List.filled_by(1 + rng.below(5), _ => Rect {
+    x: rng.below(scene.grid[0].size + 4),
+    y: rng.below(scene.grid.size + 4),
+    width: lengths[rng.below(lengths.size)],
+    height: lengths[rng.below(lengths.size)],
+  })
 
   scene
 }
