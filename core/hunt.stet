@@ -68,6 +68,7 @@ type Hunt {
   is_costly: Bool,
 }
   claim @chosen.spacing == @terms.spacing and @chosen.max_matches == @terms.max_matches
+  claim @chosen.left_out == @terms.left_out
   claim every detection in @chosen.detections {
     @terms.allow(detection) or @chosen.rivals.has(detection)
   }
@@ -118,7 +119,9 @@ internal fn run<S: Scorer>(
     limit: gauge.rank_of_cost(terms.max_cost, grid.height),
     orientations,
     closeups: Closeups.new(gauge, orientations),
-    chosen: Chosen.new(terms.spacing, grid.width, grid.height, terms.max_matches, rivals),
+    chosen: Chosen.new(
+      terms.spacing, grid.width, grid.height, terms.max_matches, rivals, terms.left_out,
+    ),
     patience,
     capacity: 16 * effort.patience + placements / 200,
     is_costly: gauge.mask.cells.size >= effort.costly,
@@ -414,7 +417,7 @@ fn Hunt.report_while(edit self, is_sure: fn(Gauge, Detection) -> Bool) {
 
   while not @has_given_up and @scored.peek() is some(best) and is_sure(@gauge, best) {
     // Only a wrong bound or lead could bring this about, and the plain search needs neither.
-    if @chosen.has_passed(best.cost) or not @terms.allow(best) {
+    if @chosen.has_passed(best.cost) or not @terms.would_allow(best) {
       @has_given_up = true
       return
     }

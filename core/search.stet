@@ -4,7 +4,9 @@
 part proofs/search
 
 import parallel
-import ./grid { Grid }
+import ./bitmap { Bitmap }
+import ./grid { Frame, Grid, Rect }
+import ./left_out { corners_left_out, is_left_out }
 import ./numbers { values_under }
 import ./orientation { Orientation }
 import ./scoring { Costs, Scorer, Scoring, lanes, values_at }
@@ -34,6 +36,15 @@ type Layout {
   height: Size,
   // How far each compared cell is from the top left corner, in the grid's list of cells.
   offsets: List<Size>,
+  // A bit for each corner at which it's left out, if the caller leaves out anything.
+  left_out: Bitmap?,
+}
+
+// Returns a bit for each of the placements from (x, y) rightward, which is set if it's left out.
+inline fn Layout.lanes_left_out(self, x: Size, y: Size) -> u16 {
+  claim every lane in 0..lanes { has_bit(result, lane) == @leaves_out(x + lane, y) }
+
+  if @left_out is some(bits) { u16.wrap(bits.run_from(y * bits.width + x)) } else { 0 }
 }
 
 // Returns the detections to report, best first, out of the whole placements and the rivals.
@@ -56,13 +67,14 @@ internal fn run<S: Scorer>(
   (grid, scorer) = (scoring.grid, scoring.scorer)
   if terms.max_matches == 0 or grid.cells.is_empty() { return [] }
   layouts = terms.orientations.map(
-    orientation => lay_out(scoring.template, scoring.cells, orientation, grid.width)
+    orientation => lay_out(scoring.template, scoring.cells, orientation, grid, terms.left_out)
   )
 
   prove every each: Detection {
     is_true(grid, layouts, scorer, each)
       == (terms.have_placement(each.x, each.y, each.orientation)
         and each.unseen == 0
+        and not terms.leave_out(each)
         and scoring.is_exact(each))
   } by {
     prove every layout in layouts {
@@ -181,7 +193,7 @@ fn scan_job(
   found
 }
 
-// Adds the placements from (x, y) rightward that are within the limit.
+// Adds the placements from (x, y) rightward that are within the limit, and aren't left out.
 inline fn scan_block(
   grid: Grid<F64>,
   layout: Layout,
@@ -204,6 +216,8 @@ inline fn scan_block(
     }
   }
 
+  left_out = layout.lanes_left_out(x, y)
+  if left_out == ~u16(0) { return }
   costs = score_block(grid, layout, x, y, limit, scorer) else return
   for lane in 0..min(lanes, grid.width - layout.width + 1 - x) {
     invariant every each: Detection {
@@ -216,7 +230,7 @@ inline fn scan_block(
     }
 
     cost = costs[lane]
-    if cost <= limit {
+    if cost <= limit and (left_out >> lane) & 1 == 0 {
       found.push(Detection { cost, x: x + lane, y, orientation: layout.orientation })
     }
   }
@@ -226,24 +240,38 @@ fn lay_out(
   template: Template<F64>,
   order: [Cell<F64>],
   orientation: Orientation,
-  grid_width: Size,
+  grid: Grid<F64>,
+  left_out: [Rect],
 ) -> Layout {
-  claim result.orientation == orientation and result.suits(grid_width)
+  claim result.orientation == orientation and result.suits(grid.width)
   claim (result.width, result.height)
     == orientation.size_of(template.cells.width, template.cells.height)
   claim result.offsets.size == order.size and every i, cell in order {
     (x, y) = template.landing(cell.x, cell.y, orientation)
-    result.offsets[i] == y * grid_width + x
+    result.offsets[i] == y * grid.width + x
+  }
+
+  claim every x in 0..grid.width {
+    every y in 0..grid.height {
+      result.leaves_out(x, y)
+        == is_left_out(Frame { x, y, width: result.width, height: result.height }, left_out)
+    }
   }
 
   (width, height) = orientation.size_of(template.cells.width, template.cells.height)
   var offsets = List<Size>()
   for cell in order {
     (x, y) = template.position(cell, orientation)
-    offsets.push(y * grid_width + x)
+    offsets.push(y * grid.width + x)
   }
 
-  Layout { orientation, width, height, offsets }
+  corners = if left_out.is_empty() {
+    none
+  } else {
+    corners_left_out(grid.width, grid.height, width, height, left_out)
+  }
+
+  Layout { orientation, width, height, offsets, left_out: corners }
 }
 
 // Scores the placements from (x, y) rightward. Lanes that run off the grid's right edge read

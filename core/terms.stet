@@ -78,8 +78,12 @@ pub spec fn Terms.leave_out(self, detection: Detection) -> Bool {
   is_left_out(@spacing.area(detection), @left_out)
 }
 
+pub spec fn Terms.allow(self, detection: Detection) -> Bool {
+  @would_allow(detection) and not @leave_out(detection)
+}
+
 // Whether a detection is whole, in one of the orientations, and meets the limit.
-pub fn Terms.allow(self, detection: Detection) -> Bool {
+pub fn Terms.would_allow(self, detection: Detection) -> Bool {
   @have_placement(detection.x, detection.y, detection.orientation)
     and detection.unseen == 0
     and detection.cost <= @max_cost
@@ -96,6 +100,7 @@ pub spec fn Terms.allow_partial(
     and 100 * (compared - detection.unseen) >= percent * compared
     and @orientations.has(detection.orientation)
     and detection.cost <= @max_cost
+    and not @leave_out(detection)
 }
 
 pub fn Terms.have_placement(self, x: Int, y: Int, orientation: Orientation) -> Bool {

@@ -40,6 +40,12 @@ test "a search by squared difference agrees about partly seen places" (seed: u64
   check_squared_difference(partly_seen(edit rng, any_scene(edit rng)), edit rng)
 }
 
+test "a search by squared difference agrees when places are left out" (seed: u64) {
+  set_time_limit(120s)
+  var rng = random.new(seed)
+  check_squared_difference(leaving_out(edit rng, any_scene(edit rng)), edit rng)
+}
+
 fn check_squared_difference(scene: Scene, edit rng: Rng) {
   limit = if rng.chance(0.3) { F64.infinity() } else { F64(rng.below(60)) }
   tolerance = F64(rng.below(3))
@@ -85,6 +91,14 @@ test "a search by correlation agrees about partly seen places" (seed: u64) {
   set_time_limit(120s)
   var rng = random.new(seed)
   scene = partly_seen(edit rng, any_scene(edit rng))
+  limit = [-1.0, -0.5, 0.0, 0.25, 0.5, 0.75, 0.9, 1.0][rng.below(8)]
+  check_correlation(scene, limit, [0.0, 0.0, 0.5, 1.0, 3.0, F64.infinity()][rng.below(6)])
+}
+
+test "a search by correlation agrees when places are left out" (seed: u64) {
+  set_time_limit(120s)
+  var rng = random.new(seed)
+  scene = leaving_out(edit rng, any_scene(edit rng))
   limit = [-1.0, -0.5, 0.0, 0.25, 0.5, 0.75, 0.9, 1.0][rng.below(8)]
   check_correlation(scene, limit, [0.0, 0.0, 0.5, 1.0, 3.0, F64.infinity()][rng.below(6)])
 }

@@ -1,4 +1,8 @@
-import patches { Match, Options, Orientation, Rect, Template, find_by_mismatches, text_grid }
+import patches {
+  Difference, Grid, Match, Options, Orientation, Rect, Template, find_by_correlation,
+  find_by_mismatches, find_by_squared_difference, text_grid,
+}
+import random
 
 fn rect(width: Size, height: Size, x: Size, y: Size) -> Rect { Rect { x, y, width, height } }
 
@@ -65,4 +69,45 @@ test "so does a cell that hangs over the edge" {
 test "a match that's left out suppresses nothing" {
   expect corners(copies("AAA", "AA", without([]))) == [(0, 0)]
   expect corners(copies("AAA", "AA", without([rect(1, 1, 0, 0)]))) == [(1, 0)]
+}
+
+fn row(take cells: List<F64>) -> Grid<F64> { Grid<F64>.new(cells.size, 1, cells) }
+
+fn best_elsewhere() -> Options { Options { ..without([rect(3, 1, 0, 0)]), max_matches: 1 } }
+
+test "the best squared difference elsewhere is found" {
+  grid = row([1.0, 2.0, 3.0, 50.0, 1.0, 2.0, 4.0, 50.0, 1.0, 2.0, 5.0])
+  template = Template<F64>.new(row([1.0, 2.0, 3.0]))
+  matches = find_by_squared_difference(grid, template, 10.0, best_elsewhere())
+  expect corners(matches) == [(4, 0)] and matches[0].score == 1.0
+  expect matches[0].differences == [Difference { x: 6, y: 0, template_x: 2, template_y: 0 }]
+}
+
+test "so is the best correlation" {
+  grid = row([1.0, 5.0, 2.0, 0.0, 110.0, 150.0, 120.0])
+  template = Template<F64>.new(row([1.0, 5.0, 2.0]))
+  matches = find_by_correlation(grid, template, 0.9, best_elsewhere())
+  expect corners(matches) == [(4, 0)] and matches[0].score == 1.0
+  expect matches[0].differences == []
+}
+
+test "a large search gives the next five copies when the first three are left out" {
+  set_time_limit(120s)
+  var rng = random.new(1)
+  var cells = List.filled_by(400 * 300, _ => rng.float())
+  pattern = Grid<F64>.filled_by(24, 24, (_, _) => rng.float())
+  for x in 10..=280 by 30 {
+    for i, value in pattern.cells { cells[(100 + i / 24) * 400 + x + i % 24] = value }
+  }
+
+  (grid, template) = (Grid<F64>.new(400, 300, cells), Template<F64>.new(pattern))
+  options = Options { max_matches: 5, leave_out: [rect(84, 24, 10, 100)] }
+  matches = if each(true, false) {
+    find_by_squared_difference(grid, template, 0.0, options)
+  } else {
+    find_by_correlation(grid, template, 0.999, options)
+  }
+
+  expect corners(matches) == [(100, 100), (130, 100), (160, 100), (190, 100), (220, 100)]
+  expect matches.all(found => found.orientation is :upright)
 }

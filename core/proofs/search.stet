@@ -9,6 +9,10 @@ spec fn Layout.suits(self, grid_width: Size) -> Bool {
     and every offset in @offsets { offset < (@height - 1) * grid_width + @width }
 }
 
+spec fn Layout.leaves_out(self, x: Int, y: Int) -> Bool {
+  @left_out is some(bits) and bits.has(x, y)
+}
+
 spec fn job_of(grid: Grid<F64>, detection: Detection) -> Int {
   detection.y * grid.width.ceil_div(job_width) + detection.x / job_width
 }
@@ -24,7 +28,7 @@ spec fn is_due(
   scorer.abandons_surely() and is_true(grid, layouts, scorer, detection) and detection.cost <= limit
 }
 
-// The detection is whole in one of the layouts, and has its exact cost.
+// The detection is whole in one of the layouts, isn't left out, and has its exact cost.
 spec fn is_true(
   grid: Grid<F64>,
   layouts: [Layout],
@@ -39,6 +43,7 @@ spec fn Layout.has(self, grid: Grid<F64>, scorer: any Scorer, detection: Detecti
     and 0 <= detection.x <= grid.width - @width
     and 0 <= detection.y <= grid.height - @height
     and detection.unseen == 0
+    and not @leaves_out(detection.x, detection.y)
     and detection.cost
       == scorer.cost_of(values_at(grid.cells, @offsets, detection.y * grid.width + detection.x))
 }
