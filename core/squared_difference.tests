@@ -54,16 +54,29 @@ test "impatient hunts often do hand over, and often don't" {
   expect outcomes.count(each => each == true) >= 8 and outcomes.count(each => each == false) >= 8
 }
 
-fn usual_hunt(grid: Grid<F64>, template: Template<F64>) -> List<Detection>? {
+fn usual_hunt(
+  grid: Grid<F64>,
+  template: Template<F64>,
+  leave_out: [Rect] = [],
+) -> List<Detection>? {
   cells = extremes_first(template)
   scorer = Squares { values: cells.map(cell => cell.value) }
-  terms = Terms.new(grid, template, Options { max_matches: 4 }, F64.max_value())
+  terms = Terms.new(grid, template, Options { max_matches: 4, leave_out }, F64.max_value())
   hunt.run(:squares, Scoring { grid, template, cells, scorer }, terms, Effort {})
 }
 
 test "the large scene of the tests of the rules is hunted to its end" {
   scene = scenes.large_scene()
   expect usual_hunt(scenes.grid_of(scene), scenes.template_of(scene))?.size == 4
+}
+
+test "a hunt isn't put off by masses of ties that are left out" {
+  set_time_limit(120s)
+  var rng = random.new(1)
+  grid = Grid<F64>.filled_by(160, 100, (x, _) => if x < 100 { 0.5 } else { 9.0 * rng.float() })
+  template = Template<F64>.new(Grid<F64>.filled_by(24, 24, (_, _) => rng.float()))
+  expect usual_hunt(grid, template) is none
+  expect usual_hunt(grid, template, [Rect { x: 0, y: 0, width: 100, height: 100 }])?.size == 4
 }
 
 test "a hunt that meets masses of ties after its first match hands over, and loses nothing" {

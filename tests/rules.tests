@@ -4,7 +4,7 @@
 import patches { Corner, Difference, Match, Options, Rect }
 import random { Rng }
 import ./model { Scene }
-import ./scenes { any_scene, large_scene, partly_seen }
+import ./scenes { any_scene, large_scene, leaving_out, partly_seen }
 import ./ways { Metric, Way }
 
 const odd_values = [F64.nan(), F64.infinity(), -F64.max_value(), 1e300, 1e-300, 5e-324, -0.0, 0.1]
@@ -63,6 +63,13 @@ test "nor does it when places may be partly seen" (metric: Metric, way: Way, see
   set_time_limit(120s)
   var rng = random.new(seed)
   scene = partly_seen(edit rng, awkward_scene(edit rng))
+  check_abandoning(way, metric, with_max_matches(scene, none))
+}
+
+test "nor does it when places are left out" (metric: Metric, way: Way, seed: u64) {
+  set_time_limit(120s)
+  var rng = random.new(seed)
+  scene = leaving_out(edit rng, awkward_scene(edit rng))
   check_abandoning(way, metric, with_max_matches(scene, none))
 }
 
@@ -186,6 +193,37 @@ test "a place that's fully seen scores as it does without the option, even if it
   scene.options.min_seen_percent = 100
   overhanging = Way.as_called.find(metric, scene).map(found => shifted(found, 0, 0))
   expect expected.all(found => overhanging.has(found))
+}
+
+// With any overlap allowed and nothing masked, only a match at the very same place suppresses.
+fn check_leaving_out(way: Way, metric: Metric, take scene: Scene) {
+  scene.ignore = scene.ignore.map(row => row.map(_ => false))
+  scene.options = Options { ..scene.options, max_matches: none, max_overlap_percent: 100 }
+  all = way.find(metric, Scene { ..scene, options: Options { ..scene.options, leave_out: [] } })
+  expect way.find(metric, scene)
+    == all.filter(found => not model.is_left_out(model.outline_of(scene, found), scene.options))
+}
+
+test "leaving places out changes nothing about the others" (metric: Metric, way: Way, seed: u64) {
+  set_time_limit(120s)
+  var rng = random.new(seed)
+  check_leaving_out(way, metric, leaving_out(edit rng, awkward_scene(edit rng)))
+}
+
+test "nor does it near where a wide grid is split into jobs" {
+  set_time_limit(120s)
+  var rng = random.new(1)
+  cell = Rect { x: each(250..275), y: 0, width: 1, height: 1 }
+  check_leaving_out(:as_called, each(Metric.mismatches, :squared_difference), Scene {
+    grid: List.filled_by(1, _ => List.filled_by(280, _ => F64(rng.below(3)))),
+    pattern: [[0.0, 1.0, 2.0], [1.0, 1.0, 0.0]],
+    ignore: List.filled(2, List.filled(3, false)),
+    options: Options {
+      orientations: [:upright, :turned_90],
+      min_seen_percent: 1,
+      leave_out: [cell],
+    },
+  })
 }
 
 test "the rules hold in a grid that's large enough for the public searches to hunt in" {

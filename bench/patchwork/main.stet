@@ -2,7 +2,8 @@
 // different zones. They're large enough for many jobs and several sweeps, so this needs an
 // optimized build. The arguments are the first seed, and the one after the last.
 //
-// One grid in 20 is also searched for partly seen patches, with and without abandoning any.
+// One grid in 20 is also searched for partly seen patches, with and without abandoning any. One
+// in 10 is searched again with places left out.
 
 import patches { Grid, Match, Options, Orientation, Rect, Template }
 import random { Rng }
@@ -164,9 +165,22 @@ fn Search.run(self, limit: F64?, effort: Effort) -> List<Match> {
   }
 }
 
-fn hunts_agree(seed: Int) -> Bool {
+// Leaves out the best match, and a few dozen other rectangles at most.
+fn Search.leave_some_out(edit self, edit rng: Rng) {
+  best = @run(none, Effort {}).first_items(1).map(found => found.area)
+  longest = one_of(edit rng, [3, 30, 300])
+  @options.leave_out = best + List.filled_by(one_of(edit rng, [0, 3, 40]), _ => Rect {
+    x: rng.below(@grid.width + 5),
+    y: rng.below(@grid.height + 5),
+    width: rng.below(longest),
+    height: rng.below(longest),
+  })
+}
+
+fn hunts_agree(seed: Int, leaves_out: Bool) -> Bool {
   var rng = random.new(seed), limit: F64? = none
-  search = random_search(edit rng) else return true
+  var search = random_search(edit rng) else return true
+  if leaves_out { search.leave_some_out(edit rng) }
   for _ in 0..2 {
     plain = search.run(limit, Effort { least_work: 1 << 56 })
     dogged = Effort {
@@ -216,7 +230,12 @@ fn main() -> u8 {
       code = 1
     }
 
-    if hunts_agree(seed) { continue }
+    if seed % 10 == 0 and not hunts_agree(seed, leaves_out: true) {
+      Log.line("with seed {seed} and places left out, a hunt differs from the plain search")
+      code = 1
+    }
+
+    if hunts_agree(seed, leaves_out: false) { continue }
     Log.line("with seed {seed}, a hunt differs from the plain search")
     code = 1
   }
