@@ -95,6 +95,21 @@ partly 0% missing, correlation: 10 matches, 10142571854942494293
 partly 1% missing, squares: 10 matches, 5366238390702890720
 partly 1% missing, correlation: 10 matches, 5727089270116893157
 partly cut rooms: 342 matches, 15095941173289291928
+known photo squares, less 0: 10 matches, 225076839153364002
+known photo squares, less 1: 10 matches, 13813016945497570913
+known photo squares, less 48: 10 matches, 6057876850194929442
+known photo correlation, less 0: 10 matches, 4846401862331210667
+known photo correlation, less 1: 10 matches, 17323245209023289148
+known photo correlation, less 48: 10 matches, 7509128122383113801
+known heat squares, less 0: 10 matches, 2171748193126388601
+known heat squares, less 1: 10 matches, 8371844709731726863
+known heat squares, less 48: 10 matches, 15045382523072826118
+known heat correlation, less 0: 10 matches, 10142571854942494293
+known heat correlation, less 1: 10 matches, 14076049009477454706
+known heat correlation, less 48: 10 matches, 8239491326982620395
+known rooms, less 0: 256 matches, 3702055142885468293
+known rooms, less 1: 255 matches, 15016554884488785553
+known rooms, less 48: 208 matches, 13258472774703310929
 odd 1000 of 12 by 12, squares: 2 matches, 2229155829183380186
 odd 1000 of 12 by 12, correlation: 1 matches, 12118642725342071690
 odd 100 of 60 by 60, squares: 1 matches, 707415556665493213

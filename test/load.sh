@@ -1,7 +1,7 @@
 #!/bin/sh
 # Runs the searches in bench/load on an optimized build. load.expected has the digests of what they
 # returned before the package was tuned, when every placement went through the plain search.
-# The `partly` searches came later, and their digests are from when they were added.
+# The `partly` and `known` searches came later, and their digests are from when they were added.
 set -e
 stet build bench/load/main.stet -o tmp/load
 tmp/load > tmp/load.times

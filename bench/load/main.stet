@@ -2,6 +2,7 @@
 // with them, and `odd` runs some tiny and unusual searches instead.
 
 import patches { Grid, Match, Options, Template }
+import ./known
 import ./odd
 import ./partly
 import ./scenery { Outline }
@@ -68,6 +69,7 @@ fn main() {
   if watch.wants("heat") { search_selections(edit watch, "heat", scenery.heat_map()) }
   if watch.wants("tiles") { search_tiles(edit watch) }
   if watch.wants("partly") { partly.search(edit watch) }
+  if watch.wants("known") { known.search(edit watch) }
   if watch.only.starts_with("odd") { odd.search(edit watch) }
   Console.print("In all: {watch.total.ms()} ms")
 }
