@@ -53,6 +53,7 @@ pub fn find_by_mismatches<T: Owned + Copy + Equal>(
   claim if options.max_matches is some(most) { result.size <= most }
   claim report.are_distinct(result, template, options.max_overlap_percent)
   claim report.compare_different_cells(result, template)
+  claim report.keep_clear_of(result, template, options.leave_out)
   claim every i in 1..result.size { result[i - 1].score <= result[i].score }
   claim every found in result {
     report.is_placement(grid, template, compared_cells(template).size, options, found)
@@ -99,6 +100,7 @@ pub fn find_by_squared_difference(
   }
 
   claim if succeeds { report.compare_different_cells(result, template) }
+  claim if succeeds { report.keep_clear_of(result, template, options.leave_out) }
   claim if succeeds {
     every i in 1..result.size { result[i - 1].score <= result[i].score }
   }
@@ -169,6 +171,7 @@ pub fn find_by_correlation(
   }
 
   claim if succeeds { report.compare_different_cells(result, template) }
+  claim if succeeds { report.keep_clear_of(result, template, options.leave_out) }
   claim if succeeds {
     every i in 1..result.size { result[i - 1].score >= result[i].score }
   }

@@ -37,6 +37,7 @@ pub type Chosen {
   neighbors: Neighbors,
 }
   claim @spacing.is_selection(@detections, @max_matches)
+  claim every taken in @detections { not @leaves_out(taken) or @rivals.has(taken) }
   claim every detection in @offered {
     @leaves_out(detection) or @spacing.accounts_for(@detections, @max_matches, detection)
   }
@@ -250,14 +251,13 @@ pub fn Chosen.has_passed(self, cost: F64) -> Bool {
   @detections.last() is some(latest) and latest.cost > cost
 }
 
-// It has all that `before` had. Whatever else it has is this detection, if that isn't left out, or
-// a rival that's as good.
+// It has all that `before` had. Whatever else it has is this detection, or a rival that's as good.
 pub spec fn Chosen.follows(self, before: Chosen, detection: Detection?) -> Bool {
   (every taken in before.detections { @detections.has(taken) })
     and (if before.is_full() { @detections == before.detections })
     and every taken in @detections {
       before.detections.has(taken)
-        or (taken == detection and not @leaves_out(taken))
+        or taken == detection
         or (@rivals.has(taken) and if detection is some(last) { taken.cost <= last.cost })
     }
 }
@@ -319,7 +319,7 @@ fn Chosen.offer_rival(edit self) {
 }
 
 inline fn Chosen.keep(edit self, detection: Detection) {
-  proved require not @is_full()
+  proved require not @is_full(), not @leaves_out(detection) or @rivals.has(detection)
   proved require every taken in @detections {
     taken.cost <= detection.cost and @spacing.are_apart(taken, detection)
   }

@@ -40,6 +40,7 @@ pub fn find(
   }
 
   claim if succeeds { report.compare_different_cells(result, template) }
+  claim if succeeds { report.keep_clear_of(result, template, options.leave_out) }
   claim if succeeds {
     every i in 1..result.size { result[i - 1].score >= result[i].score }
   }

@@ -4,11 +4,27 @@
 import masks
 import ./bitmap { Bitmap }
 import ./grid { Frame, Rect }
+import ./suppression { Coordinate }
 
 internal spec fn is_left_out(area: Frame, left_out: [Rect]) -> Bool {
   any rect in left_out {
     max(area.x, rect.x) < min(area.x + area.width, rect.x + rect.width)
       and max(area.y, rect.y) < min(area.y + area.height, rect.y + rect.height)
+  }
+}
+
+internal spec fn has_cell(rect: Rect, x: Int, y: Int) -> Bool {
+  rect.x <= x < rect.x + rect.width and rect.y <= y < rect.y + rect.height
+}
+
+// The claims that nothing is missed excuse what's left out, so that has to be no more than was
+// asked.
+pub proof fn left_out_means_sharing_a_cell(area: Frame, left_out: [Rect]) {
+  claim if is_left_out(area, left_out) {
+    any rect in left_out {
+      (x, y) = (max(area.x, rect.x), max(area.y, rect.y))
+      has_cell(rect, x, y) and x < area.x + area.width and y < area.y + area.height
+    }
   }
 }
 
@@ -29,20 +45,26 @@ internal fn left_out_near(reach: Frame, left_out: [Rect]) -> List<Rect> {
   left_out.filter(rect => shares_a_cell(reach, rect))
 }
 
-// Returns a bit for each of the 16 placements from `first` rightward, which is set unless it's left
+// Returns a bit for each of the 16 placements from (x, y) rightward, which is set unless it's left
 // out.
-internal inline fn lanes_left_in(first: Frame, left_out: [Rect]) -> u16 {
+internal inline fn lanes_left_in(
+  x: Coordinate,
+  y: Coordinate,
+  width: Size,
+  height: Size,
+  left_out: [Rect],
+) -> u16 {
   claim every lane in 0..16 {
-    has_bit(result, lane) == not is_left_out(Frame { ..first, x: first.x + lane }, left_out)
+    has_bit(result, lane) == not is_left_out(Frame { x: x + lane, y, width, height }, left_out)
   }
 
   var kept = ~u16(0)
   for i, rect in left_out {
     invariant every lane in 0..16 {
-      has_bit(kept, lane) == not is_left_out(Frame { ..first, x: first.x + lane }, left_out[..i])
+      has_bit(kept, lane) == not is_left_out(Frame { x: x + lane, y, width, height }, left_out[..i])
     }
 
-    kept &= ~masks.bitmask_x16(lane => shares_a_cell(Frame { ..first, x: first.x + lane }, rect))
+    kept &= ~masks.bitmask_x16(lane => shares_a_cell(Frame { x: x + lane, y, width, height }, rect))
   }
 
   kept

@@ -33,6 +33,7 @@ pub fn find<T: Owned + Copy + Equal>(
   claim if options.max_matches is some(most) { result.size <= most }
   claim report.are_distinct(result, template, options.max_overlap_percent)
   claim report.compare_different_cells(result, template)
+  claim report.keep_clear_of(result, template, options.leave_out)
   claim every i in 1..result.size { result[i - 1].score <= result[i].score }
   claim every found in result {
     report.is_placement(grid, template, compared_cells(template).size, options, found)
@@ -93,11 +94,12 @@ fn detect<T: Owned + Copy + Equal>(
   proved require counting.template.has_cells(counting.cells)
   claim terms.spacing.is_selection(result, terms.max_matches)
   claim every detection in result {
-    is_exact(counting, format, detection) or rivals.has(detection)
+    (is_exact(counting, format, detection) and not terms.leave_out(detection))
+      or rivals.has(detection)
   }
 
   claim every other: Detection {
-    if is_exact(counting, format, other) {
+    if is_exact(counting, format, other) and not terms.leave_out(other) {
       terms.spacing.accounts_for(result, terms.max_matches, other)
     }
   }

@@ -37,7 +37,8 @@ pub spec fn cover_detection<T: Owned + Copy + Equal>(
 }
 
 pub spec fn accounts_for(chosen: Chosen, detection: Detection) -> Bool {
-  chosen.spacing.accounts_for(chosen.detections, chosen.max_matches, detection)
+  chosen.leaves_out(detection)
+    or chosen.spacing.accounts_for(chosen.detections, chosen.max_matches, detection)
 }
 
 // Blocks with one start have to be next to each other, and in order, for ties to go the right way.
@@ -51,6 +52,7 @@ internal simd fn choose<T: Owned + Copy + Equal>(
   proved require every each in blocks { each.is_true(counting, format) }
   claim chosen.spacing == old chosen.spacing and chosen.max_matches == old chosen.max_matches
   claim identical(chosen.rivals, old chosen.rivals)
+    and identical(chosen.left_out, old chosen.left_out)
   claim every taken in chosen.detections {
     is_exact(counting, format, taken) or chosen.rivals.has(taken)
   }

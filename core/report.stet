@@ -4,7 +4,7 @@ part proofs/report
 
 import parallel
 import ./grid { Frame, Grid, Rect }
-import ./left_out { is_left_out }
+import ./left_out { has_cell, is_left_out }
 import ./orientation { Orientation }
 import ./suppression { Detection, Percent, is_apart }
 import ./template { Template }
@@ -130,6 +130,22 @@ pub spec fn compare_different_cells<T: Owned + Copy + Equal>(
   every i in 0..matches.size {
     every j in 0..i {
       bounds_of(matches[j], template) != bounds_of(matches[i], template)
+    }
+  }
+}
+
+// No cell of a match's whole rectangle, inside the grid or not, is in one of these rectangles.
+pub spec fn keep_clear_of<T: Owned + Copy + Equal>(
+  matches: [Match],
+  template: Template<T>,
+  left_out: [Rect],
+) -> Bool {
+  every found in matches {
+    whole = uncut(found, template)
+    every rect in left_out {
+      every x in whole.x..whole.x + whole.width {
+        every y in whole.y..whole.y + whole.height { not has_cell(rect, x, y) }
+      }
     }
   }
 }

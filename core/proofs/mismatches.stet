@@ -9,7 +9,7 @@ proof fn exact_means_allowed<T: Owned + Copy + Equal>(
 ) {
   require identical(counting.terms.max_cost, F64(max_mismatches)), format.limit <= max_mismatches
   claim every each: Detection {
-    if is_exact(counting, format, each) { counting.terms.allow(each) }
+    if is_exact(counting, format, each) { counting.terms.would_allow(each) }
   }
 
   prove F64(format.limit) <= F64(max_mismatches)
@@ -45,7 +45,7 @@ proof fn nothing_is_missed<T: Owned + Copy + Equal>(
   }
 
   require every other: Detection {
-    if is_exact(counting, format, other) {
+    if is_exact(counting, format, other) and not terms.leave_out(other) {
       terms.spacing.accounts_for(detections, terms.max_matches, other)
     }
   }

@@ -32,6 +32,7 @@ spec fn extends(chosen: Chosen, before: Chosen) -> Bool {
   (chosen.width, chosen.height, chosen.spacing, chosen.max_matches)
       == (before.width, before.height, before.spacing, before.max_matches)
     and identical(chosen.rivals, before.rivals)
+    and identical(chosen.left_out, before.left_out)
     and (every taken in before.detections { chosen.detections.has(taken) })
     and if before.max_matches == before.detections.size { chosen.detections == before.detections }
 }

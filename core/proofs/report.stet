@@ -21,6 +21,7 @@ pub proof fn matches_meet_terms<T: Owned + Copy + Equal>(
   require every i, found in matches { shows(found, grid, template, compared, detections[i]) }
   claim are_distinct(matches, template, options.max_overlap_percent)
   claim compare_different_cells(matches, template)
+  claim keep_clear_of(matches, template, options.leave_out)
   claim every found in matches { is_placement(grid, template, compared, options, found) }
 
   prove every i, found in matches { uncut(found, template) == terms.spacing.area(detections[i]) }
@@ -46,7 +47,7 @@ pub proof fn matches_account_for<T: Owned + Copy + Equal>(
     shows(found, grid, template, compared, detections[i]) and found.score == detections[i].cost
   }
 
-  require terms.spacing.accounts_for(detections, terms.max_matches, other)
+  require terms.leave_out(other) or terms.spacing.accounts_for(detections, terms.max_matches, other)
   claim accounts_for(
     matches,
     template,
