@@ -83,7 +83,11 @@ pub fn find(
       and matches[i].score == -detections[i].cost
   }
 
-  // So does this one, for their scores.
+  // So do these, for their scores.
+  prove every i, found in matches { found.score >= min_correlation } by {
+    prove detections[i].cost <= terms.max_cost and found.score == -detections[i].cost
+  }
+
   prove every i, found in matches { is_true(grid, template, cells, options, found) } by {
     prove report.shows(found, grid, template, cells.size, detections[i])
       and found.score == -detections[i].cost

@@ -59,11 +59,7 @@ internal inline fn lanes_left_in(
   }
 
   var kept = ~u16(0)
-  for i, rect in left_out {
-    invariant every lane in 0..16 {
-      has_bit(kept, lane) == not is_left_out(Frame { x: x + lane, y, width, height }, left_out[..i])
-    }
-
+  for rect in left_out {
     kept &= ~masks.bitmask_x16(lane => shares_a_cell(Frame { x: x + lane, y, width, height }, rect))
   }
 

@@ -161,13 +161,9 @@ fn scan_job(
   near = left_out_near(reach, terms.left_out)
   var found = List<Detection>()
   for Range { orientation, corners } in ranges {
-    invariant every each in found { is_rival(viewer, terms, share, each) }
-
     if job.y < corners.y or job.y >= corners.y + corners.height { continue }
     (width, height) = orientation.size_of(terms.spacing.width, terms.spacing.height)
     for left in max(job.x, corners.x)..min(job.x + job_width, corners.x + corners.width) by lanes {
-      invariant every each in found { is_rival(viewer, terms, share, each) }
-
       left_in = lanes_left_in(left, job.y, width, height, near)
       if left_in == 0 { continue }
       var open = u64(left_in & viewer.sift(left, job.y, orientation, bar))
@@ -178,10 +174,7 @@ fn scan_job(
         }
 
         x = left + masks.first_set_bit(open)
-        prove not is_left_out(Frame { x, y: job.y, width, height }, terms.left_out) by {
-          prove 0 <= x - left < lanes and has_bit(left_in, x - left)
-          prove not is_left_out(Frame { x, y: job.y, width, height }, near)
-        }
+        prove not is_left_out(Frame { x, y: job.y, width, height }, terms.left_out)
 
         open = masks.clear_first_set_bit(open)
         Glimpse { cost, seen } = viewer.glimpse(x, job.y, orientation)
