@@ -58,6 +58,7 @@ Each takes a grid, a template, the worst score to accept, and optionally `Option
 | `max_matches` | No limit | The most matches to return |
 | `max_overlap_percent` | 0 | How much of its rectangle a match may share with any one other. Even at 100, a place is reported only once |
 | `min_seen_percent` | None | The least share of the compared cells that has to be seen, from 1 to 100. Without it, the whole template has to lie inside the grid |
+| `leave_out` | Empty | A list of `Rect`s that no match may share a cell with |
 
 Matches come best first. Each has an `area`, an `orientation`, a `score` and its `differences`, which give each cell's position in the grid (`x`, `y`) and in the upright template (`template_x`, `template_y`). It also has the top left `corner` of the template's rectangle, and the number of compared cells that were `seen`.
 
@@ -66,6 +67,31 @@ The two searches over numbers:
 - never match a place where they'd compare a NaN or an infinity, unless you set `min_seen_percent`.
 - never match a place whose score overflows. Correlation also never matches one whose cells are all equal.
 - fail if the template has a NaN or an infinity that isn't masked. Correlation also fails if its compared cells are all equal.
+
+## Leaving out places that you already know about
+A selection always finds itself. To get the best places elsewhere, leave it out of its own search:
+
+```stet
+import you/patches { Grid, Options, Rect, Template }
+
+fn main() {
+  image = Grid<F64>.new(11, 1, [1.0, 2.0, 3.0, 50.0, 1.0, 2.0, 4.0, 50.0, 1.0, 2.0, 5.0])
+  selected = Rect { x: 0, y: 0, width: 3, height: 1 }
+  selection = Template<F64>.new(image.crop(selected))
+  options = Options { max_matches: 2, leave_out: [selected] }
+  for found in patches.find_by_squared_difference(image, selection, F64.infinity(), options) {
+    Console.print("{found.score} at column {found.area.x}")
+  }
+}
+```
+```text
+1 at column 4
+4 at column 8
+```
+
+- A match is left out if the template's whole rectangle shares a cell with a listed one. Its masked cells count, and so does what hangs over the grid's edge. Lying side by side doesn't, and `max_overlap_percent` makes no difference.
+- What's left out doesn't count toward `max_matches`.
+- The rectangles may be in any order, overlap, be empty, or reach past the grid. To pass over earlier matches, list their `area`s.
 
 ## Patches that are only partly seen
 With `min_seen_percent`, the template may hang over any edges, and may be larger than the grid. A compared cell is unseen if it's outside the grid or, in the searches over numbers, if the grid has a NaN or an infinity there. When counting mismatches, a NaN is seen, and differs.
@@ -125,6 +151,15 @@ With `min_seen_percent`, the placements near an edge or a missing reading are sc
 
 On four cores, pure noise with 1% missing takes up to 0.9 s, and 128 by 128 in the photograph at 75% takes about 4 s.
 
+`leave_out` itself costs next to nothing, but the next best places may be harder to find than those that were left out. These are from `bench/load known`, on four cores:
+
+| Search | As usual | Without the best match | Without the best 48 |
+|-|-:|-:|-:|
+| The best 10 for 48 by 48 in the photograph, with 90% overlap, by squared difference | 22 ms | 27 to 38 ms | 60 ms |
+| The same, by correlation | 33 ms | 33 ms | 33 ms |
+| The best 10 for 24 by 24 in the heat map, at 75% | 75 ms | 75 ms | 80 ms |
+| Every 8 by 8 room in the large tile map | 2 ms | 2 ms | 2 ms |
+
 ## What's proved and what's tested
 The claims are on the three searches in patches.stet. Each way of making a template is also proved to keep just the cells that aren't masked.
 
@@ -132,14 +167,15 @@ The claims are on the three searches in patches.stet. Each way of making a templ
 - Matches come best first, and there are no more than `max_matches`.
 - No two have the same rectangle, or the same rectangle around their compared cells, or overlap by more than is allowed. So a symmetric template isn't reported twice at one place.
 - Each has an allowed orientation, and meets the limit. Without `min_seen_percent`, it lies inside the grid. With it, its `seen` is at least that share, and its area is the part that's inside.
-- Each has its true score, which depends only on the compared cells. So a masked cell never affects it, in the template or in the grid. Over numbers, that's the formula as it's worked out in F64, in one fixed order, however the search was run.
+- None shares a cell with a rectangle in `leave_out`.
+- Each has its true score, which depends only on the compared cells. So `leave_out` never affects it, and nor does a masked cell, in the template or in the grid. Over numbers, that's the formula as it's worked out in F64, in one fixed order, however the search was run.
 - A match that says it sees every compared cell has the score of them all, even if it overhangs. Any other has the true number of seen cells, and the score of just those.
 - A search over numbers refuses a template just if it compares a NaN or an infinity, or for correlation, if its compared cells are all equal.
 - Every loop ends.
 
 The quick search over numbers isn't proved to come upon its matches in order, or inside the grid and in an allowed orientation. It checks those for each match, and would hand over to the plain search if a check failed.
 
-**Nothing is missed** if every placement that qualifies is reported, or is too close to a match that scores at least as well, or is no better than any in a list that's full. That rules out an empty list where there's something to find, and a better place that's lost by abandoning it.
+**Nothing is missed** if every placement that qualifies is reported, or shares a cell with a rectangle in `leave_out`, or is too close to a match that scores at least as well, or is no better than any in a list that's full. That rules out an empty list where there's something to find, and a better place that's lost by abandoning it.
 
 | Search | That nothing is missed is |
 |-|-|
@@ -149,7 +185,7 @@ The quick search over numbers isn't proved to come upon its matches in order, or
 | By correlation | Only tested |
 | Any, for a placement that overhangs the grid or has an unseen cell | Only tested |
 
-Correlation, and a large search by squared difference, abandon placements by bounds, whose margins for rounding are worked out by hand. Their suppression is proved: each detection that it's given is accounted for in that way, and it calls a placement suppressed just if that's too close to a match.
+Correlation, and a large search by squared difference, abandon placements by bounds, whose margins for rounding are worked out by hand. Their suppression is proved: each detection that it's given is accounted for in that way, and it calls a placement suppressed just if that's left out or is too close to a match.
 
 **Where the proofs stop:**
 - They cover the kinds of cell that the demo and the benchmarks use: Char, F64 and Text, and for each way of making a template, those of them that it's used with.
@@ -159,9 +195,10 @@ Correlation, and a large search by squared difference, abandon placements by bou
 
 **Only tested:**
 - Which of several tied placements is reported, and each match's differing cells. Those, the scores and the choice of matches are compared with a simple search that abandons nothing (tests/model.tests). Drawn grids go through the plain search, the quick one, and a quick one that gives up and hands over.
+- Leaving places out doesn't change the other matches' differing cells.
 - Under correlation, a copy with up to a fifth of its cells damaged lists just those.
-- Early abandonment never changes the results, even with extreme, missing or nearly equal numbers. slow/patchwork.sh tries that on 30,000 large grids, and on 1,500 of them with `min_seen_percent`.
+- Early abandonment never changes the results, even with extreme, missing or nearly equal numbers. slow/patchwork.sh tries that on 30,000 large grids, on 1,500 of them with `min_seen_percent`, and on 3,000 with `leave_out`.
 - With `min_seen_percent`, surrounding a grid of numbers with NaNs only shifts what's found.
 - The margins for rounding. Each step of a bound is compared with the same step in double precision, and most have to leave room to spare. slow/margins.sh shrinks 42 margins in turn, and checks that a test notices each. That guards the margins against a change, and doesn't show that they're enough for every grid.
 - Brightness and contrast don't affect a correlation, beyond rounding.
-- The full-size searches in bench/load return what they did before the package was tuned, or for the `partly` ones, when they were added (test/load.sh).
+- The full-size searches in bench/load return what they did before the package was tuned, or for the `partly` and `known` ones, when they were added (test/load.sh).
