@@ -163,42 +163,46 @@ On four cores, pure noise with 1% missing takes up to 0.9 s, and 128 by 128 in t
 ## What's proved and what's tested
 The claims are on the three searches in patches.stet. Each way of making a template is also proved to keep just the cells that aren't masked.
 
-**Proved of every search,** with or without `min_seen_percent`, for calls that return:
+**Proved of every search,** with or without `min_seen_percent`:
 - Matches come best first, and there are no more than `max_matches`.
-- No two have the same rectangle, or the same rectangle around their compared cells, or overlap by more than is allowed. So a symmetric template isn't reported twice at one place.
-- Each has an allowed orientation, and meets the limit. Without `min_seen_percent`, it lies inside the grid. With it, its `seen` is at least that share, and its area is the part that's inside.
+- No two overlap by more than is allowed, or have the same whole rectangle, or the same rectangle around their compared cells. So a symmetric template isn't reported twice at one place. Two matches that overhang the grid can still have the same `area`.
+- Each has an allowed orientation, and meets the limit.
+- Without `min_seen_percent`, each lies inside the grid. With it, each sees at least that share of its compared cells, and its `area` is the part that's inside.
 - None shares a cell with a rectangle in `leave_out`.
-- Each has its true score, which depends only on the compared cells. So `leave_out` never affects it, and nor does a masked cell, in the template or in the grid. Over numbers, that's the formula as it's worked out in F64, in one fixed order, however the search was run.
-- A match that says it sees every compared cell has the score of them all, even if it overhangs. Any other has the true number of seen cells, and the score of just those.
-- A search over numbers refuses a template just if it compares a NaN or an infinity, or for correlation, if its compared cells are all equal.
-- Every loop ends.
+- Each has its true score, so neither a masked cell nor `leave_out` affects that. Over numbers, the score has F64's rounding, which is the same however the search was run.
+- A match that overhangs, or says that some cells are unseen, has the true `seen` count, and is scored on just the seen cells.
+- A search over numbers refuses a template if it compares a NaN or an infinity, or for correlation, if its compared cells are all equal. It refuses no other.
+- Every loop ends, though nothing is proved about how soon.
 
-The quick search over numbers isn't proved to come upon its matches in order, or inside the grid and in an allowed orientation. It checks those for each match, and would hand over to the plain search if a check failed.
+**That nothing is missed is proved of only some searches.** The rule is that a placement that qualifies goes unreported only if:
+- it overlaps too much with a match that scores at least as well, or is at the same place as one,
+- it shares a cell with a rectangle in `leave_out`, or
+- there are already `max_matches` that score at least as well.
 
-**Nothing is missed** if every placement that qualifies is reported, or shares a cell with a rectangle in `leave_out`, or is too close to a match that scores at least as well, or is no better than any in a list that's full. That rules out an empty list where there's something to find, and a better place that's lost by abandoning it.
-
-| Search | That nothing is missed is |
+| Placements | That none is missed is |
 |-|-|
-| By mismatches | Proved |
-| By squared difference, if the grid's cells times the template's are at most 3 million | Proved |
-| By squared difference, if they're more | Only tested |
-| By correlation | Only tested |
-| Any, for a placement that overhangs the grid or has an unseen cell | Only tested |
+| Whole ones, by mismatches | Proved |
+| Whole ones, by squared difference, in a small search | Proved |
+| Whole ones, by squared difference, in a larger search | Only tested |
+| Whole ones, by correlation | Only tested |
+| Those that overhang the grid or have an unseen cell, in any search | Only tested |
 
-Correlation, and a large search by squared difference, abandon placements by bounds, whose margins for rounding are worked out by hand. Their suppression is proved: each detection that it's given is accounted for in that way, and it calls a placement suppressed just if that's left out or is too close to a match.
+A search is small if the grid's cells times the template's are at most 3 million, as with 16 by 16 in a grid of 100 by 100. So a search of a photograph, by either score for numbers, is only tested to miss nothing.
 
 **Where the proofs stop:**
-- They cover the kinds of cell that the demo and the benchmarks use: Char, F64 and Text, and for each way of making a template, those of them that it's used with.
-- Of orientations in which the template looks the same, they cover only the one that's searched. They take `orientation.apply` on trust to tell which those are. Over numbers, the others' scores may differ from it in the last digit (see NOTES.md).
-- The code and the claims share the table of how each orientation flips and swaps, the scaling up of a partly seen total, and correlation's scaling and its last step from sums to a score. Those are tested against the model below.
+- Counting mismatches is proved for cells of Char and Text. It runs the same code for other cells, such as numbers, but isn't proved for them.
+- `Template.new` is proved for Char, Text and F64, `masked` for Char and F64, and `with_wildcard` for Char. Making, cropping and turning a grid are only tested.
+- If the template looks the same in several orientations, only one of them is searched, and the proofs cover that one. Telling which look the same is only tested. Over numbers, the others' scores may differ in the last digit.
+- The claims share some formulas with the code, so a mistake in one would go unnoticed by the proofs. Those are which way each orientation turns and flips, how a partly seen total is scaled up, and parts of the formula for correlation. They're tested against the simple search below.
+- In a large search over numbers, each match's order, orientation and place inside the grid are checked as it's found. If a check failed, the plain search would take over, so the rules above still hold.
 - Nothing proves that a search doesn't panic. Indexes, sums and the ranges of arguments are checked at run time, and a NaN or an out-of-range number for a limit, a tolerance or a percentage panics.
 
 **Only tested:**
 - Which of several tied placements is reported, and each match's differing cells. Those, the scores and the choice of matches are compared with a simple search that abandons nothing (tests/model.tests). Drawn grids go through the plain search, the quick one, and a quick one that gives up and hands over.
 - Leaving places out doesn't change the other matches' differing cells.
-- Under correlation, a copy with up to a fifth of its cells damaged lists just those.
+- Under correlation, a copy with up to a fifth of its cells damaged lists just those. That's known to fail when half or more of a shape on a plain background is erased: the cells that survive may be listed instead (see REVIEWS.md).
 - Early abandonment never changes the results, even with extreme, missing or nearly equal numbers. slow/patchwork.sh tries that on 30,000 large grids, on 1,500 of them with `min_seen_percent`, and on 3,000 with `leave_out`.
 - With `min_seen_percent`, surrounding a grid of numbers with NaNs only shifts what's found.
-- The margins for rounding. Each step of a bound is compared with the same step in double precision, and most have to leave room to spare. slow/margins.sh shrinks 42 margins in turn, and checks that a test notices each. That guards the margins against a change, and doesn't show that they're enough for every grid.
+- The margins for rounding, in the bounds by which a search over numbers abandons placements. They're worked out by hand. Each step of a bound is compared with the same step in double precision, and most have to leave room to spare. slow/margins.sh shrinks 42 margins in turn, and checks that a test notices each. That guards the margins against a change, and doesn't show that they're enough for every grid.
 - Brightness and contrast don't affect a correlation, beyond rounding.
 - The full-size searches in bench/load return what they did before the package was tuned, or for the `partly` and `known` ones, when they were added (test/load.sh).
