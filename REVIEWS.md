@@ -39,3 +39,33 @@ template   grid
 - **May one huge cell hide other damage?** Template `0 10 20 30 40 50 60 70` on grid `1 9 20 77 40 50 60 9.97e36`, by correlation, lists only the last cell, and not the 77. That follows from the rule about a billionth of the range in NOTES.md.
 - **May two partly seen matches have the same `area`?** `ABA` in `A../.../...`, with no mismatches, 33% seen and 50% overlap, is reported twice with the area 1 by 1 at (0, 0): turned 90 from (0, -2), and upright from (-2, 0). NOTES.md calls those two places, but a viewer would show a symmetric template twice at one.
 - **May allowing more orientations lose a match?** For a symmetric template of fractions, I took the score that `[:mirrored]` gave as the limit on squared difference, and allowed all eight. That found nothing in 20 of 200 tries. NOTES.md says that look-alike orientations may differ in the last digit.
+
+## 2027-01-08, second review, at e6710e5
+The code is the same as above, so those bugs and questions still stand. Times are taken the same way. The heat map and the tile map are also from bench/load/scenery.stet.
+
+### What I tried
+I found no wrong answer.
+- Hunts against the plain search, on about 3,900 drawn grids, with templates up to 260 by 260 and 3000 by 9. slow/patchwork.sh stops at 34 by 40.
+- 600 searches of parts of the heat map, each repeated a page at a time by `leave_out`, and in three tasks at once. Those over numbers were also repeated with the grid turned or mirrored, and with `min_seen_percent`, surrounded by NaNs.
+- 2,160 copies at another brightness and contrast, up to 512 by 512. Each had a correlation of exactly 1, and no differences. In 9,600 bright spots with up to 4 of their 9 cells erased, just those were listed.
+- Adding the package to a new program, and testing, proving and releasing that, with records and variants for cells.
+- The tests as Wasm. They pass, but for core/suppression.tests:58, which runs out of time. I stopped the JavaScript run after 200 s.
+- About 120 timings, many with `min_seen_percent`, and others with high overlap, 100,000 rectangles left out, or a grid of one row or column.
+
+### Bugs
+**4. With `min_seen_percent`, counting mismatches takes two minutes in a 512 by 512 map.** Take the tile map's top left 512 by 512 cells, and cut a 256 by 256 template from (100, 100). Search with limit 65,536, `max_matches: 1` and `min_seen_percent: 25`, as one would to line up a piece of a map that may hang over the edge.
+- Right: (100, 100) with score 0, in seconds. Squared difference does the same search in 6.8 s, with each tile as `F64(Int(tile))`. Without the option, counting takes 0.16 s.
+- Got: that match, after 112 s. At 50% it takes 53 s, against 3.4 s by squared difference.
+- In the whole tile map, the best match for the 128 by 128 cells at (300, 300) takes 54 s at 50%, and 2.8 s without the option.
+
+**5. With `min_seen_percent`, correlation can be over a thousand times slower.** Take the photograph's top left 2000 by 1500 cells, and cut a 512 by 512 template from (300, 300). Search with limit -1, `max_matches: 1` and `min_seen_percent: 75`.
+- Right: (300, 300) with score 1, in seconds. That's found in 0.05 s without the option, and no partly seen place can outrank a perfect whole one. README.md says that the time grows with the template, but the longest that it gives is 4 s.
+- Got: that match, after 92 s.
+- Sizes from README.md's table are slow too. In the heat map, every match for the 128 by 128 cells at (300, 300), with limit 0.8, takes 0.04 s for 81 matches. At 75% it takes 26 s for 92, and 58 s with 1% of the readings missing.
+
+### For the owner to decide
+- **May one missing reading make a perfect match?** The template is 11 by 11 cells of 20, with 100 in the middle. The grid is 30 by 11 cells of 20, with 99 at (5, 5) and a NaN at (20, 5). By squared difference at 99% seen, the plain area around the NaN comes first, with score 0, and the real hot spot is second, with 1. That's the ticket's formula, but it was meant to make hiding cells earn nothing, and README.md warns only of low percentages.
+- **Should a left-out rectangle be able to start left of the grid, or above it?** The ticket says that it may lie beyond the grid, and that this isn't an error, but a `Rect` can't have a negative x or y. `ABC` in `BC..AB` at 66% has a match at (-1, 0), and making a `Rect` from that `corner` panics in the caller. So would padding a selection at the left edge.
+- **Should an upright copy be reported as upright, if only its masked margin is lopsided?** `ABA?` in `.ABA.`, with the `?` masked, is reported as turned 180 at (0, 0), and not upright at (1, 0). That follows the rule on ties, but such a selection finds itself turned and with another `area`.
+- **Should tiny numbers be able to hide an exact copy?** Take template `1 5 2` and grid `9 1 5 2`, both times 1e-170, as in a map of likelihoods. Squared difference with limit 0 gives only (0, 0), with score 0 and all three cells differing, and suppresses the copy at (1, 0). README.md speaks of overflow, but not of underflow.
+- **Should `with_wildcard` refuse a NaN, or mask it?** Template `1 NaN 3`, with NaN as its wildcard, finds nothing in `1 2 3` with no mismatches allowed, and nothing fails. NOTES.md says so, but README.md doesn't.
