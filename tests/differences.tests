@@ -1,6 +1,7 @@
 // Which cells correlation lists, for shapes that are partly erased and copies that are only noisy.
 
-import patches { Grid, Options, Template, find_by_correlation }
+import patches { Grid, Options, Orientation, Rect, Template, find_by_correlation }
+import random { Rng }
 
 const upright = Options { orientations: [:upright] }
 
@@ -46,4 +47,92 @@ fn dark_box(rows: Size, ink: F64, paper: F64) -> Grid<F64> {
 test "so does a dark square of which one dim row is left" {
   expect listed(dark_box(10, 0.0, 200.0), dark_box(1, 20.0, 120.0), -1.0, each(0.0, 5.0))
     == List.filled_by(90, i => (7 + i % 10, 8 + i / 10))
+}
+
+fn one_of(edit rng: Rng, choices: [F64]) -> F64 { choices[rng.below(choices.size)] }
+
+// A way to lay a copy on a grid of its own. The grid lacks the first `cut` columns of it.
+data Laying { orientation: Orientation, ignore: Grid<Bool>, missing: Grid<Bool>, cut: Size }
+
+fn Laying.new(edit rng: Rng) -> Laying {
+  blank = Grid<Bool>.filled_by(rng.between(3, 10), rng.between(3, 10), (_, _) => false)
+  (masked, missing) = (one_of(edit rng, [0.0, 0.2]), one_of(edit rng, [0.0, 0.1]))
+  Laying {
+    orientation: Orientation.all[rng.below(8)],
+    ignore: blank.map(_ => rng.chance(masked)),
+    missing: blank.map(_ => rng.chance(missing)),
+    cut: rng.below(2),
+  }
+}
+
+// Lays out values that are listed in the upright template's order.
+fn Laying.grid_of<T: Plain>(self, value_at: fn(Size) -> T) -> Grid<T> {
+  width = @ignore.width
+  look =
+    @orientation.apply(Grid<T>.filled_by(width, @ignore.height, (x, y) => value_at(y * width + x)))
+  look.crop(Rect { x: @cut, y: 0, width: look.width - @cut, height: look.height })
+}
+
+fn Laying.seen(self) -> List<Size> {
+  @grid_of(i => i).cells.filter(i => not @ignore.cells[i] and not @missing.cells[i]).sorted()
+}
+
+// Returns the indexes of the cells that are listed for the copy.
+fn Laying.listed(self, wanted: [F64], found: [F64], tolerance: F64) -> List<Size> {
+  template = Template<F64>.masked(Grid<F64>.new(@ignore.width, @ignore.height, wanted), @ignore)
+  grid = @grid_of(i => if @missing.cells[i] {
+    F64.nan()
+  } else if @ignore.cells[i] {
+    7e4
+  } else {
+    found[i]
+  })
+
+  (seen, compared) = (@seen().size, @ignore.cells.count(is_masked => not is_masked))
+  options = Options {
+    orientations: [@orientation],
+    max_overlap_percent: 100,
+    min_seen_percent: if seen == compared and @cut == 0 { none } else { 100 * seen / compared },
+  }
+
+  own = find_by_correlation(grid, template, -1.0, options, tolerance)
+    .filter(each => (each.corner.x, each.corner.y) == (-@cut, 0))
+  own[0].differences.map(cell => Size(cell.template_y * @ignore.width + cell.template_x)).sorted()
+}
+
+// The shape has one tone or many, which may be on both sides of the background's, and it may cover
+// most of the template.
+test "any shape on a plain background lists just its erased cells" (seed: u64) {
+  set_time_limit(120s)
+  var rng = random.new(seed)
+  laying = Laying.new(edit rng)
+  (cover, darker) = (one_of(edit rng, [0.1, 0.25, 0.5, 0.85]), one_of(edit rng, [0.0, 0.5, 1.0]))
+  tones = List.filled_by([1, 2, 100][rng.below(3)], _ => {
+    (10.0 + 30.0 * F64(rng.below(4)) * rng.float()) * if rng.chance(darker) { -1.0 } else { 1.0 }
+  })
+
+  shape =
+    laying.ignore.cells.map(_ => if rng.chance(cover) { one_of(edit rng, tones) } else { 0.0 })
+  seen = laying.seen()
+  inked = seen.filter(i => shape[i] != 0.0)
+  if inked.is_empty() or seen.size - inked.size < 2 { return }
+  most = min(seen.size / 5, inked.size - 1)
+  erased = rng.sample(inked, if rng.chance(0.5) { most } else { rng.between(0, most) }).sorted()
+
+  // If all of one tone is gone and nothing else, that could as well have been the background.
+  alike = seen.filter(i => erased.first() is some(first) and shape[i] == shape[first])
+  if alike == erased and erased.size >= seen.size - inked.size { return }
+
+  (gain, brightness) = (one_of(edit rng, [0.01, 0.5, 1.0, 37.0]), 1000.0 * (rng.float() - 0.5))
+  (slack, noise) = [(0.0, 0.0), (4.99, 0.0), (1.0, 0.0), (1.0, 0.4)][rng.below(4)]
+  found = List.filled_by(shape.size, i => {
+    left = if erased.has(i) { 0.0 } else { shape[i] }
+    brightness + gain * (left + noise * (2.0 * rng.float() - 1.0))
+  })
+
+  // What's within the tolerance at another brightness isn't listed, even if it's erased.
+  offsets = seen.map(i => found[i] - shape[i]).sorted_by(offset => offset)
+  is_close = offsets[seen.size - 1] - offsets[0] <= 2.0 * gain * slack
+  expect laying.listed(shape.map(tone => tone + 50.0), found, gain * slack)
+    == if is_close { [] } else { erased }
 }
