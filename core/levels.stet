@@ -105,9 +105,16 @@ pub simd fn Scale.apply(self, edit values: [F64]) {
 
 // A template's levels, ready to be fitted to a place. `order` has their indexes from the lowest
 // level to the highest, and each of `pairs` has the indexes of two that differ.
-pub type Shades { levels: List<F64>, order: List<Size>, pairs: List<(Size, Size)> }
+pub type Shades {
+  levels: List<F64>,
+  order: List<Size>,
+  pairs: List<(Size, Size)>,
+  // The indexes of each level that may be a plain background, with the commonest first.
+  backgrounds: List<List<Size>>,
+}
 
 const pairs_to_try = 32
+const backgrounds_to_try = 4
 
 // The levels can't all be equal.
 pub fn Shades.new(take levels: List<F64>) -> Shades {
@@ -126,7 +133,14 @@ pub fn Shades.new(take levels: List<F64>) -> Shades {
     (first, order[if other < darker { other } else { other + alike }])
   })
 
-  Shades { levels, order, pairs }
+  backgrounds = order
+    .chunks_by(at => levels[at])
+    .filter(alike => alike.size > 1)
+    .sorted_by(alike => -alike.size)
+    .first_items(backgrounds_to_try)
+    .map(alike => copy alike)
+
+  Shades { levels, order, pairs, backgrounds }
 }
 
 // A level that's off by less than this is put down to rounding.
@@ -158,9 +172,78 @@ pub simd fn Shades.which_differ(self, take found: List<F64>, tolerance: F64) -> 
   List.filled_by(found.size, i => not fit.suits(@levels[i], found[i]))
 }
 
+// What's erased looks like background, so the fit that suits the most cells may be one that has no
+// contrast, and blames what's left of the shape. A fit from the background comes before that.
+inline fn Shades.best_fit(self, found_levels: [F64], allowed: F64) -> Fit {
+  var plausible: Fit? = none
+  for background in @backgrounds {
+    base = level_of_most(background.map(at => found_levels[at]), allowed) else continue
+    fit = @fit_from(@levels[background[0]], base, found_levels, allowed) else continue
+    if 2 * fit.count_suited(@levels, found_levels) <= @levels.size { continue }
+    if fit.shows_erasure(@levels, found_levels, base) { return fit }
+    plausible = plausible else fit
+  }
+
+  best = @majority_fit(found_levels, allowed)
+  if best.gain > 2.0 * allowed { return best }
+  other = plausible else return best
+  if best.count_suited(@levels, found_levels) == @levels.size { best } else { other }
+}
+
+// Returns the middle of the levels that only noise may part from their median, if most are.
+inline fn level_of_most(found_levels: [F64], allowed: F64) -> F64? {
+  median = nth_lowest(found_levels, found_levels.size / 2)
+  near = found_levels.filter(level => (level - median).abs() <= 2.0 * allowed)
+  if 2 * near.size <= found_levels.size { return none }
+  span = Scale.of(near)
+  span.low + span.range / 2.0
+}
+
+// Takes the background's level to `base`, with the contrast that best suits the cells that stand
+// out from it. Returns none if none do, or if nothing would stand out at that contrast.
+simd fn Shades.fit_from(
+  self,
+  background: F64,
+  base: F64,
+  found_levels: [F64],
+  allowed: F64,
+) -> Fit? {
+  var least = -F64.infinity(), most = F64.infinity()
+  for i, level in @levels {
+    (run, rise) = (level - background, found_levels[i] - base)
+    if run == 0.0 or rise.abs() <= 2.0 * allowed { continue }
+    (gain, leeway) = (rise / run, allowed / run.abs())
+    (least, most) = (max(least, gain - leeway), min(most, gain + leeway))
+  }
+
+  gain = (least + most) / 2.0
+  if gain > 2.0 * allowed {
+    Fit { gain, brightness: base - gain * background, allowed }
+  } else {
+    none
+  }
+}
+
+// In a noisy copy, a faint cell may only happen to be at the background's level. So there has to be
+// no noise, or a cell that's off by more than noise can explain.
+fn Fit.shows_erasure(self, levels: [F64], found_levels: [F64], base: F64) -> Bool {
+  Fit { ..self, allowed: rounding }.leaves_only_erased(levels, found_levels, base)
+    or (@leaves_only_erased(levels, found_levels, base)
+      and Fit { ..self, allowed: 2.0 * @allowed }.count_suited(levels, found_levels) < levels.size)
+}
+
+// Whether each cell that it doesn't suit is at the level of the background, which is `base`.
+fn Fit.leaves_only_erased(self, levels: [F64], found_levels: [F64], base: F64) -> Bool {
+  for i, found in found_levels {
+    if not @suits(levels[i], found) and (found - base).abs() > @allowed { return false }
+  }
+
+  true
+}
+
 // Medians see through noise, but a few damaged cells can mislead them if those have most of the
 // contrast. So a fit through just two cells is taken if it suits more, and more than half of them.
-inline fn Shades.best_fit(self, found_levels: [F64], allowed: F64) -> Fit {
+inline fn Shades.majority_fit(self, found_levels: [F64], allowed: F64) -> Fit {
   var best = @median_fit(found_levels, allowed)
   var to_beat = max(best.count_suited(@levels, found_levels), @levels.size / 2)
   for (a, b) in @pairs {

@@ -130,9 +130,14 @@ test "any shape on a plain background lists just its erased cells" (seed: u64) {
     brightness + gain * (left + noise * (2.0 * rng.float() - 1.0))
   })
 
-  // What's within the tolerance at another brightness isn't listed, even if it's erased.
+  // A copy that's within the tolerance at some brightness doesn't count as erased.
   offsets = seen.map(i => found[i] - shape[i]).sorted_by(offset => offset)
-  is_close = offsets[seen.size - 1] - offsets[0] <= 2.0 * gain * slack
-  expect laying.listed(shape.map(tone => tone + 50.0), found, gain * slack)
-    == if is_close { [] } else { erased }
+  if offsets[seen.size - 1] - offsets[0] <= 2.0 * gain * slack { return }
+  expect laying.listed(shape.map(tone => tone + 50.0), found, gain * slack) == erased
+}
+
+test "a speck on the background is listed along with the erased cells" {
+  cross = drawing("...../..#../.###./..#../.....")
+  expect listed(cross, drawing("#..../..#../..#../...../....."), 0.0)
+    == [(0, 0), (1, 2), (3, 2), (2, 3)]
 }

@@ -232,11 +232,65 @@ pub fn ranked_by_correlation(scene: Scene, min_correlation: F64) -> List<Scored>
 }
 
 // Whether these are the cells that still differ once the template has the place's brightness and
-// contrast, in the grid's reading order. The fit is by medians, or else it's through two cells, and
-// suits more of them than that does, and more than half.
+// contrast, in the grid's reading order. A fit from a background has to be taken if it leaves only
+// erased cells. Otherwise it may only stand in for one that has next to no contrast.
 pub fn are_left_by_a_fit(listed: [Difference], pairs: [Pair], tolerance: F64) -> Bool {
   found = pairs.map(pair => pair.found).sorted_by(value => value)
-  allowed = tolerance + 1e-9 * (found[found.size - 1] - found[0])
+  rounding = 1e-9 * (found[found.size - 1] - found[0])
+  allowed = tolerance + rounding
+  fits = background_fits(pairs, allowed, rounding)
+  if fits.first_where(fit => fit.are_erased) is some(fit) { return listed == fit.left }
+
+  wanted = pairs.map(pair => pair.wanted).sorted_by(value => value)
+  range = wanted[wanted.size - 1] - wanted[0]
+  may_be_flat = median_slopes(pairs).any(slope => slope * range <= 2.0 * allowed)
+  (may_be_flat and fits.first() is some(fit) and listed == fit.left)
+    or are_left_by_most(listed, pairs, allowed)
+}
+
+// The cells that a fit leaves, and whether they're all at the level of its background.
+data Leftovers { left: List<Difference>, are_erased: Bool }
+
+// Tries each of the template's four commonest values as its background.
+fn background_fits(pairs: [Pair], allowed: F64, rounding: F64) -> List<Leftovers> {
+  var tones = pairs.map(pair => pair.wanted).sorted_by(value => value)
+  tones.dedup()
+  groups = tones.map(tone => pairs.filter(pair => pair.wanted == tone))
+  var fits = List<Leftovers>()
+  for group in groups.sorted_by(each => -each.size).first_items(4) {
+    (tone, values) = (group[0].wanted, group.map(pair => pair.found).sorted_by(value => value))
+    plain = values.filter(value => (value - values[values.size / 2]).abs() <= 2.0 * allowed)
+    base = (plain[0] + plain[plain.size - 1]) / 2.0
+    shape = pairs.filter(pair => pair.wanted != tone and (pair.found - base).abs() > 2.0 * allowed)
+    if group.size < 2 or 2 * plain.size <= group.size or shape.is_empty() { continue }
+
+    // Each cell of the shape allows a range of contrasts.
+    ranges = shape.map(pair => {
+      [-allowed, allowed]
+        .map(off => (pair.found + off - base) / (pair.wanted - tone))
+        .sorted_by(end => end)
+    })
+
+    highest_start = ranges.sorted_by(ends => -ends[0])[0][0]
+    gain = (highest_start + ranges.sorted_by(ends => ends[1])[0][1]) / 2.0
+    left = left_by(pairs, gain, base - gain * tone, allowed)
+    if gain * (tones[tones.size - 1] - tones[0]) <= 2.0 * allowed or 2 * left.size >= pairs.size {
+      continue
+    }
+
+    offs = pairs.map(pair => (pair.found - base - gain * (pair.wanted - tone)).abs())
+    noises = List.filled_by(pairs.size, i => min(offs[i], (pairs[i].found - base).abs()))
+    most_noise = if offs.any(off => off > 2.0 * allowed) { allowed } else { rounding }
+    are_erased = noises.all(noise => noise <= most_noise)
+    fits.push(Leftovers { left, are_erased })
+  }
+
+  fits
+}
+
+// The fit is by medians, or else it's through two cells, and suits more of them than that does, and
+// more than half.
+fn are_left_by_most(listed: [Difference], pairs: [Pair], allowed: F64) -> Bool {
   by_medians = median_slopes(pairs).map(slope => {
     gain = max(slope, 0.0)
     offsets = pairs.map(pair => pair.found - gain * pair.wanted)
