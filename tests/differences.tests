@@ -141,3 +141,14 @@ test "a speck on the background is listed along with the erased cells" {
   expect listed(cross, drawing("#..../..#../..#../...../....."), 0.0)
     == [(0, 0), (1, 2), (3, 2), (2, 3)]
 }
+
+test "a copy that's within the tolerance has no differences, and nor does a faint one" {
+  cells = each(
+    [1.0, 9.0, 21.0, 29.0, 41.0],
+    [101.0, 109.0, 121.0, 129.0, 141.0],
+    [0.0, 0.1, 0.2, 0.3, 0.4],
+  )
+
+  ramp = Grid<F64>.new(5, 1, [0.0, 10.0, 20.0, 30.0, 40.0])
+  expect listed(ramp, Grid<F64>.new(5, 1, copy cells[..]), 0.5, 1.2) == []
+}
