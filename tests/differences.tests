@@ -152,3 +152,22 @@ test "a copy that's within the tolerance has no differences, and nor does a fain
   ramp = Grid<F64>.new(5, 1, [0.0, 10.0, 20.0, 30.0, 40.0])
   expect listed(ramp, Grid<F64>.new(5, 1, copy cells[..]), 0.5, 1.2) == []
 }
+
+// The noise may be lopsided, and may be the whole tolerance.
+test "no copy that's within the tolerance at some brightness has a difference" (seed: u64) {
+  set_time_limit(120s)
+  var rng = random.new(seed)
+  laying = Laying.new(edit rng)
+  (tones, step) = ([2, 5, 256][rng.below(3)], one_of(edit rng, [0.1, 1.0, 40.0]))
+  wanted = laying.ignore.cells.map(_ => step * F64(rng.below(tones)))
+  (brightness, tolerance) = (one_of(edit rng, [0.0, -70.3, 1e4]), one_of(edit rng, [0.3, 3.0]))
+  (raised, at_limit) = (one_of(edit rng, [0.1, 0.5]), one_of(edit rng, [0.0, 0.3, 1.0]))
+  found = wanted.map(value => {
+    off = tolerance * if rng.chance(at_limit) { 1.0 } else { rng.float() }
+    value + brightness + if rng.chance(raised) { off } else { -off }
+  })
+
+  seen = laying.seen()
+  if [wanted, found].any(values => seen.all(i => values[i] == values[seen[0]])) { return }
+  expect laying.listed(wanted, found, tolerance) == []
+}
