@@ -1,7 +1,7 @@
 # Notes
 
 ## Open questions about the spec
-None.
+- Should correlation list an erased cell that was faint to begin with? Rule 14 alone would, but a cell that's off by no more than the tolerance is never listed. And where rules 14 and 15 both apply, which takes erased cells that are off by at most twice the tolerance, rule 15 wins.
 
 ## Rules that must always hold
 1. A masked cell never affects a score, whatever the template or the grid holds there.
@@ -18,6 +18,7 @@ None.
 12. No match shares a cell with a rectangle in `leave_out`. That goes by the template's whole rectangle, with its masked cells and what's beyond the grid's edge.
 13. Leaving places out never changes the score, seen count or differing cells of a placement that's reported.
 14. Under correlation, a shape on a plain background, at any brightness and positive contrast, lists just its erased cells, if they're at most a fifth of the seen cells, and what's left stands out by more than twice the tolerance.
+15. Under correlation, no cell is listed if every seen cell is within the tolerance of the template, as it stands or after a change of brightness alone.
 
 ## Other rules that a user would notice
 - Without `min_seen_percent`, even the template's masked margins have to lie inside the grid. Nothing ever wraps around an edge.

@@ -71,7 +71,7 @@ pub fn find(
   detections =
     partial_numbers.detect(:correlation, scoring, terms, options.min_seen_percent, effort)
 
-  shades = Shades.new(levels)
+  shades = Shades.new(cells.map(cell => cell.value))
   matches = describe_all(template, detections, detection => {
     match_at(grid, template, cells, shades, tolerance, detection)
   })
@@ -114,7 +114,7 @@ fn match_at(
   }
 
   seen = list_seen(grid, template, cells, detection.x, detection.y, detection.orientation)
-  seen_shades = Shades.new(levels_from(seen.map(cell => cell.value)))
+  seen_shades = Shades.new(seen.map(cell => cell.value))
   fitted_match(grid, template, cells.size, seen, seen_shades, tolerance, detection)
 }
 

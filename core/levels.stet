@@ -106,6 +106,7 @@ pub simd fn Scale.apply(self, edit values: [F64]) {
 // A template's levels, ready to be fitted to a place. `order` has their indexes from the lowest
 // level to the highest, and each of `pairs` has the indexes of two that differ.
 pub type Shades {
+  scale: Scale,
   levels: List<F64>,
   order: List<Size>,
   pairs: List<(Size, Size)>,
@@ -116,8 +117,10 @@ pub type Shades {
 const pairs_to_try = 32
 const backgrounds_to_try = 4
 
-// The levels can't all be equal.
-pub fn Shades.new(take levels: List<F64>) -> Shades {
+// The values can't all be equal.
+pub fn Shades.new(values: [F64]) -> Shades {
+  scale = Scale.of(values)
+  levels = values.map(value => scale.level(value))
   var order = List<Size>.filled_by(levels.size, i => i)
   order.sort_by_int(i => Int(levels[i].abs().bits()))
 
@@ -140,7 +143,7 @@ pub fn Shades.new(take levels: List<F64>) -> Shades {
     .first_items(backgrounds_to_try)
     .map(alike => copy alike)
 
-  Shades { levels, order, pairs, backgrounds }
+  Shades { scale, levels, order, pairs, backgrounds }
 }
 
 // A level that's off by less than this is put down to rounding.
@@ -168,8 +171,22 @@ pub simd fn Shades.which_differ(self, take found: List<F64>, tolerance: F64) -> 
 
   scale = Scale.of(found)
   scale.apply(edit found)
-  fit = @best_fit(found, tolerance * scale.factor / scale.range + rounding)
+  allowed = tolerance * scale.factor / scale.range + rounding
+  if @need_only_brightness(scale, found, allowed) { return List.filled(found.size, false) }
+  fit = @best_fit(found, allowed)
   List.filled_by(found.size, i => not fit.suits(@levels[i], found[i]))
+}
+
+// Whether some brightness suits every cell, at the template's own contrast.
+inline fn Shades.need_only_brightness(
+  self,
+  found: Scale,
+  found_levels: [F64],
+  allowed: F64,
+) -> Bool {
+  gain = @scale.range / found.range * (found.factor / @scale.factor)
+  offsets = List.filled_by(found_levels.size, i => found_levels[i] - gain * @levels[i])
+  gain.is_finite() and Scale.of(offsets).range <= 2.0 * allowed + 8.0 * F64.epsilon() * gain
 }
 
 // What's erased looks like background, so the fit that suits the most cells may be one that has no

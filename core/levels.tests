@@ -1,9 +1,7 @@
 import random
 
 fn differing(template: [F64], found: [F64], tolerance: F64 = 0.0) -> List<Size> {
-  scale = Scale.of(template)
-  levels = template.map(value => scale.level(value))
-  differs = Shades.new(levels).which_differ(found, tolerance)
+  differs = Shades.new(template).which_differ(found, tolerance)
   List<Size>.filled_by(found.size, i => i).filter(i => differs[i])
 }
 
@@ -90,7 +88,7 @@ test "the fit by medians leaves out the cells that the plain version does" (seed
   levels = template.map(value => Scale.of(template).level(value))
   scale = Scale.of(found)
   found_levels = found.map(value => scale.level(value))
-  fit = Shades.new(levels).median_fit(found_levels, tolerance / scale.range + rounding)
+  fit = Shades.new(template).median_fit(found_levels, tolerance / scale.range + rounding)
   expect List<Size>
       .filled_by(found.size, i => i)
       .filter(i => not fit.suits(levels[i], found_levels[i]))

@@ -232,12 +232,16 @@ pub fn ranked_by_correlation(scene: Scene, min_correlation: F64) -> List<Scored>
 }
 
 // Whether these are the cells that still differ once the template has the place's brightness and
-// contrast, in the grid's reading order. A fit from a background has to be taken if it leaves only
-// erased cells. Otherwise it may only stand in for one that has next to no contrast.
+// contrast, in the grid's reading order. None do if brightness alone is enough. Next, a fit from a
+// background has to be taken if it leaves only erased cells. Otherwise it may only stand in for one
+// that has next to no contrast.
 pub fn are_left_by_a_fit(listed: [Difference], pairs: [Pair], tolerance: F64) -> Bool {
   found = pairs.map(pair => pair.found).sorted_by(value => value)
   rounding = 1e-9 * (found[found.size - 1] - found[0])
   allowed = tolerance + rounding
+  offsets = pairs.map(pair => pair.found - pair.wanted).sorted_by(offset => offset)
+  if offsets[offsets.size - 1] - offsets[0] <= 2.0 * allowed { return listed.is_empty() }
+
   fits = background_fits(pairs, allowed, rounding)
   if fits.first_where(fit => fit.are_erased) is some(fit) { return listed == fit.left }
 
