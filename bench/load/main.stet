@@ -1,7 +1,8 @@
 // Times the load in TICKET.md. Arguments such as `photo 48` run only the searches whose names start
-// with them, and `odd` runs some tiny and unusual searches instead.
+// with them, and `odd` or `hard` runs the searches in that module instead.
 
 import patches { Grid, Match, Options, Template }
+import ./hard
 import ./known
 import ./odd
 import ./partly
@@ -71,5 +72,6 @@ fn main() {
   if watch.wants("partly") { partly.search(edit watch) }
   if watch.wants("known") { known.search(edit watch) }
   if watch.only.starts_with("odd") { odd.search(edit watch) }
+  if watch.only.starts_with("hard") { hard.search(edit watch) }
   Console.print("In all: {watch.total.ms()} ms")
 }

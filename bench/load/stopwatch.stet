@@ -10,8 +10,12 @@ pub fn Stopwatch.wants(self, name: Str) -> Bool {
   name.starts_with(@only) or @only.starts_with(name)
 }
 
-pub fn Stopwatch.time<E>(edit self, name: Str, search: fn() -> List<Match> fails E) {
-  if not @wants(name) { return }
+pub fn Stopwatch.time<E>(
+  edit self,
+  name: Str,
+  search: fn() -> List<Match> fails E,
+) -> ignorable List<Match> {
+  if not @wants(name) { return [] }
   start = Clock.monotonic()
   matches = search()
   taken = Clock.monotonic() - start
@@ -19,6 +23,7 @@ pub fn Stopwatch.time<E>(edit self, name: Str, search: fn() -> List<Match> fails
   milliseconds = (taken.float_seconds() * 1000.0).to_fixed(1).pad_start(9)
   Console.print("{name.pad_end(44)}{milliseconds} ms  {matches.size} matches, {digest(matches)}")
   _ = Stdout.flush()
+  matches
 }
 
 fn digest(matches: [Match]) -> u64 {
