@@ -1,8 +1,9 @@
 // Times the load in TICKET.md. Arguments such as `photo 48` run only the searches whose names start
-// with them, and `odd` or `hard` runs the searches in that module instead.
+// with them, and `odd`, `hard` or `kinds` runs the searches in that module instead.
 
 import patches { Grid, Match, Options, Template }
 import ./hard
+import ./kinds
 import ./known
 import ./odd
 import ./partly
@@ -73,5 +74,6 @@ fn main() {
   if watch.wants("known") { known.search(edit watch) }
   if watch.only.starts_with("odd") { odd.search(edit watch) }
   if watch.only.starts_with("hard") { hard.search(edit watch) }
+  if watch.only.starts_with("kinds") { kinds.search(edit watch) }
   Console.print("In all: {watch.total.ms()} ms")
 }
