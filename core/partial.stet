@@ -76,9 +76,9 @@ internal inline fn run(
 }
 
 // The corners at which enough of the template's rectangle could be inside the grid.
-data Range { orientation: Orientation, corners: Frame }
+internal data Range { orientation: Orientation, corners: Frame }
 
-fn range_of(terms: Terms, least: Size, orientation: Orientation) -> Range? {
+internal fn range_of(terms: Terms, least: Size, orientation: Orientation) -> Range? {
   (width, height) = orientation.size_of(terms.spacing.width, terms.spacing.height)
   (most_columns, most_rows) = (min(width, terms.width), min(height, terms.height))
   if most_columns * most_rows < least { return none }

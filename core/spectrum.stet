@@ -115,6 +115,12 @@ pub type Sums { items: List<Pair>, wrap: Int, pub readonly doubt: F64 }
 // Returns the sums of the first or second set of weights, for the line of positions at this index.
 pub inline fn Sums.line(self, at: Size, part: Size) -> Line { @items[at & @wrap][part] }
 
+// The same, for sums that are known to be whole, and have a doubt of under a half.
+pub inline fn Sums.whole_line(self, at: Size, part: Size) -> Line {
+  line = @line(at, part)
+  line_of(k => line[k].round_half_even())
+}
+
 // Rounding moves a sum by at most this part of the product of the two spectra's lengths. There are
 // three transforms, and a pass of one rounds by under 8 epsilons, with the error of its sines. The
 // 16 covers the product, and the roundings of the inputs and of what's done with the sums.
