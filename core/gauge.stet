@@ -21,7 +21,7 @@ pub type Metric = squares | correlation
 pub data Gauge { metric: Metric, center: F64, scale: F64, weights: Grid<F64>, mask: Grid<F64> }
 
 // The margins here allow for the rounding in an exact score of up to this many cells.
-const most_cells = 1 << 20
+pub const most_cells = 1 << 20
 
 // Returns none for a template or a magnitude that the margins weren't made for. The grid can't be
 // empty, and a template for correlation can't be flat.

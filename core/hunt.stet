@@ -12,7 +12,7 @@ import ./chosen { Chosen }
 import ./closeup { Closeups }
 import ./flats
 import ./gaps
-import ./gauge { Gauge, Metric, Rank, first_imperfect, most_distance, rank_of_bound }
+import ./gauge { Gauge, Metric, Rank, first_imperfect, most_cells, most_distance, rank_of_bound }
 import ./grid { Grid }
 import ./lead { Lead, side }
 import ./leads { Leads }
@@ -39,9 +39,15 @@ pub data Effort {
   costly: Size = 600,
   // What may be spent on the grid's blocks. None means what that's likely to be worth.
   block_cycles: F64? = none,
+  // The plain search is as quick as a survey for a template with fewer cells than this.
+  least_surveyed: Size = 256,
 }
 
-fn Effort.is_worthwhile(self, grid: Grid<F64>, template: Template<F64>) -> Bool {
+internal fn Effort.may_survey(self, template: Template<F64>) -> Bool {
+  @least_surveyed <= template.cells.cells.size <= most_cells
+}
+
+internal fn Effort.is_worthwhile(self, grid: Grid<F64>, template: Template<F64>) -> Bool {
   claim if result { grid.cells.size * template.cells.cells.size > @least_work }
 
   shortest = min(template.cells.width, template.cells.height)
@@ -64,6 +70,8 @@ type Hunt {
   // How many more exact scores may go unreported, and how many estimates and guesses may be held.
   patience: Int,
   capacity: Size,
+  // How many more leads may have a closeup, if there's a limit.
+  looks: Int?,
   has_given_up: Bool = false,
   is_costly: Bool,
 }
@@ -85,12 +93,14 @@ data Estimate { lead: Lead, distances: Row }
 
 // Returns the detections to report, best first. Returns none if the plain search would be quicker:
 // if the grid is small, or if bounds can't tell the placements apart, as when many of them tie.
+// If it `is_brief`, it also gives up once it has taken about as long as a survey would.
 internal fn run<S: Scorer>(
   metric: Metric,
   scoring: Scoring<S>,
   terms: Terms,
   effort: Effort,
   rivals: [Detection] = [],
+  is_brief: Bool = false,
 ) -> List<Detection>? {
   claim if result is some(detections) {
     terms.are_met_by(detections, rivals)
@@ -112,7 +122,9 @@ internal fn run<S: Scorer>(
   })
 
   placements = grid.cells.size * orientations.size
-  patience = effort.patience + placements / 2000
+  cells = gauge.mask.cells.size
+  patience = effort.patience + placements / if is_brief { max(cells, 2000) } else { 2000 }
+  looks = if is_brief { 16 * effort.patience + 32 * placements / cells } else { none }
   var hunt = Hunt {
     gauge,
     terms,
@@ -124,7 +136,8 @@ internal fn run<S: Scorer>(
     ),
     patience,
     capacity: 16 * effort.patience + placements / 200,
-    is_costly: gauge.mask.cells.size >= effort.costly,
+    looks,
+    is_costly: cells >= effort.costly,
   }
 
   if Coarse.new(gauge, grid, orientations, effort) is some(coarse) {
@@ -135,6 +148,7 @@ internal fn run<S: Scorer>(
       guesses: Heap(),
       scored: Heap(),
       patience,
+      looks,
       has_given_up: false,
     }
   }
@@ -235,7 +249,8 @@ fn Hunt.follow<S: Scorer>(
 }
 
 fn Hunt.look_closely(edit self, grid: Grid<F64>, leads: [Lead]) {
-  if leads.size > @spare_capacity() {
+  @looks = @looks.map(left => left - leads.size)
+  if leads.size > @spare_capacity() or (@looks is some(left) and left < 0) {
     @has_given_up = true
     return
   }

@@ -53,11 +53,11 @@ internal spec fn is_rival(viewer: any Viewer, terms: Terms, share: Share, each: 
 
 // Returns the detections to report, best first. choose(rivals) does that for the whole placements
 // and just the partly seen ones that it's given.
-internal inline fn run(
+internal inline fn run<E>(
   viewer: any Viewer,
   terms: Terms,
   share: Share,
-  choose: fn([Detection]) -> List<Detection>,
+  choose: fn([Detection]) -> List<Detection> fails E,
 ) -> List<Detection> {
   if terms.max_matches == 0 { return [] }
 

@@ -12,6 +12,7 @@ import ./search
 import ./suppression { Detection }
 import ./template { Cell, Template }
 import ./terms { SeenPercent, Terms }
+import ./survey
 
 internal trait PartialScorer: Scorer {
   // The exact cost of a placement whose seen cells have these values in the template and the grid.
@@ -37,19 +38,7 @@ internal fn detect<S: PartialScorer>(
 ) -> List<Detection> {
   proved require terms.are_about(scoring.grid, scoring.template)
   claim terms.spacing.is_selection(result, terms.max_matches)
-  claim every each in result {
-    (terms.allow(each) and scoring.is_exact(each))
-      or (terms.allow_partial(each, scoring.cells.size, min_seen_percent)
-        and sees(
-          scoring,
-          each.x,
-          each.y,
-          each.orientation,
-          each.cost,
-          scoring.cells.size - each.unseen,
-        ))
-  }
-
+  claim every each in result { qualifies(scoring, terms, min_seen_percent, each) }
   claim if scoring.scorer.abandons_surely()
       and scoring.grid.cells.size * scoring.template.cells.cells.size <= effort.least_work {
     every each: Detection {
@@ -59,12 +48,56 @@ internal fn detect<S: PartialScorer>(
     }
   }
 
+  if effort.may_survey(scoring.template) and effort.is_worthwhile(scoring.grid, scoring.template) {
+    found = hunt_briefly(metric, scoring, terms, min_seen_percent, effort)
+      else survey.run(metric, scoring, terms, min_seen_percent, effort)
+    if found is some(detections) { return detections }
+  }
+
   percent = min_seen_percent else return choose(metric, scoring, terms, effort, [])
   if scoring.grid.cells.is_empty() { return [] }
   viewer = NumberViewer<S>.new(scoring)
   partial.run(viewer, terms, Share.new(scoring.cells.size, percent), rivals => {
     choose(metric, scoring, terms, effort, rivals)
   })
+}
+
+// The detection is true of the grid, meets the terms as a whole or a partly seen one, and isn't
+// left out.
+internal spec fn qualifies<S: PartialScorer>(
+  scoring: Scoring<S>,
+  terms: Terms,
+  min_seen_percent: SeenPercent?,
+  each: Detection,
+) -> Bool {
+  seen = scoring.cells.size - each.unseen
+  (terms.allow(each) and scoring.is_exact(each))
+    or (terms.allow_partial(each, scoring.cells.size, min_seen_percent)
+      and sees(scoring, each.x, each.y, each.orientation, each.cost, seen))
+}
+
+type GaveUp {}
+
+// Returns none as soon as a survey would be quicker.
+fn hunt_briefly<S: PartialScorer>(
+  metric: Metric,
+  scoring: Scoring<S>,
+  terms: Terms,
+  min_seen_percent: SeenPercent?,
+  effort: Effort,
+) -> List<Detection>? {
+  claim if result is some(detections) {
+    terms.spacing.is_selection(detections, terms.max_matches)
+      and every each in detections { qualifies(scoring, terms, min_seen_percent, each) }
+  }
+
+  percent = min_seen_percent else return hunt.run(metric, scoring, terms, effort, is_brief: true)
+  viewer = NumberViewer<S>.new(scoring)
+  partial.run(viewer, terms, Share.new(scoring.cells.size, percent), rivals => {
+    hunt.run(metric, scoring, terms, effort, rivals, is_brief: true) else fail GaveUp {}
+  }) catch _ {
+    return none
+  }
 }
 
 inline fn choose<S: Scorer>(
@@ -165,13 +198,24 @@ NumberViewer<S: PartialScorer> is Viewer {
   }
 
   fn glimpse(self, x: Int, y: Int, orientation: Orientation) -> Glimpse {
-    (grid, template) = (@scoring.grid, @scoring.template)
-    cells = list_seen(grid, template, @scoring.cells, x, y, orientation)
-    found = found_under(grid, template, cells, x, y, orientation)
-    Glimpse {
-      cost: @scoring.scorer.score_seen(cells.map(cell => cell.value), found),
-      seen: cells.size,
-    }
+    glimpse_of(@scoring, x, y, orientation)
+  }
+}
+
+internal fn glimpse_of<S: PartialScorer>(
+  scoring: Scoring<S>,
+  x: Int,
+  y: Int,
+  orientation: Orientation,
+) -> Glimpse {
+  claim if result.cost.is_finite() { sees(scoring, x, y, orientation, result.cost, result.seen) }
+
+  (grid, template) = (scoring.grid, scoring.template)
+  cells = list_seen(grid, template, scoring.cells, x, y, orientation)
+  found = found_under(grid, template, cells, x, y, orientation)
+  Glimpse {
+    cost: scoring.scorer.score_seen(cells.map(cell => cell.value), found),
+    seen: cells.size,
   }
 }
 

@@ -22,7 +22,8 @@ internal data Tiling {
 internal fn tilings_for(terms: Terms, least_seen: Size?) -> List<Tiling> {
   is_square = terms.spacing.width == terms.spacing.height
   [false, true].filter_map(is_other => {
-    orientations = terms.orientations.filter(each => (each.is_sideways and not is_square) == is_other)
+    orientations =
+      terms.orientations.filter(each => (each.is_sideways and not is_square) == is_other)
     Tiling.new(terms, least_seen, orientations)
   })
 }
@@ -108,7 +109,12 @@ internal inline fn Bracket.of_totals(lows: Line, highs: Line, seen: Line, share:
 }
 
 // For each line of a tile's corners, the best of all the orientations so far.
-internal type Board { tile: Frame, max_cost: F64, best: List<Bracket>, contenders: List<[u8; lanes]> }
+internal type Board {
+  tile: Frame,
+  max_cost: F64,
+  best: List<Bracket>,
+  contenders: List<[u8; lanes]>,
+}
 
 internal fn Board.new(tile: Frame, max_cost: F64) -> Board {
   (lines, endless) = (tile.width.ceil_div(lanes) * tile.height, [F64.infinity(); lanes])
@@ -121,7 +127,11 @@ internal fn Board.new(tile: Frame, max_cost: F64) -> Board {
 }
 
 // Takes one orientation's bracket for each line.
-internal inline fn Board.note(edit self, orientation: Orientation, bracket_at: fn(Size) -> Bracket) {
+internal inline fn Board.note(
+  edit self,
+  orientation: Orientation,
+  bracket_at: fn(Size) -> Bracket,
+) {
   (bit, max_cost) = (bits_of([orientation]), @max_cost)
   for at, edit best in @best {
     (own, others) = (bracket_at(at), @contenders[at])
@@ -156,7 +166,12 @@ internal fn Board.strips(self, orientations: [Orientation]) -> List<Strip> {
       })
 
       if hints.all(hint => hint.contenders == 0) { continue }
-      strips.push(Strip { x: @tile.x + left, y: @tile.y + y, orientations: bits_of(orientations), hints })
+      strips.push(Strip {
+        x: @tile.x + left,
+        y: @tile.y + y,
+        orientations: bits_of(orientations),
+        hints,
+      })
     }
   }
 

@@ -12,17 +12,18 @@ import ./scenes { grid_of, template_of }
 
 pub type Metric = mismatches | squared_difference | correlation
 
-// `as_called` goes through the public function. An impatient hunt often hands over to the plain
-// search, at any stage.
-pub type Way = as_called | plain | hunt | hunt_in_blocks | impatient_hunt
+// `as_called` goes through the public function. An impatient hunt often hands over at any stage,
+// to the plain search or to a survey.
+pub type Way = as_called | plain | hunt | hunt_in_blocks | impatient_hunt | survey
 
 fn Way.effort(self, scene: Scene) -> Effort {
   var rng = random.new(scene.grid.size * scene.grid[0].size)
   Effort {
     least_work: if self is :plain { 1 << 56 } else { 0 },
-    patience: if self is :impatient_hunt { rng.below(6) } else { 1 << 40 },
+    patience: if self is :impatient_hunt | :survey { rng.below(6) } else { 1 << 40 },
     costly: [0, 600][rng.below(2)],
     block_cycles: if self is :hunt { 0.0 } else { [3e4, 1e12][rng.below(2)] },
+    least_surveyed: if self is :survey { 0 } else { 1 << 56 },
   }
 }
 
