@@ -48,7 +48,14 @@ internal fn detect<S: PartialScorer>(
     }
   }
 
-  if effort.may_survey(scoring.template) and effort.is_worthwhile(scoring.grid, scoring.template) {
+  (grid, template) = (scoring.grid, scoring.template)
+  if survey.is_quicker_than_scanning(grid, template, terms, min_seen_percent, effort) {
+    if survey.run(metric, scoring, terms, min_seen_percent, effort) is some(found) {
+      // A small search still goes through the plain one, which is proved to miss nothing.
+      is_small = grid.cells.size * template.cells.cells.size <= effort.least_work
+      return if is_small { search.run(scoring, terms, found) } else { found }
+    }
+  } else if effort.may_survey(template) and effort.is_worthwhile(grid, template) {
     found = hunt_briefly(metric, scoring, terms, min_seen_percent, effort)
       else survey.run(metric, scoring, terms, min_seen_percent, effort)
     if found is some(detections) { return detections }

@@ -4,18 +4,52 @@
 
 import parallel
 import ./brackets { Bracketing, Ruler }
-import ./gauge { Gauge, Metric }
+import ./gauge { Gauge, Metric, most_cells }
+import ./grid { Grid }
 import ./hints { Patience, Strip }
 import ./hunt { Effort }
 import ./left_out { left_out_near }
 import ./orientation { Orientation }
-import ./partial { Glimpse, Share }
+import ./partial { Glimpse, Share, range_of }
 import ./partial_numbers { PartialScorer, glimpse_of, qualifies }
 import ./scoring { Scoring }
 import ./suppression { Detection, select }
+import ./template { Template }
 import ./terms { SeenPercent, Terms }
 import ./tiling { tilings_for }
 import ./twins { Twins }
+
+// Whether so many placements are partly seen that scanning them could take longer. That's for the
+// worst case, in which they tie, and none can be abandoned.
+internal fn is_quicker_than_scanning(
+  grid: Grid<F64>,
+  template: Template<F64>,
+  terms: Terms,
+  min_seen_percent: SeenPercent?,
+  effort: Effort,
+) -> Bool {
+  percent = min_seen_percent else return false
+  if template.cells.cells.size > most_cells { return false }
+  share = Share.new(template.cells.cells.count(cell => cell is not none), percent)
+  near_gaps = F64(count_gaps(grid.cells)) * F64(share.compared)
+  var placements = 0.0
+  for orientation in terms.orientations {
+    corners = range_of(terms, share.least, orientation)?.corners else continue
+    (width, height) = orientation.size_of(template.cells.width, template.cells.height)
+    inside = F64(max(grid.width - width + 1, 0) * max(grid.height - height + 1, 0))
+    placements += F64(corners.width * corners.height) - inside + min(near_gaps, inside)
+  }
+
+  // Up to the first number, even the worst case only takes about a second.
+  most = effort.most_scanned else max(5e8, 8.0 * F64(grid.cells.size * terms.orientations.size))
+  placements * F64(template.cells.cells.size) > most
+}
+
+simd fn count_gaps(cells: [F64]) -> Int {
+  var gaps = 0
+  for cell in cells { gaps += Int(not cell.is_finite()) }
+  gaps
+}
 
 // Returns the detections to report, best first. Returns none if the brackets can't tell the
 // placements apart, as when a few cells are vastly larger than the rest.
