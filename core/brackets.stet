@@ -40,7 +40,7 @@ internal fn Bracketing.strips(self, tiling: Tiling) -> List<Strip> {
   })
 
   var strips = List<Strip>()
-  for found in parallel.map(tiling.tiles, tile => @strips_of(tile, tiling, poses)) {
+  for found in take parallel.map(tiling.tiles, tile => @strips_of(tile, tiling, poses)) {
     strips.append(found)
   }
 

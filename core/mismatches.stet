@@ -8,6 +8,7 @@ part proofs/mismatches
 import parallel
 import ./chosen { Chosen }
 import ./counted { Block, cover }
+import ./gauge { most_cells }
 import ./grid { Grid }
 import ./offers { is_exact }
 import ./orientation { Orientation }
@@ -19,9 +20,13 @@ import ./suppression { Detection }
 import ./tally { Format, block }
 import ./template { Cell, Template }
 import ./terms { Options, Terms }
+import ./symbol_survey
 
 // A stretch has at least this many blocks, unless a test asks for fewer.
 const usual_stretch = 128
+
+// Overhanging placements are scanned if the template has fewer cells than this, and else surveyed.
+const usually_surveyed = 256
 
 pub fn find<T: Owned + Copy + Equal>(
   grid: Grid<T>,
@@ -29,6 +34,7 @@ pub fn find<T: Owned + Copy + Equal>(
   max_mismatches: Size,
   options: Options,
   least_stretch: Size = usual_stretch,
+  least_surveyed: Size = usually_surveyed,
 ) -> List<Match> {
   claim if options.max_matches is some(most) { result.size <= most }
   claim report.are_distinct(result, template, options.max_overlap_percent)
@@ -59,13 +65,17 @@ pub fn find<T: Owned + Copy + Equal>(
   (cells, terms) =
     (compared_cells(template), Terms.new(grid, template, options, F64(max_mismatches)))
   counting = Counting { grid, template, cells, terms }
+  blocks = count_all(counting, format, least_stretch)
   detections = if options.min_seen_percent is some(percent) {
-    viewer = SymbolViewer { grid, template, cells }
-    partial.run(viewer, terms, Share.new(cells.size, percent), rivals => {
-      detect(counting, format, least_stretch, rivals)
-    })
+    (viewer, share) = (SymbolViewer { grid, template, cells }, Share.new(cells.size, percent))
+    if least_surveyed <= template.cells.cells.size <= most_cells
+        and symbol_survey.rivals(viewer, terms, share, format, blocks) is some(surveyed) {
+      detect(counting, format, blocks, surveyed)
+    } else {
+      partial.run(viewer, terms, share, rivals => detect(counting, format, blocks, rivals))
+    }
   } else {
-    detect(counting, format, least_stretch, [])
+    detect(counting, format, blocks, [])
   }
 
   proof exact_means_allowed(counting, format, max_mismatches)
@@ -85,13 +95,18 @@ pub fn find<T: Owned + Copy + Equal>(
 fn detect<T: Owned + Copy + Equal>(
   counting: Counting<T>,
   format: Format,
-  least_stretch: Size,
+  take blocks: List<Block>,
   rivals: [Detection],
 ) -> List<Detection> {
   spec terms = counting.terms
 
   proved require terms.are_about(counting.grid, counting.template), counting.grid.width > 0
   proved require counting.template.has_cells(counting.cells)
+  proved require every each in blocks { each.is_true(counting, format) }
+  proved require every orientation: Orientation {
+    every at: Size { cover(blocks, counting, format, orientation, at) }
+  }
+
   claim terms.spacing.is_selection(result, terms.max_matches)
   claim every detection in result {
     (is_exact(counting, format, detection) and not terms.leave_out(detection))
@@ -104,7 +119,6 @@ fn detect<T: Owned + Copy + Equal>(
     }
   }
 
-  var blocks = count_all(counting, format, least_stretch)
   var chosen = Chosen.new(
     counting.terms.spacing, counting.grid.width, counting.grid.height, counting.terms.max_matches,
     rivals, counting.terms.left_out,

@@ -142,6 +142,33 @@ pub simd fn Transform.slide(
   Sums { items, wrap: -1, doubt }
 }
 
+// Adds up several slides, so that they're only transformed back once. No sum is larger than
+// `bound`.
+pub type Products { items: List<Pair>, bound: F64 = 0.0, doubt: F64 = 0.0 }
+
+pub fn Transform.no_products(self) -> Products {
+  Products { items: List.filled(@height / lanes * @width, zeros) }
+}
+
+pub simd fn Transform.add_products(self, tile: Spectrum, weights: Spectrum, edit total: Products) {
+  // The second part is for rounding what's there already, once more.
+  total.doubt += @error() * tile.length * weights.length + F64.epsilon() * total.bound
+  total.bound += tile.length * weights.length
+  if @even_sums(tile, weights) is some(sums) {
+    for part in 0..2 {
+      total.items[0][part][0] += sums[part][0] * F64(@width * @height)
+    }
+
+    return
+  }
+
+  for at, edit item in total.items { item = sum(item, product(tile.items[at], weights.items[at])) }
+}
+
+pub simd fn Transform.sums_of(self, products: Products, columns: Size, rows: Size) -> Sums {
+  Sums { items: @inverse(columns, rows, at => products.items[at]), wrap: -1, doubt: products.doubt }
+}
+
 // If either side is all one number, every sum is that times the other side's total.
 fn Transform.even_sums(self, tile: Spectrum, weights: Spectrum) -> Pair? {
   value = try (tile.even else weights.even)

@@ -9,7 +9,7 @@ test "a search by mismatches agrees with the plain one" (seed: u64) {
   var rng = random.new(seed)
   scene = any_scene(edit rng)
   limit = rng.below(9)
-  expect Way.as_called.find(:mismatches, scene, F64(limit)) == model.by_mismatches(scene, limit)
+  check_mismatches(scene, limit)
 }
 
 test "a search by mismatches agrees about partly seen places" (seed: u64) {
@@ -17,7 +17,7 @@ test "a search by mismatches agrees about partly seen places" (seed: u64) {
   var rng = random.new(seed)
   scene = partly_seen(edit rng, any_scene(edit rng))
   limit = rng.below(9)
-  expect Way.as_called.find(:mismatches, scene, F64(limit)) == model.by_mismatches(scene, limit)
+  check_mismatches(scene, limit)
 }
 
 test "a search by mismatches agrees when places are left out" (seed: u64) {
@@ -25,7 +25,14 @@ test "a search by mismatches agrees when places are left out" (seed: u64) {
   var rng = random.new(seed)
   scene = leaving_out(edit rng, any_scene(edit rng))
   limit = rng.below(9)
-  expect Way.as_called.find(:mismatches, scene, F64(limit)) == model.by_mismatches(scene, limit)
+  check_mismatches(scene, limit)
+}
+
+fn check_mismatches(scene: Scene, limit: Size) {
+  expected = model.by_mismatches(scene, limit)
+  for way in [Way.as_called, :survey] {
+    expect way.find(:mismatches, scene, F64(limit)) == expected
+  }
 }
 
 test "a search by squared difference agrees with the plain one" (seed: u64) {

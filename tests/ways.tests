@@ -44,7 +44,15 @@ pub fn Way.find(
         return patches.find_by_mismatches(grid, template, most, options)
       }
 
-      mismatches.find(grid, template, most, options, least_stretch: 1)
+      least_surveyed = @effort(scene).least_surveyed
+      mismatches.find(
+        grid,
+        template,
+        most,
+        options,
+        least_stretch: 1,
+        least_surveyed: least_surveyed,
+      )
     }
     :squared_difference => {
       most = limit else F64.infinity()
