@@ -29,6 +29,7 @@ internal const no_hint = Hint { cost: 0.0, unseen: 0, contenders: 0 }
 internal const strip_width = 64
 
 // The hints from (x, y) rightward, for all the orientations that have one width and height.
+// Strips may overlap.
 internal data Strip { x: Int, y: Int, orientations: Orientations, hints: List<Hint> }
 
 fn first_of(orientations: Orientations) -> Orientation {
@@ -123,11 +124,11 @@ fn Queue.take_doubts(edit self, count: Size, bar: Detection?) -> (List<Size>, Li
   for _ in 0..count {
     entry = @next() else break
     taken.push(entry.strip)
-    if bar is some(known) and not ranks_before(entry.guess, known) { break }
+    if bar is some(known) and ranks_before(known, entry.guess) { break }
     strip = @strips[entry.strip]
     for k, hint in strip.hints {
       if hint.is_exact or hint.contenders == 0 { continue }
-      if bar is some(known) and not ranks_before(strip.guess(k), known) { continue }
+      if bar is some(known) and ranks_before(known, strip.guess(k)) { continue }
       spots.push(Spot { strip: entry.strip, k })
     }
   }

@@ -80,3 +80,12 @@ test "ties use up its patience, unless they're twins" {
   first = Detection { cost: 5.0, x: 0, y: 0, orientation: :upright }
   if are_twins { expect found == [first] } else { expect found is none }
 }
+
+test "a corner may have a hint in several strips" {
+  var rng = random.new(1)
+  terms = Terms { ..random_terms(edit rng), max_matches: none, left_out: [] }
+  hints = List.filled(1, Hint { cost: 5.0, unseen: 0, contenders: 1 })
+  strips = List.filled(each(1..9), Strip { x: 0, y: 0, orientations: 1, hints })
+  only = Detection { cost: 5.0, x: 0, y: 0, orientation: :upright }
+  expect follow(strips, terms, endless, () => [], (_, _, _) => only) == [only]
+}
