@@ -2,6 +2,7 @@
 // cells. A NaN, which is what an overflow leads to, only makes a bracket useless.
 
 import parallel
+import random
 import ./gauge { Metric }
 import ./grid { Frame, Grid }
 import ./hints { Strip }
@@ -91,9 +92,11 @@ const most_plateaus = 64
 // whole numbers would show it, so one is given to each *plateau*, which is a value that enough
 // cells seem to have.
 fn plateaus_in(sheet: Sheet, enough: Size) -> List<F64> {
-  var counts = Map<u64, Int>()
-  step = enough / 64 * 2 + 1
-  for at in 0..sheet.lines.size * lanes by step {
+  // A sample is drawn from each stretch of cells, since evenly spaced ones could all be in one row.
+  var counts = Map<u64, Int>(), rng = random.new(0)
+  step = enough / 64 + 1
+  for stretch in 0..sheet.lines.size * lanes / step {
+    at = stretch * step + rng.below(step)
     value = sheet.lines[at / lanes][at % lanes]
     if not value.is_nan() { counts.increment(value.bits()) }
   }

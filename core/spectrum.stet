@@ -218,33 +218,56 @@ simd fn transpose(from: [Pair], edit to: [Pair], stride: Size) {
   }
 }
 
+// It makes two passes at a time, while the items are in registers.
 simd fn forward(edit items: [Pair], turns: [(F64, F64)]) {
-  for pass in 0..u64(items.size).trailing_zeros() {
-    (groups, gap) = (1 << pass, turns.size >> pass)
+  passes = u64(items.size).trailing_zeros()
+  for pass in 0..passes / 2 {
+    (groups, gap) = (1 << (2 * pass), items.size >> (2 * pass + 2))
     for group in 0..groups {
-      edit both = items.chunk(group, 2 * gap)
+      edit all = items.chunk(group, 4 * gap)
       for i in 0..gap {
-        (a, b, (cosine, sine)) = (both[i], both[gap + i], turns[i * groups])
-        both[i] = sum(a, b)
-        both[gap + i] = product(difference(a, b), [[cosine; lanes], [sine; lanes]])
+        (a, c) = split(all[i], all[2 * gap + i], turns[i * groups])
+        (b, d) = split(all[gap + i], all[3 * gap + i], turns[(gap + i) * groups])
+        (all[i], all[gap + i]) = split(a, b, turns[2 * i * groups])
+        (all[2 * gap + i], all[3 * gap + i]) = split(c, d, turns[2 * i * groups])
+      }
+    }
+  }
+
+  if passes % 2 == 1 { combine_neighbors(edit items) }
+}
+
+// Undoes `forward`, apart from multiplying every item by their number.
+simd fn backward(edit items: [Pair], turns: [(F64, F64)]) {
+  passes = u64(items.size).trailing_zeros()
+  if passes % 2 == 1 { combine_neighbors(edit items) }
+  for pass in reverse 0..passes / 2 {
+    (groups, gap) = (1 << (2 * pass), items.size >> (2 * pass + 2))
+    for group in 0..groups {
+      edit all = items.chunk(group, 4 * gap)
+      for i in 0..gap {
+        (a, b) = joined(all[i], all[gap + i], turns[2 * i * groups])
+        (c, d) = joined(all[2 * gap + i], all[3 * gap + i], turns[2 * i * groups])
+        (all[i], all[2 * gap + i]) = joined(a, c, turns[i * groups])
+        (all[gap + i], all[3 * gap + i]) = joined(b, d, turns[(gap + i) * groups])
       }
     }
   }
 }
 
-// Undoes `forward`, apart from multiplying every item by their number.
-simd fn backward(edit items: [Pair], turns: [(F64, F64)]) {
-  for pass in reverse 0..u64(items.size).trailing_zeros() {
-    (groups, gap) = (1 << pass, turns.size >> pass)
-    for group in 0..groups {
-      edit both = items.chunk(group, 2 * gap)
-      for i in 0..gap {
-        (a, (cosine, sine)) = (both[i], turns[i * groups])
-        b = product(both[gap + i], [[cosine; lanes], [-sine; lanes]])
-        both[i] = sum(a, b)
-        both[gap + i] = difference(a, b)
-      }
-    }
+inline fn split(a: Pair, b: Pair, turn: (F64, F64)) -> (Pair, Pair) {
+  (sum(a, b), product(difference(a, b), [[turn.0; lanes], [turn.1; lanes]]))
+}
+
+inline fn joined(a: Pair, b: Pair, turn: (F64, F64)) -> (Pair, Pair) {
+  turned = product(b, [[turn.0; lanes], [-turn.1; lanes]])
+  (sum(a, turned), difference(a, turned))
+}
+
+inline fn combine_neighbors(edit items: [Pair]) {
+  for i in 0..items.size by 2 {
+    (a, b) = (items[i], items[i + 1])
+    (items[i], items[i + 1]) = (sum(a, b), difference(a, b))
   }
 }
 
