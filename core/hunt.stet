@@ -41,9 +41,8 @@ pub data Effort {
   block_cycles: F64? = none,
   // The plain search is as quick as a survey for a template with fewer cells than this.
   least_surveyed: Size = 256,
-  // How many cells of partly seen placements may be scanned. None means as many as a survey is
-  // worth.
-  most_scanned: F64? = none,
+  // None means only if masses of placements are partly seen.
+  surveys_first: Bool? = none,
 }
 
 internal fn Effort.may_survey(self, template: Template<F64>) -> Bool {

@@ -28,6 +28,7 @@ internal fn is_quicker_than_scanning(
   min_seen_percent: SeenPercent?,
   effort: Effort,
 ) -> Bool {
+  if effort.surveys_first is some(choice) { return choice }
   percent = min_seen_percent else return false
   if template.cells.cells.size > most_cells { return false }
   share = Share.new(template.cells.cells.count(cell => cell is not none), percent)
@@ -41,7 +42,7 @@ internal fn is_quicker_than_scanning(
   }
 
   // Up to the first number, even the worst case only takes about a second.
-  most = effort.most_scanned else max(5e8, 8.0 * F64(grid.cells.size * terms.orientations.size))
+  most = max(5e8, 8.0 * F64(grid.cells.size * terms.orientations.size))
   placements * F64(template.cells.cells.size) > most
 }
 

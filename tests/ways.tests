@@ -24,7 +24,7 @@ fn Way.effort(self, scene: Scene) -> Effort {
     costly: [0, 600][rng.below(2)],
     block_cycles: if self is :hunt { 0.0 } else { [3e4, 1e12][rng.below(2)] },
     least_surveyed: if self is :survey { 0 } else { 1 << 56 },
-    most_scanned: if self is :survey and rng.chance(0.8) { 0.0 } else { none },
+    surveys_first: self is :survey and rng.chance(0.8),
   }
 }
 

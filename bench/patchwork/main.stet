@@ -1,15 +1,16 @@
-// Compares hunts with the plain search, on drawn grids that are patched together from very
-// different zones. They're large enough for many jobs and several sweeps, so this needs an
+// Compares hunts and surveys with the plain search, on drawn grids that are patched together from
+// very different zones. They're large enough for many jobs and several sweeps, so this needs an
 // optimized build. The arguments are the first seed, and the one after the last.
 //
 // One grid in 20 is also searched for partly seen patches, with and without abandoning any. One
-// in 10 is searched again with places left out.
+// in 10 is searched again with places left out, and one in 40 by mismatches.
 
 import patches { Grid, Match, Options, Orientation, Rect, Template }
 import random { Rng }
 import ../../core/correlation
 import ../../core/gauge { Metric }
 import ../../core/hunt { Effort }
+import ../../core/mismatches
 import ../../core/squared_difference
 
 const odd_values = [
@@ -177,12 +178,15 @@ fn Search.leave_some_out(edit self, edit rng: Rng) {
   })
 }
 
+const surveying = Effort { least_work: 0, patience: 1 << 40, surveys_first: true }
+const scanning = Effort { least_work: 1 << 56, surveys_first: false }
+
 fn hunts_agree(seed: Int, leaves_out: Bool) -> Bool {
   var rng = random.new(seed), limit: F64? = none
   var search = random_search(edit rng) else return true
   if leaves_out { search.leave_some_out(edit rng) }
   for _ in 0..2 {
-    plain = search.run(limit, Effort { least_work: 1 << 56 })
+    plain = search.run(limit, scanning)
     dogged = Effort {
       least_work: 0,
       patience: 1 << 40,
@@ -190,7 +194,7 @@ fn hunts_agree(seed: Int, leaves_out: Bool) -> Bool {
       block_cycles: one_of(edit rng, [0.0, 3e5, 1e12]),
     }
 
-    for effort in [Effort { least_work: 0 }, dogged] {
+    for effort in [Effort { least_work: 0 }, dogged, surveying] {
       if search.run(limit, effort) != plain { return false }
     }
 
@@ -208,13 +212,31 @@ fn partial_searches_agree(seed: Int) -> Bool {
   search.options.min_seen_percent = one_of(edit rng, [1, 50, 75, 99, 100])
   search.options.max_overlap_percent = min(search.options.max_overlap_percent, 30)
   search.options.max_matches = none
-  all = search.run(none, Effort { least_work: 1 << 56 })
+  all = search.run(none, scanning)
+  if search.run(none, surveying) != all { return false }
 
   wanted = one_of(edit rng, [1, 3, 10, 100])
   best = all.first_items(wanted)
   search.options.max_matches = wanted
-  hunting = Effort { least_work: 0 }
-  search.run(none, hunting) == best and search.run(best.last()?.score, hunting) == best
+  [Effort { least_work: 0, surveys_first: false }, surveying].all(effort => {
+    search.run(none, effort) == best and search.run(best.last()?.score, effort) == best
+  })
+}
+
+// The symbols are the cells' rounded values, of which there may be few or many.
+fn overhanging_counts_agree(seed: Int) -> Bool {
+  var rng = random.new(seed)
+  var search = random_search(edit rng) else return true
+  search.options.min_seen_percent = one_of(edit rng, [1, 50, 75, 100])
+  if rng.chance(0.3) { search.leave_some_out(edit rng) }
+  (grid, cells) = (search.grid.map(value => value.round()), search.template.cells)
+  template = Template<F64>.masked(
+    cells.map(cell => (cell else 0.0).round()),
+    cells.map(cell => cell is none),
+  )
+  limit = cells.cells.size / one_of(edit rng, [1, 2, 10])
+  mismatches.find(grid, template, limit, search.options, least_surveyed: 0)
+    == mismatches.find(grid, template, limit, search.options, least_surveyed: 1 << 56)
 }
 
 fn main() -> u8 {
@@ -230,13 +252,20 @@ fn main() -> u8 {
       code = 1
     }
 
+    if seed % 40 == 1 and not overhanging_counts_agree(seed) {
+      Log.line("with seed {seed}, a survey of symbols differs from the scan")
+      code = 1
+    }
+
     if seed % 10 == 0 and not hunts_agree(seed, leaves_out: true) {
-      Log.line("with seed {seed} and places left out, a hunt differs from the plain search")
+      Log.line(
+        "with seed {seed} and places left out, a hunt or survey differs from the plain search"
+      )
       code = 1
     }
 
     if hunts_agree(seed, leaves_out: false) { continue }
-    Log.line("with seed {seed}, a hunt differs from the plain search")
+    Log.line("with seed {seed}, a hunt or survey differs from the plain search")
     code = 1
   }
 
