@@ -126,7 +126,7 @@ internal fn run<S: Scorer>(
   placements = grid.cells.size * orientations.size
   cells = gauge.mask.cells.size
   patience = effort.patience + placements / if is_brief { max(cells, 2000) } else { 2000 }
-  looks = if is_brief { 16 * effort.patience + 32 * placements / cells } else { none }
+  looks = if is_brief { 16 * effort.patience + 16 * placements / cells } else { none }
   var hunt = Hunt {
     gauge,
     terms,
@@ -229,6 +229,8 @@ fn Hunt.follow<S: Scorer>(
 
     if not is_filled { return false }
     for rank in copy leads.rounds {
+      // Leads that tie can't be cut to the quota, and tightening them all would take too long.
+      if coarse is not none and F64(leads.count_up_to(rank)) > 2.0 * quota { return false }
       due = leads.take_up_to(rank, @chosen, (edit lead, edit window) => {
         if coarse is some(view) {
           view.sketch.tighten(view.blocks, edit lead, most_distance(limit), edit window)

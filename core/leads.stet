@@ -80,6 +80,11 @@ pub fn Leads.work(self) -> Size { @shares.sum(share => share.work) }
 
 fn Leads.count(self) -> Size { @shares.sum(share => share.fresh.size) }
 
+// Counts the leads that haven't been tightened yet, up to a round's rank.
+pub fn Leads.count_up_to(self, rank: Rank) -> Size {
+  @shares.sum(share => share.fresh.size - share.fresh.partition_point(lead => lead.rank > rank))
+}
+
 // Lowers the ceiling so that about this many leads are left, which is fewer than there are. They
 // all rank above `floor`, and so does the new ceiling.
 fn Leads.cut_to(edit self, allowed: Size, floor: Int) {
