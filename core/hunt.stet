@@ -23,7 +23,7 @@ import ./sketch { Sketch }
 import ./suppression { Detection, Spacing, ranks_before, select }
 import ./sweep { Wanted, cycles_to_sweep, jobs_of, sweeps_for }
 import ./template { Template }
-import ./terms { Terms }
+import ./terms { SeenPercent, Terms }
 
 // A search is never a hunt unless the grid's cells times the template's are more than this.
 pub const small_search = 3_000_000
@@ -40,13 +40,18 @@ pub data Effort {
   // What may be spent on the grid's blocks. None means what that's likely to be worth.
   block_cycles: F64? = none,
   // The plain search is as quick as a survey for a template with fewer cells than this.
-  least_surveyed: Size = 256,
+  least_surveyed: Size = 64,
   // None means only if masses of placements are partly seen.
   surveys_first: Bool? = none,
 }
 
-internal fn Effort.may_survey(self, template: Template<F64>) -> Bool {
-  @least_surveyed <= template.cells.cells.size <= most_cells
+internal fn Effort.may_survey(
+  self,
+  template: Template<F64>,
+  min_seen_percent: SeenPercent?,
+) -> Bool {
+  cells = template.cells.cells.size
+  cells <= most_cells and (cells >= @least_surveyed or min_seen_percent is not none)
 }
 
 internal fn Effort.is_worthwhile(self, grid: Grid<F64>, template: Template<F64>) -> Bool {
@@ -126,7 +131,7 @@ internal fn run<S: Scorer>(
   placements = grid.cells.size * orientations.size
   cells = gauge.mask.cells.size
   patience = effort.patience + placements / if is_brief { max(cells, 2000) } else { 2000 }
-  looks = if is_brief { 16 * effort.patience + 16 * placements / cells } else { none }
+  looks = if is_brief { 16 * effort.patience + 32 * placements / cells } else { none }
   var hunt = Hunt {
     gauge,
     terms,

@@ -72,7 +72,7 @@ pub fn find<T: Owned + Copy + Equal>(
         and symbol_survey.rivals(viewer, terms, share, format, blocks) is some(surveyed) {
       detect(counting, format, blocks, surveyed)
     } else {
-      partial.run(viewer, terms, share, rivals => detect(counting, format, blocks, rivals))
+      partial.run(viewer, terms, share, _ => {}, rivals => detect(counting, format, blocks, rivals))
     }
   } else {
     detect(counting, format, blocks, [])

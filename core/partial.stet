@@ -52,11 +52,13 @@ internal spec fn is_rival(viewer: any Viewer, terms: Terms, share: Share, each: 
 }
 
 // Returns the detections to report, best first. choose(rivals) does that for the whole placements
-// and just the partly seen ones that it's given.
+// and just the partly seen ones that it's given. spend(count) is told of each batch of those that's
+// found, and may fail to stop the scan.
 internal inline fn run<E>(
   viewer: any Viewer,
   terms: Terms,
   share: Share,
+  spend: fn(Size) fails E,
   choose: fn([Detection]) -> List<Detection> fails E,
 ) -> List<Detection> {
   if terms.max_matches == 0 { return [] }
@@ -65,14 +67,14 @@ internal inline fn run<E>(
   // scan has to be repeated, so the first has room to spare.
   var quota = 2 * (terms.max_matches else 0)
   while 0 < quota <= Size.max_items() {
-    rivals = scan(viewer, terms, share, quota)
+    rivals = scan(viewer, terms, share, quota, spend)
     best = choose(rivals.detections)
     if rivals.cutoff is none { return best }
     if best.size == terms.max_matches and best.all(each => rivals.admits(each)) { return best }
     quota *= 2
   }
 
-  choose(scan(viewer, terms, share, none).detections)
+  choose(scan(viewer, terms, share, none, spend).detections)
 }
 
 // The corners at which enough of the template's rectangle could be inside the grid.
@@ -114,8 +116,16 @@ fn jobs_for(ranges: [Range]) -> List<Job> {
 
 // Lists each partly seen placement that qualifies, up to a cutoff. Some whole ones may be listed
 // too, which does no harm, since a place is only reported once.
-fn scan(viewer: any Viewer, terms: Terms, share: Share, quota: Size?) -> Shortlist {
-  claim every each in result.detections { is_rival(viewer, terms, share, each) }
+fn scan<E>(
+  viewer: any Viewer,
+  terms: Terms,
+  share: Share,
+  quota: Size?,
+  spend: fn(Size) fails E,
+) -> Shortlist {
+  claim if succeeds {
+    every each in result.detections { is_rival(viewer, terms, share, each) }
+  }
 
   ranges = terms.orientations.filter_map(orientation => range_of(terms, share.least, orientation))
   jobs = jobs_for(ranges)
@@ -127,6 +137,7 @@ fn scan(viewer: any Viewer, terms: Terms, share: Share, quota: Size?) -> Shortli
     wave = jobs[done..].first_items(4 + min(done / 8, 250))
     cutoff = shortlist.cutoff
     found = parallel.map(wave, job => scan_job(viewer, terms, share, ranges, job, cutoff))
+    spend(found.sum(detections => detections.size))
     for detections in found {
       invariant every each in shortlist.detections { is_rival(viewer, terms, share, each) }
 

@@ -37,10 +37,16 @@ fn best_two(whole: [Detection], take partly_seen: List<Detection>) -> List<Detec
     max_matches: 2,
   }
 
-  run(FakeViewer { detections: partly_seen }, terms, Share.new(9, 50), rivals => {
-    var all = whole + rivals
-    select(edit all, spacing, 2)
-  })
+  run(
+    FakeViewer { detections: partly_seen },
+    terms,
+    Share.new(9, 50),
+    _ => {},
+    rivals => {
+      var all = whole + rivals
+      select(edit all, spacing, 2)
+    },
+  )
 }
 
 fn at(x: Int, y: Int, cost: F64, unseen: u32 = 1) -> Detection {

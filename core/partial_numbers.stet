@@ -55,7 +55,7 @@ internal fn detect<S: PartialScorer>(
       is_small = grid.cells.size * template.cells.cells.size <= effort.least_work
       return if is_small { search.run(scoring, terms, found) } else { found }
     }
-  } else if effort.may_survey(template) and effort.is_worthwhile(grid, template) {
+  } else if effort.may_survey(template, min_seen_percent) and effort.is_worthwhile(grid, template) {
     found = hunt_briefly(metric, scoring, terms, min_seen_percent, effort)
       else survey.run(metric, scoring, terms, min_seen_percent, effort)
     if found is some(detections) { return detections }
@@ -64,9 +64,13 @@ internal fn detect<S: PartialScorer>(
   percent = min_seen_percent else return choose(metric, scoring, terms, effort, [])
   if scoring.grid.cells.is_empty() { return [] }
   viewer = NumberViewer<S>.new(scoring)
-  partial.run(viewer, terms, Share.new(scoring.cells.size, percent), rivals => {
-    choose(metric, scoring, terms, effort, rivals)
-  })
+  partial.run(
+    viewer,
+    terms,
+    Share.new(scoring.cells.size, percent),
+    _ => {},
+    rivals => { choose(metric, scoring, terms, effort, rivals) },
+  )
 }
 
 // The detection is true of the grid, meets the terms as a whole or a partly seen one, and isn't
@@ -85,6 +89,10 @@ internal spec fn qualifies<S: PartialScorer>(
 
 type GaveUp {}
 
+// How many cells of partly seen placements may be scored before a survey takes over. Each placement
+// costs about as much as 64 more.
+const brief_scan = 100_000_000
+
 // Returns none as soon as a survey would be quicker.
 fn hunt_briefly<S: PartialScorer>(
   metric: Metric,
@@ -100,9 +108,19 @@ fn hunt_briefly<S: PartialScorer>(
 
   percent = min_seen_percent else return hunt.run(metric, scoring, terms, effort, is_brief: true)
   viewer = NumberViewer<S>.new(scoring)
-  partial.run(viewer, terms, Share.new(scoring.cells.size, percent), rivals => {
-    hunt.run(metric, scoring, terms, effort, rivals, is_brief: true) else fail GaveUp {}
-  }) catch _ {
+  var patience = brief_scan / (scoring.cells.size + 64)
+  partial.run(
+    viewer,
+    terms,
+    Share.new(scoring.cells.size, percent),
+    count => {
+      patience -= count
+      if patience < 0 { fail GaveUp {} }
+    },
+    rivals => {
+      hunt.run(metric, scoring, terms, effort, rivals, is_brief: true) else fail GaveUp {}
+    },
+  ) catch _ {
     return none
   }
 }

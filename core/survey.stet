@@ -20,7 +20,7 @@ import ./tiling { tilings_for }
 import ./twins { Twins }
 
 // Whether so many placements are partly seen that scanning them could take longer. That's for the
-// worst case, in which they tie, and none can be abandoned.
+// worst case, in which none can be abandoned until its last cell.
 internal fn is_quicker_than_scanning(
   grid: Grid<F64>,
   template: Template<F64>,
@@ -32,7 +32,8 @@ internal fn is_quicker_than_scanning(
   percent = min_seen_percent else return false
   if template.cells.cells.size > most_cells { return false }
   share = Share.new(template.cells.cells.count(cell => cell is not none), percent)
-  near_gaps = F64(count_gaps(grid.cells)) * F64(share.compared)
+  gaps = parallel.map(grid.cells.chunks(1 << 16).list(), cells => count_gaps(cells)).sum()
+  near_gaps = F64(gaps) * F64(share.compared)
   var placements = 0.0
   for orientation in terms.orientations {
     corners = range_of(terms, share.least, orientation)?.corners else continue
@@ -41,8 +42,8 @@ internal fn is_quicker_than_scanning(
     placements += F64(corners.width * corners.height) - inside + min(near_gaps, inside)
   }
 
-  // Up to the first number, even the worst case only takes about a second.
-  most = max(5e8, 8.0 * F64(grid.cells.size * terms.orientations.size))
+  // Up to the first number, even scoring them all only takes about a second.
+  most = max(5e8, 80.0 * F64(grid.cells.size * terms.orientations.size))
   placements * F64(template.cells.cells.size) > most
 }
 
