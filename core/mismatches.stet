@@ -91,6 +91,28 @@ pub fn find<T: Owned + Copy + Equal>(
   matches
 }
 
+// With a loose limit, counting takes about a second if the grid's cells times the template's are
+// this many.
+const long_count = 5e10
+
+// Returns a far lower limit if enough whole placements meet it, as when a large piece of a map is
+// being lined up. Finding out is quick, since nearly all are abandoned early.
+pub fn promising_limit<T: Owned + Copy + Equal>(
+  grid: Grid<T>,
+  template: Template<T>,
+  max_mismatches: Size,
+  options: Options,
+) -> Size? {
+  claim if result is some(lower) { lower <= max_mismatches }
+
+  wanted = try options.max_matches
+  cells = template.cells.cells.size
+  if F64(grid.cells.size) * F64(cells) < long_count or max_mismatches < cells / 8 { return none }
+  limit = cells / 128
+  whole = find(grid, template, limit, Options { ..options, min_seen_percent: none })
+  if whole.size == wanted { limit } else { none }
+}
+
 // Returns the detections to report, best first, out of the whole placements and the rivals.
 fn detect<T: Owned + Copy + Equal>(
   counting: Counting<T>,

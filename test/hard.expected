@@ -14,3 +14,5 @@ hard small grid: 1 matches, 0
   (-100, -100) upright, scoring 0 with 2304 seen
 hard piece of a map: 1 matches, 4230577767638156645
   (100, 100) upright, scoring 0 with 65536 seen
+hard damaged piece: 1 matches, 8566744256213701408
+  (300, 300) upright, scoring 28 with 16384 seen

@@ -57,9 +57,15 @@ pub fn search(edit watch: Stopwatch) {
     find_by_squared_difference(grid, template, F64.infinity(), options)
   })
 
-  tiles = scenery.tile_map().crop(square(0, 512))
+  map = scenery.tile_map()
+  tiles = map.crop(square(0, 512))
   show(edit watch, "piece of a map", () => {
     options = Options { max_matches: 1, min_seen_percent: 25 }
     find_by_mismatches(tiles, Template<Char>.new(tiles.crop(square(100, 256))), 65_536, options)
+  })
+
+  show(edit watch, "damaged piece", () => {
+    piece = map.crop(selected).map(tile => if tile == 'k' { '.' } else { tile })
+    find_by_mismatches(map, Template<Char>.new(piece), 16_384, Options { max_matches: 1 })
   })
 }
