@@ -2,6 +2,8 @@ import random
 import ../tests/scenes
 import ./gauge { Gauge }
 import ./samples { dogged, impatient, never_hunting, random_options, random_sample }
+import ./survey
+import ./terms { SeenPercent }
 
 test "a hunt finds what the plain search does" (seed: u64) {
   set_time_limit(120s)
@@ -90,4 +92,27 @@ test "a hunt in blocks finds a place whose correlation is only 1 once it's round
 test "a hunt in blocks finds what the plain search does, however little they show" (seed: u64) {
   set_time_limit(120s)
   check_spiked_hunt(seed, F64(10).pow(2.0 + F64(seed % 12) / 2.0))
+}
+
+// The public searches would hide a survey's mistake whenever its own checks made it give up.
+test "a survey finds what the plain searches do" (seed: u64) {
+  set_time_limit(120s)
+  var rng = random.new(seed)
+  (least, most, spare) = [(1, 4, 30), (2, 9, 8)][rng.below(2)]
+  sample = random_sample(edit rng, least, most, spare)
+  (grid, template, options) = (sample.grid, sample.template, random_options(edit rng))
+  percent: SeenPercent? = if rng.chance(0.3) { none } else { rng.between(1, 100) }
+  cells = extremes_first(template)
+  scale = Scale.of(cells.map(cell => cell.value))
+  if scale.range == 0.0 or Gauge.new(:squares, grid, template) is none { return }
+  scorer = Pearson.new(Shape.of(cells.map(cell => scale.level(cell.value))))
+  scoring = Scoring { grid, template, cells, scorer }
+  var limit = 1.0
+  for _ in 0..2 {
+    terms = Terms.new(grid, template, options, limit)
+    found = survey.run(:correlation, scoring, terms, percent, dogged(edit rng))
+      else panic("a dogged survey doesn't give up")
+    expect found == partial_numbers.detect(:correlation, scoring, terms, percent, never_hunting)
+    limit = rng.choice(found)?.cost else return
+  }
 }

@@ -1,5 +1,6 @@
 import random { Rng }
 import ./grid { Rect }
+import ./samples { random_options }
 import ./suppression { select }
 
 // Scores every placement in full, and leaves the rest to the proved suppression.
@@ -68,4 +69,33 @@ test "a search of many blocks agrees with the plain one" (seed: u64) {
   })
 
   expect found == plain_detections(grid, template, limit, options)
+}
+
+// The grids take several tiles, and have symbols that are slid and others that vote.
+test "a survey's rivals are what a scan reports" (seed: u64) {
+  set_time_limit(120s)
+  var rng = random.new(seed)
+  (features, kinds) = ([0.0, 0.1, 1.0][rng.below(3)], [2, 30][rng.below(2)])
+  (width, height) = [(150, 4), (3, 140), (12, 12)][rng.below(3)]
+  [grid, pattern] = [(width, height), (rng.between(1, 6), rng.between(1, 6))].map(
+    ((across, down)) => {
+      Grid<Int>.filled_by(across, down, (_, _) => if rng.chance(features) {
+        rng.below(kinds)
+      } else {
+        0
+      })
+    }
+  ) else panic("there are two")
+
+  template = Template<Int>.with_wildcard(pattern, 1) catch _ { return }
+  (limit, percent) = (rng.below(pattern.cells.size + 1), rng.between(1, 100))
+  options = Options { ..random_options(edit rng), min_seen_percent: percent }
+  (cells, terms) = (compared_cells(template), Terms.new(grid, template, options, F64(limit)))
+  format = Format.new(limit)
+  blocks = count_all(Counting { grid, template, cells, terms }, format, 1)
+  viewer = SymbolViewer { grid, template, cells }
+  rivals = symbol_survey.rivals(viewer, terms, Share.new(cells.size, percent), format, blocks)
+    else panic("its hints are exact")
+  expect rivals.map(rival => match_at(grid, template, cells.size, rival))
+    == find(grid, template, limit, options, least_surveyed: 1 << 56)
 }

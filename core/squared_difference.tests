@@ -3,6 +3,8 @@ import ../tests/scenes
 import ./grid { Rect }
 import ./gauge { Gauge }
 import ./samples { dogged, impatient, never_hunting, random_options, random_sample }
+import ./survey
+import ./terms { SeenPercent }
 
 test "a hunt finds what the plain search does" (seed: u64) {
   set_time_limit(120s)
@@ -111,4 +113,26 @@ test "a hunt whose bounds turn out to be wrong hands over, however patient it is
   effort = Effort { least_work: 0, patience: 1 << 40 }
   found = hunt.run(:squares, Scoring { grid, template, cells, scorer }, terms, effort)
   expect (found is none) == (brighter > 0.0)
+}
+
+// The public searches would hide a survey's mistake whenever its own checks made it give up.
+test "a survey finds what the plain searches do" (seed: u64) {
+  set_time_limit(120s)
+  var rng = random.new(seed)
+  (least, most, spare) = [(1, 4, 30), (2, 9, 8)][rng.below(2)]
+  sample = random_sample(edit rng, least, most, spare)
+  (grid, template, options) = (sample.grid, sample.template, random_options(edit rng))
+  percent: SeenPercent? = if rng.chance(0.3) { none } else { rng.between(1, 100) }
+  if Gauge.new(:squares, grid, template) is none { return }
+  cells = extremes_first(template)
+  scorer = Squares { values: cells.map(cell => cell.value) }
+  scoring = Scoring { grid, template, cells, scorer }
+  var limit = F64.max_value()
+  for _ in 0..2 {
+    terms = Terms.new(grid, template, options, limit)
+    found = survey.run(:squares, scoring, terms, percent, dogged(edit rng))
+      else panic("a dogged survey doesn't give up")
+    expect found == partial_numbers.detect(:squares, scoring, terms, percent, never_hunting)
+    limit = rng.choice(found)?.cost else return
+  }
 }

@@ -72,4 +72,9 @@ shrink correlation_bound '16.0 * n * n' '0.0 * n * n'
 shrink correlation_bound 'least_safe_distance = 1e-100' 'least_safe_distance = 1e-200'
 shrink correlation_bound 'greatest_safe_distance = 1e100' 'greatest_safe_distance = 1e200'
 shrink median 'doubt = 4.0 * F64(items.size)' 'doubt = 0.0 * F64(items.size)'
+shrink spectrum '3 * 8 * u64' '3 * 4 * u64'
+shrink spectrum 'underflow = 1e-200' 'underflow = 0.0'
+shrink brackets '+ 2.0 * evidence.products.doubt' '+ evidence.products.doubt'
+shrink brackets 'slack = 1e-12 +' 'slack = 5e-13 +'
+shrink brackets '+ of_energies) *' '+ 0.5 * of_energies) *'
 exit $unnoticed
