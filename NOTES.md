@@ -32,7 +32,7 @@
 - A partly seen total is multiplied by the number compared before it's divided by the number seen. It overflows only if the result does, and not if just the product would.
 - Look-alike orientations of a symmetric template may score differently in the last digit, and only the first that's allowed is searched.
 - Counting mismatches uses `==`, so a NaN differs from everything, and can't be a wildcard. Mask it with `Template.masked`.
-- Under correlation, the cells that differ are those that still do once the template has the place's brightness and contrast. Each of the template's four commonest values that two seen cells have is first tried as a plain background, with the contrast of the cells that stand out from it by more than twice the tolerance. The first such fit is taken that suits more than half of the cells, and leaves only some at the background's level. Unless the copy has no noise, one of those has to be off by more than twice the tolerance.
-- Failing that, brightness and contrast are fitted by medians, unless a fit through one of 32 pairs of cells suits more of the cells, and more than half. The pair's two values in the grid have to differ by more than twice the tolerance, in the same direction as the template's. If the result lists some cells, and leaves the template no more contrast than twice the tolerance, a fit from a background that suits more than half is taken after all.
+- Under correlation, the cells that differ are those that still do once the template has the place's brightness and contrast. Each of the template's four commonest values that two seen cells have is first tried as a plain background, with the contrast of the cells that stand out from it by more than twice the tolerance. The first such fit is taken that suits more than half of the cells, including all that stand out. Unless the copy has no noise, one of the others has to be off by more than twice the tolerance.
+- Failing that, the first of those fits that suits more than half is taken if it suits all. Otherwise brightness and contrast are fitted by medians, unless a fit through one of 32 pairs of cells suits more of the cells, and more than half. The pair's two values in the grid have to differ by more than twice the tolerance, in the same direction as the template's. If the result lists some cells, and leaves the template no more contrast than twice the tolerance, a fit from a background that suits more than half is taken after all.
 - Under correlation, a cell that's off by less than a billionth of the place's range isn't a difference, whatever the tolerance.
 - When `Match` or `Options` gains a field, a pattern that lists every field needs `..`. A hand-built `Match` needs its `corner` and `seen` to equal a found one.

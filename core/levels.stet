@@ -201,6 +201,10 @@ inline fn Shades.best_fit(self, found_levels: [F64], allowed: F64) -> Fit {
     plausible = plausible else fit
   }
 
+  if plausible is some(fit) and fit.count_suited(@levels, found_levels) == @levels.size {
+    return fit
+  }
+
   best = @majority_fit(found_levels, allowed)
   if best.gain > 2.0 * allowed { return best }
   other = plausible else return best
@@ -225,11 +229,14 @@ simd fn Shades.fit_from(
   found_levels: [F64],
   allowed: F64,
 ) -> Fit? {
+  // With all of `allowed`, round numbers could put a cell just on the limit, for rounding to
+  // decide.
+  noise = allowed - 0.137 * rounding
   var least = -F64.infinity(), most = F64.infinity()
   for i, level in @levels {
     (run, rise) = (level - background, found_levels[i] - base)
     if run == 0.0 or rise.abs() <= 2.0 * allowed { continue }
-    (gain, leeway) = (rise / run, allowed / run.abs())
+    (gain, leeway) = (rise / run, noise / run.abs())
     (least, most) = (max(least, gain - leeway), min(most, gain + leeway))
   }
 
@@ -249,10 +256,10 @@ fn Fit.shows_erasure(self, levels: [F64], found_levels: [F64], base: F64) -> Boo
       and Fit { ..self, allowed: 2.0 * @allowed }.count_suited(levels, found_levels) < levels.size)
 }
 
-// Whether each cell that it doesn't suit is at the level of the background, which is `base`.
+// Whether it suits each cell that stands out from the background, whose level is `base`.
 fn Fit.leaves_only_erased(self, levels: [F64], found_levels: [F64], base: F64) -> Bool {
   for i, found in found_levels {
-    if not @suits(levels[i], found) and (found - base).abs() > @allowed { return false }
+    if not @suits(levels[i], found) and (found - base).abs() > 2.0 * @allowed { return false }
   }
 
   true

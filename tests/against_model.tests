@@ -115,6 +115,12 @@ test "a correlation that's halfway between two scores is rounded to one of them"
   check_correlation(random_scene(edit rng), -1.0, 0.0)
 }
 
+test "rounding doesn't decide whether a fit from a background suits a cell" {
+  set_time_limit(120s)
+  var rng = random.new(u64(14_644_433_422_506_120_638))
+  check_correlation(partly_seen(edit rng, any_scene(edit rng)), -1.0, 3.0)
+}
+
 test "a grid that's wide enough to be scanned in parallel agrees too" {
   set_time_limit(120s)
   var rng = random.new(1)

@@ -124,7 +124,8 @@ test "any shape on a plain background lists just its erased cells" (seed: u64) {
   if alike == erased and erased.size >= seen.size - inked.size { return }
 
   (gain, brightness) = (one_of(edit rng, [0.01, 0.5, 1.0, 37.0]), 1000.0 * (rng.float() - 0.5))
-  (slack, noise) = [(0.0, 0.0), (4.99, 0.0), (1.0, 0.0), (1.0, 0.4)][rng.below(4)]
+  loudest = if tones.size == 1 { 1.0 } else { 0.4 }
+  (slack, noise) = [(0.0, 0.0), (4.99, 0.0), (1.0, 0.0), (1.0, loudest)][rng.below(4)]
   found = List.filled_by(shape.size, i => {
     left = if erased.has(i) { 0.0 } else { shape[i] }
     brightness + gain * (left + noise * (2.0 * rng.float() - 1.0))

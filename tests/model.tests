@@ -233,8 +233,8 @@ pub fn ranked_by_correlation(scene: Scene, min_correlation: F64) -> List<Scored>
 
 // Whether these are the cells that still differ once the template has the place's brightness and
 // contrast, in the grid's reading order. None do if brightness alone is enough. Next, a fit from a
-// background has to be taken if it leaves only erased cells. Otherwise it may only stand in for one
-// that has next to no contrast.
+// background has to be taken if it leaves only erased cells. So does one that leaves none.
+// Otherwise it may only stand in for one that has next to no contrast.
 pub fn are_left_by_a_fit(listed: [Difference], pairs: [Pair], tolerance: F64) -> Bool {
   found = pairs.map(pair => pair.found).sorted_by(value => value)
   rounding = 1e-9 * (found[found.size - 1] - found[0])
@@ -244,6 +244,7 @@ pub fn are_left_by_a_fit(listed: [Difference], pairs: [Pair], tolerance: F64) ->
 
   fits = background_fits(pairs, allowed, rounding)
   if fits.first_where(fit => fit.are_erased) is some(fit) { return listed == fit.left }
+  if fits.first() is some(fit) and fit.left.is_empty() { return listed.is_empty() }
 
   wanted = pairs.map(pair => pair.wanted).sorted_by(value => value)
   range = wanted[wanted.size - 1] - wanted[0]
@@ -269,8 +270,9 @@ fn background_fits(pairs: [Pair], allowed: F64, rounding: F64) -> List<Leftovers
     if group.size < 2 or 2 * plain.size <= group.size or shape.is_empty() { continue }
 
     // Each cell of the shape allows a range of contrasts.
+    leeway = allowed - 0.137 * rounding
     ranges = shape.map(pair => {
-      [-allowed, allowed]
+      [-leeway, leeway]
         .map(off => (pair.found + off - base) / (pair.wanted - tone))
         .sorted_by(end => end)
     })
@@ -283,7 +285,7 @@ fn background_fits(pairs: [Pair], allowed: F64, rounding: F64) -> List<Leftovers
     }
 
     offs = pairs.map(pair => (pair.found - base - gain * (pair.wanted - tone)).abs())
-    noises = List.filled_by(pairs.size, i => min(offs[i], (pairs[i].found - base).abs()))
+    noises = List.filled_by(pairs.size, i => min(offs[i], (pairs[i].found - base).abs() / 2.0))
     most_noise = if offs.any(off => off > 2.0 * allowed) { allowed } else { rounding }
     are_erased = noises.all(noise => noise <= most_noise)
     fits.push(Leftovers { left, are_erased })
