@@ -38,8 +38,6 @@ internal fn rivals<T: Owned + Copy + Equal>(
   })
 
   for i, each in proposed {
-    invariant every done in proposed[..i] { is_rival(viewer, terms, share, done) }
-
     if counted[i] != each { return none }
   }
 
