@@ -50,7 +50,7 @@ internal fn Bracketing.strips(self, tiling: Tiling) -> List<Strip> {
 
 // The spectra of a tile or of a pair of poses: of a 1 for each cell that counts, of those cells'
 // measured values, and of the numbers of their plateaus.
-data Layers { ones: Spectrum, values: Powers, plateaus: Powers, has_fraction: Bool }
+data Layers { ones: Spectrum, values: Powers, plateaus: Powers?, has_fraction: Bool }
 
 data Powers { first: Spectrum, second: Spectrum }
 
@@ -60,7 +60,7 @@ fn Bracketing.layers_of(self, sheets: [Sheet], ruler: Ruler, transform: Transfor
     ones: transform.spectrum(sheets, _ => 1.0),
     values: Powers.of(sheets, ruler, transform),
     plateaus: if plateaus.is_empty() {
-      Powers { first: Spectrum.zero(), second: Spectrum.zero() }
+      none
     } else {
       numbered = sheets.map(sheet => numbered_by(plateaus, sheet))
       Powers.of(numbered, Ruler { origin: 0.0, scale: 1.0 }, transform)
@@ -158,14 +158,15 @@ fn Bracketing.strips_of(self, tile: Frame, tiling: Tiling, all: [Poses]) -> List
   var board = Board.new(tile, @max_cost), under_masks: (Sums, Side)? = none
   for Poses { orientations, layers, repeats_masks } in all {
     if not repeats_masks {
-      under_masks = (
-        transform.slide(cells.ones, layers.ones, columns, rows),
-        @side_of(cells, layer => transform.slide(layer, layers.ones, columns, rows)),
-      )
+      seen = transform.slide(cells.ones, layers.ones, columns, rows)
+      side =
+        @side_of(cells, seen, tile, layer => transform.slide(layer, layers.ones, columns, rows))
+      under_masks = (seen, side)
     }
 
     (counts, found) = under_masks else panic("the first masks aren't a repeat")
-    wanted = @side_of(layers, layer => transform.slide(cells.ones, layer, columns, rows))
+    wanted =
+      @side_of(layers, counts, tile, layer => transform.slide(cells.ones, layer, columns, rows))
     products = transform.slide(cells.values.first, layers.values.first, columns, rows)
     evidence = Evidence { counts, products, wanted, found }
     for part, orientation in orientations {
@@ -181,15 +182,46 @@ fn Bracketing.strips_of(self, tile: Frame, tiling: Tiling, all: [Poses]) -> List
   board.strips(tiling.orientations)
 }
 
-inline fn Bracketing.side_of(self, layers: Layers, add_up: fn(Spectrum) -> Sums) -> Side {
-  totals = if @metric is :squares { add_up(Spectrum.zero()) } else { add_up(layers.values.first) }
-  Side {
+// It only adds up the plateaus if some placement needs them.
+inline fn Bracketing.side_of(
+  self,
+  layers: Layers,
+  counts: Sums,
+  tile: Frame,
+  add_up: fn(Spectrum) -> Sums,
+) -> Side {
+  nothing = add_up(Spectrum.zero())
+  totals = if @metric is :squares { nothing } else { add_up(layers.values.first) }
+  var side = Side {
     values: Moments { totals, squares: add_up(layers.values.second) },
-    plateaus: Moments {
-      totals: add_up(layers.plateaus.first),
-      squares: add_up(layers.plateaus.second),
-    },
+    plateaus: Moments { totals: nothing, squares: nothing },
   }
+
+  if layers.plateaus is some(numbers) and side.may_be_flat(counts, tile, @share.least) {
+    side.plateaus = Moments { totals: add_up(numbers.first), squares: add_up(numbers.second) }
+  }
+
+  side
+}
+
+// Whether some placement that sees enough has an energy that may be 0.
+simd fn Side.may_be_flat(self, counts: Sums, tile: Frame, least_seen: Size) -> Bool {
+  for at in 0..tile.width.ceil_div(lanes) * tile.height {
+    for part in 0..2 {
+      seen = counts.whole_line(at, part)
+      spread = @spread_at(at, part, seen, line_of(k => 1.0 / seen[k]))
+      var doubtful = 0
+      for k in 0..lanes {
+        doubtful += Int(
+          (seen[k] >= F64(least_seen)) & (not (spread.energies[k] > spread.doubts[k]))
+        )
+      }
+
+      if doubtful > 0 { return true }
+    }
+  }
+
+  false
 }
 
 // If every value `is_whole`, so is every total, and the bracket can usually close on it.
