@@ -41,7 +41,7 @@ x counts columns from the left, and y counts rows from the top, both from 0.
 | A grid from another | `grid.crop(area)`, `grid.map(convert)` or `orientation.apply(grid)` |
 | A template | `Template<T>.new(pattern)`, `with_wildcard(pattern, value)`, or `masked(pattern, ignore)`, where `ignore` is a grid that's true at each cell to ignore |
 
-These fail with a `GridError` or a `TemplateError` if the sizes don't agree, or if every cell is masked.
+These fail with a `GridError` or a `TemplateError` if the sizes don't agree, or if every cell is masked. A NaN can't be a wildcard, since it equals nothing, so use `masked` for those.
 
 ## Searches
 Each takes a grid, a template, the worst score to accept, and optionally `Options`.
@@ -63,10 +63,19 @@ Each takes a grid, a template, the worst score to accept, and optionally `Option
 Matches come best first. Each has an `area`, an `orientation`, a `score` and its `differences`, which give each cell's position in the grid (`x`, `y`) and in the upright template (`template_x`, `template_y`). It also has the top left `corner` of the template's rectangle, and the number of compared cells that were `seen`.
 
 The two searches over numbers:
-- take a `tolerance`, which is how far off a cell may be and not be listed as a difference. It doesn't affect scores. Correlation first gives the template the brightness and contrast that suit most of the place's cells. It tries a few dozen fits, so it may miss the best if many cells are damaged.
+- take a `tolerance`, which is how far off a cell may be and not be listed as a difference. It doesn't affect scores.
 - never match a place where they'd compare a NaN or an infinity, unless you set `min_seen_percent`.
 - never match a place whose score overflows. Correlation also never matches one whose cells are all equal.
 - fail if the template has a NaN or an infinity that isn't masked. Correlation also fails if its compared cells are all equal.
+
+Tiny differences, below about 1e-162, square to zero, and can make a different place a perfect match. Scale such numbers up first.
+
+To list differences, correlation first gives the template the place's brightness and contrast.
+- If every seen cell is within the tolerance, as it stands or after a change of brightness alone, none is listed.
+- Otherwise a shape on a plain background lists just its erased cells, if they're at most a fifth of those seen, and what's left stands out by more than twice the tolerance. One that was within the tolerance of the background anyway isn't listed.
+- For other damage it tries a few dozen fits, and may miss the best if many cells are damaged.
+
+**Use a NaN for "no data".** A number such as -9999 slows a search. A huge one can also hide other differences, since correlation ignores any under a billionth of the place's range.
 
 ## Leaving out places that you already know about
 A selection always finds itself. To get the best places elsewhere, leave it out of its own search:
@@ -91,7 +100,7 @@ fn main() {
 
 - A match is left out if the template's whole rectangle shares a cell with a listed one. Its masked cells count, and so does what hangs over the grid's edge. Lying side by side doesn't, and `max_overlap_percent` makes no difference.
 - What's left out doesn't count toward `max_matches`.
-- The rectangles may be in any order, overlap, be empty, or reach past the grid. To pass over earlier matches, list their `area`s.
+- The rectangles may be in any order, overlap, be empty, or reach past the grid's right and bottom, but can't have a negative corner. To pass over earlier matches, list their `area`s.
 
 ## Patches that are only partly seen
 With `min_seen_percent`, the template may hang over any edges, and may be larger than the grid. A compared cell is unseen if it's outside the grid or, in the searches over numbers, if the grid has a NaN or an infinity there. When counting mismatches, a NaN is seen, and differs.
@@ -118,14 +127,15 @@ fn main() {
 - A match's `corner` may be negative. Its `area` is the part that's inside the grid, so you can crop it. Only seen cells are listed as differences.
 - Whole and partial matches are in one list, where a tie goes to the one that sees more. Overlap goes by whole rectangles, uncut by the edge.
 
-**A low percentage invites chance matches.** A few cells at a corner can easily fit perfectly, and then they outrank a whole copy that has one flaw. Any two cells that differ in the right direction have a correlation of 1. Use the highest percentage that you can.
+**A low percentage invites chance matches.** A few cells at a corner can easily fit perfectly, and then they outrank a whole copy that has one flaw. Any two cells that differ in the right direction have a correlation of 1. Use the highest percentage that you can. Even at a high one, a missing reading can hide a template's only feature, and make a perfect match.
 
 ## Speed
 A large search uses every core, and returns the same matches on any number of them.
 
 - Mismatches are counted for 512 placements at a time, which are abandoned once none can qualify.
 - A search over numbers first finds a score that each placement can't beat, for all of them at once. It then works out the exact scores of only those that could still be reported.
-- A small grid of numbers gets the plain search, which scores 16 placements at a time. So does one where masses of placements tie or nearly tie, as in a flat or striped grid, and that can take seconds for a few million cells.
+- If masses of placements tie, as on a plain background, or are only partly seen, it makes a *survey*. That finds far closer bounds, in a time that hardly depends on the template's size, and scores identical places only once.
+- A small grid of numbers gets the plain search, which scores 16 placements at a time. So does one whose placements can't be told apart in any other way.
 
 These times are from bench/load, with AVX-512, in all eight orientations. Each is the range for one search: over whole and masked templates, both scores, and the best 10 or a limit that up to 300 places meet.
 
@@ -139,17 +149,15 @@ These times are from bench/load, with AVX-512, in all eight orientations. Each i
 | | 128 by 128 | 12 to 110 ms | 19 to 210 ms |
 | A tile map, 4096 by 4096, with every match wanted | 5 by 5 to 16 by 16 | 3 to 60 ms | 9 to 100 ms |
 
-Beyond the grid and the matches, those searches take a few tens of MB at most. Each difference that a match lists takes 32 bytes, so set a `tolerance` if you'll get many large, inexact matches. Without `max_matches`, the plain search keeps every placement that qualifies until the end, at about 50 bytes each. So set it if the grid may be mostly ties, or if you accept any score: with neither limit, a 16 by 16 search of that photograph by squared difference takes 18 s and 4.6 GB.
+Beyond the grid and the matches, those searches take a few tens of MB at most. Each difference that a match lists takes 32 bytes, so set a `tolerance` if you'll get many large, inexact matches. Without `max_matches`, the plain search keeps every placement that qualifies until the end, at about 50 bytes each. So set it if the grid may be mostly ties, or if you accept any score. It doesn't bound memory if fewer matches exist: the best million for 7 by 7, by squared difference on a plain 4000 by 3000, take 26 s and 6 GB.
 
-With `min_seen_percent`, the placements near an edge or a missing reading are scanned separately, so the time grows with their number and the template's size. These are from `bench/load partly`, in all eight orientations:
+With `min_seen_percent`, the placements near an edge or a missing reading are scanned separately, or surveyed if there are many. These are from `bench/load partly`, in all eight orientations:
 
 | Grid | Search | 4 cores | 1 core |
 |-|-|-:|-:|
 | A heat map, 2000 by 1500, with no reading missing | The best 10 for 24 by 24, at 75% | 60 to 110 ms | 120 to 150 ms |
-| The same, with 1% missing at random | | 190 to 280 ms | 650 to 1100 ms |
+| The same, with 1% missing at random | | 130 to 170 ms | 300 to 400 ms |
 | A tile map, 2048 by 2048 | A 9 by 7 room, at 50%, with up to 3 mismatches | 10 ms | 25 ms |
-
-On four cores, pure noise with 1% missing takes up to 0.9 s, and 128 by 128 in the photograph at 75% takes about 4 s.
 
 `leave_out` itself costs next to nothing, but the next best places may be harder to find than those that were left out. These are from `bench/load known`, on four cores:
 
@@ -159,6 +167,32 @@ On four cores, pure noise with 1% missing takes up to 0.9 s, and 128 by 128 in t
 | The same, by correlation | 33 ms | 33 ms | 33 ms |
 | The best 10 for 24 by 24 in the heat map, at 75% | 75 ms | 75 ms | 80 ms |
 | Every 8 by 8 room in the large tile map | 2 ms | 2 ms | 2 ms |
+
+These are surveys, from `bench/load hard`, on four cores. One of a grid of 4000 by 3000 takes about 0.5 GB, or 2.5 GB with a template of 1024 by 1024.
+
+| Search | Time |
+|-|-:|
+| A picture of 128 by 128 on a plain 4000 by 3000, left out of its own search | 1 to 1.5 s |
+| The best 10 for it on a gradient, by correlation | 2 to 3 s |
+| 128 by 128 in the heat map, at 75% | 0.3 to 0.5 s |
+| 512 by 512 in a quarter of the photograph, at 75% | 0.5 to 1 s |
+| 300 by 300 over a grid of 48 by 48, at 2% | Under 0.1 s |
+| Mismatches for 256 by 256 in a tile map of 512 by 512, at 25% | 0.3 to 0.6 s |
+
+### What can take more than five seconds
+These times are on four cores. Unless a row says otherwise, they're for the best 10 for 128 by 128, by correlation, in a grid of 4000 by 3000.
+
+| Kind of search | Example | Time |
+|-|-|-:|
+| A template some hundreds of cells across, with masses of ties | 512 by 512 on a gradient, or a round one on a checked background at 25% | 7 to 8 s |
+| Masses of places that score alike to about 10 digits, but whose cells aren't identical | A background of 0.03 x + 0.07 y. Rounded to whole numbers, such a one takes 3 s | 2 minutes |
+| | Squared difference, on a plain background with noise of 1e-9 | 1 minute |
+| Scattered cells that are vastly larger than the rest | 9.97e36 in a thousandth of the cells. Large areas of -9999 take 2.7 s, against 0.24 s as NaNs | 40 s |
+| A template of numbers with over 1,048,576 cells, or one of symbols that large with `min_seen_percent` | The best 1 for 1025 by 1025, in 2000 by 1500 | 5 minutes |
+| Counting mismatches with a loose limit, if the grid's cells times the template's are over about 200 billion. It's quick if there are `max_matches` nearly exact copies | The best 10 for 128 by 128 in the whole tile map, at 50%. The best 1 takes 1.3 s | 6 s |
+| | The same for 256 by 256, at 25%. The best 1 takes 2.6 s | 16 s |
+| Counting mismatches with tens of thousands of different symbols | The heat map's readings, 256 by 256 in 512 by 512, at 25% | 15 s |
+| A small template, with so many matches wanted that they cover the grid | The best million for 7 by 7, as above | 26 s |
 
 ## What's proved and what's tested
 The claims are on the three searches in patches.stet. Each way of making a template is also proved to keep just the cells that aren't masked.
@@ -194,15 +228,15 @@ A search is small if the grid's cells times the template's are at most 3 million
 - `Template.new` is proved for Char, Text and F64, `masked` for Char and F64, and `with_wildcard` for Char. Making, cropping and turning a grid are only tested.
 - If the template looks the same in several orientations, only one of them is searched, and the proofs cover that one. Telling which look the same is only tested. Over numbers, the others' scores may differ in the last digit.
 - The claims share some formulas with the code, so a mistake in one would go unnoticed by the proofs. Those are which way each orientation turns and flips, how a partly seen total is scaled up, and parts of the formula for correlation. They're tested against the simple search below.
-- In a large search over numbers, each match's order, orientation and place inside the grid are checked as it's found. If a check failed, the plain search would take over, so the rules above still hold.
+- In a large search over numbers, each match's order, orientation and place inside the grid are checked as it's found. What a survey finds is scored again and checked too. If a check failed, a plainer search would take over, so the rules above still hold.
 - Nothing proves that a search doesn't panic. Indexes, sums and the ranges of arguments are checked at run time, and a NaN or an out-of-range number for a limit, a tolerance or a percentage panics.
 
 **Only tested:**
-- Which of several tied placements is reported, and each match's differing cells. Those, the scores and the choice of matches are compared with a simple search that abandons nothing (tests/model.tests). Drawn grids go through the plain search, the quick one, and a quick one that gives up and hands over.
+- Which of several tied placements is reported, and each match's differing cells. Those, the scores and the choice of matches are compared with a simple search that abandons nothing (tests/model.tests). Drawn grids go through the plain search, the quick one, a quick one that gives up and hands over, and a survey.
 - Leaving places out doesn't change the other matches' differing cells.
-- Under correlation, a copy with up to a fifth of its cells damaged lists just those. That's known to fail when half or more of a shape on a plain background is erased: the cells that survive may be listed instead (see REVIEWS.md).
-- Early abandonment never changes the results, even with extreme, missing or nearly equal numbers. slow/patchwork.sh tries that on 30,000 large grids, on 1,500 of them with `min_seen_percent`, and on 3,000 with `leave_out`.
+- Under correlation, a copy with up to a fifth of its cells damaged lists just those, and so does a partly erased shape. A copy that's within the tolerance at some brightness lists none.
+- Early abandonment never changes the results, even with extreme, missing or nearly equal numbers. slow/patchwork.sh tries that on 30,000 large grids, on 1,500 of them with `min_seen_percent`, on 3,000 with `leave_out`, and on 750 by mismatches.
 - With `min_seen_percent`, surrounding a grid of numbers with NaNs only shifts what's found.
-- The margins for rounding, in the bounds by which a search over numbers abandons placements. They're worked out by hand. Each step of a bound is compared with the same step in double precision, and most have to leave room to spare. slow/margins.sh shrinks 42 margins in turn, and checks that a test notices each. That guards the margins against a change, and doesn't show that they're enough for every grid.
+- The margins for rounding, in the bounds by which a search over numbers abandons placements. They're worked out by hand. Each step of a bound is compared with the same step in double precision, or for a survey with plain sums and scores, and most have to leave room to spare. slow/margins.sh shrinks 47 margins in turn, and checks that a test notices each. That guards the margins against a change, and doesn't show that they're enough for every grid.
 - Brightness and contrast don't affect a correlation, beyond rounding.
-- The full-size searches in bench/load return what they did before the package was tuned, or for the `partly` and `known` ones, when they were added (test/load.sh).
+- The full-size searches in bench/load return what they did before the package was tuned, or for the `partly` and `known` ones, when they were added (test/load.sh). The `hard` ones return what they did without surveys, within a time limit (test/hard.sh), and slow/kinds.sh times some 200 more like them.

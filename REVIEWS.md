@@ -1,4 +1,5 @@
 # Reviews
+The five bugs below have since been fixed, and so has the question about a copy that's within the tolerance. The owner settled the other questions as the package behaved.
 
 ## 2027-01-08, at 4a41061
 Times are from an optimized build on 4 cores, in all eight orientations. "The photograph" is `photograph()` in bench/load/scenery.stet, and "the selection" is its 128 by 128 cells at (300, 300).
