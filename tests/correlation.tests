@@ -1,13 +1,6 @@
 import patches { Difference, Grid, Match, Options, Template, find_by_correlation }
 import random { Rng }
-
-const upright = Options { orientations: [:upright] }
-
-fn row(take cells: List<F64>) -> Grid<F64> { Grid<F64>.new(cells.size, 1, cells) }
-
-fn scores(matches: [Match]) -> List<(Size, F64)> {
-  matches.map(found => (found.area.x, found.score))
-}
+import ./helpers { row, scores, upright }
 
 const peak = [1.0, 2.0, 7.0, 4.0, 3.0]
 

@@ -2,8 +2,7 @@
 
 import patches { Grid, Options, Orientation, Rect, Template, find_by_correlation }
 import random { Rng }
-
-const upright = Options { orientations: [:upright] }
+import ./helpers { corners, differing_cells, upright, upright_seeing }
 
 // A slash separates rows. `#` is 100, `?` is missing, and `.` is 0.
 fn drawing(text: Str) -> Grid<F64> {
@@ -23,8 +22,8 @@ fn listed(
   options: Options = upright,
 ) -> List<(Int, Int)> {
   matches = find_by_correlation(grid, Template<F64>.new(pattern), limit, options, tolerance)
-  expect matches.map(found => (found.corner.x, found.corner.y)) == [(0, 0)]
-  matches[0].differences.map(cell => (Int(cell.x), Int(cell.y)))
+  expect corners(matches) == [(0, 0)]
+  differing_cells(matches[0])
 }
 
 test "a cross that's mostly erased lists its erased cells" {
@@ -35,9 +34,7 @@ test "a cross that's mostly erased lists its erased cells" {
 test "so does a pair of dots, even if a cell is unseen" {
   dots = drawing("#...#.....")
   expect listed(dots, drawing("#........."), 0.5) == [(4, 0)]
-
-  partly = Options { ..upright, min_seen_percent: 90 }
-  expect listed(dots, drawing("#........?"), 0.5, 0.0, partly) == [(4, 0)]
+  expect listed(dots, drawing("#........?"), 0.5, 0.0, upright_seeing(90)) == [(4, 0)]
 }
 
 fn dark_box(rows: Size, ink: F64, paper: F64) -> Grid<F64> {

@@ -1,23 +1,10 @@
 import patches {
   Corner, Difference, Grid, Match, Options, Rect, Template, find_by_mismatches, text_grid,
 }
-
-fn find(
-  grid: Str,
-  template: Str,
-  max_mismatches: Size,
-  options: Options = Options {},
-) -> List<Match> {
-  pattern = Template<Char>.with_wildcard(text_grid(template), '?')
-  find_by_mismatches(text_grid(grid), pattern, max_mismatches, options)
-}
-
-fn places(matches: [Match]) -> Text {
-  matches.map(found => "{found.area.x},{found.area.y} {found.orientation.name}").join("; ")
-}
+import ./helpers { find_in_text, places }
 
 test "a turned match names the cell that differs, in the grid and in the template" {
-  expect find("....\n.da.\n.eb.\n.fX.", "abc\ndef", 1) == [
+  expect find_in_text("....\n.da.\n.eb.\n.fX.", "abc\ndef", 1) == [
     Match {
       area: Rect { x: 1, y: 1, width: 2, height: 3 },
       orientation: :turned_90,
@@ -28,39 +15,39 @@ test "a turned match names the cell that differs, in the grid and in the templat
     },
   ]
 
-  expect find("....\n.da.\n.eb.\n.fX.", "abc\ndef", 0) == []
+  expect find_in_text("....\n.da.\n.eb.\n.fX.", "abc\ndef", 0) == []
 }
 
 test "only the allowed orientations are tried" {
   grid = "ab.ba.ca\ncd.dc.db"
-  expect places(find(grid, "ab\ncd", 0)) == "0,0 upright; 3,0 mirrored; 6,0 turned_90"
+  expect places(find_in_text(grid, "ab\ncd", 0)) == "0,0 upright; 3,0 mirrored; 6,0 turned_90"
   turns = Options { orientations: patches.turns }
-  expect places(find(grid, "ab\ncd", 0, turns)) == "0,0 upright; 6,0 turned_90"
-  expect find(grid, "ab\ncd", 0, Options { orientations: [] }) == []
+  expect places(find_in_text(grid, "ab\ncd", 0, turns)) == "0,0 upright; 6,0 turned_90"
+  expect find_in_text(grid, "ab\ncd", 0, Options { orientations: [] }) == []
 }
 
 test "matches come best first, up to the limit" {
-  expect places(find("abX.abc.aXX", "abc", 2)) == "4,0 upright; 0,0 upright; 8,0 upright"
-  expect places(find("abX.abc.aXX", "abc", 2, Options { max_matches: 1 })) == "4,0 upright"
-  expect find("abc", "abc", 2, Options { max_matches: 0 }) == []
+  expect places(find_in_text("abX.abc.aXX", "abc", 2)) == "4,0 upright; 0,0 upright; 8,0 upright"
+  expect places(find_in_text("abX.abc.aXX", "abc", 2, Options { max_matches: 1 })) == "4,0 upright"
+  expect find_in_text("abc", "abc", 2, Options { max_matches: 0 }) == []
 }
 
 test "a symmetric template is reported once at a place" {
   options = Options { max_overlap_percent: each(0, 100) }
-  expect places(find(".#.\n###\n.#.", "?#?\n###\n?#?", 0, options)) == "0,0 upright"
-  expect places(find(".aa.", "?aa", 0, options)) == "0,0 upright"
+  expect places(find_in_text(".#.\n###\n.#.", "?#?\n###\n?#?", 0, options)) == "0,0 upright"
+  expect places(find_in_text(".aa.", "?aa", 0, options)) == "0,0 upright"
 }
 
 test "overlapping matches are reported if they're allowed" {
-  expect find("aaaa", "aa", 0).size == 2
-  expect find("aaaa", "aa", 0, Options { max_overlap_percent: 50 }).size == 3
+  expect find_in_text("aaaa", "aa", 0).size == 2
+  expect find_in_text("aaaa", "aa", 0, Options { max_overlap_percent: 50 }).size == 3
 }
 
 test "a template has to fit inside the grid, and doesn't wrap around" {
-  expect places(find("a\nb\nc", "abc", 0)) == "0,0 turned_90"
-  expect find("ab\nab", "abc", 3) == []
-  expect find("", "a", 1) == []
-  expect find("..a\nb..", "ab", 0) == []
+  expect places(find_in_text("a\nb\nc", "abc", 0)) == "0,0 turned_90"
+  expect find_in_text("ab\nab", "abc", 3) == []
+  expect find_in_text("", "a", 1) == []
+  expect find_in_text("..a\nb..", "ab", 0) == []
 }
 
 test "symbols may be of any type that can be compared" {
@@ -73,5 +60,5 @@ test "a late match that suppresses two early ones doesn't shorten the results" {
   // The first row's best two are at columns 0 and 2, and the exact match overlaps them both.
   grid = "abab...\n.ab....\n.cd..c."
   options = Options { orientations: [:upright], max_matches: 2 }
-  expect places(find(grid, "ab\ncd", 4, options)) == "1,1 upright; 5,1 upright"
+  expect places(find_in_text(grid, "ab\ncd", 4, options)) == "1,1 upright; 5,1 upright"
 }

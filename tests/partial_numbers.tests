@@ -3,61 +3,67 @@ import patches {
   find_by_squared_difference,
 }
 import random
-
-fn row(take cells: List<F64>) -> Grid<F64> { Grid<F64>.new(cells.size, 1, cells) }
-
-fn upright(min_seen_percent: SeenPercent) -> Options {
-  Options { orientations: [:upright], min_seen_percent }
-}
-
-// Each match's corner, seen count and score.
-fn places(matches: [Match]) -> List<(Int, Int, Size, F64)> {
-  matches.map(found => (found.corner.x, found.corner.y, found.seen, found.score))
-}
+import ./helpers { row, summaries, upright_seeing }
 
 test "a missing reading is passed over, and the total is scaled up" {
   grid = row([1.0, each(F64.nan(), F64.infinity(), -F64.infinity()), 3.0, 7.0])
   template = Template<F64>.new(row([1.0, 2.0, 3.0, 4.0]))
-  matches = find_by_squared_difference(grid, template, 12.0, upright(75))
-  expect places(matches) == [(0, 0, 3, 12.0)]
+  matches = find_by_squared_difference(grid, template, 12.0, upright_seeing(75))
+  expect summaries(matches) == ["0,0 upright: 3 seen, 12"]
   expect matches[0].differences == [Difference { x: 3, y: 0, template_x: 3, template_y: 0 }]
-  expect find_by_squared_difference(grid, template, 11.0, upright(75)) == []
-  expect find_by_squared_difference(grid, template, 12.0, upright(76)) == []
+  expect find_by_squared_difference(grid, template, 11.0, upright_seeing(75)) == []
+  expect find_by_squared_difference(grid, template, 12.0, upright_seeing(76)) == []
 }
 
 test "a total that overflows once it's scaled up is no score" {
   zeros = Template<F64>.new(row([0.0, 0.0, 0.0, 0.0]))
   (large, gap, any) = (1e154, F64.nan(), F64.infinity())
-  expect find_by_squared_difference(row([large, gap, gap, 0.0]), zeros, any, upright(50)) == []
-  expect find_by_squared_difference(row([large, gap, 0.0, 0.0]), zeros, any, upright(75)).size == 1
+  expect find_by_squared_difference(row([large, gap, gap, 0.0]), zeros, any, upright_seeing(50))
+    == []
+  expect find_by_squared_difference(
+    row([large, gap, 0.0, 0.0]),
+    zeros,
+    any,
+    upright_seeing(75),
+  ).size == 1
 }
 
 test "a template still can't compare a missing value" {
   template = Template<F64>.new(row([1.0, F64.nan()]))
-  expect find_by_squared_difference(row([1.0]), template, 0.0, upright(50)) fails :not_finite(1, 0)
+  expect find_by_squared_difference(
+    row([1.0]),
+    template,
+    0.0,
+    upright_seeing(50),
+  ) fails :not_finite(1, 0)
 }
 
 test "a correlation is of the seen cells alone" {
   grid = row([12.0, 20.0, F64.infinity(), 18.0])
   template = Template<F64>.new(row([1.0, 5.0, 2.0, 4.0]))
-  matches = find_by_correlation(grid, template, -1.0, upright(75))
-  expect places(matches) == [(0, 0, 3, 1.0)]
+  matches = find_by_correlation(grid, template, -1.0, upright_seeing(75))
+  expect summaries(matches) == ["0,0 upright: 3 seen, 1"]
   expect matches[0].differences == []
 }
 
 test "there's no correlation if the seen cells are all equal, in the template or in the grid" {
   spike = Template<F64>.new(row([3.0, 3.0, 9.0, 3.0]))
-  expect find_by_correlation(row([12.0, 20.0, F64.infinity(), 18.0]), spike, -1.0, upright(75))
-    == []
-  expect find_by_correlation(row([5.0, F64.nan(), 5.0, 5.0]), spike, -1.0, upright(75)) == []
+  expect find_by_correlation(
+    row([12.0, 20.0, F64.infinity(), 18.0]),
+    spike,
+    -1.0,
+    upright_seeing(75),
+  ) == []
+  expect find_by_correlation(row([5.0, F64.nan(), 5.0, 5.0]), spike, -1.0, upright_seeing(75)) == []
   flat = Template<F64>.new(row([3.0, 3.0]))
-  expect find_by_correlation(row([1.0]), flat, -1.0, upright(50)) fails :flat
+  expect find_by_correlation(row([1.0]), flat, -1.0, upright_seeing(50)) fails :flat
 }
 
 test "an unseen cell of the template doesn't drown out the rest, however large it is" {
   template = Template<F64>.new(row([1.0, 5.0, each(1e9, 1e300, -F64.max_value()), 4.0]))
-  matches = find_by_correlation(row([12.0, 20.0, F64.nan(), 18.0]), template, 1.0, upright(75))
-  expect places(matches) == [(0, 0, 3, 1.0)]
+  matches =
+    find_by_correlation(row([12.0, 20.0, F64.nan(), 18.0]), template, 1.0, upright_seeing(75))
+  expect summaries(matches) == ["0,0 upright: 3 seen, 1"]
   expect matches[0].differences == []
 }
 
@@ -77,11 +83,13 @@ test "ten copies are all found, though nine have missing readings" {
 
   percents: [SeenPercent?; 3] = [75, 99, none]
   options = Options { min_seen_percent: each(percents) }
-  var expected: List<(Int, Int, Size, F64)> = [(intact.0, intact.1, 576, 1.0)]
+  var expected: List<Text> = ["{intact.0},{intact.1} upright: 576 seen, 1"]
   for (x, y) in corners {
-    if options.min_seen_percent == 75 and (x, y) != intact { expected.push((x, y, 570, 1.0)) }
+    if options.min_seen_percent == 75 and (x, y) != intact {
+      expected.push("{x},{y} upright: 570 seen, 1")
+    }
   }
 
   (grid, template) = (Grid<F64>.new(400, 300, cells), Template<F64>.new(pattern))
-  expect places(find_by_correlation(grid, template, 0.999, options)) == expected
+  expect summaries(find_by_correlation(grid, template, 0.999, options)) == expected
 }

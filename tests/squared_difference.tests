@@ -1,13 +1,6 @@
 import patches { Grid, Match, Options, Rect, Template, find_by_squared_difference }
 import random
-
-const upright = Options { orientations: [:upright] }
-
-fn row(take cells: List<F64>) -> Grid<F64> { Grid<F64>.new(cells.size, 1, cells) }
-
-fn scores(matches: [Match]) -> List<(Size, F64)> {
-  matches.map(found => (found.area.x, found.score))
-}
+import ./helpers { row, scores, upright }
 
 test "a total that equals the limit qualifies" {
   grid = row([1.0, 4.0, 50.0, 1.5, 2.0])
