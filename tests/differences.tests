@@ -2,7 +2,7 @@
 
 import patches { Grid, Options, Orientation, Rect, Template, find_by_correlation }
 import random { Rng }
-import ./helpers { corners, differing_cells, upright, upright_seeing }
+import ./helpers { corners, differing_cells, row, upright, upright_seeing }
 
 // A slash separates rows. `#` is 100, `?` is missing, and `.` is 0.
 fn drawing(text: Str) -> Grid<F64> {
@@ -147,8 +147,8 @@ test "a copy that's within the tolerance has no differences, and nor does a fain
     [0.0, 0.1, 0.2, 0.3, 0.4],
   )
 
-  ramp = Grid<F64>.new(5, 1, [0.0, 10.0, 20.0, 30.0, 40.0])
-  expect listed(ramp, Grid<F64>.new(5, 1, copy cells[..]), 0.5, 1.2) == []
+  ramp = row([0.0, 10.0, 20.0, 30.0, 40.0])
+  expect listed(ramp, row(copy cells[..]), 0.5, 1.2) == []
 }
 
 // The noise may be lopsided, and may be the whole tolerance.
@@ -168,4 +168,17 @@ test "no copy that's within the tolerance at some brightness has a difference" (
   seen = laying.seen()
   if [wanted, found].any(values => seen.all(i => values[i] == values[seen[0]])) { return }
   expect laying.listed(wanted, found, tolerance) == []
+}
+
+test "a faint erased cell isn't listed if a change of brightness suits every cell" {
+  pattern = row([100.0, 0.0, 0.0, 0.0, 5.0, 0.0, 0.0, 0.0, 0.0, 0.0])
+  expect listed(pattern, drawing("#........."), 0.5, tolerance: 2.0) == [(4, 0)]
+  expect listed(pattern, drawing("#........."), 0.5, tolerance: 3.0) == []
+}
+
+test "a huge cell hides a difference that's under a billionth of the place's range" {
+  ramp = row([0.0, 10.0, 20.0, 30.0, 40.0, 50.0, 60.0, 70.0])
+  start: List<F64> = [0.0, 10.0, 20.0, 77.0, 40.0, 50.0, 60.0]
+  expect listed(ramp, row(start + [1000.0]), -1.0, tolerance: 2.0) == [(3, 0), (7, 0)]
+  expect listed(ramp, row(start + [1e30]), -1.0, tolerance: 2.0) == [(7, 0)]
 }

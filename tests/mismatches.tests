@@ -1,7 +1,7 @@
 import patches {
   Corner, Difference, Grid, Match, Options, Rect, Template, find_by_mismatches, text_grid,
 }
-import ./helpers { find_in_text, places }
+import ./helpers { corners, differing_cells, find_in_text, places, row, summaries, upright }
 
 test "a turned match names the cell that differs, in the grid and in the template" {
   expect find_in_text("....\n.da.\n.eb.\n.fX.", "abc\ndef", 1) == [
@@ -61,4 +61,24 @@ test "a late match that suppresses two early ones doesn't shorten the results" {
   grid = "abab...\n.ab....\n.cd..c."
   options = Options { orientations: [:upright], max_matches: 2 }
   expect places(find_in_text(grid, "ab\ncd", 4, options)) == "1,1 upright; 5,1 upright"
+}
+
+test "a NaN can't be a wildcard, but it can be masked" {
+  (grid, pattern) = (row([1.0, 2.0, 3.0]), row([1.0, F64.nan(), 3.0]))
+  wild = Template<F64>.with_wildcard(pattern, F64.nan())
+  expect find_by_mismatches(grid, wild, 0, upright) == []
+  matches = find_by_mismatches(grid, wild, 1, upright)
+  expect summaries(matches) == ["0,0 upright: 3 seen, 1"]
+  expect differing_cells(matches[0]) == [(1, 0)]
+  expect patches.find_by_squared_difference(grid, wild, 0.0, upright) fails :not_finite(1, 0)
+
+  masked = Template<F64>.masked(pattern, pattern.map(value => value.is_nan()))
+  expect corners(find_by_mismatches(grid, masked, 0, upright)) == [(0, 0)]
+}
+
+test "an upright copy is reported as turned if that puts its masked margin further left" {
+  options = Options { max_overlap_percent: 100 }
+  expect places(find_in_text(".ABA.", "ABA?", 0, options)) == "0,0 turned_180"
+  only_upright = Options { ..options, orientations: [:upright] }
+  expect places(find_in_text(".ABA.", "ABA?", 0, only_upright)) == "1,0 upright"
 }

@@ -81,3 +81,11 @@ test "a partial match that suppresses a whole one frees what that would have sup
   expect summaries(find_in_text("aXaY", "aa", 1, upright_seeing(50)))
     == ["-1,0 upright: 1 seen, 0", "1,0 upright: 2 seen, 1"]
 }
+
+test "two matches that overhang different edges may have the same area" {
+  grid = "A..\n...\n..."
+  matches = find_in_text(grid, "ABA", 0, Options { ..seeing(33), max_overlap_percent: 50 })
+  expect summaries(matches) == ["0,-2 turned_90: 1 seen, 0", "-2,0 upright: 1 seen, 0"]
+  expect matches.all(found => found.area == Rect { x: 0, y: 0, width: 1, height: 1 })
+  expect find_in_text(grid, "ABA", 0, seeing(33)) == [matches[0]]
+}

@@ -93,3 +93,15 @@ test "ten copies are all found, though nine have missing readings" {
   (grid, template) = (Grid<F64>.new(400, 300, cells), Template<F64>.new(pattern))
   expect summaries(find_by_correlation(grid, template, 0.999, options)) == expected
 }
+
+test "a missing reading that hides the template's only feature makes a perfect match" {
+  grid = row([20.0, 99.0, 20.0, 20.0, F64.nan(), 20.0])
+  spot = Template<F64>.new(row([20.0, 100.0, 20.0]))
+  partly = Options { ..upright_seeing(66), max_matches: 2 }
+  expect summaries(find_by_squared_difference(grid, spot, F64.infinity(), partly))
+    == ["3,0 upright: 2 seen, 0", "0,0 upright: 3 seen, 1"]
+
+  wholly = Options { ..partly, min_seen_percent: none }
+  expect summaries(find_by_squared_difference(grid, spot, F64.infinity(), wholly))
+    == ["0,0 upright: 3 seen, 1"]
+}

@@ -1,6 +1,6 @@
 import patches { Grid, Match, Options, Rect, Template, find_by_squared_difference }
 import random
-import ./helpers { row, scores, upright }
+import ./helpers { differing_cells, row, scores, upright }
 
 test "a total that equals the limit qualifies" {
   grid = row([1.0, 4.0, 50.0, 1.5, 2.0])
@@ -55,4 +55,16 @@ test "a block of the lowest float, which often stands for no data, is found in a
 
   template = Template<F64>.new(grid.crop(Rect { x: 5, y: 20, width: 8, height: 8 }))
   expect scores(find_by_squared_difference(grid, template, 0.0)) == [(5, 0.0)]
+}
+
+fn copies_at_scale(unit: F64) -> List<Match> {
+  grid = row([9.0, 1.0, 5.0, 2.0]).map(value => value * unit)
+  pattern = row([1.0, 5.0, 2.0]).map(value => value * unit)
+  find_by_squared_difference(grid, Template<F64>.new(pattern), 0.0, upright)
+}
+
+test "differences whose squares underflow can make another place the perfect match" {
+  (small, tiny) = (copies_at_scale(1e-150), copies_at_scale(1e-170))
+  expect scores(small) == [(1, 0.0)] and small[0].differences == []
+  expect scores(tiny) == [(0, 0.0)] and differing_cells(tiny[0]) == [(0, 0), (1, 0), (2, 0)]
 }
