@@ -3,7 +3,7 @@ import ./correlation
 import ./gauge { Gauge }
 import ./hints { Hint, no_hint }
 import ./report { Match }
-import ./samples { Sample, close_sample, never_hunting, random_sample }
+import ./samples { Sample, close_sample, plain_only, random_sample }
 import ./squared_difference
 import ./terms { Options, SeenPercent, Terms }
 import ./tiling { tilings_for }
@@ -34,9 +34,9 @@ fn with_hints(sample: Sample, percent: SeenPercent?) -> List<(Match, Hint)> {
   options = Options { max_overlap_percent: 100, min_seen_percent: percent }
   hints = hints_for(sample, options) else return []
   matches = if metric is :squares {
-    squared_difference.find(grid, template, F64.infinity(), options, F64.infinity(), never_hunting)
+    squared_difference.find(grid, template, F64.infinity(), options, F64.infinity(), plain_only)
   } else {
-    correlation.find(grid, template, -1.0, options, F64.infinity(), never_hunting)
+    correlation.find(grid, template, -1.0, options, F64.infinity(), plain_only)
       .map(found => Match { ..found, score: -found.score })
   }
 

@@ -2,7 +2,7 @@ import random
 import ./grid { Rect }
 import ./suppression { select }
 
-test "it takes what the proved suppression takes, with or without rivals" (seed: u64) {
+test "Chosen takes what `select` does, with or without rivals" (seed: u64) {
   var rng = random.new(seed)
   (width, height) = (1 + rng.below([4, 80][rng.below(2)]), 1 + rng.below(5))
   (left, top) = (rng.below(width), rng.below(height))

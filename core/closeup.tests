@@ -58,7 +58,7 @@ fn spare_at_copy(metric: Metric, size: Size) -> F64 {
   spare(gauge, F32(bound), distance)
 }
 
-test "the doubts leave room to spare below a close placement's distance" {
+test "a closeup's doubts leave room to spare below a close placement's distance" {
   expect spare_at_copy(:squares, 5) > 250.0 and spare_at_copy(:squares, 90) > 440.0
   expect spare_at_copy(:correlation, 5) > 195.0 and spare_at_copy(:correlation, 90) > 650.0
 }

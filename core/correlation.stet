@@ -11,7 +11,7 @@ import ./orientation { Orientation }
 import ./partial_numbers { PartialScorer, list_seen, seen_cells }
 import ./report { Match, describe, describe_all }
 import ./scoring { Bar, Costs, Scorer, Scoring, lanes, values_at }
-import ./search
+import ./plain_search
 import ./suppression { Detection }
 import ./template { Cell, Template, TemplateError }
 import ./terms { Options, Terms }

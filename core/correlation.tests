@@ -1,7 +1,7 @@
 import random
 import ../tests/scenes
 import ./gauge { Gauge }
-import ./samples { dogged, impatient, never_hunting, random_options, random_sample }
+import ./samples { dogged, impatient, plain_only, random_options, random_sample }
 import ./survey
 import ./terms { SeenPercent }
 
@@ -21,7 +21,7 @@ test "a hunt finds what the plain search does" (seed: u64) {
     terms = Terms.new(grid, template, options, limit)
     found = hunt.run(:correlation, scoring, terms, dogged(edit rng))
       else panic("a dogged hunt doesn't give up")
-    expect found == search.run(scoring, terms)
+    expect found == plain_search.run(scoring, terms)
 
     // A limit that equals a score is the likeliest to be misjudged.
     limit = rng.choice(found)?.cost else return
@@ -40,7 +40,7 @@ fn check_impatient_hunt(seed: u64) -> Bool? {
   scorer = Pearson.new(Shape.of(cells.map(cell => scale.level(cell.value))))
   effort = impatient(edit rng)
   expect find(grid, template, -1.0, options, 0.0, effort)
-    == find(grid, template, -1.0, options, 0.0, never_hunting)
+    == find(grid, template, -1.0, options, 0.0, plain_only)
 
   terms = Terms.new(grid, template, options, 1.0)
   hunt.run(:correlation, Scoring { grid, template, cells, scorer }, terms, effort) is none
@@ -79,9 +79,9 @@ fn check_spiked_hunt(seed: u64, spike: F64) {
 
   (template, options) = (Template<F64>.new(pattern), Options { orientations: [:upright] })
   in_blocks = Effort { least_work: 0, patience: 1 << 40, block_cycles: 1e12 }
-  limit = find(grid, template, 0.9, options, 0.0, never_hunting)[0].score
+  limit = find(grid, template, 0.9, options, 0.0, plain_only)[0].score
   expect find(grid, template, limit, options, 0.0, in_blocks)
-    == find(grid, template, limit, options, 0.0, never_hunting)
+    == find(grid, template, limit, options, 0.0, plain_only)
 }
 
 test "a hunt in blocks finds a place whose correlation is only 1 once it's rounded" {
@@ -112,7 +112,7 @@ test "a survey finds what the plain searches do" (seed: u64) {
     terms = Terms.new(grid, template, options, limit)
     found = survey.run(:correlation, scoring, terms, percent, dogged(edit rng))
       else panic("a dogged survey doesn't give up")
-    expect found == partial_numbers.detect(:correlation, scoring, terms, percent, never_hunting)
+    expect found == partial_numbers.detect(:correlation, scoring, terms, percent, plain_only)
     limit = rng.choice(found)?.cost else return
   }
 }

@@ -9,7 +9,7 @@
 
 import masks
 import ./scoring { lanes, sifting_batch }
-import ./search { batch }
+import ./plain_search { batch }
 
 pub type Bound {
   // The template's values less their mean, scaled so that their squares add up to 1.

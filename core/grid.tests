@@ -30,7 +30,7 @@ test "a crop has to be inside the grid" {
   expect grid.crop(Rect { x: 0, y: 1, width: 1, height: 3 }) fails :outside_grid(_)
 }
 
-test "an error says what's wrong" {
+test "a grid's error says what's wrong" {
   area = Rect { x: 1, y: 2, width: 3, height: 4 }
   expect "{GridError.outside_grid(area)}" == "the 3 by 4 area at (1, 2) isn't inside the grid"
   expect "{GridError.uneven_row(2)}" == "row 2 isn't as long as row 0"

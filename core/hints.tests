@@ -62,7 +62,7 @@ test "following hints gives what selecting from every detection does, however lo
   expect found == select(edit all, terms.spacing, terms.max_matches)
 }
 
-test "ties use up its patience, unless they're twins" {
+test "ties use up a survey's patience, unless they're twins" {
   var rng = random.new(1)
   terms = Terms { ..random_terms(edit rng), orientations: [:upright], max_matches: 1, left_out: [] }
   hints = List.filled(8, Hint { cost: 4.9, unseen: 0, contenders: 1 })

@@ -1,4 +1,4 @@
-// Finds the same detections as `search.run`, while scoring only a few placements exactly.
+// Finds the same detections as the plain search, while scoring only a few placements exactly.
 //
 // Each placement has a bound that its cost can't beat, which is tightened in stages: a sweep gives
 // leads, a closeup gives estimates, and an exact score gives a detection. The hunt goes in rounds

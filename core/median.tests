@@ -38,7 +38,7 @@ test "a weighted median of values that rise and then fall is found in good time"
   expect weighted_median(items, 1_000_001.0) == 250_000.0
 }
 
-test "so are both medians of any zigzag" {
+test "both medians of any zigzag are found in good time" {
   (legs, sign) = (each(1..=4), each(-1.0, 1.0))
   length = 600_000 / legs
   values = List.filled_by(600_001, i => sign * F64((i % (2 * length) - length).abs()))

@@ -4,7 +4,7 @@ import ./samples { random_options }
 import ./suppression { select }
 
 // Scores every placement in full, and leaves the rest to the proved suppression.
-fn plain_detections(
+fn counted_in_full(
   grid: Grid<Int>,
   template: Template<Int>,
   limit: Size,
@@ -37,7 +37,7 @@ fn plain_detections(
 
 // The grids are long enough for several stretches, and range from plain ground to more symbols than
 // can be packed.
-test "a search of many blocks agrees with the plain one" (seed: u64) {
+test "a search of many blocks agrees with counting every placement in full" (seed: u64) {
   set_time_limit(120s)
   var rng = random.new(seed)
   (symbols, built_on) = ([2, 12, 1000][rng.below(3)], [0.03, 0.3, 1.0][rng.below(3)])
@@ -68,7 +68,7 @@ test "a search of many blocks agrees with the plain one" (seed: u64) {
     Detection { cost: each.score, x: each.area.x, y: each.area.y, orientation: each.orientation }
   })
 
-  expect found == plain_detections(grid, template, limit, options)
+  expect found == counted_in_full(grid, template, limit, options)
 }
 
 // The grids take several tiles, and have symbols that are slid and others that vote.

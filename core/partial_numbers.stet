@@ -8,7 +8,7 @@ import ./numbers { found_under, values_under }
 import ./orientation { Orientation }
 import ./partial { Glimpse, Share, Viewer }
 import ./scoring { Bar, Scorer, Scoring, lanes }
-import ./search
+import ./plain_search
 import ./suppression { Detection }
 import ./template { Cell, Template }
 import ./terms { SeenPercent, Terms }
@@ -53,7 +53,7 @@ internal fn detect<S: PartialScorer>(
     if survey.run(metric, scoring, terms, min_seen_percent, effort) is some(found) {
       // A small search still goes through the plain one, which is proved to miss nothing.
       is_small = grid.cells.size * template.cells.cells.size <= effort.least_work
-      return if is_small { search.run(scoring, terms, found) } else { found }
+      return if is_small { plain_search.run(scoring, terms, found) } else { found }
     }
   } else if effort.may_survey(template, min_seen_percent) and effort.is_worthwhile(grid, template) {
     found = hunt_briefly(metric, scoring, terms, min_seen_percent, effort)
@@ -134,7 +134,7 @@ inline fn choose<S: Scorer>(
 ) -> List<Detection> {
   proved require terms.are_about(scoring.grid, scoring.template)
 
-  hunt.run(metric, scoring, terms, effort, rivals) else search.run(scoring, terms, rivals)
+  hunt.run(metric, scoring, terms, effort, rivals) else plain_search.run(scoring, terms, rivals)
 }
 
 // Those of the cells that a placement at (x, y) has over a finite number in the grid.

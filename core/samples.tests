@@ -75,7 +75,8 @@ pub fn impatient(edit rng: Rng) -> Effort {
   Effort { ..dogged(edit rng), patience: [0, 1, 3, 10, 40][rng.below(5)] }
 }
 
-pub const never_hunting = Effort { least_work: 1 << 56, surveys_first: false }
+// Neither hunts nor surveys.
+pub const plain_only = Effort { least_work: 1 << 56, surveys_first: false }
 
 // Returns a placement's distance, or none if it has no score.
 pub fn Sample.distance(self, gauge: Gauge, x: Size, y: Size, orientation: Orientation) -> F64? {

@@ -10,7 +10,7 @@ import ./orientation { Orientation }
 import ./partial_numbers { PartialScorer, list_seen, seen_cells }
 import ./report { Match, describe, describe_all }
 import ./scoring { Bar, Costs, Scorer, Scoring, lanes, prorated, sifting_batch, values_at }
-import ./search { batch }
+import ./plain_search { batch }
 import ./suppression { Detection }
 import ./template { Cell, Template, TemplateError }
 import ./terms { Options, Terms }
@@ -251,7 +251,7 @@ simd fn totals_of(values: [F64], window: [F64], offsets: [Size], limit: F64) -> 
       totals[lane] += difference * difference
     }
 
-    if i % batch == batch - 1 and not search.any_within(totals, limit) {
+    if i % batch == batch - 1 and not plain_search.any_within(totals, limit) {
       prove every lane in 0..lanes {
         not (sum_of_squares(values, values_at(window, offsets, lane), values.size) <= limit)
       } by {

@@ -2,7 +2,7 @@ import random
 import ../tests/scenes
 import ./grid { Rect }
 import ./gauge { Gauge }
-import ./samples { dogged, impatient, never_hunting, random_options, random_sample }
+import ./samples { dogged, impatient, plain_only, random_options, random_sample }
 import ./survey
 import ./terms { SeenPercent }
 
@@ -21,7 +21,7 @@ test "a hunt finds what the plain search does" (seed: u64) {
     terms = Terms.new(grid, template, options, limit)
     found = hunt.run(:squares, scoring, terms, dogged(edit rng))
       else panic("a dogged hunt doesn't give up")
-    expect found == search.run(scoring, terms)
+    expect found == plain_search.run(scoring, terms)
 
     // A limit that equals a score is the likeliest to be misjudged.
     limit = rng.choice(found)?.cost else return
@@ -39,7 +39,7 @@ fn check_impatient_hunt(seed: u64) -> Bool? {
   scorer = Squares { values: cells.map(cell => cell.value) }
   effort = impatient(edit rng)
   expect find(grid, template, F64.infinity(), options, 0.0, effort)
-    == find(grid, template, F64.infinity(), options, 0.0, never_hunting)
+    == find(grid, template, F64.infinity(), options, 0.0, plain_only)
 
   terms = Terms.new(grid, template, options, F64.max_value())
   hunt.run(:squares, Scoring { grid, template, cells, scorer }, terms, effort) is none
@@ -132,7 +132,7 @@ test "a survey finds what the plain searches do" (seed: u64) {
     terms = Terms.new(grid, template, options, limit)
     found = survey.run(:squares, scoring, terms, percent, dogged(edit rng))
       else panic("a dogged survey doesn't give up")
-    expect found == partial_numbers.detect(:squares, scoring, terms, percent, never_hunting)
+    expect found == partial_numbers.detect(:squares, scoring, terms, percent, plain_only)
     limit = rng.choice(found)?.cost else return
   }
 }

@@ -36,7 +36,7 @@ test "ties go by row, column and orientation" {
   expect selected(copy tied[..], unmasked(1, 1), limit: 0) == []
 }
 
-test "before that, a tie goes to the detection that sees more" {
+test "a tie goes to the detection that sees more, wherever it is" {
   tied = [Detection { ..at(-1, 0, 0.0), unseen: 1 }, at(1, 0, 0.0)]
   expect selected(copy tied[..], unmasked(3, 1)) == [tied[1]]
 }

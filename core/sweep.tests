@@ -72,7 +72,7 @@ fn spare_at_copy(metric: Metric, size: Size, lift: F64 = 0.0) -> F64 {
   spare(gauge, most_distance(lead.rank), distance)
 }
 
-test "the doubts leave room to spare below a close placement's distance" {
+test "a sweep's doubts leave room to spare below a close placement's distance" {
   expect spare_at_copy(:squares, 5) > 750.0 and spare_at_copy(:squares, 20) > 520.0
   expect spare_at_copy(:correlation, 5) > 520.0 and spare_at_copy(:correlation, 20) > 280.0
   expect spare_at_copy(:correlation, 5, lift: 3.0) > 5000.0

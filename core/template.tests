@@ -43,7 +43,7 @@ test "the core leaves out masked margins" {
   expect drawn("a?b").core() == Rect { x: 0, y: 0, width: 3, height: 1 }
 }
 
-test "an error says what's wrong" {
+test "a template's error says what's wrong" {
   expect "{TemplateError.wrong_mask_size}".contains("width and height")
   expect "{TemplateError.nothing_to_compare}".contains("no cell")
   expect "{TemplateError.not_finite(1, 2)}".contains("(1, 2)")

@@ -4,7 +4,7 @@ import ./model { Scene }
 import ./scenes { any_scene, grid_of, leaving_out, partly_seen, random_scene, template_of }
 import ./ways { Metric, Way }
 
-test "a search by mismatches agrees with the plain one" (seed: u64) {
+test "a search by mismatches agrees with the model" (seed: u64) {
   set_time_limit(120s)
   var rng = random.new(seed)
   scene = any_scene(edit rng)
@@ -12,7 +12,7 @@ test "a search by mismatches agrees with the plain one" (seed: u64) {
   check_mismatches(scene, limit)
 }
 
-test "a search by mismatches agrees about partly seen places" (seed: u64) {
+test "a search by mismatches agrees with the model about partly seen places" (seed: u64) {
   set_time_limit(120s)
   var rng = random.new(seed)
   scene = partly_seen(edit rng, any_scene(edit rng))
@@ -20,7 +20,7 @@ test "a search by mismatches agrees about partly seen places" (seed: u64) {
   check_mismatches(scene, limit)
 }
 
-test "a search by mismatches agrees when places are left out" (seed: u64) {
+test "a search by mismatches agrees with the model when places are left out" (seed: u64) {
   set_time_limit(120s)
   var rng = random.new(seed)
   scene = leaving_out(edit rng, any_scene(edit rng))
@@ -35,19 +35,19 @@ fn check_mismatches(scene: Scene, limit: Size) {
   }
 }
 
-test "a search by squared difference agrees with the plain one" (seed: u64) {
+test "a search by squared difference agrees with the model" (seed: u64) {
   set_time_limit(120s)
   var rng = random.new(seed)
   check_squared_difference(any_scene(edit rng), edit rng)
 }
 
-test "a search by squared difference agrees about partly seen places" (seed: u64) {
+test "a search by squared difference agrees with the model about partly seen places" (seed: u64) {
   set_time_limit(120s)
   var rng = random.new(seed)
   check_squared_difference(partly_seen(edit rng, any_scene(edit rng)), edit rng)
 }
 
-test "a search by squared difference agrees when places are left out" (seed: u64) {
+test "a search by squared difference agrees with the model when places are left out" (seed: u64) {
   set_time_limit(120s)
   var rng = random.new(seed)
   check_squared_difference(leaving_out(edit rng, any_scene(edit rng)), edit rng)
@@ -86,7 +86,7 @@ fn check_correlation(scene: Scene, limit: F64, tolerance: F64) {
   }
 }
 
-test "a search by correlation agrees with the plain one" (seed: u64) {
+test "a search by correlation agrees with the model" (seed: u64) {
   set_time_limit(120s)
   var rng = random.new(seed)
   scene = any_scene(edit rng)
@@ -94,7 +94,7 @@ test "a search by correlation agrees with the plain one" (seed: u64) {
   check_correlation(scene, limit, [0.0, 0.0, 0.5, 1.0, 3.0, F64.infinity()][rng.below(6)])
 }
 
-test "a search by correlation agrees about partly seen places" (seed: u64) {
+test "a search by correlation agrees with the model about partly seen places" (seed: u64) {
   set_time_limit(120s)
   var rng = random.new(seed)
   scene = partly_seen(edit rng, any_scene(edit rng))
@@ -102,7 +102,7 @@ test "a search by correlation agrees about partly seen places" (seed: u64) {
   check_correlation(scene, limit, [0.0, 0.0, 0.5, 1.0, 3.0, F64.infinity()][rng.below(6)])
 }
 
-test "a search by correlation agrees when places are left out" (seed: u64) {
+test "a search by correlation agrees with the model when places are left out" (seed: u64) {
   set_time_limit(120s)
   var rng = random.new(seed)
   scene = leaving_out(edit rng, any_scene(edit rng))
@@ -121,7 +121,7 @@ test "rounding doesn't decide whether a fit from a background suits a cell" {
   check_correlation(partly_seen(edit rng, any_scene(edit rng)), -1.0, 3.0)
 }
 
-test "a grid that's wide enough to be scanned in parallel agrees too" {
+test "a grid that's wide enough to be scanned in parallel gives what the model does" {
   set_time_limit(120s)
   var rng = random.new(1)
   scene = Scene {

@@ -31,7 +31,7 @@ test "a cross that's mostly erased lists its erased cells" {
   expect listed(cross, drawing("...../..#../..#../...../....."), 0.5) == [(1, 2), (3, 2), (2, 3)]
 }
 
-test "so does a pair of dots, even if a cell is unseen" {
+test "a pair of dots lists the erased one, even if a cell is unseen" {
   dots = drawing("#...#.....")
   expect listed(dots, drawing("#........."), 0.5) == [(4, 0)]
   expect listed(dots, drawing("#........?"), 0.5, 0.0, upright_seeing(90)) == [(4, 0)]
@@ -41,7 +41,7 @@ fn dark_box(rows: Size, ink: F64, paper: F64) -> Grid<F64> {
   Grid<F64>.filled_by(24, 24, (x, y) => if 7 <= x < 17 and 7 <= y < 7 + rows { ink } else { paper })
 }
 
-test "so does a dark square of which one dim row is left" {
+test "a dark square of which one dim row is left lists its erased cells" {
   expect listed(dark_box(10, 0.0, 200.0), dark_box(1, 20.0, 120.0), -1.0, each(0.0, 5.0))
     == List.filled_by(90, i => (7 + i % 10, 8 + i / 10))
 }

@@ -32,13 +32,13 @@ test "a rectangle that's beside the matches, empty or far away leaves out nothin
   expect pairs(without([each(harmless)])) == [(0, 0), (3, 0), (6, 0)]
 }
 
-test "one shared cell is enough, whatever overlap is allowed" {
+test "one shared cell is enough to leave a match out, whatever overlap is allowed" {
   expect pairs(Options { ..without([rect(1, 1, 4, 0)]), max_overlap_percent: each(0, 100) })
     == [(0, 0), (6, 0)]
   expect pairs(without([rect(50, 50, 7, 0), rect(1, 1, 1, 0)])) == [(3, 0)]
 }
 
-test "it's the rectangle as it lies that counts" {
+test "a turned match is left out by its rectangle as it lies" {
   (grid, options) = ("AB.A\n...B", Options { leave_out: [rect(1, 1, 3, 1)] })
   expect find_in_text(grid, "AB", 0, options).map(found => (found.area, found.orientation))
     == [(rect(2, 1, 0, 0), Orientation.upright)]
@@ -47,11 +47,11 @@ test "it's the rectangle as it lies that counts" {
     == [(rect(2, 1, 0, 0), Orientation.upright), (rect(1, 2, 3, 0), Orientation.turned_90)]
 }
 
-test "a masked cell counts" {
+test "a match is left out even if the cell that it shares is masked" {
   expect corners(find_in_text("AB.AB.", "AB?", 0, without([rect(1, 1, 2, 0)]))) == [(3, 0)]
 }
 
-test "so does a cell that hangs over the edge" {
+test "a match that overhangs is left out, even by a cell that's beyond the edge" {
   cases = [(0, 4), (6, -1)]
   (x, remaining) = each(cases)
   matches = find_in_text("BC..AB", "ABC", 0, Options {
@@ -77,7 +77,7 @@ test "the best squared difference elsewhere is found" {
   expect matches[0].differences == [Difference { x: 6, y: 0, template_x: 2, template_y: 0 }]
 }
 
-test "so is the best correlation" {
+test "the best correlation elsewhere is found" {
   grid = row([1.0, 5.0, 2.0, 0.0, 110.0, 150.0, 120.0])
   template = Template<F64>.new(row([1.0, 5.0, 2.0]))
   matches = find_by_correlation(grid, template, 0.9, best_elsewhere())

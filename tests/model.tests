@@ -1,5 +1,5 @@
-// A plain search, written from the spec. It scores every placement in full, in every allowed
-// orientation, and calls none of the package's functions.
+// The model: a slow search that's written from the spec. It scores every placement in full, in
+// every allowed orientation, and calls none of the package's functions.
 
 import patches { Corner, Difference, Match, Options, Orientation, Rect }
 

@@ -28,7 +28,7 @@ test "a total that overflows once it's scaled up is no score" {
   ).size == 1
 }
 
-test "a template still can't compare a missing value" {
+test "a template can't compare a missing value, even if places may be partly seen" {
   template = Template<F64>.new(row([1.0, F64.nan()]))
   expect find_by_squared_difference(
     row([1.0]),

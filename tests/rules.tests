@@ -59,21 +59,25 @@ test "abandoning placements never changes the results" (metric: Metric, seed: u6
   check_abandoning(each(Way.all), metric, scene)
 }
 
-test "nor does it when places may be partly seen" (metric: Metric, way: Way, seed: u64) {
+test "abandoning changes nothing when places may be partly seen" (
+  metric: Metric,
+  way: Way,
+  seed: u64,
+) {
   set_time_limit(120s)
   var rng = random.new(seed)
   scene = partly_seen(edit rng, awkward_scene(edit rng))
   check_abandoning(way, metric, with_max_matches(scene, none))
 }
 
-test "nor does it when places are left out" (metric: Metric, way: Way, seed: u64) {
+test "abandoning changes nothing when places are left out" (metric: Metric, way: Way, seed: u64) {
   set_time_limit(120s)
   var rng = random.new(seed)
   scene = leaving_out(edit rng, awkward_scene(edit rng))
   check_abandoning(way, metric, with_max_matches(scene, none))
 }
 
-test "nor does it for a large template on a smooth grid, where many places come close" {
+test "abandoning changes nothing for a large template on a smooth grid, with many close places" {
   set_time_limit(120s)
   var rng = random.new(1)
   offset = each(0.0, 1e9)
@@ -100,7 +104,11 @@ test "the template's masked cells change nothing" (metric: Metric, seed: u64) {
   check_masking(each(Way.all), metric, awkward_scene(edit rng), edit rng)
 }
 
-test "nor do they when places may be partly seen" (metric: Metric, way: Way, seed: u64) {
+test "masked cells change nothing when places may be partly seen" (
+  metric: Metric,
+  way: Way,
+  seed: u64,
+) {
   set_time_limit(120s)
   var rng = random.new(seed)
   check_masking(way, metric, partly_seen(edit rng, awkward_scene(edit rng)), edit rng)
@@ -210,7 +218,7 @@ test "leaving places out changes nothing about the others" (metric: Metric, way:
   check_leaving_out(way, metric, leaving_out(edit rng, awkward_scene(edit rng)))
 }
 
-test "nor does it near where a wide grid is split into jobs" {
+test "leaving a place out changes no other near where a wide grid is split into jobs" {
   set_time_limit(120s)
   var rng = random.new(1)
   cell = Rect { x: each(250..275), y: 0, width: 1, height: 1 }

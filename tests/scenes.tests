@@ -1,4 +1,4 @@
-// Random searches, for the package and the plain model to share.
+// Random searches, for the package and the model to share.
 
 import patches { Grid, Options, Orientation, Percent, Rect, Template }
 import random { Rng }

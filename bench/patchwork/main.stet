@@ -179,14 +179,14 @@ fn Search.leave_some_out(edit self, edit rng: Rng) {
 }
 
 const surveying = Effort { least_work: 0, patience: 1 << 40, surveys_first: true }
-const scanning = Effort { least_work: 1 << 56, surveys_first: false }
+const plain_only = Effort { least_work: 1 << 56, surveys_first: false }
 
 fn hunts_agree(seed: Int, leaves_out: Bool) -> Bool {
   var rng = random.new(seed), limit: F64? = none
   var search = random_search(edit rng) else return true
   if leaves_out { search.leave_some_out(edit rng) }
   for _ in 0..2 {
-    plain = search.run(limit, scanning)
+    plain = search.run(limit, plain_only)
     dogged = Effort {
       least_work: 0,
       patience: 1 << 40,
@@ -212,7 +212,7 @@ fn partial_searches_agree(seed: Int) -> Bool {
   search.options.min_seen_percent = one_of(edit rng, [1, 50, 75, 99, 100])
   search.options.max_overlap_percent = min(search.options.max_overlap_percent, 30)
   search.options.max_matches = none
-  all = search.run(none, scanning)
+  all = search.run(none, plain_only)
   if search.run(none, surveying) != all { return false }
 
   wanted = one_of(edit rng, [1, 3, 10, 100])

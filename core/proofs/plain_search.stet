@@ -1,6 +1,6 @@
-// Lemmas and private definitions for search.stet.
+// Lemmas and private definitions for plain_search.stet.
 
-part of search
+part of plain_search
 
 // Each compared cell is inside the layout's rectangle.
 spec fn Layout.suits(self, grid_width: Size) -> Bool {

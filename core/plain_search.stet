@@ -1,7 +1,7 @@
 // The plain search, which slides a template over a grid and scores every placement that it can't
 // abandon. What a placement costs is left to a Scorer.
 
-part proofs/search
+part proofs/plain_search
 
 import parallel
 import ./bitmap { Bitmap }
