@@ -3,9 +3,10 @@
 part proofs/correlation
 
 import ./correlation_bound { Bound }
+import ./fitting { Shades }
 import ./grid { Grid }
 import ./hunt { Effort }
-import ./levels { Scale, Shades, highest, levels_of, lowest, scale_of }
+import ./levels { Scale, highest, levels_of, lowest, scale_of }
 import ./numbers { NonNegative, extremes_first, found_under, values_under }
 import ./orientation { Orientation }
 import ./partial_numbers { PartialScorer, list_seen, seen_cells }
