@@ -66,6 +66,13 @@ simd fn Fit.count_suited(self, levels: [F64], found_levels: [F64]) -> Size {
   count
 }
 
+inline fn Fit.suits_all(self, levels: [F64], found_levels: [F64]) -> Bool {
+  @count_suited(levels, found_levels) == levels.size
+}
+
+// Whether the template's darkest and brightest cells end up further apart than noise can explain.
+inline fn Fit.has_contrast(self) -> Bool { @gain > 2.0 * @allowed }
+
 // Says which of the found values are more than `tolerance` away from the template's, once the
 // template has been given their brightness and contrast. They have to be finite, and not all equal.
 pub simd fn Shades.which_differ(self, take found: List<F64>, tolerance: F64) -> List<Bool> {
@@ -74,6 +81,8 @@ pub simd fn Shades.which_differ(self, take found: List<F64>, tolerance: F64) -> 
   scale = Scale.of(found)
   scale.apply(edit found)
   allowed = tolerance * scale.factor / scale.range + rounding
+
+  // A change of brightness alone comes before any fit, even one that would show erasure.
   if @need_only_brightness(scale, found, allowed) { return List.filled(found.size, false) }
   fit = @best_fit(found, allowed)
   List.filled_by(found.size, i => not fit.suits(@levels[i], found[i]))
@@ -91,26 +100,41 @@ inline fn Shades.need_only_brightness(
   gain.is_finite() and Scale.of(offsets).range <= 2.0 * allowed + 8.0 * F64.epsilon() * gain
 }
 
-// What's erased looks like background, so the fit that suits the most cells may be one that has no
-// contrast, and blames what's left of the shape. A fit from the background comes before that.
+// Tries the fits in order, and takes the first that's convincing.
 inline fn Shades.best_fit(self, found_levels: [F64], allowed: F64) -> Fit {
-  var plausible: Fit? = none
+  // What's erased looks like background, and could outvote what's left of the shape. So a fit from
+  // the background comes first, if it accounts for every cell as intact or erased.
+  background = @background_fit(found_levels, allowed)
+  if background is some(BackgroundFit { fit, shows_erasure }) {
+    if shows_erasure or fit.suits_all(@levels, found_levels) { return fit }
+  }
+
+  // Any other damage is for the majority of the cells to judge.
+  majority = @majority_fit(found_levels, allowed)
+  if majority.has_contrast() or majority.suits_all(@levels, found_levels) { return majority }
+
+  // A fit without contrast blames all that's left of the shape, so it comes last.
+  background?.fit else majority
+}
+
+// A fit that takes one of the template's levels for a plain background, and suits most cells.
+data BackgroundFit { fit: Fit, shows_erasure: Bool }
+
+// Returns the first such fit that shows erasure, or else the first of all.
+inline fn Shades.background_fit(self, found_levels: [F64], allowed: F64) -> BackgroundFit? {
+  var first: Fit? = none
   for background in @backgrounds {
     base = level_of_most(background.map(at => found_levels[at]), allowed) else continue
     fit = @fit_from(@levels[background[0]], base, found_levels, allowed) else continue
     if 2 * fit.count_suited(@levels, found_levels) <= @levels.size { continue }
-    if fit.shows_erasure(@levels, found_levels, base) { return fit }
-    plausible = plausible else fit
+    if fit.shows_erasure(@levels, found_levels, base) {
+      return BackgroundFit { fit, shows_erasure: true }
+    }
+
+    first = first else fit
   }
 
-  if plausible is some(fit) and fit.count_suited(@levels, found_levels) == @levels.size {
-    return fit
-  }
-
-  best = @majority_fit(found_levels, allowed)
-  if best.gain > 2.0 * allowed { return best }
-  other = plausible else return best
-  if best.count_suited(@levels, found_levels) == @levels.size { best } else { other }
+  BackgroundFit { fit: try first, shows_erasure: false }
 }
 
 // Returns the middle of the levels that only noise may part from their median, if most are.
@@ -143,11 +167,8 @@ simd fn Shades.fit_from(
   }
 
   gain = (least + most) / 2.0
-  if gain > 2.0 * allowed {
-    Fit { gain, brightness: base - gain * background, allowed }
-  } else {
-    none
-  }
+  fit = Fit { gain, brightness: base - gain * background, allowed }
+  if fit.has_contrast() { fit } else { none }
 }
 
 // In a noisy copy, a faint cell may only happen to be at the background's level. So there has to be
