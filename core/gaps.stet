@@ -7,7 +7,7 @@ import ./grid { Grid, Rect }
 import ./lead { Lead, side }
 
 // The leads should be near each other. The grid's blocks only make it quicker.
-pub fn rule_out(edit leads: List<Lead>, grid: Grid<F64>, blocks: Blocks?, closeups: Closeups) {
+pub fn rule_out(edit leads: List<Lead>, grid: Grid<F64>, blocks: read Blocks?, closeups: Closeups) {
   if blocks?.has_gap == false { return }
 
   // One look is enough for most of the leads in a large gap.
@@ -38,7 +38,7 @@ pub fn rule_out(edit leads: List<Lead>, grid: Grid<F64>, blocks: Blocks?, closeu
 }
 
 // Whether the blocks show that this row of the area has no gap.
-fn is_known_whole(area: Rect, y: Size, blocks: Blocks?) -> Bool {
+fn is_known_whole(area: Rect, y: Size, blocks: read Blocks?) -> Bool {
   blocks is some(known)
     and are_finite(known.sums.row(y / side)[area.x / side..(area.x + area.width).ceil_div(side)])
 }

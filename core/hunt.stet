@@ -62,6 +62,9 @@ internal fn Effort.is_worthwhile(self, grid: Grid<F64>, template: Template<F64>)
   positions > @least_work / min(template.cells.cells.size, 50_000)
 }
 
+// Some other way would be quicker. The matches that a hunt has reported so far stand.
+internal data GaveUp {}
+
 type Hunt {
   gauge: Gauge,
   terms: Terms,
@@ -79,7 +82,6 @@ type Hunt {
   capacity: Size,
   // How many more leads may have a closeup, if there's a limit.
   looks: Int?,
-  has_given_up: Bool = false,
   is_costly: Bool,
 }
   claim @chosen.spacing == @terms.spacing and @chosen.max_matches == @terms.max_matches
@@ -147,20 +149,12 @@ internal fn run<S: Scorer>(
     is_costly: cells >= effort.costly,
   }
 
-  if Coarse.new(gauge, grid, orientations, effort) is some(coarse) {
-    if hunt.follow(grid, coarse, scoring) { return hunt.chosen.finish() }
-    hunt = Hunt {
-      ..hunt,
-      estimates: Heap(),
-      guesses: Heap(),
-      scored: Heap(),
-      patience,
-      looks,
-      has_given_up: false,
-    }
+  hunt.sweep_blocks(scoring, effort) catch _ {
+    hunt = Hunt { ..hunt, estimates: Heap(), guesses: Heap(), scored: Heap(), patience, looks }
+    hunt.sweep_cells(scoring) catch _ { return none }
   }
 
-  if hunt.follow(grid, none, scoring) { hunt.chosen.finish() } else { none }
+  hunt.chosen.finish()
 }
 
 // Sweeping the blocks is far quicker than sweeping the cells, but gives far more leads. It's given
@@ -184,85 +178,121 @@ fn Coarse.new(
   }
 }
 
-// Sweeps the grid or its blocks, and follows the leads. Returns false if that's given up, though
-// the matches that it has reported stand.
-fn Hunt.follow<S: Scorer>(
-  edit self,
-  grid: Grid<F64>,
-  coarse: Coarse?,
-  scoring: Scoring<S>,
-) -> Bool {
+// Sweeps the grid's blocks once, and follows their leads.
+fn Hunt.sweep_blocks<S: Scorer>(edit self, scoring: Scoring<S>, effort: Effort) fails GaveUp {
   claim every each: Detection {
     if @holds(each) { (old self).holds(each) or scoring.is_exact(each) }
   }
 
-  sweeps = sweeps_for(@gauge, coarse?.sketch, grid, @orientations)
+  (grid, limit) = (scoring.grid, @limit)
+  coarse = Coarse.new(@gauge, grid, @orientations, effort) else fail GaveUp {}
+  sweeps = sweeps_for(@gauge, coarse.sketch, grid, @orientations)
   jobs = jobs_of(sweeps)
-  limit = @limit
 
-  // Roughly what it takes to tighten a lead, and to look at it closely.
-  tightening = 500.0 + 3.0 * F64(coarse?.sketch.count else 0)
+  // Roughly how many cycles it takes to tighten a lead, and to look at it closely.
+  tightening = 500.0 + 3.0 * F64(coarse.sketch.count)
   closeup = 2500.0 + 1.6 * F64(@gauge.mask.cells.size)
 
-  // The more of the grid that the matches may cover, the more leads each of them will suppress.
-  (cells, all_leads) =
-    (F64(@gauge.mask.cells.size), F64(grid.cells.size * @orientations.size / (side * side)))
-  room = F64(@chosen.room() else grid.cells.size)
-  coverage = room * cells / F64(grid.cells.size)
-  var quota = all_leads / 2000.0 + room * (64.0 + cells / 16.0) * (1.0 + 40.0 * coverage)
-  if coarse is some(view) { quota = 2.0 * view.cycles / (tightening + closeup / 4.0) }
+  // This supposes that half of the leads are suppressed before their turn, and that a quarter of
+  // the rest need a closeup.
+  quota = 2.0 * coarse.cycles / (tightening + closeup / 4.0)
 
+  // If the matches may cover much of the grid, just the best leads are unlikely to fill the list.
+  may_cut = @coverage(grid) < 0.125
   var leads = Leads.new(jobs.size), closeups = 0
+  floor = leads.ceiling
+  is_filled = leads.refill(quota, limit, may_cut, (i, ceiling) => {
+    wanted = Wanted { floor, ceiling, limit }
+    (listed, _) = sweeps[jobs[i].sweep].run(coarse.blocks.sums, jobs[i], wanted, @chosen)
+    var found = @without_flats(listed, grid)
+
+    // A lead's window reaches past the blocks that were swept, so it may have a gap that they
+    // don't.
+    gaps.rule_out(edit found, grid, coarse.blocks, @closeups)
+    found
+  })
+
+  if not is_filled { fail GaveUp {} }
+  for rank in copy leads.rounds {
+    // Leads that tie can't be cut to the quota, and tightening them all would take too long.
+    if F64(leads.count_up_to(rank)) > 2.0 * quota { fail GaveUp {} }
+    due = leads.take_up_to(rank, @chosen, (edit lead, edit window) => {
+      coarse.sketch.tighten(coarse.blocks, edit lead, most_distance(limit), edit window)
+    })
+
+    closeups += due.size
+    if F64(leads.work()) * tightening + F64(closeups) * closeup > coarse.cycles { fail GaveUp {} }
+    @settle(due, rank, scoring, are_tight: false)
+    if @chosen.is_full() { return }
+  }
+
+  // The leads that were cut off are left to a sweep of the cells.
+  if leads.ceiling < limit { fail GaveUp {} }
+}
+
+// Sweeps the grid's cells and follows the best leads, as many times as it takes.
+fn Hunt.sweep_cells<S: Scorer>(edit self, scoring: Scoring<S>) fails GaveUp {
+  claim every each: Detection {
+    if @holds(each) { (old self).holds(each) or scoring.is_exact(each) }
+  }
+
+  (grid, limit) = (scoring.grid, @limit)
+  sweeps = sweeps_for(@gauge, none, grid, @orientations)
+  jobs = jobs_of(sweeps)
+  var leads = Leads.new(jobs.size), quota = @likely_leads(grid)
   while leads.ceiling < limit {
     decreases limit - leads.ceiling
 
     floor = leads.ceiling
-    is_filled = leads.refill(quota, limit, coarse is none or coverage < 0.125, (i, ceiling) => {
+    _ = leads.refill(quota, limit, may_cut: true, sweep: (i, ceiling) => {
       wanted = Wanted { floor, ceiling, limit }
-      (listed, has_gap) =
-        sweeps[jobs[i].sweep].run(coarse?.blocks.sums else grid, jobs[i], wanted, @chosen)
-      var found = listed
-      if @gauge.metric is :correlation { flats.rule_out(edit found, grid, @closeups) }
-
-      // A lead's window reaches a little past the blocks that were swept.
-      if has_gap or coarse is not none {
-        gaps.rule_out(edit found, grid, coarse?.blocks, @closeups)
-      }
-
+      (listed, has_gap) = sweeps[jobs[i].sweep].run(grid, jobs[i], wanted, @chosen)
+      var found = @without_flats(listed, grid)
+      if has_gap { gaps.rule_out(edit found, grid, none, @closeups) }
       found
     })
 
-    if not is_filled { return false }
     for rank in copy leads.rounds {
-      // Leads that tie can't be cut to the quota, and tightening them all would take too long.
-      if coarse is not none and F64(leads.count_up_to(rank)) > 2.0 * quota { return false }
-      due = leads.take_up_to(rank, @chosen, (edit lead, edit window) => {
-        if coarse is some(view) {
-          view.sketch.tighten(view.blocks, edit lead, most_distance(limit), edit window)
-        }
-      })
-
-      closeups += due.size
-      spent = F64(leads.work()) * tightening + F64(closeups) * closeup
-      if coarse is some(view) and spent > view.cycles { return false }
-      @settle(grid, due, coarse is none, rank, scoring)
-      if @has_given_up { return false }
-      if @chosen.is_full() { return true }
+      // These leads' bounds are from all of their cells, so there's nothing to tighten.
+      due = leads.take_up_to(rank, @chosen, (edit _lead, edit _window) => {})
+      @settle(due, rank, scoring, are_tight: true)
+      if @chosen.is_full() { return }
     }
 
-    if coarse is not none and leads.ceiling < limit { return false }
+    // Each sweep reads the whole grid, so the quota grows fast enough to keep them few.
     quota *= 8.0
   }
+}
 
-  true
+// Guesses how many leads from the grid's cells it takes to fill the list. Guessing too few costs
+// another sweep, and too many only the work of listing them.
+fn Hunt.likely_leads(self, grid: Grid<F64>) -> F64 {
+  // Some come to nothing, and a larger grid has more of those.
+  false_leads = F64(grid.cells.size * @orientations.size / (side * side)) / 2000.0
+
+  // A match uses up a few dozen that nearly fit, and one for each square of cells that it covers.
+  per_match = 64.0 + F64(@gauge.mask.cells.size) / F64(side * side)
+
+  // The more of the grid that the matches may cover, the more leads each of them will suppress.
+  crowding = 1.0 + 40.0 * @coverage(grid)
+  false_leads + @matches_wanted(grid) * per_match * crowding
+}
+
+fn Hunt.matches_wanted(self, grid: Grid<F64>) -> F64 { F64(@chosen.room() else grid.cells.size) }
+
+// The part of the grid that the matches which are still wanted may cover. It may be more than 1.
+fn Hunt.coverage(self, grid: Grid<F64>) -> F64 {
+  @matches_wanted(grid) * F64(@gauge.mask.cells.size) / F64(grid.cells.size)
+}
+
+fn Hunt.without_flats(self, take leads: List<Lead>, grid: Grid<F64>) -> List<Lead> {
+  if @gauge.metric is :correlation { flats.rule_out(edit leads, grid, @closeups) }
+  leads
 }
 
 fn Hunt.look_closely(edit self, grid: Grid<F64>, leads: [Lead]) {
   @looks = @looks.map(left => left - leads.size)
-  if leads.size > @spare_capacity() or (@looks is some(left) and left < 0) {
-    @has_given_up = true
-    return
-  }
+  if leads.size > @spare_capacity() or (@looks is some(left) and left < 0) { fail GaveUp {} }
 
   limit = most_distance(@limit)
   batch = (leads.size / 16).clamp(1, 64)
@@ -304,10 +334,7 @@ fn Hunt.take_guesses(edit self, rank: Rank) -> List<Detection> {
     distances = best.distances
     @estimates.pop(is_likelier)
     if not lead.survives(@chosen) { continue }
-    if guesses.size + later.size > @spare_capacity() {
-      @has_given_up = true
-      return []
-    }
+    if guesses.size + later.size > @spare_capacity() { fail GaveUp {} }
 
     for k, distance in distances {
       if (lead.open >> k) & 1 == 0 or rank_of_bound(distance, lead.y) > rank { continue }
@@ -335,12 +362,11 @@ fn Hunt.take_guesses(edit self, rank: Rank) -> List<Detection> {
 // that are left up to it, and `are_tight` says whether their ranks are close to the truth.
 fn Hunt.settle<S: Scorer>(
   edit self,
-  grid: Grid<F64>,
   take leads: List<Lead>,
-  are_tight: Bool,
   rank: Rank,
   scoring: Scoring<S>,
-) {
+  are_tight: Bool,
+) fails GaveUp {
   claim every each: Detection {
     if @holds(each) { (old self).holds(each) or scoring.is_exact(each) }
   }
@@ -352,6 +378,7 @@ fn Hunt.settle<S: Scorer>(
     []
   }
 
+  grid = scoring.grid
   @look_closely(grid, leads)
   var guesses = @take_guesses(rank)
   likely = select(edit guesses, @terms.spacing, if @is_costly { @chosen.room() } else { 0 })
@@ -367,7 +394,7 @@ fn Hunt.settle<S: Scorer>(
     if batch.is_empty() {
       reported = @chosen.detections.size
       @report_up_to(Int(other.rank) - 1, scoring)
-      if @chosen.is_full() or @has_given_up { return }
+      if @chosen.is_full() { return }
       if @chosen.detections.size > reported { wanted = 4 }
     }
 
@@ -411,7 +438,7 @@ fn Hunt.report_up_to<S: Scorer>(edit self, rank: Int, scoring: Scoring<S>) {
     guess = best
     @guesses.pop(ranks_before)
     @report_while((_, detection) => ranks_before(detection, guess))
-    if @chosen.is_full() or @has_given_up { return }
+    if @chosen.is_full() { return }
     if not @chosen.suppresses(guess.x, guess.y, guess.orientation) {
       @add_score(guess, scoring.cost_at(guess.x, guess.y, guess.orientation))
     }
@@ -430,7 +457,7 @@ fn Hunt.add_score(edit self, placement: Detection, cost: F64) {
   }
 
   @patience -= 1
-  if @patience < 0 { @has_given_up = true }
+  if @patience < 0 { fail GaveUp {} }
   if cost <= @terms.max_cost { @scored.push(Detection { ..placement, cost }, ranks_before) }
 }
 
@@ -439,12 +466,9 @@ fn Hunt.report_while(edit self, is_sure: fn(Gauge, Detection) -> Bool) {
     if @holds(each) { (old self).holds(each) }
   }
 
-  while not @has_given_up and @scored.peek() is some(best) and is_sure(@gauge, best) {
+  while @scored.peek() is some(best) and is_sure(@gauge, best) {
     // Only a wrong bound or lead could bring this about, and the plain search needs neither.
-    if @chosen.has_passed(best.cost) or not @terms.would_allow(best) {
-      @has_given_up = true
-      return
-    }
+    if @chosen.has_passed(best.cost) or not @terms.would_allow(best) { fail GaveUp {} }
 
     before = @chosen.detections.size
     @chosen.offer(best)

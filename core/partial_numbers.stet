@@ -3,7 +3,7 @@
 import ./blocks { are_finite }
 import ./gauge { Metric }
 import ./grid { Frame, Grid }
-import ./hunt { Effort }
+import ./hunt { Effort, GaveUp }
 import ./numbers { found_under, values_under }
 import ./orientation { Orientation }
 import ./partial { Glimpse, Share, Viewer }
@@ -86,8 +86,6 @@ internal spec fn qualifies<S: PartialScorer>(
     or (terms.allow_partial(each, scoring.cells.size, min_seen_percent)
       and sees(scoring, each.x, each.y, each.orientation, each.cost, seen))
 }
-
-type GaveUp {}
 
 // How many cells of partly seen placements may be scored before a survey takes over. Each placement
 // costs about as much as 64 more.

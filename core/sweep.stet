@@ -54,7 +54,7 @@ pub data Wanted { floor: Int, ceiling: Rank, limit: Rank }
 // With a sketch, the sweeps are to be run on the grid's blocks.
 pub fn sweeps_for(
   full: Gauge,
-  sketch: Sketch?,
+  sketch: read Sketch?,
   grid: Grid<F64>,
   orientations: [Orientation],
 ) -> List<Sweep> {
@@ -65,7 +65,12 @@ pub fn sweeps_for(
     .map(alike => Sweep.new(full, sketch, grid, alike))
 }
 
-fn Sweep.new(full: Gauge, sketch: Sketch?, grid: Grid<F64>, poses: [List<Orientation>]) -> Sweep {
+fn Sweep.new(
+  full: Gauge,
+  sketch: read Sketch?,
+  grid: Grid<F64>,
+  poses: [List<Orientation>],
+) -> Sweep {
   gauge = sketch?.gauge else full
   bases = poses.map(pose => if pose[0].is_sideways { Orientation.mirrored_270 } else { :upright })
   (weights, all_masks) =
