@@ -39,6 +39,8 @@ pub data Effort {
   costly: Size = 600,
   // What may be spent on the grid's blocks. None means what that's likely to be worth.
   block_cycles: F64? = none,
+  // Whether to give up once it has taken about as long as a survey would.
+  is_brief: Bool = false,
   // The plain search is as quick as a survey for a template with fewer cells than this.
   least_surveyed: Size = 64,
   // None means only if masses of placements are partly seen.
@@ -65,6 +67,44 @@ internal fn Effort.is_worthwhile(self, grid: Grid<F64>, template: Template<F64>)
 // Some other way would be quicker. The matches that a hunt has reported so far stand.
 internal data GaveUp {}
 
+// What a hunt may still spend before it gives up. Like the quotas below, these amounts are rough,
+// and only affect time and memory. After changing one, compare the times from bench/load.
+data Budget {
+  // How many more exact scores may go unreported.
+  patience: Int,
+  // How many more leads may have a closeup, if there's a limit.
+  looks: Int?,
+  // How many estimates and guesses may be held at once.
+  capacity: Size,
+}
+
+// Each match adds this much patience, since a few of its neighbors may be too close to call.
+const scores_per_match = 8
+
+// `cells` is how many the template has.
+fn Budget.new(effort: Effort, placements: Size, cells: Size) -> Budget {
+  // Bounds that work leave hardly any placements to be scored, so this many means masses of ties.
+  ties = placements / 2000
+
+  // Most leads come to nothing, so even a small grid gets many more of them than of scores.
+  least_leads = 16 * effort.patience
+
+  // An estimate takes 80 bytes, so even in eight orientations they take under half of the grid's.
+  capacity = least_leads + placements / 200
+  if not effort.is_brief {
+    return Budget { patience: effort.patience + ties, looks: none, capacity }
+  }
+
+  // A survey's time goes by the number of placements, and that of a score or a closeup by the
+  // template's cells. So for each placement, scores may compare one cell, and closeups, which are
+  // far quicker, may compare 32.
+  Budget {
+    patience: effort.patience + min(ties, placements / cells),
+    looks: least_leads + 32 * placements / cells,
+    capacity,
+  }
+}
+
 type Hunt {
   gauge: Gauge,
   terms: Terms,
@@ -77,11 +117,7 @@ type Hunt {
   // Placements that are due in this round, each with the least that it could cost.
   guesses: Heap<Detection> = Heap(),
   scored: Heap<Detection> = Heap(),
-  // How many more exact scores may go unreported, and how many estimates and guesses may be held.
-  patience: Int,
-  capacity: Size,
-  // How many more leads may have a closeup, if there's a limit.
-  looks: Int?,
+  budget: Budget,
   is_costly: Bool,
 }
   claim @chosen.spacing == @terms.spacing and @chosen.max_matches == @terms.max_matches
@@ -102,14 +138,12 @@ data Estimate { lead: Lead, distances: Row }
 
 // Returns the detections to report, best first. Returns none if the plain search would be quicker:
 // if the grid is small, or if bounds can't tell the placements apart, as when many of them tie.
-// If it `is_brief`, it also gives up once it has taken about as long as a survey would.
 internal fn run<S: Scorer>(
   metric: Metric,
   scoring: Scoring<S>,
   terms: Terms,
   effort: Effort,
   rivals: [Detection] = [],
-  is_brief: Bool = false,
 ) -> List<Detection>? {
   claim if result is some(detections) {
     terms.are_met_by(detections, rivals)
@@ -130,10 +164,8 @@ internal fn run<S: Scorer>(
     width <= grid.width and height <= grid.height
   })
 
-  placements = grid.cells.size * orientations.size
   cells = gauge.mask.cells.size
-  patience = effort.patience + placements / if is_brief { max(cells, 2000) } else { 2000 }
-  looks = if is_brief { 16 * effort.patience + 32 * placements / cells } else { none }
+  budget = Budget.new(effort, grid.cells.size * orientations.size, cells)
   var hunt = Hunt {
     gauge,
     terms,
@@ -143,14 +175,13 @@ internal fn run<S: Scorer>(
     chosen: Chosen.new(
       terms.spacing, grid.width, grid.height, terms.max_matches, rivals, terms.left_out,
     ),
-    patience,
-    capacity: 16 * effort.patience + placements / 200,
-    looks,
+    budget,
     is_costly: cells >= effort.costly,
   }
 
+  // If the blocks are given up, the hunt starts afresh on the cells, keeping only its matches.
   hunt.sweep_blocks(scoring, effort) catch _ {
-    hunt = Hunt { ..hunt, estimates: Heap(), guesses: Heap(), scored: Heap(), patience, looks }
+    hunt = Hunt { ..hunt, estimates: Heap(), guesses: Heap(), scored: Heap(), budget }
     hunt.sweep_cells(scoring) catch _ { return none }
   }
 
@@ -291,8 +322,8 @@ fn Hunt.without_flats(self, take leads: List<Lead>, grid: Grid<F64>) -> List<Lea
 }
 
 fn Hunt.look_closely(edit self, grid: Grid<F64>, leads: [Lead]) {
-  @looks = @looks.map(left => left - leads.size)
-  if leads.size > @spare_capacity() or (@looks is some(left) and left < 0) { fail GaveUp {} }
+  @budget.looks = @budget.looks.map(left => left - leads.size)
+  if leads.size > @spare_capacity() or (@budget.looks is some(left) and left < 0) { fail GaveUp {} }
 
   limit = most_distance(@limit)
   batch = (leads.size / 16).clamp(1, 64)
@@ -313,9 +344,10 @@ fn Hunt.look_closely(edit self, grid: Grid<F64>, leads: [Lead]) {
   }
 }
 
-// Masses of ties would otherwise take far more memory than the grid.
+// Masses of ties would otherwise take far more memory than the grid. Each match makes room for the
+// placements that it suppresses, since those are only dropped when their turn comes.
 fn Hunt.spare_capacity(self) -> Int {
-  @capacity
+  @budget.capacity
     + max(32, @gauge.mask.cells.size) * @chosen.detections.size
     - @estimates.size
     - @guesses.size
@@ -456,8 +488,8 @@ fn Hunt.add_score(edit self, placement: Detection, cost: F64) {
     }
   }
 
-  @patience -= 1
-  if @patience < 0 { fail GaveUp {} }
+  @budget.patience -= 1
+  if @budget.patience < 0 { fail GaveUp {} }
   if cost <= @terms.max_cost { @scored.push(Detection { ..placement, cost }, ranks_before) }
 }
 
@@ -472,7 +504,7 @@ fn Hunt.report_while(edit self, is_sure: fn(Gauge, Detection) -> Bool) {
 
     before = @chosen.detections.size
     @chosen.offer(best)
-    @patience += 8 * (@chosen.detections.size - before)
+    @budget.patience += scores_per_match * (@chosen.detections.size - before)
     @scored.pop(ranks_before)
   }
 }

@@ -104,7 +104,8 @@ fn hunt_briefly<S: PartialScorer>(
       and every each in detections { qualifies(scoring, terms, min_seen_percent, each) }
   }
 
-  percent = min_seen_percent else return hunt.run(metric, scoring, terms, effort, is_brief: true)
+  brief = Effort { ..effort, is_brief: true }
+  percent = min_seen_percent else return hunt.run(metric, scoring, terms, brief)
   viewer = NumberViewer<S>.new(scoring)
   var patience = brief_scan / (scoring.cells.size + 64)
   partial.run(
@@ -116,7 +117,7 @@ fn hunt_briefly<S: PartialScorer>(
       if patience < 0 { fail GaveUp {} }
     },
     rivals => {
-      hunt.run(metric, scoring, terms, effort, rivals, is_brief: true) else fail GaveUp {}
+      hunt.run(metric, scoring, terms, brief, rivals) else fail GaveUp {}
     },
   ) catch _ {
     return none
