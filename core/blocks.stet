@@ -4,6 +4,7 @@
 import parallel
 import ./grid { Grid }
 import ./lead { side }
+import ./numbers { are_finite }
 
 // Each of `sums` is for a block of 4 by 4 cells, and is divided by 4. That way two grids' blocks
 // are never further apart than their cells are. Blocks at the right and bottom edges may be
@@ -79,10 +80,4 @@ simd fn add_up(grid: Grid<F64>, top: Size, edit sums: [F64]) -> F64 {
 
 inline fn larger(magnitude: F64, cell: F64) -> F64 {
   if (cell.abs() > magnitude) & (cell.abs() < F64.infinity()) { cell.abs() } else { magnitude }
-}
-
-pub simd fn are_finite(cells: [F64]) -> Bool {
-  var missing = 0
-  for cell in cells { missing += Int(not cell.is_finite()) }
-  missing == 0
 }

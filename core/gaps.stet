@@ -1,10 +1,11 @@
 // Rules out the placements that compare a missing cell. The bounds take such a cell for an ordinary
 // one, so without this they'd each be scored.
 
-import ./blocks { Blocks, are_finite }
+import ./blocks { Blocks }
 import ./closeup { Closeups }
 import ./grid { Grid, Rect }
 import ./lead { Lead, side }
+import ./numbers { are_finite }
 
 // The leads should be near each other. The grid's blocks only make it quicker.
 pub fn rule_out(edit leads: List<Lead>, grid: Grid<F64>, blocks: read Blocks?, closeups: Closeups) {

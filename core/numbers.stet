@@ -6,6 +6,15 @@ import ./template { Cell, Template, TemplateError }
 
 pub type NonNegative = F64 where it >= 0.0
 
+// A gap is a NaN or an infinity.
+pub simd fn count_gaps(cells: [F64]) -> Int {
+  var gaps = 0
+  for cell in cells { gaps += Int(not cell.is_finite()) }
+  gaps
+}
+
+pub inline fn are_finite(cells: [F64]) -> Bool { count_gaps(cells) == 0 }
+
 // Some compared cell is a NaN or an infinity.
 pub spec fn has_odd_value(template: Template<F64>) -> Bool {
   any cell in template.cells.cells { cell is some(value) and not value.is_finite() }

@@ -41,6 +41,19 @@ internal fn Share.new(compared: Size, percent: SeenPercent) -> Share {
   Share { compared, least: (percent * compared).ceil_div(100) }
 }
 
+// Returns none unless the placement has a score that's within the limit, and sees enough.
+internal inline fn Glimpse.detection(
+  self,
+  x: Int,
+  y: Int,
+  orientation: Orientation,
+  share: Share,
+  max_cost: F64,
+) -> Detection? {
+  if not (@cost.is_finite() and @cost <= max_cost and @seen >= share.least) { return none }
+  Detection { cost: @cost, x, y, orientation, unseen: u32(share.compared - @seen) }
+}
+
 // The detection qualifies, isn't left out, and is true of the grid.
 internal spec fn is_rival(viewer: any Viewer, terms: Terms, share: Share, each: Detection) -> Bool {
   seen = share.compared - each.unseen
@@ -188,10 +201,9 @@ fn scan_job(
         prove not is_left_out(Frame { x, y: job.y, width, height }, terms.left_out)
 
         open = masks.clear_first_set_bit(open)
-        Glimpse { cost, seen } = viewer.glimpse(x, job.y, orientation)
-        if cost.is_finite() and cost <= terms.max_cost and seen >= share.least {
-          unseen = u32(share.compared - seen)
-          found.push(Detection { cost, x, y: job.y, orientation, unseen })
+        glimpse = viewer.glimpse(x, job.y, orientation)
+        if glimpse.detection(x, job.y, orientation, share, terms.max_cost) is some(rival) {
+          found.push(rival)
         }
       }
     }

@@ -1,10 +1,9 @@
 // Scores the placements over numbers that overhang the grid or compare a NaN or an infinity.
 
-import ./blocks { are_finite }
 import ./gauge { Metric }
 import ./grid { Frame, Grid }
 import ./hunt { Effort, GaveUp }
-import ./numbers { found_under, values_under }
+import ./numbers { are_finite, found_under, values_under }
 import ./orientation { Orientation }
 import ./partial { Glimpse, Share, Viewer }
 import ./scoring { Bar, Scorer, Scoring, lanes }

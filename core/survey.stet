@@ -9,8 +9,9 @@ import ./grid { Grid }
 import ./hints { Patience, Strip }
 import ./hunt { Effort }
 import ./left_out { left_out_near }
+import ./numbers { count_gaps }
 import ./orientation { Orientation }
-import ./partial { Glimpse, Share, range_of }
+import ./partial { Share, range_of }
 import ./partial_numbers { PartialScorer, glimpse_of, qualifies }
 import ./scoring { Scoring }
 import ./suppression { Detection, select }
@@ -45,12 +46,6 @@ internal fn is_quicker_than_scanning(
   // Up to the first number, even scoring them all only takes about a second.
   most = max(5e8, 80.0 * F64(grid.cells.size * terms.orientations.size))
   placements * F64(template.cells.cells.size) > most
-}
-
-simd fn count_gaps(cells: [F64]) -> Int {
-  var gaps = 0
-  for cell in cells { gaps += Int(not cell.is_finite()) }
-  gaps
 }
 
 // Returns the detections to report, best first. Returns none if the brackets can't tell the
@@ -141,7 +136,5 @@ fn detection_at<S: PartialScorer>(
   }
 
   share = Share.new(scoring.cells.size, try min_seen_percent)
-  Glimpse { cost, seen } = glimpse_of(scoring, x, y, orientation)
-  if not (cost.is_finite() and cost <= terms.max_cost and seen >= share.least) { return none }
-  Detection { cost, x, y, orientation, unseen: u32(share.compared - seen) }
+  glimpse_of(scoring, x, y, orientation).detection(x, y, orientation, share, terms.max_cost)
 }

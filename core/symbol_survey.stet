@@ -10,7 +10,7 @@ import ./grid { Frame, Grid }
 import ./hints { Hint, Patience, Strip, bits_of, no_hint, strip_width }
 import ./left_out { left_out_near }
 import ./orientation { Orientation }
-import ./partial { Glimpse, Share, is_rival }
+import ./partial { Share, is_rival }
 import ./partial_symbols { SymbolViewer }
 import ./spectrum { Sheet, Sums, lanes, line_of }
 import ./suppression { Detection }
@@ -54,9 +54,7 @@ fn rival_at<T: Owned + Copy + Equal>(
 ) -> Detection? {
   claim if result is some(each) { is_rival(viewer, terms, share, each) }
 
-  Glimpse { cost, seen } = viewer.glimpse(x, y, orientation)
-  if not (cost.is_finite() and cost <= terms.max_cost and seen >= share.least) { return none }
-  rival = Detection { cost, x, y, orientation, unseen: u32(share.compared - seen) }
+  rival = try viewer.glimpse(x, y, orientation).detection(x, y, orientation, share, terms.max_cost)
   is_left_in = left_out_near(terms.spacing.area(rival), terms.left_out).is_empty()
   if is_left_in and terms.orientations.has(orientation) { rival } else { none }
 }
