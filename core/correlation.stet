@@ -60,19 +60,16 @@ pub fn find(
   }
 
   cells = extremes_first(template)
-  scale = Scale.of(cells.map(cell => cell.value))
+  values = cells.map(cell => cell.value)
   proof flat_means_no_range(template, cells)
-  if scale.range == 0.0 { fail :flat }
-  levels = cells.map(cell => scale.level(cell.value))
-  scorer = Pearson.new(Shape.of(levels))
+  if Scale.of(values).range == 0.0 { fail :flat }
+  scorer = Pearson.new(values)
   scoring = Scoring { grid, template, cells, scorer }
   terms = Terms.new(grid, template, options, -min_correlation)
-  prove identical(levels, levels_of(cells.map(cell => cell.value)))
-  prove identical(scorer.shape.deviations, deviations_of(cells.map(cell => cell.value)))
   detections =
     partial_numbers.detect(:correlation, scoring, terms, options.min_seen_percent, effort)
 
-  shades = Shades.new(cells.map(cell => cell.value))
+  shades = Shades.new(values)
   matches = describe_all(template, detections, detection => {
     match_at(grid, template, cells, shades, tolerance, detection)
   })
@@ -144,13 +141,20 @@ fn fitted_match(
 }
 
 // Costs are negated correlations.
-data Pearson { shape: Shape, bound: Bound }
+internal type Pearson { shape: Shape, bound: Bound }
 
-fn Pearson.new(take shape: Shape) -> Pearson {
+// Takes the template's compared values, which can't all be equal.
+internal fn Pearson.new(values: [F64]) -> Pearson {
+  spec own = deviations_of(values)
+
+  claim identical(result.shape.deviations, own)
+  claim identical(result.shape.energy, dot(own, own, own.size))
+
+  shape = Shape.of(levels_from(values))
   Pearson { bound: Bound.new(shape.deviations, shape.energy), shape }
 }
 
-Pearson is Scorer {
+pub Pearson is Scorer {
   spec fn cost_of(self, found: [F64]) -> F64 { @shape.cost_of(found) }
 
   // The bound's slack for rounding is worked out by hand.
@@ -163,7 +167,7 @@ Pearson is Scorer {
   }
 }
 
-Pearson is PartialScorer {
+pub Pearson is PartialScorer {
   spec fn cost_of_seen(self, wanted: [F64], found: [F64]) -> F64 {
     own = deviations_of(wanted)
     cost_between(own, dot(own, own, own.size), deviations_of(found))

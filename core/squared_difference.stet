@@ -141,9 +141,9 @@ fn count_differing(cells: [Cell<F64>], found: [F64], tolerance: F64) -> Size {
 }
 
 // The template's compared values, in the order that their squares are added.
-data Squares { values: List<F64> }
+internal data Squares { values: List<F64> }
 
-Squares is Scorer {
+pub Squares is Scorer {
   spec fn cost_of(self, found: [F64]) -> F64 { sum_of_squares(@values, found, @values.size) }
 
   spec fn abandons_surely(self) -> Bool { true }
@@ -155,7 +155,7 @@ Squares is Scorer {
   }
 }
 
-Squares is PartialScorer {
+pub Squares is PartialScorer {
   spec fn cost_of_seen(self, wanted: [F64], found: [F64]) -> F64 {
     prorated(sum_of_squares(wanted, found, wanted.size), @values.size, wanted.size)
   }
