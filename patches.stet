@@ -10,8 +10,8 @@ must terminate
 
 import ./core/correlation
 import ./core/grid as grids
-import ./core/hunt
 import ./core/mismatches { compared_cells }
+import ./core/number_route
 import ./core/numbers { extremes_first }
 import ./core/orientation as orientations
 import ./core/report
@@ -126,7 +126,7 @@ pub fn find_by_squared_difference(
   }
 
   // A large search is only tested, since it rests on margins for rounding.
-  claim if succeeds and grid.cells.size * template.cells.cells.size <= hunt.small_search {
+  claim if succeeds and grid.cells.size * template.cells.cells.size <= number_route.small_search {
     squared_difference.misses_nothing(
       result,
       grid,

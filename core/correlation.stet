@@ -5,8 +5,8 @@ part proofs/correlation
 import ./correlation_bound { Bound }
 import ./fitting { Shades }
 import ./grid { Grid }
-import ./hunt { Effort }
 import ./levels { Scale, highest, levels_of, lowest, scale_of }
+import ./number_route { Settings }
 import ./numbers { NonNegative, extremes_first, found_under, values_under }
 import ./orientation { Orientation }
 import ./partial_numbers { PartialScorer, list_seen, seen_cells }
@@ -29,7 +29,7 @@ pub fn find(
   min_correlation: Correlation,
   options: Options,
   tolerance: NonNegative,
-  effort: Effort = Effort {},
+  settings: Settings = Settings {},
 ) -> List<Match> fails TemplateError {
   claim fails == (numbers.has_odd_value(template) or numbers.is_flat(template))
   claim if succeeds {
@@ -66,8 +66,7 @@ pub fn find(
   scorer = Pearson.new(values)
   scoring = Scoring { grid, template, cells, scorer }
   terms = Terms.new(grid, template, options, -min_correlation)
-  detections =
-    partial_numbers.detect(:correlation, scoring, terms, options.min_seen_percent, effort)
+  detections = number_route.detect(:correlation, scoring, terms, options.min_seen_percent, settings)
 
   shades = Shades.new(values)
   matches = describe_all(template, detections, detection => {

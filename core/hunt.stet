@@ -22,17 +22,10 @@ import ./scoring { Scorer, Scoring }
 import ./sketch { Sketch }
 import ./suppression { Detection, Spacing, ranks_before, select }
 import ./sweep { Wanted, cycles_to_sweep, jobs_of, sweeps_for }
-import ./template { Template }
-import ./terms { SeenPercent, Terms }
+import ./terms { Terms }
 
-// A search is never a hunt unless the grid's cells times the template's are more than this.
-pub const small_search = 3_000_000
-
-// Where one way of working gives way to another. That never changes the results, and tests move the
-// lines, to reach every stage in a small grid.
+// How hard a hunt tries. That never changes its detections, only whether it gives up.
 pub data Effort {
-  // The plain search is quicker if it would compare fewer cells than this, in one orientation.
-  least_work: Size = small_search,
   // How many placements may be scored in vain. A large grid adds to it.
   patience: Size = 256,
   // A template with this many cells takes so long to compare that it pays to look ahead.
@@ -41,27 +34,6 @@ pub data Effort {
   block_cycles: F64? = none,
   // Whether to give up once it has taken about as long as a survey would.
   is_brief: Bool = false,
-  // The plain search is as quick as a survey for a template with fewer cells than this.
-  least_surveyed: Size = 64,
-  // None means only if masses of placements are partly seen.
-  surveys_first: Bool? = none,
-}
-
-internal fn Effort.may_survey(
-  self,
-  template: Template<F64>,
-  min_seen_percent: SeenPercent?,
-) -> Bool {
-  cells = template.cells.cells.size
-  cells <= most_cells and (cells >= @least_surveyed or min_seen_percent is not none)
-}
-
-internal fn Effort.is_worthwhile(self, grid: Grid<F64>, template: Template<F64>) -> Bool {
-  claim if result { grid.cells.size * template.cells.cells.size > @least_work }
-
-  shortest = min(template.cells.width, template.cells.height)
-  positions = max(grid.width - shortest + 1, 0) * max(grid.height - shortest + 1, 0)
-  positions > @least_work / min(template.cells.cells.size, 50_000)
 }
 
 // Some other way would be quicker. The matches that a hunt has reported so far stand.
@@ -136,8 +108,8 @@ spec fn Hunt.holds(self, detection: Detection) -> Bool {
 // A lead that's had a closeup, and the least distance of each of its placements.
 data Estimate { lead: Lead, distances: Row }
 
-// Returns the detections to report, best first. Returns none if the plain search would be quicker:
-// if the grid is small, or if bounds can't tell the placements apart, as when many of them tie.
+// Returns the detections to report, best first. Returns none if bounds can't tell the placements
+// apart, as when many of them tie. The grid can't be empty.
 internal fn run<S: Scorer>(
   metric: Metric,
   scoring: Scoring<S>,
@@ -150,12 +122,7 @@ internal fn run<S: Scorer>(
       and every detection in detections { scoring.is_exact(detection) or rivals.has(detection) }
   }
 
-  claim if scoring.grid.cells.size * scoring.template.cells.cells.size <= effort.least_work {
-    result is none
-  }
-
   (grid, template) = (scoring.grid, scoring.template)
-  if not effort.is_worthwhile(grid, template) { return none }
   if max(grid.width, grid.height) >= first_imperfect - side { return none }
   if terms.max_matches == 0 { return [] }
   gauge = try Gauge.new(metric, grid, template)

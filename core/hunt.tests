@@ -1,9 +1,11 @@
 import random { Rng }
 import ../tests/scenes
 import ./grid { Rect }
+import ./number_route { Settings }
 import ./numbers { extremes_first }
-import ./samples { dogged, impatient, plain_only }
+import ./samples { dogged, hunting, impatient, plain_only }
 import ./squared_difference { Squares }
+import ./template { Template }
 import ./terms { Options }
 import ./trials { Trial }
 
@@ -42,7 +44,7 @@ fn check_impatient_hunt(metric: Metric, seed: u64) -> Bool? {
   var rng = random.new(seed)
   trial = try random_trial(edit rng, metric)
   effort = impatient(edit rng)
-  expect trial.matches(effort) == trial.matches(plain_only)
+  expect trial.matches(hunting(effort)) == trial.matches(plain_only)
   trial.run(:hunt(effort)) is none
 }
 
@@ -100,7 +102,7 @@ test "a hunt that meets masses of ties after its first match hands over, and los
 
   trial = best_four_squares(grid, Template<F64>.new(pattern))
   expect trial.run(:hunt(Effort {})) is none
-  expect trial.matches(Effort {}).map(found => (found.area.x, found.area.y))
+  expect trial.matches(Settings {}).map(found => (found.area.x, found.area.y))
     == [(124, 114), (0, 0), (16, 0), (32, 0)]
 }
 
@@ -113,7 +115,7 @@ test "a hunt whose bounds turn out to be wrong hands over, however patient it is
   // The bounds say that the left is the best. A scorer that wants brighter cells prefers the right.
   brighter = each(0.0, 55.0)
   scorer = Squares { values: extremes_first(template).map(cell => cell.value + brighter) }
-  found = trial.run_with(scorer, :hunt(Effort { least_work: 0, patience: 1 << 40 }))
+  found = trial.run_with(scorer, :hunt(Effort { patience: 1 << 40 }))
   expect (found is none) == (brighter > 0.0)
 }
 
@@ -129,7 +131,7 @@ fn check_spiked_hunt(seed: u64, spike: F64) {
   (template, options) = (Template<F64>.new(pattern), Options { orientations: [:upright] })
   var trial = Trial { metric: :correlation, grid, template, options, max_cost: -0.9 }
   trial.max_cost = -trial.matches(plain_only)[0].score
-  in_blocks = Effort { least_work: 0, patience: 1 << 40, block_cycles: 1e12 }
+  in_blocks = hunting(Effort { patience: 1 << 40, block_cycles: 1e12 })
   expect trial.matches(in_blocks) == trial.matches(plain_only)
 }
 

@@ -1,17 +1,13 @@
 // Scores the placements over numbers that overhang the grid or compare a NaN or an infinity.
 
-import ./gauge { Metric }
 import ./grid { Frame, Grid }
-import ./hunt { Effort, GaveUp }
 import ./numbers { are_finite, found_under, values_under }
 import ./orientation { Orientation }
 import ./partial { Glimpse, Share, Viewer }
 import ./scoring { Bar, Scorer, Scoring, lanes }
-import ./plain_search
 import ./suppression { Detection }
 import ./template { Cell, Template }
 import ./terms { SeenPercent, Terms }
-import ./survey
 
 internal trait PartialScorer: Scorer {
   // The exact cost of a placement whose seen cells have these values in the template and the grid.
@@ -27,49 +23,18 @@ internal trait PartialScorer: Scorer {
   sift_lanes(self, window: [F64], offsets: [Size], bar: Bar) -> u16 uses nothing
 }
 
-// Returns the detections to report, best first.
-internal fn detect<S: PartialScorer>(
-  metric: Metric,
+// Runs `partial.run` over numbers, or if placements have to be whole, just chooses without rivals.
+internal inline fn with_scan<S: PartialScorer, E>(
   scoring: Scoring<S>,
   terms: Terms,
   min_seen_percent: SeenPercent?,
-  effort: Effort,
+  spend: fn(Size) fails E,
+  choose: fn([Detection]) -> List<Detection> fails E,
 ) -> List<Detection> {
-  proved require terms.are_about(scoring.grid, scoring.template)
-  claim terms.spacing.is_selection(result, terms.max_matches)
-  claim every each in result { qualifies(scoring, terms, min_seen_percent, each) }
-  claim if scoring.scorer.abandons_surely()
-      and scoring.grid.cells.size * scoring.template.cells.cells.size <= effort.least_work {
-    every each: Detection {
-      if terms.allow(each) and scoring.is_exact(each) {
-        terms.spacing.accounts_for(result, terms.max_matches, each)
-      }
-    }
-  }
-
-  (grid, template) = (scoring.grid, scoring.template)
-  if survey.is_quicker_than_scanning(grid, template, terms, min_seen_percent, effort) {
-    if survey.run(metric, scoring, terms, min_seen_percent, effort) is some(found) {
-      // A small search still goes through the plain one, which is proved to miss nothing.
-      is_small = grid.cells.size * template.cells.cells.size <= effort.least_work
-      return if is_small { plain_search.run(scoring, terms, found) } else { found }
-    }
-  } else if effort.may_survey(template, min_seen_percent) and effort.is_worthwhile(grid, template) {
-    found = hunt_briefly(metric, scoring, terms, min_seen_percent, effort)
-      else survey.run(metric, scoring, terms, min_seen_percent, effort)
-    if found is some(detections) { return detections }
-  }
-
-  percent = min_seen_percent else return choose(metric, scoring, terms, effort, [])
+  percent = min_seen_percent else return choose([])
   if scoring.grid.cells.is_empty() { return [] }
   viewer = NumberViewer<S>.new(scoring)
-  partial.run(
-    viewer,
-    terms,
-    Share.new(scoring.cells.size, percent),
-    _ => {},
-    rivals => { choose(metric, scoring, terms, effort, rivals) },
-  )
+  partial.run(viewer, terms, Share.new(scoring.cells.size, percent), spend, choose)
 }
 
 // The detection is true of the grid, meets the terms as a whole or a partly seen one, and isn't
@@ -84,55 +49,6 @@ internal spec fn qualifies<S: PartialScorer>(
   (terms.allow(each) and scoring.is_exact(each))
     or (terms.allow_partial(each, scoring.cells.size, min_seen_percent)
       and sees(scoring, each.x, each.y, each.orientation, each.cost, seen))
-}
-
-// How many cells of partly seen placements may be scored before a survey takes over. Each placement
-// costs about as much as 64 more.
-const brief_scan = 100_000_000
-
-// Returns none as soon as a survey would be quicker.
-fn hunt_briefly<S: PartialScorer>(
-  metric: Metric,
-  scoring: Scoring<S>,
-  terms: Terms,
-  min_seen_percent: SeenPercent?,
-  effort: Effort,
-) -> List<Detection>? {
-  claim if result is some(detections) {
-    terms.spacing.is_selection(detections, terms.max_matches)
-      and every each in detections { qualifies(scoring, terms, min_seen_percent, each) }
-  }
-
-  brief = Effort { ..effort, is_brief: true }
-  percent = min_seen_percent else return hunt.run(metric, scoring, terms, brief)
-  viewer = NumberViewer<S>.new(scoring)
-  var patience = brief_scan / (scoring.cells.size + 64)
-  partial.run(
-    viewer,
-    terms,
-    Share.new(scoring.cells.size, percent),
-    count => {
-      patience -= count
-      if patience < 0 { fail GaveUp {} }
-    },
-    rivals => {
-      hunt.run(metric, scoring, terms, brief, rivals) else fail GaveUp {}
-    },
-  ) catch _ {
-    return none
-  }
-}
-
-inline fn choose<S: Scorer>(
-  metric: Metric,
-  scoring: Scoring<S>,
-  terms: Terms,
-  effort: Effort,
-  rivals: [Detection],
-) -> List<Detection> {
-  proved require terms.are_about(scoring.grid, scoring.template)
-
-  hunt.run(metric, scoring, terms, effort, rivals) else plain_search.run(scoring, terms, rivals)
 }
 
 // Those of the cells that a placement at (x, y) has over a finite number in the grid.

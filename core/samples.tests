@@ -4,6 +4,7 @@ import random { Rng }
 import ./gauge { Gauge, Metric, energy_of }
 import ./grid { Grid, Rect }
 import ./hunt { Effort }
+import ./number_route { Settings }
 import ./orientation { Orientation }
 import ./rows { roundoff }
 import ./template { Template }
@@ -59,24 +60,28 @@ pub fn random_options(edit rng: Rng) -> Options {
   }
 }
 
-// Hunts in a grid of any size, and never gives up. It leaves the blocks at once, late or never.
+// A hunt that never gives up. It leaves the blocks at once, late or never.
 pub fn dogged(edit rng: Rng) -> Effort {
   Effort {
-    least_work: 0,
     patience: 1 << 40,
     costly: [0, 600][rng.below(2)],
     block_cycles: [0.0, 3e4, 1e12][rng.below(3)],
   }
 }
 
-// Hunts in a grid of any size, and may give up at any stage: for want of room for leads or guesses,
-// or of patience for scores.
+// A hunt that may give up at any stage: for want of room for leads or guesses, or of patience
+// for scores.
 pub fn impatient(edit rng: Rng) -> Effort {
   Effort { ..dogged(edit rng), patience: [0, 1, 3, 10, 40][rng.below(5)] }
 }
 
+// Hunts in a grid of any size. A survey that takes over is just as patient.
+pub fn hunting(effort: Effort) -> Settings {
+  Settings { least_work: 0, survey_patience: effort.patience, hunt: effort }
+}
+
 // Neither hunts nor surveys.
-pub const plain_only = Effort { least_work: 1 << 56, surveys_first: false }
+pub const plain_only = Settings { least_work: 1 << 56, surveys_first: false }
 
 // Returns a placement's distance, or none if it has no score.
 pub fn Sample.distance(self, gauge: Gauge, x: Size, y: Size, orientation: Orientation) -> F64? {

@@ -4,7 +4,7 @@ part proofs/squared_difference
 
 import masks
 import ./grid { Grid }
-import ./hunt { Effort }
+import ./number_route { Settings }
 import ./numbers { NonNegative, extremes_first, found_under, values_under }
 import ./orientation { Orientation }
 import ./partial_numbers { PartialScorer, list_seen, seen_cells }
@@ -21,7 +21,7 @@ pub fn find(
   max_total: NonNegative,
   options: Options,
   tolerance: NonNegative,
-  effort: Effort = Effort {},
+  settings: Settings = Settings {},
 ) -> List<Match> fails TemplateError {
   claim fails == numbers.has_odd_value(template)
   claim if succeeds {
@@ -51,7 +51,7 @@ pub fn find(
     }
   }
 
-  claim if succeeds and grid.cells.size * template.cells.cells.size <= effort.least_work {
+  claim if succeeds and grid.cells.size * template.cells.cells.size <= settings.least_work {
     misses_nothing(
       result,
       grid,
@@ -69,14 +69,14 @@ pub fn find(
   terms = Terms.new(grid, template, options, min(max_total, F64.max_value()))
   scorer = Squares { values: cells.map(cell => cell.value) }
   scoring = Scoring { grid, template, cells, scorer }
-  detections = partial_numbers.detect(:squares, scoring, terms, options.min_seen_percent, effort)
+  detections = number_route.detect(:squares, scoring, terms, options.min_seen_percent, settings)
 
   matches = describe_all(template, detections, detection => {
     match_at(grid, template, cells, tolerance, detection)
   })
 
   proof report.matches_meet_terms(grid, template, cells.size, options, terms, detections, matches)
-  prove if grid.cells.size * template.cells.cells.size <= effort.least_work {
+  prove if grid.cells.size * template.cells.cells.size <= settings.least_work {
     misses_nothing(matches, grid, template, cells, terms.orientations, options, max_total)
   } by {
     nothing_is_missed(scoring, options, terms, max_total, detections, matches)

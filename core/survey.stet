@@ -1,61 +1,30 @@
-// Finds the same detections as the plain searches do, whole and partly seen together, from a
+// Finds the same detections as the plain search does, whole and partly seen together, from a
 // bracket on the cost of every placement. That takes many times as long as a hunt, but the time
 // hardly depends on the template's size, on what's unseen, or on ties.
 
 import parallel
 import ./brackets { Bracketing, Ruler }
-import ./gauge { Gauge, Metric, most_cells }
-import ./grid { Grid }
+import ./gauge { Gauge, Metric }
 import ./hints { Patience, Strip }
-import ./hunt { Effort }
 import ./left_out { left_out_near }
-import ./numbers { count_gaps }
 import ./orientation { Orientation }
-import ./partial { Share, range_of }
+import ./partial { Share }
 import ./partial_numbers { PartialScorer, glimpse_of, qualifies }
 import ./scoring { Scoring }
 import ./suppression { Detection, select }
-import ./template { Template }
 import ./terms { SeenPercent, Terms }
 import ./tiling { tilings_for }
 import ./twins { Twins }
 
-// Whether so many placements are partly seen that scanning them could take longer. That's for the
-// worst case, in which none can be abandoned until its last cell.
-internal fn is_quicker_than_scanning(
-  grid: Grid<F64>,
-  template: Template<F64>,
-  terms: Terms,
-  min_seen_percent: SeenPercent?,
-  effort: Effort,
-) -> Bool {
-  if effort.surveys_first is some(choice) { return choice }
-  percent = min_seen_percent else return false
-  if template.cells.cells.size > most_cells { return false }
-  share = Share.new(template.cells.cells.count(cell => cell is not none), percent)
-  gaps = parallel.map(grid.cells.chunks(1 << 16).list(), cells => count_gaps(cells)).sum()
-  near_gaps = F64(gaps) * F64(share.compared)
-  var placements = 0.0
-  for orientation in terms.orientations {
-    corners = range_of(terms, share.least, orientation)?.corners else continue
-    (width, height) = orientation.size_of(template.cells.width, template.cells.height)
-    inside = F64(max(grid.width - width + 1, 0) * max(grid.height - height + 1, 0))
-    placements += F64(corners.width * corners.height) - inside + min(near_gaps, inside)
-  }
-
-  // Up to the first number, even scoring them all only takes about a second.
-  most = max(5e8, 80.0 * F64(grid.cells.size * terms.orientations.size))
-  placements * F64(template.cells.cells.size) > most
-}
-
 // Returns the detections to report, best first. Returns none if the brackets can't tell the
-// placements apart, as when a few cells are vastly larger than the rest.
+// placements apart, as when a few cells are vastly larger than the rest. It may score
+// `least_patience` of them in vain, and more in a large grid.
 internal fn run<S: PartialScorer>(
   metric: Metric,
   scoring: Scoring<S>,
   terms: Terms,
   min_seen_percent: SeenPercent?,
-  effort: Effort,
+  least_patience: Size,
 ) -> List<Detection>? {
   claim if result is some(detections) {
     terms.spacing.is_selection(detections, terms.max_matches)
@@ -63,7 +32,7 @@ internal fn run<S: PartialScorer>(
   }
 
   // Nothing is proved of the hints, so what they lead to is scored again, and checked.
-  var proposed = try propose(metric, scoring, terms, min_seen_percent, effort)
+  var proposed = try propose(metric, scoring, terms, min_seen_percent, least_patience)
   scored = parallel.map(proposed, each => {
     detection_at(scoring, terms, min_seen_percent, each.x, each.y, each.orientation)
   })
@@ -84,7 +53,7 @@ fn propose<S: PartialScorer>(
   scoring: Scoring<S>,
   terms: Terms,
   min_seen_percent: SeenPercent?,
-  effort: Effort,
+  least_patience: Size,
 ) -> List<Detection>? {
   (grid, template) = (scoring.grid, scoring.template)
   if grid.cells.is_empty() or terms.max_matches == 0 { return [] }
@@ -102,7 +71,7 @@ fn propose<S: PartialScorer>(
   // A gradient has a different window for each row or column, or both, in a few orientations.
   patience = Patience {
     without_twins: 4 * grid.cells.size / scoring.cells.size,
-    in_all: effort.patience + 8 * (grid.width + grid.height) + grid.cells.size / 100,
+    in_all: least_patience + 8 * (grid.width + grid.height) + grid.cells.size / 100,
   }
 
   hints.follow(

@@ -1,5 +1,4 @@
 import random
-import ./samples { dogged }
 import ./trials { Trial }
 
 // The public searches would hide a survey's mistake whenever its own checks made it give up.
@@ -10,7 +9,7 @@ fn check_survey(metric: Metric, seed: u64) {
   trial.options.min_seen_percent = if rng.chance(0.3) { none } else { rng.between(1, 100) }
   if Gauge.new(:squares, trial.grid, trial.template) is none { return }
   for _ in 0..2 {
-    found = trial.run(:survey(dogged(edit rng))) else panic("a dogged survey doesn't give up")
+    found = trial.run(:dogged_survey) else panic("a dogged survey doesn't give up")
     expect trial.run(:plain) == found
     trial.max_cost = (rng.choice(found) else return).cost
   }

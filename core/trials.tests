@@ -5,6 +5,7 @@ import ./correlation { Pearson }
 import ./gauge { Metric }
 import ./grid { Grid }
 import ./hunt { Effort }
+import ./number_route { Settings }
 import ./numbers { extremes_first }
 import ./partial_numbers { PartialScorer }
 import ./report { Match }
@@ -33,7 +34,7 @@ pub fn Trial.draw(edit rng: Rng, metric: Metric, least: Size, most: Size, spare:
   Trial { metric, grid: sample.grid, template: sample.template, options: random_options(edit rng) }
 }
 
-pub type Attempt = plain | hunt(Effort) | survey(Effort)
+pub type Attempt = plain | hunt(Effort) | dogged_survey
 
 // Returns none if it's given up.
 pub fn Trial.run(self, attempt: Attempt) -> List<Detection>? {
@@ -49,17 +50,17 @@ pub fn Trial.run_with<S: PartialScorer>(self, scorer: S, attempt: Attempt) -> Li
   scoring = Scoring { grid: @grid, template: @template, cells, scorer }
   terms = Terms.new(@grid, @template, @options, @limit())
   match attempt {
-    :plain => partial_numbers.detect(@metric, scoring, terms, percent, plain_only)
+    :plain => number_route.detect(@metric, scoring, terms, percent, plain_only)
     :hunt(effort) => hunt.run(@metric, scoring, terms, effort)
-    :survey(effort) => survey.run(@metric, scoring, terms, percent, effort)
+    :dogged_survey => survey.run(@metric, scoring, terms, percent, least_patience: 1 << 40)
   }
 }
 
 // Runs the whole search, in which one way may hand over to another.
-pub fn Trial.matches(self, effort: Effort) -> List<Match> {
+pub fn Trial.matches(self, settings: Settings) -> List<Match> {
   match @metric {
-    :squares => squared_difference.find(@grid, @template, @limit(), @options, 0.0, effort)
-    :correlation => correlation.find(@grid, @template, -@limit(), @options, 0.0, effort)
+    :squares => squared_difference.find(@grid, @template, @limit(), @options, 0.0, settings)
+    :correlation => correlation.find(@grid, @template, -@limit(), @options, 0.0, settings)
   }
 }
 

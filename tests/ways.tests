@@ -6,6 +6,7 @@ import random { Rng }
 import ../core/correlation
 import ../core/hunt { Effort }
 import ../core/mismatches
+import ../core/number_route { Settings }
 import ../core/squared_difference
 import ./model { Scene }
 import ./scenes { grid_of, template_of }
@@ -16,13 +17,17 @@ pub type Metric = mismatches | squared_difference | correlation
 // to the plain search or to a survey.
 pub type Way = as_called | plain | hunt | hunt_in_blocks | impatient_hunt | survey
 
-fn Way.effort(self, scene: Scene) -> Effort {
+fn Way.number_settings(self, scene: Scene) -> Settings {
   var rng = random.new(scene.grid.size * scene.grid[0].size)
-  Effort {
+  patience = if self is :impatient_hunt | :survey { rng.below(6) } else { 1 << 40 }
+  Settings {
     least_work: if self is :plain { 1 << 56 } else { 0 },
-    patience: if self is :impatient_hunt | :survey { rng.below(6) } else { 1 << 40 },
-    costly: [0, 600][rng.below(2)],
-    block_cycles: if self is :hunt { 0.0 } else { [3e4, 1e12][rng.below(2)] },
+    hunt: Effort {
+      patience,
+      costly: [0, 600][rng.below(2)],
+      block_cycles: if self is :hunt { 0.0 } else { [3e4, 1e12][rng.below(2)] },
+    },
+    survey_patience: patience,
     least_surveyed: if self is :survey { 0 } else { 1 << 56 },
     surveys_first: self is :survey and rng.chance(0.8),
   }
@@ -44,7 +49,7 @@ pub fn Way.find(
         return patches.find_by_mismatches(grid, template, most, options)
       }
 
-      least_surveyed = @effort(scene).least_surveyed
+      least_surveyed = @number_settings(scene).least_surveyed
       mismatches.find(
         grid,
         template,
@@ -60,7 +65,7 @@ pub fn Way.find(
         return patches.find_by_squared_difference(grid, template, most, options, tolerance)
       }
 
-      squared_difference.find(grid, template, most, options, tolerance, @effort(scene))
+      squared_difference.find(grid, template, most, options, tolerance, @number_settings(scene))
     }
     :correlation => {
       if model.has_flat_template(scene) { return [] }
@@ -69,7 +74,7 @@ pub fn Way.find(
         return patches.find_by_correlation(grid, template, least, options, tolerance)
       }
 
-      correlation.find(grid, template, least, options, tolerance, @effort(scene))
+      correlation.find(grid, template, least, options, tolerance, @number_settings(scene))
     }
   }
 }

@@ -11,6 +11,7 @@ import ../../core/correlation
 import ../../core/gauge { Metric }
 import ../../core/hunt { Effort }
 import ../../core/mismatches
+import ../../core/number_route { Settings }
 import ../../core/squared_difference
 
 const odd_values = [
@@ -149,17 +150,17 @@ fn random_search(edit rng: Rng) -> Search? {
 }
 
 // With no limit, every placement that has a score qualifies. A flat template gives no matches.
-fn Search.run(self, limit: F64?, effort: Effort) -> List<Match> {
+fn Search.run(self, limit: F64?, settings: Settings) -> List<Match> {
   match @metric {
     :squares =>
-      squared_difference.find(@grid, @template, limit else F64.infinity(), @options, 0.0, effort)
+      squared_difference.find(@grid, @template, limit else F64.infinity(), @options, 0.0, settings)
     :correlation => correlation.find(
       @grid,
       @template,
       limit else -1.0,
       @options,
       0.0,
-      effort,
+      settings,
     ) catch :flat {
       []
     }
@@ -168,7 +169,7 @@ fn Search.run(self, limit: F64?, effort: Effort) -> List<Match> {
 
 // Leaves out the best match, and a few dozen other rectangles at most.
 fn Search.leave_some_out(edit self, edit rng: Rng) {
-  best = @run(none, Effort {}).first_items(1).map(found => found.area)
+  best = @run(none, Settings {}).first_items(1).map(found => found.area)
   longest = one_of(edit rng, [3, 30, 300])
   @options.leave_out = best + List.filled_by(one_of(edit rng, [0, 3, 40]), _ => Rect {
     x: rng.below(@grid.width + 5),
@@ -178,8 +179,8 @@ fn Search.leave_some_out(edit self, edit rng: Rng) {
   })
 }
 
-const surveying = Effort { least_work: 0, patience: 1 << 40, surveys_first: true }
-const plain_only = Effort { least_work: 1 << 56, surveys_first: false }
+const surveying = Settings { least_work: 0, survey_patience: 1 << 40, surveys_first: true }
+const plain_only = Settings { least_work: 1 << 56, surveys_first: false }
 
 fn hunts_agree(seed: Int, leaves_out: Bool) -> Bool {
   var rng = random.new(seed), limit: F64? = none
@@ -187,15 +188,18 @@ fn hunts_agree(seed: Int, leaves_out: Bool) -> Bool {
   if leaves_out { search.leave_some_out(edit rng) }
   for _ in 0..2 {
     plain = search.run(limit, plain_only)
-    dogged = Effort {
+    dogged = Settings {
       least_work: 0,
-      patience: 1 << 40,
-      costly: one_of(edit rng, [0, 600]),
-      block_cycles: one_of(edit rng, [0.0, 3e5, 1e12]),
+      survey_patience: 1 << 40,
+      hunt: Effort {
+        patience: 1 << 40,
+        costly: one_of(edit rng, [0, 600]),
+        block_cycles: one_of(edit rng, [0.0, 3e5, 1e12]),
+      },
     }
 
-    for effort in [Effort { least_work: 0 }, dogged, surveying] {
-      if search.run(limit, effort) != plain { return false }
+    for settings in [Settings { least_work: 0 }, dogged, surveying] {
+      if search.run(limit, settings) != plain { return false }
     }
 
     // A limit that equals a score is the likeliest to be misjudged.
@@ -218,8 +222,8 @@ fn partial_searches_agree(seed: Int) -> Bool {
   wanted = one_of(edit rng, [1, 3, 10, 100])
   best = all.first_items(wanted)
   search.options.max_matches = wanted
-  [Effort { least_work: 0, surveys_first: false }, surveying].all(effort => {
-    search.run(none, effort) == best and search.run(best.last()?.score, effort) == best
+  [Settings { least_work: 0, surveys_first: false }, surveying].all(settings => {
+    search.run(none, settings) == best and search.run(best.last()?.score, settings) == best
   })
 }
 
