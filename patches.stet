@@ -74,13 +74,6 @@ pub fn find_by_mismatches<T: Owned + Copy + Equal>(
     max_mismatches,
   )
 
-  // If a lower limit fills the list, nothing above it could be reported.
-  if mismatches.promising_limit(grid, template, max_mismatches, options) is some(lower) {
-    closest = mismatches.find(grid, template, lower, options)
-    prove F64(lower) <= F64(max_mismatches)
-    if closest.size == options.max_matches { return closest }
-  }
-
   mismatches.find(grid, template, max_mismatches, options)
 }
 

@@ -4,6 +4,7 @@
 
 part proofs/counted
 
+import parallel
 import ./bitmap { is_set, set_bits }
 import ./chosen { have_one_footprint }
 import ./orientation { Orientation }
@@ -345,4 +346,50 @@ fn placements_at(width: Size, height: Size, family: Family, start: Size) -> Plan
   }
 
   inside
+}
+
+// Counts the whole grid, in parallel stretches of at least `least_stretch` blocks.
+internal fn count_all<T: Owned + Copy + Equal>(
+  counting: Counting<T>,
+  format: Format,
+  least_stretch: Size,
+) -> List<Block> {
+  proved require counting.terms.are_about(counting.grid, counting.template), counting.grid.width > 0
+  proved require counting.template.has_cells(counting.cells)
+  claim every each in result { each.is_true(counting, format) }
+  claim every orientation: Orientation {
+    every at: Size { cover(result, counting, format, orientation, at) }
+  }
+
+  (grid, plan) = (counting.grid, Plan<T>.new(counting, format.limit))
+
+  // A stretch also reads as far past its end as a placement reaches, so it should be much longer.
+  reaches = plan.families.map(family => (family.height - 1) * grid.width + family.width - 1)
+  (least_reach, reach) = (reaches.min() else grid.cells.size, reaches.max() else 0)
+  end = grid.cells.size - least_reach
+  prove every orientation: Orientation {
+    every at: Size {
+      if counting.has_placement(orientation, at) { at < end }
+    }
+  } by {
+    probes.ends_inside(plan, counting, orientation, at)
+  }
+
+  (all, length) = (end.ceil_div(block), max(least_stretch, min(6 * reach, end / 8) / block))
+  stretches = parallel.filled_by(all.ceil_div(length), i => {
+    count(counting, plan, format, block * (i * length), min(length, all - i * length), reach)
+  })
+
+  var blocks = List<Block>()
+  for i, stretch in take stretches {
+    invariant every orientation: Orientation {
+      every at in 0..block * min(i * length, all) {
+        cover(blocks, counting, format, orientation, at)
+      }
+    }
+
+    blocks.append(stretch)
+  }
+
+  blocks
 }

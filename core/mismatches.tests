@@ -1,7 +1,12 @@
 import random { Rng }
+import ./counted { count_all }
 import ./grid { Rect }
+import ./partial { Share }
+import ./partial_symbols { SymbolViewer }
 import ./samples { random_options }
 import ./suppression { select }
+import ./symbol_survey
+import ./terms { Terms }
 
 // Scores every placement in full, and leaves the rest to the proved suppression.
 fn counted_in_full(
@@ -64,7 +69,7 @@ test "a search of many blocks agrees with counting every placement in full" (see
     max_overlap_percent: [0, 0, 40, 100][rng.below(4)],
   }
 
-  found = find(grid, template, limit, options, least_stretch: 1).map(each => {
+  found = find(grid, template, limit, options, Settings { least_stretch: 1 }).map(each => {
     Detection { cost: each.score, x: each.area.x, y: each.area.y, orientation: each.orientation }
   })
 
@@ -97,5 +102,20 @@ test "a survey's rivals are what a scan reports" (seed: u64) {
   rivals = symbol_survey.rivals(viewer, terms, Share.new(cells.size, percent), format, blocks)
     else panic("its hints are exact")
   expect rivals.map(rival => match_at(grid, template, cells.size, rival))
-    == find(grid, template, limit, options, least_surveyed: 1 << 56)
+    == find(grid, template, limit, options, Settings { least_surveyed: 1 << 56 })
+}
+
+test "trying a lower limit first changes nothing" (seed: u64) {
+  var rng = random.new(seed)
+  grid = Grid<Int>.filled_by(rng.between(3, 12), rng.between(2, 5), (_, _) => rng.below(2))
+  template = Template<Int>.new(grid.crop(Rect { x: 0, y: 0, width: 3, height: rng.between(1, 2) }))
+  options = Options {
+    ..random_options(edit rng),
+    max_matches: rng.between(1, 4),
+    min_seen_percent: if rng.chance(0.5) { none } else { rng.between(1, 100) },
+  }
+
+  limit = rng.below(7)
+  expect find(grid, template, limit, options, Settings { long_count: 0.0 })
+    == find(grid, template, limit, options)
 }

@@ -390,3 +390,39 @@ inline fn offer_position<T: Owned + Copy + Equal>(
     }
   }
 }
+
+// Returns the detections to report, best first, out of the whole placements and the rivals.
+internal fn choose_best<T: Owned + Copy + Equal>(
+  counting: Counting<T>,
+  format: Format,
+  take blocks: List<Block>,
+  rivals: [Detection],
+) -> List<Detection> {
+  spec terms = counting.terms
+
+  proved require terms.are_about(counting.grid, counting.template), counting.grid.width > 0
+  proved require counting.template.has_cells(counting.cells)
+  proved require every each in blocks { each.is_true(counting, format) }
+  proved require every orientation: Orientation {
+    every at: Size { cover(blocks, counting, format, orientation, at) }
+  }
+
+  claim terms.spacing.is_selection(result, terms.max_matches)
+  claim every detection in result {
+    (is_exact(counting, format, detection) and not terms.leave_out(detection))
+      or rivals.has(detection)
+  }
+
+  claim every other: Detection {
+    if is_exact(counting, format, other) and not terms.leave_out(other) {
+      terms.spacing.accounts_for(result, terms.max_matches, other)
+    }
+  }
+
+  var chosen = Chosen.new(
+    counting.terms.spacing, counting.grid.width, counting.grid.height, counting.terms.max_matches,
+    rivals, counting.terms.left_out,
+  )
+  choose(counting, format, edit blocks, edit chosen)
+  chosen.finish()
+}

@@ -6,8 +6,9 @@ import random { Rng }
 import ../core/correlation
 import ../core/hunt { Effort }
 import ../core/mismatches
-import ../core/number_route { Settings }
+import ../core/number_route
 import ../core/squared_difference
+import ../core/symbol_route
 import ./model { Scene }
 import ./scenes { grid_of, template_of }
 
@@ -17,10 +18,10 @@ pub type Metric = mismatches | squared_difference | correlation
 // to the plain search or to a survey.
 pub type Way = as_called | plain | hunt | hunt_in_blocks | impatient_hunt | survey
 
-fn Way.number_settings(self, scene: Scene) -> Settings {
+fn Way.number_settings(self, scene: Scene) -> number_route.Settings {
   var rng = random.new(scene.grid.size * scene.grid[0].size)
   patience = if self is :impatient_hunt | :survey { rng.below(6) } else { 1 << 40 }
-  Settings {
+  number_route.Settings {
     least_work: if self is :plain { 1 << 56 } else { 0 },
     hunt: Effort {
       patience,
@@ -31,6 +32,11 @@ fn Way.number_settings(self, scene: Scene) -> Settings {
     least_surveyed: if self is :survey { 0 } else { 1 << 56 },
     surveys_first: self is :survey and rng.chance(0.8),
   }
+}
+
+fn Way.symbol_settings(self) -> symbol_route.Settings {
+  least_surveyed = if self is :survey { 0 } else { 1 << 56 }
+  symbol_route.Settings { least_stretch: 1, least_surveyed }
 }
 
 // With no limit, every placement that has a score qualifies. A flat template gives no matches.
@@ -49,15 +55,7 @@ pub fn Way.find(
         return patches.find_by_mismatches(grid, template, most, options)
       }
 
-      least_surveyed = @number_settings(scene).least_surveyed
-      mismatches.find(
-        grid,
-        template,
-        most,
-        options,
-        least_stretch: 1,
-        least_surveyed: least_surveyed,
-      )
+      mismatches.find(grid, template, most, options, @symbol_settings())
     }
     :squared_difference => {
       most = limit else F64.infinity()

@@ -13,6 +13,7 @@ import ../../core/hunt { Effort }
 import ../../core/mismatches
 import ../../core/number_route { Settings }
 import ../../core/squared_difference
+import ../../core/symbol_route
 
 const odd_values = [
   F64.nan(),
@@ -239,8 +240,10 @@ fn overhanging_counts_agree(seed: Int) -> Bool {
     cells.map(cell => cell is none),
   )
   limit = cells.cells.size / one_of(edit rng, [1, 2, 10])
-  mismatches.find(grid, template, limit, search.options, least_surveyed: 0)
-    == mismatches.find(grid, template, limit, search.options, least_surveyed: 1 << 56)
+  surveyed = symbol_route.Settings { least_surveyed: 0 }
+  scanned = symbol_route.Settings { least_surveyed: 1 << 56 }
+  mismatches.find(grid, template, limit, search.options, surveyed)
+    == mismatches.find(grid, template, limit, search.options, scanned)
 }
 
 fn main() -> u8 {
