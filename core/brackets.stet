@@ -5,7 +5,7 @@ import parallel
 import random
 import ./gauge { Metric }
 import ./grid { Frame, Grid }
-import ./hints { Strip }
+import ./hints { Segment }
 import ./orientation { Orientation }
 import ./partial { Share }
 import ./spectrum { Line, Sheet, Spectrum, Sums, Transform, lanes, line_of }
@@ -30,7 +30,7 @@ internal data Bracketing {
 // The template in a pair of orientations, and whether their masks are those of the pair before.
 data Poses { orientations: List<Orientation>, layers: Layers, repeats_masks: Bool }
 
-internal fn Bracketing.strips(self, tiling: Tiling) -> List<Strip> {
+internal fn Bracketing.segments(self, tiling: Tiling) -> List<Segment> {
   (values, pairs) = (@template.cells.map(cell => cell else F64.nan()), tiling.pairs())
   mask = @template.cells.map(cell => cell is none)
   masks = pairs.map(pair => pair.map(orientation => orientation.apply(mask)))
@@ -40,12 +40,12 @@ internal fn Bracketing.strips(self, tiling: Tiling) -> List<Strip> {
     repeats_masks: i > 0 and masks[i] == masks[i - 1],
   })
 
-  var strips = List<Strip>()
-  for found in take parallel.map(tiling.tiles, tile => @strips_of(tile, tiling, poses)) {
-    strips.append(found)
+  var segments = List<Segment>()
+  for found in take parallel.map(tiling.tiles, tile => @segments_of(tile, tiling, poses)) {
+    segments.append(found)
   }
 
-  strips
+  segments
 }
 
 // The spectra of a tile or of a pair of poses: of a 1 for each cell that counts, of those cells'
@@ -150,7 +150,7 @@ data Side { values: Moments, plateaus: Moments }
 // All that a pair of poses' placements in one tile are judged by.
 data Evidence { counts: read Sums, products: read Sums, wanted: read Side, found: read Side }
 
-fn Bracketing.strips_of(self, tile: Frame, tiling: Tiling, all: [Poses]) -> List<Strip> {
+fn Bracketing.segments_of(self, tile: Frame, tiling: Tiling, all: [Poses]) -> List<Segment> {
   (transform, columns, rows) = (tiling.transform, tile.width, tile.height)
   sheet = tiling.sheet_under(tile, @grid, cell => if cell.is_finite() { cell } else { F64.nan() })
   ruler = if @metric is :squares { @ruler } else { Ruler.around(sheet) }
@@ -179,7 +179,7 @@ fn Bracketing.strips_of(self, tile: Frame, tiling: Tiling, all: [Poses]) -> List
     }
   }
 
-  board.strips(tiling.orientations)
+  board.segments(tiling.orientations)
 }
 
 // It only adds up the plateaus if some placement needs them.

@@ -18,9 +18,9 @@ fn hints_for(sample: Sample, options: Options) -> Map<(Int, Int, Bool), Hint>? {
   terms = Terms.new(grid, template, options, F64.max_value())
   var all = Map<(Int, Int, Bool), Hint>()
   for tiling in tilings_for(terms, options.min_seen_percent.map(_ => share.least)) {
-    for strip in bracketing.strips(tiling) {
-      for k, hint in strip.hints {
-        all[(strip.x + k, strip.y, tiling.width == template.cells.width)] = hint
+    for segment in bracketing.segments(tiling) {
+      for k, hint in segment.hints {
+        all[(segment.x + k, segment.y, tiling.width == template.cells.width)] = hint
       }
     }
   }

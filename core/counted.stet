@@ -8,7 +8,7 @@ import parallel
 import ./bitmap { is_set, set_bits }
 import ./chosen { have_one_footprint }
 import ./orientation { Orientation }
-import ./packed { Packed, Steps, counts_the_probes, differing }
+import ./packed { Packed, Lookups, counts_the_probes, differing }
 import ./probes { Counting, Family, Plan, Probe, differs, wrong_probes }
 import ./suppression { Spacing }
 import ./tally { Adder, Format, Plane, block, level, out, top, words }
@@ -109,8 +109,8 @@ internal simd fn count<T: Owned + Copy + Equal>(
   cells = all[..min(block * blocks + reach, all.size)]
   packed = Packed.of(cells, plan.packed, block * blocks + reach, plan.is_dense)
   routes = plan.families.map(family => Route {
-    shared: packed.steps_of(family.shared),
-    own: family.poses.map(pose => packed.steps_of(pose.packed)),
+    shared: packed.lookups_of(family.shared),
+    own: family.poses.map(pose => packed.lookups_of(pose.packed)),
   })
 
   tally = List<Plane>.filled(format.planes, [0; words])
@@ -155,8 +155,8 @@ internal simd fn count<T: Owned + Copy + Equal>(
   found
 }
 
-// The steps of a family's shared probes, and those of each pose's own.
-data Route { shared: Steps, own: List<Steps> }
+// The lookups of a family's shared probes, and those of each pose's own.
+data Route { shared: Lookups, own: List<Lookups> }
 
 // The block starts at the grid's cell `first`, which is `offset` into what's packed. Returns none
 // if none of its placements is within the limit. `shared` and `own` are scratch space.

@@ -31,7 +31,7 @@ test "following hints gives what selecting from every detection does, however lo
   seed: u64,
 ) {
   set_time_limit(120s)
-  var rng = random.new(seed), all = List<Detection>(), strips = List<Strip>()
+  var rng = random.new(seed), all = List<Detection>(), segments = List<Segment>()
   (terms, costs) = (random_terms(edit rng), [1, 3, 50][rng.below(3)])
   orientations = bits_of(terms.orientations)
   for y in -2..6 {
@@ -55,10 +55,10 @@ test "following hints gives what selecting from every detection does, however lo
       }
     }
 
-    strips.push(Strip { x: -2, y, orientations, hints })
+    segments.push(Segment { x: -2, y, orientations, hints })
   }
 
-  found = follow(strips, terms, endless, () => [], (x, y, turn) => look_up(all, x, y, turn))
+  found = follow(segments, terms, endless, () => [], (x, y, turn) => look_up(all, x, y, turn))
   expect found == select(edit all, terms.spacing, terms.max_matches)
 }
 
@@ -66,11 +66,11 @@ test "ties use up a survey's patience, unless they're twins" {
   var rng = random.new(1)
   terms = Terms { ..random_terms(edit rng), orientations: [:upright], max_matches: 1, left_out: [] }
   hints = List.filled(8, Hint { cost: 4.9, unseen: 0, contenders: 1 })
-  strips = List.filled_by(4, y => Strip { x: 0, y, orientations: 1, hints })
+  segments = List.filled_by(4, y => Segment { x: 0, y, orientations: 1, hints })
   are_twins = each(false, true)
   grid = Grid<F64>.filled_by(10, 6, (x, y) => if are_twins { 0.0 } else { F64(10 * y + x) })
   found = follow(
-    strips,
+    segments,
     terms,
     Patience { without_twins: 2, in_all: 5 },
     () => [Twins.new(grid, Frame { x: 0, y: 0, width: 8, height: 4 }, 3, 3)],
@@ -81,11 +81,11 @@ test "ties use up a survey's patience, unless they're twins" {
   if are_twins { expect found == [first] } else { expect found is none }
 }
 
-test "a corner may have a hint in several strips" {
+test "a corner may have a hint in several segments" {
   var rng = random.new(1)
   terms = Terms { ..random_terms(edit rng), max_matches: none, left_out: [] }
   hints = List.filled(1, Hint { cost: 5.0, unseen: 0, contenders: 1 })
-  strips = List.filled(each(1..9), Strip { x: 0, y: 0, orientations: 1, hints })
+  segments = List.filled(each(1..9), Segment { x: 0, y: 0, orientations: 1, hints })
   only = Detection { cost: 5.0, x: 0, y: 0, orientation: :upright }
-  expect follow(strips, terms, endless, () => [], (_, _, _) => only) == [only]
+  expect follow(segments, terms, endless, () => [], (_, _, _) => only) == [only]
 }

@@ -9,7 +9,7 @@ import ./lead { Lead, is_earlier }
 import ./chosen { Chosen }
 
 pub type Leads {
-  shares: List<Share>,
+  hauls: List<Haul>,
   // No lead has been left out unless it ranks above this.
   pub readonly ceiling: Int = -1,
   // The ranks to take the leads up to, in turn. The last is the ceiling.
@@ -17,7 +17,7 @@ pub type Leads {
 }
 
 // One job's leads.
-type Share {
+type Haul {
   job: Size,
   // As the sweep gave them, grouped by round, with the first round's last.
   fresh: List<Lead> = [],
@@ -37,7 +37,7 @@ pub fn Leads.new(jobs: Size) -> Leads {
 
   // At worst it ends at `jobs + 1`, which has no factor in common with `jobs`.
   while stride <= jobs and stride.gcd(jobs) > 1 { stride += 1 }
-  Leads { shares: List.filled_by(jobs, i => Share { job: i * stride % jobs }) }
+  Leads { hauls: List.filled_by(jobs, i => Haul { job: i * stride % jobs }) }
 }
 
 // Gathers the next best leads, once all those up to the ceiling have been taken. Unless `may_cut`,
@@ -56,11 +56,11 @@ pub fn Leads.refill(
   // not be typical, so they keep more than their share.
   floor = replace(edit @ceiling, limit)
   var done = 0
-  while done < @shares.size {
-    (end, ceiling) = (min(max(4, 4 * done), @shares.size), Rank(@ceiling))
-    @shares[done..end].parallel_each((_, edit share) => { share.fresh = sweep(share.job, ceiling) })
+  while done < @hauls.size {
+    (end, ceiling) = (min(max(4, 4 * done), @hauls.size), Rank(@ceiling))
+    @hauls[done..end].parallel_each((_, edit haul) => { haul.fresh = sweep(haul.job, ceiling) })
     done = end
-    part = F64(done) / F64(@shares.size)
+    part = F64(done) / F64(@hauls.size)
     allowed = (quota * part.sqrt()).to_int_clamped(1)
     if not may_cut and @count() > min(allowed, (3.0 * quota * part).to_int_clamped(1)) {
       return false
@@ -71,18 +71,18 @@ pub fn Leads.refill(
   }
 
   rounds = @plan_rounds()
-  @shares.parallel_each((_, edit share) => group_by_round(edit share.fresh, rounds))
+  @hauls.parallel_each((_, edit haul) => group_by_round(edit haul.fresh, rounds))
   @rounds = rounds
   true
 }
 
-pub fn Leads.work(self) -> Size { @shares.sum(share => share.work) }
+pub fn Leads.work(self) -> Size { @hauls.sum(haul => haul.work) }
 
-fn Leads.count(self) -> Size { @shares.sum(share => share.fresh.size) }
+fn Leads.count(self) -> Size { @hauls.sum(haul => haul.fresh.size) }
 
 // Counts the leads that haven't been tightened yet, up to a round's rank.
 pub fn Leads.count_up_to(self, rank: Rank) -> Size {
-  @shares.sum(share => share.fresh.size - share.fresh.partition_point(lead => lead.rank > rank))
+  @hauls.sum(haul => haul.fresh.size - haul.fresh.partition_point(lead => lead.rank > rank))
 }
 
 // Lowers the ceiling so that about this many leads are left, which is fewer than there are. They
@@ -93,9 +93,9 @@ fn Leads.cut_to(edit self, allowed: Size, floor: Int) {
   count = @count()
   ranks = @sampled_ranks()
   ceiling = max(Int(ranks[ranks.size * allowed / count]), floor + 1)
-  @shares.parallel_each((_, edit share) => {
-    share.fresh.retain(lead => lead.rank <= ceiling)
-    share.fresh.shrink_to_fit()
+  @hauls.parallel_each((_, edit haul) => {
+    haul.fresh.retain(lead => lead.rank <= ceiling)
+    haul.fresh.shrink_to_fit()
   })
 
   @ceiling = ceiling
@@ -104,8 +104,8 @@ fn Leads.cut_to(edit self, allowed: Size, floor: Int) {
 fn Leads.sampled_ranks(self) -> List<Rank> {
   step = @count() / samples + 1
   var ranks = List<Rank>(), at = 0
-  for share in @shares {
-    list = share.fresh[..]
+  for haul in @hauls {
+    list = haul.fresh[..]
     while at < list.size {
       ranks.push(list[at].rank)
       at += step
@@ -161,29 +161,29 @@ pub fn Leads.take_up_to(
   chosen: Chosen,
   tighten: pure fn(edit Lead, edit List<F32>),
 ) -> List<Lead> {
-  @shares.parallel_each((_, edit share) => {
-    while share.tightened.peek() is some(best) and best.rank <= rank {
+  @hauls.parallel_each((_, edit haul) => {
+    while haul.tightened.peek() is some(best) and best.rank <= rank {
       var lead = best
-      share.tightened.pop(is_earlier)
-      if lead.survives(chosen) { share.due.push(lead) }
+      haul.tightened.pop(is_earlier)
+      if lead.survives(chosen) { haul.due.push(lead) }
     }
 
     var scratch = List<F32>()
-    while share.fresh.last() is some(best) and best.rank <= rank {
+    while haul.fresh.last() is some(best) and best.rank <= rank {
       var lead = best
-      _ = share.fresh.pop()
+      _ = haul.fresh.pop()
       if not lead.survives(chosen) { continue }
       tighten(edit lead, edit scratch)
-      share.work += 1
+      haul.work += 1
       if lead.open == 0 { continue }
-      if lead.rank <= rank { share.due.push(lead) } else { share.tightened.push(lead, is_earlier) }
+      if lead.rank <= rank { haul.due.push(lead) } else { haul.tightened.push(lead, is_earlier) }
     }
   })
 
   var due = List<Lead>()
-  for edit share in @shares {
-    due.extend(share.due)
-    share.due.clear()
+  for edit haul in @hauls {
+    due.extend(haul.due)
+    haul.due.clear()
   }
 
   due

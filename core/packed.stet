@@ -166,23 +166,23 @@ inline fn with_quarter(bits: u64, part: Size, quarter: u16) -> u64 {
 }
 
 // Where some probes' bits start, with enough more in the row of zeros to make whole steps.
-pub type Steps { addresses: List<Size>, pub readonly probes: ProofOnly<List<Probe>> }
+pub type Lookups { addresses: List<Size>, pub readonly probes: ProofOnly<List<Probe>> }
 
-pub spec fn Packed.has_steps(self, steps: Steps) -> Bool {
-  steps.addresses.size % step == 0
-    and steps.addresses.size >= steps.probes.size
-    and every i, address in steps.addresses {
+pub spec fn Packed.has_lookups(self, lookups: Lookups) -> Bool {
+  lookups.addresses.size % step == 0
+    and lookups.addresses.size >= lookups.probes.size
+    and every i, address in lookups.addresses {
       address
-        == if i < steps.probes.size {
-          @address_of(steps.probes[i])
+        == if i < lookups.probes.size {
+          @address_of(lookups.probes[i])
         } else {
           8 * (@bytes.size - @stride)
         }
     }
 }
 
-pub fn Packed.steps_of(self, probes: [Probe]) -> Steps {
-  claim @has_steps(result) and identical(result.probes, probes)
+pub fn Packed.lookups_of(self, probes: [Probe]) -> Lookups {
+  claim @has_lookups(result) and identical(result.probes, probes)
 
   var addresses = List<Size>.filled(probes.size.round_up(step), 8 * (@bytes.size - @stride))
   for i, probe in probes {
@@ -195,32 +195,34 @@ pub fn Packed.steps_of(self, probes: [Probe]) -> Steps {
     addresses[i] = 8 * @stride * row + bit
   }
 
-  Steps { addresses, probes: proof_only(probes) }
+  Lookups { addresses, probes: proof_only(probes) }
 }
 
-// How many of the steps' bits are set for the placement at this cell of the stretch.
-pub spec fn Packed.wrong(self, steps: Steps, at: Int) -> Int { @wrong_among(steps.addresses, at) }
+// How many of the lookups' bits are set for the placement at this cell of the stretch.
+pub spec fn Packed.wrong(self, lookups: Lookups, at: Int) -> Int {
+  @wrong_among(lookups.addresses, at)
+}
 
-// Adds the steps' mismatches to the tally of the block that starts at this cell of the stretch.
+// Adds the lookups' mismatches to the tally of the block that starts at this cell of the stretch.
 // Returns false if every placement is then out, and may then leave anything in the tally.
-internal inline fn Packed.add(self, edit counts: [Plane], steps: Steps, start: Size) -> Bool {
-  proved require @has_steps(steps), start % 8 == 0
+internal inline fn Packed.add(self, edit counts: [Plane], lookups: Lookups, start: Size) -> Bool {
+  proved require @has_lookups(lookups), start % 8 == 0
   claim every k in 0..block {
-    sum = level(old counts, k) + @wrong(steps, start + k)
+    sum = level(old counts, k) + @wrong(lookups, start + k)
     if result { level(counts, k) == min(sum, top(counts.size)) } else { sum >= top(counts.size) }
   }
 
   bytes = @bytes[start / 8..]
   var adder = Adder.of(counts)
-  for i in 0..steps.addresses.size / step {
+  for i in 0..lookups.addresses.size / step {
     invariant every k in 0..block {
       adder.level(counts, k) == min(
-        level(old counts, k) + @wrong_among(steps.addresses[..step * i], start + k),
+        level(old counts, k) + @wrong_among(lookups.addresses[..step * i], start + k),
         top(counts.size),
       )
     }
 
-    four = steps.addresses[step * i..step * i + step]
+    four = lookups.addresses[step * i..step * i + step]
     prove if @is_spread {
       every address in four { address % 8 == 0 }
     }
@@ -241,7 +243,7 @@ internal inline fn Packed.add(self, edit counts: [Plane], steps: Steps, start: S
       ]
     }
 
-    proof one_more_step(self, steps.addresses, i, start, planes)
+    proof one_more_step(self, lookups.addresses, i, start, planes)
     if not adder.add(edit counts, planes[0], planes[1], planes[2], planes[3]) { return false }
   }
 

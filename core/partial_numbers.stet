@@ -95,26 +95,26 @@ internal spec fn sees<S: PartialScorer>(
   seen == cells.size and cost == scoring.scorer.cost_of_seen(cells.map(cell => cell.value), found)
 }
 
-// `layouts` has one for each of the eight orientations.
-data NumberViewer<S: PartialScorer> { scoring: Scoring<S>, gaps: GapCounts, layouts: List<Layout> }
+// `offsets` has an item for each of the eight orientations.
+data NumberViewer<S: PartialScorer> { scoring: Scoring<S>, gaps: GapCounts, offsets: List<Offsets> }
 
 // How far each compared cell is from the top left corner: in the grid's list of cells, and in a
 // copy of just what one placement in each lane covers.
-data Layout { in_grid: List<Size>, in_copy: List<Size> }
+data Offsets { in_grid: List<Size>, in_copy: List<Size> }
 
 fn NumberViewer.new(scoring: Scoring<S>) -> NumberViewer<S> {
   upright = scoring.template.cells
-  layouts = Orientation.all.map(orientation => {
+  offsets = Orientation.all.map(orientation => {
     (width, _) = orientation.size_of(upright.width, upright.height)
     in_grid = orientation.steps(upright.width, upright.height, scoring.grid.width)
     in_copy = orientation.steps(upright.width, upright.height, width + lanes - 1)
-    Layout {
+    Offsets {
       in_grid: scoring.cells.map(cell => Size(in_grid.to(cell.x, cell.y))),
       in_copy: scoring.cells.map(cell => Size(in_copy.to(cell.x, cell.y))),
     }
   })
 
-  NumberViewer { scoring, gaps: GapCounts.of(scoring.grid), layouts }
+  NumberViewer { scoring, gaps: GapCounts.of(scoring.grid), offsets }
 }
 
 NumberViewer<S: PartialScorer> is Viewer {
@@ -125,15 +125,15 @@ NumberViewer<S: PartialScorer> is Viewer {
   fn perfect_cost(self) -> F64 { @scoring.scorer.perfect_cost() }
 
   fn sift(self, x: Int, y: Int, orientation: Orientation, bar: Bar) -> u16 {
-    (grid, scorer, layout) = (@scoring.grid, @scoring.scorer, @layouts[Int(orientation)])
+    (grid, scorer, offsets) = (@scoring.grid, @scoring.scorer, @offsets[Int(orientation)])
     first = @scoring.template.frame_at(x, y, orientation)
     all = Frame { ..first, width: first.width + lanes - 1 }
     if not all.is_inside(grid.width, grid.height) {
-      return scorer.sift_lanes(copy_of(grid, all), layout.in_copy, bar)
+      return scorer.sift_lanes(copy_of(grid, all), offsets.in_copy, bar)
     }
 
     if @gaps.has_none_near(all) { return 0 }
-    scorer.sift_lanes(grid.cells[y * grid.width + x..], layout.in_grid, bar)
+    scorer.sift_lanes(grid.cells[y * grid.width + x..], offsets.in_grid, bar)
   }
 
   fn glimpse(self, x: Int, y: Int, orientation: Orientation) -> Glimpse {

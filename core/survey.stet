@@ -5,7 +5,7 @@
 import parallel
 import ./brackets { Bracketing, Ruler }
 import ./gauge { Gauge, Metric }
-import ./hints { Patience, Strip }
+import ./hints { Patience, Segment }
 import ./left_out { left_out_near }
 import ./orientation { Orientation }
 import ./partial { Share }
@@ -65,8 +65,8 @@ fn propose<S: PartialScorer>(
   share = Share.new(scoring.cells.size, min_seen_percent else 100)
   bracketing = Bracketing { metric, grid, template, ruler, share, max_cost: terms.max_cost }
   tilings = tilings_for(terms, min_seen_percent.map(_ => share.least))
-  var strips = List<Strip>()
-  for each in tilings { strips.append(bracketing.strips(each)) }
+  var segments = List<Segment>()
+  for each in tilings { segments.append(bracketing.segments(each)) }
 
   // A gradient has a different window for each row or column, or both, in a few orientations.
   patience = Patience {
@@ -75,7 +75,7 @@ fn propose<S: PartialScorer>(
   }
 
   hints.follow(
-    strips,
+    segments,
     terms,
     patience,
     () => parallel.map(tilings, each => Twins.new(grid, each.corners, each.width, each.height)),

@@ -150,7 +150,7 @@ pub fn cycles_to_sweep(gauge: Gauge, grid: Grid<F64>, orientations: [Orientation
 
 // One strip's sums: of the cells by the weights, of the cells by the masks, and of their squares by
 // the masks. Each item of `spreads` is for a row of each band.
-type Sums {
+type StripSums {
   products: List<Complex>,
   totals: List<Complex>,
   squares: List<Complex>,
@@ -170,7 +170,7 @@ pub simd fn Sweep.run(
 ) -> (List<Lead>, Bool) {
   size = @fourier.size
   needs_totals = @metric is :correlation and not @has_one_mask
-  var sums = Sums {
+  var sums = StripSums {
     products: List.filled(@weights.outputs() * size, complex_zeros),
     totals: List.filled(Int(needs_totals) * @masks.outputs() * size, complex_zeros),
     squares: List.filled(@masks.outputs() * size, complex_zeros),
@@ -268,7 +268,7 @@ simd fn Sweep.find_spreads(
   orientation: Orientation,
   lengths: Row,
   square_lengths: Row,
-  edit sums: Sums,
+  edit sums: StripSums,
 ) {
   (size, (output, first)) = (@fourier.size, @masks.place_of(mask, orientation))
   (error, blur) = (F32(@masks.errors[mask]), @leeway?.square_doubt else 0.0)

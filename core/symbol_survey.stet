@@ -7,7 +7,7 @@
 import parallel
 import ./counted { Block }
 import ./grid { Frame, Grid }
-import ./hints { Hint, Patience, Strip, bits_of, no_hint, strip_width }
+import ./hints { Hint, Patience, Segment, bits_of, no_hint, segment_width }
 import ./left_out { left_out_near }
 import ./orientation { Orientation }
 import ./partial { Share, is_rival }
@@ -66,9 +66,9 @@ fn propose<T: Owned + Copy + Equal>(
   format: Format,
   blocks: [Block],
 ) -> List<Detection>? {
-  var strips = List<Strip>()
-  for found in take parallel.map(blocks, each => strips_of_block(each, format, terms)) {
-    strips.append(found)
+  var segments = List<Segment>()
+  for found in take parallel.map(blocks, each => segments_of_block(each, format, terms)) {
+    segments.append(found)
   }
 
   alphabet = Alphabet<T>.of(viewer.template.cells)
@@ -77,16 +77,16 @@ fn propose<T: Owned + Copy + Equal>(
     edges = each.tiles.filter(tile => not tile.is_inside(max(columns, 0), max(rows, 0)))
     found = parallel.map(edges, tile => {
       sheet = each.sheet_under(tile, viewer.grid, cell => F64(alphabet.symbols.find(cell) else -1))
-      strips_of_tile(tile, each, sheet, alphabet.pattern, share, terms.max_cost)
+      segments_of_tile(tile, each, sheet, alphabet.pattern, share, terms.max_cost)
     })
 
-    for some_strips in take found { strips.append(some_strips) }
+    for some_segments in take found { segments.append(some_segments) }
   }
 
   // These hints are exact, so ties cost nothing.
   patience = Patience { without_twins: Size.max_items(), in_all: Size.max_items() }
   hints.follow(
-    strips,
+    segments,
     terms,
     patience,
     () => [],
@@ -94,13 +94,13 @@ fn propose<T: Owned + Copy + Equal>(
   )
 }
 
-fn strips_of_block(counted: Block, format: Format, terms: Terms) -> List<Strip> {
+fn segments_of_block(counted: Block, format: Format, terms: Terms) -> List<Segment> {
   (width, height) = (terms.spacing.width, terms.spacing.height)
   orientations = bits_of(terms.orientations.filter(each => {
     each.size_of(width, height) == counted.family.size_of(width, height)
   }))
 
-  var strips = List<Strip>()
+  var segments = List<Segment>()
   for k in 0..block {
     if tally.has(counted.counts[tally.out], k) { continue }
     var level = 0
@@ -109,16 +109,16 @@ fn strips_of_block(counted: Block, format: Format, terms: Terms) -> List<Strip> 
     hint = Hint { cost: F64(level - format.zero), unseen: 0, contenders, is_exact: true }
 
     (x, y) = ((counted.start + k) % terms.width, (counted.start + k) / terms.width)
-    if not (strips.last() is some(last) and last.y == y and x - last.x < strip_width) {
-      strips.push(Strip { x, y, orientations, hints: [] })
+    if not (segments.last() is some(last) and last.y == y and x - last.x < segment_width) {
+      segments.push(Segment { x, y, orientations, hints: [] })
     }
 
-    edit strip = strips[strips.size - 1]
-    strip.hints.grow_to(x - strip.x, no_hint)
-    strip.hints.push(hint)
+    edit segment = segments[segments.size - 1]
+    segment.hints.grow_to(x - segment.x, no_hint)
+    segment.hints.push(hint)
   }
 
-  strips
+  segments
 }
 
 // The template's symbols, commonest first. Each is known by its position among them.
@@ -154,14 +154,14 @@ fn Alphabet.of(cells: Grid<T?>) -> Alphabet<T> {
 }
 
 // `sheet` has the symbols under the tile, with -1 for any that the template doesn't have.
-simd fn strips_of_tile(
+simd fn segments_of_tile(
   tile: Frame,
   tiling: Tiling,
   sheet: Sheet,
   pattern: Pattern,
   share: Share,
   max_cost: F64,
-) -> List<Strip> {
+) -> List<Segment> {
   // Votes are kept in a list that has room for the template to hang over every edge of the sheet.
   transform = tiling.transform
   stride = transform.width + tiling.width
@@ -206,7 +206,7 @@ simd fn strips_of_tile(
     }
   }
 
-  board.strips(tiling.orientations)
+  board.segments(tiling.orientations)
 }
 
 // For each pair of orientations, counts the cells that each placement sees, and those in which it

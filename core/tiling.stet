@@ -1,7 +1,7 @@
 // Cuts a search's corners into tiles that each fit one transform, and gathers a tile's hints.
 
 import ./grid { Frame, Grid }
-import ./hints { Hint, Strip, bits_of, strip_width }
+import ./hints { Hint, Segment, bits_of, segment_width }
 import ./orientation { Orientation }
 import ./partial { Share, range_of }
 import ./spectrum { Line, Sheet, Transform, lanes, line_of }
@@ -154,19 +154,19 @@ internal inline fn Board.note(
   }
 }
 
-// Leaves out the strips in which nothing qualifies.
-internal fn Board.strips(self, orientations: [Orientation]) -> List<Strip> {
-  var strips = List<Strip>()
-  for left in 0..@tile.width by strip_width {
+// Leaves out the segments in which nothing qualifies.
+internal fn Board.segments(self, orientations: [Orientation]) -> List<Segment> {
+  var segments = List<Segment>()
+  for left in 0..@tile.width by segment_width {
     for y in 0..@tile.height {
-      hints = List.filled_by(min(strip_width, @tile.width - left), i => {
+      hints = List.filled_by(min(segment_width, @tile.width - left), i => {
         (at, k) = ((left + i) / lanes * @tile.height + y, i % lanes)
         unseen = @best[at].unseen[k].to_int() else panic("a count is finite")
         Hint { cost: @best[at].lows[k], unseen: u32(unseen), contenders: @contenders[at][k] }
       })
 
       if hints.all(hint => hint.contenders == 0) { continue }
-      strips.push(Strip {
+      segments.push(Segment {
         x: @tile.x + left,
         y: @tile.y + y,
         orientations: bits_of(orientations),
@@ -175,5 +175,5 @@ internal fn Board.strips(self, orientations: [Orientation]) -> List<Strip> {
     }
   }
 
-  strips
+  segments
 }

@@ -3,11 +3,11 @@
 part of counted
 
 spec fn Route.is_for(self, packed: Packed, family: Family) -> Bool {
-  packed.has_steps(@shared)
+  packed.has_lookups(@shared)
     and identical(@shared.probes, family.shared)
     and @own.size == family.poses.size
-    and every p, steps in @own {
-      packed.has_steps(steps) and identical(steps.probes, family.poses[p].packed)
+    and every p, lookups in @own {
+      packed.has_lookups(lookups) and identical(lookups.probes, family.poses[p].packed)
     }
 }
 

@@ -68,19 +68,19 @@ pub proof fn counts_the_probes<T: Equal>(
   packed: Packed,
   cells: [T],
   symbols: [T],
-  steps: Steps,
+  lookups: Lookups,
   at: Int,
 ) {
-  require packed.shows(cells, symbols), packed.has_steps(steps), at >= 0
-  require every probe in steps.probes {
+  require packed.shows(cells, symbols), packed.has_lookups(lookups), at >= 0
+  require every probe in lookups.probes {
     probe.symbol < symbols.size and at + probe.offset < cells.size
   }
 
-  claim packed.wrong(steps, at) == wrong_probes(steps.probes, symbols, cells, at)
+  claim packed.wrong(lookups, at) == wrong_probes(lookups.probes, symbols, cells, at)
 
-  prove every i in 0..steps.addresses.size + 1 {
-    packed.wrong_among(steps.addresses[..i], at)
-      == wrong_probes(steps.probes[..min(i, steps.probes.size)], symbols, cells, at)
+  prove every i in 0..lookups.addresses.size + 1 {
+    packed.wrong_among(lookups.addresses[..i], at)
+      == wrong_probes(lookups.probes[..min(i, lookups.probes.size)], symbols, cells, at)
   }
 }
 
