@@ -1,6 +1,10 @@
 // A bit for each cell of a grid, which can be set a rectangle at a time and read many at once.
 
-import ./tally { Plane, words }
+// A block of bits is read at once, as a plane of this many words.
+pub const words = 8
+pub const block = 64 * words
+
+pub type Plane = [u64; words]
 
 // The bits are stored row by row. There are some to spare, so that a square or a block of them can
 // be read at the bottom edge.

@@ -7,12 +7,11 @@
 // Such a search only meets whole placements. Partly seen ones are found beforehand, and are given
 // as *rivals*, each of which gets its turn just before the first detection that it outranks.
 
-import ./bitmap { Bitmap, is_set }
+import ./bitmap { Bitmap, Plane, block, is_set }
 import ./grid { Frame, Rect }
 import ./left_out { corners_left_out, is_left_out }
 import ./orientation { Orientation }
 import ./suppression { Detection, Extent, Neighbors, Spacing, cells_in_common, ranks_before }
-import ./tally { Plane, block }
 
 pub type Chosen {
   pub readonly spacing: Spacing,

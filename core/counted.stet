@@ -5,13 +5,13 @@
 part proofs/counted
 
 import parallel
-import ./bitmap { is_set, set_bits }
+import ./bitmap { Plane, block, is_set, set_bits, words }
 import ./chosen { have_one_footprint }
 import ./orientation { Orientation }
 import ./packed { Packed, Lookups, counts_the_probes, differing }
 import ./probes { Counting, Family, Plan, Probe, differs, wrong_probes }
 import ./suppression { Spacing }
-import ./tally { Adder, Format, Plane, block, level, out, top, words }
+import ./tally { Adder, Format, level, out, top }
 
 // The placements from `start` on, in one family. `counts` is a tally of each one's lowest count,
 // and `orientations` spells the first orientation that has it. None that's left is below `lowest`.

@@ -18,7 +18,7 @@ import ./lead { Lead, side }
 import ./leads { Leads }
 import ./orientation { Orientation }
 import ./rows { Row, row_of }
-import ./scoring { Scorer, Scoring }
+import ./scorer { Scorer, Scoring }
 import ./sketch { Sketch }
 import ./suppression { Detection, Spacing, ranks_before, select }
 import ./sweep { Wanted, cycles_to_sweep, jobs_of, sweeps_for }

@@ -17,7 +17,7 @@ import ./numbers { count_gaps }
 import ./partial { Share, range_of }
 import ./partial_numbers { PartialScorer, qualifies, with_scan }
 import ./plain_search
-import ./scoring { Scoring }
+import ./scorer { Scoring }
 import ./suppression { Detection }
 import ./survey
 import ./template { Template }

@@ -3,13 +3,13 @@
 part proofs/offers
 
 import masks
-import ./bitmap { is_set }
+import ./bitmap { Plane, block, is_set, words }
 import ./chosen { Chosen, footprints_clash_alike, have_one_footprint }
 import ./counted { Block, cover, spelled }
 import ./orientation { Orientation }
 import ./probes { Counting }
 import ./suppression { Detection }
-import ./tally { Format, Plane, block, out, words }
+import ./tally { Format, out }
 
 // The detection is a whole placement within the limit, and has its true count.
 pub spec fn is_exact<T: Owned + Copy + Equal>(

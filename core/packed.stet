@@ -4,9 +4,9 @@
 part proofs/packed
 
 import masks
-import ./bitmap { is_set }
+import ./bitmap { Plane, block, is_set, words }
 import ./probes { Probe, differs, wrong_probes }
-import ./tally { Adder, Plane, block, level, top, words }
+import ./tally { Adder, level, top }
 
 // Each symbol has a row of `stride` bytes. If it's `spread`, seven more follow that start one cell
 // later each, so that any probe's bits start at a whole byte. That pays if most probes are used.

@@ -4,7 +4,8 @@ import ./grid { Frame, Grid }
 import ./numbers { are_finite, found_under, values_under }
 import ./orientation { Orientation }
 import ./partial { Glimpse, Share, Viewer }
-import ./scoring { Bar, Scorer, Scoring, lanes }
+import ./scorer { Scorer, Scoring }
+import ./scoring { Bar, lanes }
 import ./suppression { Detection }
 import ./template { Cell, Template }
 import ./terms { SeenPercent, Terms }

@@ -9,7 +9,8 @@ import ./grid { Frame, Grid, Rect }
 import ./left_out { corners_left_out, is_left_out }
 import ./numbers { values_under }
 import ./orientation { Orientation }
-import ./scoring { Costs, Scorer, Scoring, lanes, values_at }
+import ./scorer { Costs, Scorer, Scoring, values_at }
+import ./scoring { lanes }
 import ./shortlist { Shortlist }
 import ./suppression { Detection }
 import ./template { Cell, Template }

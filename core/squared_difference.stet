@@ -9,7 +9,8 @@ import ./numbers { NonNegative, extremes_first, found_under, values_under }
 import ./orientation { Orientation }
 import ./partial_numbers { PartialScorer, list_seen, seen_cells }
 import ./report { Match, describe, describe_all }
-import ./scoring { Bar, Costs, Scorer, Scoring, lanes, prorated, sifting_batch, values_at }
+import ./scorer { Costs, Scorer, Scoring, values_at }
+import ./scoring { Bar, lanes, prorated, sifting_batch }
 import ./plain_search { batch }
 import ./suppression { Detection }
 import ./template { Cell, Template, TemplateError }

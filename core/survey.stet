@@ -10,7 +10,7 @@ import ./left_out { left_out_near }
 import ./orientation { Orientation }
 import ./partial { Share }
 import ./partial_numbers { PartialScorer, glimpse_of, qualifies }
-import ./scoring { Scoring }
+import ./scorer { Scoring }
 import ./suppression { Detection, select }
 import ./terms { SeenPercent, Terms }
 import ./tiling { tilings_for }

@@ -14,7 +14,8 @@ import ./partial { Share, is_rival }
 import ./partial_symbols { SymbolViewer }
 import ./spectrum { Sheet, Sums, lanes, line_of }
 import ./suppression { Detection }
-import ./tally { Format, block }
+import ./bitmap { block }
+import ./tally { Format }
 import ./terms { Terms }
 import ./tiling { Board, Bracket, Tiling, tilings_for }
 

@@ -3,12 +3,7 @@
 
 part proofs/tally
 
-import ./bitmap { is_set }
-
-pub const words = 8
-pub const block = 64 * words
-
-pub type Plane = [u64; words]
+import ./bitmap { Plane, block, is_set, words }
 
 // A tally is a slice of planes. The first says which placements are out, and the rest are digits,
 // lowest first. A count starts high enough that it overflows just as it passes the limit.

@@ -10,7 +10,7 @@ import ./numbers { extremes_first }
 import ./partial_numbers { PartialScorer }
 import ./report { Match }
 import ./samples { plain_only, random_options, random_sample }
-import ./scoring { Scoring }
+import ./scorer { Scoring }
 import ./squared_difference { Squares }
 import ./suppression { Detection }
 import ./survey
