@@ -8,17 +8,17 @@ pub module
 // Every loop is proved to end.
 must terminate
 
-import ./core/correlation
 import ./core/grid as grids
-import ./core/mismatches { compared_cells }
-import ./core/number_route
-import ./core/numbers { extremes_first }
 import ./core/orientation as orientations
 import ./core/report
-import ./core/squared_difference
 import ./core/suppression
 import ./core/template as templates
 import ./core/terms
+import ./core/numbers/correlation
+import ./core/numbers/number_route
+import ./core/numbers/numbers { extremes_first }
+import ./core/numbers/squared_difference
+import ./core/symbols/mismatches { compared_cells }
 
 pub type Grid<T: Owned + Copy> = grids.Grid<T>
 pub type GridError = grids.GridError

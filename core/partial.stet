@@ -1,5 +1,5 @@
 // Finds the placements that overhang the grid or compare a missing cell, and has them compete with
-// the whole ones, which are left to the quick searches.
+// the whole ones, which are left to a hunt, the plain search or the count of mismatches.
 
 import masks
 import parallel

@@ -30,51 +30,51 @@ shrink() {
   fi
 }
 
-shrink gauge 'F32(16.0 * roundoff)' 'F32(8.0 * roundoff)'
-shrink gauge 'underflow: F32 = 1e-30' 'underflow: F32 = 0.0'
-shrink gauge 'mul_add(1.0 - margin, -square_doubts[k])' 'mul_add(1.0, -square_doubts[k])'
-shrink gauge '-square_doubts[k]' '-0.5 * square_doubts[k]'
-shrink gauge '+ total_doubts[k]' '+ 0.5 * total_doubts[k]'
-shrink gauge 'energies[k] * (1.0 - margin)' 'energies[k]'
-shrink gauge 'least_energy = energy * (1.0 - margin)' 'least_energy = energy'
-shrink gauge '(1.0 - 2.0 * margin)' '(1.0 - margin)'
-shrink gauge '(2.0 - distance) * (1.0 + margin)' '(2.0 - distance)'
-shrink fourier '4.0 * F64(u64(@size)' '2.0 * F64(u64(@size)'
-shrink kernel '3.0 * fourier.error()' '1.5 * fourier.error()'
-shrink kernel 'F64(width + 16)' 'F64(width / 2 + 16)'
-shrink kernel 'F64(width + 16)' 'F64(width)'
-shrink tile '1.0 + margin * F32(@scratch.size + @width)' 'F32(1)'
-shrink tile 'mul_add(growth, underflow)' 'mul_add(growth, 0.0 * underflow)'
-shrink sweep ' doubts = row_of(k => lengths[k].mul_add(error,' ' doubts = row_of(k => lengths[k].mul_add(0.5 * error,'
-shrink sweep 'square_lengths[k].mul_add(error,' 'square_lengths[k].mul_add(0.5 * error,'
-shrink sweep 'lengths[k] * error' 'lengths[k] * 0.5 * error'
-shrink sweep '@count.sqrt() / 1.01' '@count.sqrt()'
-shrink closeup '/ batch + 16) * roundoff' '/ batch + 16) * roundoff / 2.0'
-shrink closeup '(squares[k] + underflow).sqrt() * doubt' '(squares[k] + underflow).sqrt() * doubt / 2.0'
-shrink closeup 'lengths[k] * mask_length' 'lengths[k] * mask_length / 2.0'
-shrink closeup 'mul_add(doubt, underflow)' 'mul_add(doubt / 2.0, underflow)'
-shrink closeup 'mul_add(doubt, underflow)' 'mul_add(doubt, 0.0)'
-shrink closeup '1e-18 / gauge.scale' '1e-25 / gauge.scale'
-shrink blocks '10.0 * F64.epsilon()' '5.0 * F64.epsilon()'
-shrink sketch 'slack = 1e-5' 'slack = 1e-6'
-shrink sketch 'length * length / roundoff' 'length * length'
-shrink sketch 'weights.size) + 16) * roundoff' 'weights.size) + 16) * roundoff / 2.0'
-shrink sketch 'length * F32(@count).sqrt()' 'length * F32(@count).sqrt() / 2.0'
-shrink sketch 'squares * doubt + underflow' 'squares * doubt / 2.0 + underflow'
-shrink sketch 'length * 2.0 * F64' 'length * 0.5 * F64'
-shrink sketch 'mul_add(1.0 - margin, -@across)' 'mul_add(1.0, -@across)'
-shrink sketch '(1.0 - margin) / energy' '1.0 / energy'
-shrink sketch '.powi(2) * 1.001' '.powi(2)'
-shrink sketch '.powi(2) + 0.001' '.powi(2)'
-shrink sketch 'score_doubt: F32 = 1e-9' 'score_doubt: F32 = 0.0'
-shrink correlation_bound '1e-11 + 16.0' '1e-12 + 16.0'
-shrink correlation_bound '16.0 * n * n' '0.0 * n * n'
-shrink correlation_bound 'least_safe_distance = 1e-100' 'least_safe_distance = 1e-200'
-shrink correlation_bound 'greatest_safe_distance = 1e100' 'greatest_safe_distance = 1e200'
-shrink median 'doubt = 4.0 * F64(items.size)' 'doubt = 0.0 * F64(items.size)'
-shrink spectrum '3 * 8 * u64' '3 * 4 * u64'
-shrink spectrum 'underflow = 1e-200' 'underflow = 0.0'
-shrink brackets '+ 2.0 * evidence.products.doubt' '+ evidence.products.doubt'
-shrink brackets 'slack = 1e-12 +' 'slack = 5e-13 +'
-shrink brackets '+ of_energies) *' '+ 0.5 * of_energies) *'
+shrink numbers/gauge 'F32(16.0 * roundoff)' 'F32(8.0 * roundoff)'
+shrink numbers/gauge 'underflow: F32 = 1e-30' 'underflow: F32 = 0.0'
+shrink numbers/gauge 'mul_add(1.0 - margin, -square_doubts[k])' 'mul_add(1.0, -square_doubts[k])'
+shrink numbers/gauge '-square_doubts[k]' '-0.5 * square_doubts[k]'
+shrink numbers/gauge '+ total_doubts[k]' '+ 0.5 * total_doubts[k]'
+shrink numbers/gauge 'energies[k] * (1.0 - margin)' 'energies[k]'
+shrink numbers/gauge 'least_energy = energy * (1.0 - margin)' 'least_energy = energy'
+shrink numbers/gauge '(1.0 - 2.0 * margin)' '(1.0 - margin)'
+shrink numbers/gauge '(2.0 - distance) * (1.0 + margin)' '(2.0 - distance)'
+shrink hunt/fourier '4.0 * F64(u64(@size)' '2.0 * F64(u64(@size)'
+shrink hunt/kernel '3.0 * fourier.error()' '1.5 * fourier.error()'
+shrink hunt/kernel 'F64(width + 16)' 'F64(width / 2 + 16)'
+shrink hunt/kernel 'F64(width + 16)' 'F64(width)'
+shrink hunt/tile '1.0 + margin * F32(@scratch.size + @width)' 'F32(1)'
+shrink hunt/tile 'mul_add(growth, underflow)' 'mul_add(growth, 0.0 * underflow)'
+shrink hunt/sweep ' doubts = row_of(k => lengths[k].mul_add(error,' ' doubts = row_of(k => lengths[k].mul_add(0.5 * error,'
+shrink hunt/sweep 'square_lengths[k].mul_add(error,' 'square_lengths[k].mul_add(0.5 * error,'
+shrink hunt/sweep 'lengths[k] * error' 'lengths[k] * 0.5 * error'
+shrink hunt/sweep '@count.sqrt() / 1.01' '@count.sqrt()'
+shrink hunt/closeup '/ batch + 16) * roundoff' '/ batch + 16) * roundoff / 2.0'
+shrink hunt/closeup '(squares[k] + underflow).sqrt() * doubt' '(squares[k] + underflow).sqrt() * doubt / 2.0'
+shrink hunt/closeup 'lengths[k] * mask_length' 'lengths[k] * mask_length / 2.0'
+shrink hunt/closeup 'mul_add(doubt, underflow)' 'mul_add(doubt / 2.0, underflow)'
+shrink hunt/closeup 'mul_add(doubt, underflow)' 'mul_add(doubt, 0.0)'
+shrink hunt/closeup '1e-18 / gauge.scale' '1e-25 / gauge.scale'
+shrink hunt/blocks '10.0 * F64.epsilon()' '5.0 * F64.epsilon()'
+shrink hunt/sketch 'slack = 1e-5' 'slack = 1e-6'
+shrink hunt/sketch 'length * length / roundoff' 'length * length'
+shrink hunt/sketch 'weights.size) + 16) * roundoff' 'weights.size) + 16) * roundoff / 2.0'
+shrink hunt/sketch 'length * F32(@count).sqrt()' 'length * F32(@count).sqrt() / 2.0'
+shrink hunt/sketch 'squares * doubt + underflow' 'squares * doubt / 2.0 + underflow'
+shrink hunt/sketch 'length * 2.0 * F64' 'length * 0.5 * F64'
+shrink hunt/sketch 'mul_add(1.0 - margin, -@across)' 'mul_add(1.0, -@across)'
+shrink hunt/sketch '(1.0 - margin) / energy' '1.0 / energy'
+shrink hunt/sketch '.powi(2) * 1.001' '.powi(2)'
+shrink hunt/sketch '.powi(2) + 0.001' '.powi(2)'
+shrink hunt/sketch 'score_doubt: F32 = 1e-9' 'score_doubt: F32 = 0.0'
+shrink numbers/correlation_bound '1e-11 + 16.0' '1e-12 + 16.0'
+shrink numbers/correlation_bound '16.0 * n * n' '0.0 * n * n'
+shrink numbers/correlation_bound 'least_safe_distance = 1e-100' 'least_safe_distance = 1e-200'
+shrink numbers/correlation_bound 'greatest_safe_distance = 1e100' 'greatest_safe_distance = 1e200'
+shrink numbers/median 'doubt = 4.0 * F64(items.size)' 'doubt = 0.0 * F64(items.size)'
+shrink survey/spectrum '3 * 8 * u64' '3 * 4 * u64'
+shrink survey/spectrum 'underflow = 1e-200' 'underflow = 0.0'
+shrink survey/brackets '+ 2.0 * evidence.products.doubt' '+ evidence.products.doubt'
+shrink survey/brackets 'slack = 1e-12 +' 'slack = 5e-13 +'
+shrink survey/brackets '+ of_energies) *' '+ 0.5 * of_energies) *'
 exit $unnoticed

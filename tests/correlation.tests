@@ -1,4 +1,4 @@
-import patches { Difference, Grid, Match, Options, Template, find_by_correlation }
+import patches { Difference, Grid, Template, find_by_correlation }
 import random { Rng }
 import ./helpers { row, scores, upright }
 

@@ -1,6 +1,6 @@
 import patches {
-  Difference, Grid, Match, Options, Orientation, Rect, Template, find_by_correlation,
-  find_by_mismatches, find_by_squared_difference, text_grid,
+  Difference, Grid, Options, Orientation, Rect, Template, find_by_correlation,
+  find_by_squared_difference,
 }
 import random
 import ./helpers { corners, find_in_text, row, upright }

@@ -1,6 +1,4 @@
-import patches {
-  Corner, Difference, Grid, Match, Options, Rect, Template, find_by_mismatches, text_grid,
-}
+import patches { Corner, Difference, Grid, Match, Options, Rect, Template, find_by_mismatches }
 import ./helpers { corners, differing_cells, find_in_text, places, row, summaries, upright }
 
 test "a turned match names the cell that differs, in the grid and in the template" {

@@ -1,6 +1,5 @@
 import patches {
-  Corner, Difference, Grid, Match, Options, Rect, SeenPercent, Template, find_by_mismatches,
-  text_grid,
+  Corner, Difference, Match, Options, Rect, SeenPercent, Template, find_by_mismatches,
 }
 import ./helpers { find_in_text, row, summaries, upright, upright_seeing }
 

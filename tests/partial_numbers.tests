@@ -1,6 +1,5 @@
 import patches {
-  Difference, Grid, Match, Options, SeenPercent, Template, find_by_correlation,
-  find_by_squared_difference,
+  Difference, Grid, Options, SeenPercent, Template, find_by_correlation, find_by_squared_difference,
 }
 import random
 import ./helpers { row, summaries, upright_seeing }

@@ -2,13 +2,13 @@
 // is.
 
 import patches { Match }
-import random { Rng }
-import ../core/correlation
-import ../core/hunt { Effort }
-import ../core/mismatches
-import ../core/number_route
-import ../core/squared_difference
-import ../core/symbol_route
+import random
+import ../core/hunt/hunt { Effort }
+import ../core/numbers/correlation
+import ../core/numbers/number_route
+import ../core/numbers/squared_difference
+import ../core/symbols/mismatches
+import ../core/symbols/symbol_route
 import ./model { Scene }
 import ./scenes { grid_of, template_of }
 

@@ -7,13 +7,13 @@
 
 import patches { Grid, Match, Options, Orientation, Rect, Template }
 import random { Rng }
-import ../../core/correlation
-import ../../core/gauge { Metric }
-import ../../core/hunt { Effort }
-import ../../core/mismatches
-import ../../core/number_route { Settings }
-import ../../core/squared_difference
-import ../../core/symbol_route
+import ../../core/hunt/hunt { Effort }
+import ../../core/numbers/correlation
+import ../../core/numbers/gauge { Metric }
+import ../../core/numbers/number_route { Settings }
+import ../../core/numbers/squared_difference
+import ../../core/symbols/mismatches
+import ../../core/symbols/symbol_route
 
 const odd_values = [
   F64.nan(),
