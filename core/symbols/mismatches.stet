@@ -64,6 +64,7 @@ pub fn find<T: Owned + Copy + Equal>(
   }
 
   proof nothing_is_missed(counting, format, options, limit, detections, matches)
+  proof a_full_list_needs_no_more(search, terms.orientations, matches, limit, max_mismatches)
   matches
 }
 

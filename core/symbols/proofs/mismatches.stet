@@ -78,6 +78,25 @@ proof fn nothing_is_missed<T: Owned + Copy + Equal>(
   }
 }
 
+// A list that's full at one limit would be the same at any higher one.
+proof fn a_full_list_needs_no_more<T: Owned + Copy + Equal>(
+  search: Search<T>,
+  orientations: [Orientation],
+  matches: [Match],
+  lower: Size,
+  higher: Size,
+) {
+  spec grid = search.grid
+  spec template = search.template
+  spec options = search.options
+
+  require lower == higher or (lower < higher and matches.size == options.max_matches)
+  require every found in matches { found.score <= F64(lower) }
+  require misses_nothing(matches, grid, template, search.cells, orientations, options, lower)
+
+  claim misses_nothing(matches, grid, template, search.cells, orientations, options, higher)
+}
+
 // A match that sees every compared cell has the score of a whole one, even if it overhangs.
 pub proof fn fully_seen_scores_as_whole<T: Owned + Copy + Equal>(
   grid: Grid<T>,
