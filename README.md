@@ -151,7 +151,7 @@ These times are from bench/load, with AVX-512, in all eight orientations. Each i
 
 Beyond the grid and the matches, those searches take a few tens of MB at most. Each difference that a match lists takes 32 bytes, so set a `tolerance` if you'll get many large, inexact matches. Without `max_matches`, the plain search keeps every placement that qualifies until the end, at about 50 bytes each. So set it if the grid may be mostly ties, or if you accept any score. It doesn't bound memory if fewer matches exist: the best million for 7 by 7, by squared difference on a plain 4000 by 3000, take 26 s and 6 GB.
 
-With `min_seen_percent`, the placements near an edge or a missing reading are scanned separately, or surveyed if there are many. These are from `bench/load partly`, in all eight orientations:
+With `min_seen_percent`, the placements near an edge or a missing reading are scanned separately, or surveyed if there are many. These are from `bench/load partly_seen`, in all eight orientations:
 
 | Grid | Search | 4 cores | 1 core |
 |-|-|-:|-:|
@@ -159,7 +159,7 @@ With `min_seen_percent`, the placements near an edge or a missing reading are sc
 | The same, with 1% missing at random | | 130 to 170 ms | 300 to 400 ms |
 | A tile map, 2048 by 2048 | A 9 by 7 room, at 50%, with up to 3 mismatches | 10 ms | 25 ms |
 
-`leave_out` itself costs next to nothing, but the next best places may be harder to find than those that were left out. These are from `bench/load known`, on four cores:
+`leave_out` itself costs next to nothing, but the next best places may be harder to find than those that were left out. These are from `bench/load left_out`, on four cores:
 
 | Search | As usual | Without the best match | Without the best 48 |
 |-|-:|-:|-:|
@@ -168,7 +168,7 @@ With `min_seen_percent`, the placements near an edge or a missing reading are sc
 | The best 10 for 24 by 24 in the heat map, at 75% | 75 ms | 75 ms | 80 ms |
 | Every 8 by 8 room in the large tile map | 2 ms | 2 ms | 2 ms |
 
-These are surveys, from `bench/load hard`, on four cores. One of a grid of 4000 by 3000 takes about 0.5 GB, or 2.5 GB with a template of 1024 by 1024.
+These are surveys, from `bench/load surveys`, on four cores. One of a grid of 4000 by 3000 takes about 0.5 GB, or 2.5 GB with a template of 1024 by 1024.
 
 | Search | Time |
 |-|-:|
@@ -239,4 +239,4 @@ A search is small if the grid's cells times the template's are at most 3 million
 - With `min_seen_percent`, surrounding a grid of numbers with NaNs only shifts what's found.
 - The margins for rounding, in the bounds by which a search over numbers abandons placements. They're worked out by hand. Each step of a bound is compared with the same step in double precision, or for a survey with plain sums and scores, and most have to leave room to spare. slow/margins.sh shrinks 47 margins in turn, and checks that a test notices each. That guards the margins against a change, and doesn't show that they're enough for every grid.
 - Brightness and contrast don't affect a correlation, beyond rounding.
-- The full-size searches in bench/load return what they did before the package was tuned, or for the `partly` and `known` ones, when they were added (test/load.sh). The `hard` ones return what they did without surveys, within a time limit (test/hard.sh), and slow/kinds.sh times some 200 more like them.
+- The full-size searches in bench/load return what they did before the package was tuned, or for the `partly_seen` and `left_out` ones, when they were added (test/load.sh). The `surveys` and `lower_limit` ones return what they did without surveys, within a time limit (test/time_limits.sh), and slow/drawn_surveys.sh times some 200 more like them.

@@ -90,62 +90,62 @@ tiles 16: 14 by 14, 3 wrong: 35305 matches, 536044435167486954
 tiles 17: 14 by 10, 0 wrong: 124 matches, 7425917905343596450
 tiles 18: 15 by 15, 1 wrong: 213 matches, 6885683073097337209
 tiles 19: 16 by 16, 2 wrong: 279 matches, 4604066182493832920
-partly 0% missing, squares: 10 matches, 2171748193126388601
-partly 0% missing, correlation: 10 matches, 10142571854942494293
-partly 1% missing, squares: 10 matches, 5366238390702890720
-partly 1% missing, correlation: 10 matches, 5727089270116893157
-partly cut rooms: 342 matches, 15095941173289291928
-known photo squares, less 0: 10 matches, 225076839153364002
-known photo squares, less 1: 10 matches, 13813016945497570913
-known photo squares, less 48: 10 matches, 6057876850194929442
-known photo correlation, less 0: 10 matches, 4846401862331210667
-known photo correlation, less 1: 10 matches, 17323245209023289148
-known photo correlation, less 48: 10 matches, 7509128122383113801
-known heat squares, less 0: 10 matches, 2171748193126388601
-known heat squares, less 1: 10 matches, 8371844709731726863
-known heat squares, less 48: 10 matches, 15045382523072826118
-known heat correlation, less 0: 10 matches, 10142571854942494293
-known heat correlation, less 1: 10 matches, 14076049009477454706
-known heat correlation, less 48: 10 matches, 8239491326982620395
-known rooms, less 0: 256 matches, 3702055142885468293
-known rooms, less 1: 255 matches, 15016554884488785553
-known rooms, less 48: 208 matches, 13258472774703310929
-odd 1000 of 12 by 12, squares: 2 matches, 2229155829183380186
-odd 1000 of 12 by 12, correlation: 1 matches, 12118642725342071690
-odd 100 of 60 by 60, squares: 1 matches, 707415556665493213
-odd 100 of 60 by 60, correlation: 1 matches, 12118642725342071690
-odd 10 of 200 by 200, squares: 1 matches, 707415556665493213
-odd 10 of 200 by 200, correlation: 1 matches, 12118642725342071690
-odd noise, squares: 10 matches, 12714756291937699244
-odd noise, correlation: 10 matches, 905694655528158003
-odd flat, squares: 10 matches, 43481231951237598
-odd flat, correlation: 0 matches, 0
-odd half flat, squares: 10 matches, 7113833017249769549
-odd half flat, correlation: 10 matches, 5799819680723769106
-odd stripes, squares: 10 matches, 12459183532635911107
-odd stripes, correlation: 10 matches, 4930771851757870881
-odd gaps, squares: 10 matches, 12574095494036766723
-odd gaps, correlation: 10 matches, 4454876469485019484
-odd spikes, squares: 10 matches, 10942457819608473220
-odd spikes, correlation: 10 matches, 8450437917332018469
-odd vast, squares: 10 matches, 4784125721694591043
-odd vast, correlation: 10 matches, 2927109834112441323
-odd 2 by 2, squares: 10 matches, 13167536423507809149
-odd 2 by 2, correlation: 10 matches, 14958989985369969767
-odd 300 by 3, squares: 10 matches, 658388766971715284
-odd 300 by 3, correlation: 10 matches, 2343925840560143666
-odd nearly all, squares: 1 matches, 707415556665493213
-odd nearly all, correlation: 1 matches, 12118642725342071690
-odd sieve, squares: 10 matches, 10387720388612812717
-odd sieve, correlation: 10 matches, 7040038307264415814
-odd exact copies: 1 matches, 707415556665493213
-odd loose limit: 3480 matches, 6855146397998902821
-odd every overlap: 19302 matches, 2128902197130862256
-odd 1000 of 12 by 12, mismatches: 0 matches, 0
-odd 100 of 60 by 60, mismatches: 0 matches, 0
-odd 10 of 200 by 200, mismatches: 0 matches, 0
-odd best 10 stamps: 10 matches, 4533850927345891442
-odd first single tile: 1 matches, 0
-odd every single tile: 1298083 matches, 5338970312405778017
-odd narrow: 2 matches, 16010647027078328207
-odd words: 13 matches, 15686150887971667850
+partly_seen 0% missing, squares: 10 matches, 2171748193126388601
+partly_seen 0% missing, correlation: 10 matches, 10142571854942494293
+partly_seen 1% missing, squares: 10 matches, 5366238390702890720
+partly_seen 1% missing, correlation: 10 matches, 5727089270116893157
+partly_seen cut rooms: 342 matches, 15095941173289291928
+left_out photo squares, less 0: 10 matches, 225076839153364002
+left_out photo squares, less 1: 10 matches, 13813016945497570913
+left_out photo squares, less 48: 10 matches, 6057876850194929442
+left_out photo correlation, less 0: 10 matches, 4846401862331210667
+left_out photo correlation, less 1: 10 matches, 17323245209023289148
+left_out photo correlation, less 48: 10 matches, 7509128122383113801
+left_out heat squares, less 0: 10 matches, 2171748193126388601
+left_out heat squares, less 1: 10 matches, 8371844709731726863
+left_out heat squares, less 48: 10 matches, 15045382523072826118
+left_out heat correlation, less 0: 10 matches, 10142571854942494293
+left_out heat correlation, less 1: 10 matches, 14076049009477454706
+left_out heat correlation, less 48: 10 matches, 8239491326982620395
+left_out rooms, less 0: 256 matches, 3702055142885468293
+left_out rooms, less 1: 255 matches, 15016554884488785553
+left_out rooms, less 48: 208 matches, 13258472774703310929
+unusual_inputs 1000 of 12 by 12, squares: 2 matches, 2229155829183380186
+unusual_inputs 1000 of 12 by 12, correlation: 1 matches, 12118642725342071690
+unusual_inputs 100 of 60 by 60, squares: 1 matches, 707415556665493213
+unusual_inputs 100 of 60 by 60, correlation: 1 matches, 12118642725342071690
+unusual_inputs 10 of 200 by 200, squares: 1 matches, 707415556665493213
+unusual_inputs 10 of 200 by 200, correlation: 1 matches, 12118642725342071690
+unusual_inputs noise, squares: 10 matches, 12714756291937699244
+unusual_inputs noise, correlation: 10 matches, 905694655528158003
+unusual_inputs flat, squares: 10 matches, 43481231951237598
+unusual_inputs flat, correlation: 0 matches, 0
+unusual_inputs half flat, squares: 10 matches, 7113833017249769549
+unusual_inputs half flat, correlation: 10 matches, 5799819680723769106
+unusual_inputs stripes, squares: 10 matches, 12459183532635911107
+unusual_inputs stripes, correlation: 10 matches, 4930771851757870881
+unusual_inputs gaps, squares: 10 matches, 12574095494036766723
+unusual_inputs gaps, correlation: 10 matches, 4454876469485019484
+unusual_inputs spikes, squares: 10 matches, 10942457819608473220
+unusual_inputs spikes, correlation: 10 matches, 8450437917332018469
+unusual_inputs vast, squares: 10 matches, 4784125721694591043
+unusual_inputs vast, correlation: 10 matches, 2927109834112441323
+unusual_inputs 2 by 2, squares: 10 matches, 13167536423507809149
+unusual_inputs 2 by 2, correlation: 10 matches, 14958989985369969767
+unusual_inputs 300 by 3, squares: 10 matches, 658388766971715284
+unusual_inputs 300 by 3, correlation: 10 matches, 2343925840560143666
+unusual_inputs nearly all, squares: 1 matches, 707415556665493213
+unusual_inputs nearly all, correlation: 1 matches, 12118642725342071690
+unusual_inputs sieve, squares: 10 matches, 10387720388612812717
+unusual_inputs sieve, correlation: 10 matches, 7040038307264415814
+unusual_inputs exact copies: 1 matches, 707415556665493213
+unusual_inputs loose limit: 3480 matches, 6855146397998902821
+unusual_inputs every overlap: 19302 matches, 2128902197130862256
+unusual_inputs 1000 of 12 by 12, mismatches: 0 matches, 0
+unusual_inputs 100 of 60 by 60, mismatches: 0 matches, 0
+unusual_inputs 10 of 200 by 200, mismatches: 0 matches, 0
+unusual_inputs best 10 stamps: 10 matches, 4533850927345891442
+unusual_inputs first single tile: 1 matches, 0
+unusual_inputs every single tile: 1298083 matches, 5338970312405778017
+unusual_inputs narrow: 2 matches, 16010647027078328207
+unusual_inputs words: 13 matches, 15686150887971667850

@@ -1,4 +1,4 @@
-// Makes the grids and templates of the load in TICKET.md, the same on every run.
+// Makes the grids and templates that are searched, the same on every run.
 
 import patches { Grid, Orientation, Rect, Template }
 import random { Rng }
@@ -78,6 +78,16 @@ pub fn selection(grid: Grid<F64>, side: Size, outline: Outline) -> Template<F64>
   })
 
   Template<F64>.masked(pattern, ignore)
+}
+
+pub fn square(at: Size, side: Size) -> Rect { Rect { x: at, y: at, width: side, height: side } }
+
+// Keeps just this area of a picture, and paints the rest.
+pub fn mounted(picture: Grid<F64>, area: Rect, paint: fn(Size, Size) -> F64) -> Grid<F64> {
+  Grid<F64>.filled_by(picture.width, picture.height, (x, y) => {
+    is_kept = 0 <= x - area.x < area.width and 0 <= y - area.y < area.height
+    if is_kept { picture.at(x, y) } else { paint(x, y) }
+  })
 }
 
 const ground = '.'

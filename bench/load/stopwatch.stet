@@ -21,9 +21,17 @@ pub fn Stopwatch.time<E>(
   taken = Clock.monotonic() - start
   @total += taken
   milliseconds = (taken.float_seconds() * 1000.0).to_fixed(1).pad_start(9)
-  Console.print("{name.pad_end(44)}{milliseconds} ms  {matches.size} matches, {digest(matches)}")
+  Console.print("{name.pad_end(50)}{milliseconds} ms  {matches.size} matches, {digest(matches)}")
   _ = Stdout.flush()
   matches
+}
+
+// Times a search, and prints its first few matches.
+pub fn Stopwatch.show<E>(edit self, name: Str, search: fn() -> List<Match> fails E) {
+  for found in @time(name, search).first_items(3) {
+    Match { corner, orientation, score, seen, .. } = found
+    Console.print("  ({corner.x}, {corner.y}) {orientation}, scoring {score} with {seen} seen")
+  }
 }
 
 fn digest(matches: [Match]) -> u64 {

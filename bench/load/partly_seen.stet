@@ -1,4 +1,4 @@
-// Searches for patches that are only partly seen.
+// Times searches for patches that are only partly seen.
 
 import patches { Grid, Options, Template }
 import random
@@ -11,11 +11,11 @@ fn search_heat(edit watch: Stopwatch, percent_missing: Int) {
   grid = whole.map(reading => if rng.below(100) < percent_missing { F64.nan() } else { reading })
   template = scenery.selection(whole, 24, :whole)
   options = Options { max_matches: 10, min_seen_percent: 75 }
-  watch.time("partly {percent_missing}% missing, squares", () => {
+  watch.time("partly_seen {percent_missing}% missing, squares", () => {
     patches.find_by_squared_difference(grid, template, F64.infinity(), options)
   })
 
-  watch.time("partly {percent_missing}% missing, correlation", () => {
+  watch.time("partly_seen {percent_missing}% missing, correlation", () => {
     patches.find_by_correlation(grid, template, -1.0, options)
   })
 }
@@ -39,7 +39,7 @@ fn search_rooms(edit watch: Stopwatch) {
   })
 
   template = Template<Char>.new(plan)
-  watch.time("partly cut rooms", () => {
+  watch.time("partly_seen cut rooms", () => {
     patches.find_by_mismatches(grid, template, 3, Options { min_seen_percent: 50 })
   })
 }

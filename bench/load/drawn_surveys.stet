@@ -1,12 +1,11 @@
-// Drawn searches of the same kinds as the `hard` ones. Each name says what was drawn.
+// Times drawn searches like those in surveys.stet. Each name says what was drawn.
 
 import patches {
   Grid, Options, Rect, Template, find_by_correlation, find_by_mismatches,
   find_by_squared_difference,
 }
 import random { Rng }
-import ./hard { mounted, square }
-import ./scenery
+import ./scenery { mounted, square }
 import ./stopwatch { Stopwatch }
 
 fn one_of<T: Plain>(edit rng: Rng, choices: [T]) -> T { choices[rng.below(choices.size)] }
@@ -62,17 +61,21 @@ fn Request.name(self) -> Text {
     + ", overlap {@options.max_overlap_percent}, less {@options.leave_out.size}"
 }
 
-fn Request.template<T: Owned + Copy + Equal>(self, source: Grid<T>) -> Template<T> {
+// Missing cells are masked too, since a search over numbers refuses a template that compares one.
+fn Request.template<T: Owned + Copy + Equal>(
+  self,
+  source: Grid<T>,
+  is_missing: fn(T) -> Bool,
+) -> Template<T> {
   pattern = source.crop(@area)
   Template<T>.masked(pattern, Grid<Bool>.filled_by(@area.width, @area.height, (x, y) => {
     radius = (F64(2 * x) / F64(@area.width) - 1.0).hypot(F64(2 * y) / F64(@area.height) - 1.0)
-    is_missing = pattern.at(x, y) != source.at(@area.x + x, @area.y + y)
-    is_missing or (@is_round and radius > 1.0)
+    is_missing(pattern.at(x, y)) or (@is_round and radius > 1.0)
   }))
 }
 
 fn Request.search(self, edit watch: Stopwatch, name: Str, grid: Grid<F64>, source: Grid<F64>) {
-  template = @template(source)
+  template = @template(source, value => value.is_nan())
   watch.time("{name}, {@name()}, squares", () => {
     find_by_squared_difference(grid, template, F64.infinity(), @options)
   })
@@ -85,18 +88,18 @@ fn Request.search(self, edit watch: Stopwatch, name: Str, grid: Grid<F64>, sourc
 // The picture may be smaller than the template, which then has a plain margin too.
 fn search_backgrounds(edit watch: Stopwatch, photo: Grid<F64>) {
   for i in 0..50 {
-    if not watch.wants("kinds mounted {i}:") { continue }
+    if not watch.wants("drawn_surveys mounted {i}:") { continue }
     var rng = random.new(i)
     request = Request.new(edit rng, [none, none, 75, 25])
     (background, side) = (Background.all[i % Background.all.size], one_of(edit rng, [128, 600]))
     grid = mounted(photo, square(300, side), (x, y) => background.at(x, y, edit rng))
-    request.search(edit watch, "kinds mounted {i}: {side} on {background}", grid, grid)
+    request.search(edit watch, "drawn_surveys mounted {i}: {side} on {background}", grid, grid)
   }
 }
 
 fn search_partly(edit watch: Stopwatch, sources: [Grid<F64>]) {
   for i in 0..40 {
-    if not watch.wants("kinds partly {i}:") { continue }
+    if not watch.wants("drawn_surveys partly_seen {i}:") { continue }
     var rng = random.new(100 + i)
     (request, source) = (Request.new(edit rng, [1, 25, 50, 75, 99]), sources[i % sources.size])
     (side, missing) = (one_of(edit rng, [60, 700, 4000, 4000]), one_of(edit rng, [0.0, 0.01, 0.2]))
@@ -106,7 +109,7 @@ fn search_partly(edit watch: Stopwatch, sources: [Grid<F64>]) {
 
     request.search(
       edit watch,
-      "kinds partly {i}: {grid.width} wide, {missing} missing",
+      "drawn_surveys partly_seen {i}: {grid.width} wide, {missing} missing",
       grid,
       source,
     )
@@ -120,11 +123,13 @@ fn search_maps(edit watch: Stopwatch) {
   for i in 0..24 {
     var rng = random.new(200 + i)
     (request, source) = (Request.new(edit rng, [1, 25, 50, 75]), sources[i % 2])
-    (grid, template) =
-      (source.crop(square(0, one_of(edit rng, [60, 512, 768]))), request.template(source))
+    (grid, template) = (
+      source.crop(square(0, one_of(edit rng, [60, 512, 768]))),
+      request.template(source, is_missing: _ => false),
+    )
     limit = template.cells.cells.size / one_of(edit rng, [1, 1, 5, 100])
     name = "{grid.width} {["tiles", "letters"][i % 2]} wide, {request.name()}, {limit} wrong"
-    watch.time("kinds maps {i}: {name}", () => {
+    watch.time("drawn_surveys maps {i}: {name}", () => {
       find_by_mismatches(grid, template, limit, request.options)
     })
   }

@@ -10,11 +10,11 @@ fn compare<E>(
   options: Options,
   search: fn(Options) -> List<Match> fails E,
 ) {
-  if not watch.wants("known {name}") { return }
+  if not watch.wants("left_out {name}") { return }
   best = search(Options { ..options, max_matches: 48, max_overlap_percent: 0 })
   for count in [0, 1, 48] {
     leave_out = best.first_items(count).map(found => found.area)
-    watch.time("known {name}, less {count}", () => search(Options { ..options, leave_out }))
+    watch.time("left_out {name}, less {count}", () => search(Options { ..options, leave_out }))
   }
 }
 

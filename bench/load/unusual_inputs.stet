@@ -1,4 +1,5 @@
-// Searches that are nothing like the load, to see that tuning for it hasn't slowed them down.
+// Times tiny grids, grids that are flat, noisy or full of odd values, templates of extreme shapes,
+// and extreme limits, to see that tuning for the usual searches hasn't slowed them down.
 
 import patches {
   Grid, Match, Options, Rect, Template, find_by_correlation, find_by_mismatches,
@@ -23,11 +24,14 @@ fn repeated<E>(times: Size, search: fn() -> List<Match> fails E) -> List<Match> 
 
 fn best_ten(edit watch: Stopwatch, name: Str, grid: Grid<F64>, template: Template<F64>) {
   options = Options { max_matches: 10 }
-  watch.time("odd {name}, squares", () => {
+  watch.time("unusual_inputs {name}, squares", () => {
     find_by_squared_difference(grid, template, F64.infinity(), options)
   })
 
-  watch.time("odd {name}, correlation", () => find_by_correlation(grid, template, -1.0, options))
+  watch.time(
+    "unusual_inputs {name}, correlation",
+    () => find_by_correlation(grid, template, -1.0, options),
+  )
 }
 
 fn search_numbers(edit watch: Stopwatch) {
@@ -38,11 +42,11 @@ fn search_numbers(edit watch: Stopwatch) {
   for (side, cut_side, times) in [(12, 3, 1000), (60, 8, 100), (200, 16, 10)] {
     small = corner(photo, side, side)
     template = cut(small, cut_side, cut_side)
-    watch.time("odd {times} of {side} by {side}, squares", () => {
+    watch.time("unusual_inputs {times} of {side} by {side}, squares", () => {
       repeated(times, () => find_by_squared_difference(small, template, 30.0 * F64(cut_side)))
     })
 
-    watch.time("odd {times} of {side} by {side}, correlation", () => {
+    watch.time("unusual_inputs {times} of {side} by {side}, correlation", () => {
       repeated(times, () => find_by_correlation(small, template, 0.9))
     })
   }
@@ -81,9 +85,12 @@ fn search_numbers(edit watch: Stopwatch) {
     photo,
     Template<F64>.masked(pattern, pattern.map(_ => rng.chance(0.3))),
   )
-  watch.time("odd exact copies", () => find_by_squared_difference(photo, patch, 0.0))
-  watch.time("odd loose limit", () => find_by_correlation(photo, cut(photo, 16, 16), 0.3))
-  watch.time("odd every overlap", () => {
+  watch.time("unusual_inputs exact copies", () => find_by_squared_difference(photo, patch, 0.0))
+  watch.time(
+    "unusual_inputs loose limit",
+    () => find_by_correlation(photo, cut(photo, 16, 16), 0.3),
+  )
+  watch.time("unusual_inputs every overlap", () => {
     find_by_correlation(corner(photo, 300, 300), patch, 0.7, Options { max_overlap_percent: 100 })
   })
 }
@@ -94,25 +101,28 @@ fn search_symbols(edit watch: Stopwatch) {
   for (side, times) in [(12, 1000), (60, 100), (200, 10)] {
     small = corner(tiles, side, side)
     template = scenery.template_of(scenery.stamps()[3])
-    watch.time("odd {times} of {side} by {side}, mismatches", () => {
+    watch.time("unusual_inputs {times} of {side} by {side}, mismatches", () => {
       repeated(times, () => find_by_mismatches(small, template, 1))
     })
   }
 
-  watch.time("odd best 10 stamps", () => {
+  watch.time("unusual_inputs best 10 stamps", () => {
     find_by_mismatches(tiles, stamp, 256, Options { max_matches: 10 })
   })
 
-  watch.time("odd first single tile", () => {
+  watch.time("unusual_inputs first single tile", () => {
     find_by_mismatches(tiles, cut(tiles, 1, 1), 0, Options { max_matches: 1 })
   })
 
-  watch.time("odd every single tile", () => find_by_mismatches(tiles, cut(tiles, 1, 1), 0))
+  watch.time(
+    "unusual_inputs every single tile",
+    () => find_by_mismatches(tiles, cut(tiles, 1, 1), 0),
+  )
   narrow = corner(tiles, 20, 1000)
-  watch.time("odd narrow", () => find_by_mismatches(narrow, stamp, 3))
+  watch.time("unusual_inputs narrow", () => find_by_mismatches(narrow, stamp, 3))
   words = tiles.map(tile => "tile {tile}")
   phrase = Template<Text>.new(scenery.stamps()[18].map(tile => "tile {tile}"))
-  watch.time("odd words", () => find_by_mismatches(words, phrase, 1))
+  watch.time("unusual_inputs words", () => find_by_mismatches(words, phrase, 1))
 }
 
 pub fn search(edit watch: Stopwatch) {

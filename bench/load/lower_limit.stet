@@ -1,0 +1,14 @@
+// Times a count of mismatches with a loose limit, which is only quick if a lower one is tried
+// first.
+
+import patches { Options, Template, find_by_mismatches }
+import ./scenery { square }
+import ./stopwatch { Stopwatch }
+
+pub fn search(edit watch: Stopwatch) {
+  map = scenery.tile_map()
+  watch.show("lower_limit damaged piece", () => {
+    piece = map.crop(square(300, 128)).map(tile => if tile == 'k' { '.' } else { tile })
+    find_by_mismatches(map, Template<Char>.new(piece), 16_384, Options { max_matches: 1 })
+  })
+}
