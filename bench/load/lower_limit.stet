@@ -1,5 +1,4 @@
-// Times a count of mismatches with a loose limit, which is only quick if a lower one is tried
-// first.
+// Times a count of mismatches that's only quick because a lower limit is tried first.
 
 import patches { Options, Template, find_by_mismatches }
 import ./scenery { square }

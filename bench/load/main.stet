@@ -1,5 +1,5 @@
-// Times full-size searches. Arguments such as `photo 48` run only those whose names start with
-// them.
+// Times full-size searches. With arguments such as `photo 48`, it runs only the searches whose
+// names start with them.
 
 import ./drawn_surveys
 import ./left_out

@@ -61,7 +61,7 @@ fn Budget.new(effort: Effort, placements: Size, cells: Size) -> Budget {
   // Most leads come to nothing, so even a small grid gets many more of them than of scores.
   least_leads = 16 * effort.patience
 
-  // An estimate takes 80 bytes, so even in eight orientations they take under half of the grid's.
+  // At 80 bytes an estimate, this is under half of the grid's memory, even in eight orientations.
   capacity = least_leads + placements / 200
   if not effort.is_brief {
     return Budget { patience: effort.patience + ties, looks: none, capacity }

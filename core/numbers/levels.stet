@@ -1,5 +1,4 @@
-// Takes brightness and contrast out of a set of numbers. A correlation's proved score rests on
-// this.
+// Takes brightness and contrast out of a set of numbers. The proved scores rest on this.
 
 // Maps the lowest of some numbers to level 0, and the highest to level 1. Squares of levels can't
 // overflow, however large or small the numbers are. A level is NaN if all the numbers are equal, or

@@ -23,7 +23,7 @@ import ./partial_numbers { PartialScorer, qualifies, with_scan }
 import ./plain_search
 import ./scorer { Scoring }
 
-// A search always ends in the plain search if the grid's cells times the template's are this few.
+// The plain search always runs if the grid's cells times the template's are no more than this.
 pub const small_search = 3_000_000
 
 // Where one way gives way to another. Tests move the lines, to reach every way in a small grid.
@@ -61,11 +61,13 @@ internal fn detect<S: PartialScorer>(
 
   (grid, template, patience) = (scoring.grid, scoring.template, settings.survey_patience)
   match settings.opening(grid, template, terms, min_seen_percent) {
-    :survey => if number_survey.run(metric, scoring, terms, min_seen_percent, patience)
-        is some(found) {
-      // A small search still goes through the plain one, which is proved to miss nothing.
-      is_small = grid.cells.size * template.cells.cells.size <= settings.least_work
-      return if is_small { plain_search.run(scoring, terms, found) } else { found }
+    :survey => {
+      surveyed = number_survey.run(metric, scoring, terms, min_seen_percent, patience)
+      if surveyed is some(detections) {
+        // A small search still goes through the plain search, which is proved to miss nothing.
+        is_small = grid.cells.size * template.cells.cells.size <= settings.least_work
+        return if is_small { plain_search.run(scoring, terms, detections) } else { detections }
+      }
     }
     :brief_hunt => {
       found = hunt_briefly(metric, scoring, terms, min_seen_percent, settings.hunt)
