@@ -1,7 +1,10 @@
 # patches
-A Stet package that finds the places in a large grid that resemble a small pattern. The grid may hold symbols or numbers, some of the pattern's cells may be masked, and it may lie turned or mirrored. You get the best distinct places, each with its orientation, its score and the cells that differ.
+This Stet package finds the places in a large grid that resemble a small pattern. It's for programs such as tile editors, image tools and heat map viewers, whose users select a patch and ask where else it occurs.
 
-Add it to a program with `stet add DIR you/patches`, where DIR is this folder.
+You give it a *grid* of symbols or numbers, and a *template*, which is the pattern with a mask of any cells to ignore. It scores each *placement* of the template, which may lie turned or mirrored. You get back the best distinct places as *matches*, each with its orientation, its score and the cells that differ.
+
+## A first search
+In your program's folder, run `stet add DIR you/patches`, where DIR is this folder. Then put this in src/main.stet, and run it with `stet run`.
 
 ```stet
 import you/patches { Grid, Options, Rect, Template }
@@ -24,13 +27,14 @@ fn main() {
   }
 }
 ```
+It prints:
 ```text
 turned_270 at (1, 1)
 wrong tile at (3, 3)
 1 at column 0
 1 at column 4
 ```
-demo/main.stet is a longer example.
+For a longer example, run `stet run demo/main.stet` in this folder.
 
 ## Grids and templates
 x counts columns from the left, and y counts rows from the top, both from 0.
@@ -44,7 +48,7 @@ x counts columns from the left, and y counts rows from the top, both from 0.
 These fail with a `GridError` or a `TemplateError` if the sizes don't agree, or if every cell is masked. A NaN can't be a wildcard, since it equals nothing, so use `masked` for those.
 
 ## Searches
-Each takes a grid, a template, the worst score to accept, and optionally `Options`.
+There are three searches, one for each kind of score. Each takes a grid, a template, the worst score to accept, and optionally `Options`.
 
 | Search | Cells | Score | To accept any score |
 |-|-|-|-|
@@ -75,6 +79,8 @@ To list differences, correlation first gives the template the place's brightness
 - Otherwise a shape on a plain background lists just its erased cells, if they're at most a fifth of those seen, and what's left stands out by more than twice the tolerance. One that was within the tolerance of the background anyway isn't listed.
 - For other damage it tries a few dozen fits, and may miss the best if many cells are damaged.
 
+**Set correlation's tolerance well above the noise.** In a trial with noise as large as the tolerance, 556 of 600 damaged copies listed intact cells too. With a third as much noise, none did.
+
 **Use a NaN for "no data".** A number such as -9999 slows a search. A huge one can also hide other differences, since correlation ignores any under a billionth of the place's range.
 
 ## Leaving out places that you already know about
@@ -93,6 +99,7 @@ fn main() {
   }
 }
 ```
+It prints:
 ```text
 1 at column 4
 4 at column 8
@@ -117,6 +124,7 @@ fn main() {
   }
 }
 ```
+It prints:
 ```text
 0 at column -1, with 3 cells seen
 12 at column 4, with 3 cells seen
@@ -129,72 +137,33 @@ fn main() {
 
 **A low percentage invites chance matches.** A few cells at a corner can easily fit perfectly, and then they outrank a whole copy that has one flaw. Any two cells that differ in the right direction have a correlation of 1. Use the highest percentage that you can. Even at a high one, a missing reading can hide a template's only feature, and make a perfect match.
 
-## Speed
-A large search uses every core, and returns the same matches on any number of them.
+## Speed and memory
+A large search uses every core, and returns the same matches on any number of them. The package chooses how to run each search, and that never changes the matches either.
 
-- Mismatches are counted for 512 placements at a time, which are abandoned once none can qualify.
-- A search over numbers first finds a score that each placement can't beat, for all of them at once. It then works out the exact scores of only those that could still be reported.
-- If masses of placements tie, as on a plain background, or are only partly seen, it makes a *survey*. That finds far closer bounds, in a time that hardly depends on the template's size, and scores identical places only once.
-- A small grid of numbers gets the plain search, which scores 16 placements at a time. So does one whose placements can't be told apart in any other way.
+- Mismatches are counted for many placements at a time, which are abandoned once none can qualify.
+- A small grid of numbers gets the *plain search*, which scores each placement until it can be abandoned.
+- A large one gets a *hunt*, which first finds a score that each placement can't beat, and then scores only the few that could still be reported.
+- If masses of placements tie, as on a plain background, or are only partly seen, a *survey* finds far closer bounds, and scores identical places only once. If even that can't tell them apart, the plain search takes over.
 
-These times are from bench/load, with AVX-512, in all eight orientations. Each is the range for one search: over whole and masked templates, both scores, and the best 10 or a limit that up to 300 places meet.
+On four cores, a search of a photograph of 4000 by 3000 usually takes 10 to 400 ms, and one for a small template in a tile map of 4096 by 4096 takes up to 60 ms. A survey usually takes up to 3 s.
 
-| Grid | Template | 4 cores | 1 core |
-|-|-|-:|-:|
-| A photograph, 4000 by 3000 | 16 by 16 | 13 to 60 ms | 40 to 200 ms |
-| | 48 by 48 | 40 to 110 ms | 110 to 340 ms |
-| | 128 by 128 | 28 to 400 ms | 70 to 1300 ms |
-| A heat map with gaps, 2000 by 1500 | 16 by 16 | 5 to 15 ms | 13 to 40 ms |
-| | 48 by 48 | 6 to 40 ms | 13 to 90 ms |
-| | 128 by 128 | 12 to 110 ms | 19 to 210 ms |
-| A tile map, 4096 by 4096, with every match wanted | 5 by 5 to 16 by 16 | 3 to 60 ms | 9 to 100 ms |
+**These searches can take from several seconds to minutes:**
+- A template of over 1,048,576 cells can take five minutes, if it holds numbers or you set `min_seen_percent`.
+- Masses of places that score alike to about 10 digits without being identical, as on an unrounded gradient in two directions, take a minute or two.
+- Scattered cells that are vastly larger than the rest take about 40 s.
+- Asking for so many matches of a small template that they cover the grid takes about half a minute.
+- Counting mismatches takes up to about 15 s for a large template with a loose limit, or with tens of thousands of different symbols.
+- A template some hundreds of cells across takes about 8 s if masses of places tie.
 
-Beyond the grid and the matches, those searches take a few tens of MB at most. Each difference that a match lists takes 32 bytes, so set a `tolerance` if you'll get many large, inexact matches. Without `max_matches`, the plain search keeps every placement that qualifies until the end, at about 50 bytes each. So set it if the grid may be mostly ties, or if you accept any score. It doesn't bound memory if fewer matches exist: the best million for 7 by 7, by squared difference on a plain 4000 by 3000, take 26 s and 6 GB.
+Most searches need a few tens of MB beyond the grid and the matches. A survey of 4000 by 3000 needs about 0.5 GB, or 2.5 GB with a template of 1024 by 1024.
+- **Set a `tolerance` if you'll get many large, inexact matches,** since each difference that a match lists takes 32 bytes.
+- **Set `max_matches` if the grid may be mostly ties, or if you accept any score.** Without it, the plain search keeps every placement that qualifies, at about 50 bytes each. It doesn't bound memory if fewer matches exist: the best million for 7 by 7, on a plain 4000 by 3000, take 6 GB.
 
-With `min_seen_percent`, the placements near an edge or a missing reading are scanned separately, or surveyed if there are many. These are from `bench/load partly_seen`, in all eight orientations:
-
-| Grid | Search | 4 cores | 1 core |
-|-|-|-:|-:|
-| A heat map, 2000 by 1500, with no reading missing | The best 10 for 24 by 24, at 75% | 60 to 110 ms | 120 to 150 ms |
-| The same, with 1% missing at random | | 130 to 170 ms | 300 to 400 ms |
-| A tile map, 2048 by 2048 | A 9 by 7 room, at 50%, with up to 3 mismatches | 10 ms | 25 ms |
-
-`leave_out` itself costs next to nothing, but the next best places may be harder to find than those that were left out. These are from `bench/load left_out`, on four cores:
-
-| Search | As usual | Without the best match | Without the best 48 |
-|-|-:|-:|-:|
-| The best 10 for 48 by 48 in the photograph, with 90% overlap, by squared difference | 22 ms | 27 to 38 ms | 60 ms |
-| The same, by correlation | 33 ms | 33 ms | 33 ms |
-| The best 10 for 24 by 24 in the heat map, at 75% | 75 ms | 75 ms | 80 ms |
-| Every 8 by 8 room in the large tile map | 2 ms | 2 ms | 2 ms |
-
-These are surveys, from `bench/load surveys`, on four cores. One of a grid of 4000 by 3000 takes about 0.5 GB, or 2.5 GB with a template of 1024 by 1024.
-
-| Search | Time |
-|-|-:|
-| A picture of 128 by 128 on a plain 4000 by 3000, left out of its own search | 1 to 1.5 s |
-| The best 10 for it on a gradient, by correlation | 2 to 3 s |
-| 128 by 128 in the heat map, at 75% | 0.3 to 0.5 s |
-| 512 by 512 in a quarter of the photograph, at 75% | 0.5 to 1 s |
-| 300 by 300 over a grid of 48 by 48, at 2% | Under 0.1 s |
-| Mismatches for 256 by 256 in a tile map of 512 by 512, at 25% | 0.3 to 0.6 s |
-
-### What can take more than five seconds
-These times are on four cores. Unless a row says otherwise, they're for the best 10 for 128 by 128, by correlation, in a grid of 4000 by 3000.
-
-| Kind of search | Example | Time |
-|-|-|-:|
-| A template some hundreds of cells across, with masses of ties | 512 by 512 on a gradient, or a round one on a checked background at 25% | 7 to 8 s |
-| Masses of places that score alike to about 10 digits, but whose cells aren't identical | A background of 0.03 x + 0.07 y. Rounded to whole numbers, such a one takes 3 s | 2 minutes |
-| | Squared difference, on a plain background with noise of 1e-9 | 1 minute |
-| Scattered cells that are vastly larger than the rest | 9.97e36 in a thousandth of the cells. Large areas of -9999 take 2.7 s, against 0.24 s as NaNs | 40 s |
-| A template of numbers with over 1,048,576 cells, or one of symbols that large with `min_seen_percent` | The best 1 for 1025 by 1025, in 2000 by 1500 | 5 minutes |
-| Counting mismatches with a loose limit, if the grid's cells times the template's are over about 200 billion. It's quick if there are `max_matches` nearly exact copies | The best 10 for 128 by 128 in the whole tile map, at 50%. The best 1 takes 1.3 s | 6 s |
-| | The same for 256 by 256, at 25%. The best 1 takes 2.6 s | 16 s |
-| Counting mismatches with tens of thousands of different symbols | The heat map's readings, 256 by 256 in 512 by 512, at 25% | 15 s |
-| A small template, with so many matches wanted that they cover the grid | The best million for 7 by 7, as above | 26 s |
+[SPEED.md](SPEED.md) has the measured times.
 
 ## What's proved and what's tested
+What's *proved* holds for every input, within the limits given below, and `stet prove` checks it. What's *only tested* has been tried on many inputs, by `stet test --scripts` and the scripts in slow/. Many of those tests use the *model*, a slow search that's written from the spec and abandons nothing (tests/model.tests).
+
 The claims are on the three searches in patches.stet. Each way of making a template is also proved to keep just the cells that aren't masked.
 
 **Proved of every search,** with or without `min_seen_percent`:
@@ -227,16 +196,16 @@ A search is small if the grid's cells times the template's are at most 3 million
 - Counting mismatches is proved for cells of Char and Text. It runs the same code for other cells, such as numbers, but isn't proved for them.
 - `Template.new` is proved for Char, Text and F64, `masked` for Char and F64, and `with_wildcard` for Char. Making, cropping and turning a grid are only tested.
 - If the template looks the same in several orientations, only one of them is searched, and the proofs cover that one. Telling which look the same is only tested. Over numbers, the others' scores may differ in the last digit.
-- The claims share some formulas with the code, so a mistake in one would go unnoticed by the proofs. Those are which way each orientation turns and flips, how a partly seen total is scaled up, and parts of the formula for correlation. They're tested against the simple search below.
-- In a large search over numbers, each match's order, orientation and place inside the grid are checked as it's found. What a survey finds is scored again and checked too. If a check failed, a plainer search would take over, so the rules above still hold.
+- The claims share some formulas with the code, so a mistake in one would go unnoticed by the proofs. Those are which way each orientation turns and flips, how a partly seen total is scaled up, and parts of the formula for correlation. They're tested against the model.
+- In a hunt, each match's order, orientation and place inside the grid are checked as it's found. What a survey finds is scored again and checked too. If a check failed, another way would take over, so the rules above still hold.
 - Nothing proves that a search doesn't panic. Indexes, sums and the ranges of arguments are checked at run time, and a NaN or an out-of-range number for a limit, a tolerance or a percentage panics.
 
 **Only tested:**
-- Which of several tied placements is reported, and each match's differing cells. Those, the scores and the choice of matches are compared with a simple search that abandons nothing (tests/model.tests). Drawn grids go through the plain search, the quick one, a quick one that gives up and hands over, and a survey.
+- Which of several tied placements is reported, and each match's differing cells. Those, the scores and the choice of matches are compared with the model. Random grids go through the plain search, a hunt, a hunt that gives up and hands over, and a survey.
 - Leaving places out doesn't change the other matches' differing cells.
 - Under correlation, a copy with up to a fifth of its cells damaged lists just those, and so does a partly erased shape. A copy that's within the tolerance at some brightness lists none.
 - Early abandonment never changes the results, even with extreme, missing or nearly equal numbers. slow/patchwork.sh tries that on 30,000 large grids, on 1,500 of them with `min_seen_percent`, on 3,000 with `leave_out`, and on 750 by mismatches.
 - With `min_seen_percent`, surrounding a grid of numbers with NaNs only shifts what's found.
 - The margins for rounding, in the bounds by which a search over numbers abandons placements. They're worked out by hand. Each step of a bound is compared with the same step in double precision, or for a survey with plain sums and scores, and most have to leave room to spare. slow/margins.sh shrinks 47 margins in turn, and checks that a test notices each. That guards the margins against a change, and doesn't show that they're enough for every grid.
 - Brightness and contrast don't affect a correlation, beyond rounding.
-- The full-size searches in bench/load return what they did before the package was tuned, or for the `partly_seen` and `left_out` ones, when they were added (test/load.sh). The `surveys` and `lower_limit` ones return what they did without surveys, within a time limit (test/time_limits.sh), and slow/drawn_surveys.sh times some 200 more like them.
+- The full-size searches in bench/load return what they did before the package was tuned, or for the `partly_seen` and `left_out` ones, when they were added (test/load.sh). The `surveys` and `lower_limit` ones return what they did before they were made quicker, within a time limit (test/time_limits.sh), and slow/drawn_surveys.sh times some 200 more like them.
