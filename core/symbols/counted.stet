@@ -108,7 +108,7 @@ internal simd fn count<T: Owned + Copy + Equal>(
   all = counting.grid.cells[start..]
   cells = all[..min(block * blocks + reach, all.size)]
   packed = Packed.of(cells, plan.packed, block * blocks + reach, plan.is_dense)
-  routes = plan.families.map(family => Route {
+  all_lookups = plan.families.map(family => FamilyLookups {
     shared: packed.lookups_of(family.shared),
     own: family.poses.map(pose => packed.lookups_of(pose.packed)),
   })
@@ -133,13 +133,23 @@ internal simd fn count<T: Owned + Copy + Equal>(
       }
 
       inside = placements_at(counting.grid.width, counting.grid.height, family, first)
-      proof route_counts(counting, plan, family, packed, routes[i], start, cells, first, inside)
+      proof route_counts(
+        counting,
+        plan,
+        family,
+        packed,
+        all_lookups[i],
+        start,
+        cells,
+        first,
+        inside,
+      )
       if count_block(
         counting,
         plan,
         family,
         packed,
-        routes[i],
+        all_lookups[i],
         format,
         first,
         first - start,
@@ -156,7 +166,7 @@ internal simd fn count<T: Owned + Copy + Equal>(
 }
 
 // The lookups of a family's shared probes, and those of each pose's own.
-data Route { shared: Lookups, own: List<Lookups> }
+data FamilyLookups { shared: Lookups, own: List<Lookups> }
 
 // The block starts at the grid's cell `first`, which is `offset` into what's packed. Returns none
 // if none of its placements is within the limit. `shared` and `own` are scratch space.
@@ -165,7 +175,7 @@ inline fn count_block<T: Owned + Copy + Equal>(
   plan: Plan<T>,
   family: Family,
   packed: Packed,
-  route: Route,
+  lookups: FamilyLookups,
   format: Format,
   first: Size,
   offset: Size,
@@ -174,12 +184,12 @@ inline fn count_block<T: Owned + Copy + Equal>(
   edit own: [Plane],
 ) -> Block? {
   require own.size == format.planes
-  proved require first % block == 0, offset % block == 0, route.is_for(packed, family)
+  proved require first % block == 0, offset % block == 0, lookups.is_for(packed, family)
   proved require every pose in family.poses {
     have_one_footprint(counting.terms.spacing, family.leader, pose.orientation)
   }
 
-  proved require route.adds_up(counting, plan, family, packed, first, offset, inside)
+  proved require lookups.adds_up(counting, plan, family, packed, first, offset, inside)
   claim if result is some(each) {
     each.is_true(counting, format) and (each.start, each.family) == (first, family.leader)
   }
@@ -194,7 +204,7 @@ inline fn count_block<T: Owned + Copy + Equal>(
   }
 
   format.reset(edit shared, inside)
-  if not packed.add(edit shared, route.shared, offset) { return none }
+  if not packed.add(edit shared, lookups.shared, offset) { return none }
   var best: Block? = none
   for p, pose in family.poses {
     invariant if best is some(each) {
@@ -214,7 +224,7 @@ inline fn count_block<T: Owned + Copy + Equal>(
 
     for plane in 0..format.planes { own[plane] = shared[plane] }
     prove own == shared
-    if not packed.add(edit own, route.own[p], offset) { continue }
+    if not packed.add(edit own, lookups.own[p], offset) { continue }
     if not add_direct(edit own, pose.direct, plan.direct, counting.grid.cells, first) { continue }
     prove every k in 0..block {
       level(own, k)

@@ -2,7 +2,7 @@
 
 part of counted
 
-spec fn Route.is_for(self, packed: Packed, family: Family) -> Bool {
+spec fn FamilyLookups.is_for(self, packed: Packed, family: Family) -> Bool {
   packed.has_lookups(@shared)
     and identical(@shared.probes, family.shared)
     and @own.size == family.poses.size
@@ -13,7 +13,7 @@ spec fn Route.is_for(self, packed: Packed, family: Family) -> Bool {
 
 // For each of a block's placements that's inside the grid, the packed bits and the direct probes
 // add up to its mismatches.
-spec fn Route.adds_up<T: Owned + Copy + Equal>(
+spec fn FamilyLookups.adds_up<T: Owned + Copy + Equal>(
   self,
   counting: Counting<T>,
   plan: Plan<T>,
@@ -41,7 +41,7 @@ proof fn route_counts<T: Owned + Copy + Equal>(
   plan: Plan<T>,
   family: Family,
   packed: Packed,
-  route: Route,
+  lookups: FamilyLookups,
   start: Size,
   cells: [T],
   first: Size,
@@ -50,7 +50,7 @@ proof fn route_counts<T: Owned + Copy + Equal>(
   spec grid = counting.grid
 
   require counting.terms.are_about(grid, counting.template), grid.width > 0
-  require family.is_for(counting, plan.packed, plan.direct), route.is_for(packed, family)
+  require family.is_for(counting, plan.packed, plan.direct), lookups.is_for(packed, family)
   require start <= first, start + cells.size <= grid.cells.size
   require identical(cells, grid.cells[start..start + cells.size]), packed.shows(cells, plan.packed)
   require start + cells.size >= min(first + block + family.reach(grid.width), grid.cells.size)
@@ -58,13 +58,13 @@ proof fn route_counts<T: Owned + Copy + Equal>(
     is_set(inside, k) == family.fits(grid.width, grid.height, first + k)
   }
 
-  claim route.adds_up(counting, plan, family, packed, first, first - start, inside)
+  claim lookups.adds_up(counting, plan, family, packed, first, first - start, inside)
 
   prove every p, pose in family.poses {
     every k in 0..block {
       if is_set(inside, k) {
-        packed.wrong(route.shared, first - start + k)
-            + packed.wrong(route.own[p], first - start + k)
+        packed.wrong(lookups.shared, first - start + k)
+            + packed.wrong(lookups.own[p], first - start + k)
             + wrong_probes(pose.direct, plan.direct, grid.cells, first + k)
           == counting.wrong(pose.orientation, first + k)
       }
@@ -72,8 +72,8 @@ proof fn route_counts<T: Owned + Copy + Equal>(
   } by {
     at = first + k
     prove at + family.reach(grid.width) < grid.cells.size
-    counts_the_probes(packed, cells, plan.packed, route.shared, at - start)
-    counts_the_probes(packed, cells, plan.packed, route.own[p], at - start)
+    counts_the_probes(packed, cells, plan.packed, lookups.shared, at - start)
+    counts_the_probes(packed, cells, plan.packed, lookups.own[p], at - start)
     prove wrong_probes(family.shared, plan.packed, cells, at - start)
       == wrong_probes(family.shared, plan.packed, grid.cells, at)
     prove wrong_probes(pose.packed, plan.packed, cells, at - start)
