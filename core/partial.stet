@@ -198,6 +198,8 @@ fn scan_job(
         }
 
         x = left + masks.first_set_bit(open)
+
+        // Only the lanes that are left in were opened.
         prove not is_left_out(Frame { x, y: job.y, width, height }, terms.left_out)
 
         open = masks.clear_first_set_bit(open)
