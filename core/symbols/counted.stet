@@ -133,7 +133,7 @@ internal simd fn count<T: Owned + Copy + Equal>(
       }
 
       inside = placements_at(counting.grid.width, counting.grid.height, family, first)
-      proof route_counts(
+      proof lookups_add_up(
         counting,
         plan,
         family,

@@ -36,7 +36,7 @@ spec fn FamilyLookups.adds_up<T: Owned + Copy + Equal>(
   }
 }
 
-proof fn route_counts<T: Owned + Copy + Equal>(
+proof fn lookups_add_up<T: Owned + Copy + Equal>(
   counting: Counting<T>,
   plan: Plan<T>,
   family: Family,
